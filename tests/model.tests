@@ -1,0 +1,32 @@
+// Slow, plain versions that the tests compare the package with. They're written from SPEC.md, and
+// call nothing of the package's.
+
+// Optimal string alignment distance, by filling in the whole table.
+pub fn distance<Symbol: Equal>(a: [Symbol], b: [Symbol]) -> Int {
+  var cells = List.filled_by(a.size + 1, i => List.filled_by(b.size + 1, j => i + j))
+  for i in 1..=a.size {
+    for j in 1..=b.size {
+      var best = min(cells[i - 1][j], cells[i][j - 1]) + 1
+      best = min(best, cells[i - 1][j - 1] + if a[i - 1] == b[j - 1] { 0 } else { 1 })
+      if i > 1 and j > 1 and a[i - 1] == b[j - 2] and a[i - 2] == b[j - 1] {
+        best = min(best, cells[i - 2][j - 2] + 1)
+      }
+
+      cells[i][j] = best
+    }
+  }
+
+  cells[a.size][b.size]
+}
+
+// Every sequence of these letters up to a size, starting with the empty one.
+pub fn all_sequences(letters: [u8], max_size: Size) -> List<List<u8>> {
+  var all: List<List<u8>> = [[]], start = 0
+  for _ in 0..max_size {
+    longer = all[start..].flat_map(shorter => letters.map(letter => concat([shorter, [letter]])))
+    start = all.size
+    all.append(longer)
+  }
+
+  all
+}
