@@ -30,3 +30,15 @@ pub fn all_sequences(letters: [u8], max_size: Size) -> List<List<u8>> {
 
   all
 }
+
+// What remains of a sequence after at most this many deletions.
+pub fn remainders(sequence: [u32], max_deletions: Int) -> Set<List<u32>> {
+  var all = Set<List<u32>>()
+  all.add(copy sequence)
+  if max_deletions == 0 { return all }
+  for at in 0..sequence.size {
+    all.add_all(remainders(sequence[..at] + sequence[at + 1..], max_deletions - 1))
+  }
+
+  all
+}
