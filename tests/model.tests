@@ -42,3 +42,35 @@ pub fn remainders(sequence: [u32], max_deletions: Int) -> Set<List<u32>> {
 
   all
 }
+
+pub data Entry { sequence: List<u8>, frequency: Int }
+
+// Adds an entry to a plain list, and returns where it is.
+pub fn add(edit entries: List<Entry>, sequence: [u8], frequency: Int) -> Int {
+  for at, edit entry in entries {
+    if entry.sequence == sequence {
+      entry.frequency += frequency
+      return at
+    }
+  }
+
+  entries.push(Entry { sequence, frequency })
+  entries.size - 1
+}
+
+// A match's sequence, distance, frequency and position.
+pub type Row = (List<u8>, Int, Int, Int)
+
+// Measures the query against every entry.
+pub fn lookup(entries: [Entry], query: [u8], limit: Int) -> List<Row> {
+  var found = List<Row>()
+  for at, entry in entries {
+    edits = distance(query, entry.sequence)
+    if edits <= limit { found.push((entry.sequence, edits, entry.frequency, at)) }
+  }
+
+  // The sorts are stable, so the last one decides, and ties are left in the order of adding.
+  found.sort_by(row => -row.2)
+  found.sort_by(row => row.1)
+  found
+}

@@ -1,0 +1,111 @@
+// Compares the package, as its users see it, with measuring the query against every entry.
+
+import didyoumean { Dictionary, DistanceTooLarge }
+import random
+import ./model
+
+fn expect_same_matches(
+  dictionary: Dictionary<u8>,
+  entries: [model.Entry],
+  query: [u8],
+  limit: Int,
+) {
+  rows: List<model.Row> = dictionary.lookup(query, limit)
+    .map(found => (found.sequence, found.distance, found.frequency, found.id))
+  expect rows == model.lookup(entries, query, limit)
+}
+
+// With few letters and small frequencies, there are many matches, repeats and ties.
+type Letter = u8 where it < 4
+type Word = List<Letter> where it.size <= 7
+type Small = Int where 0 <= it <= 4
+type Step = add(Word, Small) | lookup(Word, Small)
+
+test "any adds and lookups agree with a plain list" (max_distance: Small, steps: List<Step>) {
+  var dictionary = Dictionary<u8>.new(max_distance), entries = List<model.Entry>()
+  for step in steps {
+    match step {
+      :add(word, frequency) => {
+        sequence = word.map(letter => u8(letter))
+        expect dictionary.add(sequence, frequency) == model.add(edit entries, sequence, frequency)
+        expect dictionary.size() == entries.size
+      }
+      :lookup(word, limit) => {
+        query = word.map(letter => u8(letter))
+        if limit > max_distance {
+          expect dictionary.lookup(query, limit) fails DistanceTooLarge { .. }
+        } else {
+          expect_same_matches(dictionary, entries, query, limit)
+        }
+      }
+    }
+  }
+}
+
+test "every short query agrees, in a dictionary of every short sequence" {
+  max_distance = each(0..=3)
+  var dictionary = Dictionary<u8>.new(max_distance), entries = List<model.Entry>()
+  for at, sequence in model.all_sequences("abc", 4).reversed() {
+    dictionary.add(sequence, at % 3)
+    _ = model.add(edit entries, sequence, at % 3)
+  }
+
+  // No entry has an x.
+  for query in model.all_sequences("abx", 4) {
+    for limit in 0..=max_distance { expect_same_matches(dictionary, entries, query, limit) }
+  }
+}
+
+fn misread(sequence: [u8], mistakes: Int, edit rng: random.Rng) -> List<u8> {
+  var bases = copy sequence
+  for _ in 0..mistakes {
+    at = rng.below(bases.size - 1)
+    match rng.below(4) {
+      0 => bases.insert(at, "ACGTN"[rng.below(5)])
+      1 => _ = bases.remove(at)
+      2 => bases[at] = "ACGTN"[rng.below(5)]
+      else => bases.swap(at, at + 1)
+    }
+  }
+
+  bases
+}
+
+test "misreadings of one long barcode agree" (seed: u64) {
+  var rng = random.new(seed)
+  barcode = List.filled_by(16, _ => "ACGT"[rng.below(4)])
+  var dictionary = Dictionary<u8>.new(3), entries = List<model.Entry>()
+  for at in 0..12 {
+    sequence = misread(barcode, at % 4, edit rng)
+    expect dictionary.add(sequence, 1) == model.add(edit entries, sequence, 1)
+  }
+
+  for limit in 0..=3 {
+    expect_same_matches(dictionary, entries, misread(barcode, limit, edit rng), limit)
+  }
+}
+
+type Base = a | c | g | t
+
+test "symbols can be a caller's own variant" {
+  var barcodes = Dictionary<Base>.new(1)
+  barcodes.add([:a, :c, :g, :t], 1)
+  barcodes.add([:t, :t, :g, :g], 1)
+  expect barcodes.lookup([:c, :a, :g, :t], 1).map(found => found.id) == [0]
+}
+
+test "symbols can be whole words" {
+  var titles = Dictionary<Text>.new(1)
+  title: List<Text> = ["war", "and", "peace"]
+  titles.add(title, 1)
+  expect titles.lookup(["war", "or", "peace"], 1).map(found => found.sequence) == [title]
+  expect titles.lookup(["peace", "and", "war"], 1).is_empty()
+}
+
+test "an accented letter is one Char, but two bytes" {
+  var by_char = Dictionary<Char>.new(2), by_byte = Dictionary<u8>.new(2)
+  by_char.add("café".char_list(), 1)
+  by_byte.add("café", 1)
+  expect by_char.lookup("cafe".char_list(), 2).map(found => found.distance) == [1]
+  expect by_byte.lookup("cafe", 2).map(found => found.distance) == [2]
+}
