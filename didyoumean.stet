@@ -104,8 +104,12 @@ pub fn Dictionary.lookup(self, query: [Symbol], max_distance: Distance) -> List<
   // A very long query has a vast number of remainders, and none of them is short enough to match.
   if query.size - max_distance > @longest { return [] }
 
+  // Entries are scattered in memory, and waiting for all of them at once is quicker than in turn.
+  candidates = @index.candidates(fingerprints(encode(@alphabet, query), max_distance))
+  for id in candidates { @entries.key_at(id).prefetch(0) }
+
   var matches = List<Match<Symbol>>(), scratch = List<Int>()
-  for id in @index.candidates(fingerprints(encode(@alphabet, query), max_distance)) {
+  for id in candidates {
     sequence = @entries.key_at(id)
     edits = distance.within(query, sequence, max_distance, edit scratch) else continue
     matches.push(Match { sequence, distance: edits, frequency: @entries.value_at(id), id })

@@ -21,3 +21,19 @@ test "the candidates are the entries that share a fingerprint" (
 
   expect index.candidates(query.map(n => Fingerprint(n))) == expected
 }
+
+test "nothing is lost as the buckets are doubled, even several times for one entry" {
+  var index = Index.new()
+  for id in 0..500 {
+    index.add(EntryId(id), [Fingerprint(id), Fingerprint(id + 1)])
+  }
+
+  index.add(500, List.filled_by(10_000, n => Fingerprint(1000 + n)))
+
+  expect index.buckets.all(bucket => bucket.size <= 2 * max_load)
+  for id in 1..500 {
+    expect index.candidates([Fingerprint(id)]) == [EntryId(id - 1), EntryId(id)]
+  }
+
+  for n in 1000..11_000 { expect index.candidates([Fingerprint(n)]) == [500] }
+}
