@@ -13,28 +13,72 @@ const max_load = 24
 
 data Posting { fingerprint: Fingerprint, id: EntryId }
 
-// The number of buckets is a power of two, and a fingerprint's low bits choose one.
 pub type Index { buckets: List<List<Posting>>, posting_count: Size }
+  claim @buckets.size.is_power_of_two()
 
-pub fn Index.new() -> Index { Index { buckets: [[]], posting_count: 0 } }
+pub fn Index.new() -> Index {
+  claim every fingerprint: Fingerprint {
+    every id: EntryId { not result.has(fingerprint, id) }
+  }
+
+  Index { buckets: [[]], posting_count: 0 }
+}
 
 // Files a new entry under each of its fingerprints.
 pub fn Index.add(edit self, id: EntryId, fingerprints: [Fingerprint]) {
+  claim every fingerprint: Fingerprint {
+    every other: EntryId {
+      @has(fingerprint, other)
+        == ((old self).has(fingerprint, other) or (other == id and fingerprints.has(fingerprint)))
+    }
+  }
+
   @posting_count += fingerprints.size
-  while @posting_count > max_load * @buckets.size { double(edit @buckets) }
+  while @posting_count > max_load * @buckets.size {
+    invariant @buckets.size.is_power_of_two()
+    invariant every posting: Posting { holds(@buckets, posting) == holds(old @buckets, posting) }
+    decreases @posting_count - @buckets.size
+
+    double(edit @buckets)
+  }
 
   @prefetch(fingerprints)
-  for fingerprint in fingerprints {
+  for done, fingerprint in fingerprints {
+    invariant @buckets.size.is_power_of_two()
+    invariant every posting: Posting {
+      holds(@buckets, posting)
+        == (holds(old @buckets, posting)
+          or (posting.id == id and fingerprints[..done].has(posting.fingerprint)))
+    }
+
     @buckets[bucket_of(fingerprint, @buckets.size)].push(Posting { fingerprint, id })
   }
 }
 
 // Returns each entry that's filed under any of the fingerprints, once, in the order of their ids.
 pub fn Index.candidates(self, fingerprints: [Fingerprint]) -> List<EntryId> {
+  claim every id: EntryId {
+    result.has(id) == any fingerprint in fingerprints { @has(fingerprint, id) }
+  }
+
+  claim every later in 0..result.size {
+    every earlier in 0..later { result[earlier] < result[later] }
+  }
+
   @prefetch(fingerprints)
   var ids = List<EntryId>()
-  for fingerprint in fingerprints {
-    for posting in @buckets[bucket_of(fingerprint, @buckets.size)] {
+  for done, fingerprint in fingerprints {
+    invariant every id: EntryId {
+      ids.has(id) == any earlier in fingerprints[..done] { @has(earlier, id) }
+    }
+
+    spec before = ids
+    bucket = @buckets[bucket_of(fingerprint, @buckets.size)]
+    for at, posting in bucket {
+      invariant every id: EntryId {
+        ids.has(id) == (before.has(id) or bucket[..at].has(Posting { fingerprint, id }))
+      }
+
       if posting.fingerprint == fingerprint { ids.push(posting.id) }
     }
   }
@@ -54,14 +98,62 @@ fn Index.prefetch(self, fingerprints: [Fingerprint]) {
 }
 
 fn bucket_of(fingerprint: Fingerprint, bucket_count: Size) -> Size {
+  claim if bucket_count.is_power_of_two() { result == Int(fingerprint) % bucket_count }
+
   Int(fingerprint) & (bucket_count - 1)
 }
 
 // Splits the buckets one at a time, so that there's never a second copy of the whole index.
 fn double(edit buckets: List<List<Posting>>) {
+  proved require buckets.size.is_power_of_two()
+  claim buckets.size == 2 * old buckets.size and buckets.size.is_power_of_two()
+  claim every posting: Posting { holds(buckets, posting) == holds(old buckets, posting) }
+
   half = buckets.size
   for at in 0..half {
+    invariant buckets.size == half + at
+    invariant every later in at..half { buckets[later] == (old buckets)[later] }
+    invariant every posting: Posting {
+      Int(posting.fingerprint) % half >= at
+        or is_in(buckets, Int(posting.fingerprint) % (2 * half), posting)
+          == holds(old buckets, posting)
+    }
+
+    prove every fingerprint: Fingerprint {
+      Int(fingerprint) % (2 * half) == Int(fingerprint) % half
+        or Int(fingerprint) % (2 * half) == Int(fingerprint) % half + half
+    } by {
+      splits(fingerprint, half)
+    }
+
     buckets.push(buckets[at].filter(posting => bucket_of(posting.fingerprint, 2 * half) != at))
     buckets[at].retain(posting => bucket_of(posting.fingerprint, 2 * half) == at)
+    prove every posting: Posting {
+      buckets[half + at].has(posting)
+        == ((old buckets)[at].has(posting) and Int(posting.fingerprint) % (2 * half) != at)
+    }
+
+    prove every posting: Posting {
+      buckets[at].has(posting)
+        == ((old buckets)[at].has(posting) and Int(posting.fingerprint) % (2 * half) == at)
+    }
   }
+}
+
+// Whether an entry is filed under a fingerprint.
+pub spec fn Index.has(self, fingerprint: Fingerprint, id: EntryId) -> Bool {
+  holds(@buckets, Posting { fingerprint, id })
+}
+
+spec fn holds(buckets: [List<Posting>], posting: Posting) -> Bool {
+  buckets.size > 0 and is_in(buckets, Int(posting.fingerprint) % buckets.size, posting)
+}
+
+spec fn is_in(buckets: [List<Posting>], at: Int, posting: Posting) -> Bool {
+  0 <= at < buckets.size and buckets[at].has(posting)
+}
+
+proof fn splits(n: Int, half: Int) {
+  require n >= 0, half > 0
+  claim n % (2 * half) == n % half or n % (2 * half) == n % half + half
 }
