@@ -10,6 +10,8 @@
 
 pub module
 
+must only panic explicitly
+
 part src/proofs/dictionary
 
 import ./src/distance
@@ -100,6 +102,7 @@ pub fn Dictionary.add(edit self, sequence: [Symbol], frequency: Frequency) -> ig
     fails FrequencyOverflow {
   spec total = ((old self).frequency(sequence) else 0) + frequency
 
+  claim terminates
   claim fails == (total > Int.max_value())
   claim if fails { identical(self, old self) }
   claim @max_distance == old @max_distance
@@ -151,6 +154,7 @@ pub fn Dictionary.add(edit self, sequence: [Symbol], frequency: Frequency) -> ig
 // more frequent ones, and then those that were added earlier.
 pub fn Dictionary.lookup(self, query: [Symbol], max_distance: Distance) -> List<Match<Symbol>>
     fails DistanceTooLarge {
+  claim terminates
   claim fails == (max_distance > @max_distance)
 
   // No entry that's near enough is missed.

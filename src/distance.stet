@@ -107,6 +107,9 @@ fn after_edit<Symbol: Equal>(
   here: Int,
   right: Int,
 ) -> Int {
+  proved require -a.size <= diagonal <= b.size
+  proved require here == unreached or is_cell(a, b, diagonal, here)
+  proved require right <= a.size
   claim is_furthest_edit(a, b, diagonal, left, here, right, result)
 
   end = min(a.size, b.size - diagonal)

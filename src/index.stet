@@ -13,7 +13,7 @@ const max_load = 24
 
 data Posting { fingerprint: Fingerprint, id: EntryId }
 
-pub type Index { buckets: List<List<Posting>>, posting_count: Size }
+pub type Index { buckets: List<List<Posting>>, posting_count: i128 }
   claim @buckets.size.is_power_of_two()
 
 pub fn Index.new() -> Index {
