@@ -136,6 +136,8 @@ pub fn Dictionary.add(edit self, sequence: [Symbol], frequency: Frequency) -> ig
 
   id = @entries.size
   extend_alphabet(edit @alphabet, sequence)
+
+  // The earlier entries keep their codes, so they're still filed in the right places.
   prove every other in 0..id {
     is_spelled_in(@alphabet, @entries.key_at(other))
       and codes_of(@alphabet, @entries.key_at(other))
@@ -191,7 +193,6 @@ pub fn Dictionary.lookup(self, query: [Symbol], max_distance: Distance) -> List<
   // A very long query has a vast number of remainders, and none of them is short enough to match.
   if query.size - max_distance > @longest { return [] }
 
-  // Entries are scattered in memory, and waiting for all of them at once is quicker than in turn.
   probes = fingerprints(encode(@alphabet, query), max_distance)
   candidates = @index.candidates(probes)
   prove every id in 0..@size() {
@@ -200,6 +201,7 @@ pub fn Dictionary.lookup(self, query: [Symbol], max_distance: Distance) -> List<
     near_entry_is_filed(self, query, max_distance, probes, id)
   }
 
+  // Entries are scattered in memory, and waiting for all of them at once is quicker than in turn.
   for id in candidates { @entries.key_at(id).prefetch(0) }
 
   var matches = List<Match<Symbol>>(), scratch = List<Int>()
@@ -225,9 +227,6 @@ pub fn Dictionary.lookup(self, query: [Symbol], max_distance: Distance) -> List<
   }
 
   matches.sort_with(ranks_before)
-  prove every later in 0..matches.size {
-    every earlier in 0..later { matches[earlier].id != matches[later].id }
-  }
 
   prove every later in 0..matches.size {
     every earlier in 0..later { matches[earlier].sequence != matches[later].sequence }
@@ -245,11 +244,7 @@ fn ranks_before<Symbol: Owned>(a: Match<Symbol>, b: Match<Symbol>) -> Bool {
 fn extend_alphabet<Symbol: Key + Copy + Owned>(edit alphabet: Map<Symbol, ()>, sequence: [Symbol]) {
   claim is_spelled_in(alphabet, sequence) and keeps_codes(old alphabet, alphabet)
 
-  for done, symbol in sequence {
-    invariant is_spelled_in(alphabet, sequence[..done]) and keeps_codes(old alphabet, alphabet)
-
-    alphabet[symbol] = ()
-  }
+  for symbol in sequence { alphabet[symbol] = () }
 }
 
 // A symbol that no entry has can't be part of a shared remainder, so all of those get one code.

@@ -52,8 +52,9 @@ pub fn within<Symbol: Equal>(a: [Symbol], b: [Symbol], limit: Int, edit rows: Li
   if rows[center + goal] == a.size { return 0 }
 
   for edits in 1..most + 1 {
-    invariant rows.size == 2 * center + 1
+    // Fewer edits weren't enough, and each diagonal that still matters has its furthest row.
     invariant between(a, b) >= edits
+    invariant rows.size == 2 * center + 1
     invariant every at in 0..rows.size {
       if is_possible(a, b, edits - 1, at - center) {
         not is_near(at - center, goal, most - edits + 1)
@@ -83,7 +84,6 @@ pub fn within<Symbol: Equal>(a: [Symbol], b: [Symbol], limit: Int, edit rows: Li
       here = rows[center + diagonal]
       right = rows[center + diagonal + 1]
       from = after_edit(a, b, diagonal, left, here, right)
-      proof one_edit_gets_there(a, b, edits, diagonal, left, here, right, from)
       to = slide(a, b, diagonal, from)
       proof next_frontier(a, b, edits, diagonal, left, here, right, from, to)
       rows[center + diagonal] = to

@@ -35,8 +35,6 @@ pub fn Index.add(edit self, id: EntryId, fingerprints: [Fingerprint]) {
 
   @posting_count += fingerprints.size
   while @posting_count > max_load * @buckets.size {
-    invariant @buckets.size.is_power_of_two()
-    invariant every posting: Posting { holds(@buckets, posting) == holds(old @buckets, posting) }
     decreases @posting_count - @buckets.size
 
     double(edit @buckets)
@@ -44,7 +42,6 @@ pub fn Index.add(edit self, id: EntryId, fingerprints: [Fingerprint]) {
 
   @prefetch(fingerprints)
   for done, fingerprint in fingerprints {
-    invariant @buckets.size.is_power_of_two()
     invariant every posting: Posting {
       holds(@buckets, posting)
         == (holds(old @buckets, posting)
@@ -119,11 +116,10 @@ fn double(edit buckets: List<List<Posting>>) {
           == holds(old buckets, posting)
     }
 
+    // A posting either stays where it is, or moves to the new bucket.
     prove every fingerprint: Fingerprint {
       Int(fingerprint) % (2 * half) == Int(fingerprint) % half
         or Int(fingerprint) % (2 * half) == Int(fingerprint) % half + half
-    } by {
-      splits(fingerprint, half)
     }
 
     buckets.push(buckets[at].filter(posting => bucket_of(posting.fingerprint, 2 * half) != at))
@@ -151,9 +147,4 @@ spec fn holds(buckets: [List<Posting>], posting: Posting) -> Bool {
 
 spec fn is_in(buckets: [List<Posting>], at: Int, posting: Posting) -> Bool {
   0 <= at < buckets.size and buckets[at].has(posting)
-}
-
-proof fn splits(n: Int, half: Int) {
-  require n >= 0, half > 0
-  claim n % (2 * half) == n % half or n % (2 * half) == n % half + half
 }

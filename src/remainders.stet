@@ -28,20 +28,16 @@ pub fn fingerprints(codes: [Code], max_deletions: Int) -> List<Fingerprint> {
   var level: List<Remainder> = [Remainder { fingerprint: tails[0], from: 0 }]
   var found: List<Fingerprint> = [tails[0]]
   proof first_level(codes, level)
-  proof level_is_found(codes, 0, level, found)
   for deletions in 0..min(max_deletions, codes.size) {
+    // The level has every remainder with just this many deletions.
     invariant are_tails(codes, deletions, tails) and is_level(codes, deletions, level)
     invariant every fewer in 0..deletions + 1 { has_all(codes, fewer, found) }
 
     moved_tails = tail_fingerprints(codes, deletions + 1)
-    spec earlier = found
     level = delete_one_more(codes, level, tails, moved_tails, proof_only(deletions))
     tails = moved_tails
     found.append(level.map(remainder => remainder.fingerprint))
     proof level_is_found(codes, deletions + 1, level, found)
-    prove every fewer in 0..deletions + 1 { has_all(codes, fewer, found) } by {
-      prove every fingerprint in earlier { found.has(fingerprint) }
-    }
   }
 
   found
@@ -94,7 +90,6 @@ fn tail_fingerprints(codes: [Code], deletions: Size) -> List<Fingerprint> {
 
   var tails = List.filled(codes.size + 1, Fingerprint(0))
   for at in reverse 0..codes.size {
-    invariant tails.size == codes.size + 1
     invariant every from in at..tails.size { tails[from] == tail(codes, deletions, from) }
 
     tails[at] = tails[at + 1] ^ hash(codes[at], at - deletions)

@@ -152,35 +152,6 @@ spec fn is_furthest_edit<Symbol: Exact>(
   row == min(max(replaced, max(left, right + 1)), min(a.size, b.size - diagonal))
 }
 
-proof fn one_edit_gets_there<Symbol: Exact>(
-  a: [Symbol],
-  b: [Symbol],
-  edits: Int,
-  diagonal: Int,
-  left: Int,
-  here: Int,
-  right: Int,
-  from: Int,
-) {
-  require edits >= 1, is_possible(a, b, edits, diagonal)
-  require is_known(a, b, edits - 1, diagonal - 1, left)
-  require is_known(a, b, edits - 1, diagonal, here)
-  require is_known(a, b, edits - 1, diagonal + 1, right)
-  require is_furthest_edit(a, b, diagonal, left, here, right, from)
-  claim is_cell(a, b, diagonal, from) and cell(a, b, from, from + diagonal) <= edits
-
-  prove is_cell(a, b, diagonal, from)
-
-  if from == 0 or from + diagonal == 0 { return }
-  if from <= left {
-    diagonals_never_fall(a, b, diagonal - 1, from, left)
-  } else if from <= right + 1 {
-    diagonals_never_fall(a, b, diagonal + 1, from - 1, right)
-  } else if from <= here + 1 {
-    diagonals_never_fall(a, b, diagonal, from - 1, here)
-  }
-}
-
 proof fn next_frontier<Symbol: Exact>(
   a: [Symbol],
   b: [Symbol],
@@ -200,12 +171,14 @@ proof fn next_frontier<Symbol: Exact>(
   require is_slide(a, b, diagonal, from, to)
   claim is_frontier(a, b, edits, diagonal, to)
 
-  one_edit_gets_there(a, b, edits, diagonal, left, here, right, from)
   sliding_is_free(a, b, diagonal, from, to)
 
   // The next cell has unequal symbols, and each edit that leads to it starts beyond a frontier.
   beyond_frontier(a, b, edits - 1, diagonal - 1, left, to + 1)
   beyond_frontier(a, b, edits - 1, diagonal + 1, right, to)
   beyond_frontier(a, b, edits - 1, diagonal, here, to)
+
+  // A swap starts a row further back. If that's the frontier itself, `after_edit` has made the
+  // swap.
   beyond_frontier(a, b, edits - 1, diagonal, here, to - 1)
 }

@@ -68,9 +68,6 @@ spec fn has_children(
 proof fn same_child(codes: [Code], deletions: Int, parent: Fingerprint, at: Int) {
   require 0 < at < codes.size, codes[at] == codes[at - 1]
   claim child(codes, deletions, parent, at) == child(codes, deletions, parent, at - 1)
-
-  unfold tail(codes, deletions, at - 1)
-  unfold tail(codes, deletions + 1, at)
 }
 
 proof fn nothing_deleted(codes: [Code], end: Int, head: Fingerprint) {
@@ -114,12 +111,9 @@ proof fn next_level_lists(
   if leaves(codes, end - 1, deletions, head) {
     parent = head ^ tail(codes, deletions, end - 1)
     prove lists(level, parent, end - 1)
-    prove lists(next, child(codes, deletions, parent, end - 1), end)
-    prove child(codes, deletions, parent, end - 1) == head ^ tail(codes, deletions + 1, end)
   } else {
     shorter = head ^ exact_hash(codes[end - 1], end - 2 - deletions)
     next_level_lists(codes, deletions, level, next, end - 1, shorter)
-    prove shorter ^ tail(codes, deletions + 1, end - 1) == head ^ tail(codes, deletions + 1, end)
   }
 }
 
@@ -143,8 +137,6 @@ proof fn level_is_found(codes: [Code], deletions: Int, level: [Remainder], found
   require is_level(codes, deletions, level)
   require every remainder in level { found.has(remainder.fingerprint) }
   claim has_all(codes, deletions, found)
-
-  prove tail(codes, deletions, codes.size) == 0
 }
 
 proof fn all_deleted(codes: [Code], end: Int) {
@@ -158,8 +150,6 @@ proof fn all_deleted(codes: [Code], end: Int) {
 proof fn last_is_kept(codes: [Code], end: Int, size: Int, head: Fingerprint) {
   require 0 <= end < codes.size, leaves(codes, end, end - size, head)
   claim leaves(codes, end + 1, end - size, head ^ exact_hash(codes[end], size))
-
-  prove head ^ exact_hash(codes[end], size) ^ exact_hash(codes[end], size) == head
 }
 
 spec data Shared { size: Int, fingerprint: Fingerprint }
