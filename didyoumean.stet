@@ -64,6 +64,8 @@ pub type Dictionary<Symbol: Key + Copy + Owned> {
   longest: Size,
 }
   claim every id in 0..@entries.size { @entries.key_at(id).size <= @longest }
+
+  // Each entry is filed under all of its remainders, and nothing but entries is filed.
   claim every id in 0..@entries.size { is_spelled_in(@alphabet, @entries.key_at(id)) }
   claim every id in 0..@entries.size {
     is_filed(@index, id, codes_of(@alphabet, @entries.key_at(id)), @max_distance)
@@ -182,6 +184,7 @@ pub fn Dictionary.lookup(self, query: [Symbol], max_distance: Distance) -> List<
     }
   }
 
+  // The matches are in order.
   claim if succeeds {
     every at in 1..result.size { is_better(result[at - 1], result[at]) }
   }

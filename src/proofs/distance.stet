@@ -178,7 +178,6 @@ proof fn next_frontier<Symbol: Exact>(
   beyond_frontier(a, b, edits - 1, diagonal + 1, right, to)
   beyond_frontier(a, b, edits - 1, diagonal, here, to)
 
-  // A swap starts a row further back. If that's the frontier itself, `after_edit` has made the
-  // swap.
+  // A swap starts a row further back. If that's the frontier, `after_edit` has already made it.
   beyond_frontier(a, b, edits - 1, diagonal, here, to - 1)
 }
