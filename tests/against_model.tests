@@ -6,11 +6,11 @@ import ./model
 
 fn expect_same_matches(
   dictionary: Dictionary<u8>,
-  entries: [model.Entry],
+  entries: [model.Entry<u8>],
   query: [u8],
   limit: Int,
 ) {
-  rows: List<model.Row> = dictionary.lookup(query, limit)
+  rows: List<model.Row<u8>> = dictionary.lookup(query, limit)
     .map(found => (found.sequence, found.distance, found.frequency, found.id))
   expect rows == model.lookup(entries, query, limit)
 }
@@ -22,7 +22,7 @@ type Small = Int where 0 <= it <= 4
 type Step = add(Word, Small) | lookup(Word, Small)
 
 test "any adds and lookups agree with a plain list" (max_distance: Small, steps: List<Step>) {
-  var dictionary = Dictionary<u8>.new(max_distance), entries = List<model.Entry>()
+  var dictionary = Dictionary<u8>.new(max_distance), entries = List<model.Entry<u8>>()
   for step in steps {
     match step {
       :add(word, frequency) => {
@@ -44,7 +44,7 @@ test "any adds and lookups agree with a plain list" (max_distance: Small, steps:
 
 test "every short query agrees, in a dictionary of every short sequence" {
   max_distance = each(0..=3)
-  var dictionary = Dictionary<u8>.new(max_distance), entries = List<model.Entry>()
+  var dictionary = Dictionary<u8>.new(max_distance), entries = List<model.Entry<u8>>()
   for at, sequence in model.all_sequences("abc", 4).reversed() {
     dictionary.add(sequence, at % 3)
     _ = model.add(edit entries, sequence, at % 3)
@@ -74,7 +74,7 @@ fn misread(sequence: [u8], mistakes: Int, edit rng: random.Rng) -> List<u8> {
 test "misreadings of one long barcode agree" (seed: u64) {
   var rng = random.new(seed)
   barcode = List.filled_by(16, _ => "ACGT"[rng.below(4)])
-  var dictionary = Dictionary<u8>.new(3), entries = List<model.Entry>()
+  var dictionary = Dictionary<u8>.new(3), entries = List<model.Entry<u8>>()
   for at in 0..12 {
     sequence = misread(barcode, at % 4, edit rng)
     expect dictionary.add(sequence, 1) == model.add(edit entries, sequence, 1)

@@ -43,10 +43,14 @@ pub fn remainders(sequence: [u32], max_deletions: Int) -> Set<List<u32>> {
   all
 }
 
-pub data Entry { sequence: List<u8>, frequency: Int }
+pub data Entry<Symbol: Owned> { sequence: List<Symbol>, frequency: Int }
 
 // Adds an entry to a plain list, and returns where it is.
-pub fn add(edit entries: List<Entry>, sequence: [u8], frequency: Int) -> Int {
+pub fn add<Symbol: Equal + Copy + Owned>(
+  edit entries: List<Entry<Symbol>>,
+  sequence: [Symbol],
+  frequency: Int,
+) -> Int {
   for at, edit entry in entries {
     if entry.sequence == sequence {
       entry.frequency += frequency
@@ -59,11 +63,15 @@ pub fn add(edit entries: List<Entry>, sequence: [u8], frequency: Int) -> Int {
 }
 
 // A match's sequence, distance, frequency and position.
-pub type Row = (List<u8>, Int, Int, Int)
+pub type Row<Symbol> = (List<Symbol>, Int, Int, Int)
 
 // Measures the query against every entry.
-pub fn lookup(entries: [Entry], query: [u8], limit: Int) -> List<Row> {
-  var found = List<Row>()
+pub fn lookup<Symbol: Equal + Copy + Owned>(
+  entries: [Entry<Symbol>],
+  query: [Symbol],
+  limit: Int,
+) -> List<Row<Symbol>> {
+  var found = List<Row<Symbol>>()
   for at, entry in entries {
     edits = distance(query, entry.sequence)
     if edits <= limit { found.push((entry.sequence, edits, entry.frequency, at)) }

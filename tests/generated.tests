@@ -1,0 +1,99 @@
+// Compares the package with measuring every entry, on dictionaries that are large enough for the
+// index to grow, and whose entries vary in size, alphabet and frequency.
+
+import didyoumean { Dictionary }
+import random
+import ./model
+
+// Symbols are Ints, so that there can be more of them than a byte holds.
+data Shape { alphabet: Int, min_size: Int, max_size: Int, max_distance: Int, count: Int }
+
+fn Shape.sequence(self, edit rng: random.Rng) -> List<Int> {
+  List.filled_by(@min_size + rng.below(@max_size - @min_size + 1), _ => rng.below(@alphabet))
+}
+
+// Makes up to three mistakes, which may bring in one symbol that's outside the alphabet.
+fn Shape.mistype(self, sequence: [Int], edit rng: random.Rng) -> List<Int> {
+  var typed = copy sequence
+  for _ in 0..rng.below(4) {
+    at = rng.below(typed.size + 1)
+    match rng.below(4) {
+      0 if at < typed.size => _ = typed.remove(at)
+      1 if at < typed.size => typed[at] = rng.below(@alphabet + 1)
+      2 if at + 1 < typed.size => typed.swap(at, at + 1)
+      else => typed.insert(at, rng.below(@alphabet + 1))
+    }
+  }
+
+  typed
+}
+
+// Adds entries, of which some are near earlier ones, and looks up a few between the adds.
+fn expect_agreement(shape: Shape, frequencies: [Int], seed: u64) {
+  var rng = random.new(seed), entries = List<model.Entry<Int>>()
+  var dictionary = Dictionary<Int>.new(shape.max_distance)
+  for _ in 0..shape.count {
+    sequence = if entries.is_empty() or rng.below(4) > 0 {
+      shape.sequence(edit rng)
+    } else {
+      shape.mistype(entries[rng.below(entries.size)].sequence, edit rng)
+    }
+
+    frequency = frequencies[rng.below(frequencies.size)]
+    expect dictionary.add(sequence, frequency) == model.add(edit entries, sequence, frequency)
+    if rng.below(shape.count) >= 40 { continue }
+
+    query = shape.mistype(entries[rng.below(entries.size)].sequence, edit rng)
+    expected = model.lookup(entries, query, shape.max_distance)
+    for limit in 0..=shape.max_distance {
+      rows: List<model.Row<Int>> = dictionary.lookup(query, limit)
+        .map(found => (found.sequence, found.distance, found.frequency, found.id))
+      expect rows == expected.filter(row => row.1 <= limit)
+    }
+  }
+
+  for entry in entries {
+    expect dictionary.frequency(entry.sequence) == entry.frequency
+  }
+}
+
+test "short, crowded entries agree" {
+  shape = Shape { alphabet: 5, min_size: 0, max_size: 6, max_distance: each(0..=3), count: 800 }
+  expect_agreement(shape, [0, 1, 2], 1)
+}
+
+test "entries of about a barcode's size agree" {
+  shape = Shape { alphabet: 4, min_size: 14, max_size: 18, max_distance: each(1..=3), count: 300 }
+  expect_agreement(shape, [1], 2)
+}
+
+test "long entries agree" {
+  shape = Shape { alphabet: 3, min_size: 28, max_size: 40, max_distance: 2, count: 80 }
+  expect_agreement(shape, [1, 5], 3)
+}
+
+test "large alphabets agree" {
+  alphabet = each(31, 40, 256, 3000)
+  shape = Shape { alphabet, min_size: 1, max_size: 7, max_distance: 2, count: 400 }
+  expect_agreement(shape, [1, 5], 4)
+}
+
+test "huge frequencies are ranked as small ones are" {
+  huge = 1 << each(31, 50, 52, 53, 54, 55, 56)
+  shape = Shape { alphabet: 4, min_size: 3, max_size: 6, max_distance: 2, count: 200 }
+  expect_agreement(shape, [0, 1, huge - 1, huge], 5)
+}
+
+type Tiny = Int where 0 <= it <= 3
+
+test "any small shape agrees" (seed: u64, symbols: Tiny, size: Tiny, max_distance: Tiny) {
+  shape = Shape {
+    alphabet: 1 + symbols,
+    min_size: 5 * size,
+    max_size: 5 * size + 3,
+    max_distance,
+    count: 8,
+  }
+
+  expect_agreement(shape, [0, 1], seed)
+}
