@@ -3,7 +3,7 @@
 // This is nearly all of a dictionary's memory. Most fingerprints have only one entry, so a Map with
 // a List for each would be mostly overhead. Here several fingerprints share each List instead.
 
-import ./remainders { Fingerprint }
+type Fingerprint = u32
 
 // An entry's position in the dictionary.
 pub type EntryId = u32

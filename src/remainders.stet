@@ -1,159 +1,95 @@
 // Lists what remains of a sequence after a few deletions.
 //
-// A remainder is never built. It's known by its fingerprint, which is the XOR of one hash for each
-// of its symbols and that symbol's position, so a fingerprint takes constant time however long the
-// sequence is. Two remainders may share one. That only gives a lookup another candidate to measure.
+// A remainder is never built. It's known by its fingerprint, which is the sum of each symbol's code
+// times a power of `base` for its position. Deleting a symbol divides the rest of that sum by
+// `base`, so a fingerprint takes one addition however long the sequence is. Two remainders may
+// share one. That only gives a lookup another candidate to measure.
 
-part proofs/remainders
-
-import splitmix
-import ./distance
-
-// A number that stands for a symbol. Equal symbols have the same one.
+// A number that stands for a symbol. Equal symbols have the same one, and none has 0.
 pub type Code = u32
-pub type Fingerprint = u32
 
-// A remainder whose deletions were all before `from`. Any further ones are made from there on, so
-// that the same ones aren't made again in another order.
-data Remainder { fingerprint: Fingerprint, from: Size }
+// Only the high bits depend on every bit of every code, so those are the ones to use.
+pub type Fingerprint = u64
 
-// Returns the fingerprint of every remainder with at most this many deletions, which includes the
-// whole sequence. One that's left by different deletions may be listed more than once.
-pub fn fingerprints(codes: [Code], max_deletions: Int) -> List<Fingerprint> {
-  claim every fingerprint: Fingerprint {
-    if has_remainder(codes, max_deletions, fingerprint) { result.has(fingerprint) }
+const base: u64 = 0xd134_2543_de82_ef95
+const inverse: u64 = 0x572b_5ee7_7a54_e3bd
+
+expect base *% inverse == 1
+
+// Equal symbols in a row. Deleting any one of them leaves the same remainder.
+data Run { change: Fingerprint, size: Size }
+
+// A remainder that may lose more symbols. It only loses them from `run` on, so that the same
+// deletions aren't made again in another order. `used` of that run's symbols are already gone.
+data Partial { changes: Fingerprint, run: Size, used: Size }
+
+// Adds to `found` the fingerprint of every remainder that has from `fewest` to `most` deletions.
+// One that's left by different deletions may be listed more than once. Those with just `most`
+// deletions come last, and the result is where they start.
+pub fn list(codes: [Code], fewest: Int, most: Int, edit found: List<Fingerprint>) -> Size {
+  require most >= 0
+
+  var runs = List<Run>(), whole: Fingerprint = 0, power = base, run_count = 0
+  runs.grow_to(codes.size, Run { change: 0, size: 0 })
+  for at, code in codes {
+    before = whole
+    whole +%= code *% power
+    power *%= base
+    run_count += Int(at == 0 or code != codes[at - 1])
+    edit run = runs[run_count - 1]
+    run = Run { change: before -% whole *% inverse, size: run.size + 1 }
   }
 
-  var tails = tail_fingerprints(codes, 0)
-  var level: List<Remainder> = [Remainder { fingerprint: tails[0], from: 0 }]
-  var found: List<Fingerprint> = [tails[0]]
-  proof first_level(codes, level)
-  for deletions in 0..min(max_deletions, codes.size) {
-    // The level has every remainder with just this many deletions.
-    invariant are_tails(codes, deletions, tails) and is_level(codes, deletions, level)
-    invariant every fewer in 0..deletions + 1 { has_all(codes, fewer, found) }
+  runs.truncate(run_count)
 
-    moved_tails = tail_fingerprints(codes, deletions + 1)
-    level = delete_one_more(codes, level, tails, moved_tails, proof_only(deletions))
-    tails = moved_tails
-    found.append(level.map(remainder => remainder.fingerprint))
-    proof level_is_found(codes, deletions + 1, level, found)
+  // After k deletions, a fingerprint is whole * inverse^k plus a change for each deletion. The
+  // symbols of a later one have already moved left, so its change is scaled by `inverse` too.
+  var level: List<Partial> = [Partial { changes: 0, run: 0, used: 0 }]
+  for deletions in 0..min(most, codes.size + 1) {
+    if deletions >= fewest {
+      for partial in level { found.push(whole +% partial.changes) }
+    }
+
+    whole *%= inverse
+    if deletions + 1 == most { return finish(level, runs, whole, edit found) }
+    level = delete_one_more(level, runs)
+    for edit run in runs { run.change *%= inverse }
   }
 
-  found
+  start = found.size
+  if most == 0 { found.push(whole) }
+  start
 }
 
-// Deleting a symbol moves the rest of the sequence one place to the left. So the tail that starts
-// at that symbol leaves the fingerprint, and the next tail enters it in its new place.
-fn delete_one_more(
-  codes: [Code],
-  level: [Remainder],
-  tails: [Fingerprint],
-  moved_tails: [Fingerprint],
-  deletions: ProofOnly<Size>,
-) -> List<Remainder> {
-  proved require are_tails(codes, deletions, tails), are_tails(codes, deletions + 1, moved_tails)
-  proved require is_level(codes, deletions, level)
-  claim is_level(codes, deletions + 1, result)
-
-  var next = List<Remainder>()
-  for done, remainder in level {
-    invariant every parent in level[..done] {
-      has_children(codes, deletions, parent, codes.size, next)
-    }
-
-    for at in remainder.from..codes.size {
-      invariant every parent in level[..done] {
-        has_children(codes, deletions, parent, codes.size, next)
-      }
-
-      invariant has_children(codes, deletions, remainder, at, next)
-
-      proof if at > remainder.from and codes[at] == codes[at - 1] {
-        same_child(codes, deletions, remainder.fingerprint, at)
-      }
-
-      // Any symbol in a run of equal ones leaves the same remainder as the first does.
-      if at > remainder.from and codes[at] == codes[at - 1] { continue }
-      fingerprint = remainder.fingerprint ^ tails[at] ^ moved_tails[at + 1]
-      next.push(Remainder { fingerprint, from: at + 1 })
+fn delete_one_more(level: [Partial], runs: [Run]) -> List<Partial> {
+  var next = List<Partial>()
+  next.reserve(runs.size)
+  for partial in level {
+    for at in partial.run..runs.size {
+      used = if at == partial.run { partial.used + 1 } else { 1 }
+      is_spent = used == runs[at].size
+      next.push(Partial {
+        changes: partial.changes +% runs[at].change,
+        run: at + Int(is_spent),
+        used: if is_spent { 0 } else { used },
+      })
     }
   }
 
-  proof next_level(codes, deletions, level, next)
   next
 }
 
-// Returns what each codes[at..] adds to a fingerprint, when this many symbols before it are gone.
-fn tail_fingerprints(codes: [Code], deletions: Size) -> List<Fingerprint> {
-  claim are_tails(codes, deletions, result)
-
-  var tails = List.filled(codes.size + 1, Fingerprint(0))
-  for at in reverse 0..codes.size {
-    invariant every from in at..tails.size { tails[from] == tail(codes, deletions, from) }
-
-    tails[at] = tails[at + 1] ^ hash(codes[at], at - deletions)
+// Makes the last deletion, which is where most of the remainders come from.
+fn finish(
+  level: [Partial],
+  runs: [Run],
+  whole: Fingerprint,
+  edit found: List<Fingerprint>,
+) -> Size {
+  start = found.size
+  for partial in level {
+    for run in runs[partial.run..] { found.push(whole +% partial.changes +% run.change) }
   }
 
-  tails
-}
-
-fn hash(code: Code, position: Int) -> Fingerprint {
-  u32.wrap(splitmix.mix(((u64.wrap(position) <<% 32) | code) +% splitmix.increment))
-}
-
-// The claims above, and the dictionary's, are written in terms of these definitions.
-
-// Whether exactly this many deletions from codes[..end] can leave a remainder with this
-// fingerprint.
-pub spec fn leaves(codes: [Code], end: Int, deletions: Int, fingerprint: Fingerprint) -> Bool {
-  require 0 <= end <= codes.size
-  decreases end
-  claim if result { 0 <= deletions <= end }
-
-  if deletions < 0 or deletions > end { return false }
-  if end == 0 { return fingerprint == 0 }
-  leaves(codes, end - 1, deletions - 1, fingerprint)
-    or leaves(
-      codes,
-      end - 1,
-      deletions,
-      fingerprint ^ exact_hash(codes[end - 1], end - 1 - deletions),
-    )
-}
-
-// Whether at most this many deletions can leave a remainder with this fingerprint.
-pub spec fn has_remainder(codes: [Code], max_deletions: Int, fingerprint: Fingerprint) -> Bool {
-  any deletions in 0..max_deletions + 1 { leaves(codes, codes.size, deletions, fingerprint) }
-}
-
-// Whether the equal symbols of two sequences have equal codes.
-pub spec fn codes_agree<Symbol: Exact>(
-  a: [Symbol],
-  b: [Symbol],
-  a_codes: [Code],
-  b_codes: [Code],
-) -> Bool {
-  a_codes.size == a.size and b_codes.size == b.size and every i in 0..a.size {
-    every j in 0..b.size {
-      if a[i] == b[j] { a_codes[i] == b_codes[j] }
-    }
-  }
-}
-
-// The fact that the index rests on: if two sequences are within a limit, then no more than that
-// many deletions from each leave the same remainder.
-pub spec fn shared_fingerprint<Symbol: Exact>(
-  a: [Symbol],
-  b: [Symbol],
-  a_codes: [Code],
-  b_codes: [Code],
-  limit: Int,
-) -> Fingerprint {
-  opaque
-
-  require codes_agree(a, b, a_codes, b_codes), distance.between(a, b) <= limit
-  claim has_remainder(a_codes, limit, result) and has_remainder(b_codes, limit, result)
-
-  shared(a, b, a_codes, b_codes, a.size, b.size).fingerprint
+  start
 }

@@ -2,22 +2,41 @@ import ../tests/model
 
 fn codes_of(letters: [u8]) -> List<Code> { letters.map(letter => Code(letter)) }
 
+fn fingerprints(codes: [Code], most: Int) -> List<Fingerprint> {
+  var found = List<Fingerprint>()
+  _ = list(codes, 0, most, edit found)
+  found
+}
+
 fn whole_fingerprint(codes: [Code]) -> Fingerprint { fingerprints(codes, 0)[0] }
 
 test "the fingerprints are those of the remainders, each taken as a sequence of its own" {
+  most = each(0..=3)
+  fewest = each(0..=most)
   for letters in model.all_sequences("abc", 5) {
     codes = codes_of(letters)
-    for max_deletions in 0..=3 {
-      expected = model.remainders(codes, max_deletions).map(whole_fingerprint)
-      expect Set.of(fingerprints(codes, max_deletions)) == Set.of(expected)
+    var shallow = Set<Fingerprint>(), deepest = Set<Fingerprint>()
+    for remainder in model.remainders(codes, most) {
+      deletions = codes.size - remainder.size
+      if deletions == most {
+        deepest.add(whole_fingerprint(remainder))
+      } else if deletions >= fewest {
+        shallow.add(whole_fingerprint(remainder))
+      }
     }
+
+    var found: List<Fingerprint> = [99]
+    start = list(codes, fewest, most, edit found)
+    expect found[0] == 99
+      and Set.of(found[1..start]) == shallow
+      and Set.of(found[start..]) == deepest
   }
 }
 
 // Shared fingerprints wouldn't make an answer wrong, so no other test would notice a weak hash.
-test "short sequences all have different fingerprints" {
-  sequences = model.all_sequences([0, 1, 2, 3], 6)
-  expect Set.of(sequences.map(letters => whole_fingerprint(codes_of(letters)))).size
+test "short sequences all have different fingerprints, even in their high halves" {
+  sequences = model.all_sequences([1, 2, 3, 4], 6)
+  expect Set.of(sequences.map(letters => whole_fingerprint(codes_of(letters)) >> 32)).size
     == sequences.size
 }
 
@@ -26,5 +45,5 @@ test "a run of one symbol has one remainder of each size, whatever the limit" {
 }
 
 test "a long sequence takes time in proportion to its remainders" {
-  expect fingerprints(List.filled_by(200_000, at => Code(at % 4)), 1).size == 200_001
+  expect fingerprints(List.filled_by(200_000, at => Code(1 + at % 4)), 1).size == 200_001
 }

@@ -1,6 +1,6 @@
 // Compares the package, as its users see it, with measuring the query against every entry.
 
-import didyoumean { Dictionary, DistanceTooLarge }
+import didyoumean { Dictionary, DistanceTooLarge, FrequencyOverflow, Match }
 import random
 import ./model
 
@@ -108,4 +108,28 @@ test "an accented letter is one Char, but two bytes" {
   by_byte.add("café", 1)
   expect by_char.lookup("cafe".char_list(), 2).map(found => found.distance) == [1]
   expect by_byte.lookup("cafe", 2).map(found => found.distance) == [2]
+}
+
+test "an add changes just its own entry, or nothing if the total would overflow" (
+  adds: List<(Word, Small)>,
+) {
+  frequencies = [0, 1, 2, Int.max_value() - 1, Int.max_value()]
+  var dictionary = Dictionary<u8>.new(2), entries = List<model.Entry<u8>>()
+  for (word, choice) in adds.first_items(40) {
+    sequence = word.map(letter => u8(letter))
+    frequency = frequencies[choice]
+    before = entries.first_where(entry => entry.sequence == sequence)?.frequency
+    expect dictionary.frequency(sequence) == before
+    if (before else 0) > Int.max_value() - frequency {
+      expect dictionary.add(sequence, frequency) fails FrequencyOverflow {}
+    } else {
+      expect dictionary.add(sequence, frequency) == model.add(edit entries, sequence, frequency)
+    }
+
+    expect dictionary.size() == entries.size and dictionary.max_distance == 2
+    for id, entry in entries {
+      expect dictionary.lookup(entry.sequence, 0)
+        == [Match { sequence: entry.sequence, distance: 0, frequency: entry.frequency, id }]
+    }
+  }
 }
