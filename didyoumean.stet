@@ -11,8 +11,9 @@
 pub module
 
 import ./src/distance
-import ./src/index { EntryId, Index }
-import ./src/remainders { Code, Fingerprint }
+import ./src/index { Index }
+import ./src/shard { EntryId }
+import ./src/remainders { Code }
 
 // A number of edits. An insertion, a deletion, a substitution and a swap of two adjacent symbols
 // are one edit each, and no symbol is edited twice (optimal string alignment).
@@ -55,9 +56,6 @@ pub type Dictionary<Symbol: Key + Copy + Owned> {
   entries: Map<List<Symbol>, Frequency>,
   alphabet: Map<Symbol, ()>,
   index: Index,
-
-  // The size of the longest entry.
-  longest: Size,
 }
 
 // Makes an empty dictionary, whose lookups may ask for up to `max_distance` edits.
@@ -68,7 +66,7 @@ pub type Dictionary<Symbol: Key + Copy + Owned> {
 pub fn Dictionary.new(max_distance: Distance) -> Dictionary<Symbol> {
   tested claim result.size() == 0 and result.max_distance == max_distance
 
-  Dictionary { max_distance, entries: Map(), alphabet: Map(), index: Index.new(), longest: 0 }
+  Dictionary { max_distance, entries: Map(), alphabet: Map(), index: Index.new(max_distance) }
 }
 
 // Returns the number of entries.
@@ -95,9 +93,8 @@ pub fn Dictionary.add(edit self, sequence: [Symbol], frequency: Frequency) -> ig
 
   id = @entries.size
   extend_alphabet(edit @alphabet, sequence)
-  @index.add(EntryId(id), fingerprints(encode(@alphabet, sequence), @max_distance))
+  @index.add(EntryId(id), encode(@alphabet, sequence))
   @entries[sequence] = frequency
-  @longest = max(@longest, sequence.size)
   id
 }
 
@@ -111,11 +108,12 @@ pub fn Dictionary.lookup(self, query: [Symbol], max_distance: Distance) -> List<
     fail DistanceTooLarge { requested: max_distance, max_distance: @max_distance }
   }
 
-  // A very long query has a vast number of remainders, and none of them is short enough to match.
-  if query.size - max_distance > @longest { return [] }
+  if not @index.has_size_near(query.size, max_distance) { return [] }
 
-  probes = fingerprints(encode(@alphabet, query), max_distance)
-  candidates = @index.candidates(probes)
+  var candidates = List<EntryId>()
+  gather(@index, encode(@alphabet, query), max_distance, edit candidates)
+  candidates.sort()
+  candidates.dedup()
 
   // Entries are scattered in memory, and waiting for all of them at once is quicker than in turn.
   for id in candidates { @entries.key_at(id).prefetch(0) }
@@ -144,10 +142,8 @@ fn encode<Symbol: Key>(alphabet: Map<Symbol, ()>, sequence: [Symbol]) -> List<Co
   sequence.map(symbol => Code(1 + (alphabet.position(symbol) else alphabet.size)))
 }
 
-fn fingerprints(codes: [Code], max_deletions: Distance) -> List<u32> {
-  var found = List<Fingerprint>()
-  _ = remainders.list(codes, 0, max_deletions, edit found)
-  found.map(fingerprint => u32(fingerprint >> 32))
+simd fn gather(filed: Index, codes: [Code], limit: Distance, edit candidates: List<EntryId>) {
+  filed.search(codes, limit, id => candidates.push(id))
 }
 
 // These definitions are for stating what a dictionary holds and what a lookup returns.

@@ -1,150 +1,106 @@
-// Finds the entries that were filed under a fingerprint.
+// Finds the entries that share a remainder with a query.
 //
-// This is nearly all of a dictionary's memory. Most fingerprints have only one entry, so a Map with
-// a List for each would be mostly overhead. Here several fingerprints share each List instead.
+// If a query of n symbols and an entry of m are within d edits, they share a remainder of exactly
+// max(n, m) - d symbols, or the empty one. So one of the two loses all d, and a lookup skips the
+// pairs in which neither does.
 
-type Fingerprint = u32
+import ./remainders { Code, Fingerprint }
+import ./shard { EntryId, RemainderKey, Shard, Spill, deep_bit }
 
-// An entry's position in the dictionary.
-pub type EntryId = u32
+const shard_count = 4
 
 // The buckets are doubled when they hold more postings than this on average.
-const max_load = 24
+const max_load = 12
 
-data Posting { fingerprint: Fingerprint, id: EntryId }
+// How many buckets are being loaded while one is read. Waiting for memory is most of the work.
+const lookahead = 24
 
-pub type Index { buckets: List<List<Posting>>, posting_count: i128 }
-  claim @buckets.size.is_power_of_two()
+pub type Index {
+  max_distance: Int where it >= 0,
+  shards: [Shard; shard_count],
+  posting_count: Size = 0,
 
-pub fn Index.new() -> Index {
-  claim every fingerprint: Fingerprint {
-    every id: EntryId { not result.has(fingerprint, id) }
-  }
-
-  Index { buckets: [[]], posting_count: 0 }
+  // The sizes of the shortest entry and the longest.
+  shortest: Int = Int.max_value(),
+  longest: Size = 0,
 }
 
-// Files a new entry under each of its fingerprints.
-pub fn Index.add(edit self, id: EntryId, fingerprints: [Fingerprint]) {
-  claim every fingerprint: Fingerprint {
-    every other: EntryId {
-      @has(fingerprint, other)
-        == ((old self).has(fingerprint, other) or (other == id and fingerprints.has(fingerprint)))
-    }
-  }
+pub fn Index.new(max_distance: Int) -> Index {
+  require max_distance >= 0
 
+  Index { max_distance, shards: [Shard.new(), Shard.new(), Shard.new(), Shard.new()] }
+}
+
+// Whether any entry's size is within the limit of this one. A very long query has a vast number of
+// remainders, so ask this first.
+pub fn Index.has_size_near(self, size: Size, limit: Int) -> Bool {
+  size - @longest <= limit and @shortest - size <= limit
+}
+
+// Files a new entry under each of its remainders.
+pub fn Index.add(edit self, id: EntryId, codes: [Code]) {
+  var fingerprints = List<Fingerprint>()
+  deep_start = remainders.list(codes, 0, @max_distance, edit fingerprints)
+  @shortest = min(@shortest, codes.size)
+  @longest = max(@longest, codes.size)
   @posting_count += fingerprints.size
-  while @posting_count > max_load * @buckets.size {
-    decreases @posting_count - @buckets.size
-
-    double(edit @buckets)
-  }
-
-  @prefetch(fingerprints)
-  for done, fingerprint in fingerprints {
-    invariant every posting: Posting {
-      holds(@buckets, posting)
-        == (holds(old @buckets, posting)
-          or (posting.id == id and fingerprints[..done].has(posting.fingerprint)))
+  for edit part in @shards {
+    while @posting_count > max_load * shard_count * part.bucket_count() and part.can_double() {
+      part.double()
     }
 
-    @buckets[bucket_of(fingerprint, @buckets.size)].push(Posting { fingerprint, id })
-  }
-}
-
-// Returns each entry that's filed under any of the fingerprints, once, in the order of their ids.
-pub fn Index.candidates(self, fingerprints: [Fingerprint]) -> List<EntryId> {
-  claim every id: EntryId {
-    result.has(id) == any fingerprint in fingerprints { @has(fingerprint, id) }
+    part.make_room_for(id)
   }
 
-  claim every later in 0..result.size {
-    every earlier in 0..later { result[earlier] < result[later] }
-  }
-
-  @prefetch(fingerprints)
-  var ids = List<EntryId>()
-  for done, fingerprint in fingerprints {
-    invariant every id: EntryId {
-      ids.has(id) == any earlier in fingerprints[..done] { @has(earlier, id) }
-    }
-
-    spec before = ids
-    bucket = @buckets[bucket_of(fingerprint, @buckets.size)]
-    for at, posting in bucket {
-      invariant every id: EntryId {
-        ids.has(id) == (before.has(id) or bucket[..at].has(Posting { fingerprint, id }))
-      }
-
-      if posting.fingerprint == fingerprint { ids.push(posting.id) }
-    }
-  }
-
-  ids.sort()
-  ids.dedup()
-  ids
-}
-
-// Starts loading all of the buckets, so that the waits for memory overlap.
-fn Index.prefetch(self, fingerprints: [Fingerprint]) {
-  for fingerprint in fingerprints {
-    bucket = @buckets[bucket_of(fingerprint, @buckets.size)]
-    bucket.prefetch(0)
-    bucket.prefetch(bucket.size - 1)
+  for fingerprint in fingerprints.first_items(lookahead) { @prefetch(fingerprint) }
+  for at, fingerprint in fingerprints {
+    if fingerprints.get(at + lookahead) is some(later) { @prefetch(later) }
+    @shards[shard_of(fingerprint)].add(
+      key_of(fingerprint),
+      if at < deep_start { 0 } else { deep_bit },
+      id,
+    )
   }
 }
 
-fn bucket_of(fingerprint: Fingerprint, bucket_count: Size) -> Size {
-  claim if bucket_count.is_power_of_two() { result == Int(fingerprint) % bucket_count }
+// Calls `meet` with every entry that's within the limit of the query, and with some that aren't.
+// It may meet one several times.
+pub inline fn Index.search(self, query: [Code], limit: Int, meet: fn(EntryId)) {
+  require 0 <= limit <= @max_distance
 
-  Int(fingerprint) & (bucket_count - 1)
-}
+  // A query that loses fewer than `limit` symbols is only near entries that are longer than it.
+  var probes = List<Fingerprint>()
+  probes.reserve(128)
+  fewest = min(limit - max(@longest - query.size, 0), query.size)
+  var deep_start = remainders.list(query, fewest, limit, edit probes)
+  if limit > query.size {
+    // The empty remainder is the last, and is shared with entries of any size up to the limit.
+    deep_start = probes.size - 1
+  } else if query.size < @shortest {
+    // One that loses them all is only near entries that are no longer than it.
+    probes.truncate(deep_start)
+  }
 
-// Splits the buckets one at a time, so that there's never a second copy of the whole index.
-fn double(edit buckets: List<List<Posting>>) {
-  proved require buckets.size.is_power_of_two()
-  claim buckets.size == 2 * old buckets.size and buckets.size.is_power_of_two()
-  claim every posting: Posting { holds(buckets, posting) == holds(old buckets, posting) }
-
-  half = buckets.size
-  for at in 0..half {
-    invariant buckets.size == half + at
-    invariant every later in at..half { buckets[later] == (old buckets)[later] }
-    invariant every posting: Posting {
-      Int(posting.fingerprint) % half >= at
-        or is_in(buckets, Int(posting.fingerprint) % (2 * half), posting)
-          == holds(old buckets, posting)
-    }
-
-    // A posting either stays where it is, or moves to the new bucket.
-    prove every fingerprint: Fingerprint {
-      Int(fingerprint) % (2 * half) == Int(fingerprint) % half
-        or Int(fingerprint) % (2 * half) == Int(fingerprint) % half + half
-    }
-
-    buckets.push(buckets[at].filter(posting => bucket_of(posting.fingerprint, 2 * half) != at))
-    buckets[at].retain(posting => bucket_of(posting.fingerprint, 2 * half) == at)
-    prove every posting: Posting {
-      buckets[half + at].has(posting)
-        == ((old buckets)[at].has(posting) and Int(posting.fingerprint) % (2 * half) != at)
-    }
-
-    prove every posting: Posting {
-      buckets[at].has(posting)
-        == ((old buckets)[at].has(posting) and Int(posting.fingerprint) % (2 * half) == at)
+  // Below the largest distance no deep posting matters. At it, a shallow probe needs a deep one.
+  is_largest = limit == @max_distance
+  depth = if is_largest { deep_bit } else { 0 }
+  var spills = List<(Size, Spill)>()
+  for probe in probes.first_items(lookahead) { @prefetch(probe) }
+  for at, probe in probes {
+    if probes.get(at + lookahead) is some(later) { @prefetch(later) }
+    depth_mask = if is_largest and at >= deep_start { 0 } else { deep_bit }
+    if @shards[shard_of(probe)].search(key_of(probe), depth, depth_mask, meet) is some(spill) {
+      spills.push((shard_of(probe), spill))
     }
   }
+
+  for (part, spill) in spills { @shards[part].search_spill(spill, meet) }
 }
 
-// Whether an entry is filed under a fingerprint.
-pub spec fn Index.has(self, fingerprint: Fingerprint, id: EntryId) -> Bool {
-  holds(@buckets, Posting { fingerprint, id })
+fn Index.prefetch(self, fingerprint: Fingerprint) {
+  @shards[shard_of(fingerprint)].prefetch(key_of(fingerprint))
 }
 
-spec fn holds(buckets: [List<Posting>], posting: Posting) -> Bool {
-  buckets.size > 0 and is_in(buckets, Int(posting.fingerprint) % buckets.size, posting)
-}
+fn key_of(fingerprint: Fingerprint) -> RemainderKey { u32(fingerprint >> 32) }
 
-spec fn is_in(buckets: [List<Posting>], at: Int, posting: Posting) -> Bool {
-  0 <= at < buckets.size and buckets[at].has(posting)
-}
+fn shard_of(fingerprint: Fingerprint) -> Size { Int((fingerprint >> 30) % shard_count) }

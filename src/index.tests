@@ -1,39 +1,32 @@
-test "an entry is found once, however many fingerprints it shares with the query" {
-  var index = Index.new()
-  index.add(0, [5, 6, 5])
-  index.add(1, [7])
-  index.add(2, [6, 5])
-  expect index.candidates([6, 5, 6]) == [0, 2]
-  expect index.candidates([8]) == []
+fn index_of(max_distance: Int, words: [Str]) -> Index {
+  var index = Index.new(max_distance)
+  for id, word in words { index.add(EntryId(id), codes_of(word)) }
+  index
 }
 
-test "the candidates are the entries that share a fingerprint" (
-  entries: List<List<u8>>,
-  query: List<u8>,
-) {
-  var index = Index.new()
-  for id, entry in entries { index.add(EntryId(id), entry.map(n => Fingerprint(n))) }
+fn codes_of(word: Str) -> List<Code> { word.bytes.map(letter => Code(letter)) }
 
-  var expected = List<EntryId>()
-  for id, entry in entries {
-    if entry.any(n => query.has(n)) { expected.push(EntryId(id)) }
-  }
+fn candidates(index: Index, query: Str, limit: Int) -> List<EntryId> {
+  var ids = Set<EntryId>()
+  index.search(codes_of(query), limit, id => { ids.add(id) })
+  ids.keys().sorted()
+}
 
-  expect index.candidates(query.map(n => Fingerprint(n))) == expected
+test "the candidates are the entries that share a remainder" {
+  index = index_of(2, ["abcd", "cdxy", "wxyz", "abcdef", "ab", "abcdefg"])
+  expect candidates(index, "abcd", 2) == [0, 1, 3, 4]
+}
+
+// Extra candidates wouldn't make an answer wrong, so no other test would notice them.
+test "a lookup below the largest distance meets no entry by its deepest remainders" {
+  index = index_of(2, ["abcd", "abcxy", "abcdxy", "abcx"])
+  expect candidates(index, "abcd", 1) == [0, 3]
 }
 
 test "nothing is lost as the buckets are doubled, even several times for one entry" {
-  var index = Index.new()
-  for id in 0..500 {
-    index.add(EntryId(id), [Fingerprint(id), Fingerprint(id + 1)])
-  }
-
-  index.add(500, List.filled_by(10_000, n => Fingerprint(1000 + n)))
-
-  expect index.buckets.all(bucket => bucket.size <= 2 * max_load)
-  for id in 1..500 {
-    expect index.candidates([Fingerprint(id)]) == [EntryId(id - 1), EntryId(id)]
-  }
-
-  for n in 1000..11_000 { expect index.candidates([Fingerprint(n)]) == [500] }
+  long = "abcdefghijklmnopqrstuvwxyz".repeat(4)
+  index = index_of(2, ["cat", long, "dog"])
+  expect index.shards.all(part => part.bucket_count() >= 64)
+  expect candidates(index, "cut", 1) == [0]
+  expect candidates(index, long[2..], 2).has(1)
 }

@@ -1,0 +1,240 @@
+// One part of the index: a hash table whose buckets are each one cache line.
+//
+// A posting is a single u32, which holds an entry's id and as much of the remainder's key as there
+// is room for. From its highest bit down, it has:
+//
+//     the deep bit | the tag, which is the key's next bits after the bucket's number | the id
+//
+// When the table doubles, each tag's lowest bit picks the posting's new bucket, and then becomes
+// part of the id. So nothing is hashed again, and there's room for twice as many entries.
+
+import masks
+
+// An entry's position in the dictionary.
+pub type EntryId = u32
+
+// The part of a fingerprint that a shard files a remainder by.
+pub type RemainderKey = u32
+
+type Posting = u32
+
+// Set in the postings of remainders that have as many deletions as the dictionary allows.
+pub const deep_bit: u32 = 1 << 31
+
+// The last slot is the number of postings. If they don't all fit in the others, the slot before it
+// says where in `spilled` the rest of them start.
+type Bucket = [u32; 16]
+
+const count_slot = 15
+const spill_slot = 14
+
+const chunk_size = 8
+type Chunk = [Posting; chunk_size]
+
+type Bits = Int where 0 <= it <= 32
+
+pub type Shard {
+  buckets: List<Bucket> = [[0; 16], [0; 16]],
+  bucket_bits: Bits = 1,
+  id_bits: Bits = 0,
+
+  // A bucket's extra postings are in consecutive chunks, whose number is a power of two.
+  spilled: List<Chunk> = [],
+
+  // free[k] has the starts of unused stretches of 2^k chunks.
+  free: List<List<u32>> = [],
+}
+
+pub fn Shard.new() -> Shard { Shard {} }
+
+// Selects the postings whose bits under `mask` are those of `label`.
+pub data Filter { label: u32, mask: u32 }
+
+// The chunks of a bucket that a search has still to read.
+pub data Spill { start: u32, count: u32, filter: Filter }
+
+pub fn Shard.bucket_count(self) -> Size { @buckets.size }
+
+pub fn Shard.prefetch(self, key: RemainderKey) { @buckets.prefetch(@bucket_of(key)) }
+
+// Files an entry under a key. `depth` is `deep_bit` or 0.
+pub inline fn Shard.add(edit self, key: RemainderKey, depth: u32, id: EntryId) {
+  require id <= @id_mask()
+
+  @put(@bucket_of(key), @label(key, depth) | id)
+}
+
+// Calls `meet` with each entry in the key's bucket that may have been filed under that key, and
+// with this depth if `depth_mask` is `deep_bit`. If there are more to read, it starts to load them,
+// and returns what `search_spill` needs.
+pub inline fn Shard.search(
+  self,
+  key: RemainderKey,
+  depth: u32,
+  depth_mask: u32,
+  meet: fn(EntryId),
+) -> Spill? {
+  bucket = @buckets[@bucket_of(key)]
+  id_mask = @id_mask()
+  filter = Filter { label: @label(key, depth), mask: (~deep_bit | depth_mask) & ~id_mask }
+  count = bucket[count_slot]
+  inside = if count <= count_slot { count } else { spill_slot }
+  var found = u64(masks.bitmask_x16(k => filter.accepts(bucket[k]))) & ((u64(1) << inside) - 1)
+  while found != 0 {
+    meet(bucket[masks.first_set_bit(found)] & id_mask)
+    found = masks.clear_first_set_bit(found)
+  }
+
+  if count <= count_slot { return none }
+  spill = Spill { start: bucket[spill_slot], count: count - spill_slot, filter }
+  for at in 0..min(Int(spill.count).ceil_div(chunk_size), 8) by 2 {
+    @spilled.prefetch(spill.start + at)
+  }
+
+  spill
+}
+
+pub inline fn Shard.search_spill(self, spill: Spill, meet: fn(EntryId)) {
+  id_mask = @id_mask()
+  for at in 0..Int(spill.count).ceil_div(chunk_size) {
+    chunk = @spilled[spill.start + at]
+    var found: u32 = 0
+    for k in 0..chunk_size {
+      found |= if spill.filter.accepts(chunk[k]) { u32(1) << k } else { 0 }
+    }
+
+    found &= (u32(1) << min(spill.count - at * chunk_size, chunk_size)) - 1
+    while found != 0 {
+      meet(chunk[found.trailing_zeros()] & id_mask)
+      found &= found - 1
+    }
+  }
+}
+
+// Whether the tags have a bit left for `double`.
+pub fn Shard.can_double(self) -> Bool { @id_bits < 31 }
+
+// Doubles the buckets in place, so that there's never a second copy of them.
+pub fn Shard.double(edit self) {
+  require @can_double()
+
+  half = @buckets.size
+  bit = u32(1) << @id_bits
+  spilled = @spilled.take()
+  @free.clear()
+  @buckets.reserve_exact(half)
+  for at in 0..half {
+    bucket = copy @buckets[at]
+    count = bucket[count_slot]
+    if count <= count_slot {
+      @buckets.push([0; 16])
+      @buckets.edit_two(at, half + at, (edit low, edit high) => divide(edit low, edit high, bit))
+      continue
+    }
+
+    @buckets[at] = [0; 16]
+    @buckets.push([0; 16])
+    for k in 0..Int(count) {
+      extra = k - spill_slot
+      posting = if extra < 0 {
+        bucket[k]
+      } else {
+        spilled[bucket[spill_slot] + extra / chunk_size][extra % chunk_size]
+      }
+
+      @put(at + half * Int(posting & bit != 0), posting & ~bit)
+    }
+  }
+
+  @bucket_bits += 1
+  @id_bits += 1
+}
+
+// Makes room for this id in every posting, by giving up the highest bits of the tags.
+pub fn Shard.make_room_for(edit self, id: EntryId) {
+  while id > @id_mask() {
+    id_mask = @id_mask()
+    @id_bits += 1
+    label_mask = ~@id_mask()
+    for edit bucket in @buckets {
+      inside = if bucket[count_slot] <= count_slot { count_slot } else { spill_slot }
+      for edit posting in bucket[..inside] { posting = widen(posting, id_mask, label_mask) }
+    }
+
+    for edit chunk in @spilled {
+      for edit posting in chunk { posting = widen(posting, id_mask, label_mask) }
+    }
+  }
+}
+
+fn widen(posting: Posting, id_mask: u32, label_mask: u32) -> Posting {
+  label = (posting & deep_bit) | ((posting <<% 1) & ~deep_bit)
+  (label & label_mask) | (posting & id_mask)
+}
+
+// Moves the postings that have this bit to an empty bucket, and clears the bit.
+inline fn divide(edit low: Bucket, edit high: Bucket, bit: u32) {
+  count = low[count_slot]
+  var moved = 0
+  for k in 0..count_slot {
+    posting = low[k]
+    low[k - moved] = posting & ~bit
+    high[moved] = posting & ~bit
+    moved += Int((posting & bit != 0) & (k < count))
+  }
+
+  low[count_slot] = u32(count - moved)
+  high[count_slot] = u32(moved)
+}
+
+inline fn Shard.put(edit self, at: Size, posting: Posting) {
+  edit bucket = @buckets[at]
+  count = bucket[count_slot]
+  if count < count_slot {
+    bucket[count] = posting
+    bucket[count_slot] = count + 1
+  } else {
+    @spill(at, posting)
+  }
+}
+
+fn Shard.spill(edit self, at: Size, posting: Posting) {
+  count = @buckets[at][count_slot]
+  extra = count - spill_slot
+  var start = @buckets[at][spill_slot]
+  if count == count_slot {
+    displaced = start
+    start = @allocate(0)
+    @spilled[start][0] = displaced
+  } else if extra >= chunk_size and extra.is_power_of_two() {
+    chunks = Int(extra / chunk_size)
+    outgrown = start
+    start = @allocate(chunks.trailing_zeros() + 1)
+    @spilled.copy_items(outgrown, start, chunks)
+    @free[chunks.trailing_zeros()].push(outgrown)
+  }
+
+  @spilled[start + extra / chunk_size][extra % chunk_size] = posting
+  @buckets[at][spill_slot] = start
+  @buckets[at][count_slot] = count + 1
+}
+
+// Returns the start of 2^order unused chunks.
+fn Shard.allocate(edit self, order: Size) -> u32 {
+  @free.grow_to(order + 1, [])
+  if @free[order].pop() is some(start) { return start }
+  end = u32(@spilled.size)
+  @spilled.grow_by(1 << order, [0; chunk_size])
+  end
+}
+
+fn Filter.accepts(self, posting: Posting) -> Bool { (posting ^ @label) & @mask == 0 }
+
+fn Shard.bucket_of(self, key: RemainderKey) -> Size { Int(key) & (@buckets.size - 1) }
+
+fn Shard.id_mask(self) -> u32 { u32((1 << @id_bits) - 1) }
+
+fn Shard.label(self, key: RemainderKey, depth: u32) -> u32 {
+  tag = u32.wrap((u64(key) >> @bucket_bits) <<% @id_bits) & ~deep_bit
+  (depth | tag) & ~@id_mask()
+}

@@ -1,0 +1,57 @@
+fn Shard.ids_under(self, key: RemainderKey, depth: u32, depth_mask: u32) -> List<EntryId> {
+  var ids = List<EntryId>()
+  if @search(key, depth, depth_mask, id => ids.push(id)) is some(spill) {
+    @search_spill(spill, id => ids.push(id))
+  }
+
+  ids.sorted()
+}
+
+type Few = u32 where it < 12
+type Copies = Int where 1 <= it <= 40
+type Step = add(Few, Bool, Copies) | double
+
+// Small keys and ids leave every tag whole, so the answers are exact.
+test "a search finds just what was filed under its key, however the table has grown" (
+  steps: List<Step>,
+) {
+  var shard = Shard.new(), filed = List<(RemainderKey, u32)>()
+  for step in steps.first_items(30) {
+    match step {
+      :add(key, is_deep, copies) => for _ in 0..copies {
+        depth = if is_deep { deep_bit } else { 0 }
+        shard.make_room_for(EntryId(filed.size))
+        shard.add(key, depth, EntryId(filed.size))
+        filed.push((key, depth))
+      }
+      :double => if shard.bucket_count() < 64 { shard.double() }
+    }
+  }
+
+  for key in 0..12 {
+    for (depth, depth_mask) in [(u32(0), deep_bit), (deep_bit, deep_bit), (0, 0)] {
+      var expected = List<EntryId>()
+      for id, posting in filed {
+        if posting.0 == key and posting.1 & depth_mask == depth { expected.push(EntryId(id)) }
+      }
+
+      expect shard.ids_under(RemainderKey(key), depth, depth_mask) == expected
+    }
+  }
+}
+
+test "an entry is still found when the ids leave little or no room for a tag" {
+  var shard = Shard.new()
+  key: RemainderKey = 0xfedc_ba97
+  for _ in 0..20 { shard.add(key, deep_bit, 0) }
+  for bits in 1..=32 {
+    id = EntryId((1 << bits) - 1)
+    shard.make_room_for(id)
+    shard.add(key, deep_bit, id)
+    if bits == 5 { shard.double() }
+    ids = shard.ids_under(key, deep_bit, deep_bit)
+    expect ids.size == 20 + bits and ids.last() == id and ids[19] == 0
+  }
+
+  expect not shard.can_double()
+}
