@@ -10,7 +10,9 @@
 
 pub module
 
+import ./src/alphabet { Alphabet }
 import ./src/distance
+import ./src/entries { Entries }
 import ./src/index { Index }
 import ./src/shard { EntryId }
 import ./src/remainders { Code }
@@ -50,11 +52,8 @@ FrequencyOverflow is Shown {
 // A Symbol is anything that can be a Map's key, such as a byte, a Char, a Text or your own variant.
 pub type Dictionary<Symbol: Key + Copy + Owned> {
   pub readonly max_distance: Distance,
-
-  // Nothing is removed from either Map, so a position in one never changes. An entry's position is
-  // its id, and a symbol's is its code.
-  entries: Map<List<Symbol>, Frequency>,
-  alphabet: Map<Symbol, ()>,
+  alphabet: Alphabet<Symbol>,
+  entries: Entries,
   index: Index,
 }
 
@@ -66,14 +65,21 @@ pub type Dictionary<Symbol: Key + Copy + Owned> {
 pub fn Dictionary.new(max_distance: Distance) -> Dictionary<Symbol> {
   tested claim result.size() == 0 and result.max_distance == max_distance
 
-  Dictionary { max_distance, entries: Map(), alphabet: Map(), index: Index.new(max_distance) }
+  Dictionary {
+    max_distance,
+    alphabet: Alphabet.new(),
+    entries: Entries.new(),
+    index: Index.new(max_distance),
+  }
 }
 
 // Returns the number of entries.
-pub fn Dictionary.size(self) -> Size { @entries.size }
+pub fn Dictionary.size(self) -> Size { @entries.size() }
 
 // Returns the frequency of exactly this sequence, or none if it isn't an entry.
-pub fn Dictionary.frequency(self, sequence: [Symbol]) -> Frequency? { @entries.get(sequence) }
+pub fn Dictionary.frequency(self, sequence: [Symbol]) -> Frequency? {
+  @entries.frequency(try @entries.find(@alphabet.encode(sequence)))
+}
 
 // Adds an entry, and returns its id. If the sequence is already an entry, that one keeps its id,
 // and this frequency is added to its own.
@@ -85,16 +91,20 @@ pub fn Dictionary.add(edit self, sequence: [Symbol], frequency: Frequency) -> ig
   tested claim if fails { identical(self, old self) }
   tested claim @max_distance == old @max_distance
 
-  if @entries.position(sequence) is some(id) {
-    edit stored = @entries.value_at(id)
+  var codes = @alphabet.encode(sequence)
+  if @entries.find(codes) is some(id) {
+    edit stored = @entries.frequency(id)
     stored = stored.checked_add(frequency) else fail FrequencyOverflow {}
     return id
   }
 
-  id = @entries.size
-  extend_alphabet(edit @alphabet, sequence)
-  @index.add(EntryId(id), encode(@alphabet, sequence))
-  @entries[sequence] = frequency
+  if codes.has(@alphabet.unknown()) {
+    @alphabet.extend(sequence)
+    codes = @alphabet.encode(sequence)
+  }
+
+  id = @entries.add(codes, frequency)
+  @index.add(id, codes)
   id
 }
 
@@ -111,18 +121,24 @@ pub fn Dictionary.lookup(self, query: [Symbol], max_distance: Distance) -> List<
   if not @index.has_size_near(query.size, max_distance) { return [] }
 
   var candidates = List<EntryId>()
-  gather(@index, encode(@alphabet, query), max_distance, edit candidates)
+  codes = @alphabet.encode(query)
+  gather(@index, codes, max_distance, edit candidates)
   candidates.sort()
   candidates.dedup()
 
   // Entries are scattered in memory, and waiting for all of them at once is quicker than in turn.
-  for id in candidates { @entries.key_at(id).prefetch(0) }
+  for id in candidates { @entries.prefetch(id) }
 
   var matches = List<Match<Symbol>>(), scratch = List<Int>()
   for id in candidates {
-    sequence = @entries.key_at(id)
-    edits = distance.within(query, sequence, max_distance, edit scratch) else continue
-    matches.push(Match { sequence, distance: edits, frequency: @entries.value_at(id), id })
+    stored = @entries.map_codes(id, code => code)
+    edits = distance.within(codes, stored, max_distance, edit scratch) else continue
+    matches.push(Match {
+      sequence: @decode(id),
+      distance: edits,
+      frequency: @entries.frequency(id),
+      id,
+    })
   }
 
   matches.sort_with(ranks_before)
@@ -133,13 +149,8 @@ fn ranks_before<Symbol: Owned>(a: Match<Symbol>, b: Match<Symbol>) -> Bool {
   (a.distance, b.frequency, a.id) < (b.distance, a.frequency, b.id)
 }
 
-fn extend_alphabet<Symbol: Key + Copy + Owned>(edit alphabet: Map<Symbol, ()>, sequence: [Symbol]) {
-  for symbol in sequence { alphabet[symbol] = () }
-}
-
-// A symbol that no entry has can't be part of a shared remainder, so all of those get one code.
-fn encode<Symbol: Key>(alphabet: Map<Symbol, ()>, sequence: [Symbol]) -> List<Code> {
-  sequence.map(symbol => Code(1 + (alphabet.position(symbol) else alphabet.size)))
+fn Dictionary.decode(self, id: Int) -> List<Symbol> {
+  @entries.map_codes(id, code => copy @alphabet.symbol(code))
 }
 
 simd fn gather(filed: Index, codes: [Code], limit: Distance, edit candidates: List<EntryId>) {
@@ -152,14 +163,14 @@ simd fn gather(filed: Index, codes: [Code], limit: Distance, edit candidates: Li
 pub spec fn Dictionary.sequence_at(self, id: Int) -> [Symbol] {
   require 0 <= id < @size()
 
-  @entries.key_at(id)
+  @decode(id)
 }
 
 // The frequency of the entry that has this id.
 pub spec fn Dictionary.frequency_at(self, id: Int) -> Int {
   require 0 <= id < @size()
 
-  @entries.value_at(id)
+  @entries.frequency(id)
 }
 
 // Whether a match tells the truth about one of the entries.
