@@ -12,7 +12,7 @@ pub module
 
 import ./src/alphabet { Alphabet }
 import ./src/distance
-import ./src/entries { Entries }
+import ./src/entries { Entries, Hit }
 import ./src/index { Index }
 import ./src/shard { EntryId }
 import ./src/remainders { Code }
@@ -129,17 +129,14 @@ pub fn Dictionary.lookup(self, query: [Symbol], max_distance: Distance) -> List<
   // Entries are scattered in memory, and waiting for all of them at once is quicker than in turn.
   for id in candidates { @entries.prefetch(id) }
 
-  var matches = List<Match<Symbol>>(), scratch = List<Int>()
-  for id in candidates {
-    stored = @entries.map_codes(id, code => code)
-    edits = distance.within(codes, stored, max_distance, edit scratch) else continue
-    matches.push(Match {
-      sequence: @decode(id),
-      distance: edits,
-      frequency: @entries.frequency(id),
-      id,
-    })
-  }
+  var hits = List<Hit>()
+  @entries.measure(codes, candidates, max_distance, edit hits)
+  var matches = hits.map(hit => Match {
+    sequence: @decode(hit.id),
+    distance: hit.distance,
+    frequency: @entries.frequency(hit.id),
+    id: hit.id,
+  })
 
   matches.sort_with(ranks_before)
   matches

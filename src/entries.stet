@@ -1,7 +1,10 @@
 // Stores each entry's codes and frequency, and finds an entry by its codes.
 
+import arrays
+import masks
 import splitmix
-import ./packed { Packed }
+import ./distance
+import ./packed { Packed, Pattern }
 import ./remainders { Code }
 import ./shard { EntryId }
 
@@ -34,6 +37,59 @@ pub inline fn Entries.map_codes<T>(self, id: Int, f: fn(Code) -> T) -> List<T> {
   bytes = @records[id].bytes
   if is_long(bytes) { return @long(bytes).map(f) }
   bytes[..packed.size_of(bytes)].map(byte => f(byte))
+}
+
+// An entry that's within a lookup's limit.
+pub data Hit { id: EntryId, distance: u32 }
+
+// Adds to `hits` each of the candidates that's within the limit of the query.
+pub simd fn Entries.measure(
+  self,
+  query: [Code],
+  candidates: [EntryId],
+  limit: Int,
+  edit hits: List<Hit>,
+) {
+  pattern = Pattern.new(query)
+  most = u32(min(limit, packed.max_edits))
+  is_decisive = limit <= packed.max_edits and @long_codes.is_empty()
+  var rows = List<Int>()
+  for ids in candidates.chunks(packed.lanes) {
+    edits = pattern.distances(ids.size, lane => @records[ids[lane]].bytes)
+    var near = u64(masks.bitmask_x16(lane => edits[lane] <= most)) & ((u64(1) << ids.size) - 1)
+    if not is_decisive {
+      for lane, id in ids {
+        if is_long(@records[id].bytes) or (limit > most and edits[lane] > most) {
+          near &= ~(u64(1) << lane)
+          if @measure_slowly(query, id, limit, edit rows) is some(hit) { hits.push(hit) }
+        }
+      }
+    }
+
+    while near != 0 {
+      lane = masks.first_set_bit(near)
+      hits.push(Hit { id: ids[lane], distance: edits[lane] })
+      near = masks.clear_first_set_bit(near)
+    }
+  }
+}
+
+fn Entries.measure_slowly(
+  self,
+  query: [Code],
+  id: EntryId,
+  limit: Int,
+  edit rows: List<Int>,
+) -> Hit? {
+  bytes = @records[id].bytes
+  edits = if is_long(bytes) {
+    distance.within(query, @long(bytes), limit, edit rows)
+  } else {
+    codes = arrays.map(bytes, byte => Code(byte))
+    distance.within(query, codes[..packed.size_of(bytes)], limit, edit rows)
+  }
+
+  Hit { id, distance: u32(try edits) }
 }
 
 pub fn Entries.find(self, codes: [Code]) -> EntryId? {

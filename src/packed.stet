@@ -1,5 +1,7 @@
-// Holds a short sequence in one vector, with a byte for each code.
+// Holds a short sequence in one vector, with a byte for each code, and measures a query against
+// many such sequences at once.
 
+import masks
 import ./remainders { Code }
 
 pub const capacity = 16
@@ -24,4 +26,86 @@ pub fn pack(codes: [Code]) -> Packed? {
 
 pub fn size_of(bytes: Packed) -> Size {
   (bytes.load_le64(0).bit_width() + 7) / 8 + (bytes.load_le64(8).bit_width() + 7) / 8
+}
+
+// The largest distance that `Pattern.distances` can tell.
+pub const max_edits = 2
+
+// How many sequences are measured at once.
+pub const lanes = 16
+
+pub type Row = [u32; lanes]
+
+// A query, as it's compared with packed sequences.
+pub type Pattern {
+  // The query starts at `max_edits`, so that it can be moved that far either way.
+  bytes: [u8; 32],
+
+  // A bit for each of the query's symbols.
+  symbols: u32,
+}
+
+// A query that's longer than this is too far from any packed sequence, and so is its start.
+const max_pattern = 24
+
+pub fn Pattern.new(codes: [Code]) -> Pattern {
+  var bytes = [u8(0); 32]
+  start = codes.first_items(max_pattern)
+  for at, code in start { bytes[max_edits + at] = u8(min(code, other)) }
+  Pattern { bytes, symbols: (u32(1) << start.size) - 1 }
+}
+
+// Returns the distance to each of `count` sequences, or 3 where it's more than `max_edits`.
+//
+// This is the method of distance.stet, with no branches. Both sequences are taken to go on forever
+// with zeros, which changes no distance. A diagonal is a mask of the rows at which they differ, and
+// the furthest row that some edits reach is a mask of that row and all later ones. So `&` picks the
+// further of two, `<<%` steps down a row, and 0 means that the edits reach the end.
+pub inline fn Pattern.distances(self, count: Int, sequence: fn(Int) -> read Packed) -> Row {
+  require 0 <= count <= lanes
+
+  var equal = [[u32(0); lanes]; 5]
+  for lane in 0..count {
+    bytes = sequence(lane)
+    for shift in 0..5 {
+      equal[shift][lane] = masks.bitmask_x16(k => bytes[k] == @bytes[shift + k])
+    }
+  }
+
+  var edits = [u32(0); lanes]
+  for lane in 0..lanes {
+    left2 = unequal(equal[0][lane], @symbols <<% 2)
+    left = unequal(equal[1][lane], @symbols <<% 1)
+    middle = unequal(equal[2][lane], @symbols)
+    right = unequal(equal[3][lane], @symbols >> 1)
+    right2 = unequal(equal[4][lane], @symbols >> 2)
+
+    start = slide(middle)
+    one_left = slide(left & (start <<% 1))
+    one_middle = slide(middle & step_over(start, left, right))
+    one_right = slide(right & start)
+
+    is_within_one = min(min(one_left, one_middle), one_right) == 0
+    two_left =
+      min(left2 & (one_left <<% 1), left & step_over(one_left, left2, middle) & (one_middle <<% 1))
+    two_middle = middle & step_over(one_middle, left, right) & one_left & (one_right <<% 1)
+    two_right = min(right2 & one_right, right & step_over(one_right, middle, right2) & one_middle)
+    is_within_two = min(min(two_left, two_middle), two_right) == 0
+    edits[lane] = u32(start != 0) +% u32(not is_within_one) +% u32(not is_within_two)
+  }
+
+  edits
+}
+
+// Past the end of the packed bytes, the sequences differ wherever the query has a symbol.
+inline fn unequal(equal: u32, query: u32) -> u32 { (equal ^ 0xffff) | (query & 0xffff_0000) }
+
+// Follows a diagonal to the first of these rows at which the symbols differ.
+inline fn slide(rows: u32) -> u32 { rows | (0 -% rows) }
+
+// Steps over one symbol, or over two if the diagonals on each side show that they're swapped.
+inline fn step_over(reached: u32, left: u32, right: u32) -> u32 {
+  next = reached <<% 1
+  swapped = (reached ^ next) & ~(right | (left >> 1))
+  next ^ (swapped <<% 1)
 }

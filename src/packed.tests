@@ -1,0 +1,35 @@
+import ../tests/model
+
+fn codes_of(letters: [u8]) -> List<Code> { letters.map(letter => Code(letter)) }
+
+fn expect_distances(query: [u8], sequences: [List<u8>]) {
+  pattern = Pattern.new(codes_of(query))
+  for group in sequences.chunks(lanes) {
+    rows = group.map(letters => pack(codes_of(letters)) else panic("it fits"))
+    edits = pattern.distances(rows.size, lane => rows[lane])
+    for lane, letters in group { expect edits[lane] == min(model.distance(query, letters), 3) }
+  }
+}
+
+test "every pair of short sequences has the full table's distance" {
+  sequences = model.all_sequences("abc", 4)
+  for query in sequences { expect_distances(query, sequences) }
+}
+
+test "so does every pair that differs around the end of the packed bytes" {
+  start = "abcabcaabbcc"
+  (before, after) = each((start, ""), ("", start))
+  sequences = model.all_sequences("ab", 4).map(part => concat([before, part, after]))
+  for part in model.all_sequences("ab", 7) {
+    expect_distances(concat([before, part, after]), sequences)
+  }
+}
+
+test "a long query is far from everything" {
+  expect_distances("a".repeat(each(18, 19, 24, 25, 32, 100)), [copy "a".repeat(16).bytes, []])
+}
+
+test "a query's code that's too large for a byte equals no packed code" {
+  bytes = pack([1, 254]) else panic("it fits")
+  expect Pattern.new([257, each(Code(255), 256, 510)]).distances(1, _ => bytes)[0] == 2
+}
