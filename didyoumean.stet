@@ -14,6 +14,7 @@ import ./src/alphabet { Alphabet }
 import ./src/distance
 import ./src/entries { Entries, Hit }
 import ./src/index { Index }
+import ./src/ranking
 import ./src/shard { EntryId }
 import ./src/remainders { Code }
 
@@ -120,38 +121,43 @@ pub fn Dictionary.lookup(self, query: [Symbol], max_distance: Distance) -> List<
 
   if not @index.has_size_near(query.size, max_distance) { return [] }
 
-  var candidates = List<EntryId>()
   codes = @alphabet.encode(query)
-  gather(@index, codes, max_distance, edit candidates)
-  candidates.sort()
-  candidates.dedup()
-
-  // Entries are scattered in memory, and waiting for all of them at once is quicker than in turn.
-  for id in candidates { @entries.prefetch(id) }
-
   var hits = List<Hit>()
-  @entries.measure(codes, candidates, max_distance, edit hits)
-  var matches = hits.map(hit => Match {
+  hits.reserve(64)
+  @entries.measure(
+    codes,
+    candidates(@index, @entries, codes, max_distance),
+    max_distance,
+    edit hits,
+  )
+  ranking.rank(edit hits, @entries)
+  hits.map(hit => Match {
     sequence: @decode(hit.id),
     distance: hit.distance,
     frequency: @entries.frequency(hit.id),
     id: hit.id,
   })
-
-  matches.sort_with(ranks_before)
-  matches
-}
-
-fn ranks_before<Symbol: Owned>(a: Match<Symbol>, b: Match<Symbol>) -> Bool {
-  (a.distance, b.frequency, a.id) < (b.distance, a.frequency, b.id)
 }
 
 fn Dictionary.decode(self, id: Int) -> List<Symbol> {
   @entries.map_codes(id, code => copy @alphabet.symbol(code))
 }
 
-simd fn gather(filed: Index, codes: [Code], limit: Distance, edit candidates: List<EntryId>) {
-  filed.search(codes, limit, id => candidates.push(id))
+// An entry often shares many remainders with the query. Most of those repeats are left out here,
+// and ranking removes the rest.
+simd fn candidates(filed: Index, stored: Entries, query: [Code], limit: Distance) -> List<EntryId> {
+  var ids = List<EntryId>(), recent = [EntryId(0); 256]
+  ids.reserve(256)
+  recent[0] = 1
+  filed.search(query, limit, id => {
+    if recent[id % 256] != id {
+      recent[id % 256] = id
+      stored.prefetch(id)
+      ids.push(id)
+    }
+  })
+
+  ids
 }
 
 // These definitions are for stating what a dictionary holds and what a lookup returns.
