@@ -105,7 +105,7 @@ pub fn Dictionary.add(edit self, sequence: [Symbol], frequency: Frequency) -> ig
   }
 
   id = @entries.add(codes, frequency)
-  @index.add(id, codes)
+  @index.add(codes)
   id
 }
 

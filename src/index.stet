@@ -3,7 +3,11 @@
 // If a query of n symbols and an entry of m are within d edits, they share a remainder of exactly
 // max(n, m) - d symbols, or the empty one. So one of the two loses all d, and a lookup skips the
 // pairs in which neither does.
+//
+// Filing an entry is mostly waiting for memory, and several cores can wait at once. So the newest
+// few entries are kept back until there's a batch of them, and until then every search meets them.
 
+import masks
 import ./remainders { Code, Fingerprint }
 import ./shard { EntryId, RemainderKey, Shard, Spill, deep_bit }
 
@@ -15,10 +19,29 @@ const max_load = 12
 // How many buckets are being loaded while one is read. Waiting for memory is most of the work.
 const lookahead = 24
 
+// A batch is filed once it has this many entries or postings.
+const batch_entries = 32
+const batch_postings = 4096
+
+// Other cores only help with a large batch, and an index that doesn't fit in one core's cache.
+const threaded_batch = 400
+const threaded_index = 500_000
+
+// A fingerprint that's waiting to be filed. Its lowest bits are replaced by whether it's deep, and
+// its entry's place in the batch.
+type Pending = u64
+
+const pending_deep: Pending = batch_entries
+
 pub type Index {
   max_distance: Int where it >= 0,
   shards: [Shard; shard_count],
   posting_count: Size = 0,
+
+  // The ids from `filed_count` up to `entry_count` are the batch.
+  filed_count: Size = 0,
+  entry_count: Size = 0,
+  pending: List<Pending> = [],
 
   // The sizes of the shortest entry and the longest.
   shortest: Int = Int.max_value(),
@@ -37,29 +60,73 @@ pub fn Index.has_size_near(self, size: Size, limit: Int) -> Bool {
   size - @longest <= limit and @shortest - size <= limit
 }
 
-// Files a new entry under each of its remainders.
-pub fn Index.add(edit self, id: EntryId, codes: [Code]) {
-  var fingerprints = List<Fingerprint>()
-  deep_start = remainders.list(codes, 0, @max_distance, edit fingerprints)
-  @shortest = min(@shortest, codes.size)
-  @longest = max(@longest, codes.size)
-  @posting_count += fingerprints.size
-  for edit part in @shards {
-    while @posting_count > max_load * shard_count * part.bucket_count() and part.can_double() {
-      part.double()
-    }
-
-    part.make_room_for(id)
+// Adds the entry with the next id.
+pub fn Index.add(edit self, codes: [Code]) {
+  start = @pending.size
+  deep_start = remainders.list(codes, 0, @max_distance, edit @pending)
+  place = Pending(@entry_count - @filed_count)
+  for at, edit each in @pending[start..] {
+    each = (each & ~(2 * pending_deep - 1))
+      | place
+      | if start + at < deep_start { 0 } else { pending_deep }
   }
 
-  for fingerprint in fingerprints.first_items(lookahead) { @prefetch(fingerprint) }
-  for at, fingerprint in fingerprints {
-    if fingerprints.get(at + lookahead) is some(later) { @prefetch(later) }
-    @shards[shard_of(fingerprint)].add(
-      key_of(fingerprint),
-      if at < deep_start { 0 } else { deep_bit },
-      id,
-    )
+  @entry_count += 1
+  @shortest = min(@shortest, codes.size)
+  @longest = max(@longest, codes.size)
+  if @entry_count - @filed_count == batch_entries or @pending.size >= batch_postings {
+    @file_batch()
+  }
+}
+
+fn Index.file_batch(edit self) {
+  @posting_count += @pending.size
+  batch = Batch {
+    pending: @pending,
+    first_id: EntryId(@filed_count),
+    last_id: EntryId(@entry_count - 1),
+    share: @posting_count / shard_count,
+  }
+
+  if @pending.size >= threaded_batch and @posting_count >= threaded_index {
+    @shards.parallel_each((number, edit part) => batch.file(number, edit part))
+  } else {
+    for number, edit part in @shards { batch.file(number, edit part) }
+  }
+
+  @filed_count = @entry_count
+  @pending.clear()
+}
+
+// `share` is the number of postings that each shard will have on average.
+type Batch { pending: [Pending], first_id: EntryId, last_id: EntryId, share: Size }
+
+// Files the part of a batch that belongs in one shard.
+simd fn Batch.file(self, number: Int, edit part: Shard) {
+  while @share > max_load * part.bucket_count() and part.can_double() { part.double() }
+  part.make_room_for(@last_id)
+
+  var own = List<Pending>()
+  own.reserve(@pending.size / 2)
+  whole = @pending.size / 64 * 64
+  for start in 0..whole by 64 {
+    block = @pending[start..][..64]
+    var found = masks.bitmask_x64(k => shard_of(block[k]) == number)
+    while found != 0 {
+      own.push(block[masks.first_set_bit(found)])
+      found = masks.clear_first_set_bit(found)
+    }
+  }
+
+  for each in @pending[whole..] {
+    if shard_of(each) == number { own.push(each) }
+  }
+
+  for each in own.first_items(lookahead) { part.prefetch(key_of(each)) }
+  for at, each in own {
+    if own.get(at + lookahead) is some(later) { part.prefetch(key_of(later)) }
+    depth = if each & pending_deep == 0 { 0 } else { deep_bit }
+    part.add(key_of(each), depth, @first_id + EntryId(each % batch_entries))
   }
 }
 
@@ -94,6 +161,7 @@ pub inline fn Index.search(self, query: [Code], limit: Int, meet: fn(EntryId)) {
     }
   }
 
+  for id in @filed_count..@entry_count { meet(EntryId(id)) }
   for (part, spill) in spills { @shards[part].search_spill(spill, meet) }
 }
 

@@ -1,6 +1,7 @@
 fn index_of(max_distance: Int, words: [Str]) -> Index {
   var index = Index.new(max_distance)
-  for id, word in words { index.add(EntryId(id), codes_of(word)) }
+  for word in words { index.add(codes_of(word)) }
+  if index.filed_count < words.size { index.file_batch() }
   index
 }
 
@@ -29,4 +30,14 @@ test "nothing is lost as the buckets are doubled, even several times for one ent
   expect index.shards.all(part => part.bucket_count() >= 64)
   expect candidates(index, "cut", 1) == [0]
   expect candidates(index, long[2..], 2).has(1)
+}
+
+test "every search meets the entries that aren't filed yet" {
+  var index = index_of(1, ["cat"])
+  for _ in 1..batch_entries { index.add(codes_of("dog")) }
+  expect candidates(index, "cut", 1).size == batch_entries
+
+  index.add(codes_of("dog"))
+  expect candidates(index, "cut", 1) == [0]
+  expect candidates(index, "dig", 1).size == batch_entries
 }
