@@ -6,7 +6,7 @@ import splitmix
 import ./distance
 import ./packed { Packed, Pattern }
 import ./remainders { Code }
-import ./shard { EntryId }
+import ./shard { EntryId, Hash, Shard }
 
 pub type Frequency = Int where it >= 0
 
@@ -19,9 +19,8 @@ pub type Entries {
   records: List<Record> = [],
   long_codes: List<Code> = [],
 
-  // A hash table with linear probing, whose size is a power of two. A slot is 0 if it's empty.
-  // Otherwise it has an id plus 1, and in the bits that this leaves, some of the entry's hash.
-  slots: List<u32> = [0, 0, 0, 0],
+  // Each entry is filed under the hash of its codes.
+  table: Shard = Shard.new(),
 }
 
 pub fn Entries.new() -> Entries { Entries {} }
@@ -92,48 +91,29 @@ fn Entries.measure_slowly(
   Hit { id, distance: u32(try edits) }
 }
 
-pub fn Entries.find(self, codes: [Code]) -> EntryId? {
-  bytes = packed.pack(codes)
-  hash = if bytes is some(short) { hash_packed(short) } else { hash_long(codes) }
-  id_mask = @id_mask()
-  var at = Int(hash & u64(@slots.size - 1))
-  while @slots[at] != 0 {
-    if @slots[at] & ~id_mask == tag_of(hash, id_mask) {
-      id = (@slots[at] & id_mask) - 1
-      stored = @records[id].bytes
-      if bytes == stored or (bytes is none and is_long(stored) and @long(stored) == codes) {
-        return id
-      }
-    }
-
-    at = (at + 1) & (@slots.size - 1)
+pub simd fn Entries.find(self, codes: [Code]) -> EntryId? {
+  var found: EntryId? = none
+  if packed.pack(codes) is some(bytes) {
+    @table.search_all(hash_packed(bytes), id => {
+      if @records[id].bytes == bytes { found = id }
+    })
+  } else {
+    @table.search_all(hash_long(codes), id => {
+      if is_long(@records[id].bytes) and @long(@records[id].bytes) == codes { found = id }
+    })
   }
 
-  none
+  found
 }
 
 // Stores a sequence that isn't an entry yet.
 pub fn Entries.add(edit self, codes: [Code], frequency: Frequency) -> EntryId {
   id = EntryId(@records.size)
-  @records.push(Record { bytes: packed.pack(codes) else @store_long(codes), frequency })
-  if 4 * @records.size <= 3 * @slots.size {
-    @put(id)
-  } else {
-    size = 2 * @slots.size
-    @slots.clear()
-    @slots.grow_to(size, 0)
-    for each in 0..=id { @put(EntryId(each)) }
-  }
-
+  bytes = packed.pack(codes) else @store_long(codes)
+  @records.push(Record { bytes, frequency })
+  @table.reserve(@records.size, id)
+  @table.add(if is_long(bytes) { hash_long(codes) } else { hash_packed(bytes) }, 0, id)
   id
-}
-
-fn Entries.put(edit self, id: EntryId) {
-  bytes = @records[id].bytes
-  hash = if is_long(bytes) { hash_long(@long(bytes)) } else { hash_packed(bytes) }
-  var at = Int(hash & u64(@slots.size - 1))
-  while @slots[at] != 0 { at = (at + 1) & (@slots.size - 1) }
-  @slots[at] = tag_of(hash, @id_mask()) | (id + 1)
 }
 
 fn Entries.store_long(edit self, codes: [Code]) -> Packed {
@@ -150,16 +130,12 @@ fn Entries.long(self, bytes: Packed) -> [Code] {
   @long_codes[Int(bytes.load_le64(0) >> 8)..][..Int(bytes.load_le64(8))]
 }
 
-fn Entries.id_mask(self) -> u32 { u32(min(@slots.size - 1, u32.max_value())) }
-
-fn tag_of(hash: u64, id_mask: u32) -> u32 { u32(hash >> 32) & ~id_mask }
-
-fn hash_packed(bytes: Packed) -> u64 {
-  splitmix.mix(bytes.load_le64(0) +% splitmix.mix(bytes.load_le64(8)))
+fn hash_packed(bytes: Packed) -> Hash {
+  Hash(splitmix.mix(bytes.load_le64(0) +% splitmix.mix(bytes.load_le64(8))) >> 32)
 }
 
-fn hash_long(codes: [Code]) -> u64 {
+fn hash_long(codes: [Code]) -> Hash {
   var hash: u64 = 0
   for code in codes { hash = (hash.rotate_left(26) ^ code) *% splitmix.increment }
-  splitmix.mix(hash)
+  Hash(splitmix.mix(hash) >> 32)
 }

@@ -9,12 +9,9 @@
 
 import masks
 import ./remainders { Code, Fingerprint }
-import ./shard { EntryId, RemainderKey, Shard, Spill, deep_bit }
+import ./shard { EntryId, Hash, Shard, Spill, deep_bit }
 
 const shard_count = 4
-
-// The buckets are doubled when they hold more postings than this on average.
-const max_load = 12
 
 // How many buckets are being loaded while one is read. Waiting for memory is most of the work.
 const lookahead = 24
@@ -103,8 +100,7 @@ type Batch { pending: [Pending], first_id: EntryId, last_id: EntryId, share: Siz
 
 // Files the part of a batch that belongs in one shard.
 simd fn Batch.file(self, number: Int, edit part: Shard) {
-  while @share > max_load * part.bucket_count() and part.can_double() { part.double() }
-  part.make_room_for(@last_id)
+  part.reserve(@share, @last_id)
 
   var own = List<Pending>()
   own.reserve(@pending.size / 2)
@@ -169,6 +165,6 @@ fn Index.prefetch(self, fingerprint: Fingerprint) {
   @shards[shard_of(fingerprint)].prefetch(key_of(fingerprint))
 }
 
-fn key_of(fingerprint: Fingerprint) -> RemainderKey { u32(fingerprint >> 32) }
+fn key_of(fingerprint: Fingerprint) -> Hash { u32(fingerprint >> 32) }
 
 fn shard_of(fingerprint: Fingerprint) -> Size { Int((fingerprint >> 30) % shard_count) }

@@ -1,7 +1,8 @@
-// One part of the index: a hash table whose buckets are each one cache line.
+// A hash table from keys to entries' ids, whose buckets are each one cache line. A key may have
+// many ids, and a search may meet some that were filed under other keys.
 //
-// A posting is a single u32, which holds an entry's id and as much of the remainder's key as there
-// is room for. From its highest bit down, it has:
+// A posting is a single u32, which holds an entry's id and as much of the key as there is room for.
+// From its highest bit down, it has:
 //
 //     the deep bit | the tag, which is the key's next bits after the bucket's number | the id
 //
@@ -13,8 +14,7 @@ import masks
 // An entry's position in the dictionary.
 pub type EntryId = u32
 
-// The part of a fingerprint that a shard files a remainder by.
-pub type RemainderKey = u32
+pub type Hash = u32
 
 type Posting = u32
 
@@ -27,6 +27,9 @@ type Bucket = [u32; 16]
 
 const count_slot = 15
 const spill_slot = 14
+
+// The buckets are doubled when they hold more postings than this on average.
+const max_load = 12
 
 const chunk_size = 8
 type Chunk = [Posting; chunk_size]
@@ -53,12 +56,10 @@ pub data Filter { label: u32, mask: u32 }
 // The chunks of a bucket that a search has still to read.
 pub data Spill { start: u32, count: u32, filter: Filter }
 
-pub fn Shard.bucket_count(self) -> Size { @buckets.size }
-
-pub fn Shard.prefetch(self, key: RemainderKey) { @buckets.prefetch(@bucket_of(key)) }
+pub fn Shard.prefetch(self, key: Hash) { @buckets.prefetch(@bucket_of(key)) }
 
 // Files an entry under a key. `depth` is `deep_bit` or 0.
-pub inline fn Shard.add(edit self, key: RemainderKey, depth: u32, id: EntryId) {
+pub inline fn Shard.add(edit self, key: Hash, depth: u32, id: EntryId) {
   require id <= @id_mask()
 
   @put(@bucket_of(key), @label(key, depth) | id)
@@ -69,7 +70,7 @@ pub inline fn Shard.add(edit self, key: RemainderKey, depth: u32, id: EntryId) {
 // and returns what `search_spill` needs.
 pub inline fn Shard.search(
   self,
-  key: RemainderKey,
+  key: Hash,
   depth: u32,
   depth_mask: u32,
   meet: fn(EntryId),
@@ -94,6 +95,11 @@ pub inline fn Shard.search(
   spill
 }
 
+// Calls `meet` with each entry that may have been filed under the key, at any depth.
+pub inline fn Shard.search_all(self, key: Hash, meet: fn(EntryId)) {
+  if @search(key, 0, 0, meet) is some(spill) { @search_spill(spill, meet) }
+}
+
 pub inline fn Shard.search_spill(self, spill: Spill, meet: fn(EntryId)) {
   id_mask = @id_mask()
   for at in 0..Int(spill.count).ceil_div(chunk_size) {
@@ -111,11 +117,17 @@ pub inline fn Shard.search_spill(self, spill: Spill, meet: fn(EntryId)) {
   }
 }
 
-// Whether the tags have a bit left for `double`.
-pub fn Shard.can_double(self) -> Bool { @id_bits < 31 }
+// Makes room for this many postings in all, and for ids up to this one.
+pub inline fn Shard.reserve(edit self, posting_count: Size, id: EntryId) {
+  while posting_count > max_load * @buckets.size and @can_double() { @double() }
+  while id > @id_mask() { @widen_ids() }
+}
+
+// Whether the tags have a bit left to pick a new bucket by.
+fn Shard.can_double(self) -> Bool { @id_bits < 31 }
 
 // Doubles the buckets in place, so that there's never a second copy of them.
-pub fn Shard.double(edit self) {
+fn Shard.double(edit self) {
   require @can_double()
 
   half = @buckets.size
@@ -150,20 +162,18 @@ pub fn Shard.double(edit self) {
   @id_bits += 1
 }
 
-// Makes room for this id in every posting, by giving up the highest bits of the tags.
-pub fn Shard.make_room_for(edit self, id: EntryId) {
-  while id > @id_mask() {
-    id_mask = @id_mask()
-    @id_bits += 1
-    label_mask = ~@id_mask()
-    for edit bucket in @buckets {
-      inside = if bucket[count_slot] <= count_slot { count_slot } else { spill_slot }
-      for edit posting in bucket[..inside] { posting = widen(posting, id_mask, label_mask) }
-    }
+// Gives the ids another bit, which each tag loses from its high end.
+fn Shard.widen_ids(edit self) {
+  id_mask = @id_mask()
+  @id_bits += 1
+  label_mask = ~@id_mask()
+  for edit bucket in @buckets {
+    inside = if bucket[count_slot] <= count_slot { count_slot } else { spill_slot }
+    for edit posting in bucket[..inside] { posting = widen(posting, id_mask, label_mask) }
+  }
 
-    for edit chunk in @spilled {
-      for edit posting in chunk { posting = widen(posting, id_mask, label_mask) }
-    }
+  for edit chunk in @spilled {
+    for edit posting in chunk { posting = widen(posting, id_mask, label_mask) }
   }
 }
 
@@ -230,11 +240,11 @@ fn Shard.allocate(edit self, order: Size) -> u32 {
 
 fn Filter.accepts(self, posting: Posting) -> Bool { (posting ^ @label) & @mask == 0 }
 
-fn Shard.bucket_of(self, key: RemainderKey) -> Size { Int(key) & (@buckets.size - 1) }
+fn Shard.bucket_of(self, key: Hash) -> Size { Int(key) & (@buckets.size - 1) }
 
 fn Shard.id_mask(self) -> u32 { u32((1 << @id_bits) - 1) }
 
-fn Shard.label(self, key: RemainderKey, depth: u32) -> u32 {
+fn Shard.label(self, key: Hash, depth: u32) -> u32 {
   tag = u32.wrap((u64(key) >> @bucket_bits) <<% @id_bits) & ~deep_bit
   (depth | tag) & ~@id_mask()
 }

@@ -1,4 +1,4 @@
-fn Shard.ids_under(self, key: RemainderKey, depth: u32, depth_mask: u32) -> List<EntryId> {
+fn Shard.ids_under(self, key: Hash, depth: u32, depth_mask: u32) -> List<EntryId> {
   var ids = List<EntryId>()
   if @search(key, depth, depth_mask, id => ids.push(id)) is some(spill) {
     @search_spill(spill, id => ids.push(id))
@@ -15,16 +15,16 @@ type Step = add(Few, Bool, Copies) | double
 test "a search finds just what was filed under its key, however the table has grown" (
   steps: List<Step>,
 ) {
-  var shard = Shard.new(), filed = List<(RemainderKey, u32)>()
+  var shard = Shard.new(), filed = List<(Hash, u32)>()
   for step in steps.first_items(30) {
     match step {
       :add(key, is_deep, copies) => for _ in 0..copies {
         depth = if is_deep { deep_bit } else { 0 }
-        shard.make_room_for(EntryId(filed.size))
+        shard.reserve(0, EntryId(filed.size))
         shard.add(key, depth, EntryId(filed.size))
         filed.push((key, depth))
       }
-      :double => if shard.bucket_count() < 64 { shard.double() }
+      :double => if shard.buckets.size < 64 { shard.double() }
     }
   }
 
@@ -35,18 +35,18 @@ test "a search finds just what was filed under its key, however the table has gr
         if posting.0 == key and posting.1 & depth_mask == depth { expected.push(EntryId(id)) }
       }
 
-      expect shard.ids_under(RemainderKey(key), depth, depth_mask) == expected
+      expect shard.ids_under(Hash(key), depth, depth_mask) == expected
     }
   }
 }
 
 test "an entry is still found when the ids leave little or no room for a tag" {
   var shard = Shard.new()
-  key: RemainderKey = 0xfedc_ba97
+  key: Hash = 0xfedc_ba97
   for _ in 0..20 { shard.add(key, deep_bit, 0) }
   for bits in 1..=32 {
     id = EntryId((1 << bits) - 1)
-    shard.make_room_for(id)
+    shard.reserve(0, id)
     shard.add(key, deep_bit, id)
     if bits == 5 { shard.double() }
     ids = shard.ids_under(key, deep_bit, deep_bit)
