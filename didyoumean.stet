@@ -12,11 +12,9 @@ pub module
 
 import ./src/alphabet { Alphabet }
 import ./src/distance
-import ./src/entries { Entries, Hit }
+import ./src/entries { Entries }
 import ./src/index { Index }
-import ./src/ranking
-import ./src/shard { EntryId }
-import ./src/remainders { Code }
+import ./src/search
 
 // A number of edits. An insertion, a deletion, a substitution and a swap of two adjacent symbols
 // are one edit each, and no symbol is edited twice (optimal string alignment).
@@ -105,7 +103,7 @@ pub fn Dictionary.add(edit self, sequence: [Symbol], frequency: Frequency) -> ig
   }
 
   id = @entries.add(codes, frequency)
-  @index.add(codes)
+  @index.add(@entries, codes)
   id
 }
 
@@ -121,16 +119,7 @@ pub fn Dictionary.lookup(self, query: [Symbol], max_distance: Distance) -> List<
 
   if not @index.has_size_near(query.size, max_distance) { return [] }
 
-  codes = @alphabet.encode(query)
-  var hits = List<Hit>()
-  hits.reserve(64)
-  @entries.measure(
-    codes,
-    candidates(@index, @entries, codes, max_distance),
-    max_distance,
-    edit hits,
-  )
-  ranking.rank(edit hits, @entries)
+  hits = search.hits(@index, @entries, @alphabet.encode(query), max_distance)
   hits.map(hit => Match {
     sequence: @decode(hit.id),
     distance: hit.distance,
@@ -141,23 +130,6 @@ pub fn Dictionary.lookup(self, query: [Symbol], max_distance: Distance) -> List<
 
 fn Dictionary.decode(self, id: Int) -> List<Symbol> {
   @entries.map_codes(id, code => copy @alphabet.symbol(code))
-}
-
-// An entry often shares many remainders with the query. Most of those repeats are left out here,
-// and ranking removes the rest.
-simd fn candidates(filed: Index, stored: Entries, query: [Code], limit: Distance) -> List<EntryId> {
-  var ids = List<EntryId>(), recent = [EntryId(0); 256]
-  ids.reserve(256)
-  recent[0] = 1
-  filed.search(query, limit, id => {
-    if recent[id % 256] != id {
-      recent[id % 256] = id
-      stored.prefetch(id)
-      ids.push(id)
-    }
-  })
-
-  ids
 }
 
 // These definitions are for stating what a dictionary holds and what a lookup returns.

@@ -31,6 +31,14 @@ pub fn Entries.frequency(self, id: Int) -> edit Frequency { @records[id].frequen
 
 pub fn Entries.prefetch(self, id: EntryId) { @records.prefetch(id) }
 
+// These bytes are the entry's codes, unless it's long.
+pub inline fn Entries.bytes(self, id: Int) -> read Packed { @records[id].bytes }
+
+// Whether an entry couldn't be packed.
+pub fn Entries.is_long(self, id: Int) -> Bool { is_long(@records[id].bytes) }
+
+pub fn Entries.has_long(self) -> Bool { not @long_codes.is_empty() }
+
 // Returns what `f` makes of each of an entry's codes.
 pub inline fn Entries.map_codes<T>(self, id: Int, f: fn(Code) -> T) -> List<T> {
   bytes = @records[id].bytes
@@ -51,7 +59,7 @@ pub simd fn Entries.measure(
 ) {
   pattern = Pattern.new(query)
   most = u32(min(limit, packed.max_edits))
-  is_decisive = limit <= packed.max_edits and @long_codes.is_empty()
+  is_decisive = limit <= packed.max_edits and not @has_long()
   var rows = List<Int>()
   for ids in candidates.chunks(packed.lanes) {
     edits = pattern.distances(ids.size, lane => @records[ids[lane]].bytes)

@@ -5,9 +5,12 @@
 // pairs in which neither does.
 //
 // Filing an entry is mostly waiting for memory, and several cores can wait at once. So the newest
-// few entries are kept back until there's a batch of them, and until then every search meets them.
+// few entries are kept back until there's a batch of them, and until then a lookup measures them
+// all.
 
 import masks
+import ./entries { Entries }
+import ./neighbors { NearPair, Neighbors, Pair }
 import ./remainders { Code, Fingerprint }
 import ./shard { EntryId, Hash, Shard, Spill, deep_bit }
 
@@ -30,14 +33,25 @@ type Pending = u64
 
 const pending_deep: Pending = batch_entries
 
+type Part {
+  shard: Shard = Shard.new(),
+
+  // What the last batch met in this shard.
+  pair_count: Size = 0,
+  near_pairs: List<NearPair> = [],
+
+  // Keeps the cores that work on two parts from writing to one cache line.
+  padding: [u8; 128] = [0; 128],
+}
+
 pub type Index {
   max_distance: Int where it >= 0,
-  shards: [Shard; shard_count],
+  parts: List<Part>,
+  pub readonly neighbors: Neighbors = Neighbors.new(),
   posting_count: Size = 0,
 
-  // The ids from `filed_count` up to `entry_count` are the batch.
-  filed_count: Size = 0,
-  entry_count: Size = 0,
+  // The newest entries, which no search meets yet, and their fingerprints.
+  pub readonly unfiled: List<EntryId> = [],
   pending: List<Pending> = [],
 
   // The sizes of the shortest entry and the longest.
@@ -48,7 +62,7 @@ pub type Index {
 pub fn Index.new(max_distance: Int) -> Index {
   require max_distance >= 0
 
-  Index { max_distance, shards: [Shard.new(), Shard.new(), Shard.new(), Shard.new()] }
+  Index { max_distance, parts: List.filled(shard_count, Part {}) }
 }
 
 // Whether any entry's size is within the limit of this one. A very long query has a vast number of
@@ -57,51 +71,103 @@ pub fn Index.has_size_near(self, size: Size, limit: Int) -> Bool {
   size - @longest <= limit and @shortest - size <= limit
 }
 
-// Adds the entry with the next id.
-pub fn Index.add(edit self, codes: [Code]) {
+// Adds the newest of the stored entries, whose codes these are.
+pub fn Index.add(edit self, stored: Entries, codes: [Code]) {
   start = @pending.size
   deep_start = remainders.list(codes, 0, @max_distance, edit @pending)
-  place = Pending(@entry_count - @filed_count)
+  place = Pending(@unfiled.size)
   for at, edit each in @pending[start..] {
     each = (each & ~(2 * pending_deep - 1))
       | place
       | if start + at < deep_start { 0 } else { pending_deep }
   }
 
-  @entry_count += 1
+  @unfiled.push(EntryId(stored.size() - 1))
   @shortest = min(@shortest, codes.size)
   @longest = max(@longest, codes.size)
-  if @entry_count - @filed_count == batch_entries or @pending.size >= batch_postings {
-    @file_batch()
-  }
+  if @unfiled.size == batch_entries or @pending.size >= batch_postings { @file_batch(stored) }
 }
 
-fn Index.file_batch(edit self) {
+fn Index.file_batch(edit self, stored: Entries) {
   @posting_count += @pending.size
   batch = Batch {
     pending: @pending,
-    first_id: EntryId(@filed_count),
-    last_id: EntryId(@entry_count - 1),
+    first_id: @unfiled[0],
     share: @posting_count / shard_count,
+    near_limit: if @neighbors.is_kept { @max_distance } else { none },
   }
 
   if @pending.size >= threaded_batch and @posting_count >= threaded_index {
-    @shards.parallel_each((number, edit part) => batch.file(number, edit part))
+    @parts.parallel_each((number, edit part) => batch.file(number, edit part, stored))
   } else {
-    for number, edit part in @shards { batch.file(number, edit part) }
+    for number, edit part in @parts { batch.file(number, edit part, stored) }
   }
 
-  @filed_count = @entry_count
-  @pending.clear()
+  @neighbors.start_batch(stored.size(), @posting_count, @parts.sum(part => part.pair_count))
+  for part in @parts { @neighbors.add(part.near_pairs) }
+  @unfiled.clear()
+
+  // One long entry can have millions of fingerprints, and that much room isn't worth keeping.
+  if @pending.size > 2 * batch_postings { @pending = [] } else { @pending.clear() }
 }
 
-// `share` is the number of postings that each shard will have on average.
-type Batch { pending: [Pending], first_id: EntryId, last_id: EntryId, share: Size }
+type Batch {
+  pending: [Pending],
+  first_id: EntryId,
 
-// Files the part of a batch that belongs in one shard.
-simd fn Batch.file(self, number: Int, edit part: Shard) {
-  part.reserve(@share, @last_id)
+  // The number of postings that each shard will have on average.
+  share: Size,
 
+  // The distance within which neighbors are wanted, if they are.
+  near_limit: Int?,
+}
+
+// Files the postings that belong in one part.
+simd fn Batch.file(self, number: Int, edit part: Part, stored: Entries) {
+  edit table = part.shard
+  table.reserve(@share, EntryId(stored.size() - 1))
+
+  own = @share_of(number)
+  var pairs = List<Pair>(), spilled = List<Pending>()
+  pairs.reserve(own.size)
+  spilled.reserve(own.size)
+  for each in own.first_items(lookahead) { table.prefetch(key_of(each)) }
+  for at, each in own {
+    if own.get(at + lookahead) is some(later) { table.prefetch(key_of(later)) }
+    if table.prefetch_spill(key_of(each)) {
+      spilled.push(each)
+    } else {
+      @file_one(each, edit table, stored, edit pairs)
+    }
+  }
+
+  for each in spilled { @file_one(each, edit table, stored, edit pairs) }
+
+  part.pair_count = pairs.size
+  part.near_pairs = neighbors.near_pairs(stored, @first_id, pairs, @near_limit else 0)
+}
+
+inline fn Batch.file_one(
+  self,
+  each: Pending,
+  edit table: Shard,
+  stored: Entries,
+  edit pairs: List<Pair>,
+) {
+  new = @first_id + EntryId(each % batch_entries)
+  if @near_limit is not none {
+    table.search_all(key_of(each), other => {
+      if other != new {
+        stored.prefetch(other)
+        pairs.push(Pair { new, other })
+      }
+    })
+  }
+
+  table.add(key_of(each), if each & pending_deep == 0 { 0 } else { deep_bit }, new)
+}
+
+inline fn Batch.share_of(self, number: Int) -> List<Pending> {
   var own = List<Pending>()
   own.reserve(@pending.size / 2)
   whole = @pending.size / 64 * 64
@@ -118,16 +184,11 @@ simd fn Batch.file(self, number: Int, edit part: Shard) {
     if shard_of(each) == number { own.push(each) }
   }
 
-  for each in own.first_items(lookahead) { part.prefetch(key_of(each)) }
-  for at, each in own {
-    if own.get(at + lookahead) is some(later) { part.prefetch(key_of(later)) }
-    depth = if each & pending_deep == 0 { 0 } else { deep_bit }
-    part.add(key_of(each), depth, @first_id + EntryId(each % batch_entries))
-  }
+  own
 }
 
-// Calls `meet` with every entry that's within the limit of the query, and with some that aren't.
-// It may meet one several times.
+// Calls `meet` with every filed entry that's within the limit of the query, and with some that
+// aren't. It may meet one several times.
 pub inline fn Index.search(self, query: [Code], limit: Int, meet: fn(EntryId)) {
   require 0 <= limit <= @max_distance
 
@@ -152,17 +213,16 @@ pub inline fn Index.search(self, query: [Code], limit: Int, meet: fn(EntryId)) {
   for at, probe in probes {
     if probes.get(at + lookahead) is some(later) { @prefetch(later) }
     depth_mask = if is_largest and at >= deep_start { 0 } else { deep_bit }
-    if @shards[shard_of(probe)].search(key_of(probe), depth, depth_mask, meet) is some(spill) {
+    if @parts[shard_of(probe)].shard.search(key_of(probe), depth, depth_mask, meet) is some(spill) {
       spills.push((shard_of(probe), spill))
     }
   }
 
-  for id in @filed_count..@entry_count { meet(EntryId(id)) }
-  for (part, spill) in spills { @shards[part].search_spill(spill, meet) }
+  for (part, spill) in spills { @parts[part].shard.search_spill(spill, meet) }
 }
 
 fn Index.prefetch(self, fingerprint: Fingerprint) {
-  @shards[shard_of(fingerprint)].prefetch(key_of(fingerprint))
+  @parts[shard_of(fingerprint)].shard.prefetch(key_of(fingerprint))
 }
 
 fn key_of(fingerprint: Fingerprint) -> Hash { u32(fingerprint >> 32) }

@@ -1,7 +1,11 @@
 fn index_of(max_distance: Int, words: [Str]) -> Index {
-  var index = Index.new(max_distance)
-  for word in words { index.add(codes_of(word)) }
-  if index.filed_count < words.size { index.file_batch() }
+  var index = Index.new(max_distance), stored = Entries.new()
+  for word in words {
+    _ = stored.add(codes_of(word), 1)
+    index.add(stored, codes_of(word))
+  }
+
+  if not index.unfiled.is_empty() { index.file_batch(stored) }
   index
 }
 
@@ -32,12 +36,37 @@ test "nothing is lost as the buckets are doubled, even several times for one ent
   expect candidates(index, long[2..], 2).has(1)
 }
 
-test "every search meets the entries that aren't filed yet" {
-  var index = index_of(1, ["cat"])
-  for _ in 1..batch_entries { index.add(codes_of("dog")) }
-  expect candidates(index, "cut", 1).size == batch_entries
+test "an entry is unfiled until its batch is full" {
+  var index = Index.new(1), stored = Entries.new()
+  for id in 0..batch_entries {
+    expect index.unfiled == List.filled_by(id, at => EntryId(at))
+    expect candidates(index, "word 0", 1) == []
+    _ = stored.add(codes_of("word {id}"), 1)
+    index.add(stored, codes_of("word {id}"))
+  }
 
-  index.add(codes_of("dog"))
-  expect candidates(index, "cut", 1) == [0]
-  expect candidates(index, "dig", 1).size == batch_entries
+  expect index.unfiled == [] and candidates(index, "word 0", 0) == [0]
+}
+
+fn neighbors_of(index: Index, id: EntryId, limit: Int) -> List<(Int, Int)>? {
+  var hits = List<entries.Hit>()
+  if not index.neighbors.list(id, limit, edit hits) { return none }
+  hits.map(hit => (Int(hit.id), Int(hit.distance))).sorted()
+}
+
+test "an entry's neighbors are known, unless there are too many or they weren't measured" {
+  long = "long".repeat(5)
+  index =
+    index_of(2, ["alone", "barge", "large", "larger", "cup", "cut", "cub", "cud", long, "{long}s"])
+  expect neighbors_of(index, 0, 2) == [(0, 0)]
+  expect neighbors_of(index, 1, 2) == [(1, 0), (2, 1), (3, 2)]
+  expect neighbors_of(index, 1, 1) == [(1, 0), (2, 1)]
+  expect neighbors_of(index, each(EntryId(4), 7, 8, 9), 2) is none
+  expect neighbors_of(index_of(3, ["abcd", "axyz"]), 0, 3) is none
+}
+
+test "a crowded dictionary stops keeping neighbors" {
+  words = List.filled_by(600, n => "{n}")
+  index = index_of(2, ["lonely"] + words.map(word => word[..]))
+  expect not index.neighbors.is_kept and neighbors_of(index, 0, 2) is none
 }

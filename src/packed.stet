@@ -55,30 +55,58 @@ pub fn Pattern.new(codes: [Code]) -> Pattern {
   Pattern { bytes, symbols: (u32(1) << start.size) - 1 }
 }
 
+pub inline fn Pattern.of_packed(sequence: Packed) -> Pattern {
+  var bytes = [u8(0); 32]
+  bytes[max_edits..max_edits + capacity].copy_from(sequence)
+  Pattern { bytes, symbols: (u32(1) << size_of(sequence)) - 1 }
+}
+
 // Returns the distance to each of `count` sequences, or 3 where it's more than `max_edits`.
-//
+pub inline fn Pattern.distances(self, count: Int, sequence: fn(Int) -> read Packed) -> Row {
+  distances(count, [@symbols; lanes], _ => self, sequence)
+}
+
+// The same, with a different query in each lane.
+pub inline fn pair_distances(
+  count: Int,
+  pattern: fn(Int) -> read Pattern,
+  sequence: fn(Int) -> read Packed,
+) -> Row {
+  require 0 <= count <= lanes
+
+  var symbols = [u32(0); lanes]
+  for lane in 0..count { symbols[lane] = pattern(lane).symbols }
+  distances(count, symbols, pattern, sequence)
+}
+
 // This is the method of distance.stet, with no branches. Both sequences are taken to go on forever
 // with zeros, which changes no distance. A diagonal is a mask of the rows at which they differ, and
 // the furthest row that some edits reach is a mask of that row and all later ones. So `&` picks the
 // further of two, `<<%` steps down a row, and 0 means that the edits reach the end.
-pub inline fn Pattern.distances(self, count: Int, sequence: fn(Int) -> read Packed) -> Row {
+inline fn distances(
+  count: Int,
+  symbols: Row,
+  pattern: fn(Int) -> read Pattern,
+  sequence: fn(Int) -> read Packed,
+) -> Row {
   require 0 <= count <= lanes
 
   var equal = [[u32(0); lanes]; 5]
   for lane in 0..count {
     bytes = sequence(lane)
+    query = pattern(lane)
     for shift in 0..5 {
-      equal[shift][lane] = masks.bitmask_x16(k => bytes[k] == @bytes[shift + k])
+      equal[shift][lane] = masks.bitmask_x16(k => bytes[k] == query.bytes[shift + k])
     }
   }
 
   var edits = [u32(0); lanes]
   for lane in 0..lanes {
-    left2 = unequal(equal[0][lane], @symbols <<% 2)
-    left = unequal(equal[1][lane], @symbols <<% 1)
-    middle = unequal(equal[2][lane], @symbols)
-    right = unequal(equal[3][lane], @symbols >> 1)
-    right2 = unequal(equal[4][lane], @symbols >> 2)
+    left2 = unequal(equal[0][lane], symbols[lane] <<% 2)
+    left = unequal(equal[1][lane], symbols[lane] <<% 1)
+    middle = unequal(equal[2][lane], symbols[lane])
+    right = unequal(equal[3][lane], symbols[lane] >> 1)
+    right2 = unequal(equal[4][lane], symbols[lane] >> 2)
 
     start = slide(middle)
     one_left = slide(left & (start <<% 1))

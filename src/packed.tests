@@ -8,6 +8,12 @@ fn expect_distances(query: [u8], sequences: [List<u8>]) {
     rows = group.map(letters => pack(codes_of(letters)) else panic("it fits"))
     edits = pattern.distances(rows.size, lane => rows[lane])
     for lane, letters in group { expect edits[lane] == min(model.distance(query, letters), 3) }
+
+    // With the roles swapped, each lane has a query of its own.
+    bytes = pack(codes_of(query)) else continue
+    patterns = rows.map(row => Pattern.of_packed(row))
+    expect pair_distances(rows.size, lane => patterns[lane], _ => bytes)[..rows.size]
+      == edits[..rows.size]
   }
 }
 

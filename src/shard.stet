@@ -58,6 +58,14 @@ pub data Spill { start: u32, count: u32, filter: Filter }
 
 pub fn Shard.prefetch(self, key: Hash) { @buckets.prefetch(@bucket_of(key)) }
 
+// Whether a key's bucket has spilled. If so, this starts to load the rest of it.
+pub inline fn Shard.prefetch_spill(self, key: Hash) -> Bool {
+  bucket = @buckets[@bucket_of(key)]
+  if bucket[count_slot] <= count_slot { return false }
+  @spilled.prefetch(bucket[spill_slot] + (bucket[count_slot] - spill_slot) / chunk_size)
+  true
+}
+
 // Files an entry under a key. `depth` is `deep_bit` or 0.
 pub inline fn Shard.add(edit self, key: Hash, depth: u32, id: EntryId) {
   require id <= @id_mask()

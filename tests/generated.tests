@@ -97,3 +97,29 @@ test "any small shape agrees" (seed: u64, symbols: Tiny, size: Tiny, max_distanc
 
   expect_agreement(shape, [0, 1], seed)
 }
+
+// Shifting a sequence by one symbol pushes its last out of the packed bytes, where it still counts.
+test "looking up each entry itself agrees, among pairs that are just within or beyond the limit" {
+  size = each(15, 16, 17)
+  var rng = random.new(6), entries = List<model.Entry<Int>>(), dictionary = Dictionary<Int>.new(2)
+  shape = Shape { alphabet: 4, min_size: size, max_size: size, max_distance: 2, count: 70 }
+  for _ in 0..shape.count / 2 {
+    first = shape.sequence(edit rng)
+    second = shape.mistype(
+      if rng.below(2) == 0 { first[1..] + [0] } else { [0] + first[..size - 1] },
+      edit rng,
+    )
+    for sequence in [first, second] {
+      expect dictionary.add(sequence, 1) == model.add(edit entries, sequence, 1)
+    }
+  }
+
+  for entry in entries {
+    expected = model.lookup(entries, entry.sequence, 2)
+    for limit in 0..=2 {
+      rows: List<model.Row<Int>> = dictionary.lookup(entry.sequence, limit)
+        .map(found => (found.sequence, found.distance, found.frequency, found.id))
+      expect rows == expected.filter(row => row.1 <= limit)
+    }
+  }
+}
