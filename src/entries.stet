@@ -37,14 +37,15 @@ pub inline fn Entries.bytes(self, id: Int) -> read Packed { @records[id].bytes }
 // Whether an entry couldn't be packed.
 pub fn Entries.is_long(self, id: Int) -> Bool { is_long(@records[id].bytes) }
 
-pub fn Entries.has_long(self) -> Bool { not @long_codes.is_empty() }
-
 // Returns what `f` makes of each of an entry's codes.
 pub inline fn Entries.map_codes<T>(self, id: Int, f: fn(Code) -> T) -> List<T> {
   bytes = @records[id].bytes
   if is_long(bytes) { return @long(bytes).map(f) }
   bytes[..packed.size_of(bytes)].map(byte => f(byte))
 }
+
+// How many candidates are being loaded while one is measured.
+const lookahead = 32
 
 // An entry that's within a lookup's limit.
 pub data Hit { id: EntryId, distance: u32 }
@@ -59,18 +60,26 @@ pub simd fn Entries.measure(
 ) {
   pattern = Pattern.new(query)
   most = u32(min(limit, packed.max_edits))
-  is_decisive = limit <= packed.max_edits and not @has_long()
+  undecided = if limit > most { packed.far } else { packed.not_packed }
   var rows = List<Int>()
-  for ids in candidates.chunks(packed.lanes) {
-    edits = pattern.distances(ids.size, lane => @records[ids[lane]].bytes)
-    var near = u64(masks.bitmask_x16(lane => edits[lane] <= most)) & ((u64(1) << ids.size) - 1)
-    if not is_decisive {
-      for lane, id in ids {
-        if is_long(@records[id].bytes) or (limit > most and edits[lane] > most) {
-          near &= ~(u64(1) << lane)
-          if @measure_slowly(query, id, limit, edit rows) is some(hit) { hits.push(hit) }
-        }
+  for id in candidates.first_items(lookahead) { @prefetch(id) }
+  for start in 0..candidates.size by packed.lanes {
+    rest = candidates[start..]
+    ids = rest.first_items(packed.lanes)
+    edits = pattern.distances(ids.size, lane => {
+      @prefetch(rest[min(lane + lookahead, rest.size - 1)])
+      @records[ids[lane]].bytes
+    })
+
+    in_use = (u64(1) << ids.size) - 1
+    var near = in_use & masks.bitmask_x16(lane => edits[lane] <= most)
+    var slow = in_use & masks.bitmask_x16(lane => edits[lane] >= undecided)
+    while slow != 0 {
+      if @measure_slowly(query, ids[masks.first_set_bit(slow)], limit, edit rows) is some(hit) {
+        hits.push(hit)
       }
+
+      slow = masks.clear_first_set_bit(slow)
     }
 
     while near != 0 {

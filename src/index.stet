@@ -187,9 +187,9 @@ inline fn Batch.share_of(self, number: Int) -> List<Pending> {
   own
 }
 
-// Calls `meet` with every filed entry that's within the limit of the query, and with some that
-// aren't. It may meet one several times.
-pub inline fn Index.search(self, query: [Code], limit: Int, meet: fn(EntryId)) {
+// Returns every filed entry that's within the limit of the query, and some that aren't. One may be
+// listed several times.
+pub simd fn Index.search(self, query: [Code], limit: Int) -> List<EntryId> {
   require 0 <= limit <= @max_distance
 
   // A query that loses fewer than `limit` symbols is only near entries that are longer than it.
@@ -208,17 +208,21 @@ pub inline fn Index.search(self, query: [Code], limit: Int, meet: fn(EntryId)) {
   // Below the largest distance no deep posting matters. At it, a shallow probe needs a deep one.
   is_largest = limit == @max_distance
   depth = if is_largest { deep_bit } else { 0 }
+  var ids = List<EntryId>()
+  ids.reserve(256)
   var spills = List<(Size, Spill)>()
   for probe in probes.first_items(lookahead) { @prefetch(probe) }
   for at, probe in probes {
     if probes.get(at + lookahead) is some(later) { @prefetch(later) }
     depth_mask = if is_largest and at >= deep_start { 0 } else { deep_bit }
-    if @parts[shard_of(probe)].shard.search(key_of(probe), depth, depth_mask, meet) is some(spill) {
+    if @parts[shard_of(probe)].shard.search(key_of(probe), depth, depth_mask, edit ids)
+        is some(spill) {
       spills.push((shard_of(probe), spill))
     }
   }
 
-  for (part, spill) in spills { @parts[part].shard.search_spill(spill, meet) }
+  for (part, spill) in spills { @parts[part].shard.search_spill(spill, edit ids) }
+  ids
 }
 
 fn Index.prefetch(self, fingerprint: Fingerprint) {

@@ -12,9 +12,7 @@ fn index_of(max_distance: Int, words: [Str]) -> Index {
 fn codes_of(word: Str) -> List<Code> { word.bytes.map(letter => Code(letter)) }
 
 fn candidates(index: Index, query: Str, limit: Int) -> List<EntryId> {
-  var ids = Set<EntryId>()
-  index.search(codes_of(query), limit, id => { ids.add(id) })
-  ids.keys().sorted()
+  Set.of(index.search(codes_of(query), limit)).keys().sorted()
 }
 
 test "the candidates are the entries that share a remainder" {

@@ -16,7 +16,7 @@ pub data Pair { new: EntryId, other: EntryId }
 // measured.
 pub data NearPair { pair: Pair, distance: u32 }
 
-const unknown: u32 = packed.max_edits + 1
+const unknown: u32 = packed.far
 
 // A neighbor's id times 4 plus its distance, or 0 for none.
 type Link = u32
@@ -96,19 +96,17 @@ pub simd fn near_pairs(
       lane => patterns[group[lane].new - first_id],
       lane => stored.bytes(group[lane].other),
     )
-    var found = u64(masks.bitmask_x16(lane => edits[lane] <= most)) & ((u64(1) << group.size) - 1)
-    if stored.has_long() {
-      for lane, pair in group {
-        if stored.is_long(pair.new) or stored.is_long(pair.other) {
-          found |= u64(1) << lane
-          edits[lane] = unknown
-        }
-      }
+
+    for lane, pair in group {
+      if stored.is_long(pair.new) { edits[lane] = packed.not_packed }
     }
 
+    in_use = (u64(1) << group.size) - 1
+    var found =
+      in_use & masks.bitmask_x16(lane => edits[lane] <= most or edits[lane] == packed.not_packed)
     while found != 0 {
       lane = masks.first_set_bit(found)
-      near.push(NearPair { pair: group[lane], distance: edits[lane] })
+      near.push(NearPair { pair: group[lane], distance: min(edits[lane], unknown) })
       found = masks.clear_first_set_bit(found)
     }
   }

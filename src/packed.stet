@@ -38,8 +38,8 @@ pub type Row = [u32; lanes]
 
 // A query, as it's compared with packed sequences.
 pub type Pattern {
-  // The query starts at `max_edits`, so that it can be moved that far either way.
-  bytes: [u8; 32],
+  // Each half of these is the query, moved by one of -2, -1, 0, 1 and 2. The last half is zeros.
+  shifts: [[u8; 2 * capacity]; 3],
 
   // A bit for each of the query's symbols.
   symbols: u32,
@@ -48,20 +48,38 @@ pub type Pattern {
 // A query that's longer than this is too far from any packed sequence, and so is its start.
 const max_pattern = 24
 
-pub fn Pattern.new(codes: [Code]) -> Pattern {
-  var bytes = [u8(0); 32]
+pub inline fn Pattern.new(codes: [Code]) -> Pattern {
+  var window = [u8(0); 32]
   start = codes.first_items(max_pattern)
-  for at, code in start { bytes[max_edits + at] = u8(min(code, other)) }
-  Pattern { bytes, symbols: (u32(1) << start.size) - 1 }
+  for at, code in start { window[max_edits + at] = u8(min(code, other)) }
+  Pattern.of_window(window, start.size)
 }
 
 pub inline fn Pattern.of_packed(sequence: Packed) -> Pattern {
-  var bytes = [u8(0); 32]
-  bytes[max_edits..max_edits + capacity].copy_from(sequence)
-  Pattern { bytes, symbols: (u32(1) << size_of(sequence)) - 1 }
+  var window = [u8(0); 32]
+  window[max_edits..max_edits + capacity].copy_from(sequence)
+  Pattern.of_window(window, size_of(sequence))
 }
 
-// Returns the distance to each of `count` sequences, or 3 where it's more than `max_edits`.
+// The window has `max_edits` zeros before the query.
+inline fn Pattern.of_window(window: [u8; 32], size: Size) -> Pattern {
+  var shifts = [[u8(0); 2 * capacity]; 3]
+  for shift in 0..5 {
+    for k in 0..capacity {
+      shifts[shift / 2][shift % 2 * capacity + k] = window[shift + k]
+    }
+  }
+
+  Pattern { shifts, symbols: (u32(1) << size) - 1 }
+}
+
+// In place of a distance that's more than `max_edits`.
+pub const far: u32 = max_edits + 1
+
+// In place of the distance to bytes that aren't a packed sequence, since a 0 comes before a code.
+pub const not_packed: u32 = max_edits + 2
+
+// Returns the distance to each of `count` sequences.
 pub inline fn Pattern.distances(self, count: Int, sequence: fn(Int) -> read Packed) -> Row {
   distances(count, [@symbols; lanes], _ => self, sequence)
 }
@@ -91,22 +109,25 @@ inline fn distances(
 ) -> Row {
   require 0 <= count <= lanes
 
-  var equal = [[u32(0); lanes]; 5]
+  var equal = [[u32(0); lanes]; 3]
   for lane in 0..count {
     bytes = sequence(lane)
     query = pattern(lane)
-    for shift in 0..5 {
-      equal[shift][lane] = masks.bitmask_x16(k => bytes[k] == query.bytes[shift + k])
+    var twice = [u8(0); 2 * capacity]
+    for k in 0..2 * capacity { twice[k] = bytes[k % capacity] }
+    for at in 0..3 {
+      equal[at][lane] = masks.bitmask_x32(k => twice[k] == query.shifts[at][k])
     }
   }
 
   var edits = [u32(0); lanes]
   for lane in 0..lanes {
     left2 = unequal(equal[0][lane], symbols[lane] <<% 2)
-    left = unequal(equal[1][lane], symbols[lane] <<% 1)
-    middle = unequal(equal[2][lane], symbols[lane])
-    right = unequal(equal[3][lane], symbols[lane] >> 1)
-    right2 = unequal(equal[4][lane], symbols[lane] >> 2)
+    left = unequal(equal[0][lane] >> 16, symbols[lane] <<% 1)
+    middle = unequal(equal[1][lane], symbols[lane])
+    right = unequal(equal[1][lane] >> 16, symbols[lane] >> 1)
+    right2 = unequal(equal[2][lane], symbols[lane] >> 2)
+    codes = ~equal[2][lane] >> 16
 
     start = slide(middle)
     one_left = slide(left & (start <<% 1))
@@ -119,14 +140,15 @@ inline fn distances(
     two_middle = middle & step_over(one_middle, left, right) & one_left & (one_right <<% 1)
     two_right = min(right2 & one_right, right & step_over(one_right, middle, right2) & one_middle)
     is_within_two = min(min(two_left, two_middle), two_right) == 0
-    edits[lane] = u32(start != 0) +% u32(not is_within_one) +% u32(not is_within_two)
+    distance = u32(start != 0) +% u32(not is_within_one) +% u32(not is_within_two)
+    edits[lane] = if codes & (codes +% 1) == 0 { distance } else { not_packed }
   }
 
   edits
 }
 
 // Past the end of the packed bytes, the sequences differ wherever the query has a symbol.
-inline fn unequal(equal: u32, query: u32) -> u32 { (equal ^ 0xffff) | (query & 0xffff_0000) }
+inline fn unequal(equal: u32, query: u32) -> u32 { (~equal & 0xffff) | (query & 0xffff_0000) }
 
 // Follows a diagonal to the first of these rows at which the symbols differ.
 inline fn slide(rows: u32) -> u32 { rows | (0 -% rows) }

@@ -31,6 +31,12 @@ test "so does every pair that differs around the end of the packed bytes" {
   }
 }
 
+test "bytes that have a 0 before a code aren't measured" {
+  var bytes = [u8(0); capacity]
+  bytes[each(1..capacity)] = 7
+  expect Pattern.new([7]).distances(1, _ => bytes)[0] == not_packed
+}
+
 test "a long query is far from everything" {
   expect_distances("a".repeat(each(18, 19, 24, 25, 32, 100)), [copy "a".repeat(16).bytes, []])
 }

@@ -19,7 +19,7 @@ pub fn hits(filed: Index, stored: Entries, query: [Code], limit: Int) -> List<Hi
     and stored.find(query) is some(id)
     and filed.neighbors.list(id, limit, edit found)
   if not is_known {
-    stored.measure(query, candidates(filed, stored, query, limit), limit, edit found)
+    stored.measure(query, without_most_repeats(filed.search(query, limit)), limit, edit found)
   }
 
   ranking.rank(edit found, stored)
@@ -28,17 +28,16 @@ pub fn hits(filed: Index, stored: Entries, query: [Code], limit: Int) -> List<Hi
 
 // An entry often shares many remainders with the query. Most of those repeats are left out here,
 // and ranking removes the rest.
-simd fn candidates(filed: Index, stored: Entries, query: [Code], limit: Int) -> List<EntryId> {
-  var ids = List<EntryId>(), recent = [EntryId(0); 256]
-  ids.reserve(256)
+fn without_most_repeats(take ids: List<EntryId>) -> List<EntryId> {
+  var kept = ids, recent = [EntryId(0); 256], count = 0
   recent[0] = 1
-  filed.search(query, limit, id => {
-    if recent[id % 256] != id {
-      recent[id % 256] = id
-      stored.prefetch(id)
-      ids.push(id)
-    }
-  })
+  for at in 0..kept.size {
+    id = kept[at]
+    kept[count] = id
+    count += Int(recent[id % 256] != id)
+    recent[id % 256] = id
+  }
 
-  ids
+  kept.truncate(count)
+  kept
 }

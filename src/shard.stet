@@ -73,30 +73,27 @@ pub inline fn Shard.add(edit self, key: Hash, depth: u32, id: EntryId) {
   @put(@bucket_of(key), @label(key, depth) | id)
 }
 
-// Calls `meet` with each entry in the key's bucket that may have been filed under that key, and
-// with this depth if `depth_mask` is `deep_bit`. If there are more to read, it starts to load them,
-// and returns what `search_spill` needs.
+// Adds to `ids` each entry in the key's bucket that may have been filed under that key, and with
+// this depth if `depth_mask` is `deep_bit`. If there are more to read, it starts to load them, and
+// returns what `search_spill` needs.
 pub inline fn Shard.search(
   self,
   key: Hash,
   depth: u32,
   depth_mask: u32,
-  meet: fn(EntryId),
+  edit ids: List<EntryId>,
 ) -> Spill? {
   bucket = @buckets[@bucket_of(key)]
   id_mask = @id_mask()
-  filter = Filter { label: @label(key, depth), mask: (~deep_bit | depth_mask) & ~id_mask }
-  count = bucket[count_slot]
-  inside = if count <= count_slot { count } else { spill_slot }
-  var found = u64(masks.bitmask_x16(k => filter.accepts(bucket[k]))) & ((u64(1) << inside) - 1)
-  while found != 0 {
-    meet(bucket[masks.first_set_bit(found)] & id_mask)
-    found = masks.clear_first_set_bit(found)
-  }
+  filter = @filter(key, depth, depth_mask)
+  found = filter.slots(bucket)
+  push_chosen(bucket[..8], u8.wrap(found), id_mask, edit ids)
+  push_chosen(bucket[8..], u8(found >> 8), id_mask, edit ids)
 
+  count = bucket[count_slot]
   if count <= count_slot { return none }
   spill = Spill { start: bucket[spill_slot], count: count - spill_slot, filter }
-  for at in 0..min(Int(spill.count).ceil_div(chunk_size), 8) by 2 {
+  for at in 0..min(Int(spill.count).ceil_div(chunk_size), 32) by 2 {
     @spilled.prefetch(spill.start + at)
   }
 
@@ -105,24 +102,59 @@ pub inline fn Shard.search(
 
 // Calls `meet` with each entry that may have been filed under the key, at any depth.
 pub inline fn Shard.search_all(self, key: Hash, meet: fn(EntryId)) {
-  if @search(key, 0, 0, meet) is some(spill) { @search_spill(spill, meet) }
+  bucket = @buckets[@bucket_of(key)]
+  id_mask = @id_mask()
+  filter = @filter(key, 0, 0)
+  var found = u64(filter.slots(bucket))
+  while found != 0 {
+    meet(bucket[masks.first_set_bit(found)] & id_mask)
+    found = masks.clear_first_set_bit(found)
+  }
+
+  if bucket[count_slot] <= count_slot { return }
+  for extra in 0..Int(bucket[count_slot] - spill_slot) {
+    posting = @spilled[bucket[spill_slot] + extra / chunk_size][extra % chunk_size]
+    if filter.accepts(posting) { meet(posting & id_mask) }
+  }
 }
 
-pub inline fn Shard.search_spill(self, spill: Spill, meet: fn(EntryId)) {
+pub inline fn Shard.search_spill(self, spill: Spill, edit ids: List<EntryId>) {
   id_mask = @id_mask()
-  for at in 0..Int(spill.count).ceil_div(chunk_size) {
-    chunk = @spilled[spill.start + at]
+  for at, chunk in @spilled[spill.start..][..Int(spill.count).ceil_div(chunk_size)] {
     var found: u32 = 0
     for k in 0..chunk_size {
       found |= if spill.filter.accepts(chunk[k]) { u32(1) << k } else { 0 }
     }
 
     found &= (u32(1) << min(spill.count - at * chunk_size, chunk_size)) - 1
-    while found != 0 {
-      meet(chunk[found.trailing_zeros()] & id_mask)
-      found &= found - 1
-    }
+    push_chosen(chunk, u8(found), id_mask, edit ids)
   }
+}
+
+// For each choice among 8 items, the positions of the chosen ones.
+const chosen_positions: List<[u8; 8]> = List.filled_by(256, choice => positions_of(u8(choice)))
+
+fn positions_of(choice: u8) -> [u8; 8] {
+  var positions = [u8(0); 8], count = 0
+  for k in 0..8 {
+    positions[count] = u8(k)
+    count += (choice >> k) & 1
+  }
+
+  positions
+}
+
+// Adds the ids of the chosen postings, with no branch on which they are.
+inline fn push_chosen(postings: [Posting], choice: u8, id_mask: u32, edit ids: List<EntryId>) {
+  require postings.size == 8
+
+  positions = chosen_positions[choice]
+  var all = [Posting(0); 8], chosen = [EntryId(0); 8]
+  for k in 0..8 { all[k] = postings[k] }
+  for k in 0..8 { chosen[k] = all[positions[k] & 7] & id_mask }
+  size = ids.size + choice.count_ones()
+  ids.extend(chosen)
+  ids.truncate(size)
 }
 
 // Makes room for this many postings in all, and for ids up to this one.
@@ -247,6 +279,16 @@ fn Shard.allocate(edit self, order: Size) -> u32 {
 }
 
 fn Filter.accepts(self, posting: Posting) -> Bool { (posting ^ @label) & @mask == 0 }
+
+// Returns a bit for each of a bucket's own slots that has an accepted posting.
+inline fn Filter.slots(self, bucket: Bucket) -> u16 {
+  inside = if bucket[count_slot] <= count_slot { bucket[count_slot] } else { spill_slot }
+  masks.bitmask_x16(k => @accepts(bucket[k])) & u16((1 << inside) - 1)
+}
+
+fn Shard.filter(self, key: Hash, depth: u32, depth_mask: u32) -> Filter {
+  Filter { label: @label(key, depth), mask: (~deep_bit | depth_mask) & ~@id_mask() }
+}
 
 fn Shard.bucket_of(self, key: Hash) -> Size { Int(key) & (@buckets.size - 1) }
 

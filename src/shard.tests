@@ -1,7 +1,10 @@
 fn Shard.ids_under(self, key: Hash, depth: u32, depth_mask: u32) -> List<EntryId> {
   var ids = List<EntryId>()
-  if @search(key, depth, depth_mask, id => ids.push(id)) is some(spill) {
-    @search_spill(spill, id => ids.push(id))
+  if @search(key, depth, depth_mask, edit ids) is some(spill) { @search_spill(spill, edit ids) }
+  if depth_mask == 0 {
+    var met = List<EntryId>()
+    @search_all(key, id => met.push(id))
+    expect met == ids
   }
 
   ids.sorted()
