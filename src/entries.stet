@@ -129,7 +129,8 @@ pub fn Entries.add(edit self, codes: [Code], frequency: Frequency) -> EntryId {
   bytes = packed.pack(codes) else @store_long(codes)
   @records.push(Record { bytes, frequency })
   @table.reserve(@records.size, id)
-  @table.add(if is_long(bytes) { hash_long(codes) } else { hash_packed(bytes) }, 0, id)
+  hash = if is_long(bytes) { hash_long(codes) } else { hash_packed(bytes) }
+  @table.add(@table.place(hash, 0, id))
   id
 }
 

@@ -12,12 +12,9 @@ import masks
 import ./entries { Entries }
 import ./neighbors { NearPair, Neighbors, Pair }
 import ./remainders { Code, Fingerprint }
-import ./shard { EntryId, Hash, Shard, Spill, deep_bit }
+import ./shard { EntryId, Hash, Shard, Spill, deep_bit, lookahead }
 
 const shard_count = 4
-
-// How many buckets are being loaded while one is read. Waiting for memory is most of the work.
-const lookahead = 24
 
 // A batch is filed once it has this many entries or postings.
 const batch_entries = 32
@@ -127,44 +124,22 @@ simd fn Batch.file(self, number: Int, edit part: Part, stored: Entries) {
   edit table = part.shard
   table.reserve(@share, EntryId(stored.size() - 1))
 
-  own = @share_of(number)
-  var pairs = List<Pair>(), spilled = List<Pending>()
-  pairs.reserve(own.size)
-  spilled.reserve(own.size)
-  for each in own.first_items(lookahead) { table.prefetch(key_of(each)) }
-  for at, each in own {
-    if own.get(at + lookahead) is some(later) { table.prefetch(key_of(later)) }
-    if table.prefetch_spill(key_of(each)) {
-      spilled.push(each)
-    } else {
-      @file_one(each, edit table, stored, edit pairs)
-    }
+  var own = @share_of(number), pairs = List<Pair>()
+  for edit each in own {
+    depth = u32(each & pending_deep != 0) *% deep_bit
+    each = table.place(key_of(each), depth, @first_id +% u32.wrap(each % batch_entries))
   }
 
-  for each in spilled { @file_one(each, edit table, stored, edit pairs) }
+  pairs.reserve(own.size / 2)
+  table.add_all(edit own, @near_limit is not none, (new, other) => {
+    if other != new {
+      stored.prefetch(other)
+      pairs.push(Pair { new, other })
+    }
+  })
 
   part.pair_count = pairs.size
   part.near_pairs = neighbors.near_pairs(stored, @first_id, pairs, @near_limit else 0)
-}
-
-inline fn Batch.file_one(
-  self,
-  each: Pending,
-  edit table: Shard,
-  stored: Entries,
-  edit pairs: List<Pair>,
-) {
-  new = @first_id + EntryId(each % batch_entries)
-  if @near_limit is not none {
-    table.search_all(key_of(each), other => {
-      if other != new {
-        stored.prefetch(other)
-        pairs.push(Pair { new, other })
-      }
-    })
-  }
-
-  table.add(key_of(each), if each & pending_deep == 0 { 0 } else { deep_bit }, new)
 }
 
 inline fn Batch.share_of(self, number: Int) -> List<Pending> {

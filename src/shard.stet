@@ -58,19 +58,84 @@ pub data Spill { start: u32, count: u32, filter: Filter }
 
 pub fn Shard.prefetch(self, key: Hash) { @buckets.prefetch(@bucket_of(key)) }
 
-// Whether a key's bucket has spilled. If so, this starts to load the rest of it.
-pub inline fn Shard.prefetch_spill(self, key: Hash) -> Bool {
-  bucket = @buckets[@bucket_of(key)]
-  if bucket[count_slot] <= count_slot { return false }
-  @spilled.prefetch(bucket[spill_slot] + (bucket[count_slot] - spill_slot) / chunk_size)
-  true
+// A bucket's number in the high half, and a posting for it in the low half. It's only good until
+// the next `reserve`.
+pub type Placement = u64
+
+// `depth` is `deep_bit` or 0, and `reserve` has made room for the id.
+pub fn Shard.place(self, key: Hash, depth: u32, id: EntryId) -> Placement {
+  (u64(@bucket_of(key)) <<% 32) | @label(key, depth) | id
 }
 
-// Files an entry under a key. `depth` is `deep_bit` or 0.
-pub inline fn Shard.add(edit self, key: Hash, depth: u32, id: EntryId) {
-  require id <= @id_mask()
+pub inline fn Shard.add(edit self, placement: Placement) {
+  @put(bucket_in(placement), u32.wrap(placement))
+}
 
-  @put(@bucket_of(key), @label(key, depth) | id)
+// How many buckets are being loaded while one is used. Waiting for memory is most of the work.
+pub const lookahead = 24
+
+// Adds the placements, which it uses as scratch space. If `is_meeting`, it calls `meet` with each
+// one's entry and every entry that `search_all` would have met just before it was added.
+pub inline fn Shard.add_all(
+  edit self,
+  edit placements: [Placement],
+  is_meeting: Bool,
+  meet: fn(EntryId, EntryId),
+) {
+  tag_mask = ~deep_bit & ~@id_mask()
+  left = if is_meeting {
+    add_easy(edit @buckets, edit placements, (bucket, posting) => {
+      masks.bitmask_x16(k => (bucket[k] ^ posting) & tag_mask == 0) == 0
+    })
+  } else {
+    add_easy(edit @buckets, edit placements, (_, _) => true)
+  }
+
+  for placement in placements[..left] {
+    bucket = @buckets[bucket_in(placement)]
+    last = bucket[spill_slot] + (Int(bucket[count_slot]) - spill_slot) / chunk_size
+    @spilled.prefetch(last * Int(bucket[count_slot] > count_slot))
+  }
+
+  id_mask = @id_mask()
+  for placement in placements[..left] {
+    if is_meeting {
+      posting = u32.wrap(placement)
+      @visit(
+        bucket_in(placement),
+        Filter { label: posting, mask: tag_mask },
+        other => meet(posting & id_mask, other),
+      )
+    }
+
+    @add(placement)
+  }
+}
+
+// Adds each placement whose bucket has room and passes the test, with no branches. It moves the
+// others to the front, and returns how many there are.
+inline fn add_easy(
+  edit buckets: [Bucket],
+  edit placements: [Placement],
+  is_easy: fn(Bucket, Posting) -> Bool,
+) -> Size {
+  for placement in placements.first_items(lookahead) { buckets.prefetch(bucket_in(placement)) }
+  var left: Size = 0
+  for at in 0..placements.size {
+    if at + lookahead < placements.size { buckets.prefetch(bucket_in(placements[at + lookahead])) }
+    placement = placements[at]
+    edit bucket = buckets[bucket_in(placement)]
+    count = bucket[count_slot]
+    is_added = (count < count_slot) & is_easy(bucket, u32.wrap(placement))
+
+    // This slot is either unused or about to be written again.
+    bucket[min(count, count_slot)] = u32.wrap(placement)
+    bucket[count_slot] = count + u32(is_added)
+    placements[left] = placement
+    left += Int(not is_added)
+  }
+
+  left
 }
 
 // Adds to `ids` each entry in the key's bucket that may have been filed under that key, and with
@@ -102,9 +167,12 @@ pub inline fn Shard.search(
 
 // Calls `meet` with each entry that may have been filed under the key, at any depth.
 pub inline fn Shard.search_all(self, key: Hash, meet: fn(EntryId)) {
-  bucket = @buckets[@bucket_of(key)]
+  @visit(@bucket_of(key), @filter(key, 0, 0), meet)
+}
+
+inline fn Shard.visit(self, at: Size, filter: Filter, meet: fn(EntryId)) {
+  bucket = @buckets[at]
   id_mask = @id_mask()
-  filter = @filter(key, 0, 0)
   var found = u64(filter.slots(bucket))
   while found != 0 {
     meet(bucket[masks.first_set_bit(found)] & id_mask)
@@ -148,13 +216,20 @@ fn positions_of(choice: u8) -> [u8; 8] {
 inline fn push_chosen(postings: [Posting], choice: u8, id_mask: u32, edit ids: List<EntryId>) {
   require postings.size == 8
 
-  positions = chosen_positions[choice]
-  var all = [Posting(0); 8], chosen = [EntryId(0); 8]
-  for k in 0..8 { all[k] = postings[k] }
-  for k in 0..8 { chosen[k] = all[positions[k] & 7] & id_mask }
   size = ids.size + choice.count_ones()
-  ids.extend(chosen)
+  ids.extend(choose(postings, choice, id_mask))
   ids.truncate(size)
+}
+
+// Returns the chosen postings and then some others, each with only the bits of `mask`.
+inline fn choose(postings: [Posting], choice: u8, mask: u32) -> [u32; 8] {
+  require postings.size == 8
+
+  positions = chosen_positions[choice]
+  var all = [Posting(0); 8], chosen = [u32(0); 8]
+  for k in 0..8 { all[k] = postings[k] }
+  for k in 0..8 { chosen[k] = all[positions[k] & 7] & mask }
+  chosen
 }
 
 // Makes room for this many postings in all, and for ids up to this one.
@@ -167,7 +242,7 @@ pub inline fn Shard.reserve(edit self, posting_count: Size, id: EntryId) {
 fn Shard.can_double(self) -> Bool { @id_bits < 31 }
 
 // Doubles the buckets in place, so that there's never a second copy of them.
-fn Shard.double(edit self) {
+simd fn Shard.double(edit self) {
   require @can_double()
 
   half = @buckets.size
@@ -178,14 +253,16 @@ fn Shard.double(edit self) {
   for at in 0..half {
     bucket = copy @buckets[at]
     count = bucket[count_slot]
+    @buckets.push([0; 16])
     if count <= count_slot {
-      @buckets.push([0; 16])
-      @buckets.edit_two(at, half + at, (edit low, edit high) => divide(edit low, edit high, bit))
+      in_use = u16((1 << count) - 1)
+      moving = masks.bitmask_x16(k => bucket[k] & bit != 0)
+      fill(edit @buckets[at], bucket, in_use & ~moving, ~bit)
+      fill(edit @buckets[half + at], bucket, in_use & moving, ~bit)
       continue
     }
 
-    @buckets[at] = [0; 16]
-    @buckets.push([0; 16])
+    @buckets[at][count_slot] = 0
     for k in 0..Int(count) {
       extra = k - spill_slot
       posting = if extra < 0 {
@@ -222,19 +299,12 @@ fn widen(posting: Posting, id_mask: u32, label_mask: u32) -> Posting {
   (label & label_mask) | (posting & id_mask)
 }
 
-// Moves the postings that have this bit to an empty bucket, and clears the bit.
-inline fn divide(edit low: Bucket, edit high: Bucket, bit: u32) {
-  count = low[count_slot]
-  var moved = 0
-  for k in 0..count_slot {
-    posting = low[k]
-    low[k - moved] = posting & ~bit
-    high[moved] = posting & ~bit
-    moved += Int((posting & bit != 0) & (k < count))
-  }
-
-  low[count_slot] = u32(count - moved)
-  high[count_slot] = u32(moved)
+// Gives a bucket just the chosen postings of another, each with only the bits of `mask`.
+inline fn fill(edit bucket: Bucket, from: Bucket, choice: u16, mask: u32) {
+  first = u8.wrap(choice)
+  bucket[..8].copy_from(choose(from[..8], first, mask))
+  bucket[first.count_ones()..][..8].copy_from(choose(from[8..], u8(choice >> 8), mask))
+  bucket[count_slot] = u32(choice.count_ones())
 }
 
 inline fn Shard.put(edit self, at: Size, posting: Posting) {
@@ -298,3 +368,5 @@ fn Shard.label(self, key: Hash, depth: u32) -> u32 {
   tag = u32.wrap((u64(key) >> @bucket_bits) <<% @id_bits) & ~deep_bit
   (depth | tag) & ~@id_mask()
 }
+
+fn bucket_in(placement: Placement) -> Size { Int(placement >> 32) }

@@ -21,11 +21,29 @@ test "a search finds just what was filed under its key, however the table has gr
   var shard = Shard.new(), filed = List<(Hash, u32)>()
   for step in steps.first_items(30) {
     match step {
-      :add(key, is_deep, copies) => for _ in 0..copies {
+      :add(key, is_deep, copies) => {
         depth = if is_deep { deep_bit } else { 0 }
-        shard.reserve(0, EntryId(filed.size))
-        shard.add(key, depth, EntryId(filed.size))
-        filed.push((key, depth))
+        shard.reserve(0, EntryId(filed.size + copies))
+        var placements =
+          List.filled_by(copies, at => shard.place(key, depth, EntryId(filed.size + at)))
+        is_meeting = copies % 2 == 0
+        var met = List<(EntryId, EntryId)>(), expected = List<(EntryId, EntryId)>()
+        shard.add_all(
+          edit placements,
+          is_meeting,
+          (id, other) => met.push((max(id, other), min(id, other))),
+        )
+        for _ in 0..copies {
+          for other, posting in filed {
+            if is_meeting and posting.0 == key {
+              expected.push((EntryId(filed.size), EntryId(other)))
+            }
+          }
+
+          filed.push((key, depth))
+        }
+
+        expect met.sorted() == expected
       }
       :double => if shard.buckets.size < 64 { shard.double() }
     }
@@ -46,11 +64,11 @@ test "a search finds just what was filed under its key, however the table has gr
 test "an entry is still found when the ids leave little or no room for a tag" {
   var shard = Shard.new()
   key: Hash = 0xfedc_ba97
-  for _ in 0..20 { shard.add(key, deep_bit, 0) }
+  for _ in 0..20 { shard.add(shard.place(key, deep_bit, 0)) }
   for bits in 1..=32 {
     id = EntryId((1 << bits) - 1)
     shard.reserve(0, id)
-    shard.add(key, deep_bit, id)
+    shard.add(shard.place(key, deep_bit, id))
     if bits == 5 { shard.double() }
     ids = shard.ids_under(key, deep_bit, deep_bit)
     expect ids.size == 20 + bits and ids.last() == id and ids[19] == 0
