@@ -12,7 +12,7 @@ pub module
 
 import ./src/alphabet { Alphabet }
 import ./src/distance
-import ./src/entries { Entries }
+import ./src/entries { Entries, Query }
 import ./src/index { Index }
 import ./src/search
 
@@ -77,7 +77,7 @@ pub fn Dictionary.size(self) -> Size { @entries.size() }
 
 // Returns the frequency of exactly this sequence, or none if it isn't an entry.
 pub fn Dictionary.frequency(self, sequence: [Symbol]) -> Frequency? {
-  @entries.frequency(try @entries.find(@alphabet.encode(sequence)))
+  @entries.frequency(try @entries.find(@query(sequence), _ => {}))
 }
 
 // Adds an entry, and returns its id. If the sequence is already an entry, that one keeps its id,
@@ -90,20 +90,20 @@ pub fn Dictionary.add(edit self, sequence: [Symbol], frequency: Frequency) -> ig
   tested claim if fails { identical(self, old self) }
   tested claim @max_distance == old @max_distance
 
-  var codes = @alphabet.encode(sequence)
-  if @entries.find(codes) is some(id) {
+  var query = @query(sequence)
+  if @entries.find(query, _ => {}) is some(id) {
     edit stored = @entries.frequency(id)
     stored = stored.checked_add(frequency) else fail FrequencyOverflow {}
     return id
   }
 
-  if codes.has(@alphabet.unknown()) {
+  if query.codes.has(@alphabet.unknown()) {
     @alphabet.extend(sequence)
-    codes = @alphabet.encode(sequence)
+    query = @query(sequence)
   }
 
-  id = @entries.add(codes, frequency)
-  @index.add(@entries, codes)
+  id = @entries.add(query, frequency)
+  @index.add(@entries, query.codes)
   id
 }
 
@@ -119,13 +119,17 @@ pub fn Dictionary.lookup(self, query: [Symbol], max_distance: Distance) -> List<
 
   if not @index.has_size_near(query.size, max_distance) { return [] }
 
-  hits = search.hits(@index, @entries, @alphabet.encode(query), max_distance)
+  hits = search.hits(@index, @entries, @query(query), max_distance)
   hits.map(hit => Match {
     sequence: @decode(hit.id),
     distance: hit.distance,
     frequency: @entries.frequency(hit.id),
     id: hit.id,
   })
+}
+
+fn Dictionary.query(self, sequence: [Symbol]) -> Query {
+  @entries.query(@alphabet.encode(sequence))
 }
 
 fn Dictionary.decode(self, id: Int) -> List<Symbol> {

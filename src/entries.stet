@@ -4,7 +4,7 @@ import arrays
 import masks
 import splitmix
 import ./distance
-import ./packed { Packed, Pattern }
+import ./packed { Packed, Pattern, Window }
 import ./remainders { Code }
 import ./shard { EntryId, Hash, Shard }
 
@@ -22,6 +22,9 @@ pub type Entries {
   // Each entry is filed under the hash of its codes.
   table: Shard = Shard.new(),
 }
+
+// A sequence in each of the forms that it's searched for by.
+pub type Query { pub readonly codes: List<Code>, window: Window, bytes: Packed?, hash: Hash }
 
 pub fn Entries.new() -> Entries { Entries {} }
 
@@ -44,6 +47,15 @@ pub inline fn Entries.map_codes<T>(self, id: Int, f: fn(Code) -> T) -> List<T> {
   bytes[..packed.size_of(bytes)].map(byte => f(byte))
 }
 
+// This also starts to load what `find` will read first.
+pub simd fn Entries.query(self, take codes: List<Code>) -> Query {
+  window = Window.new(codes)
+  bytes = window.packed()
+  hash = if bytes is some(short) { hash_packed(short) } else { hash_long(codes) }
+  @table.prefetch(hash)
+  Query { codes, window, bytes, hash }
+}
+
 // How many candidates are being loaded while one is measured.
 const lookahead = 32
 
@@ -53,12 +65,12 @@ pub data Hit { id: EntryId, distance: u32 }
 // Adds to `hits` each of the candidates that's within the limit of the query.
 pub simd fn Entries.measure(
   self,
-  query: [Code],
+  query: Query,
   candidates: [EntryId],
   limit: Int,
   edit hits: List<Hit>,
 ) {
-  pattern = Pattern.new(query)
+  pattern = Pattern.new(query.window)
   most = u32(min(limit, packed.max_edits))
   undecided = if limit > most { packed.far } else { packed.not_packed }
   var rows = List<Int>()
@@ -75,7 +87,8 @@ pub simd fn Entries.measure(
     var near = in_use & masks.bitmask_x16(lane => edits[lane] <= most)
     var slow = in_use & masks.bitmask_x16(lane => edits[lane] >= undecided)
     while slow != 0 {
-      if @measure_slowly(query, ids[masks.first_set_bit(slow)], limit, edit rows) is some(hit) {
+      if @measure_slowly(query.codes, ids[masks.first_set_bit(slow)], limit, edit rows)
+          is some(hit) {
         hits.push(hit)
       }
 
@@ -108,29 +121,30 @@ fn Entries.measure_slowly(
   Hit { id, distance: u32(try edits) }
 }
 
-pub simd fn Entries.find(self, codes: [Code]) -> EntryId? {
+// `prefetch` is given each entry that's about to be compared.
+pub simd fn Entries.find(self, query: Query, prefetch: fn(EntryId)) -> EntryId? {
   var found: EntryId? = none
-  if packed.pack(codes) is some(bytes) {
-    @table.search_all(hash_packed(bytes), id => {
-      if @records[id].bytes == bytes { found = id }
-    })
-  } else {
-    @table.search_all(hash_long(codes), id => {
-      if is_long(@records[id].bytes) and @long(@records[id].bytes) == codes { found = id }
-    })
-  }
+  @table.search_all(query.hash, id => {
+    prefetch(id)
+    stored = @records[id].bytes
+    is_equal = if query.bytes is some(bytes) {
+      stored == bytes
+    } else {
+      is_long(stored) and @long(stored) == query.codes
+    }
+
+    if is_equal { found = id }
+  })
 
   found
 }
 
 // Stores a sequence that isn't an entry yet.
-pub fn Entries.add(edit self, codes: [Code], frequency: Frequency) -> EntryId {
+pub fn Entries.add(edit self, sequence: Query, frequency: Frequency) -> EntryId {
   id = EntryId(@records.size)
-  bytes = packed.pack(codes) else @store_long(codes)
-  @records.push(Record { bytes, frequency })
+  @records.push(Record { bytes: sequence.bytes else @store_long(sequence.codes), frequency })
   @table.reserve(@records.size, id)
-  hash = if is_long(bytes) { hash_long(codes) } else { hash_packed(bytes) }
-  @table.add(@table.place(hash, 0, id))
+  @table.add(@table.place(sequence.hash, 0, id))
   id
 }
 

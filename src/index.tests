@@ -1,7 +1,7 @@
 fn index_of(max_distance: Int, words: [Str]) -> Index {
   var index = Index.new(max_distance), stored = Entries.new()
   for word in words {
-    _ = stored.add(codes_of(word), 1)
+    _ = stored.add(stored.query(codes_of(word)), 1)
     index.add(stored, codes_of(word))
   }
 
@@ -39,7 +39,7 @@ test "an entry is unfiled until its batch is full" {
   for id in 0..batch_entries {
     expect index.unfiled == List.filled_by(id, at => EntryId(at))
     expect candidates(index, "word 0", 1) == []
-    _ = stored.add(codes_of("word {id}"), 1)
+    _ = stored.add(stored.query(codes_of("word {id}")), 1)
     index.add(stored, codes_of("word {id}"))
   }
 

@@ -6,7 +6,7 @@
 
 import masks
 import ./entries { Entries, Hit }
-import ./packed { Pattern }
+import ./packed { Pattern, Window }
 import ./shard { EntryId }
 
 // An entry that was being filed, and another that it met.
@@ -87,8 +87,10 @@ pub simd fn near_pairs(
 ) -> List<NearPair> {
   var near = List<NearPair>()
   if pairs.is_empty() { return near }
-  patterns =
-    List.filled_by(stored.size() - first_id, at => Pattern.of_packed(stored.bytes(first_id + at)))
+  patterns = List.filled_by(
+    stored.size() - first_id,
+    at => Pattern.new(Window.of_packed(stored.bytes(first_id + at))),
+  )
   most = u32(min(limit, unknown))
   for group in pairs.chunks(packed.lanes) {
     var edits = packed.pair_distances(

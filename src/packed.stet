@@ -12,16 +12,35 @@ pub type Packed = [u8; capacity]
 // No packed sequence has this code or a larger one.
 const other: u8 = 255
 
-// Returns none if the sequence is too long, or has too large a code.
-pub fn pack(codes: [Code]) -> Packed? {
-  if codes.size > capacity { return none }
-  var bytes = [u8(0); capacity], largest: Code = 0
-  for at, code in codes {
-    bytes[at] = u8.wrap(code)
-    largest = max(largest, code)
-  }
+// A query that's longer than this is too far from any packed sequence, and so is its start.
+const max_window = 24
 
-  if largest < other { bytes } else { none }
+// The start of any sequence, as bytes. It comes after `max_edits` zeros, so that it can be moved
+// that far either way.
+pub type Window { bytes: [u8; 32], size: Int where 0 <= it <= max_window }
+
+pub inline fn Window.new(codes: [Code]) -> Window {
+  var bytes = [u8(0); 32]
+  start = codes.first_items(max_window)
+  for at, code in start { bytes[max_edits + at] = u8(min(code, other)) }
+  Window { bytes, size: start.size }
+}
+
+pub inline fn Window.of_packed(sequence: Packed) -> Window {
+  var bytes = [u8(0); 32]
+  bytes[max_edits..max_edits + capacity].copy_from(sequence)
+  Window { bytes, size: size_of(sequence) }
+}
+
+// Returns none if the sequence is too long, or has too large a code.
+pub inline fn Window.packed(self) -> Packed? {
+  var sequence = [u8(0); capacity]
+  sequence.copy_from(@bytes[max_edits..max_edits + capacity])
+  if @size <= capacity and masks.bitmask_x16(k => sequence[k] == other) == 0 {
+    sequence
+  } else {
+    none
+  }
 }
 
 pub fn size_of(bytes: Packed) -> Size {
@@ -45,32 +64,15 @@ pub type Pattern {
   symbols: u32,
 }
 
-// A query that's longer than this is too far from any packed sequence, and so is its start.
-const max_pattern = 24
-
-pub inline fn Pattern.new(codes: [Code]) -> Pattern {
-  var window = [u8(0); 32]
-  start = codes.first_items(max_pattern)
-  for at, code in start { window[max_edits + at] = u8(min(code, other)) }
-  Pattern.of_window(window, start.size)
-}
-
-pub inline fn Pattern.of_packed(sequence: Packed) -> Pattern {
-  var window = [u8(0); 32]
-  window[max_edits..max_edits + capacity].copy_from(sequence)
-  Pattern.of_window(window, size_of(sequence))
-}
-
-// The window has `max_edits` zeros before the query.
-inline fn Pattern.of_window(window: [u8; 32], size: Size) -> Pattern {
+pub inline fn Pattern.new(window: Window) -> Pattern {
   var shifts = [[u8(0); 2 * capacity]; 3]
   for shift in 0..5 {
     for k in 0..capacity {
-      shifts[shift / 2][shift % 2 * capacity + k] = window[shift + k]
+      shifts[shift / 2][shift % 2 * capacity + k] = window.bytes[shift + k]
     }
   }
 
-  Pattern { shifts, symbols: (u32(1) << size) - 1 }
+  Pattern { shifts, symbols: (u32(1) << window.size) - 1 }
 }
 
 // In place of a distance that's more than `max_edits`.

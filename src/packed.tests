@@ -2,8 +2,12 @@ import ../tests/model
 
 fn codes_of(letters: [u8]) -> List<Code> { letters.map(letter => Code(letter)) }
 
+fn pack(codes: [Code]) -> Packed? { Window.new(codes).packed() }
+
+fn pattern_of(codes: [Code]) -> Pattern { Pattern.new(Window.new(codes)) }
+
 fn expect_distances(query: [u8], sequences: [List<u8>]) {
-  pattern = Pattern.new(codes_of(query))
+  pattern = pattern_of(codes_of(query))
   for group in sequences.chunks(lanes) {
     rows = group.map(letters => pack(codes_of(letters)) else panic("it fits"))
     edits = pattern.distances(rows.size, lane => rows[lane])
@@ -11,7 +15,7 @@ fn expect_distances(query: [u8], sequences: [List<u8>]) {
 
     // With the roles swapped, each lane has a query of its own.
     bytes = pack(codes_of(query)) else continue
-    patterns = rows.map(row => Pattern.of_packed(row))
+    patterns = rows.map(row => Pattern.new(Window.of_packed(row)))
     expect pair_distances(rows.size, lane => patterns[lane], _ => bytes)[..rows.size]
       == edits[..rows.size]
   }
@@ -34,7 +38,7 @@ test "so does every pair that differs around the end of the packed bytes" {
 test "bytes that have a 0 before a code aren't measured" {
   var bytes = [u8(0); capacity]
   bytes[each(1..capacity)] = 7
-  expect Pattern.new([7]).distances(1, _ => bytes)[0] == not_packed
+  expect pattern_of([7]).distances(1, _ => bytes)[0] == not_packed
 }
 
 test "a long query is far from everything" {
@@ -43,5 +47,5 @@ test "a long query is far from everything" {
 
 test "a query's code that's too large for a byte equals no packed code" {
   bytes = pack([1, 254]) else panic("it fits")
-  expect Pattern.new([257, each(Code(255), 256, 510)]).distances(1, _ => bytes)[0] == 2
+  expect pattern_of([257, each(Code(255), 256, 510)]).distances(1, _ => bytes)[0] == 2
 }

@@ -4,7 +4,7 @@ test "hits are in order and distinct, whatever the sizes of their numbers" {
   far = each(u32(2), 7, 8, u32.max_value())
   var stored = Entries.new()
   for at, frequency in [0, high, high, high - 1, 0, high] {
-    _ = stored.add([u32(at + 1)], frequency)
+    _ = stored.add(stored.query([u32(at + 1)]), frequency)
   }
 
   distances = [1, far, 1, 1, 0, 1]

@@ -1,25 +1,24 @@
 // Finds the entries that are near a query.
 
-import ./entries { Entries, Hit }
+import ./entries { Entries, Hit, Query }
 import ./index { Index }
 import ./ranking
-import ./remainders { Code }
 import ./shard { EntryId }
 
 // Returns each entry that's within the limit, once, in a lookup's order.
-pub fn hits(filed: Index, stored: Entries, query: [Code], limit: Int) -> List<Hit> {
+pub fn hits(filed: Index, stored: Entries, query: Query, limit: Int) -> List<Hit> {
   if limit == 0 {
-    return if stored.find(query) is some(id) { [Hit { id, distance: 0 }] } else { [] }
+    return if stored.find(query, _ => {}) is some(id) { [Hit { id, distance: 0 }] } else { [] }
   }
 
   var found = List<Hit>()
   found.reserve(64)
   stored.measure(query, filed.unfiled, limit, edit found)
   is_known = filed.neighbors.is_kept
-    and stored.find(query) is some(id)
+    and stored.find(query, id => filed.neighbors.prefetch(id)) is some(id)
     and filed.neighbors.list(id, limit, edit found)
   if not is_known {
-    stored.measure(query, without_most_repeats(filed.search(query, limit)), limit, edit found)
+    stored.measure(query, without_most_repeats(filed.search(query.codes, limit)), limit, edit found)
   }
 
   ranking.rank(edit found, stored)
