@@ -12,7 +12,7 @@ pub module
 
 import ./src/alphabet { Alphabet }
 import ./src/distance
-import ./src/entries { Entries, Query }
+import ./src/entries { Entries, Hit, Query }
 import ./src/index { Index }
 import ./src/search
 
@@ -119,7 +119,10 @@ pub fn Dictionary.lookup(self, query: [Symbol], max_distance: Distance) -> List<
 
   if not @index.has_size_near(query.size, max_distance) { return [] }
 
-  hits = search.hits(@index, @entries, @query(query), max_distance)
+  @matches(search.hits(@index, @entries, @query(query), max_distance))
+}
+
+simd fn Dictionary.matches(self, hits: [Hit]) -> List<Match<Symbol>> {
   hits.map(hit => Match {
     sequence: @decode(hit.id),
     distance: hit.distance,
@@ -132,7 +135,7 @@ fn Dictionary.query(self, sequence: [Symbol]) -> Query {
   @entries.query(@alphabet.encode(sequence))
 }
 
-fn Dictionary.decode(self, id: Int) -> List<Symbol> {
+inline fn Dictionary.decode(self, id: Int) -> List<Symbol> {
   @entries.map_codes(id, code => copy @alphabet.symbol(code))
 }
 

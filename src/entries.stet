@@ -40,11 +40,27 @@ pub inline fn Entries.bytes(self, id: Int) -> read Packed { @records[id].bytes }
 // Whether an entry couldn't be packed.
 pub fn Entries.is_long(self, id: Int) -> Bool { is_long(@records[id].bytes) }
 
-// Returns what `f` makes of each of an entry's codes.
+// Returns what `f` makes of each of an entry's codes. It may call `f` on the first code again.
 pub inline fn Entries.map_codes<T>(self, id: Int, f: fn(Code) -> T) -> List<T> {
   bytes = @records[id].bytes
-  if is_long(bytes) { return @long(bytes).map(f) }
-  bytes[..packed.size_of(bytes)].map(byte => f(byte))
+  if bytes[0] == 0 { return @long(bytes).map(f) }
+
+  // A loop whose size the processor can't predict costs more than making too many and dropping
+  // some.
+  var padded = [u8(0); packed.capacity]
+  for k in 0..packed.capacity {
+    padded[k] = if bytes[k] == 0 { bytes[0] } else { bytes[k] }
+  }
+
+  size = masks.bitmask_x16(k => bytes[k] != 0).count_ones()
+  var all = if size <= 8 {
+    List.filled_by(8, k => f(padded[k]))
+  } else {
+    List.filled_by(packed.capacity, k => f(padded[k]))
+  }
+
+  all.truncate(size)
+  all
 }
 
 // This also starts to load what `find` will read first.

@@ -29,6 +29,7 @@ const threaded_index = 500_000
 type Pending = u64
 
 const pending_deep: Pending = batch_entries
+const pending_fingerprint: Pending = ~(2 * pending_deep - 1)
 
 type Part {
   shard: Shard = Shard.new(),
@@ -69,14 +70,13 @@ pub fn Index.has_size_near(self, size: Size, limit: Int) -> Bool {
 }
 
 // Adds the newest of the stored entries, whose codes these are.
-pub fn Index.add(edit self, stored: Entries, codes: [Code]) {
+pub simd fn Index.add(edit self, stored: Entries, codes: [Code]) {
   start = @pending.size
   deep_start = remainders.list(codes, 0, @max_distance, edit @pending)
   place = Pending(@unfiled.size)
-  for at, edit each in @pending[start..] {
-    each = (each & ~(2 * pending_deep - 1))
-      | place
-      | if start + at < deep_start { 0 } else { pending_deep }
+  for edit each in @pending[start..deep_start] { each = (each & pending_fingerprint) | place }
+  for edit each in @pending[deep_start..] {
+    each = (each & pending_fingerprint) | pending_deep | place
   }
 
   @unfiled.push(EntryId(stored.size() - 1))
