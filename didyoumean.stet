@@ -54,6 +54,9 @@ pub type Dictionary<Symbol: Key + Copy + Owned> {
   alphabet: Alphabet<Symbol>,
   entries: Entries,
   index: Index,
+
+  // This predicts whether the next add will be of a new entry too.
+  last_add_was_new: Bool = false,
 }
 
 // Makes an empty dictionary, whose lookups may ask for up to `max_distance` edits.
@@ -91,17 +94,21 @@ pub fn Dictionary.add(edit self, sequence: [Symbol], frequency: Frequency) -> ig
   tested claim @max_distance == old @max_distance
 
   var query = @query(sequence)
-  if @entries.find(query, _ => {}) is some(id) {
-    edit stored = @entries.frequency(id)
-    stored = stored.checked_add(frequency) else fail FrequencyOverflow {}
-    return id
-  }
-
   if query.codes.has(@alphabet.unknown()) {
     @alphabet.extend(sequence)
     query = @query(sequence)
   }
 
+  if @last_add_was_new { @index.prepare(query.codes) }
+  if @entries.find(query, _ => {}) is some(id) {
+    @index.cancel()
+    edit stored = @entries.frequency(id)
+    stored = stored.checked_add(frequency) else fail FrequencyOverflow {}
+    @last_add_was_new = false
+    return id
+  }
+
+  @last_add_was_new = true
   id = @entries.add(query, frequency)
   @index.add(@entries, query.codes)
   id

@@ -46,6 +46,18 @@ test "an entry is unfiled until its batch is full" {
   expect index.unfiled == [] and candidates(index, "word 0", 0) == [0]
 }
 
+test "remainders that were prepared are filed once, or not at all if they're canceled" {
+  var index = Index.new(1), stored = Entries.new()
+  index.prepare(codes_of("dog"))
+  index.cancel()
+  index.prepare(codes_of("cat"))
+  _ = stored.add(stored.query(codes_of("cat")), 1)
+  index.add(stored, codes_of("cat"))
+  index.file_batch(stored)
+  expect index.posting_count == 4
+  expect candidates(index, "cut", 1) == [0] and candidates(index, "dog", 1) == []
+}
+
 fn neighbors_of(index: Index, id: EntryId, limit: Int) -> List<(Int, Int)>? {
   var hits = List<entries.Hit>()
   if not index.neighbors.list(id, limit, edit hits) { return none }

@@ -72,7 +72,7 @@ pub inline fn Shard.add(edit self, placement: Placement) {
 }
 
 // How many buckets are being loaded while one is used. Waiting for memory is most of the work.
-pub const lookahead = 24
+pub const lookahead = 48
 
 // Adds the placements, which it uses as scratch space. If `is_meeting`, it calls `meet` with each
 // one's entry and every entry that `search_all` would have met just before it was added.
