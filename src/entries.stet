@@ -178,8 +178,12 @@ fn Entries.long(self, bytes: Packed) -> [Code] {
   @long_codes[Int(bytes.load_le64(0) >> 8)..][..Int(bytes.load_le64(8))]
 }
 
+// Each constant has a byte that no packed sequence has, so neither factor is ever 0.
 fn hash_packed(bytes: Packed) -> Hash {
-  Hash(splitmix.mix(bytes.load_le64(0) +% splitmix.mix(bytes.load_le64(8))) >> 32)
+  low = bytes.load_le64(0) ^ 0xa076_1d64_78bd_ff2f
+  high = bytes.load_le64(8) ^ 0xe703_7ed1_a0ff_28db
+  folded = low.mul_high(high) ^ (low *% high)
+  u32.wrap(folded ^ (folded >> 32))
 }
 
 fn hash_long(codes: [Code]) -> Hash {

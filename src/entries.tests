@@ -16,3 +16,16 @@ test "each sequence is found and read back, whether or not it can be packed" {
     expect entries.map_codes(id, code => code) == codes and entries.frequency(id) == 2 * id
   }
 }
+
+// Shared hashes wouldn't make an answer wrong, so no other test would notice a weak one.
+test "sequences that differ in a few places are spread over the buckets" {
+  (before, after) = each((0, 0), (0, 10), (5, 5), (10, 0))
+  var loads = [0; 512]
+  for n in 0..4096 {
+    varied = List.filled_by(6, at => Code(1 + ((n >> (2 * at)) & 3)))
+    codes = List.filled(before, Code(1)) + varied + List.filled(after, Code(1))
+    loads[Entries.new().query(codes).hash % 512] += 1
+  }
+
+  expect loads.all(load => load <= 24)
+}
