@@ -65,7 +65,7 @@ pub type Dictionary<Symbol: Key + Copy + Owned> {
 // them, so memory grows steeply with both. For 10 symbols, that's 11, 56 and 176 ways at distances
 // of 1, 2 and 3.
 pub fn Dictionary.new(max_distance: Distance) -> Dictionary<Symbol> {
-  tested claim result.size() == 0 and result.max_distance == max_distance
+  claim result.size() == 0 and result.max_distance == max_distance
 
   Dictionary {
     max_distance,
@@ -80,7 +80,7 @@ pub fn Dictionary.size(self) -> Size { @entries.size() }
 
 // Returns the frequency of exactly this sequence, or none if it isn't an entry.
 pub fn Dictionary.frequency(self, sequence: [Symbol]) -> Frequency? {
-  @entries.frequency(try @entries.find(@query(sequence), _ => {}))
+  @entries.frequency(try @entries.id_of(@query(sequence)))
 }
 
 // Adds an entry, and returns its id. If the sequence is already an entry, that one keeps its id,
@@ -89,28 +89,31 @@ pub fn Dictionary.add(edit self, sequence: [Symbol], frequency: Frequency) -> ig
     fails FrequencyOverflow {
   spec total = ((old self).frequency(sequence) else 0) + frequency
 
-  tested claim fails == (total > Int.max_value())
-  tested claim if fails { identical(self, old self) }
-  tested claim @max_distance == old @max_distance
+  claim fails == (total > Int.max_value())
+  claim if fails { identical(self, old self) }
+  claim @max_distance == old @max_distance
 
   var query = @query(sequence)
-  if query.codes.has(@alphabet.unknown()) {
-    @alphabet.extend(sequence)
-    query = @query(sequence)
-  }
+  has_new_symbol = query.codes.has(@alphabet.unknown())
 
-  if @last_add_was_new { @index.prepare(query.codes) }
-  if @entries.find(query, _ => {}) is some(id) {
-    @index.cancel()
+  // This work is done while `id_of` would only be waiting for memory.
+  is_early = @last_add_was_new and not has_new_symbol and @index.is_quick_to_list(sequence.size)
+  early = if is_early { @index.list(query.codes) } else { none }
+  if @entries.id_of(query) is some(id) {
     edit stored = @entries.frequency(id)
     stored = stored.checked_add(frequency) else fail FrequencyOverflow {}
     @last_add_was_new = false
     return id
   }
 
+  if has_new_symbol {
+    @alphabet.extend(sequence)
+    query = @query(sequence)
+  }
+
   @last_add_was_new = true
   id = @entries.add(query, frequency)
-  @index.add(@entries, query.codes)
+  @index.add(@entries, early else @index.list(query.codes))
   id
 }
 
@@ -118,7 +121,8 @@ pub fn Dictionary.add(edit self, sequence: [Symbol], frequency: Frequency) -> ig
 // more frequent ones, and then those that were added earlier.
 pub fn Dictionary.lookup(self, query: [Symbol], max_distance: Distance) -> List<Match<Symbol>>
     fails DistanceTooLarge {
-  tested claim fails == (max_distance > @max_distance)
+  claim terminates
+  claim fails == (max_distance > @max_distance)
 
   if max_distance > @max_distance {
     fail DistanceTooLarge { requested: max_distance, max_distance: @max_distance }

@@ -137,7 +137,11 @@ fn Entries.measure_slowly(
   Hit { id, distance: u32(try edits) }
 }
 
-// `prefetch` is given each entry that's about to be compared.
+pub fn Entries.id_of(self, query: Query) -> EntryId? {
+  @find(query, _ => {})
+}
+
+// The same, and `prefetch` is given each entry that's about to be compared.
 pub simd fn Entries.find(self, query: Query, prefetch: fn(EntryId)) -> EntryId? {
   var found: EntryId? = none
   @table.search_all(query.hash, id => {

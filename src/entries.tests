@@ -7,12 +7,12 @@ test "each sequence is found and read back, whether or not it can be packed" {
   }
 
   for id, codes in sequences {
-    expect entries.find(entries.query(codes), _ => {}) is none
+    expect entries.id_of(entries.query(codes)) is none
     expect entries.add(entries.query(codes), 2 * id) == id
   }
 
   for id, codes in sequences {
-    expect entries.find(entries.query(codes), _ => {}) == EntryId(id)
+    expect entries.id_of(entries.query(codes)) == EntryId(id)
     expect entries.map_codes(id, code => code) == codes and entries.frequency(id) == 2 * id
   }
 }

@@ -52,9 +52,6 @@ pub type Index {
   pub readonly unfiled: List<EntryId> = [],
   pending: List<Pending> = [],
 
-  // How many of `pending` are theirs. Any more are from `prepare`.
-  batch_size: Size = 0,
-
   // The sizes of the shortest entry and the longest.
   shortest: Int = Int.max_value(),
   longest: Size = 0,
@@ -72,31 +69,39 @@ pub fn Index.has_size_near(self, size: Size, limit: Int) -> Bool {
   size - @longest <= limit and @shortest - size <= limit
 }
 
-// Lists the remainders of what may be the next entry, if that's little enough work to risk. A
-// caller does this while it waits for memory to say whether the entry is new, and then calls `add`
-// or `cancel`.
-pub fn Index.prepare(edit self, codes: [Code]) {
-  if codes.size <= 16 and @max_distance <= 2 { @list(codes) }
+// The remainders that an entry is filed under. The deep ones come last.
+pub type Listing { size: Size, fingerprints: List<Fingerprint>, deep_start: Size }
+
+pub fn Index.list(self, codes: [Code]) -> Listing {
+  var fingerprints = List<Fingerprint>()
+  fingerprints.reserve(128)
+  deep_start = remainders.list(codes, 0, @max_distance, edit fingerprints)
+  Listing { size: codes.size, fingerprints, deep_start }
 }
 
-pub fn Index.cancel(edit self) { @pending.truncate(@batch_size) }
+// Whether `list` is so little work that it's worth doing before it's known to be needed.
+pub fn Index.is_quick_to_list(self, size: Size) -> Bool { size <= 16 and @max_distance <= 2 }
 
-simd fn Index.list(edit self, codes: [Code]) {
-  deep_start = remainders.list(codes, 0, @max_distance, edit @pending)
-  place = Pending(@unfiled.size)
-  for edit each in @pending[@batch_size..deep_start] { each = (each & pending_fingerprint) | place }
-  for edit each in @pending[deep_start..] {
-    each = (each & pending_fingerprint) | pending_deep | place
+// Adds the newest of the stored entries.
+pub simd fn Index.add(edit self, stored: Entries, listing: Listing) {
+  @shortest = min(@shortest, listing.size)
+  @longest = max(@longest, listing.size)
+
+  // A lookup at distance 0 doesn't search.
+  if @max_distance == 0 { return }
+
+  shallow = Pending(@unfiled.size)
+  deep = shallow | pending_deep
+  @pending.reserve(listing.fingerprints.size)
+  for each in listing.fingerprints[..listing.deep_start] {
+    @pending.push((each & pending_fingerprint) | shallow)
   }
-}
 
-// Adds the newest of the stored entries, whose codes these are.
-pub fn Index.add(edit self, stored: Entries, codes: [Code]) {
-  if @pending.size == @batch_size { @list(codes) }
-  @batch_size = @pending.size
+  for each in listing.fingerprints[listing.deep_start..] {
+    @pending.push((each & pending_fingerprint) | deep)
+  }
+
   @unfiled.push(EntryId(stored.size() - 1))
-  @shortest = min(@shortest, codes.size)
-  @longest = max(@longest, codes.size)
   if @unfiled.size == batch_entries or @pending.size >= batch_postings { @file_batch(stored) }
 }
 
@@ -118,7 +123,6 @@ fn Index.file_batch(edit self, stored: Entries) {
   @neighbors.start_batch(stored.size(), @posting_count, @parts.sum(part => part.pair_count))
   for part in @parts { @neighbors.add(part.near_pairs) }
   @unfiled.clear()
-  @batch_size = 0
 
   // One long entry can have millions of fingerprints, and that much room isn't worth keeping.
   if @pending.size > 2 * batch_postings { @pending = [] } else { @pending.clear() }

@@ -2,7 +2,7 @@ fn index_of(max_distance: Int, words: [Str]) -> Index {
   var index = Index.new(max_distance), stored = Entries.new()
   for word in words {
     _ = stored.add(stored.query(codes_of(word)), 1)
-    index.add(stored, codes_of(word))
+    index.add(stored, index.list(codes_of(word)))
   }
 
   if not index.unfiled.is_empty() { index.file_batch(stored) }
@@ -40,22 +40,10 @@ test "an entry is unfiled until its batch is full" {
     expect index.unfiled == List.filled_by(id, at => EntryId(at))
     expect candidates(index, "word 0", 1) == []
     _ = stored.add(stored.query(codes_of("word {id}")), 1)
-    index.add(stored, codes_of("word {id}"))
+    index.add(stored, index.list(codes_of("word {id}")))
   }
 
   expect index.unfiled == [] and candidates(index, "word 0", 0) == [0]
-}
-
-test "remainders that were prepared are filed once, or not at all if they're canceled" {
-  var index = Index.new(1), stored = Entries.new()
-  index.prepare(codes_of("dog"))
-  index.cancel()
-  index.prepare(codes_of("cat"))
-  _ = stored.add(stored.query(codes_of("cat")), 1)
-  index.add(stored, codes_of("cat"))
-  index.file_batch(stored)
-  expect index.posting_count == 4
-  expect candidates(index, "cut", 1) == [0] and candidates(index, "dog", 1) == []
 }
 
 fn neighbors_of(index: Index, id: EntryId, limit: Int) -> List<(Int, Int)>? {

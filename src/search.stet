@@ -8,7 +8,7 @@ import ./shard { EntryId }
 // Returns each entry that's within the limit, once, in a lookup's order.
 pub fn hits(filed: Index, stored: Entries, query: Query, limit: Int) -> List<Hit> {
   if limit == 0 {
-    return if stored.find(query, _ => {}) is some(id) { [Hit { id, distance: 0 }] } else { [] }
+    return if stored.id_of(query) is some(id) { [Hit { id, distance: 0 }] } else { [] }
   }
 
   var found = List<Hit>()
