@@ -1,6 +1,5 @@
 // Stores each entry's codes and frequency, and finds an entry by its codes.
 
-import arrays
 import masks
 import splitmix
 import ./distance
@@ -130,7 +129,8 @@ fn Entries.measure_slowly(
   edits = if is_long(bytes) {
     distance.within(query, @long(bytes), limit, edit rows)
   } else {
-    codes = arrays.map(bytes, byte => Code(byte))
+    var codes = [Code(0); packed.capacity]
+    for at, byte in bytes { codes[at] = byte }
     distance.within(query, codes[..packed.size_of(bytes)], limit, edit rows)
   }
 

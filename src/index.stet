@@ -146,8 +146,8 @@ simd fn Batch.file(self, number: Int, edit part: Part, stored: Entries) {
 
   var own = @share_of(number), pairs = List<Pair>()
   for edit each in own {
-    depth = u32(each & pending_deep != 0) *% deep_bit
-    each = table.place(key_of(each), depth, @first_id +% u32.wrap(each % batch_entries))
+    depth = if each & pending_deep == 0 { 0 } else { deep_bit }
+    each = table.place(key_of(each), depth, @first_id + EntryId(each % batch_entries))
   }
 
   pairs.reserve(own.size / 2)

@@ -27,9 +27,9 @@ test "a lookup below the largest distance meets no entry by its deepest remainde
 }
 
 test "nothing is lost as the buckets are doubled, even several times for one entry" {
-  long = "abcdefghijklmnopqrstuvwxyz".repeat(4)
+  long = "abcdefghijklmnopqrstuvwxyz".repeat(5)
   index = index_of(2, ["cat", long, "dog"])
-  expect index.posting_count > 5000
+  expect index.posting_count > 2 * batch_postings
   expect candidates(index, "cut", 1) == [0]
   expect candidates(index, long[2..], 2).has(1)
 }

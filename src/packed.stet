@@ -142,7 +142,7 @@ inline fn distances(
     two_middle = middle & step_over(one_middle, left, right) & one_left & (one_right <<% 1)
     two_right = min(right2 & one_right, right & step_over(one_right, middle, right2) & one_middle)
     is_within_two = min(min(two_left, two_middle), two_right) == 0
-    distance = u32(start != 0) +% u32(not is_within_one) +% u32(not is_within_two)
+    distance = u32(start != 0) + u32(not is_within_one) + u32(not is_within_two)
     edits[lane] = if codes & (codes +% 1) == 0 { distance } else { not_packed }
   }
 

@@ -4,11 +4,16 @@ import sorted/numbers
 import ./entries { Entries, Hit }
 import ./shard { EntryId }
 
+// From its lowest bit up, a sort key has the id, the frequency and, from this bit, the distance.
+const frequency_end = 61
+const frequency_mask: u64 = (1 << frequency_end) - 1
+
 // Removes repeats, and puts nearer hits first, then more frequent ones, then earlier ones.
 pub fn rank(edit hits: List<Hit>, stored: Entries) {
   if hits.size < 2 { return }
 
   // Sorting is several times quicker if the three numbers fit in one, with the frequency inverted.
+  // Whether they did is only known afterward, and if not, the keys are thrown away.
   id_bits = u64(stored.size()).bit_width()
   var keys = List<u64>(), frequencies: u64 = 0, distances: u32 = 0
   keys.reserve(hits.size)
@@ -39,6 +44,3 @@ pub fn rank(edit hits: List<Hit>, stored: Entries) {
 
   hits.truncate(count)
 }
-
-const frequency_end = 61
-const frequency_mask: u64 = (1 << frequency_end) - 1

@@ -13,6 +13,8 @@ pub fn hits(filed: Index, stored: Entries, query: Query, limit: Int) -> List<Hit
 
   var found = List<Hit>()
   found.reserve(64)
+
+  // This comes first, so that it's done while `find`'s bucket is being loaded.
   stored.measure(query, filed.unfiled, limit, edit found)
   is_known = filed.neighbors.is_kept
     and stored.find(query, id => filed.neighbors.prefetch(id)) is some(id)
@@ -29,7 +31,7 @@ pub fn hits(filed: Index, stored: Entries, query: Query, limit: Int) -> List<Hit
 // and ranking removes the rest.
 fn without_most_repeats(take ids: List<EntryId>) -> List<EntryId> {
   var kept = ids, recent = [EntryId(0); 256], count = 0
-  recent[0] = 1
+  recent[0] = 1  // Or entry 0 would seem to have been met already.
   for at in 0..kept.size {
     id = kept[at]
     kept[count] = id

@@ -64,7 +64,7 @@ pub type Placement = u64
 
 // `depth` is `deep_bit` or 0, and `reserve` has made room for the id.
 pub fn Shard.place(self, key: Hash, depth: u32, id: EntryId) -> Placement {
-  (u64(@bucket_of(key)) <<% 32) | @label(key, depth) | id
+  (u64(@bucket_of(key)) << 32) | @label(key, depth) | id
 }
 
 pub inline fn Shard.add(edit self, placement: Placement) {
@@ -241,7 +241,7 @@ pub inline fn Shard.reserve(edit self, posting_count: Size, id: EntryId) {
 // Whether the tags have a bit left to pick a new bucket by.
 fn Shard.can_double(self) -> Bool { @id_bits < 31 }
 
-// Doubles the buckets in place, so that there's never a second copy of them.
+// Splits each bucket in two, in place, so that there's never a second copy of them.
 simd fn Shard.double(edit self) {
   require @can_double()
 
@@ -360,7 +360,7 @@ fn Shard.filter(self, key: Hash, depth: u32, depth_mask: u32) -> Filter {
   Filter { label: @label(key, depth), mask: (~deep_bit | depth_mask) & ~@id_mask() }
 }
 
-fn Shard.bucket_of(self, key: Hash) -> Size { Int(key) & (@buckets.size - 1) }
+fn Shard.bucket_of(self, key: Hash) -> u32 { key & u32((1 << @bucket_bits) - 1) }
 
 fn Shard.id_mask(self) -> u32 { u32((1 << @id_bits) - 1) }
 
