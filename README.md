@@ -52,43 +52,68 @@ demo/main.stet is a longer example, with a shell and a lab. To run it:
 ## Time and memory
 
 Each entry is indexed under a fingerprint of what remains after each way to delete up to
-`max_distance` of its symbols, at roughly 20 bytes apiece. A lookup deletes from the query in the
+`max_distance` of its symbols, at 6 to 11 bytes apiece. A lookup deletes from the query in the
 same way, and measures only the entries that it meets. So both suit short entries and small
 distances: at distance 3, an entry of 10 symbols has up to 176 remainders, and one of 1,000 has up
 to 167 million. The package sets no limit of its own, so limit the size of entries that strangers
 supply.
 
-These figures are for random entries, on one core. Words have 3 to 14 letters, and barcodes have 16
-bases. Memory is for the whole benchmark.
+- **It's fastest** at distances up to 2, with entries of up to 16 symbols, and no more than 254
+  different symbols. Other entries are measured one at a time.
+- **A query that's an entry** usually needs no search, in a dictionary where few entries are near
+  each other, as with barcodes.
+- **Adding to a large dictionary uses up to four cores.** `STET_CORES=1` keeps it to one, and the
+  answers are the same. A lookup always uses one.
+
+These two jobs are timed from the first add to the last lookup, with half of the lookups at
+distance 1 and half at 2. Memory is for the whole benchmark. The machine is shared, and its times
+can double.
+
+| Job | Entries | Lookups | Matches | Four cores | One core | Memory |
+|-|-:|-:|-:|-:|-:|-:|
+| A speller | 500,000 | 500,000 | 23 million | 2.9 s | 2.9 s | 210 MB |
+| A lab | 1,000,000 | 2,000,000 | 2.3 million | 3.3 s | 4.4 s | 660 MB |
+
+    stet build bench/jobs.stet -o tmp/jobs && tmp/jobs speller
+
+The next figures are for random entries, and queries with one mistake. Words have 3 to 14 letters,
+and barcodes have 16 bases.
 
 | Entries | Distance | Adding them | Memory | One lookup | Its matches | Measuring every entry |
 |-|-:|-:|-:|-:|-:|-:|
-| 96,000 words | 2 | 0.2 s | 90 MB | 19 µs | 84 | 22 ms |
-| 910,000 words | 2 | 2.1 s | 770 MB | 58 µs | 191 | 200 ms |
-| 1,000,000 barcodes | 1 | 1.2 s | 360 MB | 1.5 µs | 1 | 1.2 s |
-| 100,000 barcodes | 2 | 0.4 s | 160 MB | 6 µs | 1 | 110 ms |
-| 100,000 barcodes | 3 | 1.6 s | 600 MB | 35 µs | 2 | 120 ms |
+| 96,000 words | 2 | 0.1 s | 50 MB | 6 µs | 84 | 27 ms |
+| 910,000 words | 2 | 1.0 s | 370 MB | 17 µs | 191 | 240 ms |
+| 1,000,000 barcodes | 1 | 0.6 s | 240 MB | 0.9 µs | 1 | 1.4 s |
+| 100,000 barcodes | 2 | 0.2 s | 90 MB | 1.8 µs | 1 | 140 ms |
+| 100,000 barcodes | 3 | 0.9 s | 300 MB | 16 µs | 2 | 140 ms |
 
     stet build bench/main.stet -o tmp/bench && tmp/bench words 100000 2
 
+bench/unusual.stet times other loads, such as tiny dictionaries, long entries and whole words.
+
 ## What's proved
 
-For any dictionary of bytes, Chars, Ints or Texts:
+For any dictionary of bytes, Chars, Ints or Texts, in a call that doesn't panic:
 
-- A lookup returns every entry within the distance and nothing else, each once, with its true
-  distance and frequency, and in the order above. That holds even when fingerprints collide.
-- A lookup is refused exactly when it asks for more than the largest distance.
-- `add` stores its sequence with the total frequency, and leaves the other entries and every id as
-  they were. It's refused exactly when that total overflows, and then changes nothing.
-- Adds and lookups come to an end, and no index is ever out of range. They can still run out of
-  memory.
+- A lookup is refused exactly when it asks for more than the largest distance, and it comes to an
+  end.
+- `add` is refused exactly when its frequency plus the one that `frequency` reports is too large
+  for an Int, and then it changes nothing. That `frequency` finds the right entry is only tested.
+- A new dictionary's size is 0, and no add changes its largest distance.
 
-Distance here means the textbook recurrence, which is `cell` in src/distance.stet.
+The routine that measures one entry at a time, `within` in src/distance.stet, is proved to give the
+distance that the textbook recurrence does. Most entries are measured by src/packed.stet instead,
+which is only tested.
 
 ## What's only tested
 
+- That a lookup returns every entry within the distance and nothing else, each once, with its true
+  distance and frequency, and in the order above. Lookups are compared with a separate, plain
+  version that measures every entry: on all short sequences, on generated dictionaries, and on a
+  sample of queries among about 100,000 entries. The two jobs and the unusual loads have to give
+  the checksums that an earlier, proved version of the package gave.
+- That `add` stores its sequence with the total frequency, leaves the other entries and every id as
+  they were, and comes to an end.
+- That no call panics. The indexes and sums that aren't proved are checked as the program runs.
 - Other types of symbol, by an example with a variant.
-- That the recurrence is the distance that's meant. Lookups are compared with a separate, plain
-  version that measures every entry, on all short sequences, on generated ones, and on a sample of
-  queries in dictionaries of about 100,000 entries.
 - That fingerprints seldom collide, which only affects speed. The figures above are measured.
