@@ -1,6 +1,24 @@
+import ./tests/model
+
+// A few short entries would all still be waiting for a batch, and a lookup would just measure them.
+// So each example also runs with them filed in one batch, one at a time, and all but the last.
+type Filing = never_filed | together | one_by_one | all_but_last
+
 fn dictionary_of(max_distance: Distance, entries: [(Str, Int)]) -> Dictionary<u8> {
+  filing = each(Filing.all)
   var dictionary = Dictionary<u8>.new(max_distance)
-  for (word, frequency) in entries { dictionary.add(word, frequency) }
+  for at, (word, frequency) in entries {
+    dictionary.add(word, frequency)
+    is_batch_over = match filing {
+      :never_filed => false
+      :together => at == entries.size - 1
+      :one_by_one => true
+      :all_but_last => at == entries.size - 2
+    }
+
+    if is_batch_over { index.file_now(edit dictionary.index, dictionary.entries) }
+  }
+
   dictionary
 }
 
@@ -22,9 +40,18 @@ test "nearer matches come first, then more frequent ones, then earlier ones" {
   expect suggest(dictionary, "cat", 1) == ["cat", "hat", "rat", "bat"]
 }
 
+test "a query that's an entry finds its neighbors, whichever was added first" {
+  dictionary = dictionary_of(2, [("barge", 1), ("alone", 1), ("large", 1), ("larger", 1)])
+  expect suggest(dictionary, "alone", 2) == ["alone"]
+  expect suggest(dictionary, "barge", 2) == ["barge", "large", "larger"]
+  expect suggest(dictionary, "larger", 2) == ["larger", "large", "barge"]
+  expect suggest(dictionary, "larger", 1) == ["larger", "large"]
+}
+
 test "an entry that shares a remainder with the query may still be too far" {
   expect suggest(dictionary_of(1, [("abc", 1)]), "bcd", 1) == []
   expect suggest(dictionary_of(2, [("abc", 1)]), "ca", 2) == []
+  expect suggest(dictionary_of(1, [("abc", 1), ("bcd", 1)]), "bcd", 1) == ["bcd"]
 }
 
 test "asking for more than the largest distance is refused" {
@@ -56,13 +83,51 @@ test "the empty sequence is an entry and a query like any other" {
   dictionary = dictionary_of(2, [("abc", 1), ("ab", 1), ("", 1)])
   expect suggest(dictionary, "", 2) == ["", "ab"]
   expect suggest(dictionary, "x", 1) == [""]
+  expect suggest(dictionary, "x", 2) == ["", "ab"]
+  expect suggest(dictionary, "ab", 2) == ["ab", "abc", ""]
 }
 
 test "the largest distance may be as large as an Int" {
   dictionary = dictionary_of(Int.max_value(), [("kitten", 1), ("sitting", 1)])
   expect suggest(dictionary, "sit", Int.max_value()) == ["kitten", "sitting"]
+  expect suggest(dictionary, "sitting", Int.max_value()) == ["sitting", "kitten"]
+  expect suggest(dictionary, "sitten", 1) == ["kitten"]
 }
 
 test "a query that's far longer than any entry is answered at once" {
   expect suggest(dictionary_of(3, [("abcd", 1)]), "abcd".repeat(50_000), 3) == []
+}
+
+// With few letters and small frequencies, there are many matches, repeats and ties.
+type Letter = u8 where it < 3
+type Word = List<Letter> where it.size <= 5
+type Small = Int where 0 <= it <= 4
+type Step = add(Word, Small) | file | look_up(Word)
+
+test "lookups agree with a plain list wherever the batches end" (
+  max_distance: Small,
+  steps: List<Step>,
+) {
+  var dictionary = Dictionary<u8>.new(max_distance), entries = List<model.Entry<u8>>()
+  var queries = List<List<u8>>()
+  for step in steps.first_items(24) {
+    match step {
+      :add(word, frequency) => {
+        sequence = word.map(letter => u8(letter))
+        expect dictionary.add(sequence, frequency) == model.add(edit entries, sequence, frequency)
+        queries.push(sequence)
+      }
+      :file => index.file_now(edit dictionary.index, dictionary.entries)
+      :look_up(word) => queries.push(word.map(letter => u8(letter)))
+    }
+  }
+
+  for query in queries {
+    expected = model.lookup(entries, query, max_distance)
+    for limit in 0..=max_distance {
+      rows: List<model.Row<u8>> = dictionary.lookup(query, limit)
+        .map(found => (found.sequence, found.distance, found.frequency, found.id))
+      expect rows == expected.filter(row => row.1 <= limit)
+    }
+  }
 }

@@ -5,7 +5,7 @@ fn index_of(max_distance: Int, words: [Str]) -> Index {
     index.add(stored, index.list(codes_of(word)))
   }
 
-  if not index.unfiled.is_empty() { index.file_batch(stored) }
+  file_now(edit index, stored)
   index
 }
 
