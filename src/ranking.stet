@@ -1,5 +1,7 @@
 // Puts a lookup's hits in order.
 
+part proofs/ranking
+
 import sorted/numbers
 import ./entries { Entries, Hit }
 import ./shard { EntryId }
@@ -8,39 +10,120 @@ import ./shard { EntryId }
 const frequency_end = 61
 const frequency_mask: u64 = (1 << frequency_end) - 1
 
+type IdBits = Int where 0 <= it <= frequency_end
+
 // Removes repeats, and puts nearer hits first, then more frequent ones, then earlier ones.
 pub fn rank(edit hits: List<Hit>, stored: Entries) {
+  proved require are_stored(hits, stored)
+  claim has_same_hits(hits, old hits) and is_ranked(hits, stored)
+
   if hits.size < 2 { return }
 
   // Sorting is several times quicker if the three numbers fit in one, with the frequency inverted.
   // Whether they did is only known afterward, and if not, the keys are thrown away.
-  id_bits = u64(stored.size()).bit_width()
+  id_bits = IdBits(u64(stored.size()).bit_width())
   var keys = List<u64>(), frequencies: u64 = 0, distances: u32 = 0
   keys.reserve(hits.size)
-  for hit in hits {
+  for done, hit in hits {
+    invariant keys.size == done
+    invariant every at in 0..done {
+      keys[at] == key_of(hits[at], u64(stored.frequency(hits[at].id)), id_bits)
+    }
+
+    invariant every at in 0..done {
+      stored.frequency(hits[at].id) <= frequencies and hits[at].distance <= distances
+    }
+
     frequency = u64(stored.frequency(hit.id))
     frequencies |= frequency
     distances |= hit.distance
-    keys.push(
-      (u64(hit.distance) <<% frequency_end) | ((~frequency <<% id_bits) & frequency_mask) | hit.id
-    )
+    keys.push(key_of(hit, frequency, id_bits))
   }
 
   if u64(distances).bit_width() > 64 - frequency_end
       or id_bits + frequencies.bit_width() > frequency_end {
-    hits.sort_by(hit => (hit.distance, -stored.frequency(hit.id), hit.id))
-    hits.dedup()
-    return
+    return sort_by_fields(edit hits, stored)
   }
 
+  prove every at in 0..hits.size { fits_key(hits[at], stored.frequency(hits[at].id), id_bits) } by {
+    widths_fit(
+      hits[at],
+      u64(stored.frequency(hits[at].id)),
+      u64(stored.size()),
+      frequencies,
+      distances,
+      id_bits,
+    )
+  }
+
+  proof keys_stand_for_hits(keys, hits, id_bits, stored)
+  sort_by_keys(edit hits, edit keys, id_bits, stored)
+}
+
+fn sort_by_fields(edit hits: List<Hit>, stored: Entries) {
+  proved require are_stored(hits, stored)
+  claim has_same_hits(hits, old hits) and is_ranked(hits, stored)
+
+  hits.sort_by(hit => (hit.distance, -stored.frequency(hit.id), hit.id))
+  hits.dedup()
+}
+
+inline fn sort_by_keys(edit hits: List<Hit>, edit keys: [u64], id_bits: IdBits, stored: Entries) {
+  proved require hits.size > 0, are_keys(keys, hits, id_bits, stored)
+  claim has_same_hits(hits, old hits) and is_ranked(hits, stored)
+
   numbers.sort_u64s(edit keys)
-  id_mask = (u64(1) << id_bits) - 1
+  prove every key in keys { (old keys).has(key) }
+  prove every key in old keys { keys.has(key) }
   var count = 0, previous = ~keys[0]
-  for key in keys {
-    hits[count] = Hit { id: EntryId(key & id_mask), distance: u32(key >> frequency_end) }
+  for done, key in keys {
+    invariant hits.size == keys.size and 0 <= count <= done
+    invariant if done == 0 {
+      previous != keys[0]
+    } else {
+      count > 0 and previous == keys[done - 1] and hits[count - 1] == hit_of(previous, id_bits)
+    }
+
+    invariant every at in 0..count { (old hits).has(hits[at]) }
+    invariant every at in 0..done { hits[..count].has(hit_of(keys[at], id_bits)) }
+    invariant every at in 1..count { comes_before(hits[at - 1], hits[at], stored) }
+
+    hits[count] = hit_of(key, id_bits)
     count += Int(key != previous)
     previous = key
   }
 
   hits.truncate(count)
+}
+
+inline fn key_of(hit: Hit, frequency: u64, id_bits: IdBits) -> u64 {
+  (u64(hit.distance) <<% frequency_end) | ((~frequency <<% id_bits) & frequency_mask) | hit.id
+}
+
+inline fn hit_of(key: u64, id_bits: IdBits) -> Hit {
+  Hit { id: u32.wrap(key & ((u64(1) << id_bits) - 1)), distance: u32(key >> frequency_end) }
+}
+
+// The claims above are written in terms of these definitions.
+
+pub spec fn are_stored(hits: [Hit], stored: Entries) -> Bool {
+  every hit in hits { hit.id < stored.size() }
+}
+
+pub spec fn has_same_hits(a: [Hit], b: [Hit]) -> Bool {
+  (every hit in a { b.has(hit) }) and every hit in b { a.has(hit) }
+}
+
+pub spec fn is_ranked(hits: [Hit], stored: Entries) -> Bool {
+  every at in 1..hits.size { comes_before(hits[at - 1], hits[at], stored) }
+}
+
+pub spec fn comes_before(a: Hit, b: Hit, stored: Entries) -> Bool {
+  if a.id >= stored.size() or b.id >= stored.size() { return false }
+  if a.distance != b.distance { return a.distance < b.distance }
+  if stored.frequency(a.id) != stored.frequency(b.id) {
+    return stored.frequency(a.id) > stored.frequency(b.id)
+  }
+
+  a.id < b.id
 }
