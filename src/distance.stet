@@ -5,7 +5,7 @@
 // each diagonal reaches with 0 edits, then with 1, and so on (Ukkonen's method). With a limit of 2
 // that's five steps at most, and the rest of the work is skipping over equal symbols.
 
-part proofs/distance
+part proofs/distance, proofs/distance_laws
 
 // Optimal string alignment distance. This is the definition that the package's claims rest on.
 pub spec fn between<Symbol: Exact>(a: [Symbol], b: [Symbol]) -> Int { cell(a, b, a.size, b.size) }

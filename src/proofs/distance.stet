@@ -132,7 +132,7 @@ proof fn first_frontier<Symbol: Exact>(a: [Symbol], b: [Symbol], row: Int) {
   sliding_is_free(a, b, 0, 0, row)
 }
 
-spec fn is_swap_at<Symbol: Exact>(a: [Symbol], b: [Symbol], diagonal: Int, row: Int) -> Bool {
+pub spec fn is_swap_at<Symbol: Exact>(a: [Symbol], b: [Symbol], diagonal: Int, row: Int) -> Bool {
   is_cell(a, b, diagonal, row)
     and is_cell(a, b, diagonal, row + 2)
     and a[row] == b[row + diagonal + 1]
