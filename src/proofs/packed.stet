@@ -53,8 +53,6 @@ proof fn row_after_slide(mask: u32, from: Int, to: Int) {
   claim slide(mask & from_row(from)) == from_row(to) by bits
 }
 
-proof fn nothing_to_slide(rows: u32) { claim (slide(rows) == 0) == (rows == 0) by bits }
-
 // Whether a mask has the rows at which the symbols on a diagonal differ.
 spec fn is_diagonal(mask: u32, a: [u8], b: [u8], diagonal: Int) -> Bool {
   a.size == padded_size
