@@ -9,6 +9,8 @@
 // When the table doubles, each tag's lowest bit picks the posting's new bucket, and then becomes
 // part of the id. So nothing is hashed again, and there's room for twice as many entries.
 
+part proofs/chunks
+
 import masks
 
 // An entry's position in the dictionary.
@@ -46,6 +48,10 @@ pub type Shard {
 
   // free[k] has the starts of unused stretches of 2^k chunks.
   free: List<List<u32>> = [],
+
+  // While the table is being doubled, these buckets still point into the old chunks.
+  unsplit_start: ProofOnly<Size> = proof_only(0),
+  unsplit_end: ProofOnly<Size> = proof_only(0),
 }
 
 pub fn Shard.new() -> Shard { Shard {} }
@@ -308,28 +314,46 @@ inline fn fill(edit bucket: Bucket, from: Bucket, choice: u16, mask: u32) {
 }
 
 inline fn Shard.put(edit self, at: Size, posting: Posting) {
+  proved require @is_laid_out(), @is_in_use(at)
+  claim @is_laid_out() and @only_changed(old self, at)
+  claim every b in 0..@buckets.size {
+    every p: Posting {
+      @holds(b, p) == ((old self).holds(b, p) or (b == at and p == posting))
+    }
+  }
+
   edit bucket = @buckets[at]
   count = bucket[count_slot]
   if count < count_slot {
     bucket[count] = posting
     bucket[count_slot] = count + 1
+    proof keeps_layout(old self, self)
   } else {
     @spill(at, posting)
   }
+
+  proof holds_one_more(old self, self, at, posting)
 }
 
 fn Shard.spill(edit self, at: Size, posting: Posting) {
+  proved require @is_laid_out(), @is_in_use(at), @count_at(at) >= count_slot
+  claim @is_laid_out() and @only_changed(old self, at) and @has_appended(old self, at, posting)
+
   count = @buckets[at][count_slot]
   extra = count - spill_slot
   var start = @buckets[at][spill_slot]
+  spec var roomy = self
+  proof next_count(count)
   if count == count_slot {
     displaced = start
     start = @allocate(0)
+    spec roomy = self
     @spilled[start][0] = displaced
   } else if extra >= chunk_size and extra.is_power_of_two() {
     chunks = Int(extra / chunk_size)
     outgrown = start
     start = @allocate(chunks.trailing_zeros() + 1)
+    spec roomy = self
     @spilled.copy_items(outgrown, start, chunks)
     @free[chunks.trailing_zeros()].push(outgrown)
   }
@@ -337,15 +361,37 @@ fn Shard.spill(edit self, at: Size, posting: Posting) {
   @spilled[start + extra / chunk_size][extra % chunk_size] = posting
   @buckets[at][spill_slot] = start
   @buckets[at][count_slot] = count + 1
+  proof if count == count_slot or chunks_for(count + 1) > chunks_for(count) {
+    moves_stretch(roomy, self, at)
+  } else {
+    keeps_layout(roomy, self)
+  }
+
+  proof same_postings(old self, roomy)
+  proof writes_own_stretch(roomy, self, at)
+  prove every k in 0..Int(count) { @posting_at(at, k) == roomy.posting_at(at, k) } by {
+    unfold roomy.is_laid_out()
+  }
 }
 
 // Returns the start of 2^order unused chunks.
 fn Shard.allocate(edit self, order: Size) -> u32 {
+  proved require @is_laid_out(), order < 32
+  claim @is_laid_out() and @is_unused(result, 1 << order) and order < @free.size
+  claim identical(self, Shard { ..old self, spilled: @spilled, free: @free })
+  claim (old @spilled).is_prefix_of(@spilled)
+
   @free.grow_to(order + 1, [])
-  if @free[order].pop() is some(start) { return start }
-  end = u32(@spilled.size)
+  if @free[order].pop() is some(start) {
+    proof takes_free_stretch(old self, self, order, start)
+    return start
+  }
+
+  end = @spilled.size
+  if end + (1 << order) > u32.max_value() { panic("the index is too large") }
   @spilled.grow_by(1 << order, [0; chunk_size])
-  end
+  proof adds_stretch(old self, self)
+  u32(end)
 }
 
 fn Filter.accepts(self, posting: Posting) -> Bool { (posting ^ @label) & @mask == 0 }
