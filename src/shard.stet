@@ -9,7 +9,7 @@
 // When the table doubles, each tag's lowest bit picks the posting's new bucket, and then becomes
 // part of the id. So nothing is hashed again, and there's room for twice as many entries.
 
-part proofs/chunks
+part proofs/chunks, proofs/growth
 
 import masks
 
@@ -54,7 +54,11 @@ pub type Shard {
   unsplit_end: ProofOnly<Size> = proof_only(0),
 }
 
-pub fn Shard.new() -> Shard { Shard {} }
+pub fn Shard.new() -> Shard {
+  claim result.is_valid() and every id: EntryId { not result.has_id(id) }
+
+  Shard {}
+}
 
 // Selects the postings whose bits under `mask` are those of `label`.
 pub data Filter { label: u32, mask: u32 }
@@ -230,7 +234,10 @@ inline fn push_chosen(postings: [Posting], choice: u8, id_mask: u32, edit ids: L
 // Returns the chosen postings and then some others, each with only the bits of `mask`.
 inline fn choose(postings: [Posting], choice: u8, mask: u32) -> [u32; 8] {
   require postings.size == 8
+  claim choice.count_ones() <= 8
+    and is_choice(result[..choice.count_ones()], postings, choice, mask)
 
+  proof positions_are_right(choice)
   positions = chosen_positions[choice]
   var all = [Posting(0); 8], chosen = [u32(0); 8]
   for k in 0..8 { all[k] = postings[k] }
@@ -240,8 +247,22 @@ inline fn choose(postings: [Posting], choice: u8, mask: u32) -> [u32; 8] {
 
 // Makes room for this many postings in all, and for ids up to this one.
 pub inline fn Shard.reserve(edit self, posting_count: Size, id: EntryId) {
-  while posting_count > max_load * @buckets.size and @can_double() { @double() }
-  while id > @id_mask() { @widen_ids() }
+  proved require @is_valid()
+  claim @is_valid() and @has_same_entries(old self) and @has_room_for(id)
+
+  while posting_count > max_load * @buckets.size and @can_double() {
+    invariant @is_valid() and @has_same_entries(old self)
+    decreases 32 - @id_bits
+
+    @double()
+  }
+
+  while id > @id_mask() {
+    invariant @is_valid() and @has_same_entries(old self)
+    decreases 32 - @id_bits
+
+    @widen_ids()
+  }
 }
 
 // Whether the tags have a bit left to pick a new bucket by.
@@ -250,54 +271,114 @@ fn Shard.can_double(self) -> Bool { @id_bits < 31 }
 // Splits each bucket in two, in place, so that there's never a second copy of them.
 simd fn Shard.double(edit self) {
   require @can_double()
+  proved require @is_valid()
+  claim @is_valid() and @has_same_entries(old self) and @id_bits == old @id_bits + 1
 
   half = @buckets.size
   bit = u32(1) << @id_bits
   spilled = @spilled.take()
   @free.clear()
+  @unsplit_end = proof_only(half)
   @buckets.reserve_exact(half)
+  prove @is_laid_out() by { unfold @is_laid_out() }
   for at in 0..half {
-    bucket = copy @buckets[at]
-    count = bucket[count_slot]
-    @buckets.push([0; 16])
-    if count <= count_slot {
-      in_use = u16((1 << count) - 1)
-      moving = masks.bitmask_x16(k => bucket[k] & bit != 0)
-      fill(edit @buckets[at], bucket, in_use & ~moving, ~bit)
-      fill(edit @buckets[half + at], bucket, in_use & moving, ~bit)
-      continue
-    }
+    invariant @is_laid_out() and @buckets.size == half + at
+    invariant @unsplit_start == at and @unsplit_end == half
+    invariant @bucket_bits == old @bucket_bits and @id_bits == old @id_bits
+    invariant every b in at..half { @buckets[b] == (old @buckets)[b] }
+    invariant every b in 0..at { @has_split(old self, b, bit) }
 
-    @buckets[at][count_slot] = 0
-    for k in 0..Int(count) {
-      extra = k - spill_slot
-      posting = if extra < 0 {
-        bucket[k]
-      } else {
-        spilled[bucket[spill_slot] + extra / chunk_size][extra % chunk_size]
-      }
-
-      @put(at + half * Int(posting & bit != 0), posting & ~bit)
-    }
+    spec before = self
+    @split(at, half, bit, spilled)
+    proof splits_one_more(old self, before, self, at, bit)
   }
 
+  spec before = self
+  (@unsplit_start, @unsplit_end) = (proof_only(0), proof_only(0))
   @bucket_bits += 1
   @id_bits += 1
+  proof same_buckets(before, self)
+  proof doubling_keeps_entries(old self, self, bit)
+}
+
+// Moves a bucket's postings that have this bit to a new bucket, and clears the bit.
+inline fn Shard.split(edit self, at: Size, half: Size, bit: u32, spilled: [Chunk]) {
+  spec from = (old @buckets)[at]
+  proved require @is_laid_out(), at < half, @buckets.size == half + at
+  proved require @unsplit_start == at, @unsplit_end == half
+  claim @is_laid_out() and @is_splitting(old self, at)
+  claim every b in 0..old @buckets.size {
+    every p: Posting { b == at or @holds(b, p) == (old self).holds(b, p) }
+  }
+
+  claim @has_halves(at, half + at, from, spilled, Int(from[count_slot]), bit)
+
+  bucket = copy @buckets[at]
+  count = bucket[count_slot]
+  @buckets.push([0; 16])
+  @unsplit_start = proof_only(at + 1)
+  if count <= count_slot {
+    in_use = u16((1 << count) - 1)
+    moving = masks.bitmask_x16(k => bucket[k] & bit != 0)
+    proof choices_split(count, moving)
+    fill(edit @buckets[at], bucket, in_use & ~moving, ~bit)
+    fill(edit @buckets[half + at], bucket, in_use & moving, ~bit)
+    proof starts_split(old self, self, at)
+    proof holds_inside(self, at)
+    proof holds_inside(self, half + at)
+    return
+  }
+
+  @buckets[at][count_slot] = 0
+  proof starts_split(old self, self, at)
+  proof holds_inside(self, at)
+  proof holds_inside(self, half + at)
+  for k in 0..Int(count) {
+    invariant @is_laid_out() and @is_splitting(old self, at)
+    invariant every b in 0..old @buckets.size {
+      every p: Posting { b == at or @holds(b, p) == (old self).holds(b, p) }
+    }
+
+    invariant @has_halves(at, half + at, bucket, spilled, k, bit)
+
+    extra = k - spill_slot
+    posting = if extra < 0 {
+      bucket[k]
+    } else {
+      spilled[bucket[spill_slot] + extra / chunk_size][extra % chunk_size]
+    }
+
+    prove posting == posting_in(bucket, spilled, k)
+    @put(at + half * Int(posting & bit != 0), posting & ~bit)
+  }
 }
 
 // Gives the ids another bit, which each tag loses from its high end.
 fn Shard.widen_ids(edit self) {
+  proved require @is_valid(), @id_bits < 32
+  claim @is_valid() and @has_same_entries(old self) and @id_bits == old @id_bits + 1
+
   id_mask = @id_mask()
   @id_bits += 1
   label_mask = ~@id_mask()
-  for edit bucket in @buckets {
-    inside = if bucket[count_slot] <= count_slot { count_slot } else { spill_slot }
-    for edit posting in bucket[..inside] { posting = widen(posting, id_mask, label_mask) }
-  }
+  for edit bucket in @buckets { widen_bucket(edit bucket, id_mask, label_mask) }
 
-  for edit chunk in @spilled {
-    for edit posting in chunk { posting = widen(posting, id_mask, label_mask) }
-  }
+  for edit chunk in @spilled { widen_all(edit chunk, id_mask, label_mask) }
+
+  proof widening_keeps_entries(old self, self)
+}
+
+inline fn widen_bucket(edit bucket: Bucket, id_mask: u32, label_mask: u32) {
+  claim is_widened(bucket, old bucket, id_mask, label_mask)
+
+  inside = if bucket[count_slot] <= count_slot { count_slot } else { spill_slot }
+  widen_all(edit bucket[..inside], id_mask, label_mask)
+}
+
+inline fn widen_all(edit postings: [Posting], id_mask: u32, label_mask: u32) {
+  claim every k in 0..postings.size { postings[k] == widen((old postings)[k], id_mask, label_mask) }
+
+  for edit posting in postings { posting = widen(posting, id_mask, label_mask) }
 }
 
 fn widen(posting: Posting, id_mask: u32, label_mask: u32) -> Posting {
@@ -307,10 +388,26 @@ fn widen(posting: Posting, id_mask: u32, label_mask: u32) -> Posting {
 
 // Gives a bucket just the chosen postings of another, each with only the bits of `mask`.
 inline fn fill(edit bucket: Bucket, from: Bucket, choice: u16, mask: u32) {
+  proved require choice < 1 << count_slot
+  claim bucket[count_slot] <= count_slot
+  claim is_choice(bucket[..bucket[count_slot]], from, choice, mask)
+
   first = u8.wrap(choice)
+  proof halves_of_choice(choice)
   bucket[..8].copy_from(choose(from[..8], first, mask))
   bucket[first.count_ones()..][..8].copy_from(choose(from[8..], u8(choice >> 8), mask))
   bucket[count_slot] = u32(choice.count_ones())
+  prove bucket[..first.count_ones()] == choose(from[..8], first, mask)[..first.count_ones()]
+  prove bucket[first.count_ones()..bucket[count_slot]]
+    == choose(from[8..], u8(choice >> 8), mask)[..u8(choice >> 8).count_ones()]
+  proof joins_choices(
+    bucket[..bucket[count_slot]],
+    bucket[..first.count_ones()],
+    bucket[first.count_ones()..bucket[count_slot]],
+    from,
+    choice,
+    mask,
+  )
 }
 
 inline fn Shard.put(edit self, at: Size, posting: Posting) {
@@ -416,3 +513,51 @@ fn Shard.label(self, key: Hash, depth: u32) -> u32 {
 }
 
 fn bucket_in(placement: Placement) -> Size { Int(placement >> 32) }
+
+// The claims above are written in terms of these definitions.
+
+pub spec fn Shard.is_valid(self) -> Bool {
+  @buckets.size == 1 << @bucket_bits
+    and @bucket_bits <= @id_bits + 1
+    and @unsplit_start == 0
+    and @unsplit_end == 0
+    and @is_laid_out()
+}
+
+pub spec fn Shard.has_room_for(self, id: EntryId) -> Bool { id <= @id_mask() }
+
+// Whether an entry is filed under this key, or one that the table can't tell from it.
+pub spec fn Shard.has(self, key: Hash, is_deep: Bool, id: EntryId) -> Bool {
+  opaque
+
+  @has_room_for(id) and @holds(@bucket_of(key), @label(key, depth_of(is_deep)) | id)
+}
+
+// Whether any posting is of this entry.
+pub spec fn Shard.has_id(self, id: EntryId) -> Bool {
+  opaque
+
+  any at in 0..@buckets.size {
+    any posting: Posting { @holds(at, posting) and posting & @id_mask() == id }
+  }
+}
+
+pub spec fn Shard.keeps_entries(self, before: Shard) -> Bool {
+  every key: Hash {
+    every is_deep: Bool {
+      every id: EntryId {
+        if before.has(key, is_deep, id) { @has(key, is_deep, id) }
+      }
+    }
+  }
+}
+
+pub spec fn Shard.has_same_entries(self, before: Shard) -> Bool {
+  @keeps_entries(before) and every id: EntryId {
+    if @has_id(id) { before.has_id(id) }
+  }
+}
+
+pub spec fn depth_of(is_deep: Bool) -> u32 {
+  if is_deep { deep_bit } else { 0 }
+}
