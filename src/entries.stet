@@ -143,20 +143,16 @@ pub fn Entries.id_of(self, query: Query) -> EntryId? {
 
 // The same, and `prefetch` is given each entry that's about to be compared.
 pub simd fn Entries.find(self, query: Query, prefetch: fn(EntryId)) -> EntryId? {
-  var found: EntryId? = none
-  @table.search_all(query.hash, id => {
-    prefetch(id)
-    stored = @records[id].bytes
-    is_equal = if query.bytes is some(bytes) {
-      stored == bytes
-    } else {
-      is_long(stored) and @long(stored) == query.codes
-    }
+  @table.find(query.hash, prefetch, id => @is_same(id, query))
+}
 
-    if is_equal { found = id }
-  })
-
-  found
+inline fn Entries.is_same(self, id: EntryId, query: Query) -> Bool {
+  stored = @records[id].bytes
+  if query.bytes is some(bytes) {
+    stored == bytes
+  } else {
+    is_long(stored) and @long(stored) == query.codes
+  }
 }
 
 // Stores a sequence that isn't an entry yet.

@@ -10,9 +10,9 @@
 
 import masks
 import ./entries { Entries }
-import ./neighbors { NearPair, Neighbors, Pair }
+import ./neighbors { NearPair, Neighbors }
 import ./remainders { Code, Fingerprint }
-import ./shard { EntryId, Hash, Shard, Spill, deep_bit, lookahead }
+import ./shard { EntryId, Hash, Pair, Shard, Spill, deep_bit, lookahead }
 
 const shard_count = 4
 
@@ -151,12 +151,7 @@ simd fn Batch.file(self, number: Int, edit part: Part, stored: Entries) {
   }
 
   pairs.reserve(own.size / 2)
-  table.add_all(edit own, @near_limit is not none, (new, other) => {
-    if other != new {
-      stored.prefetch(other)
-      pairs.push(Pair { new, other })
-    }
-  })
+  table.add_all(edit own, @near_limit is not none, edit pairs, other => stored.prefetch(other))
 
   part.pair_count = pairs.size
   part.near_pairs = neighbors.near_pairs(stored, @first_id, pairs, @near_limit else 0)

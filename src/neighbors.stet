@@ -7,10 +7,7 @@
 import masks
 import ./entries { Entries, Hit }
 import ./packed { Pattern, Window }
-import ./shard { EntryId }
-
-// An entry that was being filed, and another that it met.
-pub data Pair { new: EntryId, other: EntryId }
+import ./shard { EntryId, Pair }
 
 // A pair that may be within the largest distance. Its `distance` is `unknown` if it wasn't
 // measured.

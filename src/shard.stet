@@ -9,7 +9,7 @@
 // When the table doubles, each tag's lowest bit picks the posting's new bucket, and then becomes
 // part of the id. So nothing is hashed again, and there's room for twice as many entries.
 
-part proofs/chunks, proofs/growth
+part proofs/chunks, proofs/growth, proofs/postings
 
 import masks
 
@@ -74,78 +74,176 @@ pub type Placement = u64
 
 // `depth` is `deep_bit` or 0, and `reserve` has made room for the id.
 pub fn Shard.place(self, key: Hash, depth: u32, id: EntryId) -> Placement {
+  claim if @is_valid() and @has_room_for(id) { @is_placement(result) and @id_in(result) == id }
+
+  proof placement_reads_back(self, key, depth, id)
   (u64(@bucket_of(key)) << 32) | @label(key, depth) | id
 }
 
 pub inline fn Shard.add(edit self, placement: Placement) {
+  proved require @is_valid(), @is_placement(placement)
+  claim @is_valid() and @has_added(old self, [placement])
+
   @put(bucket_in(placement), u32.wrap(placement))
+  proof placements_are_filed(old self, self, [placement])
 }
 
 // How many buckets are being loaded while one is used. Waiting for memory is most of the work.
 pub const lookahead = 48
 
-// Adds the placements, which it uses as scratch space. If `is_meeting`, it calls `meet` with each
-// one's entry and every entry that `search_all` would have met just before it was added.
+// An entry that was being filed, and another that it met.
+pub data Pair { new: EntryId, other: EntryId }
+
+// Adds the placements, which it uses as scratch space. If `is_meeting`, it adds to `pairs` each
+// one's entry with every other that may have been filed under the same key before it, and passes
+// that other entry to `prefetch`.
 pub inline fn Shard.add_all(
   edit self,
   edit placements: [Placement],
   is_meeting: Bool,
-  meet: fn(EntryId, EntryId),
+  edit pairs: List<Pair>,
+  prefetch: fn(EntryId),
 ) {
-  tag_mask = ~deep_bit & ~@id_mask()
+  proved require @is_valid(), every placement in placements { @is_placement(placement) }
+  proved require pairs.is_empty()
+  claim @is_valid() and @has_added(old self, old placements)
+  claim if is_meeting { @has_paired(old self, pairs) }
+  claim every pair in pairs { @has_id(pair.other) and @places_id(old placements, pair.new) }
+
+  spec all = placements
+  tag_mask = @tag_mask()
   left = if is_meeting {
-    add_easy(edit @buckets, edit placements, (bucket, posting) => {
-      masks.bitmask_x16(k => (bucket[k] ^ posting) & tag_mask == 0) == 0
-    })
+    add_easy(edit @buckets, edit placements, true, tag_mask)
   } else {
-    add_easy(edit @buckets, edit placements, (_, _) => true)
+    add_easy(edit @buckets, edit placements, false, tag_mask)
   }
 
+  proof easy_ones_are_held(old self, self, all, placements[..left], is_meeting)
   for placement in placements[..left] {
     bucket = @buckets[bucket_in(placement)]
     last = bucket[spill_slot] + (Int(bucket[count_slot]) - spill_slot) / chunk_size
     @spilled.prefetch(last * Int(bucket[count_slot] > count_slot))
   }
 
-  id_mask = @id_mask()
-  for placement in placements[..left] {
-    if is_meeting {
-      posting = u32.wrap(placement)
-      @visit(
-        bucket_in(placement),
-        Filter { label: posting, mask: tag_mask },
-        other => meet(posting & id_mask, other),
-      )
+  var met = List<EntryId>()
+  for done, placement in placements[..left] {
+    invariant @is_valid() and @holds_more(old self, all)
+    invariant every each in all { @holds_placed(each) or placements[done..left].has(each) }
+    invariant if is_meeting { @has_met(old self, pairs) }
+    invariant every pair in pairs { @has_id(pair.other) and @places_id(all, pair.new) }
+
+    spec (before, earlier) = (self, pairs)
+    if is_meeting { @meet(placement, edit met, edit pairs, prefetch) }
+    @put(bucket_in(placement), u32.wrap(placement))
+    proof keeps_ids(before, self)
+    proof if is_meeting {
+      meets_one_more(old self, before, self, placement, earlier, pairs)
+    }
+  }
+
+  proof placements_are_filed(old self, self, all)
+  proof if is_meeting { entries_are_paired(old self, self, pairs) }
+}
+
+// Pairs a placement's entry with each other that has the same tag. `met` is scratch space.
+inline fn Shard.meet(
+  self,
+  placement: Placement,
+  edit met: List<EntryId>,
+  edit pairs: List<Pair>,
+  prefetch: fn(EntryId),
+) {
+  spec id = @id_in(placement)
+  proved require @is_valid(), @is_placement(placement)
+  claim (old pairs).is_prefix_of(pairs)
+  claim every at in old pairs.size..pairs.size { pairs[at].new == id and @has_id(pairs[at].other) }
+  claim every p: Posting {
+    if @holds(bucket_in(placement), p) and @is_same_tag(p, u32.wrap(placement)) {
+      are_paired(pairs, id, p & @id_mask())
+    }
+  }
+
+  met.clear()
+  filter = Filter { label: u32.wrap(placement), mask: @tag_mask() }
+  if @search_bucket(bucket_in(placement), filter, edit met) is some(spill) {
+    @search_spill(spill, edit met)
+  }
+
+  new = u32.wrap(placement) & @id_mask()
+  for done, other in met {
+    invariant (old pairs).is_prefix_of(pairs)
+    invariant every at in old pairs.size..pairs.size {
+      pairs[at].new == new and @has_id(pairs[at].other)
     }
 
-    @add(placement)
+    invariant every earlier in met[..done] { are_paired(pairs, new, earlier) }
+
+    if other != new {
+      prefetch(other)
+      pairs.push(Pair { new, other })
+    }
   }
 }
 
-// Adds each placement whose bucket has room and passes the test, with no branches. It moves the
-// others to the front, and returns how many there are.
+// Adds each placement whose bucket has room, with no branches. If `is_meeting`, the bucket also has
+// to have nothing with the same tag. It moves the others to the front, and returns how many there
+// are.
 inline fn add_easy(
   edit buckets: [Bucket],
   edit placements: [Placement],
-  is_easy: fn(Bucket, Posting) -> Bool,
+  is_meeting: Bool,
+  tag_mask: u32,
 ) -> Size {
+  proved require every placement in placements { bucket_in(placement) < buckets.size }
+  claim result <= placements.size
+  claim are_sorted_out(buckets, old placements, placements[..result])
+  claim every b in 0..buckets.size {
+    is_topped_up(buckets[b], (old buckets)[b], b, old placements, is_meeting, tag_mask)
+  }
+
+  spec all = placements
   for placement in placements.first_items(lookahead) { buckets.prefetch(bucket_in(placement)) }
   var left: Size = 0
   for at in 0..placements.size {
+    invariant left <= at and every later in at..all.size { placements[later] == all[later] }
+    invariant are_sorted_out(buckets, all[..at], placements[..left])
+    invariant every b in 0..buckets.size {
+      is_topped_up(buckets[b], (old buckets)[b], b, all, is_meeting, tag_mask)
+    }
+
     if at + lookahead < placements.size { buckets.prefetch(bucket_in(placements[at + lookahead])) }
     placement = placements[at]
-    edit bucket = buckets[bucket_in(placement)]
-    count = bucket[count_slot]
-    is_added = (count < count_slot) & is_easy(bucket, u32.wrap(placement))
-
-    // This slot is either unused or about to be written again.
-    bucket[min(count, count_slot)] = u32.wrap(placement)
-    bucket[count_slot] = count + u32(is_added)
+    spec (before, was_left) = (buckets, placements[..left])
+    is_added =
+      try_to_add(edit buckets[bucket_in(placement)], u32.wrap(placement), is_meeting, tag_mask)
     placements[left] = placement
     left += Int(not is_added)
+    proof sorts_out_one_more(before, buckets, all, at, was_left, placements[..left], is_added)
   }
 
   left
+}
+
+inline fn try_to_add(
+  edit bucket: Bucket,
+  posting: Posting,
+  is_meeting: Bool,
+  tag_mask: u32,
+) -> Bool {
+  spec had = (old bucket)[count_slot]
+  claim has_taken(bucket, old bucket, posting, result)
+  claim if result and is_meeting {
+    every k in 0..Int(had) { ((old bucket)[k] ^ posting) & tag_mask != 0 }
+  }
+
+  count = bucket[count_slot]
+  is_alone = not is_meeting or masks.bitmask_x16(k => (bucket[k] ^ posting) & tag_mask == 0) == 0
+  is_added = (count < count_slot) & is_alone
+
+  // This slot is either unused or about to be written again.
+  bucket[min(count, count_slot)] = posting
+  bucket[count_slot] = count + u32(is_added)
+  is_added
 }
 
 // Adds to `ids` each entry in the key's bucket that may have been filed under that key, and with
@@ -158,54 +256,142 @@ pub inline fn Shard.search(
   depth_mask: u32,
   edit ids: List<EntryId>,
 ) -> Spill? {
-  bucket = @buckets[@bucket_of(key)]
+  proved require @is_valid(),
+    depth == 0 or depth == deep_bit,
+    depth_mask == 0 or depth_mask == deep_bit
+  claim @lists_more(ids, old ids) and (result is not some(spill) or @is_spill(spill))
+  claim every is_deep: Bool {
+    every id: EntryId {
+      if @has(key, is_deep, id) and (depth_mask == 0 or depth == depth_of(is_deep)) {
+        ids.has(id) or (result is some(spill) and @spill_has(spill, id))
+      }
+    }
+  } by {
+    passes_filter(self, key, depth, depth_mask, is_deep, id)
+  }
+
+  proof key_has_bucket(self, key)
+  @search_bucket(@bucket_of(key), @filter(key, depth, depth_mask), edit ids)
+}
+
+inline fn Shard.search_bucket(self, at: Size, filter: Filter, edit ids: List<EntryId>) -> Spill? {
+  proved require @is_valid(), at < @buckets.size
+  claim @lists_more(ids, old ids) and (result is not some(spill) or @is_spill(spill))
+  claim every p: Posting {
+    if @holds(at, p) and filter.accepts(p) {
+      ids.has(p & @id_mask()) or (result is some(spill) and @spill_has(spill, p & @id_mask()))
+    }
+  } by {
+    k = @find_posting(at, p)
+    if result is some(spill) and k >= spill_slot { spill_has_posting(self, at, spill, k) }
+  }
+
+  bucket = @buckets[at]
   id_mask = @id_mask()
-  filter = @filter(key, depth, depth_mask)
   found = filter.slots(bucket)
   push_chosen(bucket[..8], u8.wrap(found), id_mask, edit ids)
+  spec middle = ids.size
   push_chosen(bucket[8..], u8(found >> 8), id_mask, edit ids)
+  proof joins_choices(
+    ids[old ids.size..],
+    ids[old ids.size..middle],
+    ids[middle..],
+    bucket,
+    found,
+    id_mask,
+  )
+  proof slots_are_listed(self, at, filter, found, ids[old ids.size..])
 
   count = bucket[count_slot]
   if count <= count_slot { return none }
   spill = Spill { start: bucket[spill_slot], count: count - spill_slot, filter }
-  for at in 0..min(Int(spill.count).ceil_div(chunk_size), 32) by 2 {
-    @spilled.prefetch(spill.start + at)
+  proof bucket_has_spill(self, at, spill)
+  for chunk in 0..min(Int(spill.count).ceil_div(chunk_size), 32) by 2 {
+    @spilled.prefetch(spill.start + chunk)
   }
 
   spill
 }
 
-// Calls `meet` with each entry that may have been filed under the key, at any depth.
-pub inline fn Shard.search_all(self, key: Hash, meet: fn(EntryId)) {
-  @visit(@bucket_of(key), @filter(key, 0, 0), meet)
-}
+// Returns an entry that may have been filed under the key, at any depth, and that's the wanted one.
+// `prefetch` is given each entry just before `is_wanted` is.
+pub inline fn Shard.find(
+  self,
+  key: Hash,
+  prefetch: fn(EntryId),
+  is_wanted: fn(EntryId) -> Bool,
+) -> EntryId? {
+  proved require @is_valid()
+  claim if result is some(id) { @has_id(id) and is_wanted(id) }
+  claim every id: EntryId {
+    if result is none and @has(key, false, id) { not is_wanted(id) }
+  } by {
+    passes_filter(self, key, 0, 0, false, id)
+    k = @find_posting(@bucket_of(key), @label(key, 0) | id)
+    prove 0 <= k < @count_at(@bucket_of(key))
+      and @posting_at(@bucket_of(key), k) == @label(key, 0) | id
+  }
 
-inline fn Shard.visit(self, at: Size, filter: Filter, meet: fn(EntryId)) {
+  proof key_has_bucket(self, key)
+  at = @bucket_of(key)
   bucket = @buckets[at]
+  filter = @filter(key, 0, 0)
   id_mask = @id_mask()
-  var found = u64(filter.slots(bucket))
+  slots = filter.slots(bucket)
+  var found = u64(slots)
   while found != 0 {
-    meet(bucket[masks.first_set_bit(found)] & id_mask)
+    invariant every k in 0..64 { not has_bit(found, k) or has_bit(slots, k) }
+    invariant every k in 0..count_slot {
+      not has_bit(slots, k) or has_bit(found, k) or not is_wanted(bucket[k] & id_mask)
+    }
+
+    slot = masks.first_set_bit(found)
+    proof holds_posting(self, at, slot)
+    id = bucket[slot] & id_mask
+    prefetch(id)
+    if is_wanted(id) { return id }
     found = masks.clear_first_set_bit(found)
   }
 
-  if bucket[count_slot] <= count_slot { return }
+  if bucket[count_slot] <= count_slot { return none }
+  proof stretch_is_in_range(self, at)
   for extra in 0..Int(bucket[count_slot] - spill_slot) {
+    invariant every k in spill_slot..spill_slot + extra {
+      not filter.accepts(@posting_at(at, k)) or not is_wanted(@posting_at(at, k) & id_mask)
+    }
+
     posting = @spilled[bucket[spill_slot] + extra / chunk_size][extra % chunk_size]
-    if filter.accepts(posting) { meet(posting & id_mask) }
+    prove posting == @posting_at(at, spill_slot + extra)
+    proof holds_posting(self, at, spill_slot + extra)
+    if not filter.accepts(posting) { continue }
+    prefetch(posting & id_mask)
+    if is_wanted(posting & id_mask) { return posting & id_mask }
   }
+
+  none
 }
 
 pub inline fn Shard.search_spill(self, spill: Spill, edit ids: List<EntryId>) {
+  proved require @is_spill(spill)
+  claim @lists_more(ids, old ids)
+  claim every id: EntryId {
+    if @spill_has(spill, id) { ids.has(id) }
+  } by {
+    unfold @spill_has(spill, id)
+  }
+
+  proof unfold @is_spill(spill)
   id_mask = @id_mask()
   for at, chunk in @spilled[spill.start..][..Int(spill.count).ceil_div(chunk_size)] {
-    var found: u32 = 0
-    for k in 0..chunk_size {
-      found |= if spill.filter.accepts(chunk[k]) { u32(1) << k } else { 0 }
+    invariant @lists_more(ids, old ids)
+    invariant every k in 0..min(at * chunk_size, Int(spill.count)) {
+      not spill.filter.accepts(@spilled_at(spill, k)) or ids.has(@spilled_at(spill, k) & id_mask)
     }
 
-    found &= (u32(1) << min(spill.count - at * chunk_size, chunk_size)) - 1
-    push_chosen(chunk, u8(found), id_mask, edit ids)
+    found = spill.filter.chunk_slots(chunk, spill.count - at * chunk_size)
+    spec before = ids
+    push_chosen(chunk, found, id_mask, edit ids)
+    proof chunk_is_listed(self, spill, at, found, before, ids)
   }
 }
 
@@ -225,10 +411,12 @@ fn positions_of(choice: u8) -> [u8; 8] {
 // Adds the ids of the chosen postings, with no branch on which they are.
 inline fn push_chosen(postings: [Posting], choice: u8, id_mask: u32, edit ids: List<EntryId>) {
   require postings.size == 8
+  claim (old ids).is_prefix_of(ids) and is_choice(ids[old ids.size..], postings, choice, id_mask)
 
   size = ids.size + choice.count_ones()
   ids.extend(choose(postings, choice, id_mask))
   ids.truncate(size)
+  prove ids[old ids.size..] == choose(postings, choice, id_mask)[..choice.count_ones()]
 }
 
 // Returns the chosen postings and then some others, each with only the bits of `mask`.
@@ -495,13 +683,37 @@ fn Filter.accepts(self, posting: Posting) -> Bool { (posting ^ @label) & @mask =
 
 // Returns a bit for each of a bucket's own slots that has an accepted posting.
 inline fn Filter.slots(self, bucket: Bucket) -> u16 {
-  inside = if bucket[count_slot] <= count_slot { bucket[count_slot] } else { spill_slot }
+  claim result < 1 << count_slot
+  claim every k in 0..64 {
+    has_bit(result, k) == (k < inside_of(bucket) and @accepts(bucket[k]))
+  }
+
+  inside = inside_of(bucket)
   masks.bitmask_x16(k => @accepts(bucket[k])) & u16((1 << inside) - 1)
+}
+
+// The same for a chunk, of which at most `count` slots are in use.
+inline fn Filter.chunk_slots(self, chunk: Chunk, count: Size) -> u8 {
+  claim every k in 0..chunk_size { has_bit(result, k) == (k < count and @accepts(chunk[k])) }
+
+  var found: u32 = 0
+  for k in 0..chunk_size {
+    found |= if @accepts(chunk[k]) { u32(1) << k } else { 0 }
+  }
+
+  u8(found & ((u32(1) << min(count, chunk_size)) - 1))
+}
+
+// The number of postings that are in a bucket's own slots.
+inline fn inside_of(bucket: Bucket) -> u32 {
+  if bucket[count_slot] <= count_slot { bucket[count_slot] } else { spill_slot }
 }
 
 fn Shard.filter(self, key: Hash, depth: u32, depth_mask: u32) -> Filter {
   Filter { label: @label(key, depth), mask: (~deep_bit | depth_mask) & ~@id_mask() }
 }
+
+fn Shard.tag_mask(self) -> u32 { ~deep_bit & ~@id_mask() }
 
 fn Shard.bucket_of(self, key: Hash) -> u32 { key & u32((1 << @bucket_bits) - 1) }
 
@@ -560,4 +772,74 @@ pub spec fn Shard.has_same_entries(self, before: Shard) -> Bool {
 
 pub spec fn depth_of(is_deep: Bool) -> u32 {
   if is_deep { deep_bit } else { 0 }
+}
+
+pub spec fn Shard.is_placement(self, placement: Placement) -> Bool {
+  bucket_in(placement) < @buckets.size
+}
+
+pub spec fn Shard.id_in(self, placement: Placement) -> EntryId { u32.wrap(placement) & @id_mask() }
+
+pub spec fn Shard.places_id(self, placements: [Placement], id: EntryId) -> Bool {
+  any placement in placements { @id_in(placement) == id }
+}
+
+// Whether it has what it had before, and the placements, and no other ids.
+pub spec fn Shard.has_added(self, before: Shard, placements: [Placement]) -> Bool {
+  @id_bits == before.id_bits
+    and @keeps_entries(before)
+    and (every id: EntryId {
+      if @has_id(id) { before.has_id(id) or before.places_id(placements, id) }
+    })
+    and every key: Hash {
+      every is_deep: Bool {
+        every id: EntryId {
+          if before.has_room_for(id) and placements.has(before.place(key, depth_of(is_deep), id)) {
+            @has(key, is_deep, id)
+          }
+        }
+      }
+    }
+}
+
+pub spec fn are_paired(pairs: [Pair], a: EntryId, b: EntryId) -> Bool {
+  a == b or pairs.has(Pair { new: a, other: b }) or pairs.has(Pair { new: b, other: a })
+}
+
+pub spec fn Shard.shares_key(self, a: EntryId, b: EntryId) -> Bool {
+  opaque
+
+  any key: Hash {
+    (@has(key, false, a) or @has(key, true, a)) and (@has(key, false, b) or @has(key, true, b))
+  }
+}
+
+// Whether each new entry is paired with all that it shares a key with.
+pub spec fn Shard.has_paired(self, before: Shard, pairs: [Pair]) -> Bool {
+  every a: EntryId {
+    every b: EntryId {
+      if @shares_key(a, b) and not before.has_id(a) { are_paired(pairs, a, b) }
+    }
+  }
+}
+
+// Whether `ids` is `before` and then some of this table's entries.
+pub spec fn Shard.lists_more(self, ids: [EntryId], before: [EntryId]) -> Bool {
+  before.is_prefix_of(ids) and every at in before.size..ids.size { @has_id(ids[at]) }
+}
+
+pub spec fn Shard.is_spill(self, spill: Spill) -> Bool {
+  opaque
+
+  spill.count <= chunk_size * (@spilled.size - spill.start)
+    and every k in 0..Int(spill.count) { @has_id(@spilled_at(spill, k) & @id_mask()) }
+}
+
+// Whether `search_spill` would list this entry.
+pub spec fn Shard.spill_has(self, spill: Spill, id: EntryId) -> Bool {
+  opaque
+
+  any k in 0..Int(spill.count) {
+    spill.filter.accepts(@spilled_at(spill, k)) and @spilled_at(spill, k) & @id_mask() == id
+  }
 }

@@ -2,9 +2,13 @@ fn Shard.ids_under(self, key: Hash, depth: u32, depth_mask: u32) -> List<EntryId
   var ids = List<EntryId>()
   if @search(key, depth, depth_mask, edit ids) is some(spill) { @search_spill(spill, edit ids) }
   if depth_mask == 0 {
+    // `find` meets the same entries, in the same order.
     var met = List<EntryId>()
-    @search_all(key, id => met.push(id))
+    expect @find(key, id => met.push(id), _ => false) is none
     expect met == ids
+    if ids.last() is some(last) {
+      expect @find(key, _ => {}, id => id == last) == last
+    }
   }
 
   ids.sorted()
@@ -27,12 +31,9 @@ test "a search finds just what was filed under its key, however the table has gr
         var placements =
           List.filled_by(copies, at => shard.place(key, depth, EntryId(filed.size + at)))
         is_meeting = copies % 2 == 0
-        var met = List<(EntryId, EntryId)>(), expected = List<(EntryId, EntryId)>()
-        shard.add_all(
-          edit placements,
-          is_meeting,
-          (id, other) => met.push((max(id, other), min(id, other))),
-        )
+        var pairs = List<Pair>(), expected = List<(EntryId, EntryId)>()
+        shard.add_all(edit placements, is_meeting, edit pairs, _ => {})
+        met = pairs.map(pair => (max(pair.new, pair.other), min(pair.new, pair.other)))
         for _ in 0..copies {
           for other, posting in filed {
             if is_meeting and posting.0 == key {

@@ -1,0 +1,458 @@
+// Why a search meets whatever was filed under its key, and so does a later entry that's filed
+// there.
+
+part of shard
+
+proof fn placement_reads_back(table: Shard, key: Hash, depth: u32, id: EntryId) {
+  spec posting = table.label(key, depth) | id
+  spec placement = (u64(table.bucket_of(key)) << 32) | table.label(key, depth) | id
+  claim bucket_in(placement) == table.bucket_of(key) and u32.wrap(placement) == posting by bits
+  claim table.bucket_of(key) < 1 << table.bucket_bits by bits
+  claim if table.has_room_for(id) { posting & table.id_mask() == id } by bits
+}
+
+proof fn passes_filter(
+  table: Shard,
+  key: Hash,
+  depth: u32,
+  depth_mask: u32,
+  is_deep: Bool,
+  id: EntryId,
+) {
+  spec posting = table.label(key, depth_of(is_deep)) | id
+
+  require table.has(key, is_deep, id), depth == 0 or depth == deep_bit
+  require depth_mask == 0 or (depth_mask == deep_bit and depth == depth_of(is_deep))
+
+  claim table.holds(table.bucket_of(key), posting) and posting & table.id_mask() == id
+  claim table.filter(key, depth, depth_mask).accepts(posting)
+
+  prove table.has_room_for(id) and table.holds(table.bucket_of(key), posting) by {
+    unfold table.has(key, is_deep, id)
+  }
+
+  placement_reads_back(table, key, depth_of(is_deep), id)
+  prove table.filter(key, depth, depth_mask).accepts(posting) by bits
+}
+
+spec fn Shard.holds_placed(self, placement: Placement) -> Bool {
+  @holds(bucket_in(placement), u32.wrap(placement))
+}
+
+spec fn has_placement(placements: [Placement], at: Int, posting: Posting) -> Bool {
+  any placement in placements {
+    bucket_in(placement) == at and u32.wrap(placement) == posting
+  }
+}
+
+// Whether it holds what it did before, and nothing else but some of the placements.
+spec fn Shard.holds_more(self, before: Shard, placements: [Placement]) -> Bool {
+  @buckets.size == before.buckets.size
+    and @bucket_bits == before.bucket_bits
+    and @id_bits == before.id_bits
+    and every at in 0..@buckets.size {
+      every p: Posting {
+        if before.holds(at, p) {
+          @holds(at, p)
+        } else {
+          not @holds(at, p) or has_placement(placements, at, p)
+        }
+      }
+    }
+}
+
+proof fn holds_id(table: Shard, at: Int, posting: Posting) {
+  require table.holds(at, posting)
+  claim table.has_id(posting & table.id_mask())
+
+  holds_posting(table, at, table.find_posting(at, posting))
+}
+
+proof fn keeps_ids(before: Shard, after: Shard) {
+  require after.id_bits == before.id_bits
+  require every at in 0..before.buckets.size {
+    every p: Posting {
+      if before.holds(at, p) { after.holds(at, p) }
+    }
+  }
+
+  claim every id: EntryId {
+    if before.has_id(id) { after.has_id(id) }
+  } by {
+    unfold before.has_id(id)
+  }
+
+  prove every at in 0..before.buckets.size {
+    every p: Posting {
+      if before.holds(at, p) { after.has_id(p & before.id_mask()) }
+    }
+  } by {
+    holds_id(after, at, p)
+  }
+}
+
+proof fn placements_are_filed(before: Shard, after: Shard, placements: [Placement]) {
+  require before.is_valid(), after.holds_more(before, placements)
+  require every placement in placements { after.holds_placed(placement) }
+  claim after.has_added(before, placements)
+
+  prove every key: Hash {
+    every is_deep: Bool {
+      every id: EntryId {
+        if before.has(key, is_deep, id)
+            or (before.has_room_for(id)
+              and placements.has(before.place(key, depth_of(is_deep), id))) {
+          after.has(key, is_deep, id)
+        }
+      }
+    }
+  } by {
+    placement_reads_back(before, key, depth_of(is_deep), id)
+    unfold before.has(key, is_deep, id)
+    unfold after.has(key, is_deep, id)
+  }
+
+  prove every at in 0..after.buckets.size {
+    every p: Posting {
+      if after.holds(at, p) {
+        before.has_id(p & after.id_mask()) or before.places_id(placements, p & after.id_mask())
+      }
+    }
+  } by {
+    if before.holds(at, p) { holds_id(before, at, p) }
+  }
+
+  prove every id: EntryId {
+    if after.has_id(id) { before.has_id(id) or before.places_id(placements, id) }
+  } by {
+    unfold after.has_id(id)
+  }
+}
+
+// Whether a bucket has the postings that it had, and then this one if it was added.
+spec fn has_taken(bucket: Bucket, before: Bucket, posting: Posting, is_added: Bool) -> Bool {
+  had = Int(before[count_slot])
+  bucket[count_slot] == had + Int(is_added)
+    and (not is_added or (had < count_slot and bucket[had] == posting))
+    and every k in 0..min(had, count_slot) { bucket[k] == before[k] }
+}
+
+// Whether bucket `at` has only gained placements, in its own slots, and each of them is the first
+// with its tag if that's wanted.
+spec fn is_topped_up(
+  bucket: Bucket,
+  before: Bucket,
+  at: Int,
+  placements: [Placement],
+  is_meeting: Bool,
+  tag_mask: u32,
+) -> Bool {
+  (had, count) = (Int(before[count_slot]), Int(bucket[count_slot]))
+  (count == had or had < count <= count_slot)
+    and (every k in 0..min(had, count_slot) { bucket[k] == before[k] })
+    and every k in had..min(count, count_slot) {
+      has_placement(placements, at, bucket[k])
+        and (not is_meeting or every j in 0..k { (bucket[j] ^ bucket[k]) & tag_mask != 0 })
+    }
+}
+
+spec fn is_inside(buckets: [Bucket], placement: Placement) -> Bool {
+  at = bucket_in(placement)
+  at < buckets.size
+    and buckets[at][count_slot] <= count_slot
+    and any k in 0..Int(buckets[at][count_slot]) { buckets[at][k] == u32.wrap(placement) }
+}
+
+// Whether each placement is in its bucket or is left, and nothing else is left.
+spec fn are_sorted_out(buckets: [Bucket], placements: [Placement], left: [Placement]) -> Bool {
+  (every placement in placements { is_inside(buckets, placement) or left.has(placement) })
+    and every placement in left { placements.has(placement) }
+}
+
+proof fn sorts_out_one_more(
+  before: [Bucket],
+  after: [Bucket],
+  all: [Placement],
+  at: Int,
+  was_left: [Placement],
+  left: [Placement],
+  is_added: Bool,
+) {
+  spec b = bucket_in(all[at])
+
+  require 0 <= at < all.size, after.size == before.size, b < after.size
+  require are_sorted_out(before, all[..at], was_left)
+  require every other in 0..after.size { other == b or after[other] == before[other] }
+  require has_taken(after[b], before[b], u32.wrap(all[at]), is_added)
+  require left == if is_added { was_left } else { was_left + [all[at]] }
+
+  claim are_sorted_out(after, all[..at + 1], left)
+
+  prove every placement in all[..at] {
+    if is_inside(before, placement) { is_inside(after, placement) }
+  }
+}
+
+spec fn Shard.is_same_tag(self, a: Posting, b: Posting) -> Bool { (a ^ b) & @tag_mask() == 0 }
+
+// Whether any two postings in a bucket that have the same tag are paired, or were there before.
+spec fn Shard.has_met(self, before: Shard, pairs: [Pair]) -> Bool {
+  every at in 0..@buckets.size {
+    every p: Posting {
+      every q: Posting {
+        if @holds(at, p) and @holds(at, q) and @is_same_tag(p, q) and not before.holds(at, p) {
+          are_paired(pairs, p & @id_mask(), q & @id_mask())
+        }
+      }
+    }
+  }
+}
+
+proof fn easy_bucket(before: Shard, after: Shard, at: Int, all: [Placement], is_meeting: Bool) {
+  require identical(after, Shard { ..before, buckets: after.buckets }),
+    before.is_in_use(at),
+    after.is_in_use(at)
+  require is_topped_up(
+    after.buckets[at],
+    before.buckets[at],
+    at,
+    all,
+    is_meeting,
+    before.tag_mask(),
+  )
+  claim every p: Posting {
+    if before.holds(at, p) {
+      after.holds(at, p)
+    } else {
+      not after.holds(at, p) or has_placement(all, at, p)
+    }
+  } by {
+    if before.holds(at, p) { holds_posting(after, at, before.find_posting(at, p)) }
+    if after.holds(at, p) and after.find_posting(at, p) < before.count_at(at) {
+      holds_posting(before, at, after.find_posting(at, p))
+    }
+  }
+
+  claim every p: Posting {
+    every q: Posting {
+      if is_meeting
+          and after.holds(at, p)
+          and after.holds(at, q)
+          and after.is_same_tag(p, q)
+          and not before.holds(at, p) {
+        p == q
+      }
+    }
+  } by {
+    (i, j) = (after.find_posting(at, p), after.find_posting(at, q))
+    if i < before.count_at(at) { holds_posting(before, at, i) }
+    prove after.buckets[at][i] == p and after.buckets[at][j] == q and after.is_same_tag(q, p)
+  }
+
+  prove every k in 0..before.count_at(at) { after.posting_at(at, k) == before.posting_at(at, k) }
+}
+
+proof fn easy_ones_are_held(
+  before: Shard,
+  after: Shard,
+  all: [Placement],
+  left: [Placement],
+  is_meeting: Bool,
+) {
+  require before.is_valid(), identical(after, Shard { ..before, buckets: after.buckets })
+  require after.buckets.size == before.buckets.size, are_sorted_out(after.buckets, all, left)
+  require every at in 0..after.buckets.size {
+    is_topped_up(after.buckets[at], before.buckets[at], at, all, is_meeting, before.tag_mask())
+  }
+
+  claim after.is_valid() by { keeps_layout(before, after) }
+  claim after.holds_more(before, all) by {
+    prove every at in 0..after.buckets.size {
+      every p: Posting {
+        if before.holds(at, p) {
+          after.holds(at, p)
+        } else {
+          not after.holds(at, p) or has_placement(all, at, p)
+        }
+      }
+    } by {
+      easy_bucket(before, after, at, all, is_meeting)
+    }
+  }
+
+  claim every placement in all { after.holds_placed(placement) or left.has(placement) } by {
+    if is_inside(after.buckets, placement) { holds_inside(after, bucket_in(placement)) }
+  }
+
+  claim if is_meeting { after.has_met(before, []) } by {
+    prove every at in 0..after.buckets.size {
+      every p: Posting {
+        every q: Posting {
+          if after.holds(at, p)
+              and after.holds(at, q)
+              and after.is_same_tag(p, q)
+              and not before.holds(at, p) {
+            p == q
+          }
+        }
+      }
+    } by {
+      easy_bucket(before, after, at, all, is_meeting)
+    }
+  }
+}
+
+proof fn meets_one_more(
+  first: Shard,
+  before: Shard,
+  after: Shard,
+  placement: Placement,
+  earlier: [Pair],
+  pairs: [Pair],
+) {
+  spec (at, posting) = (bucket_in(placement), u32.wrap(placement))
+
+  require before.has_met(first, earlier), earlier.is_prefix_of(pairs)
+  require after.buckets.size == before.buckets.size, after.id_bits == before.id_bits
+  require every b in 0..after.buckets.size {
+    every p: Posting {
+      after.holds(b, p) == (before.holds(b, p) or (b == at and p == posting))
+    }
+  }
+
+  require every p: Posting {
+    if before.holds(at, p) and before.is_same_tag(p, posting) {
+      are_paired(pairs, before.id_in(placement), p & before.id_mask())
+    }
+  }
+
+  claim after.has_met(first, pairs)
+
+  prove every pair in earlier { pairs.has(pair) }
+}
+
+proof fn entries_are_paired(before: Shard, after: Shard, pairs: [Pair]) {
+  require after.is_valid(), after.id_bits == before.id_bits, after.has_met(before, pairs)
+  claim after.has_paired(before, pairs)
+
+  prove every key: Hash {
+    every a: EntryId {
+      every b: EntryId {
+        if (after.has(key, false, a) or after.has(key, true, a))
+            and (after.has(key, false, b) or after.has(key, true, b))
+            and not before.has_id(a) {
+          are_paired(pairs, a, b)
+        }
+      }
+    }
+  } by {
+    (is_a_deep, is_b_deep) = (after.has(key, true, a), after.has(key, true, b))
+    (p, q) = (after.label(key, depth_of(is_a_deep)) | a, after.label(key, depth_of(is_b_deep)) | b)
+    passes_filter(after, key, 0, 0, is_a_deep, a)
+    passes_filter(after, key, 0, 0, is_b_deep, b)
+    key_has_bucket(after, key)
+    tags_agree(after, key, p, q)
+    if before.holds(after.bucket_of(key), p) { holds_id(before, after.bucket_of(key), p) }
+  }
+
+  prove every a: EntryId {
+    every b: EntryId {
+      if after.shares_key(a, b) and not before.has_id(a) { are_paired(pairs, a, b) }
+    }
+  } by {
+    unfold after.shares_key(a, b)
+  }
+}
+
+proof fn tags_agree(table: Shard, key: Hash, p: Posting, q: Posting) {
+  require table.filter(key, 0, 0).accepts(p), table.filter(key, 0, 0).accepts(q)
+  claim table.is_same_tag(p, q) by bits
+}
+
+proof fn slots_are_listed(table: Shard, at: Int, filter: Filter, found: u16, ids: [EntryId]) {
+  spec bucket = table.buckets[at]
+
+  require table.is_in_use(at), is_choice(ids, bucket, found, table.id_mask())
+  require every k in 0..64 {
+    has_bit(found, k) == (k < inside_of(bucket) and filter.accepts(bucket[k]))
+  }
+
+  claim every id in ids { table.has_id(id) }
+  claim every k in 0..Int(inside_of(bucket)) {
+    not filter.accepts(table.posting_at(at, k))
+      or ids.has(table.posting_at(at, k) & table.id_mask())
+  }
+
+  prove every k in 0..Int(inside_of(bucket)) { table.has_id(bucket[k] & table.id_mask()) } by {
+    holds_posting(table, at, k)
+  }
+}
+
+spec fn Shard.spilled_at(self, spill: Spill, k: Int) -> Posting {
+  chunk = spill.start + k / chunk_size
+  if k >= 0 and chunk < @spilled.size { @spilled[chunk][k % chunk_size] } else { 0 }
+}
+
+spec fn Shard.is_spill_of(self, spill: Spill, at: Int) -> Bool {
+  @count_at(at) > count_slot
+    and spill.start == @start_at(at)
+    and spill.count == @count_at(at) - spill_slot
+}
+
+proof fn bucket_has_spill(table: Shard, at: Int, spill: Spill) {
+  require table.is_valid(), table.is_spill_of(spill, at)
+  claim table.is_spill(spill)
+
+  stretch_is_in_range(table, at)
+  prove every k in 0..Int(spill.count) {
+    table.has_id(table.spilled_at(spill, k) & table.id_mask())
+  } by {
+    holds_posting(table, at, spill_slot + k)
+  }
+
+  unfold table.is_spill(spill)
+}
+
+proof fn spill_has_posting(table: Shard, at: Int, spill: Spill, k: Int) {
+  require table.is_spill_of(spill, at), spill_slot <= k < table.count_at(at)
+  require spill.filter.accepts(table.posting_at(at, k))
+  claim table.spill_has(spill, table.posting_at(at, k) & table.id_mask())
+
+  prove table.spilled_at(spill, k - spill_slot) == table.posting_at(at, k)
+
+  unfold table.spill_has(spill, table.posting_at(at, k) & table.id_mask())
+}
+
+proof fn chunk_is_listed(
+  table: Shard,
+  spill: Spill,
+  at: Int,
+  found: u8,
+  before: [EntryId],
+  ids: [EntryId],
+) {
+  spec chunk = table.spilled[spill.start + at]
+
+  require table.is_spill(spill), 0 <= at, spill.start + at < table.spilled.size
+  require before.is_prefix_of(ids), is_choice(ids[before.size..], chunk, found, table.id_mask())
+  require every k in 0..chunk_size {
+    has_bit(found, k) == (k < spill.count - at * chunk_size and spill.filter.accepts(chunk[k]))
+  }
+
+  claim table.lists_more(ids, before)
+  claim every k in at * chunk_size..min((at + 1) * chunk_size, Int(spill.count)) {
+    not spill.filter.accepts(table.spilled_at(spill, k))
+      or ids.has(table.spilled_at(spill, k) & table.id_mask())
+  } by {
+    prove table.spilled_at(spill, k) == chunk[k - at * chunk_size]
+  }
+
+  prove every k in 0..chunk_size {
+    not has_bit(found, k) or table.has_id(chunk[k] & table.id_mask())
+  } by {
+    prove table.spilled_at(spill, at * chunk_size + k) == chunk[k]
+    unfold table.is_spill(spill)
+  }
+
+  prove every id in ids[before.size..] { table.has_id(id) }
+}
