@@ -100,8 +100,8 @@ pub fn Dictionary.add(edit self, sequence: [Symbol], frequency: Frequency) -> ig
   is_early = @last_add_was_new and not has_new_symbol and @index.is_quick_to_list(sequence.size)
   early = if is_early { @index.list(query.codes) } else { none }
   if @entries.id_of(query) is some(id) {
-    edit stored = @entries.frequency(id)
-    stored = stored.checked_add(frequency) else fail FrequencyOverflow {}
+    sum = @entries.frequency(id).checked_add(frequency) else fail FrequencyOverflow {}
+    @entries.set_frequency(id, sum)
     @last_add_was_new = false
     return id
   }

@@ -13,6 +13,9 @@ pub type Alphabet<Symbol: Key + Copy + Owned> {
   // The same symbols in order, and then copies of the first, so that there are at least `few`.
   padded: List<Symbol> = [],
 }
+  claim @known.size < Code.max_value()
+  claim @padded.size == if @known.size == 0 { 0 } else { max(few, @known.size) }
+  claim every at in 0..@known.size { @padded[at] == @known.key_at(at) }
 
 pub fn Alphabet.new() -> Alphabet<Symbol> { Alphabet<Symbol> {} }
 
@@ -20,24 +23,77 @@ pub fn Alphabet.new() -> Alphabet<Symbol> { Alphabet<Symbol> {} }
 pub fn Alphabet.unknown(self) -> Code { Code(@known.size + 1) }
 
 pub fn Alphabet.extend(edit self, sequence: [Symbol]) {
-  for symbol in sequence {
-    at = @known.position_or_insert(symbol, ())
-    if at < @known.size - 1 { continue }
-    @padded.grow_to(max(few, at + 1), symbol)
-    @padded[at] = symbol
+  claim @spells(sequence) and @keeps_codes(old self)
+
+  for done, symbol in sequence {
+    invariant @spells(sequence[..done]) and @keeps_codes(old self)
+
+    @add(symbol)
   }
 }
 
+inline fn Alphabet.add(edit self, symbol: Symbol) {
+  claim @known.has(symbol) and @keeps_codes(old self)
+
+  at = @known.position_or_insert(symbol, ())
+  if at < @known.size - 1 { return }
+  if @known.size == Code.max_value() { panic("there are too many different symbols") }
+  @padded.grow_to(max(few, at + 1), symbol)
+  @padded[at] = symbol
+}
+
 pub simd fn Alphabet.encode(self, sequence: [Symbol]) -> List<Code> {
+  claim @encodes(sequence, result)
+
   unknown = @unknown()
   if @padded.size != few {
     return sequence.map(symbol => Code(1 + (@known.position(symbol) else @known.size)))
   }
 
-  sequence.map(symbol => {
-    equal = masks.bitmask_x32(k => @padded[k] == symbol)
-    min(Code(1 + equal.trailing_zeros()), unknown)
-  })
+  sequence.map(symbol => @scan(symbol, unknown))
+}
+
+inline fn Alphabet.scan(self, symbol: Symbol, unknown: Code) -> Code {
+  require @padded.size == few
+  proved require unknown == @unknown()
+  claim result == @code_of(symbol)
+
+  equal = masks.bitmask_x32(k => @padded[k] == symbol)
+  proof finds_first_bit(equal)
+  min(Code(1 + equal.trailing_zeros()), unknown)
 }
 
 pub inline fn Alphabet.symbol(self, code: Code) -> read Symbol { @padded[code - 1] }
+
+// The claims above, and the dictionary's, are written in terms of these definitions.
+
+pub spec fn Alphabet.code_of(self, symbol: Symbol) -> Int {
+  1 + (@known.position(symbol) else @known.size)
+}
+
+pub spec fn Alphabet.encodes(self, sequence: [Symbol], codes: [Code]) -> Bool {
+  codes.size == sequence.size and every at in 0..codes.size { codes[at] == @code_of(sequence[at]) }
+}
+
+// Whether each of the symbols has a code of its own.
+pub spec fn Alphabet.spells(self, sequence: [Symbol]) -> Bool {
+  every symbol in sequence { @code_of(symbol) < @unknown() }
+}
+
+pub spec fn Alphabet.keeps_codes(self, before: Alphabet<Symbol>) -> Bool {
+  every symbol, _ in before.known { @known.position(symbol) == before.known.position(symbol) }
+}
+
+pub proof fn reads_back<Symbol: Key + Copy + Owned>(
+  alphabet: Alphabet<Symbol>,
+  symbol: Symbol,
+  code: Code,
+) {
+  require code == alphabet.code_of(symbol), code < alphabet.unknown()
+  claim alphabet.symbol(code) == symbol
+}
+
+proof fn finds_first_bit(mask: u32) {
+  claim mask.trailing_zeros() == 32 or has_bit(mask, mask.trailing_zeros()) by bits
+  claim every k in 0..32 { k >= mask.trailing_zeros() or not has_bit(mask, k) } by bits
+}

@@ -1,5 +1,7 @@
 // Stores each entry's codes and frequency, and finds an entry by its codes.
 
+part proofs/entries
+
 import masks
 import splitmix
 import ./distance
@@ -20,16 +22,45 @@ pub type Entries {
 
   // Each entry is filed under the hash of its codes.
   table: Shard = Shard.new(),
+
+  // Each entry's codes, for proofs.
+  pub readonly sequences: ProofOnly<List<List<Code>>> = proof_only([]),
 }
+  claim @sequences.size == @records.size and @records.size <= EntryId.max_value() + 1
+  claim every id in 0..@records.size { is_stored(@records[id].bytes, @long_codes, @sequences[id]) }
+  claim are_distinct(@sequences)
+  claim @table.is_valid() and every id: EntryId { not @table.has_id(id) or id < @records.size }
+  claim every id in 0..@records.size {
+    @table.has(hash_of(@records[id].bytes, @sequences[id]), false, EntryId(id))
+  }
 
 // A sequence in each of the forms that it's searched for by.
 pub type Query { pub readonly codes: List<Code>, window: Window, bytes: Packed?, hash: Hash }
+  claim packed.are_codes(@codes) and @window.shows(@codes)
+  claim if @bytes is some(short) {
+    packed.holds(short, @codes) and @hash == hash_packed(short)
+  } else {
+    not packed.fits(@codes) and @hash == long_hash_of(@codes)
+  }
 
-pub fn Entries.new() -> Entries { Entries {} }
+pub fn Entries.new() -> Entries {
+  claim result.size() == 0
+
+  Entries {}
+}
 
 pub fn Entries.size(self) -> Size { @records.size }
 
-pub fn Entries.frequency(self, id: Int) -> edit Frequency { @records[id].frequency }
+pub fn Entries.frequency(self, id: Int) -> Frequency { @records[id].frequency }
+
+pub fn Entries.set_frequency(edit self, id: EntryId, frequency: Frequency) {
+  claim @sequences == old @sequences and @frequency(id) == frequency
+  claim every other in 0..@size() {
+    other == id or @frequency(other) == (old self).frequency(other)
+  }
+
+  @records[id].frequency = frequency
+}
 
 pub fn Entries.prefetch(self, id: EntryId) { @records.prefetch(id) }
 
@@ -41,7 +72,12 @@ pub fn Entries.is_long(self, id: Int) -> Bool { is_long(@records[id].bytes) }
 
 // Returns what `f` makes of each of an entry's codes. It may call `f` on the first code again.
 pub inline fn Entries.map_codes<T>(self, id: Int, f: fn(Code) -> T) -> List<T> {
+  proved require 0 <= id < @size()
+  claim result.size == @sequences[id].size
+  claim every at in 0..result.size { identical(result[at], f(@sequences[id][at])) }
+
   bytes = @records[id].bytes
+  proof reads_stored(bytes, @long_codes, @sequences[id])
   if bytes[0] == 0 { return @long(bytes).map(f) }
 
   // A loop whose size the processor can't predict costs more than making too many and dropping
@@ -51,7 +87,9 @@ pub inline fn Entries.map_codes<T>(self, id: Int, f: fn(Code) -> T) -> List<T> {
     padded[k] = if bytes[k] == 0 { bytes[0] } else { bytes[k] }
   }
 
-  size = masks.bitmask_x16(k => bytes[k] != 0).count_ones()
+  in_use = masks.bitmask_x16(k => bytes[k] != 0)
+  size = in_use.count_ones()
+  proof counts_low_bits(in_use, @sequences[id].size)
   var all = if size <= 8 {
     List.filled_by(8, k => f(padded[k]))
   } else {
@@ -64,6 +102,9 @@ pub inline fn Entries.map_codes<T>(self, id: Int, f: fn(Code) -> T) -> List<T> {
 
 // This also starts to load what `find` will read first.
 pub simd fn Entries.query(self, take codes: List<Code>) -> Query {
+  proved require packed.are_codes(codes)
+  claim result.codes == old codes
+
   window = Window.new(codes)
   bytes = window.packed()
   hash = if bytes is some(short) { hash_packed(short) } else { hash_long(codes) }
@@ -85,12 +126,19 @@ pub simd fn Entries.measure(
   limit: Int,
   edit hits: List<Hit>,
 ) {
+  proved require limit >= 0, every id in candidates { id < @size() }
+  claim @adds_hits(hits, old hits, query.codes, limit)
+  claim every id in candidates { @is_covered(id, hits, query.codes, limit) }
+
   pattern = Pattern.new(query.window)
-  most = u32(min(limit, packed.max_edits))
-  undecided = if limit > most { packed.far } else { packed.not_packed }
   var rows = List<Int>()
   for id in candidates.first_items(lookahead) { @prefetch(id) }
   for start in 0..candidates.size by packed.lanes {
+    invariant @adds_hits(hits, old hits, query.codes, limit)
+    invariant every at in 0..min(start, candidates.size) {
+      @is_covered(candidates[at], hits, query.codes, limit)
+    }
+
     rest = candidates[start..]
     ids = rest.first_items(packed.lanes)
     edits = pattern.distances(ids.size, lane => {
@@ -98,23 +146,61 @@ pub simd fn Entries.measure(
       @records[ids[lane]].bytes
     })
 
-    in_use = (u64(1) << ids.size) - 1
-    var near = in_use & masks.bitmask_x16(lane => edits[lane] <= most)
-    var slow = in_use & masks.bitmask_x16(lane => edits[lane] >= undecided)
-    while slow != 0 {
-      if @measure_slowly(query.codes, ids[masks.first_set_bit(slow)], limit, edit rows)
-          is some(hit) {
-        hits.push(hit)
-      }
-
-      slow = masks.clear_first_set_bit(slow)
+    prove every lane in 0..ids.size { @is_estimate(edits[lane], query.codes, ids[lane]) } by {
+      lane_is_estimate(self, pattern, query.codes, ids[lane])
     }
 
-    while near != 0 {
-      lane = masks.first_set_bit(near)
-      hits.push(Hit { id: ids[lane], distance: edits[lane] })
-      near = masks.clear_first_set_bit(near)
+    @collect(query.codes, ids, edits, limit, edit rows, edit hits)
+    prove every at in start..start + ids.size { candidates[at] == ids[at - start] }
+  }
+}
+
+// Adds to `hits` each of a few entries that's within the limit, given what their lanes said.
+inline fn Entries.collect(
+  self,
+  query: [Code],
+  ids: [EntryId],
+  edits: packed.Row,
+  limit: Int,
+  edit rows: List<Int>,
+  edit hits: List<Hit>,
+) {
+  proved require limit >= 0, ids.size <= packed.lanes
+  proved require every lane in 0..ids.size { @is_estimate(edits[lane], query, ids[lane]) }
+  claim @adds_hits(hits, old hits, query, limit)
+  claim every lane in 0..ids.size { @is_covered(ids[lane], hits, query, limit) }
+
+  most = u32(min(limit, packed.max_edits))
+  undecided = if limit > most { packed.far } else { packed.not_packed }
+  var near = packed.lanes_where(ids.size, lane => edits[lane] <= most)
+  var slow = packed.lanes_where(ids.size, lane => edits[lane] >= undecided)
+  while slow != 0 {
+    invariant @adds_hits(hits, old hits, query, limit)
+    invariant every lane in 0..64 { not has_bit(slow, lane) or lane < ids.size }
+    invariant every lane in 0..ids.size {
+      edits[lane] < undecided or has_bit(slow, lane) or @is_covered(ids[lane], hits, query, limit)
     }
+
+    if @measure_slowly(query, ids[masks.first_set_bit(slow)], limit, edit rows) is some(hit) {
+      hits.push(hit)
+    }
+
+    slow = masks.clear_first_set_bit(slow)
+  }
+
+  while near != 0 {
+    invariant @adds_hits(hits, old hits, query, limit)
+    invariant every lane in 0..64 {
+      not has_bit(near, lane) or (lane < ids.size and edits[lane] <= most)
+    }
+
+    invariant every lane in 0..ids.size {
+      has_bit(near, lane) or @is_covered(ids[lane], hits, query, limit)
+    }
+
+    lane = masks.first_set_bit(near)
+    hits.push(Hit { id: ids[lane], distance: edits[lane] })
+    near = masks.clear_first_set_bit(near)
   }
 }
 
@@ -125,29 +211,52 @@ fn Entries.measure_slowly(
   limit: Int,
   edit rows: List<Int>,
 ) -> Hit? {
+  proved require id < @size()
+  claim if result is some(hit) {
+    hit.id == id and @is_true_hit(hit, query, limit)
+  } else {
+    distance.between(query, @sequences[id]) > limit
+  }
+
   bytes = @records[id].bytes
+  proof reads_stored(bytes, @long_codes, @sequences[id])
   edits = if is_long(bytes) {
     distance.within(query, @long(bytes), limit, edit rows)
   } else {
     var codes = [Code(0); packed.capacity]
     for at, byte in bytes { codes[at] = byte }
+    prove codes[..packed.size_of(bytes)] == @sequences[id]
     distance.within(query, codes[..packed.size_of(bytes)], limit, edit rows)
   }
 
-  Hit { id, distance: u32(try edits) }
+  Hit { id, distance: u32.of(try edits) else panic("a sequence has over 4 billion symbols") }
 }
 
 pub fn Entries.id_of(self, query: Query) -> EntryId? {
+  claim @is_id_of(result, query.codes)
+
   @find(query, _ => {})
 }
 
 // The same, and `prefetch` is given each entry that's about to be compared.
 pub simd fn Entries.find(self, query: Query, prefetch: fn(EntryId)) -> EntryId? {
+  claim @is_id_of(result, query.codes)
+
+  prove every id in 0..@size() {
+    if @sequences[id] == query.codes { @table.has(query.hash, false, EntryId(id)) }
+  } by {
+    compares_truly(@records[id].bytes, @long_codes, @sequences[id], query)
+  }
+
   @table.find(query.hash, prefetch, id => @is_same(id, query))
 }
 
 inline fn Entries.is_same(self, id: EntryId, query: Query) -> Bool {
+  claim result == (@sequences[id] == query.codes)
+
   stored = @records[id].bytes
+  proof reads_stored(stored, @long_codes, @sequences[id])
+  proof compares_truly(stored, @long_codes, @sequences[id], query)
   if query.bytes is some(bytes) {
     stored == bytes
   } else {
@@ -157,18 +266,40 @@ inline fn Entries.is_same(self, id: EntryId, query: Query) -> Bool {
 
 // Stores a sequence that isn't an entry yet.
 pub fn Entries.add(edit self, sequence: Query, frequency: Frequency) -> EntryId {
-  id = EntryId(@records.size)
-  @records.push(Record { bytes: sequence.bytes else @store_long(sequence.codes), frequency })
+  proved require not @sequences.has(sequence.codes)
+  claim result == old @size() and @sequences == old @sequences + [sequence.codes]
+  claim @frequency(result) == frequency
+  claim every id in 0..old @size() { @frequency(id) == (old self).frequency(id) }
+
+  id = EntryId.of(@records.size) else panic("there are too many entries")
+  bytes = sequence.bytes else store_long(sequence.codes, edit @long_codes)
+  prove is_stored(bytes, @long_codes, sequence.codes) by {
+    unfold is_stored(bytes, @long_codes, sequence.codes)
+  }
+
+  prove every other in 0..@records.size {
+    is_stored(@records[other].bytes, @long_codes, @sequences[other])
+  } by {
+    stays_stored(@records[other].bytes, old @long_codes, @long_codes, @sequences[other])
+  }
+
+  @records.push(Record { bytes, frequency })
+  @sequences = proof_only(@sequences + [sequence.codes])
   @table.reserve(@records.size, id)
   @table.add(@table.place(sequence.hash, 0, id))
+  prove @table.has(sequence.hash, false, id) and sequence.hash == hash_of(bytes, sequence.codes)
   id
 }
 
-fn Entries.store_long(edit self, codes: [Code]) -> Packed {
+fn store_long(codes: [Code], edit long_codes: List<Code>) -> Packed {
+  claim long_codes == old long_codes + codes
+  claim result[0] == 0 and result.load_le64(0) >> 8 == old long_codes.size
+  claim result.load_le64(8) == codes.size
+
   var bytes = [u8(0); packed.capacity]
-  bytes.store_le64(0, u64(@long_codes.size) << 8)
+  bytes.store_le64(0, u64(long_codes.size) << 8)
   bytes.store_le64(8, u64(codes.size))
-  @long_codes.extend(codes)
+  long_codes.extend(codes)
   bytes
 }
 
@@ -190,4 +321,44 @@ fn hash_long(codes: [Code]) -> Hash {
   var hash: u64 = 0
   for code in codes { hash = (hash.rotate_left(26) ^ code) *% splitmix.increment }
   Hash(splitmix.mix(hash) >> 32)
+}
+
+// The claims above, and other modules', are written in terms of these definitions.
+
+pub spec fn are_distinct(sequences: [List<Code>]) -> Bool {
+  every later in 0..sequences.size {
+    every earlier in 0..later { sequences[earlier] != sequences[later] }
+  }
+}
+
+// Whether this is the entry that has these codes, or none if there's no such entry.
+pub spec fn Entries.is_id_of(self, found: EntryId?, codes: [Code]) -> Bool {
+  if found is some(id) {
+    id < @size() and @sequences[id] == codes
+  } else {
+    every id in 0..@size() { @sequences[id] != codes }
+  }
+}
+
+pub spec fn Entries.is_true_hit(self, hit: Hit, query: [Code], limit: Int) -> Bool {
+  hit.id < @size() and hit.distance == distance.between(query, @sequences[hit.id]) <= limit
+}
+
+// Whether `hits` is `before` and then some true ones.
+pub spec fn Entries.adds_hits(self, hits: [Hit], before: [Hit], query: [Code], limit: Int) -> Bool {
+  before.is_prefix_of(hits)
+    and every at in before.size..hits.size { @is_true_hit(hits[at], query, limit) }
+}
+
+// Whether an entry is either among the hits or too far to be one.
+pub spec fn Entries.is_covered(self, id: Int, hits: [Hit], query: [Code], limit: Int) -> Bool {
+  0 <= id < @size()
+    and (distance.between(query, @sequences[id]) > limit or any hit in hits { hit.id == id })
+}
+
+// What a lane of the packed measure says of an entry.
+pub spec fn Entries.is_estimate(self, edits: u32, query: [Code], id: Int) -> Bool {
+  0 <= id < @size()
+    and (edits == packed.not_packed
+      or edits == min(distance.between(query, @sequences[id]), packed.far))
 }

@@ -84,6 +84,14 @@ pub const lanes = 16
 
 pub type Row = [u32; lanes]
 
+// Returns a bit for each of the first `count` lanes that passes the test.
+pub inline fn lanes_where(count: Int, is_chosen: fn(masks.Lane16) -> Bool) -> u64 {
+  require 0 <= count <= lanes
+  claim every lane in 0..64 { has_bit(result, lane) == (lane < count and is_chosen(lane)) }
+
+  ((u64(1) << count) - 1) & masks.bitmask_x16(is_chosen)
+}
+
 // A query, as it's compared with packed sequences.
 pub type Pattern {
   // Each half of these is the query, moved by one of -2, -1, 0, 1 and 2. The last half is zeros.

@@ -1,0 +1,102 @@
+// Why a record's bytes stand for just one sequence, whether or not it's packed.
+
+part of entries
+
+spec fn is_stored(bytes: Packed, long_codes: [Code], codes: [Code]) -> Bool {
+  opaque
+
+  start = bytes.load_le64(0) >> 8
+  packed.are_codes(codes)
+    and if packed.fits(codes) {
+      packed.holds(bytes, codes)
+    } else {
+      bytes[0] == 0
+        and bytes.load_le64(8) == codes.size
+        and start + codes.size <= long_codes.size
+        and long_codes[start..start + codes.size] == codes
+    }
+}
+
+spec fn long_hash_of(codes: [Code]) -> Hash {
+  opaque
+
+  if codes.size <= 1 << 48 { hash_long(codes) } else { 0 }
+}
+
+spec fn hash_of(bytes: Packed, codes: [Code]) -> Hash {
+  opaque
+
+  if packed.fits(codes) { hash_packed(bytes) } else { long_hash_of(codes) }
+}
+
+proof fn reads_stored(bytes: Packed, long_codes: [Code], codes: [Code]) {
+  spec start = bytes.load_le64(0) >> 8
+
+  require is_stored(bytes, long_codes, codes)
+
+  claim packed.are_codes(codes) and is_long(bytes) == not packed.fits(codes)
+  claim if packed.fits(codes) { packed.holds(bytes, codes) }
+  claim if bytes[0] == 0 {
+    bytes.load_le64(8) == codes.size
+      and start + codes.size <= long_codes.size
+      and long_codes[start..start + codes.size] == codes
+  }
+
+  unfold is_stored(bytes, long_codes, codes)
+}
+
+proof fn stays_stored(bytes: Packed, before: [Code], after: [Code], codes: [Code]) {
+  require is_stored(bytes, before, codes), before.is_prefix_of(after)
+  claim is_stored(bytes, after, codes)
+
+  unfold is_stored(bytes, before, codes)
+  unfold is_stored(bytes, after, codes)
+}
+
+proof fn compares_truly(bytes: Packed, long_codes: [Code], codes: [Code], query: Query) {
+  require is_stored(bytes, long_codes, codes)
+  claim if query.bytes is some(short) { (bytes == short) == (codes == query.codes) }
+  claim if codes == query.codes { hash_of(bytes, codes) == query.hash }
+
+  reads_stored(bytes, long_codes, codes)
+  unfold hash_of(bytes, codes)
+  if query.bytes is some(short) and bytes == short {
+    prove packed.fits(codes)
+    prove codes.size == query.codes.size by {
+      prove codes.size == packed.capacity or bytes[codes.size] == 0
+      prove query.codes.size == packed.capacity or bytes[query.codes.size] == 0
+    }
+
+    prove every k in 0..codes.size { codes[k] == bytes[k] and query.codes[k] == bytes[k] }
+  }
+}
+
+proof fn counts_low_bits(mask: u16, size: Int) {
+  require 0 <= size <= packed.capacity,
+    every k in 0..packed.capacity { has_bit(mask, k) == (k < size) }
+  claim mask.count_ones() == size by bits
+}
+
+pub proof fn lane_is_estimate(stored: Entries, pattern: Pattern, query: [Code], id: Int) {
+  require 0 <= id < stored.size(), pattern.is_for(query), packed.are_codes(query)
+  claim stored.is_estimate(pattern.edits_to(stored.bytes(id)), query, id)
+
+  bytes = stored.bytes(id)
+  reads_stored(bytes, stored.long_codes, stored.sequences[id])
+  if is_long(bytes) {
+    prove every k in 8..packed.capacity {
+      if bytes[k] != 0 { pattern.edits_to(bytes) == packed.not_packed }
+    } by {
+      packed.notices_unpacked(pattern, query, bytes, k)
+    }
+  } else {
+    packed.measures_truly(pattern, query, bytes, stored.sequences[id])
+  }
+}
+
+pub proof fn is_packed_unless_long(stored: Entries, id: Int) {
+  require 0 <= id < stored.size(), not stored.is_long(id)
+  claim packed.holds(stored.bytes(id), stored.sequences[id])
+
+  reads_stored(stored.bytes(id), stored.long_codes, stored.sequences[id])
+}
