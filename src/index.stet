@@ -8,7 +8,10 @@
 // few entries are kept back until there's a batch of them, and until then a lookup measures them
 // all.
 
+part proofs/index
+
 import masks
+import ./distance
 import ./entries { Entries }
 import ./neighbors { NearPair, Neighbors }
 import ./remainders { Code, Fingerprint }
@@ -43,7 +46,7 @@ type Part {
 }
 
 pub type Index {
-  max_distance: Int where it >= 0,
+  pub readonly max_distance: Int where it >= 0,
   parts: List<Part>,
   pub readonly neighbors: Neighbors = Neighbors.new(),
   posting_count: Size = 0,
@@ -55,10 +58,15 @@ pub type Index {
   // The sizes of the shortest entry and the longest.
   shortest: Int = Int.max_value(),
   longest: Size = 0,
+
+  // For proofs, the codes of the entries that a search meets, and of the newer ones.
+  pub readonly filed: ProofOnly<List<List<Code>>> = proof_only([]),
+  waiting: ProofOnly<List<List<Code>>> = proof_only([]),
 }
 
 pub fn Index.new(max_distance: Int) -> Index {
   require max_distance >= 0
+  claim result.is_of([]) and result.max_distance == max_distance
 
   Index { max_distance, parts: List.filled(shard_count, Part {}) }
 }
@@ -66,6 +74,10 @@ pub fn Index.new(max_distance: Int) -> Index {
 // Whether any entry's size is within the limit of this one. A very long query has a vast number of
 // remainders, so ask this first.
 pub fn Index.has_size_near(self, size: Size, limit: Int) -> Bool {
+  claim every codes in @sequences() {
+    result or not @has_sizes() or (codes.size - size).abs() > limit
+  }
+
   size - @longest <= limit and @shortest - size <= limit
 }
 
@@ -73,6 +85,8 @@ pub fn Index.has_size_near(self, size: Size, limit: Int) -> Bool {
 pub type Listing { size: Size, fingerprints: List<Fingerprint>, deep_start: Size }
 
 pub fn Index.list(self, codes: [Code]) -> Listing {
+  claim result.is_of(codes, @max_distance)
+
   var fingerprints = List<Fingerprint>()
   fingerprints.reserve(128)
   deep_start = remainders.list(codes, 0, @max_distance, edit fingerprints)
@@ -84,28 +98,56 @@ pub fn Index.is_quick_to_list(self, size: Size) -> Bool { size <= 16 and @max_di
 
 // Adds the newest of the stored entries.
 pub simd fn Index.add(edit self, stored: Entries, listing: Listing) {
+  spec codes = stored.sequences[stored.size() - 1]
+  proved require stored.size() > 0, @is_of(stored.sequences[..stored.size() - 1])
+  proved require listing.is_of(codes, @max_distance)
+  claim @is_of(stored.sequences) and @max_distance == old @max_distance
+
   @shortest = min(@shortest, listing.size)
   @longest = max(@longest, listing.size)
+  @waiting = proof_only(@waiting + [codes])
+  prove @sequences() == (old self).sequences() + [codes] and @sequences() == stored.sequences
+  prove @has_sizes()
 
   // A lookup at distance 0 doesn't search.
   if @max_distance == 0 { return }
 
-  shallow = Pending(@unfiled.size)
-  deep = shallow | pending_deep
   @pending.reserve(listing.fingerprints.size)
-  for each in listing.fingerprints[..listing.deep_start] {
-    @pending.push((each & pending_fingerprint) | shallow)
-  }
-
-  for each in listing.fingerprints[listing.deep_start..] {
-    @pending.push((each & pending_fingerprint) | deep)
-  }
-
+  push_pending(listing.fingerprints[..listing.deep_start], false, @unfiled.size, edit @pending)
+  spec middle = @pending
+  push_pending(listing.fingerprints[listing.deep_start..], true, @unfiled.size, edit @pending)
   @unfiled.push(EntryId(stored.size() - 1))
+  proof one_more_is_pending(
+    old @pending,
+    middle,
+    @pending,
+    old @waiting,
+    codes,
+    listing,
+    @max_distance,
+  )
   if @unfiled.size == batch_entries or @pending.size >= batch_postings { @file_batch(stored) }
 }
 
+inline fn push_pending(
+  fingerprints: [Fingerprint],
+  is_deep: Bool,
+  place: Size,
+  edit pending: List<Pending>,
+) {
+  claim pending == old pending + fingerprints.map(each => pending_of(each, is_deep, place))
+
+  for each in fingerprints { pending.push(pending_of(each, is_deep, place)) }
+}
+
+inline fn pending_of(fingerprint: Fingerprint, is_deep: Bool, place: Size) -> Pending {
+  (fingerprint & pending_fingerprint) | (if is_deep { pending_deep } else { 0 }) | Pending(place)
+}
+
 fn Index.file_batch(edit self, stored: Entries) {
+  proved require @is_consistent(), @sequences() == stored.sequences, @unfiled.size > 0
+  claim @is_of(stored.sequences) and @max_distance == old @max_distance
+
   @posting_count += @pending.size
   batch = Batch {
     pending: @pending,
@@ -114,18 +156,55 @@ fn Index.file_batch(edit self, stored: Entries) {
     near_limit: if @neighbors.is_kept { @max_distance } else { none },
   }
 
-  if @pending.size >= threaded_batch and @posting_count >= threaded_index {
-    @parts.parallel_each((number, edit part) => batch.file(number, edit part, stored))
-  } else {
-    for number, edit part in @parts { batch.file(number, edit part, stored) }
-  }
+  is_threaded = @pending.size >= threaded_batch and @posting_count >= threaded_index
+  proof batch_is_ready(old self, batch, stored)
+  batch.file_all(edit @parts, is_threaded, stored)
+  proof batch_is_filed(old self, batch, @parts, stored)
 
   @neighbors.start_batch(stored.size(), @posting_count, @parts.sum(part => part.pair_count))
-  for part in @parts { @neighbors.add(part.near_pairs) }
+  spec grown = @neighbors
+  proof if @neighbors.is_kept {
+    prove (old @neighbors).has_true_links(@filed) by {
+      unfold (old @neighbors).are_of(@filed, @max_distance)
+    }
+
+    neighbors.growing_keeps_links(old @neighbors, @neighbors, @filed, stored.sequences)
+  }
+
+  link_all(edit @neighbors, @parts, stored)
+  proof batch_is_linked(old self, batch, @parts, grown, @neighbors, stored)
+
   @unfiled.clear()
+  (@filed, @waiting) = (proof_only(stored.sequences), proof_only([]))
 
   // One long entry can have millions of fingerprints, and that much room isn't worth keeping.
   if @pending.size > 2 * batch_postings { @pending = [] } else { @pending.clear() }
+}
+
+fn link_all(edit known: Neighbors, parts: [Part], stored: Entries) {
+  proved require not known.is_kept or known.has_true_links(stored.sequences)
+  proved require every part in parts { part.has_true_pairs(stored) }
+  claim known.is_kept == old known.is_kept
+  claim if known.is_kept {
+    known.has_true_links(stored.sequences) and known.keeps_links(old known)
+  }
+
+  claim if known.is_kept {
+    every part in parts { part.is_linked_in(known) }
+  }
+
+  for done, part in parts {
+    invariant known.is_kept == old known.is_kept
+    invariant if known.is_kept {
+      known.has_true_links(stored.sequences) and known.keeps_links(old known)
+    }
+
+    invariant if known.is_kept {
+      every earlier in parts[..done] { earlier.is_linked_in(known) }
+    }
+
+    known.add(part.near_pairs, stored.sequences)
+  }
 }
 
 type Batch {
@@ -139,38 +218,78 @@ type Batch {
   near_limit: Int?,
 }
 
+inline fn Batch.file_all(self, edit parts: [Part], is_threaded: Bool, stored: Entries) {
+  proved require @is_ready(stored), are_valid(parts, @first_id)
+  claim every number in 0..parts.size {
+    @is_filed(number, parts[number], (old parts)[number], stored)
+  }
+
+  if is_threaded {
+    parts.parallel_each((number, edit part) => @file(number, edit part, stored))
+  } else {
+    for number, edit part in parts { @file(number, edit part, stored) }
+  }
+}
+
 // Files the postings that belong in one part.
 simd fn Batch.file(self, number: Int, edit part: Part, stored: Entries) {
+  proved require @is_ready(stored), part.is_valid(@first_id)
+  claim @is_filed(number, part, old part, stored)
+
   edit table = part.shard
   table.reserve(@share, EntryId(stored.size() - 1))
+  spec reserved = table
 
   var own = @share_of(number), pairs = List<Pair>()
-  for edit each in own {
-    depth = if each & pending_deep == 0 { 0 } else { deep_bit }
-    each = table.place(key_of(each), depth, @first_id + EntryId(each % batch_entries))
-  }
+  spec share = own
+  for edit each in own { each = @place(each, table) }
+  prove every at in 0..own.size { own[at] == @place(share[at], reserved) }
+  spec placements = own
+  proof placements_are_new(self, share, placements, reserved, stored)
 
   pairs.reserve(own.size / 2)
   table.add_all(edit own, @near_limit is not none, edit pairs, other => stored.prefetch(other))
 
   part.pair_count = pairs.size
   part.near_pairs = neighbors.near_pairs(stored, @first_id, pairs, @near_limit else 0)
+  proof share_is_filed(self, number, share, placements, reserved, part.shard, stored)
+  proof if @near_limit is some(limit) {
+    pairs_are_near(reserved, part, pairs, @first_id, limit, stored)
+  }
+
+  proof unfold @is_filed(number, part, old part, stored)
+}
+
+inline fn Batch.place(self, each: Pending, table: Shard) -> shard.Placement {
+  depth = if each & pending_deep == 0 { 0 } else { deep_bit }
+  table.place(key_of(each), depth, @first_id + EntryId(each % batch_entries))
 }
 
 inline fn Batch.share_of(self, number: Int) -> List<Pending> {
+  claim is_share(result, @pending, @pending.size, number)
+
   var own = List<Pending>()
   own.reserve(@pending.size / 2)
   whole = @pending.size / 64 * 64
   for start in 0..whole by 64 {
+    invariant is_share(own, @pending, start, number)
+
     block = @pending[start..][..64]
     var found = masks.bitmask_x64(k => shard_of(block[k]) == number)
     while found != 0 {
+      invariant is_share(own, @pending, start, number)
+      invariant every at in start..start + 64 {
+        shard_of(@pending[at]) != number or has_bit(found, at - start) or own.has(@pending[at])
+      }
+
       own.push(block[masks.first_set_bit(found)])
       found = masks.clear_first_set_bit(found)
     }
   }
 
-  for each in @pending[whole..] {
+  for done, each in @pending[whole..] {
+    invariant is_share(own, @pending, whole + done, number)
+
     if shard_of(each) == number { own.push(each) }
   }
 
@@ -181,12 +300,18 @@ inline fn Batch.share_of(self, number: Int) -> List<Pending> {
 // listed several times.
 pub simd fn Index.search(self, query: [Code], limit: Int) -> List<EntryId> {
   require 0 <= limit <= @max_distance
+  proved require @is_consistent()
+  claim every id in result { id < @filed.size }
+  claim every id in 0..@filed.size {
+    distance.between(query, @filed[id]) > limit or any found in result { found == id }
+  }
 
   // A query that loses fewer than `limit` symbols is only near entries that are longer than it.
   var probes = List<Fingerprint>()
   probes.reserve(128)
   fewest = min(limit - max(@longest - query.size, 0), query.size)
   var deep_start = remainders.list(query, fewest, limit, edit probes)
+  spec (listed, listed_start) = (probes, deep_start)
   if limit > query.size {
     // The empty remainder is the last, and is shared with entries of any size up to the limit.
     deep_start = probes.size - 1
@@ -195,14 +320,46 @@ pub simd fn Index.search(self, query: [Code], limit: Int) -> List<EntryId> {
     probes.truncate(deep_start)
   }
 
-  // Below the largest distance no deep posting matters. At it, a shallow probe needs a deep one.
-  is_largest = limit == @max_distance
+  prove every id in 0..@filed.size {
+    distance.between(query, @filed[id]) > limit
+      or @is_probed(probes, deep_start, limit == @max_distance, id)
+  } by {
+    near_entry_is_probed(self, query, limit, fewest, listed, listed_start, probes, deep_start, id)
+  }
+
+  @ids_under(probes, deep_start, limit == @max_distance)
+}
+
+// Below the largest distance no deep posting matters. At it, a shallow probe needs a deep one.
+inline fn Index.ids_under(
+  self,
+  probes: [Fingerprint],
+  deep_start: Size,
+  is_largest: Bool,
+) -> List<EntryId> {
+  proved require are_valid(@parts, @filed.size)
+  claim every id in result { id < @filed.size }
+  claim every id: EntryId {
+    if @is_probed(probes, deep_start, is_largest, id) { result.has(id) }
+  } by {
+    unfold @is_probed(probes, deep_start, is_largest, id)
+  }
+
   depth = if is_largest { deep_bit } else { 0 }
   var ids = List<EntryId>()
   ids.reserve(256)
   var spills = List<(Size, Spill)>()
   for probe in probes.first_items(lookahead) { @prefetch(probe) }
   for at, probe in probes {
+    invariant (every id in ids { id < @filed.size }) and @are_spills(spills)
+    invariant every earlier in 0..at {
+      every id: EntryId {
+        if @meets(probes[earlier], earlier >= deep_start, is_largest, id) {
+          ids.has(id) or @is_spilled(spills, id)
+        }
+      }
+    }
+
     if probes.get(at + lookahead) is some(later) { @prefetch(later) }
     depth_mask = if is_largest and at >= deep_start { 0 } else { deep_bit }
     if @parts[shard_of(probe)].shard.search(key_of(probe), depth, depth_mask, edit ids)
@@ -211,8 +368,27 @@ pub simd fn Index.search(self, query: [Code], limit: Int) -> List<EntryId> {
     }
   }
 
-  for (part, spill) in spills { @parts[part].shard.search_spill(spill, edit ids) }
+  @search_spills(spills, edit ids)
   ids
+}
+
+inline fn Index.search_spills(self, spills: [(Size, Spill)], edit ids: List<EntryId>) {
+  proved require are_valid(@parts, @filed.size),
+    @are_spills(spills),
+    every id in ids { id < @filed.size }
+  claim (old ids).is_prefix_of(ids) and every id in ids { id < @filed.size }
+  claim every id: EntryId {
+    if @is_spilled(spills, id) { ids.has(id) }
+  }
+
+  for done, (part, spill) in spills {
+    invariant (old ids).is_prefix_of(ids) and every id in ids { id < @filed.size }
+    invariant every id: EntryId {
+      if @is_spilled(spills[..done], id) { ids.has(id) }
+    }
+
+    @parts[part].shard.search_spill(spill, edit ids)
+  }
 }
 
 fn Index.prefetch(self, fingerprint: Fingerprint) {
@@ -222,3 +398,39 @@ fn Index.prefetch(self, fingerprint: Fingerprint) {
 fn key_of(fingerprint: Fingerprint) -> Hash { u32(fingerprint >> 32) }
 
 fn shard_of(fingerprint: Fingerprint) -> Size { Int((fingerprint >> 30) % shard_count) }
+
+// The claims above, and the dictionary's, are written in terms of these definitions.
+
+pub spec fn Index.sequences(self) -> [List<Code>] { @filed + @waiting }
+
+// Whether it's the index of these entries.
+pub spec fn Index.is_of(self, sequences: [List<Code>]) -> Bool {
+  @is_consistent() and @sequences() == sequences and @unfiled.size < batch_entries
+}
+
+pub spec fn Index.is_consistent(self) -> Bool {
+  @has_sizes()
+    and are_valid(@parts, @filed.size)
+    and are_filed(@parts, @filed, @max_distance)
+    and @neighbors.are_of(@filed, @max_distance)
+    and @unfiled.size <= batch_entries
+    and (every at in 0..@unfiled.size { @unfiled[at] == @filed.size + at })
+    and if @max_distance == 0 {
+      @unfiled.is_empty()
+    } else {
+      @unfiled.size == @waiting.size and are_pending(@pending, @waiting, @max_distance)
+    }
+}
+
+pub spec fn Index.has_sizes(self) -> Bool {
+  every codes in @sequences() { @shortest <= codes.size <= @longest }
+}
+
+pub spec fn Listing.is_of(self, codes: [Code], max_distance: Int) -> Bool {
+  @size == codes.size
+    and @deep_start <= @fingerprints.size
+    and (every deletions in 0..max_distance {
+      remainders.has_all(codes, deletions, @fingerprints[..@deep_start])
+    })
+    and remainders.has_all(codes, max_distance, @fingerprints[@deep_start..])
+}

@@ -5,8 +5,10 @@
 // entries have few neighbors, so a dictionary that turns out to be crowded stops doing it.
 
 import masks
+import ./distance
 import ./entries { Entries, Hit }
 import ./packed { Pattern, Window }
+import ./remainders { Code }
 import ./shard { EntryId, Pair }
 
 // A pair that may be within the largest distance. Its `distance` is `unknown` if it wasn't
@@ -29,37 +31,80 @@ pub type Neighbors {
   pair_count: Size = 0,
 }
 
-pub fn Neighbors.new() -> Neighbors { Neighbors {} }
+pub fn Neighbors.new() -> Neighbors {
+  claim result.has_true_links([])
+
+  Neighbors {}
+}
 
 pub fn Neighbors.prefetch(self, id: EntryId) { @links.prefetch(id) }
 
 // Adds to `hits` an entry and the filed ones within the limit of it, or returns false if it can't.
 pub inline fn Neighbors.list(self, id: EntryId, limit: Int, edit hits: List<Hit>) -> Bool {
+  claim result == @knows(id) and hits == old hits + if result { @hits_of(id, limit) } else { [] }
+
   links = @links.get(id) else return false
   if links == crowded { return false }
   hits.push(Hit { id, distance: 0 })
   for link in links {
-    if link != 0 and link % 4 <= limit { hits.push(Hit { id: link / 4, distance: link % 4 }) }
+    if link != 0 and link % 4 <= limit { hits.push(hit_of(link)) }
   }
 
   true
 }
 
+inline fn hit_of(link: Link) -> Hit { Hit { id: link / 4, distance: link % 4 } }
+
 // Starts on a batch, after which there are this many entries and postings. It gives up for good if
 // the batches have met more than about one pair for every four postings.
 pub fn Neighbors.start_batch(edit self, entry_count: Size, posting_count: Size, pair_count: Size) {
+  claim if @is_kept { old @is_kept and @has_grown(old self, entry_count) }
+
   @pair_count += pair_count
   if @pair_count > 50_000 + posting_count / 4 { @is_kept = false }
   if @is_kept { @links.grow_to(entry_count, [0, 0]) } else { @links = [] }
 }
 
-pub fn Neighbors.add(edit self, near_pairs: [NearPair]) {
+pub fn Neighbors.add(edit self, near_pairs: [NearPair], filed: ProofOnly<List<List<Code>>>) {
+  proved require if @is_kept {
+    @has_true_links(filed) and every near in near_pairs { near.is_true(filed) }
+  }
+
+  claim @is_kept == old @is_kept
+  claim if @is_kept { @has_true_links(filed) and @keeps_links(old self) }
+  claim if @is_kept {
+    every near in near_pairs { @are_linked(near.pair.new, near.pair.other) }
+  }
+
   if not @is_kept { return }
   for near in near_pairs { @links.prefetch(near.pair.other) }
-  for near in near_pairs {
-    link(edit @links[near.pair.new], near.pair.other, near.distance)
-    link(edit @links[near.pair.other], near.pair.new, near.distance)
+  for done, near in near_pairs {
+    invariant @is_kept and @has_true_links(filed) and @keeps_links(old self)
+    invariant every earlier in near_pairs[..done] {
+      @are_linked(earlier.pair.new, earlier.pair.other)
+    }
+
+    proof distance.is_symmetric(filed[near.pair.new], filed[near.pair.other])
+    proof distance.is_zero_if_equal(filed[near.pair.new], filed[near.pair.other])
+    @link(near.pair.new, near.pair.other, near.distance, filed)
+    @link(near.pair.other, near.pair.new, near.distance, filed)
   }
+}
+
+inline fn Neighbors.link(
+  edit self,
+  from: EntryId,
+  to: EntryId,
+  edits: u32,
+  filed: ProofOnly<List<List<Code>>>,
+) {
+  proved require @has_true_links(filed), from < filed.size, to < filed.size
+  proved require edits == unknown
+    or (0 < edits < unknown and edits == distance.between(filed[from], filed[to]))
+  claim @has_true_links(filed) and @keeps_links(old self) and @is_kept == old @is_kept
+  claim leads_to(@links[from], to)
+
+  link(edit @links[from], to, edits)
 }
 
 fn link(edit links: [Link; 2], to: EntryId, distance: u32) {
@@ -82,33 +127,240 @@ pub simd fn near_pairs(
   pairs: [Pair],
   limit: Int,
 ) -> List<NearPair> {
+  proved require limit >= 0, first_id <= stored.size()
+  proved require every pair in pairs { is_pair(pair, first_id, stored) }
+  claim every found in result { found.is_true(stored.sequences) }
+  claim every pair in pairs { is_kept_if_near(pair, result, stored.sequences, limit) }
+
   var near = List<NearPair>()
   if pairs.is_empty() { return near }
-  patterns = List.filled_by(
-    stored.size() - first_id,
-    at => Pattern.new(Window.of_packed(stored.bytes(first_id + at))),
-  )
-  most = u32(min(limit, unknown))
-  for group in pairs.chunks(packed.lanes) {
-    var edits = packed.pair_distances(
-      group.size,
-      lane => patterns[group[lane].new - first_id],
-      lane => stored.bytes(group[lane].other),
-    )
-
-    for lane, pair in group {
-      if stored.is_long(pair.new) { edits[lane] = packed.not_packed }
+  patterns = List.filled_by(stored.size() - first_id, at => pattern_of(stored, first_id + at))
+  for start in 0..pairs.size by packed.lanes {
+    invariant every found in near { found.is_true(stored.sequences) }
+    invariant every at in 0..min(start, pairs.size) {
+      is_kept_if_near(pairs[at], near, stored.sequences, limit)
     }
 
-    in_use = (u64(1) << group.size) - 1
-    var found =
-      in_use & masks.bitmask_x16(lane => edits[lane] <= most or edits[lane] == packed.not_packed)
-    while found != 0 {
-      lane = masks.first_set_bit(found)
-      near.push(NearPair { pair: group[lane], distance: min(edits[lane], unknown) })
-      found = masks.clear_first_set_bit(found)
-    }
+    group = pairs[start..].first_items(packed.lanes)
+    edits = measure(stored, first_id, patterns, group)
+    collect(stored, group, edits, limit, edit near)
+    prove every at in start..start + group.size { pairs[at] == group[at - start] }
   }
 
   near
+}
+
+inline fn pattern_of(stored: Entries, id: Int) -> Pattern {
+  proved require 0 <= id < stored.size()
+  claim stored.is_long(id) or result.is_for(stored.sequences[id])
+
+  proof if not stored.is_long(id) { entries.is_packed_unless_long(stored, id) }
+  Pattern.new(Window.of_packed(stored.bytes(id)))
+}
+
+// Measures a few pairs, given a pattern for each entry from `first_id` on.
+inline fn measure(
+  stored: Entries,
+  first_id: EntryId,
+  patterns: [Pattern],
+  group: [Pair],
+) -> packed.Row {
+  proved require group.size <= packed.lanes, every pair in group { is_pair(pair, first_id, stored) }
+  proved require patterns.size == stored.size() - first_id
+  proved require every at in 0..patterns.size {
+    stored.is_long(first_id + at) or patterns[at].is_for(stored.sequences[first_id + at])
+  }
+
+  claim every lane in 0..group.size { is_estimate(result[lane], group[lane], stored) }
+
+  var edits = packed.pair_distances(
+    group.size,
+    lane => patterns[group[lane].new - first_id],
+    lane => stored.bytes(group[lane].other),
+  )
+
+  prove every lane in 0..group.size {
+    stored.is_long(group[lane].new) or is_estimate(edits[lane], group[lane], stored)
+  } by {
+    pair = group[lane]
+    entries.is_packed_unless_long(stored, pair.new)
+    entries.lane_is_estimate(
+      stored,
+      patterns[pair.new - first_id],
+      stored.sequences[pair.new],
+      pair.other,
+    )
+  }
+
+  for lane, pair in group {
+    invariant every at in 0..group.size {
+      (at >= lane and stored.is_long(group[at].new)) or is_estimate(edits[at], group[at], stored)
+    }
+
+    if stored.is_long(pair.new) { edits[lane] = packed.not_packed }
+  }
+
+  edits
+}
+
+// Adds to `near` each of a few pairs that may be within the limit, given what their lanes said.
+inline fn collect(
+  stored: Entries,
+  group: [Pair],
+  edits: packed.Row,
+  limit: Int,
+  edit near: List<NearPair>,
+) {
+  proved require limit >= 0, group.size <= packed.lanes
+  proved require every lane in 0..group.size { is_estimate(edits[lane], group[lane], stored) }
+  claim (old near).is_prefix_of(near)
+  claim every at in old near.size..near.size { near[at].is_true(stored.sequences) }
+  claim every lane in 0..group.size { is_kept_if_near(group[lane], near, stored.sequences, limit) }
+
+  most = u32(min(limit, unknown))
+  var found =
+    packed.lanes_where(group.size, lane => edits[lane] <= most or edits[lane] == packed.not_packed)
+  while found != 0 {
+    invariant (old near).is_prefix_of(near)
+    invariant every at in old near.size..near.size { near[at].is_true(stored.sequences) }
+    invariant every lane in 0..64 { not has_bit(found, lane) or lane < group.size }
+    invariant every lane in 0..group.size {
+      has_bit(found, lane) or is_kept_if_near(group[lane], near, stored.sequences, limit)
+    }
+
+    lane = masks.first_set_bit(found)
+    near.push(NearPair { pair: group[lane], distance: min(edits[lane], unknown) })
+    found = masks.clear_first_set_bit(found)
+  }
+}
+
+// The claims above, and the index's, are written in terms of these definitions.
+
+pub spec fn is_pair(pair: Pair, first_id: Int, stored: Entries) -> Bool {
+  first_id <= pair.new < stored.size() and pair.other < stored.size() and pair.other != pair.new
+}
+
+spec fn is_estimate(edits: u32, pair: Pair, stored: Entries) -> Bool {
+  is_pair(pair, 0, stored) and stored.is_estimate(edits, stored.sequences[pair.new], pair.other)
+}
+
+pub spec fn NearPair.is_true(self, filed: [List<Code>]) -> Bool {
+  @pair.new < filed.size
+    and @pair.other < filed.size
+    and filed[@pair.new] != filed[@pair.other]
+    and (@distance == unknown
+      or @distance == distance.between(filed[@pair.new], filed[@pair.other]) < unknown)
+}
+
+pub spec fn is_kept_if_near(pair: Pair, near: [NearPair], filed: [List<Code>], limit: Int) -> Bool {
+  pair.new < filed.size
+    and pair.other < filed.size
+    and (distance.between(filed[pair.new], filed[pair.other]) > limit
+      or any found in near { found.pair == pair })
+}
+
+// Whether a lookup of an entry that has these links would either list this neighbor, or search.
+spec fn leads_to(links: [Link; 2], id: Int) -> Bool {
+  links == crowded
+    or (links[0] != 0 and links[0] / 4 == id)
+    or (links[1] != 0 and links[1] / 4 == id)
+}
+
+pub spec fn Neighbors.are_linked(self, a: Int, b: Int) -> Bool {
+  0 <= a < @links.size
+    and 0 <= b < @links.size
+    and leads_to(@links[a], b)
+    and leads_to(@links[b], a)
+}
+
+pub spec fn Neighbors.keeps_links(self, before: Neighbors) -> Bool {
+  @links.size >= before.links.size and every a in 0..before.links.size {
+    every b in 0..before.links.size { not leads_to(before.links[a], b) or leads_to(@links[a], b) }
+  }
+}
+
+// Whether the links are as they were, and each new entry has none.
+pub spec fn Neighbors.has_grown(self, before: Neighbors, entry_count: Int) -> Bool {
+  before.links.is_prefix_of(@links)
+    and @links.size == max(entry_count, before.links.size)
+    and every id in before.links.size..@links.size { @links[id] == [0, 0] }
+}
+
+spec fn is_true_link(link: Link, id: Int, filed: [List<Code>]) -> Bool {
+  link == 0
+    or (0 <= id < filed.size
+      and link / 4 < filed.size
+      and link % 4 == distance.between(filed[id], filed[link / 4]) < unknown)
+}
+
+pub spec fn Neighbors.has_true_links(self, filed: [List<Code>]) -> Bool {
+  @links.size == filed.size and every id in 0..filed.size {
+    @links[id] == crowded
+      or (is_true_link(@links[id][0], id, filed) and is_true_link(@links[id][1], id, filed))
+  }
+}
+
+// Whether the links are those of these entries, if they're kept at all.
+pub spec fn Neighbors.are_of(self, filed: [List<Code>], max_distance: Int) -> Bool {
+  opaque
+
+  not @is_kept
+    or (@has_true_links(filed) and every a in 0..filed.size {
+      every b in 0..a {
+        distance.between(filed[a], filed[b]) > max_distance or @are_linked(a, b)
+      }
+    })
+}
+
+pub spec fn Neighbors.knows(self, id: EntryId) -> Bool {
+  id < @links.size and @links[id] != crowded
+}
+
+pub spec fn Neighbors.hits_of(self, id: EntryId, limit: Int) -> [Hit] {
+  require @knows(id)
+
+  [Hit { id, distance: 0 }] + hit_within(@links[id][0], limit) + hit_within(@links[id][1], limit)
+}
+
+spec fn hit_within(link: Link, limit: Int) -> [Hit] {
+  if link != 0 and link % 4 <= limit { [hit_of(link)] } else { [] }
+}
+
+// What's listed for an entry is just the filed entries that are within the limit of it.
+pub proof fn lists_truly(
+  known: Neighbors,
+  filed: [List<Code>],
+  max_distance: Int,
+  id: EntryId,
+  limit: Int,
+) {
+  require known.is_kept,
+    known.are_of(filed, max_distance),
+    known.knows(id),
+    0 <= limit <= max_distance
+  claim id < filed.size and every hit in known.hits_of(id, limit) {
+    hit.id < filed.size and hit.distance == distance.between(filed[id], filed[hit.id]) <= limit
+  }
+
+  claim every other in 0..filed.size {
+    distance.between(filed[id], filed[other]) > limit
+      or any hit in known.hits_of(id, limit) { hit.id == other }
+  } by {
+    distance.is_symmetric(filed[id], filed[other])
+    prove other == id or leads_to(known.links[id], other)
+  }
+
+  unfold known.are_of(filed, max_distance)
+  prove known.has_true_links(filed)
+  distance.is_zero_if_equal(filed[id], filed[id])
+}
+
+pub proof fn growing_keeps_links(
+  before: Neighbors,
+  after: Neighbors,
+  filed: [List<Code>],
+  all: [List<Code>],
+) {
+  require before.has_true_links(filed), filed.is_prefix_of(all), after.has_grown(before, all.size)
+  claim after.has_true_links(all) and after.keeps_links(before)
 }

@@ -108,7 +108,7 @@ pub inline fn Shard.add_all(
   proved require pairs.is_empty()
   claim @is_valid() and @has_added(old self, old placements)
   claim if is_meeting { @has_paired(old self, pairs) }
-  claim every pair in pairs { @has_id(pair.other) and @places_id(old placements, pair.new) }
+  claim every pair in pairs { @is_pair(pair, old placements) }
 
   spec all = placements
   tag_mask = @tag_mask()
@@ -130,7 +130,7 @@ pub inline fn Shard.add_all(
     invariant @is_valid() and @holds_more(old self, all)
     invariant every each in all { @holds_placed(each) or placements[done..left].has(each) }
     invariant if is_meeting { @has_met(old self, pairs) }
-    invariant every pair in pairs { @has_id(pair.other) and @places_id(all, pair.new) }
+    invariant every pair in pairs { @is_pair(pair, all) }
 
     spec (before, earlier) = (self, pairs)
     if is_meeting { @meet(placement, edit met, edit pairs, prefetch) }
@@ -156,7 +156,10 @@ inline fn Shard.meet(
   spec id = @id_in(placement)
   proved require @is_valid(), @is_placement(placement)
   claim (old pairs).is_prefix_of(pairs)
-  claim every at in old pairs.size..pairs.size { pairs[at].new == id and @has_id(pairs[at].other) }
+  claim every at in old pairs.size..pairs.size {
+    pairs[at].new == id and pairs[at].other != id and @has_id(pairs[at].other)
+  }
+
   claim every p: Posting {
     if @holds(bucket_in(placement), p) and @is_same_tag(p, u32.wrap(placement)) {
       are_paired(pairs, id, p & @id_mask())
@@ -173,7 +176,7 @@ inline fn Shard.meet(
   for done, other in met {
     invariant (old pairs).is_prefix_of(pairs)
     invariant every at in old pairs.size..pairs.size {
-      pairs[at].new == new and @has_id(pairs[at].other)
+      pairs[at].new == new and pairs[at].other != new and @has_id(pairs[at].other)
     }
 
     invariant every earlier in met[..done] { are_paired(pairs, new, earlier) }
@@ -800,6 +803,10 @@ pub spec fn Shard.has_added(self, before: Shard, placements: [Placement]) -> Boo
         }
       }
     }
+}
+
+pub spec fn Shard.is_pair(self, pair: Pair, placements: [Placement]) -> Bool {
+  @places_id(placements, pair.new) and @has_id(pair.other) and pair.other != pair.new
 }
 
 pub spec fn are_paired(pairs: [Pair], a: EntryId, b: EntryId) -> Bool {

@@ -1,0 +1,515 @@
+// Why an entry that's near a query is always met, and why two that are near each other are linked.
+
+part of index
+
+spec fn Part.is_valid(self, entry_count: Int) -> Bool {
+  @shard.is_valid() and every id: EntryId { not @shard.has_id(id) or id < entry_count }
+}
+
+spec fn are_valid(parts: [Part], entry_count: Int) -> Bool {
+  parts.size == shard_count and every part in parts { part.is_valid(entry_count) }
+}
+
+spec fn has_posting(parts: [Part], fingerprint: Fingerprint, is_deep: Bool, id: Int) -> Bool {
+  parts.size == shard_count
+    and 0 <= id <= EntryId.max_value()
+    and parts[shard_of(fingerprint)].shard.has(key_of(fingerprint), is_deep, EntryId(id))
+}
+
+// Whether each entry is filed under all of its remainders.
+spec fn are_filed(parts: [Part], filed: [List<Code>], max_distance: Int) -> Bool {
+  opaque
+
+  every id in 0..filed.size {
+    every deletions in 0..max_distance + 1 {
+      every fingerprint: Fingerprint {
+        if remainders.leaves(filed[id], filed[id].size, deletions, fingerprint) {
+          has_posting(parts, fingerprint, deletions == max_distance, id)
+        }
+      }
+    }
+  }
+}
+
+// The same of those that are waiting, and nothing is pending for any other entry.
+spec fn are_pending(pending: [Pending], waiting: [List<Code>], max_distance: Int) -> Bool {
+  opaque
+
+  waiting.size <= batch_entries
+    and (every each in pending { each % batch_entries < waiting.size })
+    and every place in 0..waiting.size {
+      every deletions in 0..max_distance + 1 {
+        every fingerprint: Fingerprint {
+          if remainders.leaves(waiting[place], waiting[place].size, deletions, fingerprint) {
+            pending.has(pending_of(fingerprint, deletions == max_distance, place))
+          }
+        }
+      }
+    }
+}
+
+proof fn pending_reads_back(fingerprint: Fingerprint, is_deep: Bool, place: Size) {
+  spec each = pending_of(fingerprint, is_deep, place)
+
+  require place < batch_entries
+
+  claim each % batch_entries == place and (each & pending_deep != 0) == is_deep by bits
+  claim key_of(each) == key_of(fingerprint) and shard_of(each) == shard_of(fingerprint) by bits
+}
+
+proof fn one_more_is_pending(
+  before: [Pending],
+  middle: [Pending],
+  after: [Pending],
+  waiting: [List<Code>],
+  codes: [Code],
+  listing: Listing,
+  max_distance: Int,
+) {
+  spec (shallow, deep) =
+    (listing.fingerprints[..listing.deep_start], listing.fingerprints[listing.deep_start..])
+
+  require listing.is_of(codes, max_distance), waiting.size < batch_entries
+  require are_pending(before, waiting, max_distance)
+  require middle == before + shallow.map(each => pending_of(each, false, waiting.size))
+  require after == middle + deep.map(each => pending_of(each, true, waiting.size))
+
+  claim are_pending(after, waiting + [codes], max_distance)
+
+  prove every each in shallow {
+    after.has(pending_of(each, false, waiting.size))
+      and pending_of(each, false, waiting.size) % batch_entries == waiting.size
+  } by {
+    pending_reads_back(each, false, waiting.size)
+  }
+
+  prove every each in deep {
+    after.has(pending_of(each, true, waiting.size))
+      and pending_of(each, true, waiting.size) % batch_entries == waiting.size
+  } by {
+    pending_reads_back(each, true, waiting.size)
+  }
+
+  prove every deletions in 0..max_distance + 1 {
+    every fingerprint: Fingerprint {
+      if remainders.leaves(codes, codes.size, deletions, fingerprint) {
+        after.has(pending_of(fingerprint, deletions == max_distance, waiting.size))
+      }
+    }
+  }
+
+  prove every each in before { after.has(each) }
+  unfold are_pending(before, waiting, max_distance)
+  prove every each in after { each % batch_entries <= waiting.size }
+  unfold are_pending(after, waiting + [codes], max_distance)
+}
+
+spec fn Batch.id_of(self, each: Pending) -> Int { @first_id + Int(each % batch_entries) }
+
+spec fn Batch.is_ready(self, stored: Entries) -> Bool {
+  @first_id < stored.size()
+    and (@near_limit else 0) >= 0
+    and every each in @pending { @id_of(each) < stored.size() }
+}
+
+// Whether `own` has all of pending[..end] that belong in this part, and nothing that isn't pending.
+spec fn is_share(own: [Pending], pending: [Pending], end: Int, number: Int) -> Bool {
+  (every each in own { pending.has(each) }) and every at in 0..min(end, pending.size) {
+    shard_of(pending[at]) != number or own.has(pending[at])
+  }
+}
+
+spec fn Batch.has_share_in(self, number: Int, table: Shard) -> Bool {
+  every each in @pending {
+    shard_of(each) != number
+      or (@id_of(each) <= EntryId.max_value()
+        and table.has(key_of(each), each & pending_deep != 0, EntryId(@id_of(each))))
+  }
+}
+
+spec fn Part.has_true_pairs(self, stored: Entries) -> Bool {
+  every near in @near_pairs { near.is_true(stored.sequences) }
+}
+
+// Whether it lists each new entry with every near one that it shares a key with, either way round.
+spec fn Part.has_all_pairs(self, first_id: Int, limit: Int, stored: Entries) -> Bool {
+  every a: EntryId {
+    every b: EntryId {
+      if @shard.shares_key(a, b)
+          and b < a
+          and first_id <= a < stored.size()
+          and distance.between(stored.sequences[a], stored.sequences[b]) <= limit {
+        any near in @near_pairs {
+          near.pair == Pair { new: a, other: b } or near.pair == Pair { new: b, other: a }
+        }
+      }
+    }
+  }
+}
+
+spec fn Part.is_linked_in(self, known: Neighbors) -> Bool {
+  every near in @near_pairs { known.are_linked(near.pair.new, near.pair.other) }
+}
+
+spec fn Batch.is_filed(self, number: Int, part: Part, before: Part, stored: Entries) -> Bool {
+  opaque
+
+  part.is_valid(stored.size())
+    and part.shard.keeps_entries(before.shard)
+    and @has_share_in(number, part.shard)
+    and part.has_true_pairs(stored)
+    and (@near_limit is not some(limit) or part.has_all_pairs(@first_id, limit, stored))
+}
+
+spec fn Batch.has_placed(
+  self,
+  share: [Pending],
+  placements: [shard.Placement],
+  table: Shard,
+  stored: Entries,
+) -> Bool {
+  @is_ready(stored)
+    and table.is_valid()
+    and table.has_room_for(EntryId(stored.size() - 1))
+    and placements.size == share.size
+    and every at in 0..share.size {
+      @id_of(share[at]) < stored.size()
+        and placements[at] == table.place(
+          key_of(share[at]),
+          shard.depth_of(share[at] & pending_deep != 0),
+          EntryId(@id_of(share[at])),
+        )
+    }
+}
+
+proof fn placements_are_new(
+  batch: Batch,
+  share: [Pending],
+  placements: [shard.Placement],
+  table: Shard,
+  stored: Entries,
+) {
+  require batch.has_placed(share, placements, table, stored)
+  claim every placement in placements {
+    table.is_placement(placement) and batch.first_id <= table.id_in(placement) < stored.size()
+  }
+}
+
+proof fn share_is_filed(
+  batch: Batch,
+  number: Int,
+  share: [Pending],
+  placements: [shard.Placement],
+  before: Shard,
+  after: Shard,
+  stored: Entries,
+) {
+  require batch.has_placed(share, placements, before, stored), after.has_added(before, placements)
+  require is_share(share, batch.pending, batch.pending.size, number)
+  claim batch.has_share_in(number, after)
+
+  prove every at in 0..share.size {
+    after.has(key_of(share[at]), share[at] & pending_deep != 0, EntryId(batch.id_of(share[at])))
+  } by {
+    prove placements.has(placements[at]) and before.has_room_for(EntryId(batch.id_of(share[at])))
+  }
+}
+
+proof fn pairs_are_near(
+  before: Shard,
+  part: Part,
+  pairs: [Pair],
+  first_id: Int,
+  limit: Int,
+  stored: Entries,
+) {
+  require part.shard.has_paired(before, pairs),
+    every id: EntryId { not before.has_id(id) or id < first_id }
+  require every pair in pairs {
+    neighbors.is_kept_if_near(pair, part.near_pairs, stored.sequences, limit)
+  }
+
+  claim part.has_all_pairs(first_id, limit, stored)
+
+  prove every a in 0..stored.size() {
+    every b in 0..a {
+      distance.between(stored.sequences[a], stored.sequences[b])
+        == distance.between(stored.sequences[b], stored.sequences[a])
+    }
+  } by {
+    distance.is_symmetric(stored.sequences[a], stored.sequences[b])
+  }
+}
+
+// Whether this is the batch of an index's waiting entries.
+spec fn Batch.is_of(self, index: Index, stored: Entries) -> Bool {
+  index.is_consistent()
+    and index.sequences() == stored.sequences
+    and index.unfiled.size > 0
+    and @pending == index.pending
+    and @first_id == index.filed.size
+    and (not index.neighbors.is_kept or @near_limit == index.max_distance)
+    and (@near_limit else 0) >= 0
+}
+
+proof fn batch_is_ready(index: Index, batch: Batch, stored: Entries) {
+  require batch.is_of(index, stored)
+  claim batch.is_ready(stored)
+
+  unfold are_pending(index.pending, index.waiting, index.max_distance)
+}
+
+proof fn remainder_is_filed(
+  index: Index,
+  batch: Batch,
+  parts: [Part],
+  stored: Entries,
+  id: Int,
+  deletions: Int,
+  fingerprint: Fingerprint,
+) {
+  spec number = shard_of(fingerprint)
+
+  require batch.is_of(index, stored), parts.size == shard_count
+  require batch.is_filed(number, parts[number], index.parts[number], stored)
+  require 0 <= id < stored.size(), deletions <= index.max_distance
+  require remainders.leaves(stored.sequences[id], stored.sequences[id].size, deletions, fingerprint)
+
+  claim has_posting(parts, fingerprint, deletions == index.max_distance, id)
+
+  is_deep = deletions == index.max_distance
+  unfold batch.is_filed(number, parts[number], index.parts[number], stored)
+  if id < index.filed.size {
+    prove stored.sequences[id] == index.filed[id]
+    prove has_posting(index.parts, fingerprint, is_deep, id) by {
+      unfold are_filed(index.parts, index.filed, index.max_distance)
+    }
+  } else {
+    place = id - index.filed.size
+    prove stored.sequences[id] == index.waiting[place]
+    prove batch.pending.has(pending_of(fingerprint, is_deep, place)) by {
+      unfold are_pending(index.pending, index.waiting, index.max_distance)
+    }
+
+    pending_reads_back(fingerprint, is_deep, place)
+  }
+}
+
+proof fn batch_is_filed(index: Index, batch: Batch, parts: [Part], stored: Entries) {
+  require batch.is_of(index, stored), parts.size == shard_count
+  require every number in 0..shard_count {
+    batch.is_filed(number, parts[number], index.parts[number], stored)
+  }
+
+  claim are_valid(parts, stored.size()) and are_filed(parts, stored.sequences, index.max_distance)
+  claim every part in parts { part.has_true_pairs(stored) }
+  claim every part in parts {
+    not index.neighbors.is_kept or part.has_all_pairs(index.filed.size, index.max_distance, stored)
+  }
+
+  prove every number in 0..shard_count {
+    parts[number].is_valid(stored.size())
+      and parts[number].has_true_pairs(stored)
+      and (not index.neighbors.is_kept
+        or parts[number].has_all_pairs(index.filed.size, index.max_distance, stored))
+  } by {
+    unfold batch.is_filed(number, parts[number], index.parts[number], stored)
+  }
+
+  prove every id in 0..stored.size() {
+    every deletions in 0..index.max_distance + 1 {
+      every fingerprint: Fingerprint {
+        if remainders.leaves(
+          stored.sequences[id],
+          stored.sequences[id].size,
+          deletions,
+          fingerprint,
+        ) {
+          has_posting(parts, fingerprint, deletions == index.max_distance, id)
+        }
+      }
+    }
+  } by {
+    remainder_is_filed(index, batch, parts, stored, id, deletions, fingerprint)
+  }
+
+  unfold are_filed(parts, stored.sequences, index.max_distance)
+}
+
+proof fn is_filed_under(
+  parts: [Part],
+  filed: [List<Code>],
+  max_distance: Int,
+  id: Int,
+  deletions: Int,
+  fingerprint: Fingerprint,
+) {
+  require are_filed(parts, filed, max_distance), 0 <= id < filed.size, deletions <= max_distance
+  require remainders.leaves(filed[id], filed[id].size, deletions, fingerprint)
+  claim has_posting(parts, fingerprint, deletions == max_distance, id)
+
+  unfold are_filed(parts, filed, max_distance)
+}
+
+proof fn new_entry_is_linked(
+  parts: [Part],
+  known: Neighbors,
+  stored: Entries,
+  first_id: Int,
+  max_distance: Int,
+  a: Int,
+  b: Int,
+) {
+  spec all = stored.sequences
+
+  require are_filed(parts, all, max_distance), 0 <= b < a, first_id <= a < all.size
+  require distance.between(all[a], all[b]) <= max_distance
+  require every part in parts {
+    part.has_all_pairs(first_id, max_distance, stored) and part.is_linked_in(known)
+  }
+
+  claim known.are_linked(a, b)
+
+  size = max(max(all[a].size, all[b].size) - max_distance, 0)
+  shared = remainders.shared_fingerprint(all[a], all[b], max_distance)
+  is_filed_under(parts, all, max_distance, a, all[a].size - size, shared)
+  is_filed_under(parts, all, max_distance, b, all[b].size - size, shared)
+  part = parts[shard_of(shared)]
+  prove part.shard.shares_key(EntryId(a), EntryId(b)) by {
+    unfold part.shard.shares_key(EntryId(a), EntryId(b))
+  }
+
+  prove part.has_all_pairs(first_id, max_distance, stored) and part.is_linked_in(known)
+}
+
+proof fn batch_is_linked(
+  index: Index,
+  batch: Batch,
+  parts: [Part],
+  grown: Neighbors,
+  known: Neighbors,
+  stored: Entries,
+) {
+  spec all = stored.sequences
+
+  require batch.is_of(index, stored), are_filed(parts, all, index.max_distance)
+  require if known.is_kept {
+    index.neighbors.is_kept
+      and grown.keeps_links(index.neighbors)
+      and known.keeps_links(grown)
+      and known.has_true_links(all)
+      and every part in parts {
+        part.has_all_pairs(index.filed.size, index.max_distance, stored)
+          and part.is_linked_in(known)
+      }
+  }
+
+  claim known.are_of(all, index.max_distance)
+
+  prove every a in 0..all.size {
+    every b in 0..a {
+      not known.is_kept
+        or distance.between(all[a], all[b]) > index.max_distance
+        or known.are_linked(a, b)
+    }
+  } by {
+    if a < index.filed.size {
+      prove all[a] == index.filed[a] and all[b] == index.filed[b]
+      prove index.neighbors.are_linked(a, b) by {
+        unfold index.neighbors.are_of(index.filed, index.max_distance)
+      }
+    } else {
+      new_entry_is_linked(parts, known, stored, index.filed.size, index.max_distance, a, b)
+    }
+  }
+
+  unfold known.are_of(all, index.max_distance)
+}
+
+// Whether a probe meets an entry, given the depths that a search reads.
+spec fn Index.meets(self, probe: Fingerprint, is_deep: Bool, is_largest: Bool, id: Int) -> Bool {
+  has_posting(@parts, probe, is_largest, id)
+    or (is_largest and is_deep and has_posting(@parts, probe, false, id))
+}
+
+spec fn Index.is_probed(
+  self,
+  probes: [Fingerprint],
+  deep_start: Int,
+  is_largest: Bool,
+  id: Int,
+) -> Bool {
+  opaque
+
+  claim if result { 0 <= id <= EntryId.max_value() }
+
+  any at in 0..probes.size { @meets(probes[at], at >= deep_start, is_largest, id) }
+}
+
+spec fn Index.are_spills(self, spills: [(Size, Spill)]) -> Bool {
+  every each in spills {
+    each.0 < @parts.size and @parts[each.0].shard.is_spill(each.1)
+  }
+}
+
+spec fn Index.is_spilled(self, spills: [(Size, Spill)], id: EntryId) -> Bool {
+  any each in spills {
+    each.0 < @parts.size and @parts[each.0].shard.spill_has(each.1, id)
+  }
+}
+
+// `listed` is the query's remainders, and `probes` is those that the search keeps.
+proof fn near_entry_is_probed(
+  index: Index,
+  query: [Code],
+  limit: Int,
+  fewest: Int,
+  listed: [Fingerprint],
+  listed_start: Int,
+  probes: [Fingerprint],
+  deep_start: Int,
+  id: Int,
+) {
+  require index.has_sizes(), are_filed(index.parts, index.filed, index.max_distance)
+  require limit <= index.max_distance,
+    0 <= id < index.filed.size,
+    distance.between(query, index.filed[id]) <= limit
+  require fewest == min(limit - max(index.longest - query.size, 0), query.size),
+    0 <= listed_start <= listed.size
+  require every deletions in fewest..limit {
+    remainders.has_all(query, deletions, listed[..listed_start])
+  }
+
+  require remainders.has_all(query, limit, listed[listed_start..])
+  require if limit > query.size {
+    listed.last() == 0 and probes == listed and deep_start == listed.size - 1
+  } else {
+    deep_start == listed_start
+      and probes == if query.size < index.shortest { listed[..listed_start] } else { listed }
+  }
+
+  claim index.is_probed(probes, deep_start, limit == index.max_distance, id)
+
+  entry = index.filed[id]
+  prove index.sequences()[id] == entry and index.shortest <= entry.size <= index.longest
+  size = max(max(query.size, entry.size) - limit, 0)
+  shared = remainders.shared_fingerprint(query, entry, limit)
+  is_filed_under(index.parts, index.filed, index.max_distance, id, entry.size - size, shared)
+  is_largest = limit == index.max_distance
+  if limit > query.size and size == 0 {
+    prove index.meets(probes[deep_start], true, is_largest, id)
+  } else if query.size - size == limit {
+    at = listed_start + (listed[listed_start..].find(shared) else 0)
+    prove at < probes.size
+      and probes[at] == shared
+      and index.meets(probes[at], true, is_largest, id)
+  } else {
+    prove remainders.has_all(query, query.size - size, listed[..listed_start])
+    at = listed[..listed_start].find(shared) else 0
+    prove at < probes.size
+      and probes[at] == shared
+      and index.meets(probes[at], false, is_largest, id)
+  }
+
+  unfold index.is_probed(probes, deep_start, is_largest, id)
+}
