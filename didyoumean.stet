@@ -10,10 +10,14 @@
 
 pub module
 
+part src/proofs/dictionary
+
 import ./src/alphabet { Alphabet }
 import ./src/distance
 import ./src/entries { Entries, Hit, Query }
 import ./src/index { Index }
+import ./src/ranking
+import ./src/remainders { Code }
 import ./src/search
 
 // A number of edits. An insertion, a deletion, a substitution and a swap of two adjacent symbols
@@ -58,6 +62,8 @@ pub type Dictionary<Symbol: Key + Copy + Owned> {
   // This predicts whether the next add will be of a new entry too.
   last_add_was_new: Bool = false,
 }
+  claim every codes in @entries.sequences { @alphabet.knows(codes) }
+  claim @index.is_of(@entries.sequences) and @index.max_distance == @max_distance
 
 // Makes an empty dictionary, whose lookups may ask for up to `max_distance` edits.
 //
@@ -80,7 +86,14 @@ pub fn Dictionary.size(self) -> Size { @entries.size() }
 
 // Returns the frequency of exactly this sequence, or none if it isn't an entry.
 pub fn Dictionary.frequency(self, sequence: [Symbol]) -> Frequency? {
-  @entries.frequency(try @entries.id_of(@query(sequence)))
+  claim (result is not none) == any id in 0..@size() { @sequence_at(id) == sequence }
+  claim every id in 0..@size() {
+    if @sequence_at(id) == sequence { result is some(found) and found == @frequency_at(id) }
+  }
+
+  query = @query(sequence)
+  proof codes_stand_for_symbols(self, sequence, query.codes)
+  @entries.frequency(try @entries.id_of(query))
 }
 
 // Adds an entry, and returns its id. If the sequence is already an entry, that one keeps its id,
@@ -93,7 +106,29 @@ pub fn Dictionary.add(edit self, sequence: [Symbol], frequency: Frequency) -> ig
   claim if fails { identical(self, old self) }
   claim @max_distance == old @max_distance
 
+  // The sequence has the id that's returned, which is the next one if it's new.
+  claim if succeeds {
+    result < @size() and @sequence_at(result) == sequence and @frequency_at(result) == total
+  }
+
+  claim if succeeds {
+    if (old self).frequency(sequence) is none {
+      result == (old self).size() and @size() == result + 1
+    } else {
+      @size() == (old self).size()
+    }
+  }
+
+  // Every other entry is left as it was.
+  claim if succeeds {
+    every id in 0..(old self).size() {
+      @sequence_at(id) == (old self).sequence_at(id)
+        and (id == result or @frequency_at(id) == (old self).frequency_at(id))
+    }
+  }
+
   var query = @query(sequence)
+  proof codes_stand_for_symbols(self, sequence, query.codes)
   has_new_symbol = query.codes.has(@alphabet.unknown())
 
   // This work is done while `id_of` would only be waiting for memory.
@@ -108,9 +143,17 @@ pub fn Dictionary.add(edit self, sequence: [Symbol], frequency: Frequency) -> ig
 
   if has_new_symbol {
     @alphabet.extend(sequence)
+    prove every codes in @entries.sequences {
+      @alphabet.knows(codes) and @alphabet.symbols_of(codes) == (old @alphabet).symbols_of(codes)
+    } by {
+      alphabet.symbols_are_kept(old @alphabet, @alphabet, codes)
+    }
+
     query = @query(sequence)
+    proof codes_stand_for_symbols(self, sequence, query.codes)
   }
 
+  proof codes_compare_alike(@alphabet, sequence, query.codes, query.codes)
   @last_add_was_new = true
   id = @entries.add(query, frequency)
   @index.add(@entries, early else @index.list(query.codes))
@@ -124,16 +167,62 @@ pub fn Dictionary.lookup(self, query: [Symbol], max_distance: Distance) -> List<
   claim terminates
   claim fails == (max_distance > @max_distance)
 
+  // No entry that's near enough is missed.
+  claim if succeeds {
+    every id in 0..@size() {
+      if distance.between(query, @sequence_at(id)) <= max_distance {
+        any found in result { found.id == id }
+      }
+    }
+  }
+
+  // Each match is an entry that's near enough, with its true distance and frequency.
+  claim if succeeds {
+    every found in result {
+      @is_true_match(query, found) and found.distance <= max_distance
+    }
+  }
+
+  // No sequence appears twice.
+  claim if succeeds {
+    every later in 0..result.size {
+      every earlier in 0..later { result[earlier].sequence != result[later].sequence }
+    }
+  }
+
+  // The matches are in order.
+  claim if succeeds {
+    every at in 1..result.size { is_better(result[at - 1], result[at]) }
+  }
+
   if max_distance > @max_distance {
     fail DistanceTooLarge { requested: max_distance, max_distance: @max_distance }
   }
 
   if not @index.has_size_near(query.size, max_distance) { return [] }
 
-  @matches(search.hits(@index, @entries, @query(query), max_distance))
+  encoded = @query(query)
+  proof codes_stand_for_symbols(self, query, encoded.codes)
+  hits = search.hits(@index, @entries, encoded, max_distance)
+  matches = @matches(hits)
+  prove every later in 0..hits.size {
+    every earlier in 0..later { matches[earlier].sequence != matches[later].sequence }
+  } by {
+    ranking.order_is_transitive(hits, @entries, earlier, later)
+    alphabet.symbols_differ(
+      @alphabet,
+      @entries.sequences[hits[earlier].id],
+      @entries.sequences[hits[later].id],
+    )
+  }
+
+  matches
 }
 
 simd fn Dictionary.matches(self, hits: [Hit]) -> List<Match<Symbol>> {
+  proved require ranking.are_stored(hits, @entries)
+  claim result.size == hits.size and every at in 0..hits.size { @is_match_of(result[at], hits[at]) }
+
   hits.map(hit => Match {
     sequence: @decode(hit.id),
     distance: hit.distance,
@@ -143,20 +232,25 @@ simd fn Dictionary.matches(self, hits: [Hit]) -> List<Match<Symbol>> {
 }
 
 fn Dictionary.query(self, sequence: [Symbol]) -> Query {
+  claim @alphabet.encodes(sequence, result.codes)
+
   @entries.query(@alphabet.encode(sequence))
 }
 
 inline fn Dictionary.decode(self, id: Int) -> List<Symbol> {
+  proved require 0 <= id < @size()
+  claim result == @sequence_at(id)
+
   @entries.map_codes(id, code => copy @alphabet.symbol(code))
 }
 
-// These definitions are for stating what a dictionary holds and what a lookup returns.
+// The claims above are written in terms of these definitions.
 
 // The sequence of the entry that has this id.
 pub spec fn Dictionary.sequence_at(self, id: Int) -> [Symbol] {
   require 0 <= id < @size()
 
-  @decode(id)
+  @alphabet.symbols_of(@entries.sequences[id])
 }
 
 // The frequency of the entry that has this id.

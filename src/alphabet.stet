@@ -81,16 +81,56 @@ pub spec fn Alphabet.spells(self, sequence: [Symbol]) -> Bool {
 }
 
 pub spec fn Alphabet.keeps_codes(self, before: Alphabet<Symbol>) -> Bool {
-  every symbol, _ in before.known { @known.position(symbol) == before.known.position(symbol) }
+  before.known.size <= @known.size
+    and every at in 0..before.known.size { @known.key_at(at) == before.known.key_at(at) }
 }
 
-pub proof fn reads_back<Symbol: Key + Copy + Owned>(
+pub spec fn Alphabet.knows(self, codes: [Code]) -> Bool {
+  every code in codes { 0 < code < @unknown() }
+}
+
+pub spec fn Alphabet.symbols_of(self, codes: [Code]) -> [Symbol] {
+  opaque
+
+  require @knows(codes)
+  claim result.size == codes.size and every at in 0..codes.size { result[at] == @symbol(codes[at]) }
+
+  codes.map(code => @symbol(code))
+}
+
+pub proof fn code_is_of_one_symbol<Symbol: Key + Copy + Owned>(
   alphabet: Alphabet<Symbol>,
   symbol: Symbol,
   code: Code,
 ) {
-  require code == alphabet.code_of(symbol), code < alphabet.unknown()
-  claim alphabet.symbol(code) == symbol
+  require 0 < code < alphabet.unknown()
+  claim (alphabet.code_of(symbol) == code) == (symbol == alphabet.symbol(code))
+}
+
+pub proof fn symbols_differ<Symbol: Key + Copy + Owned>(
+  alphabet: Alphabet<Symbol>,
+  a: [Code],
+  b: [Code],
+) {
+  require alphabet.knows(a), alphabet.knows(b), alphabet.symbols_of(a) == alphabet.symbols_of(b)
+  claim a == b
+
+  prove every at in 0..a.size { a[at] == b[at] } by {
+    prove alphabet.symbols_of(a)[at] == alphabet.symbols_of(b)[at]
+    code_is_of_one_symbol(alphabet, alphabet.symbol(a[at]), a[at])
+    code_is_of_one_symbol(alphabet, alphabet.symbol(a[at]), b[at])
+  }
+}
+
+pub proof fn symbols_are_kept<Symbol: Key + Copy + Owned>(
+  before: Alphabet<Symbol>,
+  after: Alphabet<Symbol>,
+  codes: [Code],
+) {
+  require after.keeps_codes(before), before.knows(codes)
+  claim after.knows(codes) and after.symbols_of(codes) == before.symbols_of(codes)
+
+  prove every at in 0..codes.size { after.symbol(codes[at]) == before.symbol(codes[at]) }
 }
 
 proof fn finds_first_bit(mask: u32) {

@@ -1,13 +1,25 @@
 // Finds the entries that are near a query.
 
+import ./distance
 import ./entries { Entries, Hit, Query }
 import ./index { Index }
+import ./neighbors
 import ./ranking
 import ./shard { EntryId }
 
 // Returns each entry that's within the limit, once, in a lookup's order.
 pub fn hits(filed: Index, stored: Entries, query: Query, limit: Int) -> List<Hit> {
+  proved require filed.is_of(stored.sequences), 0 <= limit <= filed.max_distance
+  claim are_exact(result, stored, query, limit) and ranking.is_ranked(result, stored)
+
   if limit == 0 {
+    prove every id in 0..stored.size() {
+      (distance.between(query.codes, stored.sequences[id]) == 0)
+        == (query.codes == stored.sequences[id])
+    } by {
+      distance.is_zero_if_equal(query.codes, stored.sequences[id])
+    }
+
     return if stored.id_of(query) is some(id) { [Hit { id, distance: 0 }] } else { [] }
   }
 
@@ -16,23 +28,78 @@ pub fn hits(filed: Index, stored: Entries, query: Query, limit: Int) -> List<Hit
 
   // This comes first, so that it's done while `find`'s bucket is being loaded.
   stored.measure(query, filed.unfiled, limit, edit found)
-  is_known = filed.neighbors.is_kept
-    and stored.find(query, id => filed.neighbors.prefetch(id)) is some(id)
-    and filed.neighbors.list(id, limit, edit found)
-  if not is_known {
-    stored.measure(query, without_most_repeats(filed.search(query.codes, limit)), limit, edit found)
+  prove every id in filed.filed.size..stored.size() {
+    stored.is_covered(id, found, query.codes, limit)
+  } by {
+    prove filed.unfiled[id - filed.filed.size] == id
   }
 
+  if not add_neighbors(filed, stored, query, limit, edit found) {
+    add_searched(filed, stored, query, limit, edit found)
+  }
+
+  prove are_exact(found, stored, query, limit)
   ranking.rank(edit found, stored)
   found
+}
+
+// Adds the filed entries that are within the limit, if the query is an entry whose neighbors are
+// known. Otherwise it returns false.
+inline fn add_neighbors(
+  filed: Index,
+  stored: Entries,
+  query: Query,
+  limit: Int,
+  edit found: List<Hit>,
+) -> Bool {
+  proved require filed.is_of(stored.sequences), 0 <= limit <= filed.max_distance
+  claim stored.adds_hits(found, old found, query.codes, limit)
+  claim if result {
+    every id in 0..filed.filed.size { stored.is_covered(id, found, query.codes, limit) }
+  }
+
+  if not filed.neighbors.is_kept { return false }
+  id = stored.find(query, each => filed.neighbors.prefetch(each)) else return false
+  prove every other in 0..filed.filed.size { filed.filed[other] == stored.sequences[other] }
+  proof if filed.neighbors.knows(id) {
+    neighbors.lists_truly(filed.neighbors, filed.filed, filed.max_distance, id, limit)
+  }
+
+  filed.neighbors.list(id, limit, edit found)
+}
+
+// Adds the filed entries that are within the limit, by a search of the index.
+inline fn add_searched(
+  filed: Index,
+  stored: Entries,
+  query: Query,
+  limit: Int,
+  edit found: List<Hit>,
+) {
+  proved require filed.is_of(stored.sequences), 0 <= limit <= filed.max_distance
+  claim stored.adds_hits(found, old found, query.codes, limit)
+  claim every id in 0..filed.filed.size { stored.is_covered(id, found, query.codes, limit) }
+
+  prove every id in 0..filed.filed.size { filed.filed[id] == stored.sequences[id] }
+  stored.measure(query, without_most_repeats(filed.search(query.codes, limit)), limit, edit found)
 }
 
 // An entry often shares many remainders with the query. Most of those repeats are left out here,
 // and ranking removes the rest.
 fn without_most_repeats(take ids: List<EntryId>) -> List<EntryId> {
+  claim (every id in result { (old ids).has(id) }) and every id in old ids { result.has(id) }
+
   var kept = ids, recent = [EntryId(0); 256], count = 0
   recent[0] = 1  // Or entry 0 would seem to have been met already.
   for at in 0..kept.size {
+    invariant 0 <= count <= at and kept.size == (old ids).size
+    invariant every later in at..kept.size { kept[later] == (old ids)[later] }
+    invariant every id in kept[..count] { (old ids).has(id) }
+    invariant every id in (old ids)[..at] { kept[..count].has(id) }
+    invariant every slot in 0..256 {
+      recent[slot] % 256 != slot or kept[..count].has(recent[slot])
+    }
+
     id = kept[at]
     kept[count] = id
     count += Int(recent[id % 256] != id)
@@ -41,4 +108,10 @@ fn without_most_repeats(take ids: List<EntryId>) -> List<EntryId> {
 
   kept.truncate(count)
   kept
+}
+
+// Whether the hits are just the entries that are within the limit, with their true distances.
+pub spec fn are_exact(found: [Hit], stored: Entries, query: Query, limit: Int) -> Bool {
+  (every hit in found { stored.is_true_hit(hit, query.codes, limit) })
+    and every id in 0..stored.size() { stored.is_covered(id, found, query.codes, limit) }
 }

@@ -73,3 +73,11 @@ proof fn keys_stand_for_hits(keys: [u64], hits: [Hit], id_bits: IdBits, stored: 
     )
   }
 }
+
+pub proof fn order_is_transitive(hits: [Hit], stored: Entries, earlier: Int, later: Int) {
+  require is_ranked(hits, stored), 0 <= earlier < later < hits.size
+  decreases later
+  claim comes_before(hits[earlier], hits[later], stored)
+
+  if earlier < later - 1 { order_is_transitive(hits, stored, earlier, later - 1) }
+}
