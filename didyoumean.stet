@@ -10,6 +10,8 @@
 
 pub module
 
+must only panic explicitly
+
 part src/proofs/dictionary
 
 import ./src/alphabet { Alphabet }
@@ -86,6 +88,8 @@ pub fn Dictionary.size(self) -> Size { @entries.size() }
 
 // Returns the frequency of exactly this sequence, or none if it isn't an entry.
 pub fn Dictionary.frequency(self, sequence: [Symbol]) -> Frequency? {
+  claim never panics
+  claim terminates
   claim (result is not none) == any id in 0..@size() { @sequence_at(id) == sequence }
   claim every id in 0..@size() {
     if @sequence_at(id) == sequence { result is some(found) and found == @frequency_at(id) }
@@ -165,6 +169,7 @@ pub fn Dictionary.add(edit self, sequence: [Symbol], frequency: Frequency) -> ig
 pub fn Dictionary.lookup(self, query: [Symbol], max_distance: Distance) -> List<Match<Symbol>>
     fails DistanceTooLarge {
   claim terminates
+  claim never panics except [entries.too_many_edits]
   claim fails == (max_distance > @max_distance)
 
   // No entry that's near enough is missed.

@@ -51,9 +51,14 @@ pub fn Entries.new() -> Entries {
 
 pub fn Entries.size(self) -> Size { @records.size }
 
-pub fn Entries.frequency(self, id: Int) -> Frequency { @records[id].frequency }
+pub fn Entries.frequency(self, id: Int) -> Frequency {
+  proved require 0 <= id < @size()
+
+  @records[id].frequency
+}
 
 pub fn Entries.set_frequency(edit self, id: EntryId, frequency: Frequency) {
+  proved require id < @size()
   claim @sequences == old @sequences and @frequency(id) == frequency
   claim every other in 0..@size() {
     other == id or @frequency(other) == (old self).frequency(other)
@@ -65,10 +70,16 @@ pub fn Entries.set_frequency(edit self, id: EntryId, frequency: Frequency) {
 pub fn Entries.prefetch(self, id: EntryId) { @records.prefetch(id) }
 
 // These bytes are the entry's codes, unless it's long.
-pub inline fn Entries.bytes(self, id: Int) -> read Packed { @records[id].bytes }
+pub inline fn Entries.bytes(self, id: Int) -> read Packed {
+  (@records.get(id) else panic("an id is always of an entry")).bytes
+}
 
 // Whether an entry couldn't be packed.
-pub fn Entries.is_long(self, id: Int) -> Bool { is_long(@records[id].bytes) }
+pub fn Entries.is_long(self, id: Int) -> Bool {
+  proved require 0 <= id < @size()
+
+  is_long(@records[id].bytes)
+}
 
 // Returns what `f` makes of each of an entry's codes. It may call `f` on the first code again.
 pub inline fn Entries.map_codes<T>(self, id: Int, f: fn(Code) -> T) -> List<T> {
@@ -143,7 +154,7 @@ pub simd fn Entries.measure(
     ids = rest.first_items(packed.lanes)
     edits = pattern.distances(ids.size, lane => {
       @prefetch(rest[min(lane + lookahead, rest.size - 1)])
-      @records[ids[lane]].bytes
+      @bytes(ids[lane])
     })
 
     prove every lane in 0..ids.size { @is_estimate(edits[lane], query.codes, ids[lane]) } by {
@@ -229,8 +240,10 @@ fn Entries.measure_slowly(
     distance.within(query, codes[..packed.size_of(bytes)], limit, edit rows)
   }
 
-  Hit { id, distance: u32.of(try edits) else panic("a sequence has over 4 billion symbols") }
+  Hit { id, distance: u32.of(try edits) else too_many_edits() }
 }
+
+fn too_many_edits() -> never { panic("a match is over 4 billion edits away") }
 
 pub fn Entries.id_of(self, query: Query) -> EntryId? {
   claim @is_id_of(result, query.codes)
@@ -254,7 +267,7 @@ pub simd fn Entries.find(self, query: Query, prefetch: fn(EntryId)) -> EntryId? 
 inline fn Entries.is_same(self, id: EntryId, query: Query) -> Bool {
   claim result == (@sequences[id] == query.codes)
 
-  stored = @records[id].bytes
+  stored = @bytes(id)
   proof reads_stored(stored, @long_codes, @sequences[id])
   proof compares_truly(stored, @long_codes, @sequences[id], query)
   if query.bytes is some(bytes) {
@@ -306,6 +319,8 @@ fn store_long(codes: [Code], edit long_codes: List<Code>) -> Packed {
 fn is_long(bytes: Packed) -> Bool { bytes[0] == 0 and bytes.load_le64(8) != 0 }
 
 fn Entries.long(self, bytes: Packed) -> [Code] {
+  proved require (bytes.load_le64(0) >> 8) + bytes.load_le64(8) <= @long_codes.size
+
   @long_codes[Int(bytes.load_le64(0) >> 8)..][..Int(bytes.load_le64(8))]
 }
 

@@ -56,7 +56,7 @@ pub type Index {
   pending: List<Pending> = [],
 
   // The sizes of the shortest entry and the longest.
-  shortest: Int = Int.max_value(),
+  shortest: Int where it >= 0 = Int.max_value(),
   longest: Size = 0,
 
   // For proofs, the codes of the entries that a search meets, and of the newer ones.
@@ -148,7 +148,7 @@ fn Index.file_batch(edit self, stored: Entries) {
   proved require @is_consistent(), @sequences() == stored.sequences, @unfiled.size > 0
   claim @is_of(stored.sequences) and @max_distance == old @max_distance
 
-  @posting_count += @pending.size
+  @posting_count = Size.of(@posting_count + @pending.size) else too_large()
   batch = Batch {
     pending: @pending,
     first_id: @unfiled[0],
@@ -161,7 +161,8 @@ fn Index.file_batch(edit self, stored: Entries) {
   batch.file_all(edit @parts, is_threaded, stored)
   proof batch_is_filed(old self, batch, @parts, stored)
 
-  @neighbors.start_batch(stored.size(), @posting_count, @parts.sum(part => part.pair_count))
+  pair_count = Size.of(@parts.sum(part => part.pair_count)) else too_large()
+  @neighbors.start_batch(stored.size(), @posting_count, pair_count)
   spec grown = @neighbors
   proof if @neighbors.is_kept {
     prove (old @neighbors).has_true_links(@filed) by {
@@ -180,6 +181,8 @@ fn Index.file_batch(edit self, stored: Entries) {
   // One long entry can have millions of fingerprints, and that much room isn't worth keeping.
   if @pending.size > 2 * batch_postings { @pending = [] } else { @pending.clear() }
 }
+
+fn too_large() -> never { panic("the index is too large") }
 
 fn link_all(edit known: Neighbors, parts: [Part], stored: Entries) {
   proved require not known.is_kept or known.has_true_links(stored.sequences)
@@ -392,6 +395,8 @@ inline fn Index.search_spills(self, spills: [(Size, Spill)], edit ids: List<Entr
 }
 
 fn Index.prefetch(self, fingerprint: Fingerprint) {
+  proved require @parts.size == shard_count
+
   @parts[shard_of(fingerprint)].shard.prefetch(key_of(fingerprint))
 }
 

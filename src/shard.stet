@@ -480,6 +480,7 @@ simd fn Shard.double(edit self) {
     invariant every b in 0..at { @has_split(old self, b, bit) }
 
     spec before = self
+    proof if (old self).count_at(at) > count_slot { stretch_is_in_range(old self, at) }
     @split(at, half, bit, spilled)
     proof splits_one_more(old self, before, self, at, bit)
   }
@@ -496,7 +497,7 @@ simd fn Shard.double(edit self) {
 inline fn Shard.split(edit self, at: Size, half: Size, bit: u32, spilled: [Chunk]) {
   spec from = (old @buckets)[at]
   proved require @is_laid_out(), at < half, @buckets.size == half + at
-  proved require @unsplit_start == at, @unsplit_end == half
+  proved require @unsplit_start == at, @unsplit_end == half, is_in_range(@buckets[at], spilled)
   claim @is_laid_out() and @is_splitting(old self, at)
   claim every b in 0..old @buckets.size {
     every p: Posting { b == at or @holds(b, p) == (old self).holds(b, p) }
@@ -648,7 +649,7 @@ fn Shard.spill(edit self, at: Size, posting: Posting) {
 
   @spilled[start + extra / chunk_size][extra % chunk_size] = posting
   @buckets[at][spill_slot] = start
-  @buckets[at][count_slot] = count + 1
+  @buckets[at][count_slot] = count.checked_add(1) else panic("the index is too large")
   proof if count == count_slot or chunks_for(count + 1) > chunks_for(count) {
     moves_stretch(roomy, self, at)
   } else {

@@ -215,6 +215,11 @@ proof fn moves_stretch(before: Shard, after: Shard, at: Int) {
   unfold after.is_laid_out()
 }
 
+spec fn is_in_range(bucket: Bucket, spilled: [Chunk]) -> Bool {
+  bucket[count_slot] <= count_slot
+    or bucket[spill_slot] + chunks_for(bucket[count_slot]) <= spilled.size
+}
+
 proof fn stretch_is_in_range(table: Shard, at: Int) {
   require table.is_laid_out(), table.is_in_use(at), table.count_at(at) > count_slot
   claim table.start_at(at) + table.chunks_at(at) <= table.spilled.size <= u32.max_value()
