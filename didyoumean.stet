@@ -18,6 +18,7 @@ import ./src/alphabet { Alphabet }
 import ./src/distance
 import ./src/entries { Entries, Hit, Query }
 import ./src/index { Index }
+import ./src/limits
 import ./src/ranking
 import ./src/remainders { Code }
 import ./src/search
@@ -106,6 +107,8 @@ pub fn Dictionary.add(edit self, sequence: [Symbol], frequency: Frequency) -> ig
     fails FrequencyOverflow {
   spec total = ((old self).frequency(sequence) else 0) + frequency
 
+  claim terminates
+  claim never panics except [limits.too_large]
   claim fails == (total > Int.max_value())
   claim if fails { identical(self, old self) }
   claim @max_distance == old @max_distance
@@ -169,7 +172,7 @@ pub fn Dictionary.add(edit self, sequence: [Symbol], frequency: Frequency) -> ig
 pub fn Dictionary.lookup(self, query: [Symbol], max_distance: Distance) -> List<Match<Symbol>>
     fails DistanceTooLarge {
   claim terminates
-  claim never panics except [entries.too_many_edits]
+  claim never panics except [limits.too_many_edits]
   claim fails == (max_distance > @max_distance)
 
   // No entry that's near enough is missed.

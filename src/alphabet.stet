@@ -1,6 +1,7 @@
 // Numbers the symbols that entries have, so that the rest of the package never compares a symbol.
 
 import masks
+import ./limits
 import ./remainders { Code }
 
 // While there are no more symbols than this, comparing with all of them is quicker than hashing.
@@ -37,7 +38,7 @@ inline fn Alphabet.add(edit self, symbol: Symbol) {
 
   at = @known.position_or_insert(symbol, ())
   if at < @known.size - 1 { return }
-  if @known.size == Code.max_value() { panic("there are too many different symbols") }
+  if @known.size == Code.max_value() { limits.too_large() }
   @padded.grow_to(max(few, at + 1), symbol)
   @padded[at] = symbol
 }

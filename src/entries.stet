@@ -5,6 +5,7 @@ part proofs/entries
 import masks
 import splitmix
 import ./distance
+import ./limits
 import ./packed { Packed, Pattern, Window }
 import ./remainders { Code }
 import ./shard { EntryId, Hash, Shard }
@@ -240,10 +241,8 @@ fn Entries.measure_slowly(
     distance.within(query, codes[..packed.size_of(bytes)], limit, edit rows)
   }
 
-  Hit { id, distance: u32.of(try edits) else too_many_edits() }
+  Hit { id, distance: u32.of(try edits) else limits.too_many_edits() }
 }
-
-fn too_many_edits() -> never { panic("a match is over 4 billion edits away") }
 
 pub fn Entries.id_of(self, query: Query) -> EntryId? {
   claim @is_id_of(result, query.codes)
@@ -284,7 +283,7 @@ pub fn Entries.add(edit self, sequence: Query, frequency: Frequency) -> EntryId 
   claim @frequency(result) == frequency
   claim every id in 0..old @size() { @frequency(id) == (old self).frequency(id) }
 
-  id = EntryId.of(@records.size) else panic("there are too many entries")
+  id = EntryId.of(@records.size) else limits.too_large()
   bytes = sequence.bytes else store_long(sequence.codes, edit @long_codes)
   prove is_stored(bytes, @long_codes, sequence.codes) by {
     unfold is_stored(bytes, @long_codes, sequence.codes)
@@ -298,8 +297,8 @@ pub fn Entries.add(edit self, sequence: Query, frequency: Frequency) -> EntryId 
 
   @records.push(Record { bytes, frequency })
   @sequences = proof_only(@sequences + [sequence.codes])
-  @table.reserve(@records.size, id)
-  @table.add(@table.place(sequence.hash, 0, id))
+  @table.reserve(@records.size, id) catch _ { limits.too_large() }
+  @table.add(@table.place(sequence.hash, 0, id)) catch _ { limits.too_large() }
   prove @table.has(sequence.hash, false, id) and sequence.hash == hash_of(bytes, sequence.codes)
   id
 }

@@ -13,6 +13,7 @@ part proofs/index
 import masks
 import ./distance
 import ./entries { Entries }
+import ./limits { too_large }
 import ./neighbors { NearPair, Neighbors }
 import ./remainders { Code, Fingerprint }
 import ./shard { EntryId, Hash, Pair, Shard, Spill, deep_bit, lookahead }
@@ -40,6 +41,7 @@ type Part {
   // What the last batch met in this shard.
   pair_count: Size = 0,
   near_pairs: List<NearPair> = [],
+  is_too_large: Bool = false,
 
   // Keeps the cores that work on two parts from writing to one cache line.
   padding: [u8; 128] = [0; 128],
@@ -159,6 +161,7 @@ fn Index.file_batch(edit self, stored: Entries) {
   is_threaded = @pending.size >= threaded_batch and @posting_count >= threaded_index
   proof batch_is_ready(old self, batch, stored)
   batch.file_all(edit @parts, is_threaded, stored)
+  if @parts.any(part => part.is_too_large) { too_large() }
   proof batch_is_filed(old self, batch, @parts, stored)
 
   pair_count = Size.of(@parts.sum(part => part.pair_count)) else too_large()
@@ -181,8 +184,6 @@ fn Index.file_batch(edit self, stored: Entries) {
   // One long entry can have millions of fingerprints, and that much room isn't worth keeping.
   if @pending.size > 2 * batch_postings { @pending = [] } else { @pending.clear() }
 }
-
-fn too_large() -> never { panic("the index is too large") }
 
 fn link_all(edit known: Neighbors, parts: [Part], stored: Entries) {
   proved require not known.is_kept or known.has_true_links(stored.sequences)
@@ -221,23 +222,31 @@ type Batch {
   near_limit: Int?,
 }
 
-inline fn Batch.file_all(self, edit parts: [Part], is_threaded: Bool, stored: Entries) {
+fn Batch.file_all(self, edit parts: [Part], is_threaded: Bool, stored: Entries) {
   proved require @is_ready(stored), are_valid(parts, @first_id)
   claim every number in 0..parts.size {
-    @is_filed(number, parts[number], (old parts)[number], stored)
+    parts[number].is_too_large or @is_filed(number, parts[number], (old parts)[number], stored)
   }
 
   if is_threaded {
-    parts.parallel_each((number, edit part) => @file(number, edit part, stored))
+    parts.parallel_each((number, edit part) => @try_to_file(number, edit part, stored))
   } else {
-    for number, edit part in parts { @file(number, edit part, stored) }
+    for number, edit part in parts { @try_to_file(number, edit part, stored) }
   }
+}
+
+// The prover can't follow a parallel loop that fails or panics, so this only notes a failure.
+fn Batch.try_to_file(self, number: Int, edit part: Part, stored: Entries) {
+  proved require @is_ready(stored), part.is_valid(@first_id)
+  claim part.is_too_large or @is_filed(number, part, old part, stored)
+
+  @file(number, edit part, stored) catch shard.TooLarge(_) { part.is_too_large = true }
 }
 
 // Files the postings that belong in one part.
 simd fn Batch.file(self, number: Int, edit part: Part, stored: Entries) {
   proved require @is_ready(stored), part.is_valid(@first_id)
-  claim @is_filed(number, part, old part, stored)
+  claim if succeeds { @is_filed(number, part, old part, stored) }
 
   edit table = part.shard
   table.reserve(@share, EntryId(stored.size() - 1))

@@ -7,6 +7,7 @@
 import masks
 import ./distance
 import ./entries { Entries, Hit }
+import ./limits
 import ./packed { Pattern, Window }
 import ./remainders { Code }
 import ./shard { EntryId, Pair }
@@ -60,7 +61,7 @@ inline fn hit_of(link: Link) -> Hit { Hit { id: link / 4, distance: link % 4 } }
 pub fn Neighbors.start_batch(edit self, entry_count: Size, posting_count: Size, pair_count: Size) {
   claim if @is_kept { old @is_kept and @has_grown(old self, entry_count) }
 
-  @pair_count = Size.of(@pair_count + pair_count) else panic("the index is too large")
+  @pair_count = Size.of(@pair_count + pair_count) else limits.too_large()
   if @pair_count > 50_000 + posting_count / 4 { @is_kept = false }
   if @is_kept { @links.grow_to(entry_count, [0, 0]) } else { @links = [] }
 }

@@ -54,6 +54,10 @@ pub type Shard {
   unsplit_end: ProofOnly<Size> = proof_only(0),
 }
 
+// A bucket has more postings, or the table more chunks, than a u32 can count. The table is then of
+// no more use. This isn't a panic, since a parallel loop that may panic can't be proved to end.
+pub data TooLarge {}
+
 pub fn Shard.new() -> Shard {
   claim result.is_valid() and every id: EntryId { not result.has_id(id) }
 
@@ -82,7 +86,7 @@ pub fn Shard.place(self, key: Hash, depth: u32, id: EntryId) -> Placement {
 
 pub inline fn Shard.add(edit self, placement: Placement) {
   proved require @is_valid(), @is_placement(placement)
-  claim @is_valid() and @has_added(old self, [placement])
+  claim if succeeds { @is_valid() and @has_added(old self, [placement]) }
 
   @put(bucket_in(placement), u32.wrap(placement))
   proof placements_are_filed(old self, self, [placement])
@@ -106,9 +110,11 @@ pub inline fn Shard.add_all(
 ) {
   proved require @is_valid(), every placement in placements { @is_placement(placement) }
   proved require pairs.is_empty()
-  claim @is_valid() and @has_added(old self, old placements)
-  claim if is_meeting { @has_paired(old self, pairs) }
-  claim every pair in pairs { @is_pair(pair, old placements) }
+  claim if succeeds { @is_valid() and @has_added(old self, old placements) }
+  claim if succeeds and is_meeting { @has_paired(old self, pairs) }
+  claim if succeeds {
+    every pair in pairs { @is_pair(pair, old placements) }
+  }
 
   spec all = placements
   tag_mask = @tag_mask()
@@ -439,7 +445,9 @@ inline fn choose(postings: [Posting], choice: u8, mask: u32) -> [u32; 8] {
 // Makes room for this many postings in all, and for ids up to this one.
 pub inline fn Shard.reserve(edit self, posting_count: Size, id: EntryId) {
   proved require @is_valid()
-  claim @is_valid() and @has_same_entries(old self) and @has_room_for(id)
+  claim if succeeds {
+    @is_valid() and @has_same_entries(old self) and @has_room_for(id)
+  }
 
   while posting_count > max_load * @buckets.size and @can_double() {
     invariant @is_valid() and @has_same_entries(old self)
@@ -463,7 +471,9 @@ fn Shard.can_double(self) -> Bool { @id_bits < 31 }
 simd fn Shard.double(edit self) {
   require @can_double()
   proved require @is_valid()
-  claim @is_valid() and @has_same_entries(old self) and @id_bits == old @id_bits + 1
+  claim if succeeds {
+    @is_valid() and @has_same_entries(old self) and @id_bits == old @id_bits + 1
+  }
 
   half = @buckets.size
   bit = u32(1) << @id_bits
@@ -498,12 +508,16 @@ inline fn Shard.split(edit self, at: Size, half: Size, bit: u32, spilled: [Chunk
   spec from = (old @buckets)[at]
   proved require @is_laid_out(), at < half, @buckets.size == half + at
   proved require @unsplit_start == at, @unsplit_end == half, is_in_range(@buckets[at], spilled)
-  claim @is_laid_out() and @is_splitting(old self, at)
-  claim every b in 0..old @buckets.size {
-    every p: Posting { b == at or @holds(b, p) == (old self).holds(b, p) }
+  claim if succeeds { @is_laid_out() and @is_splitting(old self, at) }
+  claim if succeeds {
+    every b in 0..old @buckets.size {
+      every p: Posting { b == at or @holds(b, p) == (old self).holds(b, p) }
+    }
   }
 
-  claim @has_halves(at, half + at, from, spilled, Int(from[count_slot]), bit)
+  claim if succeeds {
+    @has_halves(at, half + at, from, spilled, Int(from[count_slot]), bit)
+  }
 
   bucket = copy @buckets[at]
   count = bucket[count_slot]
@@ -604,10 +618,12 @@ inline fn fill(edit bucket: Bucket, from: Bucket, choice: u16, mask: u32) {
 
 inline fn Shard.put(edit self, at: Size, posting: Posting) {
   proved require @is_laid_out(), @is_in_use(at)
-  claim @is_laid_out() and @only_changed(old self, at)
-  claim every b in 0..@buckets.size {
-    every p: Posting {
-      @holds(b, p) == ((old self).holds(b, p) or (b == at and p == posting))
+  claim if succeeds { @is_laid_out() and @only_changed(old self, at) }
+  claim if succeeds {
+    every b in 0..@buckets.size {
+      every p: Posting {
+        @holds(b, p) == ((old self).holds(b, p) or (b == at and p == posting))
+      }
     }
   }
 
@@ -626,7 +642,9 @@ inline fn Shard.put(edit self, at: Size, posting: Posting) {
 
 fn Shard.spill(edit self, at: Size, posting: Posting) {
   proved require @is_laid_out(), @is_in_use(at), @count_at(at) >= count_slot
-  claim @is_laid_out() and @only_changed(old self, at) and @has_appended(old self, at, posting)
+  claim if succeeds {
+    @is_laid_out() and @only_changed(old self, at) and @has_appended(old self, at, posting)
+  }
 
   count = @buckets[at][count_slot]
   extra = count - spill_slot
@@ -649,7 +667,7 @@ fn Shard.spill(edit self, at: Size, posting: Posting) {
 
   @spilled[start + extra / chunk_size][extra % chunk_size] = posting
   @buckets[at][spill_slot] = start
-  @buckets[at][count_slot] = count.checked_add(1) else panic("the index is too large")
+  @buckets[at][count_slot] = count.checked_add(1) else fail TooLarge {}
   proof if count == count_slot or chunks_for(count + 1) > chunks_for(count) {
     moves_stretch(roomy, self, at)
   } else {
@@ -666,9 +684,15 @@ fn Shard.spill(edit self, at: Size, posting: Posting) {
 // Returns the start of 2^order unused chunks.
 fn Shard.allocate(edit self, order: Size) -> u32 {
   proved require @is_laid_out(), order < 32
-  claim @is_laid_out() and @is_unused(result, 1 << order) and order < @free.size
-  claim identical(self, Shard { ..old self, spilled: @spilled, free: @free })
-  claim (old @spilled).is_prefix_of(@spilled)
+  claim if succeeds {
+    @is_laid_out() and @is_unused(result, 1 << order) and order < @free.size
+  }
+
+  claim if succeeds {
+    identical(self, Shard { ..old self, spilled: @spilled, free: @free })
+  }
+
+  claim if succeeds { (old @spilled).is_prefix_of(@spilled) }
 
   @free.grow_to(order + 1, [])
   if @free[order].pop() is some(start) {
@@ -677,7 +701,7 @@ fn Shard.allocate(edit self, order: Size) -> u32 {
   }
 
   end = @spilled.size
-  if end + (1 << order) > u32.max_value() { panic("the index is too large") }
+  if end + (1 << order) > u32.max_value() { fail TooLarge {} }
   @spilled.grow_by(1 << order, [0; chunk_size])
   proof adds_stretch(old self, self)
   u32(end)
