@@ -1,31 +1,84 @@
 // This file is only here for its proofs. A generic function is proved for the types that it's
-// called with, so these functions call the package with the commonest kinds of symbol.
+// called with, so these functions call the package with the commonest kinds of symbol. The claims
+// here are about harm, and are worded without the package's own rules.
 
 import ./didyoumean { Dictionary, Distance, Frequency }
+import ./src/distance
 
-pub fn with_bytes(sequence: [u8], frequency: Frequency, limit: Distance) {
-  add_then_look_up(sequence, frequency, limit)
+pub fn with_bytes(edit dictionary: Dictionary<u8>, sequence: [u8], frequency: Frequency) {
+  use_every_call(edit dictionary, sequence, frequency)
 }
 
-pub fn with_chars(sequence: [Char], frequency: Frequency, limit: Distance) {
-  add_then_look_up(sequence, frequency, limit)
+pub fn with_chars(edit dictionary: Dictionary<Char>, sequence: [Char], frequency: Frequency) {
+  use_every_call(edit dictionary, sequence, frequency)
 }
 
-pub fn with_numbers(sequence: [Int], frequency: Frequency, limit: Distance) {
-  add_then_look_up(sequence, frequency, limit)
+pub fn with_numbers(edit dictionary: Dictionary<Int>, sequence: [Int], frequency: Frequency) {
+  use_every_call(edit dictionary, sequence, frequency)
 }
 
-pub fn with_words(sequence: [Text], frequency: Frequency, limit: Distance) {
-  add_then_look_up(sequence, frequency, limit)
+pub fn with_words(edit dictionary: Dictionary<Text>, sequence: [Text], frequency: Frequency) {
+  use_every_call(edit dictionary, sequence, frequency)
 }
 
-fn add_then_look_up<Symbol: Key + Copy + Owned>(
+pub type Base = a | c | g | t
+
+pub fn with_a_variant(edit dictionary: Dictionary<Base>, sequence: [Base], frequency: Frequency) {
+  use_every_call(edit dictionary, sequence, frequency)
+}
+
+fn use_every_call<Symbol: Key + Copy + Owned>(
+  edit dictionary: Dictionary<Symbol>,
+  sequence: [Symbol],
+  frequency: Frequency,
+) {
+  _ = Dictionary<Symbol>.new(dictionary.max_distance).frequency(sequence)
+  _ = is_suggested_first(edit dictionary, sequence, frequency, dictionary.max_distance)
+}
+
+// A sequence that's typed correctly is never "corrected": once it's added, it's the first
+// suggestion for itself, however frequent the entries near it are.
+fn is_suggested_first<Symbol: Key + Copy + Owned>(
+  edit dictionary: Dictionary<Symbol>,
   sequence: [Symbol],
   frequency: Frequency,
   limit: Distance,
-) {
-  var dictionary = Dictionary<Symbol>.new(limit)
-  dictionary.add(sequence, frequency)
-  _ = dictionary.frequency(sequence)
-  _ = dictionary.lookup(sequence, limit)
+) -> Bool {
+  claim if succeeds { result }
+
+  id = dictionary.add(sequence, frequency)
+  matches = dictionary.lookup(sequence, limit)
+  proof distance.is_zero_if_equal(sequence, dictionary.sequence_at(id))
+  prove every at in 0..matches.size { matches[0].distance <= matches[at].distance }
+  best = matches.first() else return false
+  proof distance.is_zero_if_equal(sequence, dictionary.sequence_at(best.id))
+  best.sequence == sequence
+}
+
+// The claims rest on a recurrence. These check it against what a person means by one mistake,
+// anywhere in a sequence of any size.
+pub proof fn one_mistake_is_one_edit(before: [Int], after: [Int], x: Int, y: Int) {
+  claim distance.between(before + [x] + after, before + after) == 1
+  claim distance.between(before + after, before + [x] + after) == 1
+  claim if x != y {
+    distance.between(before + [x] + after, before + [y] + after) == 1
+  }
+
+  claim if x != y {
+    distance.between(before + [x, y] + after, before + [y, x] + after) == 1
+  }
+
+  distance.one_edit_apart(before + [x] + after, before + after, before.size, after.size)
+  distance.is_symmetric(before + [x] + after, before + after)
+  if x != y {
+    prove (before + [x] + after)[before.size] != (before + [y] + after)[before.size]
+    distance.one_edit_apart(before + [x] + after, before + [y] + after, before.size, after.size)
+    prove (before + [x, y] + after)[before.size] != (before + [y, x] + after)[before.size]
+    distance.one_edit_apart(
+      before + [x, y] + after,
+      before + [y, x] + after,
+      before.size,
+      after.size,
+    )
+  }
 }

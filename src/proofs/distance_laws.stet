@@ -35,6 +35,28 @@ proof fn cell_is_zero_if_equal<Symbol: Exact>(a: [Symbol], b: [Symbol], end: Int
   if end > 0 { cell_is_zero_if_equal(a, b, end - 1) }
 }
 
+// Two sequences that only differ by one edit, which is after `start` symbols and before the last
+// `end`.
+pub proof fn one_edit_apart<Symbol: Exact>(a: [Symbol], b: [Symbol], start: Int, end: Int) {
+  spec (row, column) = (a.size - end, b.size - end)
+
+  require a != b, 0 <= start <= min(row, column), end >= 0
+  require every at in 0..start { a[at] == b[at] }
+  require every at in row..a.size { a[at] == b[at + column - row] }
+  require max(row, column) <= start + 1
+    or (row == start + 2
+      and column == row
+      and a[start] == b[start + 1]
+      and a[start + 1] == b[start])
+
+  claim between(a, b) == 1
+
+  is_zero_if_equal(a, b)
+  cell_is_zero_if_equal(a, b, start)
+  prove cell(a, b, a.size - end, b.size - end) <= 1
+  sliding_is_free(a, b, b.size - a.size, a.size - end, a.size)
+}
+
 // Whether c and d start with symbols that are equal just where those of a and b are.
 pub spec fn compare_alike<Symbol: Exact, Other: Exact>(
   a: [Symbol],
