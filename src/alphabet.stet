@@ -64,7 +64,9 @@ inline fn Alphabet.scan(self, symbol: Symbol, unknown: Code) -> Code {
   min(Code(1 + equal.trailing_zeros()), unknown)
 }
 
-pub inline fn Alphabet.symbol(self, code: Code) -> read Symbol { @padded[code - 1] }
+pub inline fn Alphabet.symbol(self, code: Code) -> read Symbol {
+  @padded.get(Int(code) - 1) else panic("an entry's code is always of a symbol")
+}
 
 // The claims above, and the dictionary's, are written in terms of these definitions.
 
@@ -90,13 +92,20 @@ pub spec fn Alphabet.knows(self, codes: [Code]) -> Bool {
   every code in codes { 0 < code < @unknown() }
 }
 
+pub spec fn Alphabet.symbol_of(self, code: Code) -> Symbol {
+  require 0 < code < @unknown()
+
+  @known.key_at(code - 1)
+}
+
 pub spec fn Alphabet.symbols_of(self, codes: [Code]) -> [Symbol] {
   opaque
 
   require @knows(codes)
-  claim result.size == codes.size and every at in 0..codes.size { result[at] == @symbol(codes[at]) }
+  claim result.size == codes.size
+    and every at in 0..codes.size { result[at] == @symbol_of(codes[at]) }
 
-  codes.map(code => @symbol(code))
+  codes.map(code => @symbol_of(code))
 }
 
 pub proof fn code_is_of_one_symbol<Symbol: Key + Copy + Owned>(
@@ -105,7 +114,7 @@ pub proof fn code_is_of_one_symbol<Symbol: Key + Copy + Owned>(
   code: Code,
 ) {
   require 0 < code < alphabet.unknown()
-  claim (alphabet.code_of(symbol) == code) == (symbol == alphabet.symbol(code))
+  claim (alphabet.code_of(symbol) == code) == (symbol == alphabet.symbol_of(code))
 }
 
 pub proof fn symbols_differ<Symbol: Key + Copy + Owned>(
@@ -118,8 +127,8 @@ pub proof fn symbols_differ<Symbol: Key + Copy + Owned>(
 
   prove every at in 0..a.size { a[at] == b[at] } by {
     prove alphabet.symbols_of(a)[at] == alphabet.symbols_of(b)[at]
-    code_is_of_one_symbol(alphabet, alphabet.symbol(a[at]), a[at])
-    code_is_of_one_symbol(alphabet, alphabet.symbol(a[at]), b[at])
+    code_is_of_one_symbol(alphabet, alphabet.symbol_of(a[at]), a[at])
+    code_is_of_one_symbol(alphabet, alphabet.symbol_of(a[at]), b[at])
   }
 }
 
@@ -131,7 +140,7 @@ pub proof fn symbols_are_kept<Symbol: Key + Copy + Owned>(
   require after.keeps_codes(before), before.knows(codes)
   claim after.knows(codes) and after.symbols_of(codes) == before.symbols_of(codes)
 
-  prove every at in 0..codes.size { after.symbol(codes[at]) == before.symbol(codes[at]) }
+  prove every at in 0..codes.size { after.symbol_of(codes[at]) == before.symbol_of(codes[at]) }
 }
 
 proof fn finds_first_bit(mask: u32) {

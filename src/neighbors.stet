@@ -166,6 +166,8 @@ inline fn measure(
   patterns: [Pattern],
   group: [Pair],
 ) -> packed.Row {
+  // An importer's check can't prove the closure's index from the `proved require` lines alone.
+  require group.all(pair => first_id <= pair.new < first_id + patterns.size)
   proved require group.size <= packed.lanes, every pair in group { is_pair(pair, first_id, stored) }
   proved require patterns.size == stored.size() - first_id
   proved require every at in 0..patterns.size {

@@ -1,0 +1,25 @@
+#!/bin/sh
+# Adds the package to a new program, as a user would, and runs that. `stet add` refuses a guard that
+# only this project's own proofs cover, which no other check here would notice.
+set -e
+package=$(pwd)
+folder=$(mktemp -d)
+trap 'rm -rf "$folder"' EXIT
+
+stet new "$folder/user" tool empty
+cd "$folder/user"
+stet add "$package" local/didyoumean
+cat > src/main.stet <<'END'
+import local/didyoumean { Dictionary }
+
+data Step { x: u8, y: u8 }
+
+fn main() {
+  var paths = Dictionary<Step>.new(max_distance: 1)
+  paths.add([Step { x: 1, y: 2 }, Step { x: 3, y: 4 }], frequency: 1)
+  for found in paths.lookup([Step { x: 3, y: 4 }], max_distance: 1) {
+    Console.print("{found.id} {found.distance}")
+  }
+}
+END
+[ "$(stet run src/main.stet)" = "0 1" ]
