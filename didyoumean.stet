@@ -97,7 +97,6 @@ pub fn Dictionary.frequency(self, sequence: [Symbol]) -> Frequency? {
   }
 
   query = @query(sequence)
-  proof codes_stand_for_symbols(self, sequence, query.codes)
   @entries.frequency(try @entries.id_of(query))
 }
 
@@ -152,8 +151,6 @@ pub fn Dictionary.add(edit self, sequence: [Symbol], frequency: Frequency) -> ig
     @alphabet.extend(sequence)
     prove every codes in @entries.sequences {
       @alphabet.knows(codes) and @alphabet.symbols_of(codes) == (old @alphabet).symbols_of(codes)
-    } by {
-      alphabet.symbols_are_kept(old @alphabet, @alphabet, codes)
     }
 
     query = @query(sequence)

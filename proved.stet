@@ -51,7 +51,6 @@ fn is_suggested_first<Symbol: Key + Copy + Owned>(
   proof distance.is_zero_if_equal(sequence, dictionary.sequence_at(id))
   prove every at in 0..matches.size { matches[0].distance <= matches[at].distance }
   best = matches.first() else return false
-  proof distance.is_zero_if_equal(sequence, dictionary.sequence_at(best.id))
   best.sequence == sequence
 }
 
@@ -71,9 +70,7 @@ pub proof fn one_mistake_is_one_edit(before: [Int], after: [Int], x: Int, y: Int
   distance.one_edit_apart(before + [x] + after, before + after, before.size, after.size)
   distance.is_symmetric(before + [x] + after, before + after)
   if x != y {
-    prove (before + [x] + after)[before.size] != (before + [y] + after)[before.size]
     distance.one_edit_apart(before + [x] + after, before + [y] + after, before.size, after.size)
-    prove (before + [x, y] + after)[before.size] != (before + [y, x] + after)[before.size]
     distance.one_edit_apart(
       before + [x, y] + after,
       before + [y, x] + after,

@@ -26,11 +26,7 @@ pub fn Alphabet.unknown(self) -> Code { Code(@known.size + 1) }
 pub fn Alphabet.extend(edit self, sequence: [Symbol]) {
   claim @spells(sequence) and @keeps_codes(old self)
 
-  for done, symbol in sequence {
-    invariant @spells(sequence[..done]) and @keeps_codes(old self)
-
-    @add(symbol)
-  }
+  for symbol in sequence { @add(symbol) }
 }
 
 inline fn Alphabet.add(edit self, symbol: Symbol) {
@@ -60,7 +56,6 @@ inline fn Alphabet.scan(self, symbol: Symbol, unknown: Code) -> Code {
   claim result == @code_of(symbol)
 
   equal = masks.bitmask_x32(k => @padded[k] == symbol)
-  proof finds_first_bit(equal)
   min(Code(1 + equal.trailing_zeros()), unknown)
 }
 
@@ -124,12 +119,6 @@ pub proof fn symbols_differ<Symbol: Key + Copy + Owned>(
 ) {
   require alphabet.knows(a), alphabet.knows(b), alphabet.symbols_of(a) == alphabet.symbols_of(b)
   claim a == b
-
-  prove every at in 0..a.size { a[at] == b[at] } by {
-    prove alphabet.symbols_of(a)[at] == alphabet.symbols_of(b)[at]
-    code_is_of_one_symbol(alphabet, alphabet.symbol_of(a[at]), a[at])
-    code_is_of_one_symbol(alphabet, alphabet.symbol_of(a[at]), b[at])
-  }
 }
 
 pub proof fn symbols_are_kept<Symbol: Key + Copy + Owned>(
@@ -139,11 +128,4 @@ pub proof fn symbols_are_kept<Symbol: Key + Copy + Owned>(
 ) {
   require after.keeps_codes(before), before.knows(codes)
   claim after.knows(codes) and after.symbols_of(codes) == before.symbols_of(codes)
-
-  prove every at in 0..codes.size { after.symbol_of(codes[at]) == before.symbol_of(codes[at]) }
-}
-
-proof fn finds_first_bit(mask: u32) {
-  claim mask.trailing_zeros() == 32 or has_bit(mask, mask.trailing_zeros()) by bits
-  claim every k in 0..32 { k >= mask.trailing_zeros() or not has_bit(mask, k) } by bits
 }

@@ -146,7 +146,6 @@ pub simd fn Entries.measure(
   var rows = List<Int>()
   for id in candidates.first_items(lookahead) { @prefetch(id) }
   for start in 0..candidates.size by packed.lanes {
-    invariant @adds_hits(hits, old hits, query.codes, limit)
     invariant every at in 0..min(start, candidates.size) {
       @is_covered(candidates[at], hits, query.codes, limit)
     }
@@ -237,7 +236,6 @@ fn Entries.measure_slowly(
   } else {
     var codes = [Code(0); packed.capacity]
     for at, byte in bytes { codes[at] = byte }
-    prove codes[..packed.size_of(bytes)] == @sequences[id]
     distance.within(query, codes[..packed.size_of(bytes)], limit, edit rows)
   }
 
@@ -285,14 +283,10 @@ pub fn Entries.add(edit self, sequence: Query, frequency: Frequency) -> EntryId 
 
   id = EntryId.of(@records.size) else limits.too_large()
   bytes = sequence.bytes else store_long(sequence.codes, edit @long_codes)
-  prove is_stored(bytes, @long_codes, sequence.codes) by {
-    unfold is_stored(bytes, @long_codes, sequence.codes)
-  }
+  prove is_stored(bytes, @long_codes, sequence.codes)
 
   prove every other in 0..@records.size {
     is_stored(@records[other].bytes, @long_codes, @sequences[other])
-  } by {
-    stays_stored(@records[other].bytes, old @long_codes, @long_codes, @sequences[other])
   }
 
   @records.push(Record { bytes, frequency })

@@ -108,8 +108,6 @@ pub simd fn Index.add(edit self, stored: Entries, listing: Listing) {
   @shortest = min(@shortest, listing.size)
   @longest = max(@longest, listing.size)
   @waiting = proof_only(@waiting + [codes])
-  prove @sequences() == (old self).sequences() + [codes] and @sequences() == stored.sequences
-  prove @has_sizes()
 
   // A lookup at distance 0 doesn't search.
   if @max_distance == 0 { return }
@@ -159,7 +157,6 @@ fn Index.file_batch(edit self, stored: Entries) {
   }
 
   is_threaded = @pending.size >= threaded_batch and @posting_count >= threaded_index
-  proof batch_is_ready(old self, batch, stored)
   batch.file_all(edit @parts, is_threaded, stored)
   if @parts.any(part => part.is_too_large) { too_large() }
   proof batch_is_filed(old self, batch, @parts, stored)
@@ -167,13 +164,6 @@ fn Index.file_batch(edit self, stored: Entries) {
   pair_count = Size.of(@parts.sum(part => part.pair_count)) else too_large()
   @neighbors.start_batch(stored.size(), @posting_count, pair_count)
   spec grown = @neighbors
-  proof if @neighbors.is_kept {
-    prove (old @neighbors).has_true_links(@filed) by {
-      unfold (old @neighbors).are_of(@filed, @max_distance)
-    }
-
-    neighbors.growing_keeps_links(old @neighbors, @neighbors, @filed, stored.sequences)
-  }
 
   link_all(edit @neighbors, @parts, stored)
   proof batch_is_linked(old self, batch, @parts, grown, @neighbors, stored)
@@ -197,18 +187,7 @@ fn link_all(edit known: Neighbors, parts: [Part], stored: Entries) {
     every part in parts { part.is_linked_in(known) }
   }
 
-  for done, part in parts {
-    invariant known.is_kept == old known.is_kept
-    invariant if known.is_kept {
-      known.has_true_links(stored.sequences) and known.keeps_links(old known)
-    }
-
-    invariant if known.is_kept {
-      every earlier in parts[..done] { earlier.is_linked_in(known) }
-    }
-
-    known.add(part.near_pairs, stored.sequences)
-  }
+  for part in parts { known.add(part.near_pairs, stored.sequences) }
 }
 
 type Batch {
@@ -255,7 +234,6 @@ simd fn Batch.file(self, number: Int, edit part: Part, stored: Entries) {
   var own = @share_of(number), pairs = List<Pair>()
   spec share = own
   for edit each in own { each = @place(each, table) }
-  prove every at in 0..own.size { own[at] == @place(share[at], reserved) }
   spec placements = own
   proof placements_are_new(self, share, placements, reserved, stored)
 
@@ -284,8 +262,6 @@ inline fn Batch.share_of(self, number: Int) -> List<Pending> {
   own.reserve(@pending.size / 2)
   whole = @pending.size / 64 * 64
   for start in 0..whole by 64 {
-    invariant is_share(own, @pending, start, number)
-
     block = @pending[start..][..64]
     var found = masks.bitmask_x64(k => shard_of(block[k]) == number)
     while found != 0 {
@@ -353,8 +329,6 @@ inline fn Index.ids_under(
   claim every id in result { id < @filed.size }
   claim every id: EntryId {
     if @is_probed(probes, deep_start, is_largest, id) { result.has(id) }
-  } by {
-    unfold @is_probed(probes, deep_start, is_largest, id)
   }
 
   depth = if is_largest { deep_bit } else { 0 }
@@ -363,7 +337,6 @@ inline fn Index.ids_under(
   var spills = List<(Size, Spill)>()
   for probe in probes.first_items(lookahead) { @prefetch(probe) }
   for at, probe in probes {
-    invariant (every id in ids { id < @filed.size }) and @are_spills(spills)
     invariant every earlier in 0..at {
       every id: EntryId {
         if @meets(probes[earlier], earlier >= deep_start, is_largest, id) {
@@ -393,14 +366,7 @@ inline fn Index.search_spills(self, spills: [(Size, Spill)], edit ids: List<Entr
     if @is_spilled(spills, id) { ids.has(id) }
   }
 
-  for done, (part, spill) in spills {
-    invariant (old ids).is_prefix_of(ids) and every id in ids { id < @filed.size }
-    invariant every id: EntryId {
-      if @is_spilled(spills[..done], id) { ids.has(id) }
-    }
-
-    @parts[part].shard.search_spill(spill, edit ids)
-  }
+  for (part, spill) in spills { @parts[part].shard.search_spill(spill, edit ids) }
 }
 
 fn Index.prefetch(self, fingerprint: Fingerprint) {

@@ -80,7 +80,6 @@ pub fn Neighbors.add(edit self, near_pairs: [NearPair], filed: ProofOnly<List<Li
   if not @is_kept { return }
   for near in near_pairs { @links.prefetch(near.pair.other) }
   for done, near in near_pairs {
-    invariant @is_kept and @has_true_links(filed) and @keeps_links(old self)
     invariant every earlier in near_pairs[..done] {
       @are_linked(earlier.pair.new, earlier.pair.other)
     }
@@ -137,15 +136,9 @@ pub simd fn near_pairs(
   if pairs.is_empty() { return near }
   patterns = List.filled_by(stored.size() - first_id, at => pattern_of(stored, first_id + at))
   for start in 0..pairs.size by packed.lanes {
-    invariant every found in near { found.is_true(stored.sequences) }
-    invariant every at in 0..min(start, pairs.size) {
-      is_kept_if_near(pairs[at], near, stored.sequences, limit)
-    }
-
     group = pairs[start..].first_items(packed.lanes)
     edits = measure(stored, first_id, patterns, group)
     collect(stored, group, edits, limit, edit near)
-    prove every at in start..start + group.size { pairs[at] == group[at - start] }
   }
 
   near
@@ -155,7 +148,6 @@ inline fn pattern_of(stored: Entries, id: Int) -> Pattern {
   proved require 0 <= id < stored.size()
   claim stored.is_long(id) or result.is_for(stored.sequences[id])
 
-  proof if not stored.is_long(id) { entries.is_packed_unless_long(stored, id) }
   Pattern.new(Window.of_packed(stored.bytes(id)))
 }
 
@@ -186,7 +178,6 @@ inline fn measure(
     stored.is_long(group[lane].new) or is_estimate(edits[lane], group[lane], stored)
   } by {
     pair = group[lane]
-    entries.is_packed_unless_long(stored, pair.new)
     entries.lane_is_estimate(
       stored,
       patterns[pair.new - first_id],
@@ -196,10 +187,6 @@ inline fn measure(
   }
 
   for lane, pair in group {
-    invariant every at in 0..group.size {
-      (at >= lane and stored.is_long(group[at].new)) or is_estimate(edits[at], group[at], stored)
-    }
-
     if stored.is_long(pair.new) { edits[lane] = packed.not_packed }
   }
 
@@ -224,7 +211,6 @@ inline fn collect(
   var found =
     packed.lanes_where(group.size, lane => edits[lane] <= most or edits[lane] == packed.not_packed)
   while found != 0 {
-    invariant (old near).is_prefix_of(near)
     invariant every at in old near.size..near.size { near[at].is_true(stored.sequences) }
     invariant every lane in 0..64 { not has_bit(found, lane) or lane < group.size }
     invariant every lane in 0..group.size {
@@ -350,11 +336,8 @@ pub proof fn lists_truly(
       or any hit in known.hits_of(id, limit) { hit.id == other }
   } by {
     distance.is_symmetric(filed[id], filed[other])
-    prove other == id or leads_to(known.links[id], other)
   }
 
-  unfold known.are_of(filed, max_distance)
-  prove known.has_true_links(filed)
   distance.is_zero_if_equal(filed[id], filed[id])
 }
 

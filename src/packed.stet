@@ -27,13 +27,7 @@ pub inline fn Window.new(codes: [Code]) -> Window {
 
   var bytes = [u8(0); 32]
   start = codes.first_items(max_window)
-  for at, code in start {
-    invariant every k in 0..32 {
-      bytes[k] == if k < max_edits + at { byte_at(codes, k - max_edits) } else { 0 }
-    }
-
-    bytes[max_edits + at] = u8(min(code, other))
-  }
+  for at, code in start { bytes[max_edits + at] = u8(min(code, other)) }
 
   Window { bytes, size: start.size }
 }
@@ -69,8 +63,6 @@ pub fn size_of(bytes: Packed) -> Size {
   claim result <= capacity
   claim every codes: List<Code> {
     if holds(bytes, codes) { result == codes.size }
-  } by {
-    size_is_found(bytes, codes.size)
   }
 
   (bytes.load_le64(0).bit_width() + 7) / 8 + (bytes.load_le64(8).bit_width() + 7) / 8

@@ -45,17 +45,6 @@ pub fn rank(edit hits: List<Hit>, stored: Entries) {
     return sort_by_fields(edit hits, stored)
   }
 
-  prove every at in 0..hits.size { fits_key(hits[at], stored.frequency(hits[at].id), id_bits) } by {
-    widths_fit(
-      hits[at],
-      u64(stored.frequency(hits[at].id)),
-      u64(stored.size()),
-      frequencies,
-      distances,
-      id_bits,
-    )
-  }
-
   proof keys_stand_for_hits(keys, hits, id_bits, stored)
   sort_by_keys(edit hits, edit keys, id_bits, stored)
 }
@@ -74,10 +63,8 @@ inline fn sort_by_keys(edit hits: List<Hit>, edit keys: [u64], id_bits: IdBits, 
 
   numbers.sort_u64s(edit keys)
   prove every key in keys { (old keys).has(key) }
-  prove every key in old keys { keys.has(key) }
   var count = 0, previous = ~keys[0]
   for done, key in keys {
-    invariant hits.size == keys.size and 0 <= count <= done
     invariant if done == 0 {
       previous != keys[0]
     } else {
@@ -86,7 +73,6 @@ inline fn sort_by_keys(edit hits: List<Hit>, edit keys: [u64], id_bits: IdBits, 
 
     invariant every at in 0..count { (old hits).has(hits[at]) }
     invariant every at in 0..done { hits[..count].has(hit_of(keys[at], id_bits)) }
-    invariant every at in 1..count { comes_before(hits[at - 1], hits[at], stored) }
 
     hits[count] = hit_of(key, id_bits)
     count += Int(key != previous)

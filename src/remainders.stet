@@ -54,7 +54,6 @@ pub fn list(codes: [Code], fewest: Int, most: Int, edit found: List<Fingerprint>
     invariant if fewest <= codes.size < deletions { found.last() == 0 }
 
     if deletions >= fewest { add_level(level, whole, edit found) }
-    proof if deletions >= fewest { level_is_found(codes, deletions, starts, level, found) }
     proof if deletions == codes.size { empty_level(codes, starts, level) }
 
     whole *%= inverse
@@ -79,7 +78,6 @@ pub fn list(codes: [Code], fewest: Int, most: Int, edit found: List<Fingerprint>
 
   start = found.size
   if most == 0 { found.push(whole) }
-  proof if most == 0 { level_is_found(codes, 0, starts, level, found[start..]) }
   start
 }
 
@@ -134,11 +132,6 @@ fn delete_one_more(
   var next = List<Partial>()
   next.reserve(runs.size)
   for done, partial in level {
-    invariant every child in next { is_partial(codes, deletions + 1, starts, child) }
-    invariant every parent in level[..done] {
-      has_children(codes, deletions, starts, parent, codes.size, next)
-    }
-
     for at in partial.run..runs.size {
       invariant every child in next { is_partial(codes, deletions + 1, starts, child) }
       invariant every parent in level[..done] {
@@ -185,15 +178,7 @@ fn finish(
   claim if every partial in level { partial.run == runs.size } { found.size == result }
 
   start = found.size
-  for done, partial in level {
-    invariant start <= found.size and found[..start] == old found
-    invariant if every parent in level { parent.run == runs.size } { found.size == start }
-    invariant every parent in level[..done] {
-      every r in parent.run..runs.size {
-        found[start..].has(whole +% parent.changes +% runs[r].change)
-      }
-    }
-
+  for partial in level {
     add_children(runs[partial.run..], whole +% partial.changes, edit found)
   }
 

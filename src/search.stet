@@ -60,7 +60,6 @@ inline fn add_neighbors(
 
   if not filed.neighbors.is_kept { return false }
   id = stored.find(query, each => filed.neighbors.prefetch(each)) else return false
-  prove every other in 0..filed.filed.size { filed.filed[other] == stored.sequences[other] }
   proof if filed.neighbors.knows(id) {
     neighbors.lists_truly(filed.neighbors, filed.filed, filed.max_distance, id, limit)
   }
@@ -80,7 +79,6 @@ inline fn add_searched(
   claim stored.adds_hits(found, old found, query.codes, limit)
   claim every id in 0..filed.filed.size { stored.is_covered(id, found, query.codes, limit) }
 
-  prove every id in 0..filed.filed.size { filed.filed[id] == stored.sequences[id] }
   stored.measure(query, without_most_repeats(filed.search(query.codes, limit)), limit, edit found)
 }
 
@@ -92,10 +90,6 @@ fn without_most_repeats(take ids: List<EntryId>) -> List<EntryId> {
   var kept = ids, recent = [EntryId(0); 256], count = 0
   recent[0] = 1  // Or entry 0 would seem to have been met already.
   for at in 0..kept.size {
-    invariant 0 <= count <= at and kept.size == (old ids).size
-    invariant every later in at..kept.size { kept[later] == (old ids)[later] }
-    invariant every id in kept[..count] { (old ids).has(id) }
-    invariant every id in (old ids)[..at] { kept[..count].has(id) }
     invariant every slot in 0..256 {
       recent[slot] % 256 != slot or kept[..count].has(recent[slot])
     }

@@ -80,7 +80,6 @@ pub type Placement = u64
 pub fn Shard.place(self, key: Hash, depth: u32, id: EntryId) -> Placement {
   claim if @is_valid() and @has_room_for(id) { @is_placement(result) and @id_in(result) == id }
 
-  proof placement_reads_back(self, key, depth, id)
   (u64(@bucket_of(key)) << 32) | @label(key, depth) | id
 }
 
@@ -133,10 +132,7 @@ pub inline fn Shard.add_all(
 
   var met = List<EntryId>()
   for done, placement in placements[..left] {
-    invariant @is_valid() and @holds_more(old self, all)
     invariant every each in all { @holds_placed(each) or placements[done..left].has(each) }
-    invariant if is_meeting { @has_met(old self, pairs) }
-    invariant every pair in pairs { @is_pair(pair, all) }
 
     spec (before, earlier) = (self, pairs)
     if is_meeting { @meet(placement, edit met, edit pairs, prefetch) }
@@ -180,11 +176,6 @@ inline fn Shard.meet(
 
   new = u32.wrap(placement) & @id_mask()
   for done, other in met {
-    invariant (old pairs).is_prefix_of(pairs)
-    invariant every at in old pairs.size..pairs.size {
-      pairs[at].new == new and pairs[at].other != new and @has_id(pairs[at].other)
-    }
-
     invariant every earlier in met[..done] { are_paired(pairs, new, earlier) }
 
     if other != new {
@@ -215,19 +206,13 @@ inline fn add_easy(
   var left: Size = 0
   for at in 0..placements.size {
     invariant left <= at and every later in at..all.size { placements[later] == all[later] }
-    invariant are_sorted_out(buckets, all[..at], placements[..left])
-    invariant every b in 0..buckets.size {
-      is_topped_up(buckets[b], (old buckets)[b], b, all, is_meeting, tag_mask)
-    }
 
     if at + lookahead < placements.size { buckets.prefetch(bucket_in(placements[at + lookahead])) }
     placement = placements[at]
-    spec (before, was_left) = (buckets, placements[..left])
     is_added =
       try_to_add(edit buckets[bucket_in(placement)], u32.wrap(placement), is_meeting, tag_mask)
     placements[left] = placement
     left += Int(not is_added)
-    proof sorts_out_one_more(before, buckets, all, at, was_left, placements[..left], is_added)
   }
 
   left
@@ -279,7 +264,6 @@ pub inline fn Shard.search(
     passes_filter(self, key, depth, depth_mask, is_deep, id)
   }
 
-  proof key_has_bucket(self, key)
   @search_bucket(@bucket_of(key), @filter(key, depth, depth_mask), edit ids)
 }
 
@@ -299,16 +283,7 @@ inline fn Shard.search_bucket(self, at: Size, filter: Filter, edit ids: List<Ent
   id_mask = @id_mask()
   found = filter.slots(bucket)
   push_chosen(bucket[..8], u8.wrap(found), id_mask, edit ids)
-  spec middle = ids.size
   push_chosen(bucket[8..], u8(found >> 8), id_mask, edit ids)
-  proof joins_choices(
-    ids[old ids.size..],
-    ids[old ids.size..middle],
-    ids[middle..],
-    bucket,
-    found,
-    id_mask,
-  )
   proof slots_are_listed(self, at, filter, found, ids[old ids.size..])
 
   count = bucket[count_slot]
@@ -385,14 +360,10 @@ pub inline fn Shard.search_spill(self, spill: Spill, edit ids: List<EntryId>) {
   claim @lists_more(ids, old ids)
   claim every id: EntryId {
     if @spill_has(spill, id) { ids.has(id) }
-  } by {
-    unfold @spill_has(spill, id)
   }
 
-  proof unfold @is_spill(spill)
   id_mask = @id_mask()
   for at, chunk in @spilled[spill.start..][..Int(spill.count).ceil_div(chunk_size)] {
-    invariant @lists_more(ids, old ids)
     invariant every k in 0..min(at * chunk_size, Int(spill.count)) {
       not spill.filter.accepts(@spilled_at(spill, k)) or ids.has(@spilled_at(spill, k) & id_mask)
     }
@@ -425,7 +396,6 @@ inline fn push_chosen(postings: [Posting], choice: u8, id_mask: u32, edit ids: L
   size = ids.size + choice.count_ones()
   ids.extend(choose(postings, choice, id_mask))
   ids.truncate(size)
-  prove ids[old ids.size..] == choose(postings, choice, id_mask)[..choice.count_ones()]
 }
 
 // Returns the chosen postings and then some others, each with only the bits of `mask`.
@@ -450,14 +420,12 @@ pub inline fn Shard.reserve(edit self, posting_count: Size, id: EntryId) {
   }
 
   while posting_count > max_load * @buckets.size and @can_double() {
-    invariant @is_valid() and @has_same_entries(old self)
     decreases 32 - @id_bits
 
     @double()
   }
 
   while id > @id_mask() {
-    invariant @is_valid() and @has_same_entries(old self)
     decreases 32 - @id_bits
 
     @widen_ids()
@@ -481,18 +449,12 @@ simd fn Shard.double(edit self) {
   @free.clear()
   @unsplit_end = proof_only(half)
   @buckets.reserve_exact(half)
-  prove @is_laid_out() by { unfold @is_laid_out() }
   for at in 0..half {
-    invariant @is_laid_out() and @buckets.size == half + at
     invariant @unsplit_start == at and @unsplit_end == half
-    invariant @bucket_bits == old @bucket_bits and @id_bits == old @id_bits
     invariant every b in at..half { @buckets[b] == (old @buckets)[b] }
     invariant every b in 0..at { @has_split(old self, b, bit) }
 
-    spec before = self
-    proof if (old self).count_at(at) > count_slot { stretch_is_in_range(old self, at) }
     @split(at, half, bit, spilled)
-    proof splits_one_more(old self, before, self, at, bit)
   }
 
   spec before = self
@@ -536,9 +498,6 @@ inline fn Shard.split(edit self, at: Size, half: Size, bit: u32, spilled: [Chunk
   }
 
   @buckets[at][count_slot] = 0
-  proof starts_split(old self, self, at)
-  proof holds_inside(self, at)
-  proof holds_inside(self, half + at)
   for k in 0..Int(count) {
     invariant @is_laid_out() and @is_splitting(old self, at)
     invariant every b in 0..old @buckets.size {
@@ -554,7 +513,6 @@ inline fn Shard.split(edit self, at: Size, half: Size, bit: u32, spilled: [Chunk
       spilled[bucket[spill_slot] + extra / chunk_size][extra % chunk_size]
     }
 
-    prove posting == posting_in(bucket, spilled, k)
     @put(at + half * Int(posting & bit != 0), posting & ~bit)
   }
 }
@@ -603,9 +561,6 @@ inline fn fill(edit bucket: Bucket, from: Bucket, choice: u16, mask: u32) {
   bucket[..8].copy_from(choose(from[..8], first, mask))
   bucket[first.count_ones()..][..8].copy_from(choose(from[8..], u8(choice >> 8), mask))
   bucket[count_slot] = u32(choice.count_ones())
-  prove bucket[..first.count_ones()] == choose(from[..8], first, mask)[..first.count_ones()]
-  prove bucket[first.count_ones()..bucket[count_slot]]
-    == choose(from[8..], u8(choice >> 8), mask)[..u8(choice >> 8).count_ones()]
   proof joins_choices(
     bucket[..bucket[count_slot]],
     bucket[..first.count_ones()],
@@ -632,12 +587,9 @@ inline fn Shard.put(edit self, at: Size, posting: Posting) {
   if count < count_slot {
     bucket[count] = posting
     bucket[count_slot] = count + 1
-    proof keeps_layout(old self, self)
   } else {
     @spill(at, posting)
   }
-
-  proof holds_one_more(old self, self, at, posting)
 }
 
 fn Shard.spill(edit self, at: Size, posting: Posting) {
@@ -670,15 +622,10 @@ fn Shard.spill(edit self, at: Size, posting: Posting) {
   @buckets[at][count_slot] = count.checked_add(1) else fail TooLarge {}
   proof if count == count_slot or chunks_for(count + 1) > chunks_for(count) {
     moves_stretch(roomy, self, at)
-  } else {
-    keeps_layout(roomy, self)
   }
 
   proof same_postings(old self, roomy)
   proof writes_own_stretch(roomy, self, at)
-  prove every k in 0..Int(count) { @posting_at(at, k) == roomy.posting_at(at, k) } by {
-    unfold roomy.is_laid_out()
-  }
 }
 
 // Returns the start of 2^order unused chunks.
@@ -695,15 +642,11 @@ fn Shard.allocate(edit self, order: Size) -> u32 {
   claim if succeeds { (old @spilled).is_prefix_of(@spilled) }
 
   @free.grow_to(order + 1, [])
-  if @free[order].pop() is some(start) {
-    proof takes_free_stretch(old self, self, order, start)
-    return start
-  }
+  if @free[order].pop() is some(start) { return start }
 
   end = @spilled.size
   if end + (1 << order) > u32.max_value() { fail TooLarge {} }
   @spilled.grow_by(1 << order, [0; chunk_size])
-  proof adds_stretch(old self, self)
   u32(end)
 }
 

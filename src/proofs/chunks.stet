@@ -135,18 +135,6 @@ spec fn Shard.has_appended(self, before: Shard, at: Int, posting: Posting) -> Bo
     }
 }
 
-proof fn holds_one_more(before: Shard, after: Shard, at: Int, posting: Posting) {
-  require after.only_changed(before, at), after.has_appended(before, at, posting)
-  claim every b in 0..after.buckets.size {
-    every p: Posting {
-      after.holds(b, p) == (before.holds(b, p) or (b == at and p == posting))
-    }
-  } by {
-    unfold after.holds(b, p)
-    unfold before.holds(b, p)
-  }
-}
-
 proof fn keeps_layout(before: Shard, after: Shard) {
   require before.is_laid_out(), after.spilled.size == before.spilled.size, after.free == before.free
   require after.buckets.size >= before.buckets.size
@@ -156,40 +144,6 @@ proof fn keeps_layout(before: Shard, after: Shard) {
   }
 
   claim after.is_laid_out()
-
-  unfold before.is_laid_out()
-  unfold after.is_laid_out()
-}
-
-// Whether the free lists have nothing that they didn't have before, in the same place.
-spec fn has_no_more(after: [List<u32>], before: [List<u32>]) -> Bool {
-  after.size <= 32 and every order in 0..after.size {
-    every i in 0..after[order].size {
-      order < before.size and i < before[order].size and after[order][i] == before[order][i]
-    }
-  }
-}
-
-proof fn takes_free_stretch(before: Shard, after: Shard, order: Int, start: u32) {
-  require before.is_laid_out(), identical(after, Shard { ..before, free: after.free })
-  require has_no_more(after.free, before.free), 0 <= order < min(before.free.size, after.free.size)
-  require after.free[order].size < before.free[order].size
-  require before.free[order][after.free[order].size] == start
-  claim after.is_laid_out() and after.is_unused(start, 1 << order)
-
-  unfold before.is_laid_out()
-  unfold after.is_laid_out()
-}
-
-proof fn adds_stretch(before: Shard, after: Shard) {
-  require before.is_laid_out(), has_no_more(after.free, before.free)
-  require identical(after, Shard { ..before, spilled: after.spilled, free: after.free })
-  require before.spilled.size <= after.spilled.size <= u32.max_value()
-  claim after.is_laid_out()
-  claim after.is_unused(before.spilled.size, after.spilled.size - before.spilled.size)
-
-  unfold before.is_laid_out()
-  unfold after.is_laid_out()
 }
 
 // A bucket moves to an unused stretch, and any that it had goes to a free list.
@@ -210,9 +164,6 @@ proof fn moves_stretch(before: Shard, after: Shard, at: Int) {
   }
 
   claim after.is_laid_out()
-
-  unfold before.is_laid_out()
-  unfold after.is_laid_out()
 }
 
 spec fn is_in_range(bucket: Bucket, spilled: [Chunk]) -> Bool {
@@ -223,8 +174,6 @@ spec fn is_in_range(bucket: Bucket, spilled: [Chunk]) -> Bool {
 proof fn stretch_is_in_range(table: Shard, at: Int) {
   require table.is_laid_out(), table.is_in_use(at), table.count_at(at) > count_slot
   claim table.start_at(at) + table.chunks_at(at) <= table.spilled.size <= u32.max_value()
-
-  unfold table.is_laid_out()
 }
 
 proof fn same_postings(before: Shard, after: Shard) {
@@ -232,8 +181,6 @@ proof fn same_postings(before: Shard, after: Shard) {
   require identical(after, Shard { ..before, spilled: after.spilled, free: after.free })
   claim every at in 0..before.buckets.size {
     every k in 0..before.count_at(at) { after.posting_at(at, k) == before.posting_at(at, k) }
-  } by {
-    if before.count_at(at) > count_slot { stretch_is_in_range(before, at) }
   }
 }
 
@@ -250,16 +197,6 @@ proof fn writes_own_stretch(before: Shard, after: Shard, at: Int) {
   claim every b in 0..after.buckets.size {
     every k in 0..before.count_at(b) {
       b == at or after.posting_at(b, k) == before.posting_at(b, k)
-    }
-  } by {
-    prove b == at
-        or are_apart(
-          after.start_at(at),
-          after.chunks_at(at),
-          after.start_at(b),
-          after.chunks_at(b),
-        ) by {
-      unfold after.is_laid_out()
     }
   }
 }

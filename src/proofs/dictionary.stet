@@ -23,15 +23,8 @@ proof fn codes_compare_alike<Symbol: Key + Copy + Owned>(
   claim (query == known.symbols_of(entry_codes)) == (query_codes == entry_codes)
 
   entry = known.symbols_of(entry_codes)
-  prove every i in 0..query.size {
-    every j in 0..entry.size { (query[i] == entry[j]) == (query_codes[i] == entry_codes[j]) }
-  } by {
-    alphabet.code_is_of_one_symbol(known, query[i], entry_codes[j])
-  }
 
   distance.only_compares(query, entry, query_codes, entry_codes, query.size, entry.size)
-  distance.is_zero_if_equal(query, entry)
-  distance.is_zero_if_equal(query_codes, entry_codes)
 }
 
 proof fn codes_stand_for_symbols<Symbol: Key + Copy + Owned>(

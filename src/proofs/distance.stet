@@ -176,7 +176,6 @@ proof fn next_frontier<Symbol: Exact>(
   // The next cell has unequal symbols, and each edit that leads to it starts beyond a frontier.
   beyond_frontier(a, b, edits - 1, diagonal - 1, left, to + 1)
   beyond_frontier(a, b, edits - 1, diagonal + 1, right, to)
-  beyond_frontier(a, b, edits - 1, diagonal, here, to)
 
   // A swap starts a row further back. If that's the frontier, `after_edit` has already made it.
   beyond_frontier(a, b, edits - 1, diagonal, here, to - 1)

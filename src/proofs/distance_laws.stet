@@ -53,7 +53,6 @@ pub proof fn one_edit_apart<Symbol: Exact>(a: [Symbol], b: [Symbol], start: Int,
 
   is_zero_if_equal(a, b)
   cell_is_zero_if_equal(a, b, start)
-  prove cell(a, b, a.size - end, b.size - end) <= 1
   sliding_is_free(a, b, b.size - a.size, a.size - end, a.size)
 }
 

@@ -41,34 +41,12 @@ proof fn reads_stored(bytes: Packed, long_codes: [Code], codes: [Code]) {
       and start + codes.size <= long_codes.size
       and long_codes[start..start + codes.size] == codes
   }
-
-  unfold is_stored(bytes, long_codes, codes)
-}
-
-proof fn stays_stored(bytes: Packed, before: [Code], after: [Code], codes: [Code]) {
-  require is_stored(bytes, before, codes), before.is_prefix_of(after)
-  claim is_stored(bytes, after, codes)
-
-  unfold is_stored(bytes, before, codes)
-  unfold is_stored(bytes, after, codes)
 }
 
 proof fn compares_truly(bytes: Packed, long_codes: [Code], codes: [Code], query: Query) {
   require is_stored(bytes, long_codes, codes)
   claim if query.bytes is some(short) { (bytes == short) == (codes == query.codes) }
   claim if codes == query.codes { hash_of(bytes, codes) == query.hash }
-
-  reads_stored(bytes, long_codes, codes)
-  unfold hash_of(bytes, codes)
-  if query.bytes is some(short) and bytes == short {
-    prove packed.fits(codes)
-    prove codes.size == query.codes.size by {
-      prove codes.size == packed.capacity or bytes[codes.size] == 0
-      prove query.codes.size == packed.capacity or bytes[query.codes.size] == 0
-    }
-
-    prove every k in 0..codes.size { codes[k] == bytes[k] and query.codes[k] == bytes[k] }
-  }
 }
 
 proof fn counts_low_bits(mask: u16, size: Int) {
@@ -82,7 +60,6 @@ pub proof fn lane_is_estimate(stored: Entries, pattern: Pattern, query: [Code], 
   claim stored.is_estimate(pattern.edits_to(stored.bytes(id)), query, id)
 
   bytes = stored.bytes(id)
-  reads_stored(bytes, stored.long_codes, stored.sequences[id])
   if is_long(bytes) {
     prove every k in 8..packed.capacity {
       if bytes[k] != 0 { pattern.edits_to(bytes) == packed.not_packed }
@@ -97,6 +74,4 @@ pub proof fn lane_is_estimate(stored: Entries, pattern: Pattern, query: [Code], 
 pub proof fn is_packed_unless_long(stored: Entries, id: Int) {
   require 0 <= id < stored.size(), not stored.is_long(id)
   claim packed.holds(stored.bytes(id), stored.sequences[id])
-
-  reads_stored(stored.bytes(id), stored.long_codes, stored.sequences[id])
 }

@@ -52,14 +52,6 @@ proof fn joins_choices(
   require is_choice(first, from[..8], u8.wrap(choice), mask)
   require is_choice(second, from[8..], u8(choice >> 8), mask)
   claim is_choice(all, from, choice, mask)
-
-  halves_of_choice(choice)
-  prove every k in 0..8 { from[k] == from[..8][k] and from[8 + k] == from[8..][k] }
-  prove every k in 0..16 { not has_bit(choice, k) or all.has(from[k] & mask) } by {
-    if k >= 8 {
-      prove has_bit(u8(choice >> 8), k - 8) and second.has(from[8..][k - 8] & mask)
-    }
-  }
 }
 
 proof fn choices_split(count: u32, moving: u16) {
@@ -78,9 +70,6 @@ proof fn holds_inside(table: Shard, at: Int) {
   require table.is_in_use(at), table.count_at(at) <= count_slot
   claim every p: Posting {
     table.holds(at, p) == table.buckets[at][..table.count_at(at)].has(p)
-  } by {
-    unfold table.holds(at, p)
-    prove every k in 0..table.count_at(at) { table.posting_at(at, k) == table.buckets[at][k] }
   }
 }
 
@@ -129,24 +118,7 @@ proof fn starts_split(before: Shard, after: Shard, at: Int) {
   claim after.is_laid_out()
   claim every b in 0..before.buckets.size {
     every p: Posting { b == at or after.holds(b, p) == before.holds(b, p) }
-  } by {
-    unfold after.holds(b, p)
-    unfold before.holds(b, p)
-    prove b == at
-      or every k in 0..before.count_at(b) { after.posting_at(b, k) == before.posting_at(b, k) }
   }
-
-  keeps_layout(before, after)
-}
-
-proof fn splits_one_more(whole: Shard, before: Shard, after: Shard, at: Int, bit: u32) {
-  require 0 <= at < whole.buckets.size, before.buckets.size == whole.buckets.size + at
-  require every b in 0..at { before.has_split(whole, b, bit) }
-  require every b in 0..before.buckets.size {
-    every p: Posting { b == at or after.holds(b, p) == before.holds(b, p) }
-  }
-
-  claim every b in 0..at { after.has_split(whole, b, bit) }
 }
 
 proof fn same_buckets(before: Shard, after: Shard) {
@@ -156,13 +128,7 @@ proof fn same_buckets(before: Shard, after: Shard) {
   claim after.is_laid_out()
   claim every b in 0..after.buckets.size {
     every p: Posting { after.holds(b, p) == before.holds(b, p) }
-  } by {
-    unfold after.holds(b, p)
-    unfold before.holds(b, p)
-    prove every k in 0..before.count_at(b) { after.posting_at(b, k) == before.posting_at(b, k) }
   }
-
-  keeps_layout(before, after)
 }
 
 // The tag's lowest bit is the one that the new bucket's number has gained.
@@ -204,10 +170,6 @@ proof fn holds_posting(table: Shard, at: Int, k: Int) {
   require 0 <= k < table.count_at(at)
   claim table.holds(at, table.posting_at(at, k))
   claim table.has_id(table.posting_at(at, k) & table.id_mask())
-
-  unfold table.holds(at, table.posting_at(at, k))
-  prove table.holds(at, table.posting_at(at, k))
-  unfold table.has_id(table.posting_at(at, k) & table.id_mask())
 }
 
 proof fn doubling_keeps_entries(before: Shard, after: Shard, bit: u32) {
@@ -222,9 +184,7 @@ proof fn doubling_keeps_entries(before: Shard, after: Shard, bit: u32) {
       }
     }
   } by {
-    unfold before.has(key, is_deep, id)
     unfold after.has(key, is_deep, id)
-    key_has_bucket(before, key)
     at = Int(before.bucket_of(key))
     posting = before.label(key, depth_of(is_deep)) | id
     k = before.find_posting(at, posting)
@@ -235,8 +195,6 @@ proof fn doubling_keeps_entries(before: Shard, after: Shard, bit: u32) {
 
   claim every id: EntryId {
     if after.has_id(id) { before.has_id(id) }
-  } by {
-    unfold after.has_id(id)
   }
 
   prove every at in 0..after.buckets.size {
@@ -245,7 +203,6 @@ proof fn doubling_keeps_entries(before: Shard, after: Shard, bit: u32) {
     }
   } by {
     from = if at < before.buckets.size { at } else { at - before.buckets.size }
-    prove after.has_split(before, from, bit)
     prove every k in 0..before.count_at(from) {
       if posting_in(before.buckets[from], before.spilled, k) & ~bit == p {
         before.has_id(p & after.id_mask())
@@ -319,7 +276,6 @@ proof fn widening_keeps_entries(before: Shard, after: Shard) {
       }
     }
   } by {
-    unfold before.has(key, is_deep, id)
     unfold after.has(key, is_deep, id)
     at = Int(before.bucket_of(key))
     holds_posting(after, at, before.find_posting(at, before.label(key, depth_of(is_deep)) | id))
@@ -328,18 +284,13 @@ proof fn widening_keeps_entries(before: Shard, after: Shard) {
 
   claim every id: EntryId {
     if after.has_id(id) { before.has_id(id) }
-  } by {
-    unfold after.has_id(id)
   }
 
-  prove every at in 0..after.buckets.size { after.count_at(at) == before.count_at(at) }
   keeps_layout(before, after)
   prove every at in 0..after.buckets.size {
     every k in 0..before.count_at(at) {
       after.posting_at(at, k) == widen(before.posting_at(at, k), before.id_mask(), ~after.id_mask())
     }
-  } by {
-    if before.count_at(at) > count_slot { stretch_is_in_range(before, at) }
   }
 
   prove every at in 0..after.buckets.size {

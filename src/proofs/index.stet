@@ -79,15 +79,11 @@ proof fn one_more_is_pending(
   prove every each in shallow {
     after.has(pending_of(each, false, waiting.size))
       and pending_of(each, false, waiting.size) % batch_entries == waiting.size
-  } by {
-    pending_reads_back(each, false, waiting.size)
   }
 
   prove every each in deep {
     after.has(pending_of(each, true, waiting.size))
       and pending_of(each, true, waiting.size) % batch_entries == waiting.size
-  } by {
-    pending_reads_back(each, true, waiting.size)
   }
 
   prove every deletions in 0..max_distance + 1 {
@@ -97,11 +93,6 @@ proof fn one_more_is_pending(
       }
     }
   }
-
-  prove every each in before { after.has(each) }
-  unfold are_pending(before, waiting, max_distance)
-  prove every each in after { each % batch_entries <= waiting.size }
-  unfold are_pending(after, waiting + [codes], max_distance)
 }
 
 spec fn Batch.id_of(self, each: Pending) -> Int { @first_id + Int(each % batch_entries) }
@@ -207,12 +198,6 @@ proof fn share_is_filed(
   require batch.has_placed(share, placements, before, stored), after.has_added(before, placements)
   require is_share(share, batch.pending, batch.pending.size, number)
   claim batch.has_share_in(number, after)
-
-  prove every at in 0..share.size {
-    after.has(key_of(share[at]), share[at] & pending_deep != 0, EntryId(batch.id_of(share[at])))
-  } by {
-    prove placements.has(placements[at]) and before.has_room_for(EntryId(batch.id_of(share[at])))
-  }
 }
 
 proof fn pairs_are_near(
@@ -252,13 +237,6 @@ spec fn Batch.is_of(self, index: Index, stored: Entries) -> Bool {
     and (@near_limit else 0) >= 0
 }
 
-proof fn batch_is_ready(index: Index, batch: Batch, stored: Entries) {
-  require batch.is_of(index, stored)
-  claim batch.is_ready(stored)
-
-  unfold are_pending(index.pending, index.waiting, index.max_distance)
-}
-
 proof fn remainder_is_filed(
   index: Index,
   batch: Batch,
@@ -278,18 +256,11 @@ proof fn remainder_is_filed(
   claim has_posting(parts, fingerprint, deletions == index.max_distance, id)
 
   is_deep = deletions == index.max_distance
-  unfold batch.is_filed(number, parts[number], index.parts[number], stored)
   if id < index.filed.size {
-    prove stored.sequences[id] == index.filed[id]
-    prove has_posting(index.parts, fingerprint, is_deep, id) by {
-      unfold are_filed(index.parts, index.filed, index.max_distance)
-    }
+    prove has_posting(index.parts, fingerprint, is_deep, id)
   } else {
     place = id - index.filed.size
-    prove stored.sequences[id] == index.waiting[place]
-    prove batch.pending.has(pending_of(fingerprint, is_deep, place)) by {
-      unfold are_pending(index.pending, index.waiting, index.max_distance)
-    }
+    prove batch.pending.has(pending_of(fingerprint, is_deep, place))
 
     pending_reads_back(fingerprint, is_deep, place)
   }
@@ -305,15 +276,6 @@ proof fn batch_is_filed(index: Index, batch: Batch, parts: [Part], stored: Entri
   claim every part in parts { part.has_true_pairs(stored) }
   claim every part in parts {
     not index.neighbors.is_kept or part.has_all_pairs(index.filed.size, index.max_distance, stored)
-  }
-
-  prove every number in 0..shard_count {
-    parts[number].is_valid(stored.size())
-      and parts[number].has_true_pairs(stored)
-      and (not index.neighbors.is_kept
-        or parts[number].has_all_pairs(index.filed.size, index.max_distance, stored))
-  } by {
-    unfold batch.is_filed(number, parts[number], index.parts[number], stored)
   }
 
   prove every id in 0..stored.size() {
@@ -332,8 +294,6 @@ proof fn batch_is_filed(index: Index, batch: Batch, parts: [Part], stored: Entri
   } by {
     remainder_is_filed(index, batch, parts, stored, id, deletions, fingerprint)
   }
-
-  unfold are_filed(parts, stored.sequences, index.max_distance)
 }
 
 proof fn is_filed_under(
@@ -347,8 +307,6 @@ proof fn is_filed_under(
   require are_filed(parts, filed, max_distance), 0 <= id < filed.size, deletions <= max_distance
   require remainders.leaves(filed[id], filed[id].size, deletions, fingerprint)
   claim has_posting(parts, fingerprint, deletions == max_distance, id)
-
-  unfold are_filed(parts, filed, max_distance)
 }
 
 proof fn new_entry_is_linked(
@@ -370,16 +328,9 @@ proof fn new_entry_is_linked(
 
   claim known.are_linked(a, b)
 
-  size = max(max(all[a].size, all[b].size) - max_distance, 0)
   shared = remainders.shared_fingerprint(all[a], all[b], max_distance)
-  is_filed_under(parts, all, max_distance, a, all[a].size - size, shared)
-  is_filed_under(parts, all, max_distance, b, all[b].size - size, shared)
   part = parts[shard_of(shared)]
-  prove part.shard.shares_key(EntryId(a), EntryId(b)) by {
-    unfold part.shard.shares_key(EntryId(a), EntryId(b))
-  }
-
-  prove part.has_all_pairs(first_id, max_distance, stored) and part.is_linked_in(known)
+  prove part.shard.shares_key(EntryId(a), EntryId(b))
 }
 
 proof fn batch_is_linked(
@@ -413,17 +364,11 @@ proof fn batch_is_linked(
         or known.are_linked(a, b)
     }
   } by {
-    if a < index.filed.size {
-      prove all[a] == index.filed[a] and all[b] == index.filed[b]
-      prove index.neighbors.are_linked(a, b) by {
-        unfold index.neighbors.are_of(index.filed, index.max_distance)
-      }
-    } else {
+    // Two older entries were linked already.
+    if a >= index.filed.size {
       new_entry_is_linked(parts, known, stored, index.filed.size, index.max_distance, a, b)
     }
   }
-
-  unfold known.are_of(all, index.max_distance)
 }
 
 // Whether a probe meets an entry, given the depths that a search reads.

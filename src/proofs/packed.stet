@@ -19,12 +19,6 @@ spec fn padded(codes: [Code]) -> [u8] {
   range_list(0, padded_size).map(at => byte_at(codes, at))
 }
 
-proof fn size_is_found(bytes: Packed, size: Int) {
-  require 0 <= size <= capacity, every k in 0..capacity { (bytes[k] == 0) == (k >= size) }
-  claim (bytes.load_le64(0).bit_width() + 7) / 8 == min(size, 8) by { cases size }
-  claim (bytes.load_le64(8).bit_width() + 7) / 8 == max(size - 8, 0) by { cases size }
-}
-
 // The mask of a row and all later ones.
 spec fn from_row(row: Int) -> u32 {
   if row <= 0 { 0xffff_ffff } else if row >= 32 { 0 } else { u32(0xffff_ffff) <<% row }
@@ -83,7 +77,6 @@ proof fn with_no_edits(a: [u8], b: [u8], mask: u32) {
   require is_diagonal(mask, a, b, 0)
   claim slide(mask) == reached(a, b, 0, 0)
 
-  unfold distance.reach(a, b, 0, 0)
   slides_along(a, b, 0, mask, 0)
 }
 
@@ -96,9 +89,6 @@ proof fn leftmost(a: [u8], b: [u8], edits: Int, mask: u32) {
   from = min(right + 1, padded_size)
   next_row(right)
   slides_along(a, b, -edits, mask, from)
-  prove distance.reach(a, b, edits, -edits) == distance.slide_end(a, b, -edits, from) by {
-    unfold distance.reach(a, b, edits, -edits)
-  }
 }
 
 proof fn rightmost(a: [u8], b: [u8], edits: Int, mask: u32) {
@@ -107,9 +97,6 @@ proof fn rightmost(a: [u8], b: [u8], edits: Int, mask: u32) {
 
   from = min(distance.reach(a, b, edits - 1, edits - 1), padded_size - edits)
   slides_along(a, b, edits, mask, from)
-  prove distance.reach(a, b, edits, edits) == distance.slide_end(a, b, edits, from) by {
-    unfold distance.reach(a, b, edits, edits)
-  }
 }
 
 // A diagonal that fewer edits reach too. Its neighbors may not have been reached yet.
@@ -136,22 +123,14 @@ proof fn inner(a: [u8], b: [u8], edits: Int, diagonal: Int, left: u32, mask: u32
   here = distance.reach(a, b, edits - 1, diagonal)
   right_row = distance.reach(a, b, edits - 1, diagonal + 1)
   stepped = here + if distance.is_swap_at(a, b, diagonal, here) { 2 } else { 1 }
-  prove 0 <= here <= padded_size and here + diagonal >= 0
   prove replaced == from_row(stepped) by { row_after_step(here, left, right) }
   prove inserted == from_row(left_row)
-  prove deleted == from_row(right_row + 1) by {
-    if right_row >= 0 { next_row(right_row) }
-  }
+  prove deleted == from_row(right_row + 1)
 
-  further_row(left_row, right_row + 1)
   further_row(stepped, max(left_row, right_row + 1))
 
   from = distance.furthest_edit(a, b, diagonal, left_row, here, right_row)
-  prove replaced & (inserted & deleted) == from_row(from)
   slides_along(a, b, diagonal, mask, from)
-  prove distance.reach(a, b, edits, diagonal) == distance.slide_end(a, b, diagonal, from) by {
-    unfold distance.reach(a, b, edits, diagonal)
-  }
 }
 
 // Whether these edits get past the end of the masks on any diagonal.
@@ -170,14 +149,6 @@ proof fn is_within_distance(a: [u8], b: [u8], a_size: Int, b_size: Int, edits: I
     a_size <= max_window,
     b_size <= max_window
   claim is_within(a, b, edits) == (distance.cell(a, b, a_size, b_size) <= edits)
-
-  prove every diagonal in -2..3 {
-    (reached(a, b, edits, diagonal) == 0) == (distance.reach(a, b, edits, diagonal) >= 32)
-  } by {
-    if distance.reach(a, b, edits, diagonal) >= 0 {
-      next_row(distance.reach(a, b, edits, diagonal))
-    }
-  }
 
   distance.reaches_the_padding(a, b, a_size, b_size, edits, -2, 32)
   distance.reaches_the_padding(a, b, a_size, b_size, edits, -1, 32)
@@ -231,6 +202,8 @@ proof fn edits_are_counted(
     == u32(not is_within(a, b, 0)) + u32(not is_within(a, b, 1)) + u32(not is_within(a, b, 2))
 
   with_no_edits(a, b, middle)
+
+  // One edit reaches three diagonals, and two reach five.
   leftmost(a, b, 1, left)
   inner(a, b, 1, 0, left, middle, right)
   rightmost(a, b, 1, right)
@@ -250,12 +223,6 @@ proof fn edits_are_counted(
     reached(a, b, 1, 0),
     reached(a, b, 1, 1),
   )
-}
-
-proof fn bits_of_unequal(equal: u32, query: u32, k: Int) {
-  require 0 <= k < 32
-  claim has_bit(unequal(equal, query), k)
-    == if k < capacity { not has_bit(equal, k) } else { has_bit(query, k) } by bits
 }
 
 proof fn bits_of_symbols(symbols: u32, size: Int, k: Int) {
@@ -283,12 +250,6 @@ proof fn makes_diagonal(query: [Code], entry: [Code], diagonal: Int, equal: u32,
   }
 
   claim is_diagonal(unequal(equal, symbols), padded(entry), padded(query), diagonal)
-
-  prove every k in 0..32 {
-    has_bit(unequal(equal, symbols), k) == (byte_at(entry, k) != byte_at(query, k + diagonal))
-  } by {
-    bits_of_unequal(equal, symbols, k)
-  }
 }
 
 // The last half of the third mask has the bytes that are 0.
@@ -333,7 +294,6 @@ pub proof fn measures_truly(pattern: Pattern, query: [Code], bytes: Packed, entr
       and has_bit(second >> 16, k) == (byte_at(entry, k) == byte_at(query, k + 1))
   } by {
     bits_of_high_half(first, k)
-    bits_of_high_half(second, k)
   }
 
   prove every k in capacity..32 {
@@ -367,7 +327,6 @@ pub proof fn measures_truly(pattern: Pattern, query: [Code], bytes: Packed, entr
   is_within_distance(a, b, entry.size, size, 0)
   is_within_distance(a, b, entry.size, size, 1)
   is_within_distance(a, b, entry.size, size, 2)
-  unfold pattern.edits_to(bytes)
 }
 
 // A lane notices bytes that start with a 0, and have something else later.
@@ -376,5 +335,4 @@ pub proof fn notices_unpacked(pattern: Pattern, query: [Code], bytes: Packed, k:
   claim pattern.edits_to(bytes) == not_packed
 
   a_zero_comes_first(pattern.equal_mask(bytes, 2), k)
-  unfold pattern.edits_to(bytes)
 }

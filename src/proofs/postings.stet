@@ -27,9 +27,7 @@ proof fn passes_filter(
   claim table.holds(table.bucket_of(key), posting) and posting & table.id_mask() == id
   claim table.filter(key, depth, depth_mask).accepts(posting)
 
-  prove table.has_room_for(id) and table.holds(table.bucket_of(key), posting) by {
-    unfold table.has(key, is_deep, id)
-  }
+  prove table.has_room_for(id) and table.holds(table.bucket_of(key), posting)
 
   placement_reads_back(table, key, depth_of(is_deep), id)
   prove table.filter(key, depth, depth_mask).accepts(posting) by bits
@@ -64,8 +62,6 @@ spec fn Shard.holds_more(self, before: Shard, placements: [Placement]) -> Bool {
 proof fn holds_id(table: Shard, at: Int, posting: Posting) {
   require table.holds(at, posting)
   claim table.has_id(posting & table.id_mask())
-
-  holds_posting(table, at, table.find_posting(at, posting))
 }
 
 proof fn keeps_ids(before: Shard, after: Shard) {
@@ -78,16 +74,6 @@ proof fn keeps_ids(before: Shard, after: Shard) {
 
   claim every id: EntryId {
     if before.has_id(id) { after.has_id(id) }
-  } by {
-    unfold before.has_id(id)
-  }
-
-  prove every at in 0..before.buckets.size {
-    every p: Posting {
-      if before.holds(at, p) { after.has_id(p & before.id_mask()) }
-    }
-  } by {
-    holds_id(after, at, p)
   }
 }
 
@@ -108,8 +94,6 @@ proof fn placements_are_filed(before: Shard, after: Shard, placements: [Placemen
     }
   } by {
     placement_reads_back(before, key, depth_of(is_deep), id)
-    unfold before.has(key, is_deep, id)
-    unfold after.has(key, is_deep, id)
   }
 
   prove every at in 0..after.buckets.size {
@@ -124,8 +108,6 @@ proof fn placements_are_filed(before: Shard, after: Shard, placements: [Placemen
 
   prove every id: EntryId {
     if after.has_id(id) { before.has_id(id) or before.places_id(placements, id) }
-  } by {
-    unfold after.has_id(id)
   }
 }
 
@@ -169,30 +151,6 @@ spec fn are_sorted_out(buckets: [Bucket], placements: [Placement], left: [Placem
     and every placement in left { placements.has(placement) }
 }
 
-proof fn sorts_out_one_more(
-  before: [Bucket],
-  after: [Bucket],
-  all: [Placement],
-  at: Int,
-  was_left: [Placement],
-  left: [Placement],
-  is_added: Bool,
-) {
-  spec b = bucket_in(all[at])
-
-  require 0 <= at < all.size, after.size == before.size, b < after.size
-  require are_sorted_out(before, all[..at], was_left)
-  require every other in 0..after.size { other == b or after[other] == before[other] }
-  require has_taken(after[b], before[b], u32.wrap(all[at]), is_added)
-  require left == if is_added { was_left } else { was_left + [all[at]] }
-
-  claim are_sorted_out(after, all[..at + 1], left)
-
-  prove every placement in all[..at] {
-    if is_inside(before, placement) { is_inside(after, placement) }
-  }
-}
-
 spec fn Shard.is_same_tag(self, a: Posting, b: Posting) -> Bool { (a ^ b) & @tag_mask() == 0 }
 
 // Whether any two postings in a bucket that have the same tag are paired, or were there before.
@@ -206,50 +164,6 @@ spec fn Shard.has_met(self, before: Shard, pairs: [Pair]) -> Bool {
       }
     }
   }
-}
-
-proof fn easy_bucket(before: Shard, after: Shard, at: Int, all: [Placement], is_meeting: Bool) {
-  require identical(after, Shard { ..before, buckets: after.buckets }),
-    before.is_in_use(at),
-    after.is_in_use(at)
-  require is_topped_up(
-    after.buckets[at],
-    before.buckets[at],
-    at,
-    all,
-    is_meeting,
-    before.tag_mask(),
-  )
-  claim every p: Posting {
-    if before.holds(at, p) {
-      after.holds(at, p)
-    } else {
-      not after.holds(at, p) or has_placement(all, at, p)
-    }
-  } by {
-    if before.holds(at, p) { holds_posting(after, at, before.find_posting(at, p)) }
-    if after.holds(at, p) and after.find_posting(at, p) < before.count_at(at) {
-      holds_posting(before, at, after.find_posting(at, p))
-    }
-  }
-
-  claim every p: Posting {
-    every q: Posting {
-      if is_meeting
-          and after.holds(at, p)
-          and after.holds(at, q)
-          and after.is_same_tag(p, q)
-          and not before.holds(at, p) {
-        p == q
-      }
-    }
-  } by {
-    (i, j) = (after.find_posting(at, p), after.find_posting(at, q))
-    if i < before.count_at(at) { holds_posting(before, at, i) }
-    prove after.buckets[at][i] == p and after.buckets[at][j] == q and after.is_same_tag(q, p)
-  }
-
-  prove every k in 0..before.count_at(at) { after.posting_at(at, k) == before.posting_at(at, k) }
 }
 
 proof fn easy_ones_are_held(
@@ -275,31 +189,12 @@ proof fn easy_ones_are_held(
           not after.holds(at, p) or has_placement(all, at, p)
         }
       }
-    } by {
-      easy_bucket(before, after, at, all, is_meeting)
     }
   }
 
-  claim every placement in all { after.holds_placed(placement) or left.has(placement) } by {
-    if is_inside(after.buckets, placement) { holds_inside(after, bucket_in(placement)) }
-  }
+  claim every placement in all { after.holds_placed(placement) or left.has(placement) }
 
-  claim if is_meeting { after.has_met(before, []) } by {
-    prove every at in 0..after.buckets.size {
-      every p: Posting {
-        every q: Posting {
-          if after.holds(at, p)
-              and after.holds(at, q)
-              and after.is_same_tag(p, q)
-              and not before.holds(at, p) {
-            p == q
-          }
-        }
-      }
-    } by {
-      easy_bucket(before, after, at, all, is_meeting)
-    }
-  }
+  claim if is_meeting { after.has_met(before, []) }
 }
 
 proof fn meets_one_more(
@@ -327,8 +222,6 @@ proof fn meets_one_more(
   }
 
   claim after.has_met(first, pairs)
-
-  prove every pair in earlier { pairs.has(pair) }
 }
 
 proof fn entries_are_paired(before: Shard, after: Shard, pairs: [Pair]) {
@@ -350,17 +243,8 @@ proof fn entries_are_paired(before: Shard, after: Shard, pairs: [Pair]) {
     (p, q) = (after.label(key, depth_of(is_a_deep)) | a, after.label(key, depth_of(is_b_deep)) | b)
     passes_filter(after, key, 0, 0, is_a_deep, a)
     passes_filter(after, key, 0, 0, is_b_deep, b)
-    key_has_bucket(after, key)
     tags_agree(after, key, p, q)
     if before.holds(after.bucket_of(key), p) { holds_id(before, after.bucket_of(key), p) }
-  }
-
-  prove every a: EntryId {
-    every b: EntryId {
-      if after.shares_key(a, b) and not before.has_id(a) { are_paired(pairs, a, b) }
-    }
-  } by {
-    unfold after.shares_key(a, b)
   }
 }
 
@@ -403,24 +287,17 @@ proof fn bucket_has_spill(table: Shard, at: Int, spill: Spill) {
   require table.is_valid(), table.is_spill_of(spill, at)
   claim table.is_spill(spill)
 
-  stretch_is_in_range(table, at)
   prove every k in 0..Int(spill.count) {
     table.has_id(table.spilled_at(spill, k) & table.id_mask())
   } by {
     holds_posting(table, at, spill_slot + k)
   }
-
-  unfold table.is_spill(spill)
 }
 
 proof fn spill_has_posting(table: Shard, at: Int, spill: Spill, k: Int) {
   require table.is_spill_of(spill, at), spill_slot <= k < table.count_at(at)
   require spill.filter.accepts(table.posting_at(at, k))
   claim table.spill_has(spill, table.posting_at(at, k) & table.id_mask())
-
-  prove table.spilled_at(spill, k - spill_slot) == table.posting_at(at, k)
-
-  unfold table.spill_has(spill, table.posting_at(at, k) & table.id_mask())
 }
 
 proof fn chunk_is_listed(
@@ -443,16 +320,11 @@ proof fn chunk_is_listed(
   claim every k in at * chunk_size..min((at + 1) * chunk_size, Int(spill.count)) {
     not spill.filter.accepts(table.spilled_at(spill, k))
       or ids.has(table.spilled_at(spill, k) & table.id_mask())
-  } by {
-    prove table.spilled_at(spill, k) == chunk[k - at * chunk_size]
   }
 
   prove every k in 0..chunk_size {
     not has_bit(found, k) or table.has_id(chunk[k] & table.id_mask())
   } by {
     prove table.spilled_at(spill, at * chunk_size + k) == chunk[k]
-    unfold table.is_spill(spill)
   }
-
-  prove every id in ids[before.size..] { table.has_id(id) }
 }

@@ -19,20 +19,6 @@ spec fn are_keys(keys: [u64], hits: [Hit], id_bits: IdBits, stored: Entries) -> 
     }
 }
 
-proof fn widths_fit(
-  hit: Hit,
-  frequency: u64,
-  size: u64,
-  frequencies: u64,
-  distances: u32,
-  id_bits: IdBits,
-) {
-  require hit.id < size, id_bits == size.bit_width()
-  require frequency <= frequencies, id_bits + frequencies.bit_width() <= frequency_end
-  require hit.distance <= distances, u64(distances).bit_width() <= 64 - frequency_end
-  claim fits_key(hit, frequency, id_bits)
-}
-
 proof fn key_reads_back(hit: Hit, frequency: u64, id_bits: IdBits) {
   require fits_key(hit, frequency, id_bits)
   claim hit_of(key_of(hit, frequency, id_bits), id_bits) == hit by bits

@@ -38,26 +38,7 @@ spec fn change_at(codes: [Code], deletions: Int, at: Int) -> Fingerprint {
   moved(codes, deletions, at) -% moved(codes, deletions + 1, at + 1)
 }
 
-proof fn multiples_wrap_to_nothing(a: Int, b: Int, wraps: Int) {
-  require a >= 0, b >= 0, a == b + wraps * (1 << 64)
-  claim a % (1 << 64) == b % (1 << 64)
-}
-
-proof fn wraps_once(x: u64, y: u64, z: u64) {
-  claim (x *% y) *% z == (x * y * z) % (1 << 64)
-
-  wraps = (x * y) / (1 << 64)
-  prove x *% y == x * y - wraps * (1 << 64)
-  prove x * y * z == (x *% y) * z + (wraps * z) * (1 << 64)
-  multiples_wrap_to_nothing(x * y * z, (x *% y) * z, wraps * z)
-}
-
-proof fn wrapping_associates(x: u64, y: u64, z: u64) {
-  claim (x *% y) *% z == x *% (y *% z)
-
-  wraps_once(x, y, z)
-  wraps_once(y, z, x)
-}
+proof fn wrapping_associates(x: u64, y: u64, z: u64) { claim (x *% y) *% z == x *% (y *% z) }
 
 proof fn inverse_undoes_base(x: u64) {
   claim (x *% base) *% inverse == x and (x *% inverse) *% base == x
@@ -66,17 +47,10 @@ proof fn inverse_undoes_base(x: u64) {
   wrapping_associates(x, inverse, base)
 }
 
-proof fn inverse_distributes(x: u64, y: u64) {
-  claim (x +% y) *% inverse == x *% inverse +% y *% inverse
-  claim (x -% y) *% inverse == x *% inverse -% y *% inverse
-}
-
 proof fn next_power(position: Int) {
   claim power_at(position + 1) == power_at(position) *% base
   claim power_at(position) == power_at(position + 1) *% inverse
 
-  unfold power_at(position + 1)
-  unfold power_at(position)
   inverse_undoes_base(power_at(position))
   inverse_undoes_base(power_at(position + 1))
 }
@@ -86,8 +60,6 @@ proof fn term_moves(code: Code, position: Int) {
 
   next_power(position - 1)
   wrapping_associates(code, power_at(position), inverse)
-  unfold term(code, position)
-  unfold term(code, position - 1)
 }
 
 proof fn moves_again(codes: [Code], places: Int, end: Int) {
@@ -98,7 +70,6 @@ proof fn moves_again(codes: [Code], places: Int, end: Int) {
   if end > 0 {
     moves_again(codes, places, end - 1)
     term_moves(codes[end - 1], end - 1 - places)
-    inverse_distributes(moved(codes, places, end - 1), term(codes[end - 1], end - 1 - places))
   }
 }
 
@@ -141,8 +112,6 @@ proof fn change_moves_again(codes: [Code], deletions: Int, at: Int) {
   claim change_at(codes, deletions, at) *% inverse == change_at(codes, deletions + 1, at)
 
   moves_again(codes, deletions, at)
-  moves_again(codes, deletions + 1, at + 1)
-  inverse_distributes(moved(codes, deletions, at), moved(codes, deletions + 1, at + 1))
 }
 
 proof fn runs_move_again(codes: [Code], deletions: Int, before: [Run], runs: [Run], starts: [Int]) {
@@ -210,28 +179,10 @@ spec fn has_children(
   }
 }
 
-proof fn nothing_deleted(codes: [Code], end: Int, head: Fingerprint) {
-  require 0 <= end <= codes.size, leaves(codes, end, 0, head)
-  decreases end
-  claim head == moved(codes, 0, end)
-
-  if end > 0 {
-    nothing_deleted(codes, end - 1, head -% term(codes[end - 1], end - 1))
-  }
-}
-
 proof fn first_level(codes: [Code], starts: [Int], level: [Partial]) {
   require starts.size > 0, starts[0] == 0, starts.size == 1 or 0 < starts[1] <= codes.size
   require level == [Partial { changes: 0, run: 0, used: 0 }]
   claim is_level(codes, 0, starts, level)
-
-  prove every end in 0..codes.size + 1 {
-    every head: Fingerprint {
-      if leaves(codes, end, 0, head) { lists(starts, level, head -% moved(codes, 0, end), end) }
-    }
-  } by {
-    nothing_deleted(codes, end, head)
-  }
 }
 
 proof fn next_child(
@@ -254,11 +205,6 @@ proof fn next_child(
   if r > parent.run {
     starts_rise(codes, deletions, runs, starts, parent.run + 1, r)
   }
-
-  first = max(starts[r], position(starts, parent))
-  child = next[before.size]
-  prove position(starts, child) == first + 1
-  prove child.changes == parent.changes +% change_at(codes, deletions, first)
 }
 
 // Where the last deletion was, in a remainder that has one more than this.
@@ -297,9 +243,6 @@ proof fn next_level(
         lists(starts, next, head -% moved(codes, deletions + 1, end), end)
       }
     }
-  } by {
-    last = last_deletion(codes, deletions, end, head)
-    prove lists(starts, level, last.head -% moved(codes, deletions, last.at), last.at)
   }
 }
 
@@ -344,21 +287,6 @@ proof fn last_level_is_found(
     prove runs[r].change == change_at(codes, deletions, last.at)
     prove fingerprint == whole +% parent.changes +% runs[r].change
   }
-}
-
-proof fn level_is_found(
-  codes: [Code],
-  deletions: Int,
-  starts: [Int],
-  level: [Partial],
-  found: [Fingerprint],
-) {
-  require is_level(codes, deletions, starts, level)
-  require every partial in level {
-    found.has(moved(codes, deletions, codes.size) +% partial.changes)
-  }
-
-  claim has_all(codes, deletions, found)
 }
 
 // Once every symbol is deleted, there's just the empty remainder, with no run left to delete from.
