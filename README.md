@@ -93,27 +93,48 @@ bench/unusual.stet times other loads, such as tiny dictionaries, long entries an
 
 ## What's proved
 
-For any dictionary of bytes, Chars, Ints or Texts, in a call that doesn't panic:
+These hold for every dictionary of bytes, Chars, Ints or Texts, and for one sample variant, whatever
+its size and however its entries are stored. The claims are at the top of each function in
+didyoumean.stet, and your own proofs can rest on them.
 
-- A lookup is refused exactly when it asks for more than the largest distance, and it comes to an
-  end.
-- `add` is refused exactly when its frequency plus the one that `frequency` reports is too large
-  for an Int, and then it changes nothing. That `frequency` finds the right entry is only tested.
-- A new dictionary's size is 0, and no add changes its largest distance.
+- A lookup misses no entry that's within the distance that it asks for.
+- It suggests nothing else, and each match has its entry's true sequence, id, frequency and
+  distance.
+- No sequence is suggested twice, and the matches are in the order above.
+- A lookup is refused exactly when it asks for more than the largest distance.
+- `frequency` finds just the entries, each with its own frequency.
+- `add` stores its sequence and the total frequency under the id that it returns, and a new entry
+  gets the next id. It leaves every other entry, and the largest distance, as they were.
+- `add` is refused exactly when the total is too large for an Int, and then it changes nothing.
+- A new dictionary has no entries.
+- A sequence that has just been added is the first suggestion for itself.
+- `add`, `lookup` and `frequency` come to an end, and no index or sum in them can fail. They can only
+  panic at the limits below.
 
-The routine that measures one entry at a time, `within` in src/distance.stet, is proved to give the
-distance that the textbook recurrence does. Most entries are measured by src/packed.stet instead,
-which is only tested.
+"Distance" there is the textbook recurrence, `between` in src/distance.stet. It's proved to be 0
+just for equal sequences, to be the same in both directions, and to be 1 for any one insertion,
+deletion, substitution or adjacent swap.
+
+The proofs say nothing about time, or about running out of memory. They assume the claims of Stet's
+own libraries, such as its sorts, and that a parallel loop has a plain loop's result. For another
+type of symbol, Stet proves a claim again when your program's own claims rely on it.
+
+## What's checked at run time
+
+The package counts in 32 bits, so it has limits that take tens of gigabytes to reach. `add` panics
+at about 4 billion entries or different symbols, or if the index outgrows its counts, which takes
+billions of remainders. `lookup` panics if a match is over 4 billion edits away. That these panics
+don't come sooner is only tested, with up to a million entries.
 
 ## What's only tested
 
-- That a lookup returns every entry within the distance and nothing else, each once, with its true
-  distance and frequency, and in the order above. Lookups are compared with a separate, plain
-  version that measures every entry: on all short sequences, on generated dictionaries, and on a
-  sample of queries among about 100,000 entries. The two jobs and the unusual loads have to give
-  the checksums that an earlier, proved version of the package gave.
-- That `add` stores its sequence with the total frequency, leaves the other entries and every id as
-  they were, and comes to an end.
-- That no call panics. The indexes and sums that aren't proved are checked as the program runs.
-- Other types of symbol, by an example with a variant.
-- That fingerprints seldom collide, which only affects speed. The figures above are measured.
+- That the recurrence is optimal string alignment at distances over 1. Lookups are compared with a
+  separate, plain version that fills in the whole table for every entry: on all short sequences, on
+  generated dictionaries whose batches end anywhere, and on a sample of queries among about 100,000
+  entries.
+- That optimized builds give the same answers, on one core and on four. The two jobs and the unusual
+  loads have to give the checksums that the untuned package gave.
+- That another program can add the package and run it.
+- The wording of the two failures.
+- Whatever only affects speed: that fingerprints seldom collide, that a search meets few needless
+  entries, and that neighbors are remembered at all. The figures above are measured.
