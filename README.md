@@ -26,6 +26,8 @@ start 2
 stash 2
 ```
 
+The first `stet add` on a machine takes a minute or two, while it checks the package's proofs.
+
 demo/main.stet is a longer example, with a shell and a lab. To run it:
 
     stet build demo/main.stet -o tmp/demo && tmp/demo
@@ -134,7 +136,7 @@ don't come sooner is only tested, with up to a million entries.
   entries.
 - That optimized builds give the same answers, on one core and on four. The two jobs and the unusual
   loads have to give the checksums that the untuned package gave.
-- That another program can add the package and run it.
+- That another program can add the package and run it, by slow/importer.sh, which is run by hand.
 - The wording of the two failures.
 - Whatever only affects speed: that fingerprints seldom collide, that a search meets few needless
   entries, and that neighbors are remembered at all. The figures above are measured.

@@ -1,6 +1,7 @@
 #!/bin/sh
 # Adds the package to a new program, as a user would, and runs that. `stet add` refuses a guard that
-# only this project's own proofs cover, which no other check here would notice.
+# only this project's own proofs cover, which no other check here would notice. With an empty cache
+# it takes over a minute, so the gate doesn't run it. Run it from the project's top.
 set -e
 package=$(pwd)
 folder=$(mktemp -d)
