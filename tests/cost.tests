@@ -1,7 +1,9 @@
 // Checks that a call's memory is in proportion to the dictionary, whatever the call is given.
 
 import didyoumean { Dictionary }
+import random
 import tasks
+import ./model
 
 // Returns the matches, or fails if the lookup needs more memory than this.
 fn suggest_within(memory: Size, dictionary: Dictionary<u8>, query: [u8], limit: Int) -> List<Text> {
@@ -27,4 +29,60 @@ test "a long query is cheap, even if the largest distance is huge" {
   query = "git push --force-with-lease origin main status"
   expect suggest_within(1 << 20, commands(Int.max_value()), query, Int.max_value())
     == ["status", "commit", "push"]
+}
+
+// The entries are all cheap to add: a crowd of short ones, and a few runs of one symbol.
+data Shape {
+  crowd: Int where 0 <= it <= 1500,
+  size: Int where 0 <= it <= 8,
+  runs: List<Length> where it.size <= 3,
+}
+
+type Length = Int where 0 <= it <= 120
+type Choice = Int where 0 <= it <= 6
+
+const distances = [0, 1, 2, 3, 5, 8, Int.max_value()]
+
+// Each of the dictionary's entries, and of the query's symbols, is allowed a few hundred bytes.
+fn expect_cheap_and_right(
+  dictionary: Dictionary<u8>,
+  entries: [model.Entry<u8>],
+  query: [u8],
+  limit: Int,
+) {
+  memory = (512 << 10) + 256 * (entries.size + query.size)
+  expect suggest_within(memory, dictionary, query, limit)
+    == model.lookup(entries, query, limit).map(row => row.0.utf8_lossy())
+}
+
+fn bases(size: Size, edit rng: random.Rng) -> List<u8> {
+  List.filled_by(size, _ => "ACGT"[rng.below(4)])
+}
+
+test "any lookup needs about as much memory as measuring every entry" (
+  shape: Shape,
+  largest: Choice,
+  query_size: Length,
+  seed: u64,
+) {
+  var rng = random.new(seed), entries = List<model.Entry<u8>>()
+  var dictionary = Dictionary<u8>.new(distances[largest])
+  runs = shape.runs.map(size => List.filled(size, u8('-')))
+  for sequence in runs + List.filled_by(shape.crowd, _ => bases(shape.size, edit rng)) {
+    expect dictionary.add(sequence, 1) == model.add(edit entries, sequence, 1)
+  }
+
+  for limit in distances[..largest + 1] {
+    expect_cheap_and_right(dictionary, entries, bases(query_size, edit rng), limit)
+  }
+}
+
+test "a lookup is cheap even if it shares dozens of remainders with each entry" {
+  var rng = random.new(1), entries = List<model.Entry<u8>>(), dictionary = Dictionary<u8>.new(8)
+  for _ in 0..300 {
+    sequence = bases(12, edit rng)
+    expect dictionary.add(sequence, 1) == model.add(edit entries, sequence, 1)
+  }
+
+  expect_cheap_and_right(dictionary, entries, "ACGTACGTACGT", 8)
 }
