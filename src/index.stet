@@ -73,8 +73,8 @@ pub fn Index.new(max_distance: Int) -> Index {
   Index { max_distance, parts: List.filled(shard_count, Part {}) }
 }
 
-// Whether any entry's size is within the limit of this one. A very long query has a vast number of
-// remainders, so ask this first.
+// Whether this size is within the limit of the range of the entries' sizes. If it isn't, no entry
+// is near a query of that size.
 pub fn Index.has_size_near(self, size: Size, limit: Int) -> Bool {
   claim every codes in @sequences() {
     result or not @has_sizes() or (codes.size - size).abs() > limit
@@ -285,14 +285,22 @@ inline fn Batch.share_of(self, number: Int) -> List<Pending> {
 }
 
 // Returns every filed entry that's within the limit of the query, and some that aren't. One may be
-// listed several times.
-pub simd fn Index.search(self, query: [Code], limit: Int) -> List<EntryId> {
+// listed several times. It gives up, and returns none, if the query may have more remainders than
+// the budget, or if they lead to more postings than that.
+pub simd fn Index.search(self, query: [Code], limit: Int, budget: Int) -> List<EntryId>? {
   require 0 <= limit <= @max_distance
   proved require @is_consistent()
-  claim every id in result { id < @filed.size }
-  claim every id in 0..@filed.size {
-    distance.between(query, @filed[id]) > limit or any found in result { found == id }
+  claim if result is some(ids) {
+    every id in ids { id < @filed.size }
   }
+
+  claim if result is some(ids) {
+    every id in 0..@filed.size {
+      distance.between(query, @filed[id]) > limit or any found in ids { found == id }
+    }
+  }
+
+  if remainders.may_outnumber(budget, query.size, limit) { return none }
 
   // A query that loses fewer than `limit` symbols is only near entries that are longer than it.
   var probes = List<Fingerprint>()
@@ -315,7 +323,7 @@ pub simd fn Index.search(self, query: [Code], limit: Int) -> List<EntryId> {
     near_entry_is_probed(self, query, limit, fewest, listed, listed_start, probes, deep_start, id)
   }
 
-  @ids_under(probes, deep_start, limit == @max_distance)
+  @ids_under(probes, deep_start, limit == @max_distance, budget)
 }
 
 // Below the largest distance no deep posting matters. At it, a shallow probe needs a deep one.
@@ -324,11 +332,17 @@ inline fn Index.ids_under(
   probes: [Fingerprint],
   deep_start: Size,
   is_largest: Bool,
-) -> List<EntryId> {
+  budget: Int,
+) -> List<EntryId>? {
   proved require are_valid(@parts, @filed.size)
-  claim every id in result { id < @filed.size }
-  claim every id: EntryId {
-    if @is_probed(probes, deep_start, is_largest, id) { result.has(id) }
+  claim if result is some(ids) {
+    every id in ids { id < @filed.size }
+  }
+
+  claim if result is some(ids) {
+    every id: EntryId {
+      if @is_probed(probes, deep_start, is_largest, id) { ids.has(id) }
+    }
   }
 
   depth = if is_largest { deep_bit } else { 0 }
@@ -353,6 +367,7 @@ inline fn Index.ids_under(
     }
   }
 
+  if ids.size + spills.sum(((_, spill)) => i128(spill.count)) > budget { return none }
   @search_spills(spills, edit ids)
   ids
 }

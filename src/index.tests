@@ -12,7 +12,8 @@ fn index_of(max_distance: Int, words: [Str]) -> Index {
 fn codes_of(word: Str) -> List<Code> { word.bytes.map(letter => Code(letter)) }
 
 fn candidates(index: Index, query: Str, limit: Int) -> List<EntryId> {
-  Set.of(index.search(codes_of(query), limit)).keys().sorted()
+  ids = index.search(codes_of(query), limit, budget: 1 << 20) else panic("the budget is ample")
+  Set.of(ids).keys().sorted()
 }
 
 test "the candidates are the entries that share a remainder" {
@@ -24,6 +25,17 @@ test "the candidates are the entries that share a remainder" {
 test "a lookup below the largest distance meets no entry by its deepest remainders" {
   index = index_of(2, ["abcd", "abcxy", "abcdxy", "abcx"])
   expect candidates(index, "abcd", 1) == [0, 3]
+}
+
+// Giving up too soon wouldn't make an answer wrong either.
+test "a search gives up only if its remainders or its postings are over the budget" {
+  index = index_of(1, List.filled_by(10, n => "abc{n}").map(word => word[..]))
+
+  // Each of these has five remainders, and one of the second's leads to all ten entries.
+  expect index.search(codes_of("wxyz"), 1, budget: 4) is none
+  expect index.search(codes_of("wxyz"), 1, budget: 5) is some([])
+  expect index.search(codes_of("abcx"), 1, budget: 9) is none
+  expect index.search(codes_of("abcx"), 1, budget: 10)?.size == 10
 }
 
 test "nothing is lost as the buckets are doubled, even several times for one entry" {

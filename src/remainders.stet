@@ -81,6 +81,19 @@ pub fn list(codes: [Code], fewest: Int, most: Int, edit found: List<Fingerprint>
   start
 }
 
+// Whether there are more ways than `count` to delete up to `most` symbols from a sequence of this
+// size. If there aren't, `list` finds no more than that.
+pub fn may_outnumber(count: Int, size: Size, most: Int) -> Bool {
+  var spare = count, ways = 1
+  for deletions in 0..min(most, size) {
+    if ways > spare { return true }
+    spare -= ways
+    ways = (ways.checked_mul(size - deletions) else return true) / (deletions + 1)
+  }
+
+  ways > spare
+}
+
 // Returns a sequence's runs and its own fingerprint. For proofs, it also says where each run
 // starts.
 inline fn runs_of(codes: [Code]) -> (List<Run>, Fingerprint, ProofOnly<List<Int>>) {

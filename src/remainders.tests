@@ -47,3 +47,14 @@ test "a run of one symbol has one remainder of each size, whatever the limit" {
 test "a long sequence takes time in proportion to its remainders" {
   expect fingerprints(List.filled_by(200_000, at => Code(1 + at % 4)), 1).size == 200_001
 }
+
+test "the remainders of different symbols are counted exactly without listing them" {
+  size = each(0..=9)
+  most = each(0, 1, 2, 5, Int.max_value())
+  count = fingerprints(List.filled_by(size, at => Code(1 + at)), most).size
+  expect may_outnumber(count - 1, size, most) and not may_outnumber(count, size, most)
+}
+
+test "counting the remainders of a huge sequence doesn't overflow" {
+  expect may_outnumber(1 << 50, 1 << 40, each(2, Int.max_value()))
+}

@@ -7,6 +7,11 @@ import ./neighbors
 import ./ranking
 import ./shard { EntryId }
 
+// A search may take this many remainders or postings, and this many more for each entry. Past that,
+// it's less work to measure every entry.
+const base_budget = 4096
+const entry_budget = 4
+
 // Returns each entry that's within the limit, once, in a lookup's order.
 pub fn hits(filed: Index, stored: Entries, query: Query, limit: Int) -> List<Hit> {
   proved require filed.is_of(stored.sequences), 0 <= limit <= filed.max_distance
@@ -67,7 +72,8 @@ inline fn add_neighbors(
   filed.neighbors.list(id, limit, edit found)
 }
 
-// Adds the filed entries that are within the limit, by a search of the index.
+// Adds the filed entries that are within the limit, by a search of the index or by measuring them
+// all.
 inline fn add_searched(
   filed: Index,
   stored: Entries,
@@ -79,7 +85,13 @@ inline fn add_searched(
   claim stored.adds_hits(found, old found, query.codes, limit)
   claim every id in 0..filed.filed.size { stored.is_covered(id, found, query.codes, limit) }
 
-  stored.measure(query, without_most_repeats(filed.search(query.codes, limit)), limit, edit found)
+  count = stored.size() - filed.unfiled.size
+  candidates = match take filed.search(query.codes, limit, base_budget + entry_budget * count) {
+    some(ids) => without_most_repeats(ids)
+    none => List.filled_by(count, id => EntryId(id))
+  }
+
+  stored.measure(query, candidates, limit, edit found)
 }
 
 // An entry often shares many remainders with the query. Most of those repeats are left out here,
