@@ -86,3 +86,20 @@ test "a lookup is cheap even if it shares dozens of remainders with each entry" 
 
   expect_cheap_and_right(dictionary, entries, "ACGTACGTACGT", 8)
 }
+
+// Adds the sequences to a new dictionary, and returns the ids that a lookup of each one finds. It
+// fails if that needs more memory than this.
+fn neighbors_within(memory: Size, sequences: [List<u8>], max_distance: Int) -> List<List<Int>> {
+  tasks.isolated(limits: tasks.Limits { memory }, () => {
+    var dictionary = Dictionary<u8>.new(max_distance)
+    for sequence in sequences { dictionary.add(sequence, 1) }
+    sequences.map(query => dictionary.lookup(query, max_distance).map(found => Int(found.id)))
+  })
+}
+
+// Each has 264,000 ways to lose up to 8 bases, so their index should take about 9 MB.
+test "barcodes that repeat themselves take no more memory to add than others" {
+  barcodes = ["ACACACACACACACACACAC", "CACACACACACACACACACA", "ACACACACACACACACACAG"]
+  expect neighbors_within(48 << 20, barcodes.map(barcode => copy barcode.bytes), 8)
+    == [[0, 2, 1], [1, 0, 2], [2, 0, 1]]
+}
