@@ -103,3 +103,34 @@ test "barcodes that repeat themselves take no more memory to add than others" {
   expect neighbors_within(48 << 20, barcodes.map(barcode => copy barcode.bytes), 8)
     == [[0, 2, 1], [1, 0, 2], [2, 0, 1]]
 }
+
+// Entries that repeat one short unit, each with a few mistakes, share remainders many times over.
+data Family {
+  unit: Int where 1 <= it <= 5,
+  size: Int where 12 <= it <= 17,
+  count: Int where 1 <= it <= 5,
+}
+
+// The ways to delete up to `most` symbols from a sequence of this size.
+fn ways(size: Int, most: Int) -> Int {
+  if size == 0 or most == 0 { 1 } else { ways(size - 1, most) + ways(size - 1, most - 1) }
+}
+
+test "adding needs memory in proportion to the ways to delete, whatever the entries are" (
+  family: Family,
+  largest: Choice,
+  seed: u64,
+) {
+  var rng = random.new(seed), entries = List<model.Entry<u8>>()
+  max_distance = distances[largest]
+  sequences = List.filled_by(family.count, mistakes => {
+    var sequence = List.filled_by(family.size, at => "ACGTN"[at % family.unit])
+    for _ in 0..mistakes { sequence[rng.below(family.size)] = "ACGT"[rng.below(4)] }
+    sequence
+  })
+
+  for sequence in sequences { _ = model.add(edit entries, sequence, 1) }
+  memory = (8 << 20) + 48 * family.count * ways(family.size, max_distance)
+  expect neighbors_within(memory, sequences, max_distance)
+    == sequences.map(query => model.lookup(entries, query, max_distance).map(row => row.3))
+}
