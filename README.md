@@ -54,10 +54,10 @@ demo/main.stet is a longer example, with a shell and a lab. To run it:
 ## Time and memory
 
 Each entry is indexed under a fingerprint of what remains after each way to delete up to
-`max_distance` of its symbols, at 6 to 11 bytes apiece. So it suits short entries and small
-distances: at distance 3, an entry of 10 symbols has up to 176 remainders, and one of 1,000 has up
-to 167 million. The package sets no limit of its own, so limit the size of entries that strangers
-supply.
+`max_distance` of its symbols, at 6 to 11 bytes apiece, and about 40 while that entry is being added.
+So it suits short entries and small distances: at distance 3, an entry of 10 symbols has up to 176
+remainders, and one of 1,000 has up to 167 million. The package sets no limit of its own, so limit
+the size of entries that strangers supply.
 
 A lookup deletes from the query in the same way, and measures only the entries that it meets. Where
 that would be more work than measuring every entry, as it is for a very long query, it measures
@@ -140,7 +140,8 @@ don't come sooner is only tested, with up to a million entries.
 - That optimized builds give the same answers, on one core and on four. The two jobs and the unusual
   loads have to give the checksums that the untuned package gave.
 - That another program can add the package and run it, by slow/importer.sh, which is run by hand.
-- That a lookup's memory is in proportion to the number of entries and the query's size.
+- That a lookup's memory is in proportion to the number of entries and the query's size, and that
+  adding's is in proportion to the ways to delete, even for entries that repeat themselves.
 - The wording of the two failures.
 - Whatever only affects speed: that fingerprints seldom collide, that a search meets few needless
   entries, and that neighbors are remembered at all. The figures above are measured.

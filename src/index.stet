@@ -38,9 +38,10 @@ const pending_fingerprint: Pending = ~(2 * pending_deep - 1)
 type Part {
   shard: Shard = Shard.new(),
 
-  // What the last batch met in this shard.
+  // What the last batch met in this shard, and whether that's all of its pairs.
   pair_count: Size = 0,
   near_pairs: List<NearPair> = [],
+  is_paired: Bool = true,
   is_too_large: Bool = false,
 
   // Keeps the cores that work on two parts from writing to one cache line.
@@ -154,6 +155,7 @@ fn Index.file_batch(edit self, stored: Entries) {
     first_id: @unfiled[0],
     share: @posting_count / shard_count,
     near_limit: if @neighbors.is_kept { @max_distance } else { none },
+    pair_budget: neighbors.pair_budget(@posting_count),
   }
 
   is_threaded = @pending.size >= threaded_batch and @posting_count >= threaded_index
@@ -162,7 +164,8 @@ fn Index.file_batch(edit self, stored: Entries) {
   proof batch_is_filed(old self, batch, @parts, stored)
 
   pair_count = Size.of(@parts.sum(part => part.pair_count)) else too_large()
-  @neighbors.start_batch(stored.size(), @posting_count, pair_count)
+  is_paired = @parts.all(part => part.is_paired)
+  @neighbors.start_batch(stored.size(), @posting_count, pair_count, is_paired)
   spec grown = @neighbors
 
   link_all(edit @neighbors, @parts, stored)
@@ -199,6 +202,10 @@ type Batch {
 
   // The distance within which neighbors are wanted, if they are.
   near_limit: Int?,
+
+  // An entry that repeats itself has the same remainder many times, so even one batch can have far
+  // more pairs than postings. A shard stops listing them after about this many.
+  pair_budget: Size,
 }
 
 fn Batch.file_all(self, edit parts: [Part], is_threaded: Bool, stored: Entries) {
@@ -238,12 +245,18 @@ simd fn Batch.file(self, number: Int, edit part: Part, stored: Entries) {
   proof placements_are_new(self, share, placements, reserved, stored)
 
   pairs.reserve(own.size / 2)
-  table.add_all(edit own, @near_limit is not none, edit pairs, other => stored.prefetch(other))
+  part.is_paired = table.add_all(
+    edit own,
+    @near_limit is not none,
+    @pair_budget,
+    edit pairs,
+    other => stored.prefetch(other),
+  )
 
   part.pair_count = pairs.size
   part.near_pairs = neighbors.near_pairs(stored, @first_id, pairs, @near_limit else 0)
   proof share_is_filed(self, number, share, placements, reserved, part.shard, stored)
-  proof if @near_limit is some(limit) {
+  proof if part.is_paired and @near_limit is some(limit) {
     pairs_are_near(reserved, part, pairs, @first_id, limit, stored)
   }
 

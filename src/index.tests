@@ -80,3 +80,9 @@ test "a crowded dictionary stops keeping neighbors" {
   index = index_of(2, ["lonely"] + words.map(word => word[..]))
   expect not index.neighbors.is_kept and neighbors_of(index, 0, 2) is none
 }
+
+// Its pairs are all with itself, so it's the work that's over the budget, and not their number.
+test "neighbors aren't kept once an entry has the same remainders thousands of times" {
+  index = index_of(8, ["lonely", "AC".repeat(9)])
+  expect not index.neighbors.is_kept and candidates(index, "lonely", 0) == [0]
+}

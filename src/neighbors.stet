@@ -56,13 +56,24 @@ pub inline fn Neighbors.list(self, id: EntryId, limit: Int, edit hits: List<Hit>
 
 inline fn hit_of(link: Link) -> Hit { Hit { id: link / 4, distance: link % 4 } }
 
+// How many pairs are worth meeting in an index that has this many postings.
+pub fn pair_budget(posting_count: Size) -> Size { 50_000 + posting_count / 4 }
+
 // Starts on a batch, after which there are this many entries and postings. It gives up for good if
-// the batches have met more than about one pair for every four postings.
-pub fn Neighbors.start_batch(edit self, entry_count: Size, posting_count: Size, pair_count: Size) {
-  claim if @is_kept { old @is_kept and @has_grown(old self, entry_count) }
+// the batches have met more pairs than the budget, or if this one's weren't all listed.
+pub fn Neighbors.start_batch(
+  edit self,
+  entry_count: Size,
+  posting_count: Size,
+  pair_count: Size,
+  is_paired: Bool,
+) {
+  claim if @is_kept {
+    old @is_kept and is_paired and @has_grown(old self, entry_count)
+  }
 
   @pair_count = Size.of(@pair_count + pair_count) else limits.too_large()
-  if @pair_count > 50_000 + posting_count / 4 { @is_kept = false }
+  if not is_paired or @pair_count > pair_budget(posting_count) { @is_kept = false }
   if @is_kept { @links.grow_to(entry_count, [0, 0]) } else { @links = [] }
 }
 

@@ -99,18 +99,20 @@ pub data Pair { new: EntryId, other: EntryId }
 
 // Adds the placements, which it uses as scratch space. If `is_meeting`, it adds to `pairs` each
 // one's entry with every other that may have been filed under the same key before it, and passes
-// that other entry to `prefetch`.
+// that other entry to `prefetch`. It stops pairing once it has met more postings than the budget,
+// and returns whether it has listed all the pairs.
 pub inline fn Shard.add_all(
   edit self,
   edit placements: [Placement],
   is_meeting: Bool,
+  budget: Size,
   edit pairs: List<Pair>,
   prefetch: fn(EntryId),
-) {
+) -> Bool {
   proved require @is_valid(), every placement in placements { @is_placement(placement) }
   proved require pairs.is_empty()
   claim if succeeds { @is_valid() and @has_added(old self, old placements) }
-  claim if succeeds and is_meeting { @has_paired(old self, pairs) }
+  claim if succeeds and result { @has_paired(old self, pairs) }
   claim if succeeds {
     every pair in pairs { @is_pair(pair, old placements) }
   }
@@ -130,24 +132,32 @@ pub inline fn Shard.add_all(
     @spilled.prefetch(last * Int(bucket[count_slot] > count_slot))
   }
 
-  var met = List<EntryId>()
+  var met = List<EntryId>(), is_pairing = is_meeting, spare: Int = budget
   for done, placement in placements[..left] {
     invariant every each in all { @holds_placed(each) or placements[done..left].has(each) }
+    invariant not is_pairing or (spare >= 0 and @has_met(old self, pairs))
 
     spec (before, earlier) = (self, pairs)
-    if is_meeting { @meet(placement, edit met, edit pairs, prefetch) }
+    if is_pairing {
+      @meet(placement, edit met, edit pairs, prefetch)
+      spare -= met.size
+      is_pairing = spare >= 0
+    }
+
     @put(bucket_in(placement), u32.wrap(placement))
     proof keeps_ids(before, self)
-    proof if is_meeting {
+    proof if is_pairing {
       meets_one_more(old self, before, self, placement, earlier, pairs)
     }
   }
 
   proof placements_are_filed(old self, self, all)
-  proof if is_meeting { entries_are_paired(old self, self, pairs) }
+  proof if is_pairing { entries_are_paired(old self, self, pairs) }
+  is_pairing
 }
 
-// Pairs a placement's entry with each other that has the same tag. `met` is scratch space.
+// Pairs a placement's entry with each other that has the same tag. It leaves in `met` the entry of
+// each posting that it met, which may be the placement's own.
 inline fn Shard.meet(
   self,
   placement: Placement,

@@ -32,7 +32,8 @@ test "a search finds just what was filed under its key, however the table has gr
           List.filled_by(copies, at => shard.place(key, depth, EntryId(filed.size + at)))
         is_meeting = copies % 2 == 0
         var pairs = List<Pair>(), expected = List<(EntryId, EntryId)>()
-        shard.add_all(edit placements, is_meeting, edit pairs, _ => {})
+        expect shard.add_all(edit placements, is_meeting, 1 << 20, edit pairs, _ => {})
+          == is_meeting
         met = pairs.map(pair => (max(pair.new, pair.other), min(pair.new, pair.other)))
         for _ in 0..copies {
           for other, posting in filed {
@@ -60,6 +61,16 @@ test "a search finds just what was filed under its key, however the table has gr
       expect shard.ids_under(Hash(key), depth, depth_mask) == expected
     }
   }
+}
+
+test "pairing stops once it's over the budget, and everything is still filed" {
+  (budget, is_paired, pair_count) = each((45, true, 45), (44, false, 45), (5, false, 6))
+  var shard = Shard.new(), pairs = List<Pair>()
+  shard.reserve(0, 9)
+  var placements = List.filled_by(10, id => shard.place(7, 0, EntryId(id)))
+  expect shard.add_all(edit placements, true, budget, edit pairs, _ => {}) == is_paired
+  expect pairs.size == pair_count
+  expect shard.ids_under(7, 0, 0) == List.filled_by(10, id => EntryId(id))
 }
 
 test "an entry is still found when the ids leave little or no room for a tag" {

@@ -149,7 +149,9 @@ spec fn Batch.is_filed(self, number: Int, part: Part, before: Part, stored: Entr
     and part.shard.keeps_entries(before.shard)
     and @has_share_in(number, part.shard)
     and part.has_true_pairs(stored)
-    and (@near_limit is not some(limit) or part.has_all_pairs(@first_id, limit, stored))
+    and (not part.is_paired
+      or @near_limit is not some(limit)
+      or part.has_all_pairs(@first_id, limit, stored))
 }
 
 spec fn Batch.has_placed(
@@ -275,7 +277,9 @@ proof fn batch_is_filed(index: Index, batch: Batch, parts: [Part], stored: Entri
   claim are_valid(parts, stored.size()) and are_filed(parts, stored.sequences, index.max_distance)
   claim every part in parts { part.has_true_pairs(stored) }
   claim every part in parts {
-    not index.neighbors.is_kept or part.has_all_pairs(index.filed.size, index.max_distance, stored)
+    not index.neighbors.is_kept
+      or not part.is_paired
+      or part.has_all_pairs(index.filed.size, index.max_distance, stored)
   }
 
   prove every id in 0..stored.size() {
