@@ -54,10 +54,13 @@ demo/main.stet is a longer example, with a shell and a lab. To run it:
 ## Time and memory
 
 Each entry is indexed under a fingerprint of what remains after each way to delete up to
-`max_distance` of its symbols, at 6 to 11 bytes apiece, and about 40 while that entry is being added.
-So it suits short entries and small distances: at distance 3, an entry of 10 symbols has up to 176
-remainders, and one of 1,000 has up to 167 million. The package sets no limit of its own, so limit
-the size of entries that strangers supply.
+`max_distance` of its symbols. Those take 6 to 11 bytes apiece, and about 40 while the entry is
+being added. So it suits short entries and small distances: at distance 3, an entry of 10 symbols
+has up to 176 remainders, and one of 1,000 has up to 167 million.
+
+The package sets no limit of its own, so limit the size and the number of entries that strangers
+supply. Its hashes aren't secret, and 100,000 entries that were chosen to collide took 4.5 s to add,
+where others took 0.1 s.
 
 A lookup deletes from the query in the same way, and measures only the entries that it meets. Where
 that would be more work than measuring every entry, as it is for a very long query, it measures
