@@ -151,6 +151,7 @@ fn delete_one_more(
         has_children(codes, deletions, starts, parent, codes.size, next)
       }
 
+      // This parent has its children so far, which lose a symbol before the current run.
       invariant has_children(codes, deletions, starts, partial, starts[at], next)
 
       spec before = next

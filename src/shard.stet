@@ -211,12 +211,9 @@ inline fn add_easy(
     is_topped_up(buckets[b], (old buckets)[b], b, old placements, is_meeting, tag_mask)
   }
 
-  spec all = placements
   for placement in placements.first_items(lookahead) { buckets.prefetch(bucket_in(placement)) }
   var left: Size = 0
   for at in 0..placements.size {
-    invariant left <= at and every later in at..all.size { placements[later] == all[later] }
-
     if at + lookahead < placements.size { buckets.prefetch(bucket_in(placements[at + lookahead])) }
     placement = placements[at]
     is_added =
@@ -460,7 +457,6 @@ simd fn Shard.double(edit self) {
   @unsplit_end = proof_only(half)
   @buckets.reserve_exact(half)
   for at in 0..half {
-    invariant @unsplit_start == at and @unsplit_end == half
     invariant every b in at..half { @buckets[b] == (old @buckets)[b] }
     invariant every b in 0..at { @has_split(old self, b, bit) }
 
@@ -509,7 +505,6 @@ inline fn Shard.split(edit self, at: Size, half: Size, bit: u32, spilled: [Chunk
 
   @buckets[at][count_slot] = 0
   for k in 0..Int(count) {
-    invariant @is_laid_out() and @is_splitting(old self, at)
     invariant every b in 0..old @buckets.size {
       every p: Posting { b == at or @holds(b, p) == (old self).holds(b, p) }
     }

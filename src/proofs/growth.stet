@@ -185,11 +185,6 @@ proof fn doubling_keeps_entries(before: Shard, after: Shard, bit: u32) {
     }
   } by {
     unfold after.has(key, is_deep, id)
-    at = Int(before.bucket_of(key))
-    posting = before.label(key, depth_of(is_deep)) | id
-    k = before.find_posting(at, posting)
-    prove after.has_split(before, at, bit)
-      and posting_in(before.buckets[at], before.spilled, k) == posting
     posting_after_doubling(before, after, key, depth_of(is_deep), id)
   }
 

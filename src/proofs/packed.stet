@@ -206,7 +206,7 @@ proof fn edits_are_counted(
   // One edit reaches three diagonals, and two reach five.
   leftmost(a, b, 1, left)
   inner(a, b, 1, 0, left, middle, right)
-  rightmost(a, b, 1, right)
+  rightmost(a, b, 1, right)  // This is the third of one edit's diagonals.
   leftmost(a, b, 2, left2)
   inner(a, b, 2, -1, left2, left, middle)
   inner(a, b, 2, 0, left, middle, right)
