@@ -134,3 +134,18 @@ test "adding needs memory in proportion to the ways to delete, whatever the entr
   expect neighbors_within(memory, sequences, max_distance)
     == sequences.map(query => model.lookup(entries, query, max_distance).map(row => row.3))
 }
+
+// The first letters of "abcdefghij" repeated without end.
+fn letters(size: Size) -> List<u8> { List.filled_by(size, at => "abcdefghij"[at % 10]) }
+
+test "one entry that isn't a word doesn't use up the memory" {
+  (max_distance, size) = each((2, 66_000), (3, 3000), (3, 1000))
+  expect neighbors_within(12 << 20, [copy "status".bytes, letters(size)], max_distance)
+    == [[0], [1]]
+}
+
+test "one command line doesn't use up the memory, even if the largest distance is huge" {
+  entries = ["status", "git push --force-with-lease origin main status"]
+  expect neighbors_within(10 << 20, entries.map(entry => copy entry.bytes), Int.max_value())
+    == [[0, 1], [1, 0]]
+}
