@@ -149,3 +149,57 @@ test "one command line doesn't use up the memory, even if the largest distance i
   expect neighbors_within(10 << 20, entries.map(entry => copy entry.bytes), Int.max_value())
     == [[0, 1], [1, 0]]
 }
+
+// An entry of any size, from a few symbols to tens of thousands. It's made of runs of equal
+// symbols, which are either drawn at random or repeat a unit.
+data Pasted {
+  scale: Int where 0 <= it <= 10,
+  size: Int where 0 <= it <= 32,
+  symbols: Int where 1 <= it <= 26,
+  run: Int where 1 <= it <= 40,
+  is_random: Bool,
+}
+
+fn Pasted.sequence(self, edit rng: random.Rng) -> List<u8> {
+  size = @size << @scale
+  runs = List.filled_by(size.ceil_div(@run), at => {
+    u8('A' + if @is_random { rng.below(@symbols) } else { at % @symbols })
+  })
+
+  List.filled_by(size, at => runs[at / @run])
+}
+
+test "any entry is added within 10 MB and a little for each symbol, and is then found" (
+  pasted: Pasted,
+  largest: Choice,
+  seed: u64,
+) {
+  var rng = random.new(seed)
+  entry = pasted.sequence(edit rng)
+  max_distance = distances[largest]
+
+  // The entry has none of the word's letters.
+  are_near = max(entry.size, 6) <= max_distance
+  memory = (10 << 20) + 64 * entry.size
+  expect neighbors_within(memory, [copy "status".bytes, entry], max_distance)
+    == if are_near { [[0, 1], [1, 0]] } else { [[0], [1]] }
+}
+
+// Each list of sizes goes from about 50,000 ways to delete to 400,000 or more. Entries that share
+// most of their remainders take the most room.
+test "any entry is kept in about 2 MB" {
+  (max_distance, sizes) = each(
+    (2, [320, 446, 550, 900]),
+    (3, [67, 84, 100, 140]),
+    (8, [16, 17, 18, 22]),
+    (Int.max_value(), [15, 16, 17, 19]),
+  )
+
+  size = sizes[each(0..4)]
+  count = 20
+  expect tasks.isolated(limits: tasks.Limits { memory: (10 << 20) + count * (2 << 20) }, () => {
+    var dictionary = Dictionary<u8>.new(max_distance)
+    for last in 0..count { dictionary.add(letters(size - 1) + [u8(last)], 1) }
+    dictionary.size()
+  }) == count
+}
