@@ -1,16 +1,7 @@
 # Notes
 
 ## Open questions about the spec
-- **What does adding a sequence a second time mean?** The spec says only that a match appears once.
-  Here the frequencies are added together, and the entry keeps its first place in the order, so a
-  caller can count uses by adding each one.
-- **Should `add` refuse an entry that's too costly to index?** The spec says only that memory grows
-  steeply. Here nothing is refused, so one entry of 3,000 symbols at distance 3 can need tens of
-  gigabytes. The alternatives are a limit that the caller sets, or measuring such entries on every
-  lookup without indexing them.
-- **Will strangers supply entries?** The spec doesn't say. Here the hashes are fixed, so entries
-  that are chosen to collide take quadratic time to add, though the answers stay right. The
-  alternative is a secret seed, which each caller would have to pass.
+None.
 
 ## Rules that must always hold
 1. A lookup never misses an entry that's within the distance I asked for.
@@ -22,7 +13,13 @@
 5. A lookup is refused if I ask for more than the dictionary's largest distance, and never otherwise.
 6. Adding an entry never loses or changes another, and an add that's refused changes nothing.
 7. No query needs much more memory than measuring every entry would.
+8. No single entry can use up the memory, however long it is and whatever the largest distance. It
+   takes at most about 2 MB to keep and 10 MB while it's being added, plus a fixed amount for each
+   symbol. Room that a large dictionary takes as a whole when it grows isn't counted.
+9. Rules 1 to 6 hold whether the entries are short, long or a mix, and no entry is refused for what
+   it costs.
 
 ## Other rules
 - The empty sequence is an entry and a query like any other.
 - An entry with a frequency of 0 is still suggested.
+- An entry that's added again keeps its place among those that were added earlier and later.

@@ -56,11 +56,29 @@ demo/main.stet is a longer example, with a shell and a lab. To run it:
 Each entry is indexed under a fingerprint of what remains after each way to delete up to
 `max_distance` of its symbols. Those take 6 to 11 bytes apiece, and about 40 while the entry is
 being added. So it suits short entries and small distances: at distance 3, an entry of 10 symbols
-has up to 176 remainders, and one of 1,000 has up to 167 million.
+has up to 176 remainders, and one of 60 has up to 36,051.
 
-The package sets no limit of its own, so limit the size and the number of entries that strangers
-supply. Its hashes aren't secret, and 100,000 entries that were chosen to collide took 4.5 s to add,
-where others took 0.1 s.
+**An entry with more than 100,000 remainders is costly, and isn't indexed.** In every other way it's
+an entry like the rest. So whatever its size and the distance, an entry takes at most about 2 MB to
+keep and 10 MB while it's being added, plus a fixed amount for each symbol. That doesn't count the
+room that a large dictionary takes as a whole when it grows.
+
+| Largest distance | 0 | 1 | 2 | 3 | 4 | 5 | 6 | 7 | 8, 9 | More |
+|-|-:|-:|-:|-:|-:|-:|-:|-:|-:|-:|
+| Fewest symbols in a costly entry | never | 100,000 | 447 | 85 | 40 | 27 | 22 | 20 | 18 | 17 |
+
+Deleting any one of a run of equal symbols counts as the same way, so an entry with runs can be
+longer than that and still be indexed.
+
+A costly entry takes 4 bytes a symbol to keep, and costs time instead. If a query's size is within
+the lookup's distance of the range from the shortest costly entry to the longest, the lookup
+measures each of them. That's quick unless the distance is large too, and at worst takes time in
+proportion to the size times the distance. Other lookups, such as those of ordinary words, skip
+them all. A costly entry's symbols do count toward the 254 below.
+
+The package sets no limit on the number of entries, so limit how many strangers supply. Its hashes
+are fixed, and 100,000 entries that were chosen to collide took 4.5 s to add, where others took
+0.1 s.
 
 A lookup deletes from the query in the same way, and measures only the entries that it meets. Where
 that would be more work than measuring every entry, as it is for a very long query, it measures
@@ -145,6 +163,7 @@ don't come sooner is only tested, with up to a million entries.
 - That another program can add the package and run it, by slow/importer.sh, which is run by hand.
 - That a lookup's memory is in proportion to the number of entries and the query's size, and that
   adding's is in proportion to the ways to delete, even for entries that repeat themselves.
+- That one entry takes no more than about 2 MB to keep and 10 MB to add, and which ones are costly.
 - The wording of the two failures.
 - Whatever only affects speed: that fingerprints seldom collide, that a search meets few needless
   entries, and that neighbors are remembered at all. The figures above are measured.

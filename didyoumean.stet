@@ -72,7 +72,8 @@ pub type Dictionary<Symbol: Key + Copy + Owned> {
 //
 // Careful: an entry of n symbols is indexed once for each way to delete up to `max_distance` of
 // them, so memory grows steeply with both. For 10 symbols, that's 11, 56 and 176 ways at distances
-// of 1, 2 and 3.
+// of 1, 2 and 3. An entry with over 100,000 ways isn't indexed, and a lookup that could match it
+// measures it instead.
 pub fn Dictionary.new(max_distance: Distance) -> Dictionary<Symbol> {
   claim result.size() == 0 and result.max_distance == max_distance
 

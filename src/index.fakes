@@ -2,3 +2,8 @@
 pub fn file_now(edit index: Index, stored: Entries) {
   if not index.unfiled.is_empty() { index.file_batch(stored) }
 }
+
+// A test of the index's own memory checks this of its entries, or it might not reach the index.
+pub fn is_indexed(sequence: [u8], max_distance: Int) -> Bool {
+  not Index.new(max_distance).list(sequence.map(letter => Code(letter))).is_costly
+}

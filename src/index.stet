@@ -7,6 +7,9 @@
 // Filing an entry is mostly waiting for memory, and several cores can wait at once. So the newest
 // few entries are kept back until there's a batch of them, and until then a lookup measures them
 // all.
+//
+// An entry with too many remainders is costly, and is filed under none of them. No search meets it,
+// so a lookup measures the costly entries too, unless their sizes rule them out.
 
 part proofs/index
 
@@ -19,6 +22,10 @@ import ./remainders { Code, Fingerprint }
 import ./shard { EntryId, Hash, Pair, Shard, Spill, deep_bit, lookahead }
 
 const shard_count = 4
+
+// An entry with more remainders than this is costly. One with this many takes about 1 MB, or 2 MB
+// if other entries share them all.
+const max_remainders = 100_000
 
 // A batch is filed once it has this many entries or postings.
 const batch_entries = 32
@@ -48,6 +55,20 @@ type Part {
   padding: [u8; 128] = [0; 128],
 }
 
+// The sizes of the shortest and the longest of some entries.
+data Sizes { shortest: Int where it >= 0 = Int.max_value(), longest: Size = 0 }
+
+fn Sizes.add(edit self, size: Size) {
+  @shortest = min(@shortest, size)
+  @longest = max(@longest, size)
+}
+
+// Whether this size is within the limit of the range. If it isn't, none of the entries is near a
+// query of that size.
+fn Sizes.are_near(self, size: Size, limit: Int) -> Bool {
+  size - @longest <= limit and @shortest - size <= limit
+}
+
 pub type Index {
   pub readonly max_distance: Int where it >= 0,
   parts: List<Part>,
@@ -58,11 +79,12 @@ pub type Index {
   pub readonly unfiled: List<EntryId> = [],
   pending: List<Pending> = [],
 
-  // The sizes of the shortest entry and the longest.
-  shortest: Int where it >= 0 = Int.max_value(),
-  longest: Size = 0,
+  // The costly entries have their own range of sizes, so that they don't widen the others'.
+  costly: List<EntryId> = [],
+  costly_sizes: Sizes = Sizes {},
+  sizes: Sizes = Sizes {},
 
-  // For proofs, the codes of the entries that a search meets, and of the newer ones.
+  // For proofs, the codes of the entries whose batches have been filed, and of the newer ones.
   pub readonly filed: ProofOnly<List<List<Code>>> = proof_only([]),
   waiting: ProofOnly<List<List<Code>>> = proof_only([]),
 }
@@ -74,21 +96,34 @@ pub fn Index.new(max_distance: Int) -> Index {
   Index { max_distance, parts: List.filled(shard_count, Part {}) }
 }
 
-// Whether this size is within the limit of the range of the entries' sizes. If it isn't, no entry
-// is near a query of that size.
+// If this is false, no entry is within the limit of a query of this size.
 pub fn Index.has_size_near(self, size: Size, limit: Int) -> Bool {
   claim every codes in @sequences() {
     result or not @has_sizes() or (codes.size - size).abs() > limit
   }
 
-  size - @longest <= limit and @shortest - size <= limit
+  @sizes.are_near(size, limit) or @costly_sizes.are_near(size, limit)
+}
+
+// Returns the costly entries, unless none can be within the limit of a query of this size.
+pub fn Index.costly_near(self, size: Size, limit: Int) -> [EntryId] {
+  if @costly_sizes.are_near(size, limit) { @costly } else { [] }
 }
 
 // The remainders that an entry is filed under. The deep ones come last.
-pub type Listing { size: Size, fingerprints: List<Fingerprint>, deep_start: Size }
+pub type Listing {
+  size: Size,
+  is_costly: Bool = false,
+  fingerprints: List<Fingerprint> = [],
+  deep_start: Size = 0,
+}
 
 pub fn Index.list(self, codes: [Code]) -> Listing {
   claim result.is_of(codes, @max_distance)
+
+  if remainders.outnumber(max_remainders, codes, @max_distance) {
+    return Listing { size: codes.size, is_costly: true }
+  }
 
   var fingerprints = List<Fingerprint>()
   fingerprints.reserve(128)
@@ -106,8 +141,13 @@ pub simd fn Index.add(edit self, stored: Entries, listing: Listing) {
   proved require listing.is_of(codes, @max_distance)
   claim @is_of(stored.sequences) and @max_distance == old @max_distance
 
-  @shortest = min(@shortest, listing.size)
-  @longest = max(@longest, listing.size)
+  if listing.is_costly {
+    @costly.push(EntryId(stored.size() - 1))
+    @costly_sizes.add(listing.size)
+  } else {
+    @sizes.add(listing.size)
+  }
+
   @waiting = proof_only(@waiting + [codes])
 
   // A lookup at distance 0 doesn't search.
@@ -127,7 +167,11 @@ pub simd fn Index.add(edit self, stored: Entries, listing: Listing) {
     listing,
     @max_distance,
   )
-  if @unfiled.size == batch_entries or @pending.size >= batch_postings { @file_batch(stored) }
+
+  // A costly entry ends its batch, or every lookup would measure it until the batch was full.
+  if listing.is_costly or @unfiled.size == batch_entries or @pending.size >= batch_postings {
+    @file_batch(stored)
+  }
 }
 
 inline fn push_pending(
@@ -174,7 +218,8 @@ fn Index.file_batch(edit self, stored: Entries) {
   @unfiled.clear()
   (@filed, @waiting) = (proof_only(stored.sequences), proof_only([]))
 
-  // One long entry can have millions of fingerprints, and that much room isn't worth keeping.
+  // One long entry can have far more fingerprints than a batch, and that much room isn't worth
+  // keeping.
   if @pending.size > 2 * batch_postings { @pending = [] } else { @pending.clear() }
 }
 
@@ -297,9 +342,9 @@ inline fn Batch.share_of(self, number: Int) -> List<Pending> {
   own
 }
 
-// Returns every filed entry that's within the limit of the query, and some that aren't. One may be
-// listed several times. It gives up, and returns none, if the query may have more remainders than
-// the budget, or if they lead to more postings than that.
+// Returns every filed entry that's within the limit of the query and isn't costly, and some others.
+// One may be listed several times. It gives up, and returns none, if the query may have more
+// remainders than the budget, or if they lead to more postings than that.
 pub simd fn Index.search(self, query: [Code], limit: Int, budget: Int) -> List<EntryId>? {
   require 0 <= limit <= @max_distance
   proved require @is_consistent()
@@ -313,18 +358,19 @@ pub simd fn Index.search(self, query: [Code], limit: Int, budget: Int) -> List<E
     }
   }
 
+  if not @sizes.are_near(query.size, limit) { return some([]) }
   if remainders.may_outnumber(budget, query.size, limit) { return none }
 
   // A query that loses fewer than `limit` symbols is only near entries that are longer than it.
   var probes = List<Fingerprint>()
   probes.reserve(128)
-  fewest = min(limit - max(@longest - query.size, 0), query.size)
+  fewest = min(limit - max(@sizes.longest - query.size, 0), query.size)
   var deep_start = remainders.list(query, fewest, limit, edit probes)
   spec (listed, listed_start) = (probes, deep_start)
   if limit > query.size {
     // The empty remainder is the last, and is shared with entries of any size up to the limit.
     deep_start = probes.size - 1
-  } else if query.size < @shortest {
+  } else if query.size < @sizes.shortest {
     // One that loses them all is only near entries that are no longer than it.
     probes.truncate(deep_start)
   }
@@ -431,7 +477,7 @@ pub spec fn Index.is_consistent(self) -> Bool {
 }
 
 pub spec fn Index.has_sizes(self) -> Bool {
-  every codes in @sequences() { @shortest <= codes.size <= @longest }
+  every codes in @sequences() { @sizes.shortest <= codes.size <= @sizes.longest }
 }
 
 pub spec fn Listing.is_of(self, codes: [Code], max_distance: Int) -> Bool {

@@ -83,6 +83,29 @@ test "a crowded dictionary stops keeping neighbors" {
 
 // Its pairs are all with itself, so it's the work that's over the budget, and not their number.
 test "neighbors aren't kept once an entry has the same remainders thousands of times" {
-  index = index_of(8, ["lonely", "AC".repeat(9)])
+  index = index_of(8, ["lonely", "AC".repeat(8) + "A"])
+  expect index.costly.is_empty()
   expect not index.neighbors.is_kept and candidates(index, "lonely", 0) == [0]
+}
+
+// At distance 2, a sequence of 446 symbols has up to 99,682 remainders, and one of 447 has 100,129.
+test "an entry is costly just if it has too many remainders, however long it is" {
+  long = "abcdefghij".repeat(45)
+  index = index_of(2, [long[..446], long[..447], "-".repeat(4000)])
+  expect index.costly == [1] and index.posting_count == 99_682 + 3
+}
+
+// Measuring or searching needlessly wouldn't make an answer wrong, so no other test would notice.
+test "costly entries and short ones cost each other's lookups nothing" {
+  long = "abcdefghij".repeat(100)
+  var index = Index.new(2), stored = Entries.new()
+  for word in ["status", long] {
+    _ = stored.add(stored.query(codes_of(word)), 1)
+    index.add(stored, index.list(codes_of(word)))
+  }
+
+  expect index.unfiled == [] and neighbors_of(index, 0, 2) == [(0, 0)]
+  expect index.costly_near(each(6, 997, 1003), 2) == []
+  expect index.costly_near(each(998, 1002), 2) == [1]
+  expect index.search(codes_of(long), 2, budget: 0) is some([])
 }

@@ -94,6 +94,30 @@ pub fn may_outnumber(count: Int, size: Size, most: Int) -> Bool {
   ways > spare
 }
 
+// Whether `list` would find more than `count` remainders with up to `most` deletions. Runs can make
+// those far fewer than the size suggests. This takes time in proportion to the count and the size.
+pub fn outnumber(count: Size, codes: [Code], most: Int) -> Bool {
+  proved require most >= 0
+
+  if not may_outnumber(count, codes.size, most) { return false }
+
+  // ways[k] is the number of ways to delete k symbols from the runs so far.
+  var ways: List<Int> = [1], total = 1
+  for run in codes.chunks_by(code => code) {
+    reached = ways.size
+    ways.grow_to(min(reached - 1 + run.size, most) + 1, 0)
+    for before in reverse 0..reached {
+      for after in before + 1..min(before + run.size + 1, ways.size) {
+        total += ways[before]
+        if total > count { return true }
+        ways[after] += ways[before]
+      }
+    }
+  }
+
+  total > count
+}
+
 // Returns a sequence's runs and its own fingerprint. For proofs, it also says where each run
 // starts.
 inline fn runs_of(codes: [Code]) -> (List<Run>, Fingerprint, ProofOnly<List<Int>>) {

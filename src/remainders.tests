@@ -55,6 +55,20 @@ test "the remainders of different symbols are counted exactly without listing th
   expect may_outnumber(count - 1, size, most) and not may_outnumber(count, size, most)
 }
 
+test "the remainders of any sequence are counted exactly without listing them" {
+  most = each(0, 1, 2, 3, Int.max_value())
+  for letters in model.all_sequences("ab", 8) {
+    codes = codes_of(letters)
+    count = fingerprints(codes, most).size
+    expect outnumber(count - 1, codes, most) and not outnumber(count, codes, most)
+  }
+}
+
+test "counting the remainders of long runs is quick, whatever the limit" {
+  codes = List.filled_by(200_000, at => Code(1 + at / 100_000))
+  expect outnumber(1 << 20, codes, Int.max_value()) and not outnumber(10, codes, 3)
+}
+
 test "counting the remainders of a huge sequence doesn't overflow" {
   expect may_outnumber(1 << 50, 1 << 40, each(2, Int.max_value()))
 }

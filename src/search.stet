@@ -39,7 +39,10 @@ pub fn hits(filed: Index, stored: Entries, query: Query, limit: Int) -> List<Hit
     prove filed.unfiled[id - filed.filed.size] == id
   }
 
-  if not add_neighbors(filed, stored, query, limit, edit found) {
+  costly = filed.costly_near(query.codes.size, limit)
+  if not costly.is_empty() { stored.measure(query, costly, limit, edit found) }
+
+  if not add_neighbors(filed, stored, query, limit, costly, edit found) {
     add_searched(filed, stored, query, limit, edit found)
   }
 
@@ -49,12 +52,13 @@ pub fn hits(filed: Index, stored: Entries, query: Query, limit: Int) -> List<Hit
 }
 
 // Adds the filed entries that are within the limit, if the query is an entry whose neighbors are
-// known. Otherwise it returns false.
+// known. Otherwise it returns false. A costly entry has no neighbors, and is no other entry's.
 inline fn add_neighbors(
   filed: Index,
   stored: Entries,
   query: Query,
   limit: Int,
+  costly: [EntryId],
   edit found: List<Hit>,
 ) -> Bool {
   proved require filed.is_of(stored.sequences), 0 <= limit <= filed.max_distance
@@ -65,6 +69,7 @@ inline fn add_neighbors(
 
   if not filed.neighbors.is_kept { return false }
   id = stored.find(query, each => filed.neighbors.prefetch(each)) else return false
+  if costly.has(id) { return false }
   proof if filed.neighbors.knows(id) {
     neighbors.lists_truly(filed.neighbors, filed.filed, filed.max_distance, id, limit)
   }

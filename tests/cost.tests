@@ -3,6 +3,7 @@
 import didyoumean { Dictionary }
 import random
 import tasks
+import ../src/index { is_indexed }
 import ./model
 
 // Returns the matches, or fails if the lookup needs more memory than this.
@@ -22,6 +23,7 @@ fn commands(max_distance: Int) -> Dictionary<u8> {
 test "a pasted query is cheap, even if one entry is longer still" {
   var dictionary = commands(3)
   dictionary.add("-".repeat(4000), 1)
+  expect is_indexed("-".repeat(4000), 3)
   expect suggest_within(1 << 20, dictionary, "pasted".repeat(500), 3) == []
 }
 
@@ -68,6 +70,7 @@ test "any lookup needs about as much memory as measuring every entry" (
   var rng = random.new(seed), entries = List<model.Entry<u8>>()
   var dictionary = Dictionary<u8>.new(distances[largest])
   runs = shape.runs.map(size => List.filled(size, u8('-')))
+  expect runs.all(run => is_indexed(run, distances[largest]))
   for sequence in runs + List.filled_by(shape.crowd, _ => bases(shape.size, edit rng)) {
     expect dictionary.add(sequence, 1) == model.add(edit entries, sequence, 1)
   }
@@ -97,10 +100,11 @@ fn neighbors_within(memory: Size, sequences: [List<u8>], max_distance: Int) -> L
   })
 }
 
-// Each has 264,000 ways to lose up to 8 bases, so their index should take about 9 MB.
+// Each has 65,536 ways to lose up to 8 bases, so their index should take about 2 MB.
 test "barcodes that repeat themselves take no more memory to add than others" {
-  barcodes = ["ACACACACACACACACACAC", "CACACACACACACACACACA", "ACACACACACACACACACAG"]
-  expect neighbors_within(48 << 20, barcodes.map(barcode => copy barcode.bytes), 8)
+  barcodes = ["ACACACACACACACACA", "CACACACACACACACAC", "ACACACACACACACACG"]
+  expect barcodes.all(barcode => is_indexed(barcode, 8))
+  expect neighbors_within(12 << 20, barcodes.map(barcode => copy barcode.bytes), 8)
     == [[0, 2, 1], [1, 0, 2], [2, 0, 1]]
 }
 
@@ -128,6 +132,10 @@ test "adding needs memory in proportion to the ways to delete, whatever the entr
     for _ in 0..mistakes { sequence[rng.below(family.size)] = "ACGT"[rng.below(4)] }
     sequence
   })
+
+  // Only the longest can be costly, and only with no limit on the distance.
+  expect (family.size == 17 and max_distance == Int.max_value())
+    or sequences.all(sequence => is_indexed(sequence, max_distance))
 
   for sequence in sequences { _ = model.add(edit entries, sequence, 1) }
   memory = (8 << 20) + 48 * family.count * ways(family.size, max_distance)

@@ -423,7 +423,7 @@ proof fn near_entry_is_probed(
   require limit <= index.max_distance,
     0 <= id < index.filed.size,
     distance.between(query, index.filed[id]) <= limit
-  require fewest == min(limit - max(index.longest - query.size, 0), query.size),
+  require fewest == min(limit - max(index.sizes.longest - query.size, 0), query.size),
     0 <= listed_start <= listed.size
   require every deletions in fewest..limit {
     remainders.has_all(query, deletions, listed[..listed_start])
@@ -434,13 +434,13 @@ proof fn near_entry_is_probed(
     listed.last() == 0 and probes == listed and deep_start == listed.size - 1
   } else {
     deep_start == listed_start
-      and probes == if query.size < index.shortest { listed[..listed_start] } else { listed }
+      and probes == if query.size < index.sizes.shortest { listed[..listed_start] } else { listed }
   }
 
   claim index.is_probed(probes, deep_start, limit == index.max_distance, id)
 
   entry = index.filed[id]
-  prove index.sequences()[id] == entry and index.shortest <= entry.size <= index.longest
+  prove index.sequences()[id] == entry and index.sizes.shortest <= entry.size <= index.sizes.longest
   size = max(max(query.size, entry.size) - limit, 0)
   shared = remainders.shared_fingerprint(query, entry, limit)
   is_filed_under(index.parts, index.filed, index.max_distance, id, entry.size - size, shared)
