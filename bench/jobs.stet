@@ -1,7 +1,9 @@
 // Times two whole jobs, from the first add to the last lookup. The checksum covers every match and
 // its place, so two builds that print the same one gave the same answers.
 //
-//     jobs speller|lab [PERCENT OF THE FULL SIZE]
+//     jobs speller|pasted|lab [PERCENT OF THE FULL SIZE]
+//
+// `pasted` is the speller with 300 long entries after its words, which shouldn't slow its lookups.
 
 import didyoumean { Dictionary }
 import random
@@ -9,7 +11,7 @@ import random
 type UsageError {}
 
 UsageError is Shown {
-  fn text(self) -> Text { "usage: jobs speller|lab [PERCENT OF THE FULL SIZE]" }
+  fn text(self) -> Text { "usage: jobs speller|pasted|lab [PERCENT OF THE FULL SIZE]" }
 }
 
 // A letter is repeated here to make it about as common as it is in English.
@@ -78,6 +80,13 @@ fn speller(percent: Int) -> Job<Char> {
   job
 }
 
+fn pasted_entries() -> List<List<Char>> {
+  var rng = random.new(3)
+  List.filled_by(300, _ => {
+    random_sequence(letters, 1000 + rng.below(59_001), edit rng).map(letter => Char(letter))
+  })
+}
+
 fn lab(percent: Int) -> Job<u8> {
   var rng = random.new(2), job = Job { entries: Sequences<u8> {}, queries: Sequences<u8> {} }
   for _ in 0..10_000 * percent { job.entries.push(random_sequence("ACGT", 16, edit rng)) }
@@ -96,13 +105,15 @@ fn lab(percent: Int) -> Job<u8> {
 }
 
 // Frequencies follow Zipf's law, in an order that has nothing to do with the order of adding.
-fn run<Symbol: Key + Plain>(job: Job<Symbol>) {
+fn run<Symbol: Key + Plain>(job: Job<Symbol>, extra_entries: [List<Symbol>] = []) {
   count = job.entries.ends.size
   start = Clock.monotonic()
   var dictionary = Dictionary<Symbol>.new(max_distance: 2)
   for at in 0..count {
     dictionary.add(job.entries.at(at), frequency: 10_000_000 / (1 + at * 7919 % count))
   }
+
+  for entry in extra_entries { dictionary.add(entry, frequency: 1) }
 
   added = Clock.monotonic()
   var match_count = 0, checksum: u64 = 0
@@ -130,6 +141,7 @@ fn main() {
 
   match name.utf8_lossy() {
     "speller" => run(speller(percent))
+    "pasted" => run(speller(percent), pasted_entries())
     "lab" => run(lab(percent))
     else => fail UsageError {}
   }

@@ -17,3 +17,6 @@ for cores in 1 4; do
   [ "$("$folder/jobs" speller)" = "500000 entries, 23390546 matches, checksum d2a27b7830f547ec" ]
   [ "$("$folder/jobs" lab)" = "999866 entries, 2295825 matches, checksum c7921836bdfbb9df" ]
 done
+
+# Long entries among the speller's words change none of its matches.
+[ "$("$folder/jobs" pasted)" = "500300 entries, 23390546 matches, checksum d2a27b7830f547ec" ]

@@ -72,6 +72,13 @@ test "long entries agree" {
   expect_agreement(shape, [1, 5], 3)
 }
 
+// Each range of sizes has both indexed entries and costly ones.
+test "entries that are about to be costly agree" {
+  (max_distance, min_size, max_size) = each((3, 82, 92), (5, 24, 31), (9, 10, 22))
+  shape = Shape { alphabet: 26, min_size, max_size, max_distance, count: 60 }
+  expect_agreement(shape, [1, 5], 7)
+}
+
 test "large alphabets agree" {
   alphabet = each(31, 40, 256, 3000)
   shape = Shape { alphabet, min_size: 1, max_size: 7, max_distance: 2, count: 400 }
