@@ -211,3 +211,29 @@ test "any entry is kept in about 2 MB" {
     dictionary.size()
   }) == count
 }
+
+// A large index in which few entries meet, so that it remembers neighbors. Each entry has 65,536
+// remainders, and their buckets take 32 MB, with room for as many again.
+fn sparse_dictionary() -> Dictionary<u8> {
+  var rng = random.new(1), dictionary = Dictionary<u8>.new(8)
+  for _ in 0..50 {
+    dictionary.add(List.filled_by(17, _ => u8(rng.below(200))), 1)
+  }
+
+  dictionary
+}
+
+// Adds the sequences to a copy of that dictionary, and fails if it needs another 10 MB.
+fn expect_cheap_to_add(sparse: Dictionary<u8>, sequences: [List<u8>]) {
+  expect sequences.all(sequence => is_indexed(sequence, 8))
+  expect tasks.isolated(limits: tasks.Limits { memory: (33 + 10) << 20 }, () => {
+    var dictionary = copy sparse
+    for sequence in sequences { dictionary.add(sequence, 1) }
+    dictionary.size()
+  }) == sparse.size() + Set.of(sequences).size
+}
+
+test "a barcode that repeats itself takes no more memory to add to a large dictionary" {
+  barcodes = ["ACACACACACACACA", "CACACACACACACAC"]
+  expect_cheap_to_add(sparse_dictionary(), barcodes.map(barcode => copy barcode.bytes))
+}
