@@ -237,3 +237,15 @@ test "a barcode that repeats itself takes no more memory to add to a large dicti
   barcodes = ["ACACACACACACACA", "CACACACACACACAC"]
   expect_cheap_to_add(sparse_dictionary(), barcodes.map(barcode => copy barcode.bytes))
 }
+
+test "no family of entries takes more memory to add to a large dictionary" {
+  sparse = sparse_dictionary()
+  for unit in [1, 2, 3, 4, 17] {
+    for size in 13..=17 {
+      // Each starts one symbol further into the unit.
+      expect_cheap_to_add(sparse, List.filled_by(3, shift => {
+        List.filled_by(size, at => u8('A' + (shift + at) % unit))
+      }))
+    }
+  }
+}
