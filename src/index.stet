@@ -218,9 +218,14 @@ fn Index.file_batch(edit self, stored: Entries) {
   @unfiled.clear()
   (@filed, @waiting) = (proof_only(stored.sequences), proof_only([]))
 
-  // One long entry can have far more fingerprints than a batch, and that much room isn't worth
-  // keeping.
+  // One long entry can have far more fingerprints or pairs than a batch, and that much room isn't
+  // worth keeping.
   if @pending.size > 2 * batch_postings { @pending = [] } else { @pending.clear() }
+  if pair_count > batch_postings { drop_pairs(edit @parts) }
+}
+
+fn drop_pairs(edit parts: [Part]) {
+  for edit part in parts { part.near_pairs = [] }
 }
 
 fn link_all(edit known: Neighbors, parts: [Part], stored: Entries) {

@@ -109,3 +109,10 @@ test "costly entries and short ones cost each other's lookups nothing" {
   expect index.costly_near(each(998, 1002), 2) == [1]
   expect index.search(codes_of(long), 2, budget: 0) is some([])
 }
+
+test "the room for a batch's pairs isn't kept, if there were many" {
+  long = "abcdefghijklmno"
+  index = index_of(8, ["{long}x", "{long}y"])
+  expect index.neighbors.is_kept and neighbors_of(index, 0, 1) == [(0, 0), (1, 1)]
+  expect index.parts.all(part => part.near_pairs.is_empty())
+}

@@ -97,10 +97,13 @@ pub const lookahead = 48
 // An entry that was being filed, and another that it met.
 pub data Pair { new: EntryId, other: EntryId }
 
+// However large the table is, no more pairs than about this are listed at once.
+const max_pairs = 50_000
+
 // Adds the placements, which it uses as scratch space. If `is_meeting`, it adds to `pairs` each
 // one's entry with every other that may have been filed under the same key before it, and passes
 // that other entry to `prefetch`. It stops pairing once it has met more postings than the budget,
-// and returns whether it has listed all the pairs.
+// or has over `max_pairs`, and returns whether it has listed all the pairs.
 pub inline fn Shard.add_all(
   edit self,
   edit placements: [Placement],
@@ -141,7 +144,7 @@ pub inline fn Shard.add_all(
     if is_pairing {
       @meet(placement, edit met, edit pairs, prefetch)
       spare -= met.size
-      is_pairing = spare >= 0
+      is_pairing = spare >= 0 and pairs.size <= max_pairs
     }
 
     @put(bucket_in(placement), u32.wrap(placement))
