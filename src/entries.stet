@@ -339,6 +339,10 @@ pub spec fn are_distinct(sequences: [List<Code>]) -> Bool {
   }
 }
 
+pub spec fn is_among(id: Int, ids: [EntryId]) -> Bool {
+  any each in ids { each == id }
+}
+
 // Whether this is the entry that has these codes, or none if there's no such entry.
 pub spec fn Entries.is_id_of(self, found: EntryId?, codes: [Code]) -> Bool {
   if found is some(id) {

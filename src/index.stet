@@ -15,7 +15,7 @@ part proofs/index
 
 import masks
 import ./distance
-import ./entries { Entries }
+import ./entries { Entries, is_among }
 import ./limits { too_large }
 import ./neighbors { NearPair, Neighbors }
 import ./remainders { Code, Fingerprint }
@@ -80,7 +80,7 @@ pub type Index {
   pending: List<Pending> = [],
 
   // The costly entries have their own range of sizes, so that they don't widen the others'.
-  costly: List<EntryId> = [],
+  pub readonly costly: List<EntryId> = [],
   costly_sizes: Sizes = Sizes {},
   sizes: Sizes = Sizes {},
 
@@ -107,6 +107,12 @@ pub fn Index.has_size_near(self, size: Size, limit: Int) -> Bool {
 
 // Returns the costly entries, unless none can be within the limit of a query of this size.
 pub fn Index.costly_near(self, size: Size, limit: Int) -> [EntryId] {
+  proved require @has_sizes()
+  claim every id in result { id < @sequences().size }
+  claim every id in @costly {
+    (@sequences()[id].size - size).abs() > limit or result.has(id)
+  }
+
   if @costly_sizes.are_near(size, limit) { @costly } else { [] }
 }
 
@@ -149,6 +155,7 @@ pub simd fn Index.add(edit self, stored: Entries, listing: Listing) {
   }
 
   @waiting = proof_only(@waiting + [codes])
+  proof more_are_costly(old self, @costly)
 
   // A lookup at distance 0 doesn't search.
   if @max_distance == 0 { return }
@@ -163,6 +170,8 @@ pub simd fn Index.add(edit self, stored: Entries, listing: Listing) {
     middle,
     @pending,
     old @waiting,
+    @filed.size,
+    @costly,
     codes,
     listing,
     @max_distance,
@@ -221,10 +230,14 @@ fn Index.file_batch(edit self, stored: Entries) {
   // One long entry can have far more fingerprints or pairs than a batch, and that much room isn't
   // worth keeping.
   if @pending.size > 2 * batch_postings { @pending = [] } else { @pending.clear() }
+  spec linked = @parts
   if pair_count > batch_postings { drop_pairs(edit @parts) }
+  proof same_shards(linked, @parts, stored.sequences, @costly, @max_distance)
 }
 
 fn drop_pairs(edit parts: [Part]) {
+  claim every at in 0..parts.size { identical(parts[at].shard, (old parts)[at].shard) }
+
   for edit part in parts { part.near_pairs = [] }
 }
 
@@ -359,7 +372,7 @@ pub simd fn Index.search(self, query: [Code], limit: Int, budget: Int) -> List<E
 
   claim if result is some(ids) {
     every id in 0..@filed.size {
-      distance.between(query, @filed[id]) > limit or any found in ids { found == id }
+      is_among(id, @costly) or distance.between(query, @filed[id]) > limit or is_among(id, ids)
     }
   }
 
@@ -381,7 +394,8 @@ pub simd fn Index.search(self, query: [Code], limit: Int, budget: Int) -> List<E
   }
 
   prove every id in 0..@filed.size {
-    distance.between(query, @filed[id]) > limit
+    is_among(id, @costly)
+      or distance.between(query, @filed[id]) > limit
       or @is_probed(probes, deep_start, limit == @max_distance, id)
   } by {
     near_entry_is_probed(self, query, limit, fewest, listed, listed_start, probes, deep_start, id)
@@ -470,26 +484,39 @@ pub spec fn Index.is_of(self, sequences: [List<Code>]) -> Bool {
 pub spec fn Index.is_consistent(self) -> Bool {
   @has_sizes()
     and are_valid(@parts, @filed.size)
-    and are_filed(@parts, @filed, @max_distance)
-    and @neighbors.are_of(@filed, @max_distance)
+    and are_filed(@parts, @filed, @costly, @max_distance)
+    and @neighbors.are_of(@filed, @costly, @max_distance)
     and @unfiled.size <= batch_entries
     and (every at in 0..@unfiled.size { @unfiled[at] == @filed.size + at })
     and if @max_distance == 0 {
       @unfiled.is_empty()
     } else {
-      @unfiled.size == @waiting.size and are_pending(@pending, @waiting, @max_distance)
+      @unfiled.size == @waiting.size
+        and are_pending(@pending, @waiting, @filed.size, @costly, @max_distance)
     }
 }
 
 pub spec fn Index.has_sizes(self) -> Bool {
-  every codes in @sequences() { @sizes.shortest <= codes.size <= @sizes.longest }
+  (every id in @costly {
+    id < @sequences().size and @costly_sizes.has(@sequences()[id].size)
+  })
+    and every id in 0..@sequences().size {
+      is_among(id, @costly) or @sizes.has(@sequences()[id].size)
+    }
 }
+
+spec fn Sizes.has(self, size: Int) -> Bool { @shortest <= size <= @longest }
 
 pub spec fn Listing.is_of(self, codes: [Code], max_distance: Int) -> Bool {
   @size == codes.size
     and @deep_start <= @fingerprints.size
-    and (every deletions in 0..max_distance {
-      remainders.has_all(codes, deletions, @fingerprints[..@deep_start])
-    })
-    and remainders.has_all(codes, max_distance, @fingerprints[@deep_start..])
+    and (@is_costly or @has_all(codes, max_distance))
+}
+
+spec fn Listing.has_all(self, codes: [Code], max_distance: Int) -> Bool {
+  require @deep_start <= @fingerprints.size
+
+  (every deletions in 0..max_distance {
+    remainders.has_all(codes, deletions, @fingerprints[..@deep_start])
+  }) and remainders.has_all(codes, max_distance, @fingerprints[@deep_start..])
 }

@@ -6,7 +6,7 @@
 
 import masks
 import ./distance
-import ./entries { Entries, Hit }
+import ./entries { Entries, Hit, is_among }
 import ./limits
 import ./packed { Pattern, Window }
 import ./remainders { Code }
@@ -26,7 +26,7 @@ const crowded = [Link(unknown), unknown]
 
 pub type Neighbors {
   // While this is true, each filed entry is `crowded`, or has a link to every other filed entry
-  // that's within the largest distance.
+  // that's within the largest distance. That leaves out each pair in which one is costly.
   pub readonly is_kept: Bool = true,
   links: List<[Link; 2]> = [],
   pair_count: Size = 0,
@@ -301,13 +301,21 @@ pub spec fn Neighbors.has_true_links(self, filed: [List<Code>]) -> Bool {
 }
 
 // Whether the links are those of these entries, if they're kept at all.
-pub spec fn Neighbors.are_of(self, filed: [List<Code>], max_distance: Int) -> Bool {
+pub spec fn Neighbors.are_of(
+  self,
+  filed: [List<Code>],
+  costly: [EntryId],
+  max_distance: Int,
+) -> Bool {
   opaque
 
   not @is_kept
     or (@has_true_links(filed) and every a in 0..filed.size {
       every b in 0..a {
-        distance.between(filed[a], filed[b]) > max_distance or @are_linked(a, b)
+        is_among(a, costly)
+          or is_among(b, costly)
+          or distance.between(filed[a], filed[b]) > max_distance
+          or @are_linked(a, b)
       }
     })
 }
@@ -326,16 +334,18 @@ spec fn hit_within(link: Link, limit: Int) -> [Hit] {
   if link != 0 and link % 4 <= limit { [hit_of(link)] } else { [] }
 }
 
-// What's listed for an entry is just the filed entries that are within the limit of it.
+// What's listed for an entry is just the filed entries that are within the limit of it, unless one
+// of the two is costly.
 pub proof fn lists_truly(
   known: Neighbors,
   filed: [List<Code>],
+  costly: [EntryId],
   max_distance: Int,
   id: EntryId,
   limit: Int,
 ) {
   require known.is_kept,
-    known.are_of(filed, max_distance),
+    known.are_of(filed, costly, max_distance),
     known.knows(id),
     0 <= limit <= max_distance
   claim id < filed.size and every hit in known.hits_of(id, limit) {
@@ -343,7 +353,9 @@ pub proof fn lists_truly(
   }
 
   claim every other in 0..filed.size {
-    distance.between(filed[id], filed[other]) > limit
+    is_among(id, costly)
+      or is_among(other, costly)
+      or distance.between(filed[id], filed[other]) > limit
       or any hit in known.hits_of(id, limit) { hit.id == other }
   } by {
     distance.is_symmetric(filed[id], filed[other])

@@ -104,10 +104,16 @@ pub fn outnumber(count: Size, codes: [Code], most: Int) -> Bool {
   // ways[k] is the number of ways to delete k symbols from the runs so far.
   var ways: List<Int> = [1], total = 1
   for run in codes.chunks_by(code => code) {
+    invariant 1 <= total <= max(count, 1) and every way in ways { 0 <= way <= total }
+
     reached = ways.size
     ways.grow_to(min(reached - 1 + run.size, most) + 1, 0)
     for before in reverse 0..reached {
+      invariant 1 <= total <= max(count, 1) and every way in ways { 0 <= way <= total }
+
       for after in before + 1..min(before + run.size + 1, ways.size) {
+        invariant 1 <= total <= max(count, 1) and every way in ways { 0 <= way <= total }
+
         total += ways[before]
         if total > count { return true }
         ways[after] += ways[before]

@@ -1,7 +1,7 @@
 // Finds the entries that are near a query.
 
 import ./distance
-import ./entries { Entries, Hit, Query }
+import ./entries { Entries, Hit, Query, is_among }
 import ./index { Index }
 import ./neighbors
 import ./ranking
@@ -41,6 +41,7 @@ pub fn hits(filed: Index, stored: Entries, query: Query, limit: Int) -> List<Hit
 
   costly = filed.costly_near(query.codes.size, limit)
   if not costly.is_empty() { stored.measure(query, costly, limit, edit found) }
+  prove every id in filed.costly { stored.is_covered(id, found, query.codes, limit) }
 
   if not add_neighbors(filed, stored, query, limit, costly, edit found) {
     add_searched(filed, stored, query, limit, edit found)
@@ -51,8 +52,8 @@ pub fn hits(filed: Index, stored: Entries, query: Query, limit: Int) -> List<Hit
   found
 }
 
-// Adds the filed entries that are within the limit, if the query is an entry whose neighbors are
-// known. Otherwise it returns false. A costly entry has no neighbors, and is no other entry's.
+// Adds the indexed entries that are within the limit, if the query is an entry whose neighbors are
+// known. Otherwise it returns false. A costly entry's are never known.
 inline fn add_neighbors(
   filed: Index,
   stored: Entries,
@@ -62,23 +63,22 @@ inline fn add_neighbors(
   edit found: List<Hit>,
 ) -> Bool {
   proved require filed.is_of(stored.sequences), 0 <= limit <= filed.max_distance
+  proved require every id in filed.costly { stored.sequences[id] != query.codes or costly.has(id) }
   claim stored.adds_hits(found, old found, query.codes, limit)
-  claim if result {
-    every id in 0..filed.filed.size { stored.is_covered(id, found, query.codes, limit) }
-  }
+  claim if result { covers_indexed(found, filed, stored, query, limit) }
 
   if not filed.neighbors.is_kept { return false }
   id = stored.find(query, each => filed.neighbors.prefetch(each)) else return false
   if costly.has(id) { return false }
   proof if filed.neighbors.knows(id) {
-    neighbors.lists_truly(filed.neighbors, filed.filed, filed.max_distance, id, limit)
+    neighbors.lists_truly(filed.neighbors, filed.filed, filed.costly, filed.max_distance, id, limit)
   }
 
   filed.neighbors.list(id, limit, edit found)
 }
 
-// Adds the filed entries that are within the limit, by a search of the index or by measuring them
-// all.
+// Adds the indexed entries that are within the limit, by a search of the index or by measuring all
+// the filed ones.
 inline fn add_searched(
   filed: Index,
   stored: Entries,
@@ -88,7 +88,7 @@ inline fn add_searched(
 ) {
   proved require filed.is_of(stored.sequences), 0 <= limit <= filed.max_distance
   claim stored.adds_hits(found, old found, query.codes, limit)
-  claim every id in 0..filed.filed.size { stored.is_covered(id, found, query.codes, limit) }
+  claim covers_indexed(found, filed, stored, query, limit)
 
   count = stored.size() - filed.unfiled.size
   candidates = match take filed.search(query.codes, limit, base_budget + entry_budget * count) {
@@ -125,4 +125,17 @@ fn without_most_repeats(take ids: List<EntryId>) -> List<EntryId> {
 pub spec fn are_exact(found: [Hit], stored: Entries, query: Query, limit: Int) -> Bool {
   (every hit in found { stored.is_true_hit(hit, query.codes, limit) })
     and every id in 0..stored.size() { stored.is_covered(id, found, query.codes, limit) }
+}
+
+// Whether each filed entry is costly, among the hits or too far to be one.
+spec fn covers_indexed(
+  found: [Hit],
+  filed: Index,
+  stored: Entries,
+  query: Query,
+  limit: Int,
+) -> Bool {
+  every id in 0..filed.filed.size {
+    is_among(id, filed.costly) or stored.is_covered(id, found, query.codes, limit)
+  }
 }

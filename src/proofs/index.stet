@@ -16,14 +16,20 @@ spec fn has_posting(parts: [Part], fingerprint: Fingerprint, is_deep: Bool, id: 
     and parts[shard_of(fingerprint)].shard.has(key_of(fingerprint), is_deep, EntryId(id))
 }
 
-// Whether each entry is filed under all of its remainders.
-spec fn are_filed(parts: [Part], filed: [List<Code>], max_distance: Int) -> Bool {
+// Whether each entry that isn't costly is filed under all of its remainders.
+spec fn are_filed(
+  parts: [Part],
+  filed: [List<Code>],
+  costly: [EntryId],
+  max_distance: Int,
+) -> Bool {
   opaque
 
   every id in 0..filed.size {
     every deletions in 0..max_distance + 1 {
       every fingerprint: Fingerprint {
-        if remainders.leaves(filed[id], filed[id].size, deletions, fingerprint) {
+        if not is_among(id, costly)
+            and remainders.leaves(filed[id], filed[id].size, deletions, fingerprint) {
           has_posting(parts, fingerprint, deletions == max_distance, id)
         }
       }
@@ -32,7 +38,13 @@ spec fn are_filed(parts: [Part], filed: [List<Code>], max_distance: Int) -> Bool
 }
 
 // The same of those that are waiting, and nothing is pending for any other entry.
-spec fn are_pending(pending: [Pending], waiting: [List<Code>], max_distance: Int) -> Bool {
+spec fn are_pending(
+  pending: [Pending],
+  waiting: [List<Code>],
+  first_id: Int,
+  costly: [EntryId],
+  max_distance: Int,
+) -> Bool {
   opaque
 
   waiting.size <= batch_entries
@@ -40,12 +52,22 @@ spec fn are_pending(pending: [Pending], waiting: [List<Code>], max_distance: Int
     and every place in 0..waiting.size {
       every deletions in 0..max_distance + 1 {
         every fingerprint: Fingerprint {
-          if remainders.leaves(waiting[place], waiting[place].size, deletions, fingerprint) {
+          if not is_among(first_id + place, costly)
+              and remainders.leaves(waiting[place], waiting[place].size, deletions, fingerprint) {
             pending.has(pending_of(fingerprint, deletions == max_distance, place))
           }
         }
       }
     }
+}
+
+// Nothing is asked of a costly entry, so what held still does if there are more of them.
+proof fn more_are_costly(index: Index, costly: [EntryId]) {
+  require index.is_consistent(), index.costly.is_prefix_of(costly)
+  claim are_filed(index.parts, index.filed, costly, index.max_distance)
+  claim index.neighbors.are_of(index.filed, costly, index.max_distance)
+  claim index.max_distance == 0
+    or are_pending(index.pending, index.waiting, index.filed.size, costly, index.max_distance)
 }
 
 proof fn pending_reads_back(fingerprint: Fingerprint, is_deep: Bool, place: Size) {
@@ -62,6 +84,8 @@ proof fn one_more_is_pending(
   middle: [Pending],
   after: [Pending],
   waiting: [List<Code>],
+  first_id: Int,
+  costly: [EntryId],
   codes: [Code],
   listing: Listing,
   max_distance: Int,
@@ -70,11 +94,12 @@ proof fn one_more_is_pending(
     (listing.fingerprints[..listing.deep_start], listing.fingerprints[listing.deep_start..])
 
   require listing.is_of(codes, max_distance), waiting.size < batch_entries
-  require are_pending(before, waiting, max_distance)
+  require not listing.is_costly or is_among(first_id + waiting.size, costly)
+  require are_pending(before, waiting, first_id, costly, max_distance)
   require middle == before + shallow.map(each => pending_of(each, false, waiting.size))
   require after == middle + deep.map(each => pending_of(each, true, waiting.size))
 
-  claim are_pending(after, waiting + [codes], max_distance)
+  claim are_pending(after, waiting + [codes], first_id, costly, max_distance)
 
   prove every each in shallow {
     after.has(pending_of(each, false, waiting.size))
@@ -88,7 +113,7 @@ proof fn one_more_is_pending(
 
   prove every deletions in 0..max_distance + 1 {
     every fingerprint: Fingerprint {
-      if remainders.leaves(codes, codes.size, deletions, fingerprint) {
+      if not listing.is_costly and remainders.leaves(codes, codes.size, deletions, fingerprint) {
         after.has(pending_of(fingerprint, deletions == max_distance, waiting.size))
       }
     }
@@ -252,7 +277,7 @@ proof fn remainder_is_filed(
 
   require batch.is_of(index, stored), parts.size == shard_count
   require batch.is_filed(number, parts[number], index.parts[number], stored)
-  require 0 <= id < stored.size(), deletions <= index.max_distance
+  require 0 <= id < stored.size(), not is_among(id, index.costly), deletions <= index.max_distance
   require remainders.leaves(stored.sequences[id], stored.sequences[id].size, deletions, fingerprint)
 
   claim has_posting(parts, fingerprint, deletions == index.max_distance, id)
@@ -274,7 +299,8 @@ proof fn batch_is_filed(index: Index, batch: Batch, parts: [Part], stored: Entri
     batch.is_filed(number, parts[number], index.parts[number], stored)
   }
 
-  claim are_valid(parts, stored.size()) and are_filed(parts, stored.sequences, index.max_distance)
+  claim are_valid(parts, stored.size())
+    and are_filed(parts, stored.sequences, index.costly, index.max_distance)
   claim every part in parts { part.has_true_pairs(stored) }
   claim every part in parts {
     not index.neighbors.is_kept
@@ -285,12 +311,13 @@ proof fn batch_is_filed(index: Index, batch: Batch, parts: [Part], stored: Entri
   prove every id in 0..stored.size() {
     every deletions in 0..index.max_distance + 1 {
       every fingerprint: Fingerprint {
-        if remainders.leaves(
-          stored.sequences[id],
-          stored.sequences[id].size,
-          deletions,
-          fingerprint,
-        ) {
+        if not is_among(id, index.costly)
+            and remainders.leaves(
+              stored.sequences[id],
+              stored.sequences[id].size,
+              deletions,
+              fingerprint,
+            ) {
           has_posting(parts, fingerprint, deletions == index.max_distance, id)
         }
       }
@@ -300,15 +327,30 @@ proof fn batch_is_filed(index: Index, batch: Batch, parts: [Part], stored: Entri
   }
 }
 
+proof fn same_shards(
+  before: [Part],
+  after: [Part],
+  filed: [List<Code>],
+  costly: [EntryId],
+  max_distance: Int,
+) {
+  require are_valid(before, filed.size), are_filed(before, filed, costly, max_distance)
+  require after.size == before.size
+  require every at in 0..after.size { identical(after[at].shard, before[at].shard) }
+  claim are_valid(after, filed.size) and are_filed(after, filed, costly, max_distance)
+}
+
 proof fn is_filed_under(
   parts: [Part],
   filed: [List<Code>],
+  costly: [EntryId],
   max_distance: Int,
   id: Int,
   deletions: Int,
   fingerprint: Fingerprint,
 ) {
-  require are_filed(parts, filed, max_distance), 0 <= id < filed.size, deletions <= max_distance
+  require are_filed(parts, filed, costly, max_distance), deletions <= max_distance
+  require 0 <= id < filed.size, not is_among(id, costly)
   require remainders.leaves(filed[id], filed[id].size, deletions, fingerprint)
   claim has_posting(parts, fingerprint, deletions == max_distance, id)
 }
@@ -318,13 +360,15 @@ proof fn new_entry_is_linked(
   known: Neighbors,
   stored: Entries,
   first_id: Int,
+  costly: [EntryId],
   max_distance: Int,
   a: Int,
   b: Int,
 ) {
   spec all = stored.sequences
 
-  require are_filed(parts, all, max_distance), 0 <= b < a, first_id <= a < all.size
+  require are_filed(parts, all, costly, max_distance), 0 <= b < a, first_id <= a < all.size
+  require not is_among(a, costly), not is_among(b, costly)
   require distance.between(all[a], all[b]) <= max_distance
   require every part in parts {
     part.has_all_pairs(first_id, max_distance, stored) and part.is_linked_in(known)
@@ -347,7 +391,7 @@ proof fn batch_is_linked(
 ) {
   spec all = stored.sequences
 
-  require batch.is_of(index, stored), are_filed(parts, all, index.max_distance)
+  require batch.is_of(index, stored), are_filed(parts, all, index.costly, index.max_distance)
   require if known.is_kept {
     index.neighbors.is_kept
       and grown.keeps_links(index.neighbors)
@@ -359,18 +403,22 @@ proof fn batch_is_linked(
       }
   }
 
-  claim known.are_of(all, index.max_distance)
+  claim known.are_of(all, index.costly, index.max_distance)
 
   prove every a in 0..all.size {
     every b in 0..a {
       not known.is_kept
+        or is_among(a, index.costly)
+        or is_among(b, index.costly)
         or distance.between(all[a], all[b]) > index.max_distance
         or known.are_linked(a, b)
     }
   } by {
     // Two older entries were linked already.
     if a >= index.filed.size {
-      new_entry_is_linked(parts, known, stored, index.filed.size, index.max_distance, a, b)
+      new_entry_is_linked(
+        parts, known, stored, index.filed.size, index.costly, index.max_distance, a, b,
+      )
     }
   }
 }
@@ -419,9 +467,10 @@ proof fn near_entry_is_probed(
   deep_start: Int,
   id: Int,
 ) {
-  require index.has_sizes(), are_filed(index.parts, index.filed, index.max_distance)
+  require index.has_sizes(), are_filed(index.parts, index.filed, index.costly, index.max_distance)
   require limit <= index.max_distance,
     0 <= id < index.filed.size,
+    not is_among(id, index.costly),
     distance.between(query, index.filed[id]) <= limit
   require fewest == min(limit - max(index.sizes.longest - query.size, 0), query.size),
     0 <= listed_start <= listed.size
@@ -443,7 +492,15 @@ proof fn near_entry_is_probed(
   prove index.sequences()[id] == entry and index.sizes.shortest <= entry.size <= index.sizes.longest
   size = max(max(query.size, entry.size) - limit, 0)
   shared = remainders.shared_fingerprint(query, entry, limit)
-  is_filed_under(index.parts, index.filed, index.max_distance, id, entry.size - size, shared)
+  is_filed_under(
+    index.parts,
+    index.filed,
+    index.costly,
+    index.max_distance,
+    id,
+    entry.size - size,
+    shared,
+  )
   is_largest = limit == index.max_distance
   if limit > query.size and size == 0 {
     prove index.meets(probes[deep_start], true, is_largest, id)
