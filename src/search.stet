@@ -41,7 +41,6 @@ pub fn hits(filed: Index, stored: Entries, query: Query, limit: Int) -> List<Hit
 
   costly = filed.costly_near(query.codes.size, limit)
   if not costly.is_empty() { stored.measure(query, costly, limit, edit found) }
-  prove every id in filed.costly { stored.is_covered(id, found, query.codes, limit) }
 
   if not add_neighbors(filed, stored, query, limit, costly, edit found) {
     add_searched(filed, stored, query, limit, edit found)
