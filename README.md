@@ -74,7 +74,8 @@ A costly entry takes 4 bytes a symbol to keep, and costs time instead. If a quer
 the lookup's distance of the range from the shortest costly entry to the longest, the lookup
 measures each of them. That's quick unless the distance is large too, and at worst takes time in
 proportion to the size times the distance. Other lookups, such as those of ordinary words, skip
-them all. A costly entry's symbols do count toward the 254 below.
+them all: the speller below is as fast with 300 entries of 1,000 to 60,000 letters after its words
+(`tmp/jobs pasted`).
 
 The package sets no limit on the number of entries, so limit how many strangers supply. Its hashes
 are fixed, and 100,000 entries that were chosen to collide took 4.5 s to add, where others took
@@ -85,7 +86,9 @@ that would be more work than measuring every entry, as it is for a very long que
 every entry instead.
 
 - **It's fastest** at distances up to 2, with entries of up to 16 symbols, and no more than 254
-  different symbols. Other entries are measured one at a time.
+  different symbols. Other entries are measured one at a time. The first 254 symbols to be added are
+  the fast ones, even if a costly entry brought them. Words took four times as long to look up when
+  3,000 other symbols came before any of their letters, but were no slower when those came after.
 - **A query that's an entry** usually needs no search, in a dictionary where few entries are near
   each other, as with barcodes.
 - **Adding to a large dictionary uses up to four cores.** `STET_CORES=1` keeps it to one, and the
@@ -120,7 +123,7 @@ bench/unusual.stet times other loads, such as tiny dictionaries, long entries an
 ## What's proved
 
 These hold for every dictionary of bytes, Chars, Ints or Texts, and for one sample variant, whatever
-its size and however its entries are stored. The claims are at the top of each function in
+its size, and for every entry, costly or not. The claims are at the top of each function in
 didyoumean.stet, and your own proofs can rest on them.
 
 - A lookup misses no entry that's within the distance that it asks for.
@@ -166,4 +169,5 @@ don't come sooner is only tested, with up to a million entries.
 - That one entry takes no more than about 2 MB to keep and 10 MB to add, and which ones are costly.
 - The wording of the two failures.
 - Whatever only affects speed: that fingerprints seldom collide, that a search meets few needless
-  entries, and that neighbors are remembered at all. The figures above are measured.
+  entries, that a word's lookup skips the costly ones, and that neighbors are remembered at all. The
+  figures above are measured.
