@@ -18,8 +18,18 @@ None.
    symbol. Room that a large dictionary takes as a whole when it grows isn't counted.
 9. Rules 1 to 6 hold whether the entries are short, long or a mix, and no entry is refused for what
    it costs.
+10. After any adds, removals and changes of frequency, a lookup returns exactly what measuring the
+    query against every present entry would. The size, the list, the frequencies and the entries by
+    id all agree on which entries those are.
+11. Removing an entry, or setting its frequency, never loses or changes another.
+12. An id never comes to mean a different entry. An entry's id never changes, and no id is given out
+    twice, even after the dictionary has been emptied.
+13. Removed entries don't pile up. While entries come and go, memory and the average lookup's time
+    stay within about three times those of a new dictionary of the same entries. Beyond that, it may
+    keep a few megabytes, 16 bytes for each id ever given out, and the symbols that it has seen.
 
 ## Other rules
 - The empty sequence is an entry and a query like any other.
 - An entry with a frequency of 0 is still suggested.
 - An entry that's added again keeps its place among those that were added earlier and later.
+- An entry whose frequency is set keeps that place too.
