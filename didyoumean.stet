@@ -30,6 +30,9 @@ pub type Distance = Int where it >= 0
 // How common an entry is, in any unit.
 pub type Frequency = Int where it >= 0
 
+// An entry, as it's read back.
+pub data Entry<Symbol: Owned> { sequence: List<Symbol>, frequency: Frequency, id: Size }
+
 // An entry that a lookup found. Its id is the number of entries that were added before it, so it
 // can be the index of your own data about that entry.
 pub data Match<Symbol: Owned> {
@@ -59,14 +62,14 @@ FrequencyOverflow is Shown {
 pub type Dictionary<Symbol: Key + Copy + Owned> {
   pub readonly max_distance: Distance,
   alphabet: Alphabet<Symbol>,
-  entries: Entries,
+  stored: Entries,
   index: Index,
 
   // This predicts whether the next add will be of a new entry too.
   last_add_was_new: Bool = false,
 }
-  claim every codes in @entries.sequences { @alphabet.knows(codes) }
-  claim @index.is_of(@entries.sequences) and @index.max_distance == @max_distance
+  claim every codes in @stored.sequences { @alphabet.knows(codes) }
+  claim @index.is_of(@stored.sequences) and @index.max_distance == @max_distance
 
 // Makes an empty dictionary, whose lookups may ask for up to `max_distance` edits.
 //
@@ -80,13 +83,13 @@ pub fn Dictionary.new(max_distance: Distance) -> Dictionary<Symbol> {
   Dictionary {
     max_distance,
     alphabet: Alphabet.new(),
-    entries: Entries.new(),
+    stored: Entries.new(),
     index: Index.new(max_distance),
   }
 }
 
 // Returns the number of entries.
-pub fn Dictionary.size(self) -> Size { @entries.size() }
+pub fn Dictionary.size(self) -> Size { @stored.size() }
 
 // Returns the frequency of exactly this sequence, or none if it isn't an entry.
 pub fn Dictionary.frequency(self, sequence: [Symbol]) -> Frequency? {
@@ -98,7 +101,18 @@ pub fn Dictionary.frequency(self, sequence: [Symbol]) -> Frequency? {
   }
 
   query = @query(sequence)
-  @entries.frequency(try @entries.id_of(query))
+  @stored.frequency(try @stored.id_of(query))
+}
+
+// Returns the entry that has this id, or none if no entry does.
+pub fn Dictionary.entry(self, id: Int) -> Entry<Symbol>? {
+  if 0 <= id < @size() { @read_back(id) } else { none }
+}
+
+// Returns all the entries, lowest id first. Adding them to a new dictionary in this order keeps the
+// order of its suggestions.
+pub fn Dictionary.entries(self) -> List<Entry<Symbol>> {
+  List.filled_by(@size(), id => @read_back(id))
 }
 
 // Adds an entry, and returns its id. If the sequence is already an entry, that one keeps its id,
@@ -141,16 +155,16 @@ pub fn Dictionary.add(edit self, sequence: [Symbol], frequency: Frequency) -> ig
   // This work is done while `id_of` would only be waiting for memory.
   is_early = @last_add_was_new and not has_new_symbol and @index.is_quick_to_list(sequence.size)
   early = if is_early { @index.list(query.codes) } else { none }
-  if @entries.id_of(query) is some(id) {
-    sum = @entries.frequency(id).checked_add(frequency) else fail FrequencyOverflow {}
-    @entries.set_frequency(id, sum)
+  if @stored.id_of(query) is some(id) {
+    sum = @stored.frequency(id).checked_add(frequency) else fail FrequencyOverflow {}
+    @stored.set_frequency(id, sum)
     @last_add_was_new = false
     return id
   }
 
   if has_new_symbol {
     @alphabet.extend(sequence)
-    prove every codes in @entries.sequences {
+    prove every codes in @stored.sequences {
       @alphabet.knows(codes) and @alphabet.symbols_of(codes) == (old @alphabet).symbols_of(codes)
     }
 
@@ -160,9 +174,22 @@ pub fn Dictionary.add(edit self, sequence: [Symbol], frequency: Frequency) -> ig
 
   proof codes_compare_alike(@alphabet, sequence, query.codes, query.codes)
   @last_add_was_new = true
-  id = @entries.add(query, frequency)
-  @index.add(@entries, early else @index.list(query.codes))
+  id = @stored.add(query, frequency)
+  @index.add(@stored, early else @index.list(query.codes))
   id
+}
+
+// Gives an entry this frequency, and returns the one that it had. If the sequence isn't an entry,
+// it returns none and adds nothing.
+pub fn Dictionary.set_frequency(
+  edit self,
+  sequence: [Symbol],
+  frequency: Frequency,
+) -> ignorable Frequency? {
+  id = try @stored.id_of(@query(sequence))
+  replaced = @stored.frequency(id)
+  @stored.set_frequency(id, frequency)
+  replaced
 }
 
 // Returns every entry that's within `max_distance` edits of the query. Nearer ones come first, then
@@ -209,16 +236,16 @@ pub fn Dictionary.lookup(self, query: [Symbol], max_distance: Distance) -> List<
 
   encoded = @query(query)
   proof codes_stand_for_symbols(self, query, encoded.codes)
-  hits = search.hits(@index, @entries, encoded, max_distance)
+  hits = search.hits(@index, @stored, encoded, max_distance)
   matches = @matches(hits)
   prove every later in 0..hits.size {
     every earlier in 0..later { matches[earlier].sequence != matches[later].sequence }
   } by {
-    ranking.order_is_transitive(hits, @entries, earlier, later)
+    ranking.order_is_transitive(hits, @stored, earlier, later)
     alphabet.symbols_differ(
       @alphabet,
-      @entries.sequences[hits[earlier].id],
-      @entries.sequences[hits[later].id],
+      @stored.sequences[hits[earlier].id],
+      @stored.sequences[hits[later].id],
     )
   }
 
@@ -226,28 +253,34 @@ pub fn Dictionary.lookup(self, query: [Symbol], max_distance: Distance) -> List<
 }
 
 simd fn Dictionary.matches(self, hits: [Hit]) -> List<Match<Symbol>> {
-  proved require ranking.are_stored(hits, @entries)
+  proved require ranking.are_stored(hits, @stored)
   claim result.size == hits.size and every at in 0..hits.size { @is_match_of(result[at], hits[at]) }
 
   hits.map(hit => Match {
     sequence: @decode(hit.id),
     distance: hit.distance,
-    frequency: @entries.frequency(hit.id),
+    frequency: @stored.frequency(hit.id),
     id: hit.id,
   })
+}
+
+fn Dictionary.read_back(self, id: Size) -> Entry<Symbol> {
+  proved require id < @size()
+
+  Entry { sequence: @decode(id), frequency: @stored.frequency(id), id }
 }
 
 fn Dictionary.query(self, sequence: [Symbol]) -> Query {
   claim @alphabet.encodes(sequence, result.codes)
 
-  @entries.query(@alphabet.encode(sequence))
+  @stored.query(@alphabet.encode(sequence))
 }
 
 inline fn Dictionary.decode(self, id: Int) -> List<Symbol> {
   proved require 0 <= id < @size()
   claim result == @sequence_at(id)
 
-  @entries.map_codes(id, code => copy @alphabet.symbol(code))
+  @stored.map_codes(id, code => copy @alphabet.symbol(code))
 }
 
 // The claims above are written in terms of these definitions.
@@ -256,14 +289,14 @@ inline fn Dictionary.decode(self, id: Int) -> List<Symbol> {
 pub spec fn Dictionary.sequence_at(self, id: Int) -> [Symbol] {
   require 0 <= id < @size()
 
-  @alphabet.symbols_of(@entries.sequences[id])
+  @alphabet.symbols_of(@stored.sequences[id])
 }
 
 // The frequency of the entry that has this id.
 pub spec fn Dictionary.frequency_at(self, id: Int) -> Int {
   require 0 <= id < @size()
 
-  @entries.frequency(id)
+  @stored.frequency(id)
 }
 
 // Whether a match tells the truth about one of the entries.

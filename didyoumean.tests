@@ -16,7 +16,7 @@ fn dictionary_of(max_distance: Distance, entries: [(Str, Int)]) -> Dictionary<u8
       :all_but_last => at == entries.size - 2
     }
 
-    if is_batch_over { index.file_now(edit dictionary.index, dictionary.entries) }
+    if is_batch_over { index.file_now(edit dictionary.index, dictionary.stored) }
   }
 
   dictionary
@@ -78,6 +78,30 @@ test "a frequency that would overflow is refused, and changes nothing" {
   expect "{FrequencyOverflow {}}" == "the entry's total frequency would be too large for an Int"
 }
 
+test "a frequency can be set higher or lower, and ranks its entry at once" {
+  var dictionary = dictionary_of(2, [("cat", 5), ("cot", 5), ("cut", Int.max_value())])
+  expect dictionary.add("cut", 1) fails FrequencyOverflow {}
+  expect dictionary.set_frequency("cut", 0) == Int.max_value()
+  expect suggest(dictionary, "cxt", 2) == ["cat", "cot", "cut"]
+  expect dictionary.lookup("cxt", 2).all(found => found.distance == 1)
+  expect dictionary.add("cut", 6) == 2
+  expect suggest(dictionary, "cxt", 2) == ["cut", "cat", "cot"]
+  expect dictionary.set_frequency("cit", 9) is none
+  expect dictionary.size() == 3
+  expect dictionary.set_frequency("cot", 7) == 5
+  expect suggest(dictionary, "cxt", 2) == ["cot", "cut", "cat"]
+}
+
+test "entries are read back by id, and as a list" {
+  words = ["stash", "", "abcdefghij".repeat(100)]
+  dictionary = dictionary_of(2, [(words[0], 0), (words[1], 7), (words[2], 14)])
+  expected =
+    List.filled_by(3, id => Entry { sequence: copy words[id].bytes, frequency: 7 * id, id })
+  expect dictionary.entries() == expected
+  for entry in expected { expect dictionary.entry(entry.id) == entry }
+  expect dictionary.entry(each(3, -1, 1 << 32, Int.min_value(), Int.max_value())) is none
+}
+
 test "the empty sequence is an entry and a query like any other" {
   expect suggest(dictionary_of(2, []), "", 2) == []
   dictionary = dictionary_of(2, [("abc", 1), ("ab", 1), ("", 1)])
@@ -117,7 +141,7 @@ test "lookups agree with a plain list wherever the batches end" (
         expect dictionary.add(sequence, frequency) == model.add(edit entries, sequence, frequency)
         queries.push(sequence)
       }
-      :file => index.file_now(edit dictionary.index, dictionary.entries)
+      :file => index.file_now(edit dictionary.index, dictionary.stored)
       :look_up(word) => queries.push(word.map(letter => u8(letter)))
     }
   }

@@ -32,7 +32,7 @@ proof fn codes_stand_for_symbols<Symbol: Key + Copy + Owned>(
   query: [Symbol],
   codes: [Code],
 ) {
-  spec stored = dictionary.entries.sequences
+  spec stored = dictionary.stored.sequences
 
   require dictionary.alphabet.encodes(query, codes)
 
