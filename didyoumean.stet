@@ -89,7 +89,7 @@ pub fn Dictionary.new(max_distance: Distance) -> Dictionary<Symbol> {
 }
 
 // Returns the number of entries.
-pub fn Dictionary.size(self) -> Size { @stored.size() }
+pub fn Dictionary.size(self) -> Size { @stored.present_count() }
 
 // Returns the frequency of exactly this sequence, or none if it isn't an entry.
 pub fn Dictionary.frequency(self, sequence: [Symbol]) -> Frequency? {
@@ -106,13 +106,13 @@ pub fn Dictionary.frequency(self, sequence: [Symbol]) -> Frequency? {
 
 // Returns the entry that has this id, or none if no entry does.
 pub fn Dictionary.entry(self, id: Int) -> Entry<Symbol>? {
-  if 0 <= id < @size() { @read_back(id) } else { none }
+  if @stored.is_present(id) { @read_back(id) } else { none }
 }
 
 // Returns all the entries, lowest id first. Adding them to a new dictionary in this order keeps the
 // order of its suggestions.
 pub fn Dictionary.entries(self) -> List<Entry<Symbol>> {
-  List.filled_by(@size(), id => @read_back(id))
+  @stored.present().map(id => @read_back(id))
 }
 
 // Adds an entry, and returns its id. If the sequence is already an entry, that one keeps its id,
@@ -176,6 +176,14 @@ pub fn Dictionary.add(edit self, sequence: [Symbol], frequency: Frequency) -> ig
   @last_add_was_new = true
   id = @stored.add(query, frequency)
   @index.add(@stored, early else @index.list(query.codes))
+  id
+}
+
+// Removes an entry, and returns the id that it had, which is never given out again. If the sequence
+// isn't an entry, it returns none and changes nothing.
+pub fn Dictionary.remove(edit self, sequence: [Symbol]) -> ignorable Size? {
+  id = try @stored.id_of(@query(sequence))
+  @stored.remove(id)
   id
 }
 
@@ -265,7 +273,7 @@ simd fn Dictionary.matches(self, hits: [Hit]) -> List<Match<Symbol>> {
 }
 
 fn Dictionary.read_back(self, id: Size) -> Entry<Symbol> {
-  proved require id < @size()
+  proved require id < @stored.size()
 
   Entry { sequence: @decode(id), frequency: @stored.frequency(id), id }
 }
@@ -277,7 +285,7 @@ fn Dictionary.query(self, sequence: [Symbol]) -> Query {
 }
 
 inline fn Dictionary.decode(self, id: Int) -> List<Symbol> {
-  proved require 0 <= id < @size()
+  proved require 0 <= id < @stored.size()
   claim result == @sequence_at(id)
 
   @stored.map_codes(id, code => copy @alphabet.symbol(code))

@@ -102,6 +102,53 @@ test "entries are read back by id, and as a list" {
   expect dictionary.entry(each(3, -1, 1 << 32, Int.min_value(), Int.max_value())) is none
 }
 
+// Returns each match's id and distance.
+fn ids_near(dictionary: Dictionary<u8>, query: Str) -> List<(Int, Int)> {
+  dictionary.lookup(query, 2).map(found => (found.id, found.distance))
+}
+
+test "a removed entry isn't suggested, counted or read back" {
+  var dictionary = dictionary_of(2, [("status", 90), ("stash", 12), ("start", 40)])
+  expect dictionary.remove("status") == 0
+  expect dictionary.remove("status") is none
+  expect dictionary.remove("stat") is none
+  expect dictionary.size() == 2 and dictionary.frequency("status") is none
+  expect suggest(dictionary, "stats", 2) == ["start", "stash"]
+  expect ids_near(dictionary, "stats") == [(2, 2), (1, 2)]
+  expect dictionary.entry(1) == Entry { sequence: copy "stash".bytes, frequency: 12, id: 1 }
+  expect dictionary.entry(each(0, 3, -1)) is none
+}
+
+test "a sequence that's removed and added again is a new entry, which counts as added last" {
+  var dictionary = dictionary_of(2, [("status", 90), ("stash", 12), ("start", 40)])
+  dictionary.remove("status")
+  expect dictionary.add("status", 12) == 3
+  expect dictionary.frequency("status") == 12 and dictionary.entry(0) is none
+  expect dictionary.set_frequency("start", 12) == 40
+  expect suggest(dictionary, "stat", 2) == ["start", "stash", "status"]
+  expect ids_near(dictionary, "stat") == [(2, 1), (1, 2), (3, 2)]
+  expect dictionary.entries().map(entry => (entry.sequence.utf8_lossy(), entry.frequency, entry.id))
+    == [("stash", 12, 1), ("start", 12, 2), ("status", 12, 3)]
+
+  var restored = Dictionary<u8>.new(2)
+  for entry in dictionary.entries() { restored.add(entry.sequence, entry.frequency) }
+  expect suggest(restored, "stat", 2) == ["start", "stash", "status"]
+  expect ids_near(restored, "stat") == [(1, 1), (0, 2), (2, 2)]
+}
+
+test "the empty sequence and costly entries are removed like any other" {
+  long = "abcdefghij".repeat(6600)
+  var dictionary = dictionary_of(2, [("", 1), (long, 1), (long[..65_999], 1)])
+  expect dictionary.set_frequency(each("", long), 4) == 1
+  expect dictionary.remove(long) == 1
+  expect ids_near(dictionary, long) == [(2, 1)]
+  expect dictionary.remove("") == 0
+  expect ids_near(dictionary, "a") == []
+  expect dictionary.remove(long[..65_999]) == 2
+  expect dictionary.size() == 0 and dictionary.entries() == []
+  expect dictionary.add("a", 1) == 3
+}
+
 test "the empty sequence is an entry and a query like any other" {
   expect suggest(dictionary_of(2, []), "", 2) == []
   dictionary = dictionary_of(2, [("abc", 1), ("ab", 1), ("", 1)])
@@ -126,7 +173,7 @@ test "a query that's far longer than any entry is answered at once" {
 type Letter = u8 where it < 3
 type Word = List<Letter> where it.size <= 5
 type Small = Int where 0 <= it <= 4
-type Step = add(Word, Small) | file | look_up(Word)
+type Step = add(Word, Small) | remove(Small) | file | look_up(Word)
 
 test "lookups agree with a plain list wherever the batches end" (
   max_distance: Small,
@@ -140,6 +187,9 @@ test "lookups agree with a plain list wherever the batches end" (
         sequence = word.map(letter => u8(letter))
         expect dictionary.add(sequence, frequency) == model.add(edit entries, sequence, frequency)
         queries.push(sequence)
+      }
+      :remove(age) => if queries.get(queries.size - 1 - age) is some(sequence) {
+        expect dictionary.remove(sequence) == model.remove(edit entries, sequence)
       }
       :file => index.file_now(edit dictionary.index, dictionary.stored)
       :look_up(word) => queries.push(word.map(letter => u8(letter)))

@@ -1,4 +1,6 @@
 // Stores each entry's codes and frequency, and finds an entry by its codes.
+//
+// A removed entry keeps its record and its EntryId, and is only marked. The others are *present*.
 
 part proofs/entries
 
@@ -21,7 +23,10 @@ pub type Entries {
   records: List<Record> = [],
   long_codes: List<Code> = [],
 
-  // Each entry is filed under the hash of its codes.
+  is_removed: List<Bool> = [],
+  pub readonly removed_count: Size = 0,
+
+  // Each present entry is filed under the hash of its codes.
   table: Shard = Shard.new(),
 
   // Each entry's codes, for proofs.
@@ -50,7 +55,25 @@ pub fn Entries.new() -> Entries {
   Entries {}
 }
 
+// This counts the removed entries too.
 pub fn Entries.size(self) -> Size { @records.size }
+
+pub fn Entries.present_count(self) -> Size { @records.size - @removed_count }
+
+// While nothing is removed, this doesn't have to wait for memory.
+pub fn Entries.is_present(self, id: Int) -> Bool {
+  0 <= id < @size() and (@removed_count == 0 or not @is_removed[id])
+}
+
+// Returns the present entries, in order.
+pub fn Entries.present(self) -> List<EntryId> {
+  var ids = List<EntryId>()
+  for id in 0..@size() {
+    if @is_present(id) { ids.push(EntryId(id)) }
+  }
+
+  ids
+}
 
 pub fn Entries.frequency(self, id: Int) -> Frequency {
   proved require 0 <= id < @size()
@@ -262,8 +285,9 @@ pub simd fn Entries.find(self, query: Query, prefetch: fn(EntryId)) -> EntryId? 
 }
 
 inline fn Entries.is_same(self, id: EntryId, query: Query) -> Bool {
-  claim result == (@sequences[id] == query.codes)
+  claim result == (@is_present(id) and @sequences[id] == query.codes)
 
+  if not @is_present(id) { return false }
   stored = @bytes(id)
   proof reads_stored(stored, @long_codes, @sequences[id])
   proof compares_truly(stored, @long_codes, @sequences[id], query)
@@ -290,11 +314,19 @@ pub fn Entries.add(edit self, sequence: Query, frequency: Frequency) -> EntryId 
   }
 
   @records.push(Record { bytes, frequency })
+  @is_removed.push(false)
   @sequences = proof_only(@sequences + [sequence.codes])
   @table.reserve(@records.size, id) catch _ { limits.too_large() }
   @table.add(@table.place(sequence.hash, 0, id)) catch _ { limits.too_large() }
   prove @table.has(sequence.hash, false, id) and sequence.hash == hash_of(bytes, sequence.codes)
   id
+}
+
+pub fn Entries.remove(edit self, id: EntryId) {
+  proved require @is_present(id)
+
+  @is_removed[id] = true
+  @removed_count += 1
 }
 
 fn store_long(codes: [Code], edit long_codes: List<Code>) -> Packed {

@@ -12,7 +12,7 @@ import ./shard { EntryId }
 const base_budget = 4096
 const entry_budget = 4
 
-// Returns each entry that's within the limit, once, in a lookup's order.
+// Returns each present entry that's within the limit, once, in a lookup's order.
 pub fn hits(filed: Index, stored: Entries, query: Query, limit: Int) -> List<Hit> {
   proved require filed.is_of(stored.sequences), 0 <= limit <= filed.max_distance
   claim are_exact(result, stored, query, limit) and ranking.is_ranked(result, stored)
@@ -46,6 +46,7 @@ pub fn hits(filed: Index, stored: Entries, query: Query, limit: Int) -> List<Hit
     add_searched(filed, stored, query, limit, edit found)
   }
 
+  if stored.removed_count > 0 { found.retain(hit => stored.is_present(hit.id)) }
   prove are_exact(found, stored, query, limit)
   ranking.rank(edit found, stored)
   found

@@ -1,5 +1,5 @@
-// Slow, plain versions that the tests compare the package with. They're written from SPEC.md, and
-// call nothing of the package's.
+// Slow, plain versions that the tests compare the package with. They're written from SPEC.md and
+// NOTES.md, and call nothing of the package's.
 
 // Optimal string alignment distance, by filling in the whole table.
 pub fn distance<Symbol: Equal>(a: [Symbol], b: [Symbol]) -> Int {
@@ -43,7 +43,12 @@ pub fn remainders(sequence: [u32], max_deletions: Int) -> Set<List<u32>> {
   all
 }
 
-pub data Entry<Symbol: Owned> { sequence: List<Symbol>, frequency: Int }
+// A removed entry stays in its list, so an entry's id is where it is.
+pub data Entry<Symbol: Owned> { sequence: List<Symbol>, frequency: Int, is_present: Bool = true }
+
+pub fn id_of<Symbol: Equal + Owned>(entries: [Entry<Symbol>], sequence: [Symbol]) -> Int? {
+  entries.find_where(entry => entry.is_present and entry.sequence == sequence)
+}
 
 // Adds an entry to a plain list, and returns where it is.
 pub fn add<Symbol: Equal + Copy + Owned>(
@@ -51,21 +56,34 @@ pub fn add<Symbol: Equal + Copy + Owned>(
   sequence: [Symbol],
   frequency: Int,
 ) -> Int {
-  for at, edit entry in entries {
-    if entry.sequence == sequence {
-      entry.frequency += frequency
-      return at
-    }
+  if id_of(entries, sequence) is some(at) {
+    entries[at].frequency += frequency
+    return at
   }
 
   entries.push(Entry { sequence, frequency })
   entries.size - 1
 }
 
+pub fn remove<Symbol: Equal + Owned>(edit entries: [Entry<Symbol>], sequence: [Symbol]) -> Int? {
+  at = try id_of(entries, sequence)
+  entries[at].is_present = false
+  at
+}
+
+pub fn set_frequency<Symbol: Equal + Owned>(
+  edit entries: [Entry<Symbol>],
+  sequence: [Symbol],
+  frequency: Int,
+) -> Int? {
+  at = try id_of(entries, sequence)
+  replace(edit entries[at].frequency, frequency)
+}
+
 // A match's sequence, distance, frequency and position.
 pub type Row<Symbol> = (List<Symbol>, Int, Int, Int)
 
-// Measures the query against every entry.
+// Measures the query against every present entry.
 pub fn lookup<Symbol: Equal + Copy + Owned>(
   entries: [Entry<Symbol>],
   query: [Symbol],
@@ -73,6 +91,7 @@ pub fn lookup<Symbol: Equal + Copy + Owned>(
 ) -> List<Row<Symbol>> {
   var found = List<Row<Symbol>>()
   for at, entry in entries {
+    if not entry.is_present { continue }
     edits = distance(query, entry.sequence)
     if edits <= limit { found.push((entry.sequence, edits, entry.frequency, at)) }
   }
