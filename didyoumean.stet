@@ -17,11 +17,14 @@ part src/proofs/dictionary
 import ./src/alphabet { Alphabet }
 import ./src/distance
 import ./src/entries { Entries, Hit, Query }
+import ./src/ids { Ids }
 import ./src/index { Index }
 import ./src/limits
 import ./src/ranking
+import ./src/rebuilding
 import ./src/remainders { Code }
 import ./src/search
+import ./src/shard { EntryId }
 
 // A number of edits. An insertion, a deletion, a substitution and a swap of two adjacent symbols
 // are one edit each, and no symbol is edited twice (optimal string alignment).
@@ -33,8 +36,8 @@ pub type Frequency = Int where it >= 0
 // An entry, as it's read back.
 pub data Entry<Symbol: Owned> { sequence: List<Symbol>, frequency: Frequency, id: Size }
 
-// An entry that a lookup found. Its id is the number of entries that were added before it, so it
-// can be the index of your own data about that entry.
+// An entry that a lookup found. Its id is the number of ids that were given out before it. That
+// never changes or comes to mean another entry, so it can be the key of your own data.
 pub data Match<Symbol: Owned> {
   sequence: List<Symbol>,
   distance: Distance,
@@ -64,6 +67,7 @@ pub type Dictionary<Symbol: Key + Copy + Owned> {
   alphabet: Alphabet<Symbol>,
   stored: Entries,
   index: Index,
+  ids: Ids,
 
   // This predicts whether the next add will be of a new entry too.
   last_add_was_new: Bool = false,
@@ -85,6 +89,7 @@ pub fn Dictionary.new(max_distance: Distance) -> Dictionary<Symbol> {
     alphabet: Alphabet.new(),
     stored: Entries.new(),
     index: Index.new(max_distance),
+    ids: Ids.new(),
   }
 }
 
@@ -106,13 +111,14 @@ pub fn Dictionary.frequency(self, sequence: [Symbol]) -> Frequency? {
 
 // Returns the entry that has this id, or none if no entry does.
 pub fn Dictionary.entry(self, id: Int) -> Entry<Symbol>? {
-  if @stored.is_present(id) { @read_back(id) } else { none }
+  position = try @ids.position_of(id)
+  if @stored.is_present(position) { @read_back(position) } else { none }
 }
 
 // Returns all the entries, lowest id first. Adding them to a new dictionary in this order keeps the
 // order of its suggestions.
 pub fn Dictionary.entries(self) -> List<Entry<Symbol>> {
-  @stored.present().map(id => @read_back(id))
+  @stored.present().map(position => @read_back(position))
 }
 
 // Adds an entry, and returns its id. If the sequence is already an entry, that one keeps its id,
@@ -155,11 +161,11 @@ pub fn Dictionary.add(edit self, sequence: [Symbol], frequency: Frequency) -> ig
   // This work is done while `id_of` would only be waiting for memory.
   is_early = @last_add_was_new and not has_new_symbol and @index.is_quick_to_list(sequence.size)
   early = if is_early { @index.list(query.codes) } else { none }
-  if @stored.id_of(query) is some(id) {
-    sum = @stored.frequency(id).checked_add(frequency) else fail FrequencyOverflow {}
-    @stored.set_frequency(id, sum)
+  if @stored.id_of(query) is some(position) {
+    sum = @stored.frequency(position).checked_add(frequency) else fail FrequencyOverflow {}
+    @stored.set_frequency(position, sum)
     @last_add_was_new = false
-    return id
+    return @ids.id_at(position)
   }
 
   if has_new_symbol {
@@ -174,17 +180,29 @@ pub fn Dictionary.add(edit self, sequence: [Symbol], frequency: Frequency) -> ig
 
   proof codes_compare_alike(@alphabet, sequence, query.codes, query.codes)
   @last_add_was_new = true
-  id = @stored.add(query, frequency)
+  position = @stored.add(query, frequency)
   @index.add(@stored, early else @index.list(query.codes))
-  id
+  @ids.id_at(position)
 }
 
 // Removes an entry, and returns the id that it had, which is never given out again. If the sequence
 // isn't an entry, it returns none and changes nothing.
+//
+// An occasional removal takes as long as building the dictionary.
 pub fn Dictionary.remove(edit self, sequence: [Symbol]) -> ignorable Size? {
-  id = try @stored.id_of(@query(sequence))
-  @stored.remove(id)
+  query = @query(sequence)
+  position = try @stored.id_of(query)
+  id = @ids.id_at(position)
+  @stored.remove(position)
+  @index.remove(@stored, position, @index.list(query.codes))
+  if rebuilding.is_due(@stored, @index) { @rebuild() }
   id
+}
+
+fn Dictionary.rebuild(edit self) {
+  count = @stored.size()
+  kept = rebuilding.rebuild(edit @stored, edit @index)
+  @ids.keep(kept, count)
 }
 
 // Gives an entry this frequency, and returns the one that it had. If the sequence isn't an entry,
@@ -194,9 +212,9 @@ pub fn Dictionary.set_frequency(
   sequence: [Symbol],
   frequency: Frequency,
 ) -> ignorable Frequency? {
-  id = try @stored.id_of(@query(sequence))
-  replaced = @stored.frequency(id)
-  @stored.set_frequency(id, frequency)
+  position = try @stored.id_of(@query(sequence))
+  replaced = @stored.frequency(position)
+  @stored.set_frequency(position, frequency)
   replaced
 }
 
@@ -268,14 +286,18 @@ simd fn Dictionary.matches(self, hits: [Hit]) -> List<Match<Symbol>> {
     sequence: @decode(hit.id),
     distance: hit.distance,
     frequency: @stored.frequency(hit.id),
-    id: hit.id,
+    id: @ids.id_at(hit.id),
   })
 }
 
-fn Dictionary.read_back(self, id: Size) -> Entry<Symbol> {
-  proved require id < @stored.size()
+fn Dictionary.read_back(self, position: EntryId) -> Entry<Symbol> {
+  proved require position < @stored.size()
 
-  Entry { sequence: @decode(id), frequency: @stored.frequency(id), id }
+  Entry {
+    sequence: @decode(position),
+    frequency: @stored.frequency(position),
+    id: @ids.id_at(position),
+  }
 }
 
 fn Dictionary.query(self, sequence: [Symbol]) -> Query {
@@ -284,11 +306,11 @@ fn Dictionary.query(self, sequence: [Symbol]) -> Query {
   @stored.query(@alphabet.encode(sequence))
 }
 
-inline fn Dictionary.decode(self, id: Int) -> List<Symbol> {
-  proved require 0 <= id < @stored.size()
-  claim result == @sequence_at(id)
+inline fn Dictionary.decode(self, position: EntryId) -> List<Symbol> {
+  proved require position < @stored.size()
+  claim result == @alphabet.symbols_of(@stored.sequences[position])
 
-  @stored.map_codes(id, code => copy @alphabet.symbol(code))
+  @stored.map_codes(position, code => copy @alphabet.symbol(code))
 }
 
 // The claims above are written in terms of these definitions.

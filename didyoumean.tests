@@ -149,6 +149,27 @@ test "the empty sequence and costly entries are removed like any other" {
   expect dictionary.add("a", 1) == 3
 }
 
+test "ids and the order of ties outlast rebuilds, even of an empty dictionary" {
+  var dictionary = dictionary_of(2, [("bat", 1), ("cat", 1), ("hat", 1), ("rat", 1)])
+  for word in ["bat", "rat"] { dictionary.remove(word) }
+  dictionary.rebuild()
+  expect dictionary.stored.size() == 2
+  expect dictionary.add("bat", 1) == 4
+  expect dictionary.add("hat", 0) == 2
+  expect ids_near(dictionary, "mat") == [(1, 1), (2, 1), (4, 1)]
+  for id in -1..=5 {
+    expect (dictionary.entry(id) is some(entry) and entry.id == id) == [1, 2, 4].has(id)
+  }
+
+  for (word, id) in [("hat", 2), ("bat", 4), ("cat", 1)] {
+    expect dictionary.remove(word) == id
+    dictionary.rebuild()
+    expect dictionary.entry(id) is none
+  }
+
+  expect dictionary.add("cat", 1) == 5
+}
+
 test "the empty sequence is an entry and a query like any other" {
   expect suggest(dictionary_of(2, []), "", 2) == []
   dictionary = dictionary_of(2, [("abc", 1), ("ab", 1), ("", 1)])
@@ -173,7 +194,7 @@ test "a query that's far longer than any entry is answered at once" {
 type Letter = u8 where it < 3
 type Word = List<Letter> where it.size <= 5
 type Small = Int where 0 <= it <= 4
-type Step = add(Word, Small) | remove(Small) | file | look_up(Word)
+type Step = add(Word, Small) | remove(Small) | file | rebuild | look_up(Word)
 
 test "lookups agree with a plain list wherever the batches end" (
   max_distance: Small,
@@ -192,6 +213,7 @@ test "lookups agree with a plain list wherever the batches end" (
         expect dictionary.remove(sequence) == model.remove(edit entries, sequence)
       }
       :file => index.file_now(edit dictionary.index, dictionary.stored)
+      :rebuild => dictionary.rebuild()
       :look_up(word) => queries.push(word.map(letter => u8(letter)))
     }
   }

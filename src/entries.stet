@@ -19,12 +19,19 @@ pub type Frequency = Int where it >= 0
 // begins with a 0.
 type Record { bytes: Packed, frequency: Frequency }
 
+// About how much an entry takes, apart from its long codes and its remainders.
+const entry_bytes = 40
+const code_bytes = 4
+
 pub type Entries {
   records: List<Record> = [],
   long_codes: List<Code> = [],
 
   is_removed: List<Bool> = [],
   pub readonly removed_count: Size = 0,
+
+  // How many of `long_codes` are of removed entries.
+  removed_codes: Size = 0,
 
   // Each present entry is filed under the hash of its codes.
   table: Shard = Shard.new(),
@@ -59,6 +66,14 @@ pub fn Entries.new() -> Entries {
 pub fn Entries.size(self) -> Size { @records.size }
 
 pub fn Entries.present_count(self) -> Size { @records.size - @removed_count }
+
+pub fn Entries.present_bytes(self) -> Int {
+  entry_bytes * @present_count() + code_bytes * (@long_codes.size - @removed_codes)
+}
+
+pub fn Entries.removed_bytes(self) -> Int {
+  entry_bytes * @removed_count + code_bytes * @removed_codes
+}
 
 // While nothing is removed, this doesn't have to wait for memory.
 pub fn Entries.is_present(self, id: Int) -> Bool {
@@ -324,6 +339,10 @@ pub fn Entries.add(edit self, sequence: Query, frequency: Frequency) -> EntryId 
 
 pub fn Entries.remove(edit self, id: EntryId) {
   proved require @is_present(id)
+
+  if @is_long(id) {
+    @removed_codes = Size.of(@removed_codes + @long(@bytes(id)).size) else limits.too_large()
+  }
 
   @is_removed[id] = true
   @removed_count += 1

@@ -27,6 +27,9 @@ const shard_count = 4
 // if other entries share them all.
 const max_remainders = 100_000
 
+// About how much a posting takes, with its share of the unused slots.
+const posting_bytes = 8
+
 // A batch is filed once it has this many entries or postings.
 const batch_entries = 32
 const batch_postings = 4096
@@ -73,7 +76,10 @@ pub type Index {
   pub readonly max_distance: Int where it >= 0,
   parts: List<Part>,
   pub readonly neighbors: Neighbors = Neighbors.new(),
+
+  // The number of postings of the filed entries that are present, and of the removed ones.
   posting_count: Size = 0,
+  removed_postings: Size = 0,
 
   // The newest entries, which no search meets yet, and their fingerprints.
   pub readonly unfiled: List<EntryId> = [],
@@ -182,6 +188,20 @@ pub simd fn Index.add(edit self, stored: Entries, listing: Listing) {
     @file_batch(stored)
   }
 }
+
+// Takes account of an entry that has just been removed from those that are stored.
+pub fn Index.remove(edit self, stored: Entries, id: EntryId, listing: Listing) {
+  if @max_distance == 0 { return }
+
+  if @unfiled.has(id) { @file_batch(stored) }
+  count = listing.fingerprints.size
+  @posting_count -= count
+  @removed_postings = Size.of(@removed_postings + count) else too_large()
+}
+
+pub fn Index.present_bytes(self) -> Int { posting_bytes * @posting_count }
+
+pub fn Index.removed_bytes(self) -> Int { posting_bytes * @removed_postings }
 
 inline fn push_pending(
   fingerprints: [Fingerprint],

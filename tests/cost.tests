@@ -249,3 +249,19 @@ test "no family of entries takes more memory to add to a large dictionary" {
     }
   }
 }
+
+// If the removed entries were kept, each of these would take over 8 MB.
+test "removed entries don't pile up, whether they're all different or all the same" {
+  (max_distance, size, count) = each((0, 60, 30_000), (2, 100, 500), (2, 10_000, 300))
+  is_same = each(false, true)
+  expect tasks.isolated(limits: tasks.Limits { memory: 3 << 20 }, () => {
+    var rng = random.new(1), dictionary = commands(max_distance)
+    for _ in 0..count {
+      sequence = if is_same { letters(size) } else { bases(size, edit rng) }
+      dictionary.add(sequence, 1)
+      dictionary.remove(sequence)
+    }
+
+    dictionary.add("pull", 1)
+  }) == 3 + count
+}
