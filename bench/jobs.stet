@@ -15,24 +15,24 @@ UsageError is Shown {
 }
 
 // A letter is repeated here to make it about as common as it is in English.
-const letters = "eeeeeeeeeeeetttttttttaaaaaaaaoooooooiiiiiiinnnnnnnsssssshhhhhhrrrrrrddddllllcccuuummwwffggyyppbvkjxqz"
+pub const letters = "eeeeeeeeeeeetttttttttaaaaaaaaoooooooiiiiiiinnnnnnnsssssshhhhhhrrrrrrddddllllcccuuummwwffggyyppbvkjxqz"
 const endings = "s ed ing er ers ly tion ness able ment est ful less al ic ity ive ous"
 
 // Sequences that are stored end to end, so that the job's input takes little of its memory.
-type Sequences<Symbol: Plain> { symbols: List<Symbol> = [], ends: List<u32> = [] }
+pub data Sequences<Symbol: Plain> { symbols: List<Symbol> = [], ends: List<u32> = [] }
 
 fn Sequences.push(edit self, sequence: [Symbol]) {
   @symbols.extend(sequence)
   @ends.push(u32(@symbols.size))
 }
 
-fn Sequences.at(self, at: Int) -> [Symbol] {
+pub fn Sequences.at(self, at: Int) -> [Symbol] {
   @symbols[(if at == 0 { 0 } else { Int(@ends[at - 1]) })..Int(@ends[at])]
 }
 
-type Job<Symbol: Plain> { entries: Sequences<Symbol>, queries: Sequences<Symbol> }
+pub data Job<Symbol: Plain> { entries: Sequences<Symbol>, queries: Sequences<Symbol> }
 
-fn random_sequence(alphabet: Str, size: Int, edit rng: random.Rng) -> List<u8> {
+pub fn random_sequence(alphabet: Str, size: Int, edit rng: random.Rng) -> List<u8> {
   List.filled_by(size, _ => alphabet[rng.below(alphabet.size)])
 }
 
@@ -63,7 +63,7 @@ fn random_words(count: Int, edit rng: random.Rng) -> List<List<u8>> {
   shuffled
 }
 
-fn speller(percent: Int) -> Job<Char> {
+pub fn speller(percent: Int) -> Job<Char> {
   var rng = random.new(1), job = Job { entries: Sequences<Char> {}, queries: Sequences<Char> {} }
   words = random_words(5000 * percent, edit rng)
   for word in words { job.entries.push(word.map(letter => Char(letter))) }

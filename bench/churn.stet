@@ -1,0 +1,229 @@
+// Times loads in which entries come and go, and fails if one gives a wrong answer. Most of them end
+// by comparing their lookups with those of a new dictionary of the same entries.
+//
+//     churn LOAD
+
+import didyoumean { Dictionary }
+import random
+import ./jobs { letters, random_sequence }
+
+type Load = twins | queue | long | same | similar | costly | mixed | family | emptied
+type ChurnError = usage | wrong_answer
+
+ChurnError is Shown {
+  fn text(self) -> Text {
+    match self {
+      :usage => "usage: churn {Load.all.map(load => load.name).join("|")}"
+      :wrong_answer => "the dictionary gave a wrong answer"
+    }
+  }
+}
+
+fn verify(is_right: Bool) {
+  if not is_right { fail ChurnError.wrong_answer }
+}
+
+// A dictionary, and the time that its changes have taken.
+type Timed {
+  dictionary: Dictionary<u8>,
+  adds: Int = 0,
+  adding: Duration = 0s,
+  removals: Int = 0,
+  removing: Duration = 0s,
+}
+
+// The entries that it starts with aren't timed.
+fn Timed.new(entries: [List<u8>]) -> Timed {
+  var dictionary = Dictionary<u8>.new(max_distance: 2)
+  for at, entry in entries {
+    dictionary.add(entry, 10_000_000 / (1 + at * 7919 % entries.size))
+  }
+
+  Timed { dictionary }
+}
+
+fn Timed.add(edit self, sequence: [u8], frequency: Int = 1) {
+  start = Clock.monotonic()
+  @dictionary.add(sequence, frequency)
+  @adding += Clock.monotonic() - start
+  @adds += 1
+}
+
+fn Timed.remove(edit self, sequence: [u8]) {
+  start = Clock.monotonic()
+  verify(@dictionary.remove(sequence) is not none)
+  @removing += Clock.monotonic() - start
+  @removals += 1
+}
+
+fn Timed.compare_with_new(self, queries: [List<u8>]) {
+  entries = @dictionary.entries()
+  var new = Dictionary<u8>.new(max_distance: 2)
+  for entry in entries { new.add(entry.sequence, entry.frequency) }
+  for at, query in queries {
+    var expected = new.lookup(query, 1 + at % 2)
+    for edit found in expected { found.id = entries[found.id].id }
+    verify(@dictionary.lookup(query, 1 + at % 2) == expected)
+  }
+
+  (ours, theirs) = (time_lookups(@dictionary, queries), time_lookups(new, queries))
+  Console.print("a lookup takes {ours}, and {theirs} in a new dictionary")
+}
+
+fn time_lookups(dictionary: Dictionary<u8>, queries: [List<u8>]) -> Text {
+  start = Clock.monotonic()
+  for at, query in queries { _ = dictionary.lookup(query, 1 + at % 2) }
+  mean(Clock.monotonic() - start, queries.size)
+}
+
+fn mean(total: Duration, count: Int) -> Text {
+  "{(F64(total.micros()) / F64(count)).to_fixed(2)} us"
+}
+
+fn distinct(count: Int, alphabet: Str, size: Int, edit rng: random.Rng) -> List<List<u8>> {
+  var all = Set<List<u8>>()
+  while all.size < count { all.add(random_sequence(alphabet, size, edit rng)) }
+  all.keys()
+}
+
+fn as_bytes(all: jobs.Sequences<Char>) -> List<List<u8>> {
+  List.filled_by(all.ends.size, at => Text.from_chars(all.at(at)).into_bytes())
+}
+
+fn speller() -> Timed { Timed.new(as_bytes(jobs.speller(100).entries)) }
+
+// A third of a lab's barcodes are removed, and so is each one that has a twin.
+fn twins(edit rng: random.Rng) -> Timed {
+  var timed = Timed.new([]), barcodes = distinct(100_000, "ACGT", 16, edit rng)
+  for id in 0..1000 {
+    var twin = copy barcodes[id]
+    twin[id % 16] = if twin[id % 16] == 'A' { 'C' } else { 'A' }
+    barcodes.push(twin)
+  }
+
+  for barcode in barcodes { timed.add(barcode) }
+  verify(timed.dictionary.size() == 101_000)
+  before = barcodes.map(barcode => timed.dictionary.lookup(barcode, 2))
+  stays = List.filled_by(barcodes.size, id => id >= 1000 and id % 3 != 0)
+  for id, barcode in barcodes {
+    if not stays[id] { timed.remove(barcode) }
+  }
+
+  for id, barcode in barcodes {
+    verify(timed.dictionary.lookup(barcode, 2) == before[id].filter(found => stays[found.id]))
+  }
+
+  timed.compare_with_new(barcodes)
+  timed
+}
+
+// The oldest of 1,000 words is replaced, 2,000,000 times.
+fn queue(edit rng: random.Rng) -> Timed {
+  var timed = Timed.new(distinct(1000, letters, 8, edit rng))
+  for id in 0..2_000_000 {
+    oldest = timed.dictionary.entry(id) else fail ChurnError.wrong_answer
+    timed.remove(oldest.sequence)
+    while timed.dictionary.size() < 1000 {
+      word = random_sequence(letters, 8, edit rng)
+      if timed.dictionary.frequency(word) is none { timed.add(word) }
+    }
+  }
+
+  ids = timed.dictionary.entries().map(entry => Int(entry.id))
+  verify(ids == List.filled_by(1000, at => 2_000_000 + at))
+  timed.compare_with_new(distinct(50_000, letters, 8, edit rng))
+  timed
+}
+
+// Long entries pass through the speller, one at a time. This load is for measuring memory.
+fn long(edit rng: random.Rng) -> Timed {
+  var timed = speller()
+  for _ in 0..10_000 {
+    entry = random_sequence(letters, 60_000, edit rng)
+    timed.add(entry)
+    timed.remove(entry)
+  }
+
+  verify(timed.dictionary.size() == 500_000)
+  timed
+}
+
+// The speller's first 100 words are removed and added again, 2,000 times over.
+fn same() -> Timed {
+  var timed = speller()
+  first = copy timed.dictionary.entries()[..100]
+  for _ in 0..2000 {
+    for entry in first { timed.remove(entry.sequence) }
+    for entry in first { timed.add(entry.sequence, entry.frequency) }
+  }
+
+  verify(timed.dictionary.size() == 500_000)
+  for at, entry in first {
+    verify(timed.dictionary.entry(699_900 + at)?.sequence == entry.sequence)
+  }
+
+  timed.compare_with_new(as_bytes(jobs.speller(100).queries))
+  timed.compare_with_new(first.map(entry => entry.sequence).repeat(200))
+  timed
+}
+
+// Entries that differ only in their last three letters pass through a dictionary, each staying for
+// the next 50. The lookups are of such entries too.
+fn pass_through(take base: Timed, stem: [u8], count: Int, edit rng: random.Rng) -> Timed {
+  var timed = base
+  names = distinct(10_000, "abcdefghijklmnopqrstuvwxyz", 3, edit rng).map(ending => stem + ending)
+  for at in 0..count {
+    timed.add(names[at % names.size])
+    if at >= 50 { timed.remove(names[(at - 50) % names.size]) }
+  }
+
+  timed.compare_with_new(names)
+  timed
+}
+
+// A few entries take so much of the room that many words come and go between rebuilds.
+fn mixed(edit rng: random.Rng) -> Timed {
+  heavy = distinct(100, letters, 400, edit rng)
+  timed = pass_through(Timed.new(heavy), "t", 200_000, edit rng)
+  timed.compare_with_new(heavy.map(entry => copy entry[1..]).repeat(10))
+  timed
+}
+
+// Barcodes that are all near each other pass through a lab, which then looks up its own.
+fn family(edit rng: random.Rng) -> Timed {
+  barcodes = distinct(100_000, "ACGT", 16, edit rng)
+  timed = pass_through(Timed.new(barcodes), barcodes[0][3..], 50_000, edit rng)
+  timed.compare_with_new(barcodes)
+  timed
+}
+
+// The speller's words are all added, and then all removed.
+fn emptied() -> Timed {
+  var timed = Timed.new([])
+  words = as_bytes(jobs.speller(100).entries)
+  for word in words { timed.add(word) }
+  for word in words { timed.remove(word) }
+  verify(timed.dictionary.entries() == [])
+  timed
+}
+
+fn main() {
+  [name] = Env.args() else fail ChurnError.usage
+  load = Load.from_name(name.utf8_lossy()) else fail ChurnError.usage
+  var rng = random.new(1)
+  timed = match load {
+    :twins => twins(edit rng)
+    :queue => queue(edit rng)
+    :long => long(edit rng)
+    :same => same()
+    :similar => pass_through(speller(), "tmpfile", 100_000, edit rng)
+    :costly => pass_through(speller(), "abcdefghij".repeat(50), 10_000, edit rng)
+    :mixed => mixed(edit rng)
+    :family => family(edit rng)
+    :emptied => emptied()
+  }
+
+  Console.print(
+    "a removal takes {mean(timed.removing, timed.removals)}, and an add {mean(timed.adding, timed.adds)}"
+  )
+}
