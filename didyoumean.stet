@@ -191,9 +191,8 @@ pub fn Dictionary.add(edit self, sequence: [Symbol], frequency: Frequency) -> ig
 // An occasional removal takes as long as building the dictionary.
 pub fn Dictionary.remove(edit self, sequence: [Symbol]) -> ignorable Size? {
   query = @query(sequence)
-  position = try @stored.id_of(query)
+  position = try @stored.remove(query)
   id = @ids.id_at(position)
-  @stored.remove(position)
   @index.remove(@stored, position, @index.list(query.codes))
   if rebuilding.is_due(@stored, @index) { @rebuild() }
   id

@@ -27,7 +27,7 @@ pub type Entries {
   records: List<Record> = [],
   long_codes: List<Code> = [],
 
-  is_removed: List<Bool> = [],
+  pub readonly is_removed: List<Bool> = [],
   pub readonly removed_count: Size = 0,
 
   // How many of `long_codes` are of removed entries.
@@ -337,15 +337,17 @@ pub fn Entries.add(edit self, sequence: Query, frequency: Frequency) -> EntryId 
   id
 }
 
-pub fn Entries.remove(edit self, id: EntryId) {
-  proved require @is_present(id)
-
+// Removes the entry that has this sequence, if there is one.
+pub simd fn Entries.remove(edit self, sequence: Query) -> EntryId? {
+  id = try @id_of(sequence)
   if @is_long(id) {
-    @removed_codes = Size.of(@removed_codes + @long(@bytes(id)).size) else limits.too_large()
+    @removed_codes = Size.of(@removed_codes + sequence.codes.size) else limits.too_large()
   }
 
   @is_removed[id] = true
   @removed_count += 1
+  @table.remove(sequence.hash, id, @is_removed) catch _ { limits.too_large() }
+  id
 }
 
 fn store_long(codes: [Code], edit long_codes: List<Code>) -> Packed {

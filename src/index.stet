@@ -77,7 +77,7 @@ pub type Index {
   parts: List<Part>,
   pub readonly neighbors: Neighbors = Neighbors.new(),
 
-  // The number of postings of the filed entries that are present, and of the removed ones.
+  // The number of postings that have been filed, and how many of those were of removed entries.
   posting_count: Size = 0,
   removed_postings: Size = 0,
 
@@ -189,17 +189,24 @@ pub simd fn Index.add(edit self, stored: Entries, listing: Listing) {
   }
 }
 
-// Takes account of an entry that has just been removed from those that are stored.
+// Drops an entry that has just been removed from those that are stored.
 pub fn Index.remove(edit self, stored: Entries, id: EntryId, listing: Listing) {
   if @max_distance == 0 { return }
 
   if @unfiled.has(id) { @file_batch(stored) }
-  count = listing.fingerprints.size
-  @posting_count -= count
-  @removed_postings = Size.of(@removed_postings + count) else too_large()
+  @removed_postings = Size.of(@removed_postings + listing.fingerprints.size) else too_large()
+  @drop_postings(listing.fingerprints, id, stored)
 }
 
-pub fn Index.present_bytes(self) -> Int { posting_bytes * @posting_count }
+simd fn Index.drop_postings(edit self, fingerprints: [Fingerprint], id: EntryId, stored: Entries) {
+  for each in fingerprints.first_items(lookahead) { @prefetch(each) }
+  for at, each in fingerprints {
+    if fingerprints.get(at + lookahead) is some(later) { @prefetch(later) }
+    @parts[shard_of(each)].shard.remove(key_of(each), id, stored.is_removed) catch _ { too_large() }
+  }
+}
+
+pub fn Index.present_bytes(self) -> Int { posting_bytes * (@posting_count - @removed_postings) }
 
 pub fn Index.removed_bytes(self) -> Int { posting_bytes * @removed_postings }
 
@@ -226,7 +233,7 @@ fn Index.file_batch(edit self, stored: Entries) {
   batch = Batch {
     pending: @pending,
     first_id: @unfiled[0],
-    share: @posting_count / shard_count,
+    share: (@posting_count - @removed_postings) / shard_count,
     near_limit: if @neighbors.is_kept { @max_distance } else { none },
     pair_budget: neighbors.pair_budget(@posting_count),
   }
@@ -281,7 +288,7 @@ type Batch {
   first_id: EntryId,
 
   // The number of postings that each shard will have on average.
-  share: Size,
+  share: Int,
 
   // The distance within which neighbors are wanted, if they are.
   near_limit: Int?,

@@ -116,3 +116,34 @@ test "the room for a batch's pairs isn't kept, if there were many" {
   expect index.neighbors.is_kept and neighbors_of(index, 0, 1) == [(0, 0), (1, 1)]
   expect index.parts.all(part => part.near_pairs.is_empty())
 }
+
+// An index and its entries, for tests in which those come and go.
+type Changing { index: Index, stored: Entries = Entries.new() }
+
+fn Changing.add(edit self, words: [Str]) {
+  for word in words {
+    _ = @stored.add(@stored.query(codes_of(word)), 1)
+    @index.add(@stored, @index.list(codes_of(word)))
+  }
+
+  file_now(edit @index, @stored)
+}
+
+fn Changing.remove(edit self, words: [Str]) {
+  for word in words {
+    id = @stored.remove(@stored.query(codes_of(word))) else panic("it's an entry")
+    @index.remove(@stored, id, @index.list(codes_of(word)))
+  }
+}
+
+// A lookup leaves out the removed entries that it meets, so no other test would notice these.
+test "a search doesn't meet a word's earlier entries, however often it has come and gone" {
+  var both = Changing { index: Index.new(2) }
+  both.add(["stash", "status"])
+  for _ in 0..100 {
+    both.remove(["status"])
+    both.add(["status"])
+  }
+
+  expect candidates(both.index, "stats", 2) == [0, 101]
+}

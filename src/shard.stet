@@ -33,6 +33,9 @@ const spill_slot = 14
 // The buckets are doubled when they hold more postings than this on average.
 const max_load = 12
 
+// A bucket that has spilled is swept once one in this many of its postings is stale.
+const sweep_ratio = 4
+
 const chunk_size = 8
 type Chunk = [Posting; chunk_size]
 
@@ -48,6 +51,10 @@ pub type Shard {
 
   // free[k] has the starts of unused stretches of 2^k chunks.
   free: List<List<u32>> = [],
+
+  // For each bucket that has spilled, about how many of its postings are of removed entries. It's
+  // empty until one is.
+  stale: List<u32> = [],
 
   // While the table is being doubled, these buckets still point into the old chunks.
   unsplit_start: ProofOnly<Size> = proof_only(0),
@@ -250,6 +257,55 @@ inline fn try_to_add(
   is_added
 }
 
+// Drops a removed entry from the key's bucket. A bucket that has spilled may be very long, so there
+// that waits until enough postings are stale to pay for reading them all.
+pub inline fn Shard.remove(edit self, key: Hash, id: EntryId, is_removed: [Bool]) {
+  at = Int(@bucket_of(key))
+  bucket = copy @buckets[at]
+  count = bucket[count_slot]
+  if count <= count_slot {
+    own = Filter { label: id, mask: @id_mask() }.slots(bucket)
+    fill(edit @buckets[at], bucket, u16((1 << count) - 1) & ~own, u32.max_value())
+    return
+  }
+
+  @stale.grow_to(@buckets.size, 0)
+  if @stale[at] < count / sweep_ratio {
+    @stale[at] += 1
+  } else {
+    @stale[at] = 0
+    @sweep(at, is_removed)
+  }
+}
+
+// Empties a bucket that has spilled, and puts back the postings of the entries that aren't removed.
+fn Shard.sweep(edit self, at: Size, is_removed: [Bool]) {
+  for posting in @drain(at) {
+    if not is_removed[posting & @id_mask()] { @put(at, posting) }
+  }
+}
+
+// Takes all the postings out of a bucket that has spilled, and frees its chunks.
+fn Shard.drain(edit self, at: Size) -> List<Posting> {
+  bucket = copy @buckets[at]
+  postings = List.filled_by(bucket[count_slot], k => spilled_posting(bucket, @spilled, k))
+  order = u64((bucket[count_slot] - count_slot) / chunk_size).bit_width()
+  @free.grow_to(order + 1, [])
+  @free[order].push(bucket[spill_slot])
+  @buckets[at] = [0; 16]
+  postings
+}
+
+// Returns one of the postings of a bucket that has spilled.
+inline fn spilled_posting(bucket: Bucket, spilled: [Chunk], k: Int) -> Posting {
+  extra = k - spill_slot
+  if extra < 0 {
+    bucket[k]
+  } else {
+    spilled[bucket[spill_slot] + extra / chunk_size][extra % chunk_size]
+  }
+}
+
 // Adds to `ids` each entry in the key's bucket that may have been filed under that key, and with
 // this depth if `depth_mask` is `deep_bit`. If there are more to read, it starts to load them, and
 // returns what `search_spill` needs.
@@ -423,7 +479,7 @@ inline fn choose(postings: [Posting], choice: u8, mask: u32) -> [u32; 8] {
 }
 
 // Makes room for this many postings in all, and for ids up to this one.
-pub inline fn Shard.reserve(edit self, posting_count: Size, id: EntryId) {
+pub inline fn Shard.reserve(edit self, posting_count: Int, id: EntryId) {
   proved require @is_valid()
   claim if succeeds {
     @is_valid() and @has_same_entries(old self) and @has_room_for(id)
@@ -514,13 +570,7 @@ inline fn Shard.split(edit self, at: Size, half: Size, bit: u32, spilled: [Chunk
 
     invariant @has_halves(at, half + at, bucket, spilled, k, bit)
 
-    extra = k - spill_slot
-    posting = if extra < 0 {
-      bucket[k]
-    } else {
-      spilled[bucket[spill_slot] + extra / chunk_size][extra % chunk_size]
-    }
-
+    posting = spilled_posting(bucket, spilled, k)
     @put(at + half * Int(posting & bit != 0), posting & ~bit)
   }
 }

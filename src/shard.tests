@@ -88,3 +88,45 @@ test "an entry is still found when the ids leave little or no room for a tag" {
 
   expect not shard.can_double()
 }
+
+// The keys 0, 2, 4 and so on share a bucket, as do the odd ones.
+test "removing entries loses no other, and leaves few of their postings" (
+  steps: List<(Few, Copies, Copies)>,
+) {
+  var shard = Shard.new(), keys = List<Hash>(), is_removed = List<Bool>()
+  for (key, added, removed) in steps.first_items(30) {
+    for _ in 0..added {
+      shard.reserve(0, EntryId(keys.size))
+      shard.add(shard.place(key, 0, EntryId(keys.size)))
+      keys.push(key)
+      is_removed.push(false)
+    }
+
+    for id in keys.size - min(removed, keys.size)..keys.size {
+      if is_removed[id] { continue }
+      is_removed[id] = true
+      shard.remove(keys[id], EntryId(id), is_removed)
+    }
+
+    found = List.filled_by(12, each => shard.ids_under(Hash(each), 0, 0))
+    for id, each in keys { expect is_removed[id] or found[each].has(EntryId(id)) }
+    all = found.flat_map(ids => ids)
+    expect all.count(id => is_removed[id]) <= all.size / sweep_ratio
+  }
+}
+
+test "a bucket that fills and empties again and again reuses its chunks" {
+  var shard = Shard.new(), is_removed = List<Bool>()
+  for _ in 0..20 {
+    ids = List.filled_by(100, at => EntryId(is_removed.size + at))
+    is_removed.grow_by(100, false)
+    shard.reserve(0, ids[99])
+    for id in ids { shard.add(shard.place(7, 0, id)) }
+    for id in ids {
+      is_removed[id] = true
+      shard.remove(7, id, is_removed)
+    }
+
+    expect shard.ids_under(7, 0, 0) == [] and shard.spilled.size == 1 + 2 + 4 + 8 + 16
+  }
+}
