@@ -19,6 +19,7 @@ import ./entries { Entries, is_among }
 import ./limits { too_large }
 import ./neighbors { NearPair, Neighbors }
 import ./remainders { Code, Fingerprint }
+import ./roster { Roster }
 import ./shard { EntryId, Hash, Pair, Shard, Spill, deep_bit, lookahead }
 
 const shard_count = 4
@@ -58,20 +59,6 @@ type Part {
   padding: [u8; 128] = [0; 128],
 }
 
-// The sizes of the shortest and the longest of some entries.
-data Sizes { shortest: Int where it >= 0 = Int.max_value(), longest: Size = 0 }
-
-fn Sizes.add(edit self, size: Size) {
-  @shortest = min(@shortest, size)
-  @longest = max(@longest, size)
-}
-
-// Whether this size is within the limit of the range. If it isn't, none of the entries is near a
-// query of that size.
-fn Sizes.are_near(self, size: Size, limit: Int) -> Bool {
-  size - @longest <= limit and @shortest - size <= limit
-}
-
 pub type Index {
   pub readonly max_distance: Int where it >= 0,
   parts: List<Part>,
@@ -86,9 +73,8 @@ pub type Index {
   pending: List<Pending> = [],
 
   // The costly entries have their own range of sizes, so that they don't widen the others'.
-  pub readonly costly: List<EntryId> = [],
-  costly_sizes: Sizes = Sizes {},
-  sizes: Sizes = Sizes {},
+  pub readonly costly: Roster = Roster.new(),
+  pub readonly indexed: Roster = Roster.new(),
 
   // For proofs, the codes of the entries whose batches have been filed, and of the newer ones.
   pub readonly filed: ProofOnly<List<List<Code>>> = proof_only([]),
@@ -108,18 +94,18 @@ pub fn Index.has_size_near(self, size: Size, limit: Int) -> Bool {
     result or not @has_sizes() or (codes.size - size).abs() > limit
   }
 
-  @sizes.are_near(size, limit) or @costly_sizes.are_near(size, limit)
+  @indexed.has_size_near(size, limit) or @costly.has_size_near(size, limit)
 }
 
 // Returns the costly entries, unless none can be within the limit of a query of this size.
 pub fn Index.costly_near(self, size: Size, limit: Int) -> [EntryId] {
   proved require @has_sizes()
   claim every id in result { id < @sequences().size }
-  claim every id in @costly {
+  claim every id in @costly.ids {
     (@sequences()[id].size - size).abs() > limit or result.has(id)
   }
 
-  if @costly_sizes.are_near(size, limit) { @costly } else { [] }
+  if @costly.has_size_near(size, limit) { @costly.ids } else { [] }
 }
 
 // The remainders that an entry is filed under. The deep ones come last.
@@ -153,15 +139,10 @@ pub simd fn Index.add(edit self, stored: Entries, listing: Listing) {
   proved require listing.is_of(codes, @max_distance)
   claim @is_of(stored.sequences) and @max_distance == old @max_distance
 
-  if listing.is_costly {
-    @costly.push(EntryId(stored.size() - 1))
-    @costly_sizes.add(listing.size)
-  } else {
-    @sizes.add(listing.size)
-  }
-
+  edit members = if listing.is_costly { @costly } else { @indexed }
+  members.add(EntryId(stored.size() - 1), listing.size)
   @waiting = proof_only(@waiting + [codes])
-  proof more_are_costly(old self, @costly)
+  proof more_are_costly(old self, @costly.ids)
 
   // A lookup at distance 0 doesn't search.
   if @max_distance == 0 { return }
@@ -177,7 +158,7 @@ pub simd fn Index.add(edit self, stored: Entries, listing: Listing) {
     @pending,
     old @waiting,
     @filed.size,
-    @costly,
+    @costly.ids,
     codes,
     listing,
     @max_distance,
@@ -191,6 +172,8 @@ pub simd fn Index.add(edit self, stored: Entries, listing: Listing) {
 
 // Drops an entry that has just been removed from those that are stored.
 pub fn Index.remove(edit self, stored: Entries, id: EntryId, listing: Listing) {
+  edit members = if listing.is_costly { @costly } else { @indexed }
+  members.remove(listing.size, stored.is_removed)
   if @max_distance == 0 { return }
 
   if @unfiled.has(id) { @file_batch(stored) }
@@ -259,7 +242,7 @@ fn Index.file_batch(edit self, stored: Entries) {
   if @pending.size > 2 * batch_postings { @pending = [] } else { @pending.clear() }
   spec linked = @parts
   if pair_count > batch_postings { drop_pairs(edit @parts) }
-  proof same_shards(linked, @parts, stored.sequences, @costly, @max_distance)
+  proof same_shards(linked, @parts, stored.sequences, @costly.ids, @max_distance)
 }
 
 fn drop_pairs(edit parts: [Part]) {
@@ -399,29 +382,29 @@ pub simd fn Index.search(self, query: [Code], limit: Int, budget: Int) -> List<E
 
   claim if result is some(ids) {
     every id in 0..@filed.size {
-      is_among(id, @costly) or distance.between(query, @filed[id]) > limit or is_among(id, ids)
+      is_among(id, @costly.ids) or distance.between(query, @filed[id]) > limit or is_among(id, ids)
     }
   }
 
-  if not @sizes.are_near(query.size, limit) { return some([]) }
+  if not @indexed.has_size_near(query.size, limit) { return some([]) }
   if remainders.may_outnumber(budget, query.size, limit) { return none }
 
   // A query that loses fewer than `limit` symbols is only near entries that are longer than it.
   var probes = List<Fingerprint>()
   probes.reserve(128)
-  fewest = min(limit - max(@sizes.longest - query.size, 0), query.size)
+  fewest = min(limit - max(@indexed.longest - query.size, 0), query.size)
   var deep_start = remainders.list(query, fewest, limit, edit probes)
   spec (listed, listed_start) = (probes, deep_start)
   if limit > query.size {
     // The empty remainder is the last, and is shared with entries of any size up to the limit.
     deep_start = probes.size - 1
-  } else if query.size < @sizes.shortest {
+  } else if query.size < @indexed.shortest {
     // One that loses them all is only near entries that are no longer than it.
     probes.truncate(deep_start)
   }
 
   prove every id in 0..@filed.size {
-    is_among(id, @costly)
+    is_among(id, @costly.ids)
       or distance.between(query, @filed[id]) > limit
       or @is_probed(probes, deep_start, limit == @max_distance, id)
   } by {
@@ -511,28 +494,26 @@ pub spec fn Index.is_of(self, sequences: [List<Code>]) -> Bool {
 pub spec fn Index.is_consistent(self) -> Bool {
   @has_sizes()
     and are_valid(@parts, @filed.size)
-    and are_filed(@parts, @filed, @costly, @max_distance)
-    and @neighbors.are_of(@filed, @costly, @max_distance)
+    and are_filed(@parts, @filed, @costly.ids, @max_distance)
+    and @neighbors.are_of(@filed, @costly.ids, @max_distance)
     and @unfiled.size <= batch_entries
     and (every at in 0..@unfiled.size { @unfiled[at] == @filed.size + at })
     and if @max_distance == 0 {
       @unfiled.is_empty()
     } else {
       @unfiled.size == @waiting.size
-        and are_pending(@pending, @waiting, @filed.size, @costly, @max_distance)
+        and are_pending(@pending, @waiting, @filed.size, @costly.ids, @max_distance)
     }
 }
 
 pub spec fn Index.has_sizes(self) -> Bool {
-  (every id in @costly {
-    id < @sequences().size and @costly_sizes.has(@sequences()[id].size)
+  (every id in @costly.ids {
+    id < @sequences().size and @costly.has_size(@sequences()[id].size)
   })
     and every id in 0..@sequences().size {
-      is_among(id, @costly) or @sizes.has(@sequences()[id].size)
+      is_among(id, @costly.ids) or @indexed.has_size(@sequences()[id].size)
     }
 }
-
-spec fn Sizes.has(self, size: Int) -> Bool { @shortest <= size <= @longest }
 
 pub spec fn Listing.is_of(self, codes: [Code], max_distance: Int) -> Bool {
   @size == codes.size

@@ -84,7 +84,7 @@ test "a crowded dictionary stops keeping neighbors" {
 // Its pairs are all with itself, so it's the work that's over the budget, and not their number.
 test "neighbors aren't kept once an entry has the same remainders thousands of times" {
   index = index_of(8, ["lonely", "AC".repeat(8) + "A"])
-  expect index.costly.is_empty()
+  expect index.costly.ids.is_empty()
   expect not index.neighbors.is_kept and candidates(index, "lonely", 0) == [0]
 }
 
@@ -92,7 +92,7 @@ test "neighbors aren't kept once an entry has the same remainders thousands of t
 test "an entry is costly just if it has too many remainders, however long it is" {
   long = "abcdefghij".repeat(45)
   index = index_of(2, [long[..446], long[..447], "-".repeat(4000)])
-  expect index.costly == [1] and index.posting_count == 99_682 + 3
+  expect index.costly.ids == [1] and index.posting_count == 99_682 + 3
 }
 
 // Measuring or searching needlessly wouldn't make an answer wrong, so no other test would notice.
@@ -146,4 +146,13 @@ test "a search doesn't meet a word's earlier entries, however often it has come 
   }
 
   expect candidates(both.index, "stats", 2) == [0, 101]
+}
+
+test "removed entries, costly or not, no longer make a lookup measure or search" {
+  long = "abcdefghij".repeat(100)
+  var both = Changing { index: Index.new(2) }
+  both.add(["status", long, long[..100], long[..500]])
+  both.remove([long[..100], long[..500]])
+  expect both.index.costly_near(1000, 2) == [1] and both.index.indexed.ids == [0]
+  expect not both.index.has_size_near(each(100, 500), 2)
 }

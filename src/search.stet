@@ -63,7 +63,10 @@ inline fn add_neighbors(
   edit found: List<Hit>,
 ) -> Bool {
   proved require filed.is_of(stored.sequences), 0 <= limit <= filed.max_distance
-  proved require every id in filed.costly { stored.sequences[id] != query.codes or costly.has(id) }
+  proved require every id in filed.costly.ids {
+    stored.sequences[id] != query.codes or costly.has(id)
+  }
+
   claim stored.adds_hits(found, old found, query.codes, limit)
   claim if result { covers_indexed(found, filed, stored, query, limit) }
 
@@ -71,14 +74,16 @@ inline fn add_neighbors(
   id = stored.find(query, each => filed.neighbors.prefetch(each)) else return false
   if costly.has(id) { return false }
   proof if filed.neighbors.knows(id) {
-    neighbors.lists_truly(filed.neighbors, filed.filed, filed.costly, filed.max_distance, id, limit)
+    neighbors.lists_truly(
+      filed.neighbors, filed.filed, filed.costly.ids, filed.max_distance, id, limit,
+    )
   }
 
   filed.neighbors.list(id, limit, edit found)
 }
 
-// Adds the indexed entries that are within the limit, by a search of the index or by measuring all
-// the filed ones.
+// Adds the indexed entries that are within the limit, by a search of the index or by measuring them
+// all.
 inline fn add_searched(
   filed: Index,
   stored: Entries,
@@ -90,13 +95,11 @@ inline fn add_searched(
   claim stored.adds_hits(found, old found, query.codes, limit)
   claim covers_indexed(found, filed, stored, query, limit)
 
-  count = stored.size() - filed.unfiled.size
-  candidates = match take filed.search(query.codes, limit, base_budget + entry_budget * count) {
-    some(ids) => without_most_repeats(ids)
-    none => List.filled_by(count, id => EntryId(id))
+  all = filed.indexed.ids
+  match take filed.search(query.codes, limit, base_budget + entry_budget * all.size) {
+    some(ids) => stored.measure(query, without_most_repeats(ids), limit, edit found)
+    none => stored.measure(query, all, limit, edit found)
   }
-
-  stored.measure(query, candidates, limit, edit found)
 }
 
 // An entry often shares many remainders with the query. Most of those repeats are left out here,
@@ -136,6 +139,6 @@ spec fn covers_indexed(
   limit: Int,
 ) -> Bool {
   every id in 0..filed.filed.size {
-    is_among(id, filed.costly) or stored.is_covered(id, found, query.codes, limit)
+    is_among(id, filed.costly.ids) or stored.is_covered(id, found, query.codes, limit)
   }
 }

@@ -63,7 +63,7 @@ spec fn are_pending(
 
 // Nothing is asked of a costly entry, so what held still does if there are more of them.
 proof fn more_are_costly(index: Index, costly: [EntryId]) {
-  require index.is_consistent(), index.costly.is_prefix_of(costly)
+  require index.is_consistent(), index.costly.ids.is_prefix_of(costly)
   claim are_filed(index.parts, index.filed, costly, index.max_distance)
   claim index.neighbors.are_of(index.filed, costly, index.max_distance)
   claim index.max_distance == 0
@@ -277,7 +277,9 @@ proof fn remainder_is_filed(
 
   require batch.is_of(index, stored), parts.size == shard_count
   require batch.is_filed(number, parts[number], index.parts[number], stored)
-  require 0 <= id < stored.size(), not is_among(id, index.costly), deletions <= index.max_distance
+  require 0 <= id < stored.size(),
+    not is_among(id, index.costly.ids),
+    deletions <= index.max_distance
   require remainders.leaves(stored.sequences[id], stored.sequences[id].size, deletions, fingerprint)
 
   claim has_posting(parts, fingerprint, deletions == index.max_distance, id)
@@ -300,7 +302,7 @@ proof fn batch_is_filed(index: Index, batch: Batch, parts: [Part], stored: Entri
   }
 
   claim are_valid(parts, stored.size())
-    and are_filed(parts, stored.sequences, index.costly, index.max_distance)
+    and are_filed(parts, stored.sequences, index.costly.ids, index.max_distance)
   claim every part in parts { part.has_true_pairs(stored) }
   claim every part in parts {
     not index.neighbors.is_kept
@@ -311,7 +313,7 @@ proof fn batch_is_filed(index: Index, batch: Batch, parts: [Part], stored: Entri
   prove every id in 0..stored.size() {
     every deletions in 0..index.max_distance + 1 {
       every fingerprint: Fingerprint {
-        if not is_among(id, index.costly)
+        if not is_among(id, index.costly.ids)
             and remainders.leaves(
               stored.sequences[id],
               stored.sequences[id].size,
@@ -391,7 +393,7 @@ proof fn batch_is_linked(
 ) {
   spec all = stored.sequences
 
-  require batch.is_of(index, stored), are_filed(parts, all, index.costly, index.max_distance)
+  require batch.is_of(index, stored), are_filed(parts, all, index.costly.ids, index.max_distance)
   require if known.is_kept {
     index.neighbors.is_kept
       and grown.keeps_links(index.neighbors)
@@ -403,13 +405,13 @@ proof fn batch_is_linked(
       }
   }
 
-  claim known.are_of(all, index.costly, index.max_distance)
+  claim known.are_of(all, index.costly.ids, index.max_distance)
 
   prove every a in 0..all.size {
     every b in 0..a {
       not known.is_kept
-        or is_among(a, index.costly)
-        or is_among(b, index.costly)
+        or is_among(a, index.costly.ids)
+        or is_among(b, index.costly.ids)
         or distance.between(all[a], all[b]) > index.max_distance
         or known.are_linked(a, b)
     }
@@ -417,7 +419,7 @@ proof fn batch_is_linked(
     // Two older entries were linked already.
     if a >= index.filed.size {
       new_entry_is_linked(
-        parts, known, stored, index.filed.size, index.costly, index.max_distance, a, b,
+        parts, known, stored, index.filed.size, index.costly.ids, index.max_distance, a, b,
       )
     }
   }
@@ -467,12 +469,13 @@ proof fn near_entry_is_probed(
   deep_start: Int,
   id: Int,
 ) {
-  require index.has_sizes(), are_filed(index.parts, index.filed, index.costly, index.max_distance)
+  require index.has_sizes(),
+    are_filed(index.parts, index.filed, index.costly.ids, index.max_distance)
   require limit <= index.max_distance,
     0 <= id < index.filed.size,
-    not is_among(id, index.costly),
+    not is_among(id, index.costly.ids),
     distance.between(query, index.filed[id]) <= limit
-  require fewest == min(limit - max(index.sizes.longest - query.size, 0), query.size),
+  require fewest == min(limit - max(index.indexed.longest - query.size, 0), query.size),
     0 <= listed_start <= listed.size
   require every deletions in fewest..limit {
     remainders.has_all(query, deletions, listed[..listed_start])
@@ -483,19 +486,21 @@ proof fn near_entry_is_probed(
     listed.last() == 0 and probes == listed and deep_start == listed.size - 1
   } else {
     deep_start == listed_start
-      and probes == if query.size < index.sizes.shortest { listed[..listed_start] } else { listed }
+      and probes
+        == if query.size < index.indexed.shortest { listed[..listed_start] } else { listed }
   }
 
   claim index.is_probed(probes, deep_start, limit == index.max_distance, id)
 
   entry = index.filed[id]
-  prove index.sequences()[id] == entry and index.sizes.shortest <= entry.size <= index.sizes.longest
+  prove index.sequences()[id] == entry
+    and index.indexed.shortest <= entry.size <= index.indexed.longest
   size = max(max(query.size, entry.size) - limit, 0)
   shared = remainders.shared_fingerprint(query, entry, limit)
   is_filed_under(
     index.parts,
     index.filed,
-    index.costly,
+    index.costly.ids,
     index.max_distance,
     id,
     entry.size - size,
