@@ -178,15 +178,26 @@ pub fn Index.remove(edit self, stored: Entries, id: EntryId, listing: Listing) {
 
   if @unfiled.has(id) { @file_batch(stored) }
   @removed_postings = Size.of(@removed_postings + listing.fingerprints.size) else too_large()
-  @drop_postings(listing.fingerprints, id, stored)
+  met = @drop_postings(listing.fingerprints, id, stored)
+  @neighbors.remove(id, met)
 }
 
-simd fn Index.drop_postings(edit self, fingerprints: [Fingerprint], id: EntryId, stored: Entries) {
+// Returns about how many postings shared their keys.
+simd fn Index.drop_postings(
+  edit self,
+  fingerprints: [Fingerprint],
+  id: EntryId,
+  stored: Entries,
+) -> Size {
+  var met: Size = 0
   for each in fingerprints.first_items(lookahead) { @prefetch(each) }
   for at, each in fingerprints {
     if fingerprints.get(at + lookahead) is some(later) { @prefetch(later) }
-    @parts[shard_of(each)].shard.remove(key_of(each), id, stored.is_removed) catch _ { too_large() }
+    edit table = @parts[shard_of(each)].shard
+    met += table.remove(key_of(each), id, stored.is_removed) catch _ { too_large() }
   }
+
+  met
 }
 
 pub fn Index.present_bytes(self) -> Int { posting_bytes * (@posting_count - @removed_postings) }

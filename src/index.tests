@@ -156,3 +156,27 @@ test "removed entries, costly or not, no longer make a lookup measure or search"
   expect both.index.costly_near(1000, 2) == [1] and both.index.indexed.ids == [0]
   expect not both.index.has_size_near(each(100, 500), 2)
 }
+
+test "a neighbor that comes and goes doesn't make an entry crowded" {
+  var both = Changing { index: Index.new(2) }
+  both.add(["barge", "bargee"])
+  for _ in 0..5 {
+    both.add(["large"])
+    both.remove(["large"])
+  }
+
+  expect neighbors_of(both.index, 0, 2) == [(0, 0), (1, 1)]
+}
+
+// Together, these would be over the budget of pairs several times.
+test "neighbors are still kept after many small families have passed through" {
+  var both = Changing { index: Index.new(2) }
+  (size, rounds) = each((8, 600), (30, 60))
+  for round in 0..rounds {
+    family = List.filled_by(size, at => "{round} family {Char(u8('A' + at))}")
+    both.add(family.map(word => word[..]))
+    both.remove(family.map(word => word[..]))
+  }
+
+  expect both.index.neighbors.is_kept
+}

@@ -29,7 +29,9 @@ pub type Neighbors {
   // that's within the largest distance. That leaves out each pair in which one is costly.
   pub readonly is_kept: Bool = true,
   links: List<[Link; 2]> = [],
-  pair_count: Size = 0,
+
+  // The pairs that have been met, less those that removals have given back.
+  pair_count: Int = 0,
 }
 
 pub fn Neighbors.new() -> Neighbors {
@@ -72,9 +74,31 @@ pub fn Neighbors.start_batch(
     old @is_kept and is_paired and @has_grown(old self, entry_count)
   }
 
-  @pair_count = Size.of(@pair_count + pair_count) else limits.too_large()
+  @count_pairs(pair_count)
   if not is_paired or @pair_count > pair_budget(posting_count) { @is_kept = false }
   if @is_kept { @links.grow_to(entry_count, [0, 0]) } else { @links = [] }
+}
+
+fn Neighbors.count_pairs(edit self, change: Int) {
+  @pair_count = @pair_count.checked_add(change) else limits.too_large()
+}
+
+// Frees the links that lead to a removed entry, and gives back the pairs that it was in. Otherwise
+// entries that come and go would make the dictionary seem crowded.
+pub fn Neighbors.remove(edit self, id: EntryId, pair_count: Size) {
+  @count_pairs(-pair_count)
+  links = @links.get(id) else return
+  if links == crowded { return }
+  for link in copy links {
+    if link != 0 { unlink(edit @links[link / 4], id) }
+  }
+}
+
+fn unlink(edit links: [Link; 2], id: EntryId) {
+  if links == crowded { return }
+  for edit link in links {
+    if link / 4 == id { link = 0 }
+  }
 }
 
 pub fn Neighbors.add(edit self, near_pairs: [NearPair], filed: ProofOnly<List<List<Code>>>) {

@@ -257,16 +257,17 @@ inline fn try_to_add(
   is_added
 }
 
-// Drops a removed entry from the key's bucket. A bucket that has spilled may be very long, so there
-// that waits until enough postings are stale to pay for reading them all.
-pub inline fn Shard.remove(edit self, key: Hash, id: EntryId, is_removed: [Bool]) {
+// Drops a removed entry from the key's bucket, and returns about how many postings had that key. A
+// bucket that has spilled may be very long, so it waits until enough of it is stale to pay for a
+// sweep.
+pub inline fn Shard.remove(edit self, key: Hash, id: EntryId, is_removed: [Bool]) -> ignorable u32 {
   at = Int(@bucket_of(key))
   bucket = copy @buckets[at]
   count = bucket[count_slot]
   if count <= count_slot {
     own = Filter { label: id, mask: @id_mask() }.slots(bucket)
     fill(edit @buckets[at], bucket, u16((1 << count) - 1) & ~own, u32.max_value())
-    return
+    return u32(@filter(key, 0, 0).slots(bucket).count_ones())
   }
 
   @stale.grow_to(@buckets.size, 0)
@@ -276,6 +277,8 @@ pub inline fn Shard.remove(edit self, key: Hash, id: EntryId, is_removed: [Bool]
     @stale[at] = 0
     @sweep(at, is_removed)
   }
+
+  count
 }
 
 // Empties a bucket that has spilled, and puts back the postings of the entries that aren't removed.
