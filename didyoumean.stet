@@ -194,7 +194,12 @@ pub fn Dictionary.remove(edit self, sequence: [Symbol]) -> ignorable Size? {
   position = try @stored.remove(query)
   id = @ids.id_at(position)
   @index.remove(@stored, position, @index.list(query.codes))
-  if rebuilding.is_due(@stored, @index) { @rebuild() }
+  if rebuilding.is_due(@stored, @index) {
+    @rebuild()
+  } else if @index.has_lost_its_crowd() {
+    rebuilding.catch_up(@stored, edit @index)
+  }
+
   id
 }
 

@@ -170,6 +170,16 @@ test "ids and the order of ties outlast rebuilds, even of an empty dictionary" {
   expect dictionary.add("cat", 1) == 5
 }
 
+// Searching instead wouldn't make an answer wrong, so no other test would notice.
+test "removing a crowd brings back the lookups that need no search" {
+  crowd = List.filled_by(600, n => "{n}")
+  var dictionary = Dictionary<u8>.new(2)
+  for word in crowd { dictionary.add(word, 1) }
+  expect not dictionary.index.neighbors.is_kept
+  for word in crowd { dictionary.remove(word) }
+  expect dictionary.index.neighbors.is_kept and dictionary.ids.dropped == 0
+}
+
 test "the empty sequence is an entry and a query like any other" {
   expect suggest(dictionary_of(2, []), "", 2) == []
   dictionary = dictionary_of(2, [("abc", 1), ("ab", 1), ("", 1)])

@@ -7,7 +7,7 @@ import didyoumean { Dictionary }
 import random
 import ./jobs { letters, random_sequence }
 
-type Load = twins | queue | long | same | similar | costly | mixed | family | emptied
+type Load = twins | queue | long | same | similar | costly | mixed | family | crowd | emptied
 type ChurnError = usage | wrong_answer
 
 ChurnError is Shown {
@@ -197,6 +197,27 @@ fn family(edit rng: random.Rng) -> Timed {
   timed
 }
 
+// A crowd makes a lab stop remembering neighbors. It's removed once the lab has all its barcodes.
+fn crowd(edit rng: random.Rng) -> Timed {
+  barcodes = distinct(100_000, "ACGT", 16, edit rng)
+  members = distinct(1000, "ACGT", 5, edit rng)
+    .map(ending => barcodes[0][5..] + ending)
+    .filter(member => not barcodes.has(member))
+  var timed = Timed.new([])
+  for entry in members + barcodes { timed.add(entry) }
+  for member in members { timed.remove(member) }
+  timed.compare_with_new(barcodes)
+
+  // Later crowds come and go with no barcodes behind them.
+  for _ in 0..100 {
+    for member in members { timed.add(member) }
+    for member in members { timed.remove(member) }
+  }
+
+  timed.compare_with_new(barcodes)
+  timed
+}
+
 // The speller's words are all added, and then all removed.
 fn emptied() -> Timed {
   var timed = Timed.new([])
@@ -220,6 +241,7 @@ fn main() {
     :costly => pass_through(speller(), "abcdefghij".repeat(50), 10_000, edit rng)
     :mixed => mixed(edit rng)
     :family => family(edit rng)
+    :crowd => crowd(edit rng)
     :emptied => emptied()
   }
 

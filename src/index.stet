@@ -15,7 +15,7 @@ part proofs/index
 
 import masks
 import ./distance
-import ./entries { Entries, is_among }
+import ./entries { Entries, Hit, is_among }
 import ./limits { too_large }
 import ./neighbors { NearPair, Neighbors }
 import ./remainders { Code, Fingerprint }
@@ -30,6 +30,9 @@ const max_remainders = 100_000
 
 // About how much a posting takes, with its share of the unused slots.
 const posting_bytes = 8
+
+// Crowding up to this can't be why neighbors stopped being kept.
+const small_crowd = 10_000
 
 // A batch is filed once it has this many entries or postings.
 const batch_entries = 32
@@ -63,6 +66,9 @@ pub type Index {
   pub readonly max_distance: Int where it >= 0,
   parts: List<Part>,
   pub readonly neighbors: Neighbors = Neighbors.new(),
+
+  // The most crowded that a removal has found the shards since neighbors were last kept.
+  peak_crowding: i128 = 0,
 
   // The number of postings that have been filed, and how many of those were of removed entries.
   posting_count: Size = 0,
@@ -116,12 +122,14 @@ pub type Listing {
   deep_start: Size = 0,
 }
 
+pub fn Index.is_costly(self, codes: [Code]) -> Bool {
+  remainders.outnumber(max_remainders, codes, @max_distance)
+}
+
 pub fn Index.list(self, codes: [Code]) -> Listing {
   claim result.is_of(codes, @max_distance)
 
-  if remainders.outnumber(max_remainders, codes, @max_distance) {
-    return Listing { size: codes.size, is_costly: true }
-  }
+  if @is_costly(codes) { return Listing { size: codes.size, is_costly: true } }
 
   var fingerprints = List<Fingerprint>()
   fingerprints.reserve(128)
@@ -178,6 +186,7 @@ pub fn Index.remove(edit self, stored: Entries, id: EntryId, listing: Listing) {
 
   if @unfiled.has(id) { @file_batch(stored) }
   @removed_postings = Size.of(@removed_postings + listing.fingerprints.size) else too_large()
+  if not @neighbors.is_kept { @peak_crowding = max(@peak_crowding, @crowding()) }
   met = @drop_postings(listing.fingerprints, id, stored)
   @neighbors.remove(id, met)
 }
@@ -198,6 +207,21 @@ simd fn Index.drop_postings(
   }
 
   met
+}
+
+fn Index.crowding(self) -> i128 { @parts.sum(part => i128(part.shard.crowding)) }
+
+// Whether removals have taken away most of a crowd, and what's left is within the budget of pairs.
+pub fn Index.has_lost_its_crowd(self) -> Bool {
+  @peak_crowding > small_crowd
+    and @crowding() < min(@peak_crowding / 8, i128(neighbors.pair_budget(@posting_count)))
+}
+
+pub fn Index.link_next(edit self, near: [Hit]) { @neighbors.link_next(near, @filed) }
+
+pub fn Index.resume_neighbors(edit self) {
+  @neighbors.resume()
+  @peak_crowding = 0
 }
 
 pub fn Index.present_bytes(self) -> Int { posting_bytes * (@posting_count - @removed_postings) }

@@ -1,3 +1,5 @@
+import ./rebuilding
+
 fn index_of(max_distance: Int, words: [Str]) -> Index {
   var index = Index.new(max_distance), stored = Entries.new()
   for word in words {
@@ -133,6 +135,7 @@ fn Changing.remove(edit self, words: [Str]) {
   for word in words {
     id = @stored.remove(@stored.query(codes_of(word))) else panic("it's an entry")
     @index.remove(@stored, id, @index.list(codes_of(word)))
+    if @index.has_lost_its_crowd() { rebuilding.catch_up(@stored, edit @index) }
   }
 }
 
@@ -179,4 +182,30 @@ test "neighbors are still kept after many small families have passed through" {
   }
 
   expect both.index.neighbors.is_kept
+}
+
+test "neighbors are kept again once a crowd is removed, even of the entries that came after it" {
+  crowd = each(List.filled_by(600, n => "{n}"), ["AC".repeat(220), "CA".repeat(220)])
+  var both = Changing { index: Index.new(2) }
+  both.add(["barge"])
+  both.add(crowd.map(word => word[..]))
+  both.add(["large", "lonely", "abcdefghij".repeat(100), "larger"])
+  expect not both.index.neighbors.is_kept
+
+  both.remove(crowd.map(word => word[..]))
+  large = 1 + crowd.size
+  expect both.index.neighbors.is_kept
+  expect neighbors_of(both.index, 0, 2) == [(0, 0), (large, 1), (large + 3, 2)]
+  expect neighbors_of(both.index, EntryId(large), 1) == [(0, 1), (large, 0), (large + 3, 1)]
+  expect neighbors_of(both.index, EntryId(large + 1), 2) == [(large + 1, 0)]
+}
+
+test "neighbors aren't kept again while most of the crowd is there" {
+  words = List.filled_by(600, n => "{n}")
+  var both = Changing { index: Index.new(2) }
+  both.add(words.map(word => word[..]))
+  for word in words[..200] {
+    both.remove([word])
+    expect not both.index.neighbors.is_kept
+  }
 }

@@ -2,7 +2,8 @@
 //
 // Most queries have no mistake in them. Filing an entry reads the same buckets as searching for it
 // would, so it costs little more to measure the entries that are met there. That only pays while
-// entries have few neighbors, so a dictionary that turns out to be crowded stops doing it.
+// entries have few neighbors, so a dictionary that turns out to be crowded stops doing it. If the
+// crowd is removed, it catches up and starts again.
 
 import masks
 import ./distance
@@ -25,9 +26,11 @@ type Link = u32
 const crowded = [Link(unknown), unknown]
 
 pub type Neighbors {
-  // While this is true, each filed entry is `crowded`, or has a link to every other filed entry
-  // that's within the largest distance. That leaves out each pair in which one is costly.
+  // The oldest entries are *linked*, and while this is true, all the filed ones are.
   pub readonly is_kept: Bool = true,
+
+  // Each linked entry is `crowded`, or has a link to every other that's within the largest
+  // distance. That leaves out each pair in which one is costly or removed.
   links: List<[Link; 2]> = [],
 
   // The pairs that have been met, less those that removals have given back.
@@ -40,6 +43,8 @@ pub fn Neighbors.new() -> Neighbors {
   Neighbors {}
 }
 
+pub fn Neighbors.linked_count(self) -> Size { @links.size }
+
 pub fn Neighbors.prefetch(self, id: EntryId) { @links.prefetch(id) }
 
 // Adds to `hits` an entry and the filed ones within the limit of it, or returns false if it can't.
@@ -47,7 +52,7 @@ pub inline fn Neighbors.list(self, id: EntryId, limit: Int, edit hits: List<Hit>
   claim result == @knows(id) and hits == old hits + if result { @hits_of(id, limit) } else { [] }
 
   links = @links.get(id) else return false
-  if links == crowded { return false }
+  if links == crowded or not @is_kept { return false }
   hits.push(Hit { id, distance: 0 })
   for link in links {
     if link != 0 and link % 4 <= limit { hits.push(hit_of(link)) }
@@ -61,8 +66,8 @@ inline fn hit_of(link: Link) -> Hit { Hit { id: link / 4, distance: link % 4 } }
 // How many pairs are worth meeting in an index that has this many postings.
 pub fn pair_budget(posting_count: Size) -> Size { 50_000 + posting_count / 4 }
 
-// Starts on a batch, after which there are this many entries and postings. It gives up for good if
-// the batches have met more pairs than the budget, or if this one's weren't all listed.
+// Starts on a batch, after which there are this many entries and postings. It gives up if the
+// batches have met more pairs than the budget, or if this one's weren't all listed.
 pub fn Neighbors.start_batch(
   edit self,
   entry_count: Size,
@@ -76,8 +81,22 @@ pub fn Neighbors.start_batch(
 
   @count_pairs(pair_count)
   if not is_paired or @pair_count > pair_budget(posting_count) { @is_kept = false }
-  if @is_kept { @links.grow_to(entry_count, [0, 0]) } else { @links = [] }
+  if @is_kept { @links.grow_to(entry_count, [0, 0]) }
 }
+
+// Links the oldest entry that isn't linked, given the entries that are near it.
+pub fn Neighbors.link_next(edit self, near: [Hit], filed: ProofOnly<List<List<Code>>>) {
+  id = EntryId(@links.size)
+  @links.push([0, 0])
+  for hit in near {
+    if hit.id >= id { continue }
+    @link(id, hit.id, min(hit.distance, unknown), filed)
+    @link(hit.id, id, min(hit.distance, unknown), filed)
+  }
+}
+
+// Starts again with a whole budget, now that all the filed entries are linked.
+pub fn Neighbors.resume(edit self) { (@is_kept, @pair_count) = (true, 0) }
 
 fn Neighbors.count_pairs(edit self, change: Int) {
   @pair_count = @pair_count.checked_add(change) else limits.too_large()
@@ -345,7 +364,7 @@ pub spec fn Neighbors.are_of(
 }
 
 pub spec fn Neighbors.knows(self, id: EntryId) -> Bool {
-  id < @links.size and @links[id] != crowded
+  @is_kept and id < @links.size and @links[id] != crowded
 }
 
 pub spec fn Neighbors.hits_of(self, id: EntryId, limit: Int) -> [Hit] {

@@ -5,6 +5,7 @@
 
 import ./entries { Entries }
 import ./index { Index }
+import ./search
 import ./shard { EntryId }
 
 // Keeps a small dictionary from being rebuilt after every few removals.
@@ -28,4 +29,18 @@ pub fn rebuild(edit stored: Entries, edit filed: Index) -> List<EntryId> {
   }
 
   kept
+}
+
+// Finds the neighbors of the entries that were filed while those weren't kept, and keeps them
+// again. Each takes one lookup. A rebuild would do as well, but a small crowd's removals don't pay
+// for one.
+pub fn catch_up(stored: Entries, edit filed: Index) {
+  for id in filed.neighbors.linked_count()..stored.size() - filed.unfiled.size {
+    query = stored.query(stored.map_codes(id, code => code))
+    needs_links = stored.is_present(id) and not filed.is_costly(query.codes)
+    near = if needs_links { search.hits(filed, stored, query, filed.max_distance) } else { [] }
+    filed.link_next(near)
+  }
+
+  filed.resume_neighbors()
 }

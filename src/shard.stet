@@ -36,6 +36,9 @@ const max_load = 12
 // A bucket that has spilled is swept once one in this many of its postings is stale.
 const sweep_ratio = 4
 
+// A bucket seldom has more postings than this, unless many of them share a key.
+const uncrowded = 32
+
 const chunk_size = 8
 type Chunk = [Posting; chunk_size]
 
@@ -55,6 +58,9 @@ pub type Shard {
   // For each bucket that has spilled, about how many of its postings are of removed entries. It's
   // empty until one is.
   stale: List<u32> = [],
+
+  // The number of pairs of postings that share a bucket, leaving out each one's first `uncrowded`.
+  pub readonly crowding: Int = 0,
 
   // While the table is being doubled, these buckets still point into the old chunks.
   unsplit_start: ProofOnly<Size> = proof_only(0),
@@ -296,6 +302,10 @@ fn Shard.drain(edit self, at: Size) -> List<Posting> {
   @free.grow_to(order + 1, [])
   @free[order].push(bucket[spill_slot])
   @buckets[at] = [0; 16]
+  for k in uncrowded..postings.size {
+    @crowding = @crowding.checked_sub(k - uncrowded) else fail TooLarge {}
+  }
+
   postings
 }
 
@@ -516,6 +526,7 @@ simd fn Shard.double(edit self) {
   bit = u32(1) << @id_bits
   spilled = @spilled.take()
   @free.clear()
+  @crowding = 0
   @unsplit_end = proof_only(half)
   @buckets.reserve_exact(half)
   for at in 0..half {
@@ -681,6 +692,7 @@ fn Shard.spill(edit self, at: Size, posting: Posting) {
   @spilled[start + extra / chunk_size][extra % chunk_size] = posting
   @buckets[at][spill_slot] = start
   @buckets[at][count_slot] = count.checked_add(1) else fail TooLarge {}
+  @crowding = @crowding.checked_add(max(Int(count) - uncrowded, 0)) else fail TooLarge {}
   proof if count == count_slot or chunks_for(count + 1) > chunks_for(count) {
     moves_stretch(roomy, self, at)
   }

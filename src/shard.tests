@@ -122,11 +122,13 @@ test "a bucket that fills and empties again and again reuses its chunks" {
     is_removed.grow_by(100, false)
     shard.reserve(0, ids[99])
     for id in ids { shard.add(shard.place(7, 0, id)) }
+    expect shard.crowding == 68 * 67 / 2
     for id in ids {
       is_removed[id] = true
       shard.remove(7, id, is_removed)
     }
 
     expect shard.ids_under(7, 0, 0) == [] and shard.spilled.size == 1 + 2 + 4 + 8 + 16
+    expect shard.crowding == 0
   }
 }

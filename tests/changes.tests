@@ -93,3 +93,21 @@ test "a dictionary that grows, shrinks and is emptied agrees with a plain list" 
     twins.expect_same_entries()
   }
 }
+
+// Each crowd makes the dictionary stop remembering neighbors, and its removal makes it catch up.
+test "entries that outlast one crowd after another agree with a plain list" {
+  max_distance = each(2, 3)
+  var rng = random.new(1), twins = Twins { dictionary: Dictionary<u8>.new(max_distance) }
+  crowd = List.filled_by(300, n => copy "{n}".bytes)
+  pool = List.filled_by(40, _ => List.filled_by(2 + rng.below(6), _ => "ACGT"[rng.below(4)]))
+  for change in [Change.add, :remove].repeat(2) {
+    for at, sequence in crowd {
+      twins.change(change, sequence, 1)
+      if at % 10 == 0 {
+        twins.change(Change.all[rng.below(2)], pool[rng.below(40)], 1)
+      }
+    }
+
+    for query in pool { twins.expect_same_matches(query) }
+  }
+}

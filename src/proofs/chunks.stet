@@ -122,7 +122,13 @@ spec fn Shard.is_laid_out(self) -> Bool {
 
 // Whether all is as it was, but for one bucket and the chunks.
 spec fn Shard.only_changed(self, before: Shard, at: Int) -> Bool {
-  identical(self, Shard { ..before, buckets: @buckets, spilled: @spilled, free: @free })
+  identical(self, Shard {
+    ..before,
+    buckets: @buckets,
+    spilled: @spilled,
+    free: @free,
+    crowding: @crowding,
+  })
     and @buckets.size == before.buckets.size
     and every b in 0..@buckets.size { b == at or @buckets[b] == before.buckets[b] }
 }
