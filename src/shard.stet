@@ -9,7 +9,7 @@
 // When the table doubles, each tag's lowest bit picks the posting's new bucket, and then becomes
 // part of the id. So nothing is hashed again, and there's room for twice as many entries.
 
-part proofs/chunks, proofs/growth, proofs/postings
+part proofs/chunks, proofs/growth, proofs/postings, proofs/removal
 
 import masks
 
@@ -267,50 +267,107 @@ inline fn try_to_add(
 // bucket that has spilled may be very long, so it waits until enough of it is stale to pay for a
 // sweep.
 pub inline fn Shard.remove(edit self, key: Hash, id: EntryId, is_removed: [Bool]) -> ignorable u32 {
+  proved require @is_valid(), @has_ids_below(is_removed.size), is_marked(id, is_removed)
+  claim if succeeds { @is_valid() and @has_dropped(old self, is_removed) } by {
+    present_ones_are_kept(old self, self, is_removed)
+  }
+
+  proof key_has_bucket(self, key)
   at = Int(@bucket_of(key))
   bucket = copy @buckets[at]
   count = bucket[count_slot]
   if count <= count_slot {
-    own = Filter { label: id, mask: @id_mask() }.slots(bucket)
-    fill(edit @buckets[at], bucket, u16((1 << count) - 1) & ~own, u32.max_value())
+    @drop_inside(at, id, proof_only(is_removed))
     return u32(@filter(key, 0, 0).slots(bucket).count_ones())
   }
 
   @stale.grow_to(@buckets.size, 0)
-  if @stale[at] < count / sweep_ratio {
-    @stale[at] += 1
-  } else {
-    @stale[at] = 0
-    @sweep(at, is_removed)
-  }
-
+  is_due = @stale[at] >= count / sweep_ratio
+  @stale[at] = if is_due { 0 } else { @stale[at] + 1 }
+  proof same_buckets(old self, self)
+  if is_due { @sweep(at, is_removed) }
   count
+}
+
+inline fn Shard.drop_inside(edit self, at: Size, id: EntryId, is_removed: ProofOnly<List<Bool>>) {
+  proved require @is_valid(), at < @buckets.size, @count_at(at) <= count_slot
+  proved require is_marked(id, is_removed)
+  claim @is_valid() and @holds_present(old self, is_removed)
+
+  bucket = copy @buckets[at]
+  id_mask = @id_mask()
+  own = masks.bitmask_x16(k => bucket[k] & id_mask == id)
+  proof choices_split(bucket[count_slot], own)
+  fill(edit @buckets[at], bucket, u16((1 << bucket[count_slot]) - 1) & ~own, u32.max_value())
+  proof keeps_layout(old self, self)
+  proof holds_inside(old self, at)
+  proof holds_inside(self, at)
+  proof others_hold_the_same(old self, self, at)
 }
 
 // Empties a bucket that has spilled, and puts back the postings of the entries that aren't removed.
 fn Shard.sweep(edit self, at: Size, is_removed: [Bool]) {
-  for posting in @drain(at) {
+  proved require @is_valid(), @has_ids_below(is_removed.size), @count_at(at) > count_slot
+  claim if succeeds { @is_valid() and @holds_present(old self, is_removed) }
+
+  postings = @drain(at)
+  spec drained = self
+  for done, posting in postings {
+    invariant @is_valid() and @only_changed(drained, at)
+    invariant every b in 0..@buckets.size {
+      every p: Posting {
+        @holds(b, p)
+          == (drained.holds(b, p)
+            or (b == at and postings[..done].has(p) and not is_marked(p & @id_mask(), is_removed)))
+      }
+    }
+
+    proof holds_id(old self, at, posting)
     if not is_removed[posting & @id_mask()] { @put(at, posting) }
   }
 }
 
 // Takes all the postings out of a bucket that has spilled, and frees its chunks.
 fn Shard.drain(edit self, at: Size) -> List<Posting> {
+  proved require @is_valid(), @count_at(at) > count_slot
+  claim if succeeds { @is_valid() and @only_changed(old self, at) }
+  claim if succeeds {
+    every p: Posting { result.has(p) == (old self).holds(at, p) }
+  }
+
+  claim if succeeds {
+    every b in 0..@buckets.size {
+      every p: Posting { @holds(b, p) == (b != at and (old self).holds(b, p)) }
+    }
+  }
+
   bucket = copy @buckets[at]
+  proof stretch_is_in_range(self, at)
   postings = List.filled_by(bucket[count_slot], k => spilled_posting(bucket, @spilled, k))
-  order = u64((bucket[count_slot] - count_slot) / chunk_size).bit_width()
-  @free.grow_to(order + 1, [])
-  @free[order].push(bucket[spill_slot])
-  @buckets[at] = [0; 16]
+  proof lists_its_postings(self, at, postings)
   for k in uncrowded..postings.size {
     @crowding = @crowding.checked_sub(k - uncrowded) else fail TooLarge {}
   }
 
+  order = u64((bucket[count_slot] - count_slot) / chunk_size).bit_width()
+  proof stretch_has_order(bucket[count_slot])
+  @free.grow_to(order + 1, [])
+  spec roomy = self
+  prove roomy.is_laid_out()
+  @free[order].push(bucket[spill_slot])
+  @buckets[at] = [0; 16]
+  proof moves_stretch(roomy, self, at)
+  proof others_hold_the_same(old self, self, at)
   postings
 }
 
 // Returns one of the postings of a bucket that has spilled.
 inline fn spilled_posting(bucket: Bucket, spilled: [Chunk], k: Int) -> Posting {
+  proved require bucket[count_slot] > count_slot,
+    is_in_range(bucket, spilled),
+    0 <= k < bucket[count_slot]
+  claim result == posting_in(bucket, spilled, k)
+
   extra = k - spill_slot
   if extra < 0 {
     bucket[k]
@@ -811,6 +868,25 @@ pub spec fn Shard.keeps_entries(self, before: Shard) -> Bool {
 pub spec fn Shard.has_same_entries(self, before: Shard) -> Bool {
   @keeps_entries(before) and every id: EntryId {
     if @has_id(id) { before.has_id(id) }
+  }
+}
+
+pub spec fn Shard.has_ids_below(self, end: Int) -> Bool {
+  every id: EntryId { not @has_id(id) or id < end }
+}
+
+pub spec fn is_marked(id: Int, is_removed: [Bool]) -> Bool {
+  0 <= id < is_removed.size and is_removed[id]
+}
+
+// Whether it has gained no ids, and lost nothing but postings of removed entries.
+pub spec fn Shard.has_dropped(self, before: Shard, is_removed: [Bool]) -> Bool {
+  (every id: EntryId { not @has_id(id) or before.has_id(id) }) and every key: Hash {
+    every is_deep: Bool {
+      every id: EntryId {
+        if before.has(key, is_deep, id) { @has(key, is_deep, id) or is_marked(id, is_removed) }
+      }
+    }
   }
 }
 
