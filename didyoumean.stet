@@ -73,7 +73,8 @@ pub type Dictionary<Symbol: Key + Copy + Owned> {
   last_add_was_new: Bool = false,
 }
   claim every codes in @stored.sequences { @alphabet.knows(codes) }
-  claim @index.is_of(@stored.sequences) and @index.max_distance == @max_distance
+  claim @index.is_up_to_date(@stored) and @index.max_distance == @max_distance
+  claim @ids.kept.size <= @stored.size()
 
 // Makes an empty dictionary, whose lookups may ask for up to `max_distance` edits.
 //
@@ -82,7 +83,7 @@ pub type Dictionary<Symbol: Key + Copy + Owned> {
 // of 1, 2 and 3. An entry with over 100,000 ways isn't indexed, and a lookup that could match it
 // measures it instead.
 pub fn Dictionary.new(max_distance: Distance) -> Dictionary<Symbol> {
-  claim result.size() == 0 and result.max_distance == max_distance
+  claim result.size() == 0 and result.next_id() == 0 and result.max_distance == max_distance
 
   Dictionary {
     max_distance,
@@ -100,17 +101,24 @@ pub fn Dictionary.size(self) -> Size { @stored.present_count() }
 pub fn Dictionary.frequency(self, sequence: [Symbol]) -> Frequency? {
   claim never panics
   claim terminates
-  claim (result is not none) == any id in 0..@size() { @sequence_at(id) == sequence }
-  claim every id in 0..@size() {
-    if @sequence_at(id) == sequence { result is some(found) and found == @frequency_at(id) }
+  claim (result is not none) == any id: Int { @is_id_of(id, sequence) }
+  claim every id: Int {
+    if @is_id_of(id, sequence) { result is some(found) and found == @frequency_at(id) }
   }
 
   query = @query(sequence)
-  @stored.frequency(try @stored.id_of(query))
+  position = @stored.id_of(query)
+  proof is_found_by_its_codes(self, sequence, query.codes, position)
+  @stored.frequency(try position)
 }
 
 // Returns the entry that has this id, or none if no entry does.
 pub fn Dictionary.entry(self, id: Int) -> Entry<Symbol>? {
+  claim never panics
+  claim terminates
+  claim (result is not none) == @has_id(id)
+  claim if result is some(found) { found.id == id and @is_true_entry(found) }
+
   position = try @ids.position_of(id)
   if @stored.is_present(position) { @read_back(position) } else { none }
 }
@@ -118,7 +126,28 @@ pub fn Dictionary.entry(self, id: Int) -> Entry<Symbol>? {
 // Returns all the entries, lowest id first. Adding them to a new dictionary in this order keeps the
 // order of its suggestions.
 pub fn Dictionary.entries(self) -> List<Entry<Symbol>> {
-  @stored.present().map(position => @read_back(position))
+  claim never panics
+  claim terminates
+  claim result.size == @size() and every found in result { @is_true_entry(found) }
+  claim every id: Int {
+    if @has_id(id) {
+      any found in result { found.id == id }
+    }
+  }
+
+  claim every at in 1..result.size { result[at - 1].id < result[at].id }
+
+  positions = @stored.present()
+  var all = List<Entry<Symbol>>()
+  for done, position in positions {
+    invariant all.size == done and every at in 0..done {
+      @is_true_entry(all[at]) and all[at].id == @ids.id_at(positions[at])
+    }
+
+    all.push(@read_back(position))
+  }
+
+  all
 }
 
 // Adds an entry, and returns its id. If the sequence is already an entry, that one keeps its id,
@@ -135,26 +164,25 @@ pub fn Dictionary.add(edit self, sequence: [Symbol], frequency: Frequency) -> ig
 
   // The sequence has the id that's returned, which is the next one if it's new.
   claim if succeeds {
-    result < @size() and @sequence_at(result) == sequence and @frequency_at(result) == total
+    @is_id_of(result, sequence) and @frequency_at(result) == total
   }
 
   claim if succeeds {
     if (old self).frequency(sequence) is none {
-      result == (old self).size() and @size() == result + 1
+      result == (old self).next_id()
+        and @next_id() == result + 1
+        and @size() == (old self).size() + 1
     } else {
-      @size() == (old self).size()
+      (old self).is_id_of(result, sequence)
+        and @next_id() == (old self).next_id()
+        and @size() == (old self).size()
     }
   }
 
-  // Every other entry is left as it was.
-  claim if succeeds {
-    every id in 0..(old self).size() {
-      @sequence_at(id) == (old self).sequence_at(id)
-        and (id == result or @frequency_at(id) == (old self).frequency_at(id))
-    }
-  }
+  claim if succeeds { @keeps_others(old self, result) }
 
   var query = @query(sequence)
+  proof is_found_by_its_codes(self, sequence, query.codes, @stored.id_of(query))
   proof codes_stand_for_symbols(self, sequence, query.codes)
   has_new_symbol = query.codes.has(@alphabet.unknown())
 
@@ -190,10 +218,27 @@ pub fn Dictionary.add(edit self, sequence: [Symbol], frequency: Frequency) -> ig
 //
 // An occasional removal takes as long as building the dictionary.
 pub fn Dictionary.remove(edit self, sequence: [Symbol]) -> ignorable Size? {
+  claim terminates
+  claim never panics except [limits.too_large, limits.too_many_edits]
+  claim (result is none) == ((old self).frequency(sequence) is none)
+  claim @max_distance == old @max_distance and @next_id() == (old self).next_id()
+  claim every id: Int { not @is_id_of(id, sequence) }
+  claim if result is some(id) {
+    (old self).is_id_of(id, sequence)
+      and not @has_id(id)
+      and @size() == (old self).size() - 1
+      and @keeps_others(old self, id)
+  } else {
+    identical(self, old self)
+  }
+
   query = @query(sequence)
+  spec found = @stored.id_of(query)
+  proof is_found_by_its_codes(self, sequence, query.codes, found)
   position = try @stored.remove(query)
   id = @ids.id_at(position)
   @index.remove(@stored, position, @index.list(query.codes))
+  prove not @has_id(id) and @keeps_others(old self, id)
   if rebuilding.is_due(@stored, @index) {
     @rebuild()
   } else if @index.has_lost_its_crowd() {
@@ -204,9 +249,14 @@ pub fn Dictionary.remove(edit self, sequence: [Symbol]) -> ignorable Size? {
 }
 
 fn Dictionary.rebuild(edit self) {
+  claim @max_distance == old @max_distance and @next_id() == (old self).next_id()
+  claim @size() == (old self).size()
+  claim every id: Int { @keeps_entry(old self, id) }
+
   count = @stored.size()
   kept = rebuilding.rebuild(edit @stored, edit @index)
   @ids.keep(kept, count)
+  prove every id: Int { @keeps_entry(old self, id) } by { keeps_its_id(old self, self, kept, id) }
 }
 
 // Gives an entry this frequency, and returns the one that it had. If the sequence isn't an entry,
@@ -216,7 +266,23 @@ pub fn Dictionary.set_frequency(
   sequence: [Symbol],
   frequency: Frequency,
 ) -> ignorable Frequency? {
-  position = try @stored.id_of(@query(sequence))
+  claim never panics
+  claim terminates
+  claim result == (old self).frequency(sequence)
+  claim if result is none { identical(self, old self) }
+  claim @max_distance == old @max_distance and @next_id() == (old self).next_id()
+  claim @size() == (old self).size()
+  claim every id: Int {
+    if (old self).is_id_of(id, sequence) {
+      @is_id_of(id, sequence) and @frequency_at(id) == frequency
+    } else {
+      @keeps_entry(old self, id)
+    }
+  }
+
+  query = @query(sequence)
+  proof is_found_by_its_codes(self, sequence, query.codes, @stored.id_of(query))
+  position = try @stored.id_of(query)
   replaced = @stored.frequency(position)
   @stored.set_frequency(position, frequency)
   replaced
@@ -232,8 +298,8 @@ pub fn Dictionary.lookup(self, query: [Symbol], max_distance: Distance) -> List<
 
   // No entry that's near enough is missed.
   claim if succeeds {
-    every id in 0..@size() {
-      if distance.between(query, @sequence_at(id)) <= max_distance {
+    every id: Int {
+      if @has_id(id) and distance.between(query, @sequence_at(id)) <= max_distance {
         any found in result { found.id == id }
       }
     }
@@ -295,7 +361,8 @@ simd fn Dictionary.matches(self, hits: [Hit]) -> List<Match<Symbol>> {
 }
 
 fn Dictionary.read_back(self, position: EntryId) -> Entry<Symbol> {
-  proved require position < @stored.size()
+  proved require @stored.is_present(position)
+  claim @is_true_entry(result) and result.id == @ids.id_at(position)
 
   Entry {
     sequence: @decode(position),
@@ -319,24 +386,52 @@ inline fn Dictionary.decode(self, position: EntryId) -> List<Symbol> {
 
 // The claims above are written in terms of these definitions.
 
+// The number of ids that have been given out.
+pub spec fn Dictionary.next_id(self) -> Int { @ids.dropped + @stored.size() }
+
+// Whether a present entry has this id.
+pub spec fn Dictionary.has_id(self, id: Int) -> Bool {
+  claim if result { 0 <= id < @next_id() }
+
+  @stored.is_present(@ids.find(id))
+}
+
 // The sequence of the entry that has this id.
 pub spec fn Dictionary.sequence_at(self, id: Int) -> [Symbol] {
-  require 0 <= id < @size()
+  require @has_id(id)
 
-  @alphabet.symbols_of(@stored.sequences[id])
+  @alphabet.symbols_of(@stored.sequences[@ids.find(id)])
 }
 
 // The frequency of the entry that has this id.
 pub spec fn Dictionary.frequency_at(self, id: Int) -> Int {
-  require 0 <= id < @size()
+  require @has_id(id)
 
-  @stored.frequency(id)
+  @stored.frequency(@ids.find(id))
+}
+
+pub spec fn Dictionary.is_id_of(self, id: Int, sequence: [Symbol]) -> Bool {
+  @has_id(id) and @sequence_at(id) == sequence
+}
+
+// Whether this id means what it did before: the same sequence and frequency, or no entry.
+pub spec fn Dictionary.keeps_entry(self, before: Dictionary<Symbol>, id: Int) -> Bool {
+  if not before.has_id(id) { return not @has_id(id) }
+  @is_id_of(id, before.sequence_at(id)) and @frequency_at(id) == before.frequency_at(id)
+}
+
+// Whether every id but this one does.
+pub spec fn Dictionary.keeps_others(self, before: Dictionary<Symbol>, id: Int) -> Bool {
+  every other: Int { other == id or @keeps_entry(before, other) }
+}
+
+pub spec fn Dictionary.is_true_entry(self, found: Entry<Symbol>) -> Bool {
+  @is_id_of(found.id, found.sequence) and found.frequency == @frequency_at(found.id)
 }
 
 // Whether a match tells the truth about one of the entries.
 pub spec fn Dictionary.is_true_match(self, query: [Symbol], found: Match<Symbol>) -> Bool {
-  found.id < @size()
-    and found.sequence == @sequence_at(found.id)
+  @is_id_of(found.id, found.sequence)
     and found.frequency == @frequency_at(found.id)
     and found.distance == distance.between(query, @sequence_at(found.id))
 }

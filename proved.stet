@@ -34,6 +34,9 @@ fn use_every_call<Symbol: Key + Copy + Owned>(
 ) {
   _ = Dictionary<Symbol>.new(dictionary.max_distance).frequency(sequence)
   _ = is_suggested_first(edit dictionary, sequence, frequency, dictionary.max_distance)
+  _ = is_never_suggested(edit dictionary, sequence, sequence, dictionary.max_distance)
+  _ = keeps_its_meaning(edit dictionary, sequence, frequency, 0)
+  _ = dictionary.entries()
 }
 
 // A sequence that's typed correctly is never "corrected": once it's added, it's the first
@@ -52,6 +55,39 @@ fn is_suggested_first<Symbol: Key + Copy + Owned>(
   prove every at in 0..matches.size { matches[0].distance <= matches[at].distance }
   best = matches.first() else return false
   best.sequence == sequence
+}
+
+// Once a mistake has been removed, no query brings it back.
+fn is_never_suggested<Symbol: Key + Copy + Owned>(
+  edit dictionary: Dictionary<Symbol>,
+  mistake: [Symbol],
+  query: [Symbol],
+  limit: Distance,
+) -> Bool {
+  claim if succeeds { result }
+
+  dictionary.remove(mistake)
+  dictionary.lookup(query, limit).all(found => found.sequence != mistake)
+}
+
+// Data that's keyed by an id never comes to belong to another entry. Whatever is done to a
+// sequence, that id gives the entry that it did before, or none if it was this sequence's.
+fn keeps_its_meaning<Symbol: Key + Copy + Owned>(
+  edit dictionary: Dictionary<Symbol>,
+  sequence: [Symbol],
+  frequency: Frequency,
+  id: Size,
+) -> Bool {
+  claim if succeeds { result }
+
+  before = dictionary.entry(id) else return true
+  dictionary.set_frequency(sequence, frequency)
+  dictionary.remove(sequence)
+  dictionary.add(sequence, frequency)
+  after = dictionary.entry(id) else return before.sequence == sequence
+  before.sequence != sequence
+    and after.sequence == before.sequence
+    and after.frequency == before.frequency
 }
 
 // The claims rest on a recurrence. These check it against what a person means by one mistake,

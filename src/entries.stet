@@ -41,10 +41,11 @@ pub type Entries {
 }
   claim @sequences.size == @records.size and @records.size <= EntryId.max_value() + 1
   claim every id in 0..@records.size { is_stored(@records[id].bytes, @long_codes, @sequences[id]) }
-  claim are_distinct(@sequences)
-  claim @table.is_valid() and every id: EntryId { not @table.has_id(id) or id < @records.size }
+  claim @is_removed.size == @records.size and @removed_count == @is_removed.count(each => each)
+  claim are_distinct(@sequences, @is_removed)
+  claim @table.is_valid() and @table.has_ids_below(@records.size)
   claim every id in 0..@records.size {
-    @table.has(hash_of(@records[id].bytes, @sequences[id]), false, EntryId(id))
+    @is_removed[id] or @table.has(hash_of(@records[id].bytes, @sequences[id]), false, EntryId(id))
   }
 
 // A sequence in each of the forms that it's searched for by.
@@ -77,13 +78,22 @@ pub fn Entries.removed_bytes(self) -> Int {
 
 // While nothing is removed, this doesn't have to wait for memory.
 pub fn Entries.is_present(self, id: Int) -> Bool {
+  claim result == (0 <= id < @size() and not @is_removed[id])
+
   0 <= id < @size() and (@removed_count == 0 or not @is_removed[id])
 }
 
 // Returns the present entries, in order.
 pub fn Entries.present(self) -> List<EntryId> {
+  claim result.size == @present_count() and @are_the_present(result)
+
   var ids = List<EntryId>()
   for id in 0..@size() {
+    invariant ids.size == id - @is_removed[..id].count(each => each)
+    invariant every each in ids { each < id and not @is_removed[each] }
+    invariant every earlier in 0..id { @is_removed[earlier] or is_among(earlier, ids) }
+    invariant are_rising(ids)
+
     if @is_present(id) { ids.push(EntryId(id)) }
   }
 
@@ -98,7 +108,8 @@ pub fn Entries.frequency(self, id: Int) -> Frequency {
 
 pub fn Entries.set_frequency(edit self, id: EntryId, frequency: Frequency) {
   proved require id < @size()
-  claim @sequences == old @sequences and @frequency(id) == frequency
+  claim @sequences == old @sequences and @is_removed == old @is_removed
+  claim @frequency(id) == frequency
   claim every other in 0..@size() {
     other == id or @frequency(other) == (old self).frequency(other)
   }
@@ -126,7 +137,7 @@ pub inline fn Entries.map_codes<T>(self, id: Int, f: fn(Code) -> T) -> List<T> {
   claim result.size == @sequences[id].size
   claim every at in 0..result.size { identical(result[at], f(@sequences[id][at])) }
 
-  bytes = @records[id].bytes
+  bytes = @bytes(id)
   proof reads_stored(bytes, @long_codes, @sequences[id])
   if bytes[0] == 0 { return @long(bytes).map(f) }
 
@@ -148,6 +159,14 @@ pub inline fn Entries.map_codes<T>(self, id: Int, f: fn(Code) -> T) -> List<T> {
 
   all.truncate(size)
   all
+}
+
+pub fn Entries.codes(self, id: Int) -> List<Code> {
+  proved require 0 <= id < @size()
+  claim result == @sequences[id] and packed.are_codes(result)
+
+  proof reads_stored(@records[id].bytes, @long_codes, @sequences[id])
+  @map_codes(id, code => code)
 }
 
 // This also starts to load what `find` will read first.
@@ -291,7 +310,9 @@ pub simd fn Entries.find(self, query: Query, prefetch: fn(EntryId)) -> EntryId? 
   claim @is_id_of(result, query.codes)
 
   prove every id in 0..@size() {
-    if @sequences[id] == query.codes { @table.has(query.hash, false, EntryId(id)) }
+    if not @is_removed[id] and @sequences[id] == query.codes {
+      @table.has(query.hash, false, EntryId(id))
+    }
   } by {
     compares_truly(@records[id].bytes, @long_codes, @sequences[id], query)
   }
@@ -315,8 +336,9 @@ inline fn Entries.is_same(self, id: EntryId, query: Query) -> Bool {
 
 // Stores a sequence that isn't an entry yet.
 pub fn Entries.add(edit self, sequence: Query, frequency: Frequency) -> EntryId {
-  proved require not @sequences.has(sequence.codes)
+  proved require @is_id_of(none, sequence.codes)
   claim result == old @size() and @sequences == old @sequences + [sequence.codes]
+  claim @is_removed == old @is_removed + [false]
   claim @frequency(result) == frequency
   claim every id in 0..old @size() { @frequency(id) == (old self).frequency(id) }
 
@@ -339,6 +361,14 @@ pub fn Entries.add(edit self, sequence: Query, frequency: Frequency) -> EntryId 
 
 // Removes the entry that has this sequence, if there is one.
 pub simd fn Entries.remove(edit self, sequence: Query) -> EntryId? {
+  claim (old self).is_id_of(result, sequence.codes) and @sequences == old @sequences
+  claim every id in 0..@size() { @frequency(id) == (old self).frequency(id) }
+  claim if result is some(id) {
+    marks_one(@is_removed, old @is_removed, id) and @removed_count == old @removed_count + 1
+  } else {
+    identical(self, old self)
+  }
+
   id = try @id_of(sequence)
   if @is_long(id) {
     @removed_codes = Size.of(@removed_codes + sequence.codes.size) else limits.too_large()
@@ -386,22 +416,46 @@ fn hash_long(codes: [Code]) -> Hash {
 
 // The claims above, and other modules', are written in terms of these definitions.
 
-pub spec fn are_distinct(sequences: [List<Code>]) -> Bool {
-  every later in 0..sequences.size {
-    every earlier in 0..later { sequences[earlier] != sequences[later] }
+// Whether the present entries all differ.
+pub spec fn are_distinct(sequences: [List<Code>], is_removed: [Bool]) -> Bool {
+  is_removed.size == sequences.size and every later in 0..sequences.size {
+    every earlier in 0..later {
+      is_removed[earlier] or is_removed[later] or sequences[earlier] != sequences[later]
+    }
   }
+}
+
+// Whether this entry has just been removed, and no other.
+pub spec fn marks_one(is_removed: [Bool], before: [Bool], id: Int) -> Bool {
+  is_removed.size == before.size
+    and 0 <= id < before.size
+    and not before[id]
+    and every other in 0..before.size { is_removed[other] == (before[other] or other == id) }
+}
+
+pub spec fn are_rising(ids: [EntryId]) -> Bool {
+  every later in 0..ids.size {
+    every earlier in 0..later { ids[earlier] < ids[later] }
+  }
+}
+
+// Whether these are just the present entries, in order.
+pub spec fn Entries.are_the_present(self, ids: [EntryId]) -> Bool {
+  are_rising(ids)
+    and (every id in ids { id < @size() and not @is_removed[id] })
+    and every id in 0..@size() { @is_removed[id] or is_among(id, ids) }
 }
 
 pub spec fn is_among(id: Int, ids: [EntryId]) -> Bool {
   any each in ids { each == id }
 }
 
-// Whether this is the entry that has these codes, or none if there's no such entry.
+// Whether this is the present entry that has these codes, or none if there's no such entry.
 pub spec fn Entries.is_id_of(self, found: EntryId?, codes: [Code]) -> Bool {
   if found is some(id) {
-    id < @size() and @sequences[id] == codes
+    id < @size() and not @is_removed[id] and @sequences[id] == codes
   } else {
-    every id in 0..@size() { @sequences[id] != codes }
+    every id in 0..@size() { @is_removed[id] or @sequences[id] != codes }
   }
 }
 

@@ -3,26 +3,38 @@
 // The other modules know an entry by its position, which they call an EntryId. A rebuild drops the
 // removed entries, and so changes the others' positions, but not their ids or their order.
 
+import ./entries { are_rising }
 import ./limits
 import ./shard { EntryId }
 
 pub type Ids {
   // The ids of the entries that the last rebuild kept.
-  kept: List<Size> = [],
+  pub readonly kept: List<Size> = [],
 
   // How many entries all the rebuilds have dropped. A newer entry's id is this plus its position.
   pub readonly dropped: Dropped = 0,
 }
+  claim every id in @kept { id < @dropped + @kept.size }
+  claim every later in 0..@kept.size {
+    every earlier in 0..later { @kept[earlier] < @kept[later] }
+  }
+  claim @kept.size <= EntryId.max_value() + 1
 
 // Any position can be added to this.
 type Dropped = Int where 0 <= it <= 1 << 55
 
 pub fn Ids.new() -> Ids { Ids {} }
 
-pub fn Ids.id_at(self, position: EntryId) -> Size { @kept.get(position) else (@dropped + position) }
+pub fn Ids.id_at(self, position: EntryId) -> Size {
+  claim @find(result) == position
+
+  @kept.get(position) else (@dropped + position)
+}
 
 // Returns where the entry with this id is, or will be once it's added.
 pub fn Ids.position_of(self, id: Int) -> EntryId? {
+  claim if result is some(position) { position == @find(id) } else { @find(id) == -1 }
+
   if id >= @dropped + @kept.size { return EntryId.of(id - @dropped) }
   position = @kept.partition_point(each => each < id)
   if @kept.get(position) is some(found) and found == id { EntryId(position) } else { none }
@@ -30,7 +42,35 @@ pub fn Ids.position_of(self, id: Int) -> EntryId? {
 
 // Of `count` entries, keeps just those at these positions, which are in order.
 pub fn Ids.keep(edit self, positions: [EntryId], count: Size) {
+  proved require @kept.size <= count <= EntryId.max_value() + 1, are_rising(positions)
+  proved require positions.size <= count, every position in positions { position < count }
+  claim @kept.size == positions.size and @dropped + positions.size == old @dropped + count
+  claim every at in 0..positions.size { @kept[at] == (old self).id_at(positions[at]) }
+
   kept = positions.map(position => @id_at(position))
   @dropped = Dropped.of(@dropped + count - kept.size) else limits.too_large()
   @kept = kept
+}
+
+// The claims above, and the dictionary's, are written in terms of these definitions.
+
+pub spec fn Ids.is_at(self, id: Int, position: Int) -> Bool {
+  0 <= position <= EntryId.max_value()
+    and id == if position < @kept.size { @kept[position] } else { @dropped + position }
+}
+
+// The position that has this id, or -1 if none does.
+pub spec fn Ids.find(self, id: Int) -> Int {
+  opaque
+
+  claim result == -1 or @is_at(id, result)
+  claim every position: Int {
+    if @is_at(id, position) { result == position }
+  }
+
+  if @is_at(id, id - @dropped) {
+    id - @dropped
+  } else {
+    @kept.find_where(each => each == id) else -1
+  }
 }

@@ -85,6 +85,11 @@ pub type Index {
   // For proofs, the codes of the entries whose batches have been filed, and of the newer ones.
   pub readonly filed: ProofOnly<List<List<Code>>> = proof_only([]),
   waiting: ProofOnly<List<List<Code>>> = proof_only([]),
+
+  // For proofs too. An entry is *skipped* if it's costly or removed, and then no search has to meet
+  // it.
+  pub readonly is_removed: ProofOnly<List<Bool>> = proof_only([]),
+  pub readonly skipped: ProofOnly<List<EntryId>> = proof_only([]),
 }
 
 pub fn Index.new(max_distance: Int) -> Index {
@@ -96,8 +101,8 @@ pub fn Index.new(max_distance: Int) -> Index {
 
 // If this is false, no entry is within the limit of a query of this size.
 pub fn Index.has_size_near(self, size: Size, limit: Int) -> Bool {
-  claim every codes in @sequences() {
-    result or not @has_sizes() or (codes.size - size).abs() > limit
+  claim every id in 0..@sequences().size {
+    result or not @has_sizes() or @is_removed[id] or (@sequences()[id].size - size).abs() > limit
   }
 
   @indexed.has_size_near(size, limit) or @costly.has_size_near(size, limit)
@@ -107,8 +112,8 @@ pub fn Index.has_size_near(self, size: Size, limit: Int) -> Bool {
 pub fn Index.costly_near(self, size: Size, limit: Int) -> [EntryId] {
   proved require @has_sizes()
   claim every id in result { id < @sequences().size }
-  claim every id in @costly.ids {
-    (@sequences()[id].size - size).abs() > limit or result.has(id)
+  claim every id in @skipped {
+    @is_removed[id] or (@sequences()[id].size - size).abs() > limit or result.has(id)
   }
 
   if @costly.has_size_near(size, limit) { @costly.ids } else { [] }
@@ -123,6 +128,8 @@ pub type Listing {
 }
 
 pub fn Index.is_costly(self, codes: [Code]) -> Bool {
+  claim result == has_too_many(codes, @max_distance)
+
   remainders.outnumber(max_remainders, codes, @max_distance)
 }
 
@@ -145,12 +152,17 @@ pub simd fn Index.add(edit self, stored: Entries, listing: Listing) {
   spec codes = stored.sequences[stored.size() - 1]
   proved require stored.size() > 0, @is_of(stored.sequences[..stored.size() - 1])
   proved require listing.is_of(codes, @max_distance)
-  claim @is_of(stored.sequences) and @max_distance == old @max_distance
+  proved require stored.is_removed == @is_removed + [false]
+  claim @is_up_to_date(stored) and @max_distance == old @max_distance
 
+  id = EntryId(stored.size() - 1)
   edit members = if listing.is_costly { @costly } else { @indexed }
-  members.add(EntryId(stored.size() - 1), listing.size)
+  members.add(id, listing.size)
   @waiting = proof_only(@waiting + [codes])
-  proof more_are_costly(old self, @costly.ids)
+  @is_removed = proof_only(stored.is_removed)
+  @skipped = proof_only(if listing.is_costly { @skipped + [id] } else { @skipped })
+  proof more_are_skipped(old self, @skipped)
+  prove @has_sizes()
 
   // A lookup at distance 0 doesn't search.
   if @max_distance == 0 { return }
@@ -159,14 +171,14 @@ pub simd fn Index.add(edit self, stored: Entries, listing: Listing) {
   push_pending(listing.fingerprints[..listing.deep_start], false, @unfiled.size, edit @pending)
   spec middle = @pending
   push_pending(listing.fingerprints[listing.deep_start..], true, @unfiled.size, edit @pending)
-  @unfiled.push(EntryId(stored.size() - 1))
+  @unfiled.push(id)
   proof one_more_is_pending(
     old @pending,
     middle,
     @pending,
     old @waiting,
     @filed.size,
-    @costly.ids,
+    @skipped,
     codes,
     listing,
     @max_distance,
@@ -180,15 +192,35 @@ pub simd fn Index.add(edit self, stored: Entries, listing: Listing) {
 
 // Drops an entry that has just been removed from those that are stored.
 pub fn Index.remove(edit self, stored: Entries, id: EntryId, listing: Listing) {
-  edit members = if listing.is_costly { @costly } else { @indexed }
-  members.remove(listing.size, stored.is_removed)
+  proved require @is_of(stored.sequences), entries.marks_one(stored.is_removed, @is_removed, id)
+  proved require listing.is_of(stored.sequences[id], @max_distance)
+  claim @is_up_to_date(stored) and @max_distance == old @max_distance
+
+  @strike_off(stored, id, listing)
   if @max_distance == 0 { return }
 
   if @unfiled.has(id) { @file_batch(stored) }
+  spec before = self
   @removed_postings = Size.of(@removed_postings + listing.fingerprints.size) else too_large()
   if not @neighbors.is_kept { @peak_crowding = max(@peak_crowding, @crowding()) }
   met = @drop_postings(listing.fingerprints, id, stored)
-  @neighbors.remove(id, met)
+  proof others_are_still_filed(before, @parts)
+  prove is_among(id, @skipped)
+  @neighbors.remove(id, met, @filed)
+  prove @neighbors.are_of(@filed, @skipped, @max_distance)
+}
+
+// Takes a removed entry off its roster.
+inline fn Index.strike_off(edit self, stored: Entries, id: EntryId, listing: Listing) {
+  proved require @is_of(stored.sequences), entries.marks_one(stored.is_removed, @is_removed, id)
+  proved require listing.is_of(stored.sequences[id], @max_distance)
+  claim @is_up_to_date(stored) and @max_distance == old @max_distance
+
+  edit members = if listing.is_costly { @costly } else { @indexed }
+  members.remove(id, listing.size, stored.is_removed)
+  (@is_removed, @skipped) = (proof_only(stored.is_removed), proof_only(@skipped + [id]))
+  proof more_are_skipped(old self, @skipped)
+  prove @has_sizes()
 }
 
 // Returns about how many postings shared their keys.
@@ -198,12 +230,19 @@ simd fn Index.drop_postings(
   id: EntryId,
   stored: Entries,
 ) -> Size {
+  proved require are_valid(@parts, stored.size()), shard.is_marked(id, stored.is_removed)
+  claim identical(self, Index { ..old self, parts: @parts })
+  claim have_dropped(@parts, old @parts, stored.is_removed)
+
   var met: Size = 0
   for each in fingerprints.first_items(lookahead) { @prefetch(each) }
   for at, each in fingerprints {
+    invariant have_dropped(@parts, old @parts, stored.is_removed)
+
     if fingerprints.get(at + lookahead) is some(later) { @prefetch(later) }
     edit table = @parts[shard_of(each)].shard
-    met += table.remove(key_of(each), id, stored.is_removed) catch _ { too_large() }
+    count = table.remove(key_of(each), id, stored.is_removed) catch _ { too_large() }
+    met = Size.of(met + count) else too_large()
   }
 
   met
@@ -213,15 +252,44 @@ fn Index.crowding(self) -> i128 { @parts.sum(part => i128(part.shard.crowding)) 
 
 // Whether removals have taken away most of a crowd, and what's left is within the budget of pairs.
 pub fn Index.has_lost_its_crowd(self) -> Bool {
-  @peak_crowding > small_crowd
+  @max_distance > 0
+    and @peak_crowding > small_crowd
     and @crowding() < min(@peak_crowding / 8, i128(neighbors.pair_budget(@posting_count)))
 }
 
-pub fn Index.link_next(edit self, near: [Hit]) { @neighbors.link_next(near, @filed) }
+// Links the oldest entry that isn't linked, given the entries that are near it.
+pub fn Index.link_next(edit self, near: [Hit], stored: Entries) {
+  spec next = old @neighbors.linked_count()
+  proved require @is_up_to_date(stored), next < @filed.size
+  proved require every hit in near {
+    stored.is_present(next)
+      and stored.is_present(hit.id)
+      and stored.is_true_hit(hit, stored.sequences[next], @max_distance)
+  }
+
+  proved require is_among(next, @skipped) or every id in 0..stored.size() {
+    stored.is_removed[id] or stored.is_covered(id, near, stored.sequences[next], @max_distance)
+  }
+
+  claim @is_up_to_date(stored) and @neighbors.linked_count() == next + 1
+  claim identical(self, Index { ..old self, neighbors: @neighbors })
+
+  prove every hit in near { hit.id >= next or hit.distance > 0 } by {
+    distance.is_zero_if_equal(stored.sequences[next], stored.sequences[hit.id])
+  }
+
+  @neighbors.link_next(near, @filed)
+  prove @neighbors.are_of(@filed, @skipped, @max_distance)
+}
 
 pub fn Index.resume_neighbors(edit self) {
+  proved require @is_consistent(), @neighbors.linked_count() == @filed.size
+  claim @is_consistent()
+  claim identical(self, Index { ..old self, neighbors: @neighbors, peak_crowding: 0 })
+
   @neighbors.resume()
   @peak_crowding = 0
+  proof neighbors.same_links(old @neighbors, @neighbors, @filed, @filed, @skipped, @max_distance)
 }
 
 pub fn Index.present_bytes(self) -> Int { posting_bytes * (@posting_count - @removed_postings) }
@@ -245,7 +313,8 @@ inline fn pending_of(fingerprint: Fingerprint, is_deep: Bool, place: Size) -> Pe
 
 fn Index.file_batch(edit self, stored: Entries) {
   proved require @is_consistent(), @sequences() == stored.sequences, @unfiled.size > 0
-  claim @is_of(stored.sequences) and @max_distance == old @max_distance
+  proved require @is_removed == stored.is_removed
+  claim @is_up_to_date(stored) and @max_distance == old @max_distance
 
   @posting_count = Size.of(@posting_count + @pending.size) else too_large()
   batch = Batch {
@@ -277,7 +346,7 @@ fn Index.file_batch(edit self, stored: Entries) {
   if @pending.size > 2 * batch_postings { @pending = [] } else { @pending.clear() }
   spec linked = @parts
   if pair_count > batch_postings { drop_pairs(edit @parts) }
-  proof same_shards(linked, @parts, stored.sequences, @costly.ids, @max_distance)
+  proof same_shards(linked, @parts, stored.sequences, @skipped, @max_distance)
 }
 
 fn drop_pairs(edit parts: [Part]) {
@@ -287,18 +356,21 @@ fn drop_pairs(edit parts: [Part]) {
 }
 
 fn link_all(edit known: Neighbors, parts: [Part], stored: Entries) {
-  proved require not known.is_kept or known.has_true_links(stored.sequences)
+  proved require not known.is_kept
+    or (known.has_true_links(stored.sequences) and known.linked_count() == stored.size())
   proved require every part in parts { part.has_true_pairs(stored) }
-  claim known.is_kept == old known.is_kept
+  claim known.is_kept == old known.is_kept and known.linked_count() == (old known).linked_count()
   claim if known.is_kept {
     known.has_true_links(stored.sequences) and known.keeps_links(old known)
+  } else {
+    known.has_same_links(old known)
   }
 
   claim if known.is_kept {
-    every part in parts { part.is_linked_in(known) }
+    every part in parts { part.is_linked_in(known, stored) }
   }
 
-  for part in parts { known.add(part.near_pairs, stored.sequences) }
+  for part in parts { known.add(part.near_pairs, stored) }
 }
 
 type Batch {
@@ -405,9 +477,9 @@ inline fn Batch.share_of(self, number: Int) -> List<Pending> {
   own
 }
 
-// Returns every filed entry that's within the limit of the query and isn't costly, and some others.
-// One may be listed several times. It gives up, and returns none, if the query may have more
-// remainders than the budget, or if they lead to more postings than that.
+// Returns every filed entry that's within the limit of the query and isn't skipped, and some
+// others. One may be listed several times. It gives up, and returns none, if the query may have
+// more remainders than the budget, or if they lead to more postings than that.
 pub simd fn Index.search(self, query: [Code], limit: Int, budget: Int) -> List<EntryId>? {
   require 0 <= limit <= @max_distance
   proved require @is_consistent()
@@ -417,7 +489,7 @@ pub simd fn Index.search(self, query: [Code], limit: Int, budget: Int) -> List<E
 
   claim if result is some(ids) {
     every id in 0..@filed.size {
-      is_among(id, @costly.ids) or distance.between(query, @filed[id]) > limit or is_among(id, ids)
+      is_among(id, @skipped) or distance.between(query, @filed[id]) > limit or is_among(id, ids)
     }
   }
 
@@ -439,7 +511,7 @@ pub simd fn Index.search(self, query: [Code], limit: Int, budget: Int) -> List<E
   }
 
   prove every id in 0..@filed.size {
-    is_among(id, @costly.ids)
+    is_among(id, @skipped)
       or distance.between(query, @filed[id]) > limit
       or @is_probed(probes, deep_start, limit == @max_distance, id)
   } by {
@@ -526,32 +598,55 @@ pub spec fn Index.is_of(self, sequences: [List<Code>]) -> Bool {
   @is_consistent() and @sequences() == sequences and @unfiled.size < batch_entries
 }
 
+// The same, and it knows which of them are removed.
+pub spec fn Index.is_up_to_date(self, stored: Entries) -> Bool {
+  @is_of(stored.sequences) and @is_removed == stored.is_removed
+}
+
 pub spec fn Index.is_consistent(self) -> Bool {
   @has_sizes()
     and are_valid(@parts, @filed.size)
-    and are_filed(@parts, @filed, @costly.ids, @max_distance)
-    and @neighbors.are_of(@filed, @costly.ids, @max_distance)
+    and are_filed(@parts, @filed, @skipped, @max_distance)
+    and @neighbors.are_of(@filed, @skipped, @max_distance)
     and @unfiled.size <= batch_entries
     and (every at in 0..@unfiled.size { @unfiled[at] == @filed.size + at })
     and if @max_distance == 0 {
       @unfiled.is_empty()
     } else {
       @unfiled.size == @waiting.size
-        and are_pending(@pending, @waiting, @filed.size, @costly.ids, @max_distance)
+        and are_pending(@pending, @waiting, @filed.size, @skipped, @max_distance)
     }
 }
 
+// Whether each present entry is on the right roster, with its size, and the right ones are skipped.
 pub spec fn Index.has_sizes(self) -> Bool {
-  (every id in @costly.ids {
-    id < @sequences().size and @costly.has_size(@sequences()[id].size)
-  })
-    and every id in 0..@sequences().size {
-      is_among(id, @costly.ids) or @indexed.has_size(@sequences()[id].size)
+  all = @sequences()
+  @is_removed.size == all.size
+    and (every id in @skipped { id < all.size })
+    and (every id in @costly.ids { id < all.size })
+    and (every id in @indexed.ids { id < all.size })
+    and every id in 0..all.size {
+      if @is_removed[id] {
+        is_among(id, @skipped)
+      } else if has_too_many(all[id], @max_distance) {
+        is_among(id, @skipped) and @costly.has(id, all[id].size)
+      } else {
+        not is_among(id, @skipped) and @indexed.has(id, all[id].size)
+      }
     }
+}
+
+pub spec fn has_too_many(codes: [Code], max_distance: Int) -> Bool {
+  opaque
+
+  codes.size <= 1 << 48
+    and 0 <= max_distance <= Int.max_value()
+    and remainders.outnumber(max_remainders, codes, max_distance)
 }
 
 pub spec fn Listing.is_of(self, codes: [Code], max_distance: Int) -> Bool {
   @size == codes.size
+    and @is_costly == has_too_many(codes, max_distance)
     and @deep_start <= @fingerprints.size
     and (@is_costly or @has_all(codes, max_distance))
 }

@@ -1,3 +1,4 @@
+import random
 import ./rebuilding
 
 fn index_of(max_distance: Int, words: [Str]) -> Index {
@@ -169,6 +170,18 @@ test "a neighbor that comes and goes doesn't make an entry crowded" {
   }
 
   expect neighbors_of(both.index, 0, 2) == [(0, 0), (1, 1)]
+}
+
+// Among this many others, some of its buckets have spilled, and keep its postings for a while.
+test "an entry that comes and goes isn't crowded by its earlier selves" {
+  var both = Changing { index: Index.new(2) }, rng = random.new(1)
+  others = List.filled_by(1300, _ => List.filled_by(8, _ => u8('a' + rng.below(26))).utf8_lossy())
+  both.add(others.map(word => word[..]))
+  for id in 1300..1310 {
+    both.add(["0123456789"])
+    expect neighbors_of(both.index, EntryId(id), 2) == [(id, 0)]
+    both.remove(["0123456789"])
+  }
 }
 
 // Together, these would be over the budget of pairs several times.

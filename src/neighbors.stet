@@ -38,7 +38,7 @@ pub type Neighbors {
 }
 
 pub fn Neighbors.new() -> Neighbors {
-  claim result.has_true_links([])
+  claim result.has_true_links([]) and result.is_kept
 
   Neighbors {}
 }
@@ -77,6 +77,8 @@ pub fn Neighbors.start_batch(
 ) {
   claim if @is_kept {
     old @is_kept and is_paired and @has_grown(old self, entry_count)
+  } else {
+    @has_same_links(old self)
   }
 
   @count_pairs(pair_count)
@@ -86,17 +88,35 @@ pub fn Neighbors.start_batch(
 
 // Links the oldest entry that isn't linked, given the entries that are near it.
 pub fn Neighbors.link_next(edit self, near: [Hit], filed: ProofOnly<List<List<Code>>>) {
+  spec next = old @links.size
+  proved require @has_true_links(filed), next < filed.size, next <= EntryId.max_value()
+  proved require every hit in near {
+    hit.id >= next or 0 < hit.distance == distance.between(filed[next], filed[hit.id])
+  }
+
+  claim @has_true_links(filed) and @keeps_links(old self) and @is_kept == old @is_kept
+  claim @links.size == next + 1
+    and every hit in near { hit.id >= next or @are_linked(next, hit.id) }
+
   id = EntryId(@links.size)
   @links.push([0, 0])
-  for hit in near {
+  for done, hit in near {
+    invariant @has_true_links(filed) and @keeps_links(old self) and @links.size == next + 1
+    invariant every earlier in near[..done] { earlier.id >= id or @are_linked(id, earlier.id) }
+
     if hit.id >= id { continue }
+    proof distance.is_symmetric(filed[id], filed[hit.id])
     @link(id, hit.id, min(hit.distance, unknown), filed)
     @link(hit.id, id, min(hit.distance, unknown), filed)
   }
 }
 
 // Starts again with a whole budget, now that all the filed entries are linked.
-pub fn Neighbors.resume(edit self) { (@is_kept, @pair_count) = (true, 0) }
+pub fn Neighbors.resume(edit self) {
+  claim @has_same_links(old self)
+
+  (@is_kept, @pair_count) = (true, 0)
+}
 
 fn Neighbors.count_pairs(edit self, change: Int) {
   @pair_count = @pair_count.checked_add(change) else limits.too_large()
@@ -104,44 +124,66 @@ fn Neighbors.count_pairs(edit self, change: Int) {
 
 // Frees the links that lead to a removed entry, and gives back the pairs that it was in. Otherwise
 // entries that come and go would make the dictionary seem crowded.
-pub fn Neighbors.remove(edit self, id: EntryId, pair_count: Size) {
+pub fn Neighbors.remove(
+  edit self,
+  id: EntryId,
+  pair_count: Size,
+  filed: ProofOnly<List<List<Code>>>,
+) {
+  proved require @has_true_links(filed)
+  claim @has_true_links(filed) and @only_unlinks(old self, id)
+
   @count_pairs(-pair_count)
   links = @links.get(id) else return
   if links == crowded { return }
   for link in copy links {
+    invariant @has_true_links(filed) and @only_unlinks(old self, id)
+
     if link != 0 { unlink(edit @links[link / 4], id) }
   }
 }
 
 fn unlink(edit links: [Link; 2], id: EntryId) {
+  claim every k in 0..2 {
+    links[k] == if old links != crowded and (old links)[k] / 4 == id { 0 } else { (old links)[k] }
+  }
+
   if links == crowded { return }
   for edit link in links {
     if link / 4 == id { link = 0 }
   }
 }
 
-pub fn Neighbors.add(edit self, near_pairs: [NearPair], filed: ProofOnly<List<List<Code>>>) {
+pub fn Neighbors.add(edit self, near_pairs: [NearPair], stored: Entries) {
+  spec filed = stored.sequences
   proved require if @is_kept {
-    @has_true_links(filed) and every near in near_pairs { near.is_true(filed) }
+    @has_true_links(filed)
+      and @links.size == filed.size
+      and every near in near_pairs { near.is_true(filed) }
   }
 
-  claim @is_kept == old @is_kept
-  claim if @is_kept { @has_true_links(filed) and @keeps_links(old self) }
+  claim @is_kept == old @is_kept and @links.size == old @links.size
   claim if @is_kept {
-    every near in near_pairs { @are_linked(near.pair.new, near.pair.other) }
+    @has_true_links(filed) and @keeps_links(old self)
+  } else {
+    @has_same_links(old self)
+  }
+
+  claim if @is_kept {
+    every near in near_pairs { @links_if_present(near.pair, stored) }
   }
 
   if not @is_kept { return }
   for near in near_pairs { @links.prefetch(near.pair.other) }
   for done, near in near_pairs {
-    invariant every earlier in near_pairs[..done] {
-      @are_linked(earlier.pair.new, earlier.pair.other)
-    }
+    invariant every earlier in near_pairs[..done] { @links_if_present(earlier.pair, stored) }
 
+    // A bucket that has spilled may still have a removed entry's postings.
+    if not stored.is_present(near.pair.new) or not stored.is_present(near.pair.other) { continue }
     proof distance.is_symmetric(filed[near.pair.new], filed[near.pair.other])
     proof distance.is_zero_if_equal(filed[near.pair.new], filed[near.pair.other])
-    @link(near.pair.new, near.pair.other, near.distance, filed)
-    @link(near.pair.other, near.pair.new, near.distance, filed)
+    @link(near.pair.new, near.pair.other, near.distance, stored.sequences)
+    @link(near.pair.other, near.pair.new, near.distance, stored.sequences)
   }
 }
 
@@ -152,11 +194,11 @@ inline fn Neighbors.link(
   edits: u32,
   filed: ProofOnly<List<List<Code>>>,
 ) {
-  proved require @has_true_links(filed), from < filed.size, to < filed.size
+  proved require @has_true_links(filed), from < @links.size, to < @links.size
   proved require edits == unknown
     or (0 < edits < unknown and edits == distance.between(filed[from], filed[to]))
   claim @has_true_links(filed) and @keeps_links(old self) and @is_kept == old @is_kept
-  claim leads_to(@links[from], to)
+  claim @links.size == old @links.size and leads_to(@links[from], to)
 
   link(edit @links[from], to, edits)
 }
@@ -290,7 +332,7 @@ spec fn is_estimate(edits: u32, pair: Pair, stored: Entries) -> Bool {
 pub spec fn NearPair.is_true(self, filed: [List<Code>]) -> Bool {
   @pair.new < filed.size
     and @pair.other < filed.size
-    and filed[@pair.new] != filed[@pair.other]
+    and @pair.new != @pair.other
     and (@distance == unknown
       or @distance == distance.between(filed[@pair.new], filed[@pair.other]) < unknown)
 }
@@ -316,9 +358,26 @@ pub spec fn Neighbors.are_linked(self, a: Int, b: Int) -> Bool {
     and leads_to(@links[b], a)
 }
 
+pub spec fn Neighbors.links_if_present(self, pair: Pair, stored: Entries) -> Bool {
+  not stored.is_present(pair.new)
+    or not stored.is_present(pair.other)
+    or @are_linked(pair.new, pair.other)
+}
+
 pub spec fn Neighbors.keeps_links(self, before: Neighbors) -> Bool {
   @links.size >= before.links.size and every a in 0..before.links.size {
     every b in 0..before.links.size { not leads_to(before.links[a], b) or leads_to(@links[a], b) }
+  }
+}
+
+pub spec fn Neighbors.has_same_links(self, before: Neighbors) -> Bool { @links == before.links }
+
+// Whether the only links that it has lost led to this entry.
+pub spec fn Neighbors.only_unlinks(self, before: Neighbors, id: Int) -> Bool {
+  @is_kept == before.is_kept and @links.size == before.links.size and every a in 0..@links.size {
+    every b in 0..@links.size {
+      b == id or not leads_to(before.links[a], b) or leads_to(@links[a], b)
+    }
   }
 }
 
@@ -329,38 +388,43 @@ pub spec fn Neighbors.has_grown(self, before: Neighbors, entry_count: Int) -> Bo
     and every id in before.links.size..@links.size { @links[id] == [0, 0] }
 }
 
-spec fn is_true_link(link: Link, id: Int, filed: [List<Code>]) -> Bool {
+spec fn Neighbors.is_true_link(self, link: Link, id: Int, filed: [List<Code>]) -> Bool {
   link == 0
     or (0 <= id < filed.size
-      and link / 4 < filed.size
+      and link / 4 < @links.size <= filed.size
       and link % 4 == distance.between(filed[id], filed[link / 4]) < unknown)
 }
 
 pub spec fn Neighbors.has_true_links(self, filed: [List<Code>]) -> Bool {
-  @links.size == filed.size and every id in 0..filed.size {
+  @links.size <= filed.size and every id in 0..@links.size {
     @links[id] == crowded
-      or (is_true_link(@links[id][0], id, filed) and is_true_link(@links[id][1], id, filed))
+      or (@is_true_link(@links[id][0], id, filed) and @is_true_link(@links[id][1], id, filed))
   }
 }
 
-// Whether the links are those of these entries, if they're kept at all.
+// Whether the links are those of the oldest of these entries, and of them all if they're kept.
 pub spec fn Neighbors.are_of(
   self,
   filed: [List<Code>],
-  costly: [EntryId],
+  skipped: [EntryId],
   max_distance: Int,
 ) -> Bool {
   opaque
 
-  not @is_kept
-    or (@has_true_links(filed) and every a in 0..filed.size {
+  claim if result {
+    @has_true_links(filed) and (not @is_kept or @links.size == filed.size)
+  }
+
+  @has_true_links(filed)
+    and (not @is_kept or @links.size == filed.size)
+    and every a in 0..@links.size {
       every b in 0..a {
-        is_among(a, costly)
-          or is_among(b, costly)
+        is_among(a, skipped)
+          or is_among(b, skipped)
           or distance.between(filed[a], filed[b]) > max_distance
           or @are_linked(a, b)
       }
-    })
+    }
 }
 
 pub spec fn Neighbors.knows(self, id: EntryId) -> Bool {
@@ -378,17 +442,17 @@ spec fn hit_within(link: Link, limit: Int) -> [Hit] {
 }
 
 // What's listed for an entry is just the filed entries that are within the limit of it, unless one
-// of the two is costly.
+// of the two is skipped.
 pub proof fn lists_truly(
   known: Neighbors,
   filed: [List<Code>],
-  costly: [EntryId],
+  skipped: [EntryId],
   max_distance: Int,
   id: EntryId,
   limit: Int,
 ) {
   require known.is_kept,
-    known.are_of(filed, costly, max_distance),
+    known.are_of(filed, skipped, max_distance),
     known.knows(id),
     0 <= limit <= max_distance
   claim id < filed.size and every hit in known.hits_of(id, limit) {
@@ -396,8 +460,8 @@ pub proof fn lists_truly(
   }
 
   claim every other in 0..filed.size {
-    is_among(id, costly)
-      or is_among(other, costly)
+    is_among(id, skipped)
+      or is_among(other, skipped)
       or distance.between(filed[id], filed[other]) > limit
       or any hit in known.hits_of(id, limit) { hit.id == other }
   } by {
@@ -415,4 +479,18 @@ pub proof fn growing_keeps_links(
 ) {
   require before.has_true_links(filed), filed.is_prefix_of(all), after.has_grown(before, all.size)
   claim after.has_true_links(all) and after.keeps_links(before)
+}
+
+// Links that are left alone stay right when more entries are filed.
+pub proof fn same_links(
+  before: Neighbors,
+  after: Neighbors,
+  filed: [List<Code>],
+  all: [List<Code>],
+  skipped: [EntryId],
+  max_distance: Int,
+) {
+  require before.are_of(filed, skipped, max_distance), filed.is_prefix_of(all)
+  require after.has_same_links(before), not after.is_kept or after.linked_count() == all.size
+  claim after.are_of(all, skipped, max_distance)
 }

@@ -18,12 +18,19 @@ pub fn is_due(stored: Entries, filed: Index) -> Bool {
 
 // Drops the removed entries, and returns the positions that the others had.
 pub fn rebuild(edit stored: Entries, edit filed: Index) -> List<EntryId> {
+  claim (old stored).are_the_present(result) and result.size == (old stored).present_count()
+  claim has_copied(stored, old stored, result)
+  claim filed.is_up_to_date(stored) and filed.max_distance == old filed.max_distance
+
   // The old index is freed first, since it's most of the memory.
   filed = Index.new(filed.max_distance)
   before = replace(edit stored, Entries.new())
   kept = before.present()
-  for id in kept {
-    sequence = stored.query(before.map_codes(id, code => code))
+  for done, id in kept {
+    invariant has_copied(stored, before, kept[..done])
+    invariant filed.is_up_to_date(stored) and filed.max_distance == old filed.max_distance
+
+    sequence = stored.query(before.codes(id))
     _ = stored.add(sequence, before.frequency(id))
     filed.add(stored, filed.list(sequence.codes))
   }
@@ -35,12 +42,28 @@ pub fn rebuild(edit stored: Entries, edit filed: Index) -> List<EntryId> {
 // again. Each takes one lookup. A rebuild would do as well, but a small crowd's removals don't pay
 // for one.
 pub fn catch_up(stored: Entries, edit filed: Index) {
+  proved require filed.is_up_to_date(stored), filed.max_distance > 0
+  claim filed.is_up_to_date(stored) and filed.max_distance == old filed.max_distance
+
   for id in filed.neighbors.linked_count()..stored.size() - filed.unfiled.size {
-    query = stored.query(stored.map_codes(id, code => code))
+    invariant filed.is_up_to_date(stored) and filed.neighbors.linked_count() == id
+    invariant filed.max_distance == old filed.max_distance and filed.filed == old filed.filed
+
+    query = stored.query(stored.codes(id))
     needs_links = stored.is_present(id) and not filed.is_costly(query.codes)
     near = if needs_links { search.hits(filed, stored, query, filed.max_distance) } else { [] }
-    filed.link_next(near)
+    filed.link_next(near, stored)
   }
 
   filed.resume_neighbors()
+}
+
+// Whether the stored entries are all present, and are just those that had these positions.
+pub spec fn has_copied(stored: Entries, before: Entries, positions: [EntryId]) -> Bool {
+  stored.size() == positions.size and stored.removed_count == 0 and every at in 0..positions.size {
+    positions[at] < before.size()
+      and not stored.is_removed[at]
+      and stored.sequences[at] == before.sequences[positions[at]]
+      and stored.frequency(at) == before.frequency(positions[at])
+  }
 }

@@ -1,6 +1,8 @@
 // Lists some of the entries, and knows the range of their sizes.
 
-import ./shard { EntryId }
+import ./entries { is_among }
+import ./limits
+import ./shard { EntryId, is_marked }
 
 pub type Roster {
   // The removed ones are only swept out once they're a quarter of the list.
@@ -11,9 +13,20 @@ pub type Roster {
   counts: Map<Size, Int> = Map(),
   pub readonly shortest: Int where it >= 0 = Int.max_value(),
   pub readonly longest: Size = 0,
-}
 
-pub fn Roster.new() -> Roster { Roster {} }
+  // The present entries, for proofs.
+  members: ProofOnly<List<Member>> = proof_only([]),
+}
+  claim every member in @members { @ids.has(member.id) and @shortest <= member.size <= @longest }
+  claim every size: Size { count_of(size, @members) <= (@counts.get(size) else 0) }
+
+data Member { id: EntryId, size: Size }
+
+pub fn Roster.new() -> Roster {
+  claim result.ids.is_empty()
+
+  Roster {}
+}
 
 // Whether this size is within the limit of the range. If it isn't, none of the entries is near a
 // query of that size.
@@ -22,19 +35,36 @@ pub fn Roster.has_size_near(self, size: Size, limit: Int) -> Bool {
 }
 
 pub fn Roster.add(edit self, id: EntryId, size: Size) {
+  claim @has(id, size) and @keeps_members(old self, []) and @ids == old @ids + [id]
+
   @ids.push(id)
-  @counts.increment(size)
+  @members = proof_only(@members + [Member { id, size }])
+  edit count = @counts.get_or_insert(size, 0)
+  count = count.checked_add(1) else limits.too_large()
   @shortest = min(@shortest, size)
   @longest = max(@longest, size)
 }
 
-// Takes account of an entry of this size that has just been removed.
-pub fn Roster.remove(edit self, size: Size, is_removed: [Bool]) {
+// Takes account of an entry that has just been removed.
+pub fn Roster.remove(edit self, id: EntryId, size: Size, is_removed: [Bool]) {
+  proved require @has(id, size),
+    is_marked(id, is_removed),
+    every each in @ids { each < is_removed.size }
+  claim @keeps_members(old self, is_removed) and every each in @ids { (old @ids).has(each) }
+
+  prove every other: Size {
+    count_of(other, present_of(@members, is_removed)) + Int(other == size)
+      <= count_of(other, @members)
+  } by {
+    counts_fall(@members, is_removed, Member { id, size }, other)
+  }
+
+  @members = proof_only(present_of(@members, is_removed))
   if @stale_count < @ids.size / 4 {
     @stale_count += 1
   } else {
     @stale_count = 0
-    @ids.retain(id => not is_removed[id])
+    @ids.retain(each => not is_removed[each])
   }
 
   if @counts.get(size) is some(count) and count > 1 {
@@ -43,6 +73,7 @@ pub fn Roster.remove(edit self, size: Size, is_removed: [Bool]) {
   }
 
   @counts.swap_remove(size)
+  prove every member in @members { @counts.has(member.size) }
   if size == @shortest or size == @longest {
     sizes = @counts.keys()
     @shortest = sizes.min() else Int.max_value()
@@ -50,4 +81,40 @@ pub fn Roster.remove(edit self, size: Size, is_removed: [Bool]) {
   }
 }
 
-pub spec fn Roster.has_size(self, size: Int) -> Bool { @shortest <= size <= @longest }
+// The claims above, and the index's, are written in terms of these definitions.
+
+pub spec fn Roster.has(self, id: Int, size: Int) -> Bool {
+  opaque
+
+  claim if result { @shortest <= size <= @longest and is_among(id, @ids) }
+
+  any member in @members { member.id == id and member.size == size }
+}
+
+// Whether it has all that it had, apart from removed entries.
+pub spec fn Roster.keeps_members(self, before: Roster, is_removed: [Bool]) -> Bool {
+  every id: Int {
+    every size: Int {
+      if before.has(id, size) { @has(id, size) or is_marked(id, is_removed) }
+    }
+  }
+}
+
+spec fn count_of(size: Int, members: [Member]) -> Int {
+  members.count(member => member.size == size)
+}
+
+spec fn present_of(members: [Member], is_removed: [Bool]) -> [Member] {
+  members.filter(member => not is_marked(member.id, is_removed))
+}
+
+proof fn counts_fall(members: [Member], is_removed: [Bool], removed: Member, size: Int) {
+  require is_marked(removed.id, is_removed)
+  claim count_of(size, present_of(members, is_removed))
+      + Int(members.has(removed) and removed.size == size)
+    <= count_of(size, members)
+
+  if members.size > 0 {
+    counts_fall(members[..members.size - 1], is_removed, removed, size)
+  }
+}

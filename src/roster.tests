@@ -15,7 +15,7 @@ test "a roster has just its present entries' range of sizes, and few of the remo
     } else {
       id = present.remove(number % present.size)
       is_removed[id] = true
-      roster.remove(sizes[id], is_removed)
+      roster.remove(id, sizes[id], is_removed)
     }
 
     expect roster.ids.filter(id => not is_removed[id]) == present

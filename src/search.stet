@@ -14,7 +14,7 @@ const entry_budget = 4
 
 // Returns each present entry that's within the limit, once, in a lookup's order.
 pub fn hits(filed: Index, stored: Entries, query: Query, limit: Int) -> List<Hit> {
-  proved require filed.is_of(stored.sequences), 0 <= limit <= filed.max_distance
+  proved require filed.is_up_to_date(stored), 0 <= limit <= filed.max_distance
   claim are_exact(result, stored, query, limit) and ranking.is_ranked(result, stored)
 
   if limit == 0 {
@@ -46,6 +46,10 @@ pub fn hits(filed: Index, stored: Entries, query: Query, limit: Int) -> List<Hit
     add_searched(filed, stored, query, limit, edit found)
   }
 
+  prove every id in 0..stored.size() {
+    stored.is_removed[id] or stored.is_covered(id, found, query.codes, limit)
+  }
+
   if stored.removed_count > 0 { found.retain(hit => stored.is_present(hit.id)) }
   prove are_exact(found, stored, query, limit)
   ranking.rank(edit found, stored)
@@ -62,9 +66,9 @@ inline fn add_neighbors(
   costly: [EntryId],
   edit found: List<Hit>,
 ) -> Bool {
-  proved require filed.is_of(stored.sequences), 0 <= limit <= filed.max_distance
-  proved require every id in filed.costly.ids {
-    stored.sequences[id] != query.codes or costly.has(id)
+  proved require filed.is_up_to_date(stored), 0 <= limit <= filed.max_distance
+  proved require every id in filed.skipped {
+    stored.is_removed[id] or stored.sequences[id] != query.codes or costly.has(id)
   }
 
   claim stored.adds_hits(found, old found, query.codes, limit)
@@ -75,7 +79,7 @@ inline fn add_neighbors(
   if costly.has(id) { return false }
   proof if filed.neighbors.knows(id) {
     neighbors.lists_truly(
-      filed.neighbors, filed.filed, filed.costly.ids, filed.max_distance, id, limit,
+      filed.neighbors, filed.filed, filed.skipped, filed.max_distance, id, limit,
     )
   }
 
@@ -91,7 +95,7 @@ inline fn add_searched(
   limit: Int,
   edit found: List<Hit>,
 ) {
-  proved require filed.is_of(stored.sequences), 0 <= limit <= filed.max_distance
+  proved require filed.is_up_to_date(stored), 0 <= limit <= filed.max_distance
   claim stored.adds_hits(found, old found, query.codes, limit)
   claim covers_indexed(found, filed, stored, query, limit)
 
@@ -124,13 +128,18 @@ fn without_most_repeats(take ids: List<EntryId>) -> List<EntryId> {
   kept
 }
 
-// Whether the hits are just the entries that are within the limit, with their true distances.
+// Whether the hits are just the present entries that are within the limit, with their true
+// distances.
 pub spec fn are_exact(found: [Hit], stored: Entries, query: Query, limit: Int) -> Bool {
-  (every hit in found { stored.is_true_hit(hit, query.codes, limit) })
-    and every id in 0..stored.size() { stored.is_covered(id, found, query.codes, limit) }
+  (every hit in found {
+    stored.is_true_hit(hit, query.codes, limit) and not stored.is_removed[hit.id]
+  })
+    and every id in 0..stored.size() {
+      stored.is_removed[id] or stored.is_covered(id, found, query.codes, limit)
+    }
 }
 
-// Whether each filed entry is costly, among the hits or too far to be one.
+// Whether each filed entry is skipped, among the hits or too far to be one.
 spec fn covers_indexed(
   found: [Hit],
   filed: Index,
@@ -139,6 +148,6 @@ spec fn covers_indexed(
   limit: Int,
 ) -> Bool {
   every id in 0..filed.filed.size {
-    is_among(id, filed.costly.ids) or stored.is_covered(id, found, query.codes, limit)
+    is_among(id, filed.skipped) or stored.is_covered(id, found, query.codes, limit)
   }
 }

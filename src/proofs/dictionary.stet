@@ -3,11 +3,11 @@
 part of didyoumean
 
 spec fn Dictionary.is_match_of(self, found: Match<Symbol>, hit: Hit) -> Bool {
-  hit.id < @size()
-    and found.id == hit.id
+  hit.id < @stored.size()
+    and found.id == @ids.id_at(hit.id)
     and found.distance == hit.distance
-    and found.frequency == @frequency_at(hit.id)
-    and found.sequence == @sequence_at(hit.id)
+    and found.frequency == @stored.frequency(hit.id)
+    and found.sequence == @alphabet.symbols_of(@stored.sequences[hit.id])
 }
 
 // A query may have symbols that no entry has. They share a code, but no entry has that either.
@@ -36,10 +36,46 @@ proof fn codes_stand_for_symbols<Symbol: Key + Copy + Owned>(
 
   require dictionary.alphabet.encodes(query, codes)
 
-  claim every id in 0..dictionary.size() {
-    distance.between(query, dictionary.sequence_at(id)) == distance.between(codes, stored[id])
-      and (query == dictionary.sequence_at(id)) == (codes == stored[id])
+  claim every at in 0..stored.size {
+    entry = dictionary.alphabet.symbols_of(stored[at])
+    distance.between(query, entry) == distance.between(codes, stored[at])
+      and (query == entry) == (codes == stored[at])
   } by {
-    codes_compare_alike(dictionary.alphabet, query, codes, stored[id])
+    codes_compare_alike(dictionary.alphabet, query, codes, stored[at])
+  }
+}
+
+// Just one id is that of a sequence whose codes are stored, and none is of any other.
+proof fn is_found_by_its_codes<Symbol: Key + Copy + Owned>(
+  dictionary: Dictionary<Symbol>,
+  sequence: [Symbol],
+  codes: [Code],
+  found: EntryId?,
+) {
+  require dictionary.alphabet.encodes(sequence, codes), dictionary.stored.is_id_of(found, codes)
+  claim every id: Int {
+    dictionary.is_id_of(id, sequence)
+      == (found is some(position) and id == dictionary.ids.id_at(position))
+  }
+
+  codes_stand_for_symbols(dictionary, sequence, codes)
+}
+
+// `kept` is the positions that the present entries had before a rebuild.
+proof fn keeps_its_id<Symbol: Key + Copy + Owned>(
+  before: Dictionary<Symbol>,
+  after: Dictionary<Symbol>,
+  kept: [EntryId],
+  id: Int,
+) {
+  require before.stored.are_the_present(kept),
+    rebuilding.has_copied(after.stored, before.stored, kept)
+  require identical(after.alphabet, before.alphabet), after.ids.kept.size == kept.size
+  require every at in 0..kept.size { after.ids.kept[at] == before.ids.id_at(kept[at]) }
+  claim after.keeps_entry(before, id)
+
+  if before.has_id(id) {
+    at = kept.find_where(position => position == before.ids.find(id)) else 0
+    prove after.ids.is_at(id, at)
   }
 }

@@ -16,11 +16,11 @@ spec fn has_posting(parts: [Part], fingerprint: Fingerprint, is_deep: Bool, id: 
     and parts[shard_of(fingerprint)].shard.has(key_of(fingerprint), is_deep, EntryId(id))
 }
 
-// Whether each entry that isn't costly is filed under all of its remainders.
+// Whether each entry that isn't skipped is filed under all of its remainders.
 spec fn are_filed(
   parts: [Part],
   filed: [List<Code>],
-  costly: [EntryId],
+  skipped: [EntryId],
   max_distance: Int,
 ) -> Bool {
   opaque
@@ -28,7 +28,7 @@ spec fn are_filed(
   every id in 0..filed.size {
     every deletions in 0..max_distance + 1 {
       every fingerprint: Fingerprint {
-        if not is_among(id, costly)
+        if not is_among(id, skipped)
             and remainders.leaves(filed[id], filed[id].size, deletions, fingerprint) {
           has_posting(parts, fingerprint, deletions == max_distance, id)
         }
@@ -42,7 +42,7 @@ spec fn are_pending(
   pending: [Pending],
   waiting: [List<Code>],
   first_id: Int,
-  costly: [EntryId],
+  skipped: [EntryId],
   max_distance: Int,
 ) -> Bool {
   opaque
@@ -52,7 +52,7 @@ spec fn are_pending(
     and every place in 0..waiting.size {
       every deletions in 0..max_distance + 1 {
         every fingerprint: Fingerprint {
-          if not is_among(first_id + place, costly)
+          if not is_among(first_id + place, skipped)
               and remainders.leaves(waiting[place], waiting[place].size, deletions, fingerprint) {
             pending.has(pending_of(fingerprint, deletions == max_distance, place))
           }
@@ -61,13 +61,13 @@ spec fn are_pending(
     }
 }
 
-// Nothing is asked of a costly entry, so what held still does if there are more of them.
-proof fn more_are_costly(index: Index, costly: [EntryId]) {
-  require index.is_consistent(), index.costly.ids.is_prefix_of(costly)
-  claim are_filed(index.parts, index.filed, costly, index.max_distance)
-  claim index.neighbors.are_of(index.filed, costly, index.max_distance)
+// Nothing is asked of a skipped entry, so what held still does if there are more of them.
+proof fn more_are_skipped(index: Index, skipped: [EntryId]) {
+  require index.is_consistent(), index.skipped.is_prefix_of(skipped)
+  claim are_filed(index.parts, index.filed, skipped, index.max_distance)
+  claim index.neighbors.are_of(index.filed, skipped, index.max_distance)
   claim index.max_distance == 0
-    or are_pending(index.pending, index.waiting, index.filed.size, costly, index.max_distance)
+    or are_pending(index.pending, index.waiting, index.filed.size, skipped, index.max_distance)
 }
 
 proof fn pending_reads_back(fingerprint: Fingerprint, is_deep: Bool, place: Size) {
@@ -85,7 +85,7 @@ proof fn one_more_is_pending(
   after: [Pending],
   waiting: [List<Code>],
   first_id: Int,
-  costly: [EntryId],
+  skipped: [EntryId],
   codes: [Code],
   listing: Listing,
   max_distance: Int,
@@ -94,12 +94,12 @@ proof fn one_more_is_pending(
     (listing.fingerprints[..listing.deep_start], listing.fingerprints[listing.deep_start..])
 
   require listing.is_of(codes, max_distance), waiting.size < batch_entries
-  require not listing.is_costly or is_among(first_id + waiting.size, costly)
-  require are_pending(before, waiting, first_id, costly, max_distance)
+  require not listing.is_costly or is_among(first_id + waiting.size, skipped)
+  require are_pending(before, waiting, first_id, skipped, max_distance)
   require middle == before + shallow.map(each => pending_of(each, false, waiting.size))
   require after == middle + deep.map(each => pending_of(each, true, waiting.size))
 
-  claim are_pending(after, waiting + [codes], first_id, costly, max_distance)
+  claim are_pending(after, waiting + [codes], first_id, skipped, max_distance)
 
   prove every each in shallow {
     after.has(pending_of(each, false, waiting.size))
@@ -163,8 +163,8 @@ spec fn Part.has_all_pairs(self, first_id: Int, limit: Int, stored: Entries) -> 
   }
 }
 
-spec fn Part.is_linked_in(self, known: Neighbors) -> Bool {
-  every near in @near_pairs { known.are_linked(near.pair.new, near.pair.other) }
+spec fn Part.is_linked_in(self, known: Neighbors, stored: Entries) -> Bool {
+  every near in @near_pairs { known.links_if_present(near.pair, stored) }
 }
 
 spec fn Batch.is_filed(self, number: Int, part: Part, before: Part, stored: Entries) -> Bool {
@@ -257,6 +257,7 @@ proof fn pairs_are_near(
 spec fn Batch.is_of(self, index: Index, stored: Entries) -> Bool {
   index.is_consistent()
     and index.sequences() == stored.sequences
+    and index.is_removed == stored.is_removed
     and index.unfiled.size > 0
     and @pending == index.pending
     and @first_id == index.filed.size
@@ -277,9 +278,7 @@ proof fn remainder_is_filed(
 
   require batch.is_of(index, stored), parts.size == shard_count
   require batch.is_filed(number, parts[number], index.parts[number], stored)
-  require 0 <= id < stored.size(),
-    not is_among(id, index.costly.ids),
-    deletions <= index.max_distance
+  require 0 <= id < stored.size(), not is_among(id, index.skipped), deletions <= index.max_distance
   require remainders.leaves(stored.sequences[id], stored.sequences[id].size, deletions, fingerprint)
 
   claim has_posting(parts, fingerprint, deletions == index.max_distance, id)
@@ -302,7 +301,7 @@ proof fn batch_is_filed(index: Index, batch: Batch, parts: [Part], stored: Entri
   }
 
   claim are_valid(parts, stored.size())
-    and are_filed(parts, stored.sequences, index.costly.ids, index.max_distance)
+    and are_filed(parts, stored.sequences, index.skipped, index.max_distance)
   claim every part in parts { part.has_true_pairs(stored) }
   claim every part in parts {
     not index.neighbors.is_kept
@@ -313,7 +312,7 @@ proof fn batch_is_filed(index: Index, batch: Batch, parts: [Part], stored: Entri
   prove every id in 0..stored.size() {
     every deletions in 0..index.max_distance + 1 {
       every fingerprint: Fingerprint {
-        if not is_among(id, index.costly.ids)
+        if not is_among(id, index.skipped)
             and remainders.leaves(
               stored.sequences[id],
               stored.sequences[id].size,
@@ -333,26 +332,38 @@ proof fn same_shards(
   before: [Part],
   after: [Part],
   filed: [List<Code>],
-  costly: [EntryId],
+  skipped: [EntryId],
   max_distance: Int,
 ) {
-  require are_valid(before, filed.size), are_filed(before, filed, costly, max_distance)
+  require are_valid(before, filed.size), are_filed(before, filed, skipped, max_distance)
   require after.size == before.size
   require every at in 0..after.size { identical(after[at].shard, before[at].shard) }
-  claim are_valid(after, filed.size) and are_filed(after, filed, costly, max_distance)
+  claim are_valid(after, filed.size) and are_filed(after, filed, skipped, max_distance)
+}
+
+spec fn have_dropped(parts: [Part], before: [Part], is_removed: [Bool]) -> Bool {
+  parts.size == before.size and every at in 0..parts.size {
+    parts[at].shard.is_valid() and parts[at].shard.has_dropped(before[at].shard, is_removed)
+  }
+}
+
+proof fn others_are_still_filed(index: Index, parts: [Part]) {
+  require index.is_consistent(), have_dropped(parts, index.parts, index.is_removed)
+  claim are_valid(parts, index.filed.size)
+  claim are_filed(parts, index.filed, index.skipped, index.max_distance)
 }
 
 proof fn is_filed_under(
   parts: [Part],
   filed: [List<Code>],
-  costly: [EntryId],
+  skipped: [EntryId],
   max_distance: Int,
   id: Int,
   deletions: Int,
   fingerprint: Fingerprint,
 ) {
-  require are_filed(parts, filed, costly, max_distance), deletions <= max_distance
-  require 0 <= id < filed.size, not is_among(id, costly)
+  require are_filed(parts, filed, skipped, max_distance), deletions <= max_distance
+  require 0 <= id < filed.size, not is_among(id, skipped)
   require remainders.leaves(filed[id], filed[id].size, deletions, fingerprint)
   claim has_posting(parts, fingerprint, deletions == max_distance, id)
 }
@@ -362,18 +373,19 @@ proof fn new_entry_is_linked(
   known: Neighbors,
   stored: Entries,
   first_id: Int,
-  costly: [EntryId],
+  skipped: [EntryId],
   max_distance: Int,
   a: Int,
   b: Int,
 ) {
   spec all = stored.sequences
 
-  require are_filed(parts, all, costly, max_distance), 0 <= b < a, first_id <= a < all.size
-  require not is_among(a, costly), not is_among(b, costly)
+  require are_filed(parts, all, skipped, max_distance), 0 <= b < a, first_id <= a < all.size
+  require not is_among(a, skipped), not is_among(b, skipped)
+  require stored.is_present(a), stored.is_present(b)
   require distance.between(all[a], all[b]) <= max_distance
   require every part in parts {
-    part.has_all_pairs(first_id, max_distance, stored) and part.is_linked_in(known)
+    part.has_all_pairs(first_id, max_distance, stored) and part.is_linked_in(known, stored)
   }
 
   claim known.are_linked(a, b)
@@ -393,25 +405,34 @@ proof fn batch_is_linked(
 ) {
   spec all = stored.sequences
 
-  require batch.is_of(index, stored), are_filed(parts, all, index.costly.ids, index.max_distance)
+  require batch.is_of(index, stored), are_filed(parts, all, index.skipped, index.max_distance)
   require if known.is_kept {
     index.neighbors.is_kept
       and grown.keeps_links(index.neighbors)
       and known.keeps_links(grown)
       and known.has_true_links(all)
+      and known.linked_count() == all.size
       and every part in parts {
         part.has_all_pairs(index.filed.size, index.max_distance, stored)
-          and part.is_linked_in(known)
+          and part.is_linked_in(known, stored)
       }
+  } else {
+    known.has_same_links(index.neighbors)
   }
 
-  claim known.are_of(all, index.costly.ids, index.max_distance)
+  claim known.are_of(all, index.skipped, index.max_distance)
+
+  if not known.is_kept {
+    neighbors.same_links(
+      index.neighbors, known, index.filed, all, index.skipped, index.max_distance,
+    )
+  }
 
   prove every a in 0..all.size {
     every b in 0..a {
       not known.is_kept
-        or is_among(a, index.costly.ids)
-        or is_among(b, index.costly.ids)
+        or is_among(a, index.skipped)
+        or is_among(b, index.skipped)
         or distance.between(all[a], all[b]) > index.max_distance
         or known.are_linked(a, b)
     }
@@ -419,7 +440,7 @@ proof fn batch_is_linked(
     // Two older entries were linked already.
     if a >= index.filed.size {
       new_entry_is_linked(
-        parts, known, stored, index.filed.size, index.costly.ids, index.max_distance, a, b,
+        parts, known, stored, index.filed.size, index.skipped, index.max_distance, a, b,
       )
     }
   }
@@ -469,11 +490,10 @@ proof fn near_entry_is_probed(
   deep_start: Int,
   id: Int,
 ) {
-  require index.has_sizes(),
-    are_filed(index.parts, index.filed, index.costly.ids, index.max_distance)
+  require index.has_sizes(), are_filed(index.parts, index.filed, index.skipped, index.max_distance)
   require limit <= index.max_distance,
     0 <= id < index.filed.size,
-    not is_among(id, index.costly.ids),
+    not is_among(id, index.skipped),
     distance.between(query, index.filed[id]) <= limit
   require fewest == min(limit - max(index.indexed.longest - query.size, 0), query.size),
     0 <= listed_start <= listed.size
@@ -500,7 +520,7 @@ proof fn near_entry_is_probed(
   is_filed_under(
     index.parts,
     index.filed,
-    index.costly.ids,
+    index.skipped,
     index.max_distance,
     id,
     entry.size - size,
