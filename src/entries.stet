@@ -92,7 +92,6 @@ pub fn Entries.present(self) -> List<EntryId> {
     invariant ids.size == id - @is_removed[..id].count(each => each)
     invariant every each in ids { each < id and not @is_removed[each] }
     invariant every earlier in 0..id { @is_removed[earlier] or is_among(earlier, ids) }
-    invariant are_rising(ids)
 
     if @is_present(id) { ids.push(EntryId(id)) }
   }
@@ -165,7 +164,6 @@ pub fn Entries.codes(self, id: Int) -> List<Code> {
   proved require 0 <= id < @size()
   claim result == @sequences[id] and packed.are_codes(result)
 
-  proof reads_stored(@records[id].bytes, @long_codes, @sequences[id])
   @map_codes(id, code => code)
 }
 
@@ -326,7 +324,6 @@ inline fn Entries.is_same(self, id: EntryId, query: Query) -> Bool {
   if not @is_present(id) { return false }
   stored = @bytes(id)
   proof reads_stored(stored, @long_codes, @sequences[id])
-  proof compares_truly(stored, @long_codes, @sequences[id], query)
   if query.bytes is some(bytes) {
     stored == bytes
   } else {

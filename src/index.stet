@@ -205,7 +205,6 @@ pub fn Index.remove(edit self, stored: Entries, id: EntryId, listing: Listing) {
   if not @neighbors.is_kept { @peak_crowding = max(@peak_crowding, @crowding()) }
   met = @drop_postings(listing.fingerprints, id, stored)
   proof others_are_still_filed(before, @parts)
-  prove is_among(id, @skipped)
   @neighbors.remove(id, met, @filed)
   prove @neighbors.are_of(@filed, @skipped, @max_distance)
 }
@@ -279,7 +278,6 @@ pub fn Index.link_next(edit self, near: [Hit], stored: Entries) {
   }
 
   @neighbors.link_next(near, @filed)
-  prove @neighbors.are_of(@filed, @skipped, @max_distance)
 }
 
 pub fn Index.resume_neighbors(edit self) {
@@ -289,7 +287,6 @@ pub fn Index.resume_neighbors(edit self) {
 
   @neighbors.resume()
   @peak_crowding = 0
-  proof neighbors.same_links(old @neighbors, @neighbors, @filed, @filed, @skipped, @max_distance)
 }
 
 pub fn Index.present_bytes(self) -> Int { posting_bytes * (@posting_count - @removed_postings) }

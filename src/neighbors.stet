@@ -100,9 +100,8 @@ pub fn Neighbors.link_next(edit self, near: [Hit], filed: ProofOnly<List<List<Co
 
   id = EntryId(@links.size)
   @links.push([0, 0])
-  for done, hit in near {
+  for hit in near {
     invariant @has_true_links(filed) and @keeps_links(old self) and @links.size == next + 1
-    invariant every earlier in near[..done] { earlier.id >= id or @are_linked(id, earlier.id) }
 
     if hit.id >= id { continue }
     proof distance.is_symmetric(filed[id], filed[hit.id])
@@ -137,8 +136,6 @@ pub fn Neighbors.remove(
   links = @links.get(id) else return
   if links == crowded { return }
   for link in copy links {
-    invariant @has_true_links(filed) and @only_unlinks(old self, id)
-
     if link != 0 { unlink(edit @links[link / 4], id) }
   }
 }
@@ -479,18 +476,4 @@ pub proof fn growing_keeps_links(
 ) {
   require before.has_true_links(filed), filed.is_prefix_of(all), after.has_grown(before, all.size)
   claim after.has_true_links(all) and after.keeps_links(before)
-}
-
-// Links that are left alone stay right when more entries are filed.
-pub proof fn same_links(
-  before: Neighbors,
-  after: Neighbors,
-  filed: [List<Code>],
-  all: [List<Code>],
-  skipped: [EntryId],
-  max_distance: Int,
-) {
-  require before.are_of(filed, skipped, max_distance), filed.is_prefix_of(all)
-  require after.has_same_links(before), not after.is_kept or after.linked_count() == all.size
-  claim after.are_of(all, skipped, max_distance)
 }

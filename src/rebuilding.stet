@@ -47,7 +47,6 @@ pub fn catch_up(stored: Entries, edit filed: Index) {
 
   for id in filed.neighbors.linked_count()..stored.size() - filed.unfiled.size {
     invariant filed.is_up_to_date(stored) and filed.neighbors.linked_count() == id
-    invariant filed.max_distance == old filed.max_distance and filed.filed == old filed.filed
 
     query = stored.query(stored.codes(id))
     needs_links = stored.is_present(id) and not filed.is_costly(query.codes)

@@ -272,7 +272,6 @@ pub inline fn Shard.remove(edit self, key: Hash, id: EntryId, is_removed: [Bool]
     present_ones_are_kept(old self, self, is_removed)
   }
 
-  proof key_has_bucket(self, key)
   at = Int(@bucket_of(key))
   bucket = copy @buckets[at]
   count = bucket[count_slot]
@@ -313,7 +312,6 @@ fn Shard.sweep(edit self, at: Size, is_removed: [Bool]) {
   postings = @drain(at)
   spec drained = self
   for done, posting in postings {
-    invariant @is_valid() and @only_changed(drained, at)
     invariant every b in 0..@buckets.size {
       every p: Posting {
         @holds(b, p)
@@ -447,12 +445,8 @@ pub inline fn Shard.find(
     if result is none and @has(key, false, id) { not is_wanted(id) }
   } by {
     passes_filter(self, key, 0, 0, false, id)
-    k = @find_posting(@bucket_of(key), @label(key, 0) | id)
-    prove 0 <= k < @count_at(@bucket_of(key))
-      and @posting_at(@bucket_of(key), k) == @label(key, 0) | id
   }
 
-  proof key_has_bucket(self, key)
   at = @bucket_of(key)
   bucket = @buckets[at]
   filter = @filter(key, 0, 0)
@@ -481,7 +475,6 @@ pub inline fn Shard.find(
     }
 
     posting = @spilled[bucket[spill_slot] + extra / chunk_size][extra % chunk_size]
-    prove posting == @posting_at(at, spill_slot + extra)
     proof holds_posting(self, at, spill_slot + extra)
     if not filter.accepts(posting) { continue }
     prefetch(posting & id_mask)
@@ -635,10 +628,12 @@ inline fn Shard.split(edit self, at: Size, half: Size, bit: u32, spilled: [Chunk
 
   @buckets[at][count_slot] = 0
   for k in 0..Int(count) {
+    // No other bucket changes.
     invariant every b in 0..old @buckets.size {
       every p: Posting { b == at or @holds(b, p) == (old self).holds(b, p) }
     }
 
+    // The two halves have just the postings so far.
     invariant @has_halves(at, half + at, bucket, spilled, k, bit)
 
     posting = spilled_posting(bucket, spilled, k)

@@ -73,9 +73,4 @@ proof fn keeps_its_id<Symbol: Key + Copy + Owned>(
   require identical(after.alphabet, before.alphabet), after.ids.kept.size == kept.size
   require every at in 0..kept.size { after.ids.kept[at] == before.ids.id_at(kept[at]) }
   claim after.keeps_entry(before, id)
-
-  if before.has_id(id) {
-    at = kept.find_where(position => position == before.ids.find(id)) else 0
-    prove after.ids.is_at(id, at)
-  }
 }

@@ -150,10 +150,6 @@ proof fn id_after_doubling(before: Shard, after: Shard, posting: Posting) {
     == posting & before.id_mask() by bits
 }
 
-proof fn key_has_bucket(table: Shard, key: Hash) {
-  claim table.bucket_of(key) < 1 << table.bucket_bits by bits
-}
-
 // Where a bucket has a posting.
 spec fn Shard.find_posting(self, at: Int, posting: Posting) -> Int {
   opaque

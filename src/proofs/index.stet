@@ -422,12 +422,6 @@ proof fn batch_is_linked(
 
   claim known.are_of(all, index.skipped, index.max_distance)
 
-  if not known.is_kept {
-    neighbors.same_links(
-      index.neighbors, known, index.filed, all, index.skipped, index.max_distance,
-    )
-  }
-
   prove every a in 0..all.size {
     every b in 0..a {
       not known.is_kept

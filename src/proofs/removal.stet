@@ -31,8 +31,6 @@ proof fn present_ones_are_kept(before: Shard, after: Shard, is_removed: [Bool]) 
   } by {
     placement_reads_back(before, key, depth_of(is_deep), id)
   }
-
-  prove every id: EntryId { not after.has_id(id) or before.has_id(id) }
 }
 
 proof fn others_hold_the_same(before: Shard, after: Shard, at: Int) {
@@ -53,5 +51,5 @@ proof fn stretch_has_order(count: u32) {
 
   require count > count_slot
 
-  claim order < 31 and chunks_for(count) == 1 << order by { unfold chunks_for(count) }
+  claim order < 31 and chunks_for(count) == 1 << order
 }
