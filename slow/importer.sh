@@ -21,6 +21,11 @@ fn main() {
   for found in paths.lookup([Step { x: 3, y: 4 }], max_distance: 1) {
     Console.print("{found.id} {found.distance}")
   }
+
+  paths.add([], frequency: 1)
+  paths.set_frequency([], frequency: 7)
+  paths.remove([Step { x: 1, y: 2 }, Step { x: 3, y: 4 }])
+  Console.print("{paths.entries().size} {paths.entry(1)?.frequency else 0}")
 }
 END
-[ "$(stet run src/main.stet)" = "0 1" ]
+[ "$(stet run src/main.stet)" = "$(printf '0 1\n1 7')" ]
