@@ -1,7 +1,11 @@
 # Notes
 
 ## Open questions about the spec
-None.
+- Does rule 13 cover a dictionary that was only just too full of near pairs to remember neighbors,
+  such as a lab with millions of barcodes? If some are removed, a new dictionary of the rest may
+  remember them again, while this one waits for its next rebuild. Until then, a query that's an
+  entry takes as long as any other, which can be over three times a new dictionary's. I left that,
+  since rebuilding sooner would make a removal cost more than a few adds.
 
 ## Rules that must always hold
 1. A lookup never misses an entry that's within the distance I asked for.

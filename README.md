@@ -26,7 +26,21 @@ start 2
 stash 2
 ```
 
-The first `stet add` on a machine takes a minute or two, while it checks the package's proofs.
+One dictionary can be kept up to date for as long as your program runs:
+
+```stet
+  commands.remove("status".char_list())                        // Returns its id, which was 0.
+  commands.set_frequency("start".char_list(), frequency: 12)   // Returns 40.
+  commands.add("status".char_list(), frequency: 5)             // It's a new entry, with id 3.
+
+  if commands.entry(1) is some(entry) { Console.print(Text.from_chars(entry.sequence)) }
+
+  // This has the same suggestions in the same order, but its own ids.
+  var restored = Dictionary<Char>.new(commands.max_distance)
+  for entry in commands.entries() { restored.add(entry.sequence, entry.frequency) }
+```
+
+The first `stet add` on a machine takes a few minutes, while it checks the package's proofs.
 
 demo/main.stet is a longer example, with a shell and a lab. To run it:
 
@@ -37,9 +51,13 @@ demo/main.stet is a longer example, with a shell and a lab. To run it:
 | Call | What it does |
 |-|-|
 | `Dictionary<Symbol>.new(max_distance)` | Makes an empty dictionary. Its largest distance never changes. |
-| `add(sequence, frequency)` | Adds an entry and returns its id, which counts from 0. If the sequence is already there, it keeps its id and the frequencies are added up. A total that's too large for an Int fails with `FrequencyOverflow`. |
+| `add(sequence, frequency)` | Adds an entry and returns its id, which is the number of ids given out before it. If the sequence is already there, it keeps its id and the frequencies are added up. A total that's too large for an Int fails with `FrequencyOverflow`. |
 | `lookup(query, max_distance)` | Returns a list of `Match { sequence, distance, frequency, id }`. Asking for more than the dictionary's largest distance fails with `DistanceTooLarge`. |
 | `frequency(sequence)` | Returns an entry's frequency, or none if there's no such entry. |
+| `remove(sequence)` | Removes an entry, and returns the id that it had. If there's no such entry, it returns none and changes nothing. |
+| `set_frequency(sequence, frequency)` | Replaces an entry's frequency, and returns the old one. The entry keeps its id, and 0 doesn't remove it. If there's no such entry, it returns none and adds nothing. |
+| `entry(id)` | Returns `Entry { sequence, frequency, id }`, or none for any number that isn't a present entry's id. |
+| `entries()` | Returns a list of them all, lowest id first. |
 | `size()`, `max_distance` | The number of entries, and the largest distance. |
 
 - **A symbol** is any value that can be a Map's key: a byte, a Char, a whole word or your own
@@ -49,7 +67,8 @@ demo/main.stet is a longer example, with a shell and a lab. To run it:
   is edited twice (optimal string alignment), so "ca" is 3 edits from "abc".
 - **Distances and frequencies** can't be negative. Passing one that is panics, so check a number
   from outside with `Distance.of(n)` or `Frequency.of(n)`.
-- **Entries can't be removed.** Build a new dictionary instead.
+- **An id** never changes and is never given out twice, so it can be the key of your own data. A
+  sequence that's removed and added again is a new entry, with a new id, and counts as added last.
 
 ## Time and memory
 
@@ -120,11 +139,41 @@ and barcodes have 16 bases.
 
 bench/unusual.stet times other loads, such as tiny dictionaries, long entries and whole words.
 
+### While entries come and go
+
+- **A removal** usually takes as long as one to three adds. Over a run of changes, with the slow
+  ones below, it came to four in the worst load that was measured, a lab of a million barcodes.
+- **An occasional removal takes as long as building the dictionary,** because it does just that. It
+  happens once the removed entries weigh three quarters as much as the present ones, plus half a
+  megabyte. The removal that breaks up a crowd of entries that are all near each other can take
+  about as long, since it looks up each entry that was added after the crowd.
+- **`set_frequency`** is one search of a hash table, and **`entry`** is at most a binary search.
+  **`entries`** copies them all.
+- **Memory** stays within about three times that of a new dictionary of the same entries, even
+  during a rebuild, plus a few megabytes and the symbols that it has seen. Nothing is kept for a
+  removed id after the next rebuild.
+- **Lookups** take about as long as in a new dictionary, even those near the removed entries. One
+  case is slower. A dictionary with very many near pairs stops sparing a query that's an entry its
+  search. If those pairs were one crowd, its removal brings that back, but if they were scattered,
+  it waits for the next rebuild.
+
+| Load | A removal | An add | A lookup | In a new dictionary |
+|-|-:|-:|-:|-:|
+| `twins`: a third of 101,000 barcodes are removed | 2.9 µs | 2.4 µs | 0.7 µs | 0.8 µs |
+| `queue`: the oldest of 1,000 words is replaced 2,000,000 times, in 8 MB | 1.1 µs | 0.7 µs | 0.5 µs | 0.4 µs |
+| `same`: 100 of the speller's words come and go 2,000 times | 1.8 µs | 1.2 µs | 5.9 µs | 6.0 µs |
+| `long`: 10,000 entries of 60,000 letters pass through the speller, in 350 MB | 1.6 ms | 0.6 ms | | |
+| `emptied`: all the speller's words are removed | 5.7 µs | 1.6 µs | | |
+
+    stet build bench/churn.stet -o tmp/churn && tmp/churn queue
+
+slow/churn.sh runs these and five more.
+
 ## What's proved
 
 These hold for every dictionary of bytes, Chars, Ints or Texts, and for one sample variant, whatever
-its size, and for every entry, costly or not. The claims are at the top of each function in
-didyoumean.stet, and your own proofs can rest on them.
+its size and whatever has been removed from it, and for every entry, costly or not. The claims are
+at the top of each function in didyoumean.stet, and your own proofs can rest on them.
 
 - A lookup misses no entry that's within the distance that it asks for.
 - It suggests nothing else, and each match has its entry's true sequence, id, frequency and
@@ -135,10 +184,18 @@ didyoumean.stet, and your own proofs can rest on them.
 - `add` stores its sequence and the total frequency under the id that it returns, and a new entry
   gets the next id. It leaves every other entry, and the largest distance, as they were.
 - `add` is refused exactly when the total is too large for an Int, and then it changes nothing.
+- `remove` takes away just the entry that has its sequence, returns that one's id, and lowers the
+  size by one. Every other entry keeps its id, sequence and frequency, even through a rebuild.
+- `set_frequency` changes just that entry's frequency, and returns the old one.
+- Those two return none exactly when the sequence isn't an entry, and then they change nothing.
+- `entry` finds just the present entries' ids, each with its own sequence and frequency.
+- `entries` lists each present entry once, lowest id first, and `size` is how many it lists.
+- No id is given out twice. The next id is above every entry's, and no call lowers it.
 - A new dictionary has no entries.
-- A sequence that has just been added is the first suggestion for itself.
-- `add`, `lookup` and `frequency` come to an end, and no index or sum in them can fail. They can only
-  panic at the limits below.
+- A sequence that has just been added is the first suggestion for itself, and one that has just been
+  removed is suggested for no query.
+- `add`, `lookup`, `frequency`, `remove`, `set_frequency`, `entry` and `entries` come to an end, and
+  no index or sum in them can fail. They can only panic at the limits below.
 
 "Distance" there is the textbook recurrence, `between` in src/distance.stet. It's proved to be 0
 just for equal sequences, to be the same in both directions, and to be 1 for any one insertion,
@@ -152,14 +209,16 @@ type of symbol, Stet proves a claim again when your program's own claims rely on
 
 The package counts in 32 bits, so it has limits that take tens of gigabytes to reach. `add` panics
 at about 4 billion entries or different symbols, or if the index outgrows its counts, which takes
-billions of remainders. `lookup` panics if a match is over 4 billion edits away. That these panics
-don't come sooner is only tested, with up to a million entries.
+billions of remainders. Removed entries count toward those until the next rebuild, and `remove` can
+panic at the same limits. `lookup` and `remove` panic if they meet a match that's over 4 billion
+edits away. That these panics don't come sooner is only tested, with up to a million entries and two
+million ids.
 
 ## What's only tested
 
 - That the recurrence is optimal string alignment at distances over 1. Lookups are compared with a
   separate, plain version that fills in the whole table for every entry: on all short sequences, on
-  generated dictionaries whose batches end anywhere, and on a sample of queries among about 100,000
+  generated dictionaries whose batches, removals and rebuilds come anywhere, and on a sample of queries among about 100,000
   entries.
 - That optimized builds give the same answers, on one core and on four. The two jobs and the unusual
   loads have to give the checksums that the untuned package gave.
@@ -167,6 +226,8 @@ don't come sooner is only tested, with up to a million entries.
 - That a lookup's memory is in proportion to the number of entries and the query's size, and that
   adding's is in proportion to the ways to delete, even for entries that repeat themselves.
 - That one entry takes no more than about 2 MB to keep and 10 MB to add, and which ones are costly.
+- That removed entries don't pile up, in memory or in what a lookup meets.
+- That a new dictionary made from the list gives the same suggestions in the same order.
 - The wording of the two failures.
 - Whatever only affects speed: that fingerprints seldom collide, that a search meets few needless
   entries, that a word's lookup skips the costly ones, and that neighbors are remembered at all. The
