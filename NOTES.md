@@ -1,11 +1,11 @@
 # Notes
 
 ## Open questions about the spec
-- Does rule 13 cover a dictionary that was only just too full of near pairs to remember neighbors,
-  such as a lab with millions of barcodes? If some are removed, a new dictionary of the rest may
-  remember them again, while this one waits for its next rebuild. Until then, a query that's an
-  entry takes as long as any other, which can be over three times a new dictionary's. I left that,
-  since rebuilding sooner would make a removal cost more than a few adds.
+- Is it right that a restored dictionary skips the ids of entries that were removed before the save?
+  The ticket says that new entries are "numbered on from the last saved one". But if the newest
+  entry had been removed, that would give its id to another, against rule 12, and a table that's
+  keyed by id would give the new barcode the old one's sample. I kept rule 12, so the saved data
+  also has the next id. Whenever the newest entry is still there, the two readings agree.
 
 ## Rules that must always hold
 1. A lookup never misses an entry that's within the distance I asked for.
@@ -27,13 +27,25 @@
     id all agree on which entries those are.
 11. Removing an entry, or setting its frequency, never loses or changes another.
 12. An id never comes to mean a different entry. An entry's id never changes, and no id is given out
-    twice, even after the dictionary has been emptied.
+    twice, even after the dictionary has been emptied, or saved and restored.
 13. Removed entries don't pile up. While entries come and go, memory and the average lookup's time
     stay within about three times those of a new dictionary of the same entries. Beyond that, it may
     keep a few megabytes, 16 bytes for each id ever given out, and the symbols that it has seen.
+    There's one exception: a dictionary that was too full of scattered near pairs may wait for its
+    next rebuild to regain its speed.
+14. Whatever a dictionary saves can be restored, and saving changes nothing.
+15. A restored dictionary gives the same suggestions in the same order as the saved one did, and the
+    same list, ids included.
+16. Restoring refuses damaged data with a failure that says what's wrong, and doesn't panic or repair
+    it. Data is damaged if a sequence or an id appears twice, the ids are out of order, or an id is
+    larger than any that a dictionary could give out. That goes for the next id too, which has to be
+    above every entry's.
+17. Restoring takes about as much time and memory as adding the entries does, however large their
+    ids are.
 
 ## Other rules
 - The empty sequence is an entry and a query like any other.
 - An entry with a frequency of 0 is still suggested.
 - An entry that's added again keeps its place among those that were added earlier and later.
 - An entry whose frequency is set keeps that place too.
+- If saved data is damaged in several ways, the failure names just one of them.
