@@ -45,6 +45,16 @@ pub data Match<Symbol: Owned> {
   id: Size,
 }
 
+// All that's needed to carry on with a dictionary in another run of a program.
+pub data Saved<Symbol: Owned> {
+  max_distance: Distance,
+  entries: List<Entry<Symbol>>,
+
+  // The id that the next new entry gets. The entries can't tell that, since the newest ones may
+  // have been removed, and their ids mustn't be given out again.
+  next_id: Size,
+}
+
 // A lookup asked for more edits than the dictionary was made for.
 pub data DistanceTooLarge { requested: Distance, max_distance: Distance }
 
@@ -148,6 +158,14 @@ pub fn Dictionary.entries(self) -> List<Entry<Symbol>> {
   }
 
   all
+}
+
+// Returns plain data that has all of the dictionary's entries and ids.
+pub fn Dictionary.save(self) -> Saved<Symbol> {
+  claim never panics
+  claim terminates
+
+  Saved { max_distance: @max_distance, entries: @entries(), next_id: @ids.dropped + @stored.size() }
 }
 
 // Adds an entry, and returns its id. If the sequence is already an entry, that one keeps its id,

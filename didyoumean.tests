@@ -170,6 +170,15 @@ test "ids and the order of ties outlast rebuilds, even of an empty dictionary" {
   expect dictionary.add("cat", 1) == 5
 }
 
+test "the saved data has the largest distance, the list and the next id" {
+  var dictionary = dictionary_of(2, [("status", 90), ("stash", 12), ("start", 40)])
+  for word in ["status", "start"] { dictionary.remove(word) }
+  if each(false, true) { dictionary.rebuild() }
+  stash = Entry { sequence: copy "stash".bytes, frequency: 12, id: 1 }
+  expect dictionary.save() == Saved { max_distance: 2, entries: [stash], next_id: 3 }
+  expect dictionary.entries() == [stash] and dictionary.add("start", 1) == 3
+}
+
 // Searching instead wouldn't make an answer wrong, so no other test would notice.
 test "removing a crowd brings back the lookups that need no search" {
   crowd = List.filled_by(600, n => "{n}")
