@@ -71,6 +71,30 @@ FrequencyOverflow is Shown {
   fn text(self) -> Text { "the entry's total frequency would be too large for an Int" }
 }
 
+// What's wrong with data that no dictionary could have saved. Each number is an id.
+pub type DamagedData =
+  | repeated_sequence(Size)
+  | repeated_id(Size)
+  | ids_out_of_order(earlier: Size, later: Size)
+  | id_too_large(Size)
+  | next_id_too_small(next_id: Size, last_id: Size)
+  | next_id_too_large(Size)
+
+DamagedData is Shown {
+  fn text(self) -> Text {
+    problem = match self {
+      :repeated_sequence(id) => "id {id} has the same sequence as an earlier entry"
+      :repeated_id(id) => "id {id} appears twice"
+      :ids_out_of_order(earlier, later) => "id {earlier} comes before id {later}"
+      :id_too_large(id) => "id {id} is over the limit of {limits.id_count - 1}"
+      :next_id_too_small(next_id, last_id) => "the next id, {next_id}, isn't above id {last_id}"
+      :next_id_too_large(id) => "the next id, {id}, is over the limit of {limits.id_count}"
+    }
+
+    "the saved dictionary is damaged: {problem}"
+  }
+}
+
 // A Symbol is anything that can be a Map's key, such as a byte, a Char, a Text or your own variant.
 pub type Dictionary<Symbol: Key + Copy + Owned> {
   pub readonly max_distance: Distance,
@@ -84,7 +108,7 @@ pub type Dictionary<Symbol: Key + Copy + Owned> {
 }
   claim every codes in @stored.sequences { @alphabet.knows(codes) }
   claim @index.is_up_to_date(@stored) and @index.max_distance == @max_distance
-  claim @ids.kept.size <= @stored.size()
+  claim @ids.kept.size <= @stored.size() and @ids.dropped + @stored.size() <= limits.id_count
 
 // Makes an empty dictionary, whose lookups may ask for up to `max_distance` edits.
 //
@@ -160,12 +184,48 @@ pub fn Dictionary.entries(self) -> List<Entry<Symbol>> {
   all
 }
 
-// Returns plain data that has all of the dictionary's entries and ids.
+// Returns plain data, from which `restore` can make this dictionary again.
 pub fn Dictionary.save(self) -> Saved<Symbol> {
   claim never panics
   claim terminates
 
   Saved { max_distance: @max_distance, entries: @entries(), next_id: @ids.dropped + @stored.size() }
+}
+
+// Makes a dictionary that carries on where the saved one left off, with the same ids. It takes
+// about as long as adding the entries.
+pub fn Dictionary.restore(saved: Saved<Symbol>) -> Dictionary<Symbol> fails DamagedData {
+  claim terminates
+  claim never panics except [limits.too_large]
+
+  saved_ids = saved.entries.map(entry => entry.id)
+  check_ids(saved_ids, saved.next_id)
+
+  // Until the ids are replaced, each entry's id is its place in the list.
+  var restored = Dictionary<Symbol>.new(saved.max_distance)
+  for at, entry in saved.entries {
+    // Only a sequence that's already there can overflow, or get an earlier place.
+    place = restored.add(entry.sequence, entry.frequency) catch FrequencyOverflow(_) {
+      fail :repeated_sequence(entry.id)
+    }
+
+    if place != at { fail :repeated_sequence(entry.id) }
+  }
+
+  restored.ids = Ids.resume(saved_ids, saved.next_id)
+  restored
+}
+
+fn check_ids(saved_ids: [Size], next_id: Size) fails DamagedData {
+  for at, id in saved_ids {
+    if id >= limits.id_count { fail :id_too_large(id) }
+    previous = saved_ids.get(at - 1) else continue
+    if id == previous { fail :repeated_id(id) }
+    if id < previous { fail :ids_out_of_order(previous, id) }
+  }
+
+  if next_id > limits.id_count { fail :next_id_too_large(next_id) }
+  if saved_ids.last() is some(last) and next_id <= last { fail :next_id_too_small(next_id, last) }
 }
 
 // Adds an entry, and returns its id. If the sequence is already an entry, that one keeps its id,
@@ -214,6 +274,7 @@ pub fn Dictionary.add(edit self, sequence: [Symbol], frequency: Frequency) -> ig
     return @ids.id_at(position)
   }
 
+  if @ids.dropped + @stored.size() == limits.id_count { limits.too_large() }
   if has_new_symbol {
     @alphabet.extend(sequence)
     prove every codes in @stored.sequences {

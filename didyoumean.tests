@@ -1,3 +1,5 @@
+import sim
+import tasks
 import ./tests/model
 
 // A few short entries would all still be waiting for a batch, and a lookup would just measure them.
@@ -170,13 +172,146 @@ test "ids and the order of ties outlast rebuilds, even of an empty dictionary" {
   expect dictionary.add("cat", 1) == 5
 }
 
+fn entry_of(word: Str, frequency: Frequency, id: Size) -> Entry<u8> {
+  Entry { sequence: copy word.bytes, frequency, id }
+}
+
 test "the saved data has the largest distance, the list and the next id" {
   var dictionary = dictionary_of(2, [("status", 90), ("stash", 12), ("start", 40)])
   for word in ["status", "start"] { dictionary.remove(word) }
   if each(false, true) { dictionary.rebuild() }
-  stash = Entry { sequence: copy "stash".bytes, frequency: 12, id: 1 }
+  stash = entry_of("stash", 12, id: 1)
   expect dictionary.save() == Saved { max_distance: 2, entries: [stash], next_id: 3 }
   expect dictionary.entries() == [stash] and dictionary.add("start", 1) == 3
+}
+
+fn restarted(dictionary: Dictionary<u8>) -> Dictionary<u8> {
+  Dictionary<u8>.restore(dictionary.save())
+}
+
+fn without_status() -> Dictionary<u8> {
+  var dictionary = dictionary_of(2, [("status", 90), ("stash", 12), ("start", 40)])
+  dictionary.remove("status")
+  dictionary
+}
+
+test "a restored dictionary has the same entries, ids and largest distance" {
+  restored = restarted(without_status())
+  expect restored.size() == 2
+  expect suggest(restored, "stats", 2) == ["start", "stash"]
+  expect ids_near(restored, "stats") == [(2, 2), (1, 2)]
+  expect restored.entry(1) == entry_of("stash", 12, id: 1) and restored.entry(0) is none
+  expect restored.lookup("stats", 3) fails DistanceTooLarge { requested: 3, max_distance: 2 }
+}
+
+test "a restored dictionary carries on, and leaves the saved one alone" {
+  original = without_status()
+  var restored = restarted(original)
+  expect restored.add("stash", 28) == 1
+  expect suggest(restored, "stats", 2) == ["stash", "start"]
+  expect restored.add("status", 5) == 3
+  expect restarted(restored).entries()
+    == [entry_of("stash", 40, id: 1), entry_of("start", 40, id: 2), entry_of("status", 5, id: 3)]
+  expect original.size() == 2 and original.frequency("stash") == 12
+}
+
+test "a new dictionary is restored as a new one" {
+  var restored = restarted(Dictionary<u8>.new(0))
+  expect restored.size() == 0
+  expect restored.lookup("a", 1) fails DistanceTooLarge { requested: 1, max_distance: 0 }
+  expect restored.add("a", 1) == 0
+}
+
+test "the ids of the newest entries aren't given out again, if they were removed before a save" {
+  var dictionary = without_status()
+  dictionary.remove("start")
+  if each(false, true) { dictionary.remove("stash") }
+  var restored = restarted(restarted(dictionary))
+  expect restored.add("stop", 1) == 3 and restored.entry(2) is none
+}
+
+test "the empty sequence, a costly entry and the largest frequency are restored" {
+  long = "abcdefghij".repeat(6600)
+  var dictionary = dictionary_of(2, [("x", 1), ("", 0), (long, Int.max_value())])
+  dictionary.remove("x")
+  var restored = restarted(dictionary)
+  expect restored.lookup("a", 2) == [Match { sequence: [], distance: 1, frequency: 0, id: 1 }]
+  expect ids_near(restored, long[..65_999]) == [(2, 1)]
+  expect restored.add(long, 1) fails FrequencyOverflow {}
+}
+
+test "ids that are far apart take no room" {
+  large = each(3_000_000_000, 1 << 32, (1 << 55) - 1)
+  entries = [entry_of("cat", 1, id: 7), entry_of("cot", 1, id: large)]
+  expect tasks.isolated(limits: tasks.Limits { memory: 1 << 20 }, () => {
+    var restored = Dictionary<u8>.restore(Saved { max_distance: 2, entries, next_id: large + 1 })
+    expect suggest(restored, "cxt", 2) == ["cat", "cot"]
+    expect ids_near(restored, "cxt") == [(7, 1), (large, 1)]
+    expect restored.entry(8) is none and restored.entry(large) == entries[1]
+    restored.remove("cat")
+  }) == 7
+}
+
+test "the last id is like any other, and none is given out after it" {
+  last = 36_028_797_018_963_967
+  var dictionary = Dictionary<u8>.restore(Saved { max_distance: 2, entries: [], next_id: last })
+  expect dictionary.add("cat", 1) == last and dictionary.add("cat", 1) == last
+  dictionary = restarted(dictionary)
+  expect ids_near(dictionary, "cxt") == [(last, 1)]
+  expect dictionary.remove("cat") == last
+  if each(false, true) { dictionary.rebuild() }
+  expect restarted(dictionary).size() == 0
+
+  sim.allow_panics(1)
+  expect tasks.isolated(() => {
+    var full = copy dictionary
+    full.add("cot", 1)
+  }) fails tasks.StopReport { reason: :panic, .. }
+}
+
+fn expect_refused(saved: Saved<u8>, damage: DamagedData, words: Str) {
+  expect Dictionary<u8>.restore(saved) fails damage
+  expect "{damage}" == "the saved dictionary is damaged: {words}"
+}
+
+test "a repeated sequence is refused, whatever its frequencies add up to" {
+  var saved = without_status().save()
+  saved.entries[1] = entry_of("stash", each(40, 0, Int.max_value()), id: 2)
+  expect_refused(saved, :repeated_sequence(2), "id 2 has the same sequence as an earlier entry")
+}
+
+test "a repeated id is refused" {
+  var saved = without_status().save()
+  saved.entries[1].id = 1
+  expect_refused(saved, :repeated_id(1), "id 1 appears twice")
+}
+
+test "ids that are out of order are refused" {
+  var saved = without_status().save()
+  saved.entries.swap(0, 1)
+  expect_refused(saved, :ids_out_of_order(2, 1), "id 2 comes before id 1")
+}
+
+test "an id that no dictionary could give out is refused" {
+  id = each(1 << 55, 1 << 56)
+  var saved = without_status().save()
+  saved.entries[each(0, 1)].id = id
+  expect_refused(saved, :id_too_large(id), "id {id} is over the limit of 36028797018963967")
+}
+
+test "a next id that's too small or too large is refused" {
+  saved = without_status().save()
+  (small, large) = each((2, (1 << 55) + 1), (0, 1 << 56))
+  expect_refused(
+    Saved { ..saved, next_id: small },
+    :next_id_too_small(small, 2),
+    "the next id, {small}, isn't above id 2",
+  )
+  expect_refused(
+    Saved { ..saved, next_id: large },
+    :next_id_too_large(large),
+    "the next id, {large}, is over the limit of 36028797018963968",
+  )
 }
 
 // Searching instead wouldn't make an answer wrong, so no other test would notice.

@@ -8,10 +8,10 @@ import ./limits
 import ./shard { EntryId }
 
 pub type Ids {
-  // The ids of the entries that the last rebuild kept.
+  // The ids of the entries that the last rebuild kept, or that were restored.
   pub readonly kept: List<Size> = [],
 
-  // How many entries all the rebuilds have dropped. A newer entry's id is this plus its position.
+  // How many of the ids given out have no position now. A newer entry's id is this plus its own.
   pub readonly dropped: Dropped = 0,
 }
   claim every id in @kept { id < @dropped + @kept.size }
@@ -21,9 +21,14 @@ pub type Ids {
   claim @kept.size <= EntryId.max_value() + 1
 
 // Any position can be added to this.
-type Dropped = Int where 0 <= it <= 1 << 55
+type Dropped = Int where 0 <= it <= limits.id_count
 
 pub fn Ids.new() -> Ids { Ids {} }
+
+// The first entries have these ids, and later ones are numbered from `next_id`.
+pub fn Ids.resume(take kept: List<Size>, next_id: Size) -> Ids {
+  Ids { dropped: next_id - kept.size, kept }
+}
 
 pub fn Ids.id_at(self, position: EntryId) -> Size {
   claim @find(result) == position
@@ -44,11 +49,12 @@ pub fn Ids.position_of(self, id: Int) -> EntryId? {
 pub fn Ids.keep(edit self, positions: [EntryId], count: Size) {
   proved require @kept.size <= count <= EntryId.max_value() + 1, are_rising(positions)
   proved require positions.size <= count, every position in positions { position < count }
+  proved require @dropped + count <= limits.id_count
   claim @kept.size == positions.size and @dropped + positions.size == old @dropped + count
   claim every at in 0..positions.size { @kept[at] == (old self).id_at(positions[at]) }
 
   kept = positions.map(position => @id_at(position))
-  @dropped = Dropped.of(@dropped + count - kept.size) else limits.too_large()
+  @dropped = @dropped + count - kept.size
   @kept = kept
 }
 
