@@ -21,6 +21,9 @@ fn Twins.change(edit self, change: Change, sequence: [u8], frequency: Int) {
   }
 }
 
+// The plain list doesn't notice a restart.
+fn Twins.restart(edit self) { @dictionary = Dictionary<u8>.restore(@dictionary.save()) }
+
 fn Twins.expect_same_matches(self, query: [u8]) {
   expected = model.lookup(@entries, query, @dictionary.max_distance)
   for limit in 0..=@dictionary.max_distance {
@@ -66,11 +69,26 @@ test "any changes agree with a plain list" (
   }
 }
 
+test "changes agree with a plain list, wherever the restarts come" (
+  max_distance: Small,
+  steps: List<(Change, Word, Small, Bool)>,
+) {
+  var twins = Twins { dictionary: Dictionary<u8>.new(max_distance) }
+  for (change, word, frequency, is_restarted) in steps.first_items(40) {
+    sequence = word.map(letter => u8(letter))
+    twins.change(change, sequence, frequency)
+    if is_restarted { twins.restart() }
+    twins.expect_same_matches(sequence)
+    twins.expect_same_entries()
+  }
+}
+
 // Each entry ends with the same letters, so that long ones are near each other too. At distance 3,
 // only the longer entries are costly.
 test "a dictionary that grows, shrinks and is emptied agrees with a plain list" {
   (max_distance, ending, count) =
     each((0, 0, 600), (1, 0, 600), (2, 0, 600), (2, 12, 300), (1, 40, 100), (3, 81, 20))
+  is_restarted = each(false, true)
   var rng = random.new(1), twins = Twins { dictionary: Dictionary<u8>.new(max_distance) }
   pool = List.filled_by(count, _ => {
     List.filled_by(rng.below(7), _ => "ACGT"[rng.below(4)])
@@ -84,11 +102,13 @@ test "a dictionary that grows, shrinks and is emptied agrees with a plain list" 
       if rng.below(count) < 10 { twins.expect_same_matches(pool[rng.below(count)]) }
     }
 
+    if is_restarted { twins.restart() }
     twins.expect_same_entries()
   }
 
   for change in [Change.remove, :add] {
     for sequence in pool { twins.change(change, sequence, 1) }
+    if is_restarted { twins.restart() }
     twins.expect_same_matches(pool[0])
     twins.expect_same_entries()
   }
