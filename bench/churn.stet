@@ -7,7 +7,20 @@ import didyoumean { Dictionary }
 import random
 import ./jobs { letters, random_sequence }
 
-type Load = twins | queue | long | same | similar | costly | mixed | family | crowd | emptied
+type Load =
+  | twins
+  | queue
+  | long
+  | same
+  | similar
+  | costly
+  | mixed
+  | family
+  | crowd
+  | emptied
+  | restart
+  | whole
+
 type ChurnError = usage | wrong_answer
 
 ChurnError is Shown {
@@ -54,6 +67,21 @@ fn Timed.remove(edit self, sequence: [u8]) {
   verify(@dictionary.remove(sequence) is not none)
   @removing += Clock.monotonic() - start
   @removals += 1
+}
+
+// Saves and restores the dictionary, which has to give the same answers as before.
+fn Timed.restart(edit self, queries: [List<u8>]) {
+  saved = @dictionary.save()
+  start = Clock.monotonic()
+  restored = Dictionary<u8>.restore(saved)
+  Console.print("restoring takes {mean(Clock.monotonic() - start, restored.size())} an entry")
+
+  verify(restored.save() == saved)
+  for at, query in queries {
+    verify(restored.lookup(query, 1 + at % 2) == @dictionary.lookup(query, 1 + at % 2))
+  }
+
+  @dictionary = restored
 }
 
 fn Timed.compare_with_new(self, queries: [List<u8>]) {
@@ -228,6 +256,30 @@ fn emptied() -> Timed {
   timed
 }
 
+// The speller loses every other word, is saved and restored, and then loses all but 1,000.
+fn restart() -> Timed {
+  var timed = Timed.new([])
+  job = jobs.speller(100)
+  (words, queries) = (as_bytes(job.entries), as_bytes(job.queries))
+  for word in words { timed.add(word) }
+  for id in 0..words.size by 2 { timed.remove(words[id]) }
+  timed.restart(queries)
+  for id in 1..498_000 by 2 { timed.remove(words[id]) }
+
+  ids = timed.dictionary.entries().map(entry => Int(entry.id))
+  verify(ids == List.filled_by(1000, at => 498_001 + 2 * at))
+  timed
+}
+
+// The speller is saved and restored whole, so its lookups should be as fast as a new one's.
+fn whole() -> Timed {
+  var timed = speller()
+  queries = as_bytes(jobs.speller(100).queries)
+  timed.restart(queries)
+  timed.compare_with_new(queries)
+  timed
+}
+
 fn main() {
   [name] = Env.args() else fail ChurnError.usage
   load = Load.from_name(name.utf8_lossy()) else fail ChurnError.usage
@@ -243,8 +295,11 @@ fn main() {
     :family => family(edit rng)
     :crowd => crowd(edit rng)
     :emptied => emptied()
+    :restart => restart()
+    :whole => whole()
   }
 
+  if timed.removals == 0 { return }
   Console.print(
     "a removal takes {mean(timed.removing, timed.removals)}, and an add {mean(timed.adding, timed.adds)}"
   )

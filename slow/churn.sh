@@ -7,7 +7,7 @@ folder=$(mktemp -d)
 trap 'rm -r "$folder"' EXIT
 
 stet build bench/churn.stet -o "$folder/churn"
-for load in twins queue long same similar costly mixed family crowd emptied; do
+for load in twins queue long same similar costly mixed family crowd emptied restart whole; do
   echo "$load:"
   env time -f '%e s and %M KB in all' "$folder/churn" $load
 done

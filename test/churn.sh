@@ -6,4 +6,4 @@ folder=$(mktemp -d)
 trap 'rm -r "$folder"' EXIT
 
 stet build bench/churn.stet -o "$folder/churn"
-for load in twins queue same crowd; do "$folder/churn" $load; done
+for load in twins queue same crowd restart; do "$folder/churn" $load; done
