@@ -252,6 +252,14 @@ test "ids that are far apart take no room" {
   }) == 7
 }
 
+// Keeping them all would only slow lookups, so no other test would notice.
+test "a restored dictionary keeps no table of the ids after its last gap" {
+  var dictionary = dictionary_of(2, [("bat", 1), ("cat", 1), ("hat", 1), ("rat", 1)])
+  expect restarted(dictionary).ids.kept == []
+  dictionary.remove("cat")
+  expect restarted(dictionary).ids.kept == [0]
+}
+
 test "the last id is like any other, and none is given out after it" {
   last = 36_028_797_018_963_967
   var dictionary = Dictionary<u8>.restore(Saved { max_distance: 2, entries: [], next_id: last })

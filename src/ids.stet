@@ -8,7 +8,7 @@ import ./limits
 import ./shard { EntryId }
 
 pub type Ids {
-  // The ids of the entries that the last rebuild kept, or that were restored.
+  // The ids of the entries that the last rebuild kept, or of those restored before the last gap.
   pub readonly kept: List<Size> = [],
 
   // How many of the ids given out have no position now. A newer entry's id is this plus its own.
@@ -26,8 +26,12 @@ type Dropped = Int where 0 <= it <= limits.id_count
 pub fn Ids.new() -> Ids { Ids {} }
 
 // The first entries have these ids, and later ones are numbered from `next_id`.
-pub fn Ids.resume(take kept: List<Size>, next_id: Size) -> Ids {
-  Ids { dropped: next_id - kept.size, kept }
+pub fn Ids.resume(ids: [Size], next_id: Size) -> Ids {
+  // Reading an id from `kept` slows a lookup, so it leaves out those that come after the last gap.
+  dropped = next_id - ids.size
+  var count = ids.size
+  while count > 0 and ids[count - 1] == dropped + count - 1 { count -= 1 }
+  Ids { kept: ids[..count], dropped }
 }
 
 pub fn Ids.id_at(self, position: EntryId) -> Size {
