@@ -169,7 +169,9 @@ pub fn Dictionary.entries(self) -> List<Entry<Symbol>> {
     }
   }
 
-  claim every at in 1..result.size { result[at - 1].id < result[at].id }
+  claim every later in 0..result.size {
+    every earlier in 0..later { result[earlier].id < result[later].id }
+  }
 
   positions = @stored.present()
   var all = List<Entry<Symbol>>()
@@ -188,6 +190,7 @@ pub fn Dictionary.entries(self) -> List<Entry<Symbol>> {
 pub fn Dictionary.save(self) -> Saved<Symbol> {
   claim never panics
   claim terminates
+  claim @is_saved_in(result) and is_undamaged(result)
 
   Saved { max_distance: @max_distance, entries: @entries(), next_id: @ids.dropped + @stored.size() }
 }
@@ -197,6 +200,8 @@ pub fn Dictionary.save(self) -> Saved<Symbol> {
 pub fn Dictionary.restore(saved: Saved<Symbol>) -> Dictionary<Symbol> fails DamagedData {
   claim terminates
   claim never panics except [limits.too_large]
+  claim succeeds == is_undamaged(saved)
+  claim if succeeds { result.is_saved_in(saved) }
 
   saved_ids = saved.entries.map(entry => entry.id)
   check_ids(saved_ids, saved.next_id)
@@ -204,6 +209,9 @@ pub fn Dictionary.restore(saved: Saved<Symbol>) -> Dictionary<Symbol> fails Dama
   // Until the ids are replaced, each entry's id is its place in the list.
   var restored = Dictionary<Symbol>.new(saved.max_distance)
   for at, entry in saved.entries {
+    invariant restored.max_distance == saved.max_distance
+    invariant restored.has_in_order(saved.entries[..at])
+
     // Only a sequence that's already there can overflow, or get an earlier place.
     place = restored.add(entry.sequence, entry.frequency) catch FrequencyOverflow(_) {
       fail :repeated_sequence(entry.id)
@@ -217,7 +225,13 @@ pub fn Dictionary.restore(saved: Saved<Symbol>) -> Dictionary<Symbol> fails Dama
 }
 
 fn check_ids(saved_ids: [Size], next_id: Size) fails DamagedData {
+  claim succeeds == ids.could_be_given(saved_ids, next_id)
+
   for at, id in saved_ids {
+    invariant every later in 0..at {
+      every earlier in 0..later { saved_ids[earlier] < saved_ids[later] }
+    }
+
     if id >= limits.id_count { fail :id_too_large(id) }
     previous = saved_ids.get(at - 1) else continue
     if id == previous { fail :repeated_id(id) }
@@ -506,6 +520,29 @@ pub spec fn Dictionary.keeps_others(self, before: Dictionary<Symbol>, id: Int) -
 
 pub spec fn Dictionary.is_true_entry(self, found: Entry<Symbol>) -> Bool {
   @is_id_of(found.id, found.sequence) and found.frequency == @frequency_at(found.id)
+}
+
+// Whether the data has the dictionary's largest distance, its next id and just its entries.
+pub spec fn Dictionary.is_saved_in(self, saved: Saved<Symbol>) -> Bool {
+  saved.max_distance == @max_distance
+    and saved.next_id == @next_id()
+    and saved.entries.size == @size()
+    and (every found in saved.entries { @is_true_entry(found) })
+    and every id: Int {
+      if @has_id(id) {
+        any found in saved.entries { found.id == id }
+      }
+    }
+}
+
+// The ids rise, up to a next one that's within the limit, and no sequence appears twice.
+pub spec fn is_undamaged<Symbol: Key + Copy + Owned>(saved: Saved<Symbol>) -> Bool {
+  saved.next_id <= 1 << 55 and every later in 0..saved.entries.size {
+    saved.entries[later].id < saved.next_id and every earlier in 0..later {
+      saved.entries[earlier].id < saved.entries[later].id
+        and saved.entries[earlier].sequence != saved.entries[later].sequence
+    }
+  }
 }
 
 // Whether a match tells the truth about one of the entries.

@@ -4,6 +4,7 @@
 
 import ./didyoumean { Dictionary, Distance, Frequency }
 import ./src/distance
+import ./src/proofs/restarts
 
 pub fn with_bytes(edit dictionary: Dictionary<u8>, sequence: [u8], frequency: Frequency) {
   use_every_call(edit dictionary, sequence, frequency)
@@ -36,7 +37,9 @@ fn use_every_call<Symbol: Key + Copy + Owned>(
   _ = is_suggested_first(edit dictionary, sequence, frequency, dictionary.max_distance)
   _ = is_never_suggested(edit dictionary, sequence, sequence, dictionary.max_distance)
   _ = keeps_its_meaning(edit dictionary, sequence, frequency, 0)
-  _ = dictionary.entries()
+  _ = survives_a_restart(dictionary)
+  _ = suggests_the_same(dictionary, sequence, dictionary.max_distance)
+  _ = is_never_given_again(edit dictionary, sequence, sequence, frequency)
 }
 
 // A sequence that's typed correctly is never "corrected": once it's added, it's the first
@@ -88,6 +91,46 @@ fn keeps_its_meaning<Symbol: Key + Copy + Owned>(
   before.sequence != sequence
     and after.sequence == before.sequence
     and after.frequency == before.frequency
+}
+
+// A restart is never refused, and changes nothing in the list.
+fn survives_a_restart<Symbol: Key + Copy + Owned>(dictionary: Dictionary<Symbol>) -> Bool {
+  claim succeeds and result
+
+  restored = Dictionary<Symbol>.restore(dictionary.save())
+  (before, after) = (dictionary.entries(), restored.entries())
+  prove every id: Int { restored.keeps_entry(dictionary, id) }
+  proof restarts.lists_agree(before, after, before.size)
+  after == before
+}
+
+// Nor does it change any lookup's matches, or their order.
+fn suggests_the_same<Symbol: Key + Copy + Owned>(
+  dictionary: Dictionary<Symbol>,
+  query: [Symbol],
+  limit: Distance,
+) -> Bool {
+  claim if limit <= dictionary.max_distance { succeeds and result }
+
+  restored = Dictionary<Symbol>.restore(dictionary.save())
+  prove every id: Int { restored.keeps_entry(dictionary, id) }
+  (before, after) = (dictionary.lookup(query, limit), restored.lookup(query, limit))
+  proof restarts.matches_agree(before, after)
+  after == before
+}
+
+// No barcode inherits the sample of one that was removed before a restart, even the newest.
+fn is_never_given_again<Symbol: Key + Copy + Owned>(
+  edit dictionary: Dictionary<Symbol>,
+  removed: [Symbol],
+  added: [Symbol],
+  frequency: Frequency,
+) -> Bool {
+  claim if succeeds { result }
+
+  id = dictionary.remove(removed) else return true
+  var restored = Dictionary<Symbol>.restore(dictionary.save())
+  restored.add(added, frequency) != id
 }
 
 // The claims rest on a recurrence. These check it against what a person means by one mistake,

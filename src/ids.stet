@@ -27,10 +27,22 @@ pub fn Ids.new() -> Ids { Ids {} }
 
 // The first entries have these ids, and later ones are numbered from `next_id`.
 pub fn Ids.resume(ids: [Size], next_id: Size) -> Ids {
+  proved require could_be_given(ids, next_id), ids.size <= EntryId.max_value() + 1
+  claim result.kept.size <= ids.size and result.dropped + ids.size == next_id
+  claim every at in 0..ids.size { result.is_at(ids[at], at) }
+
+  proof leave_room(ids, next_id)
+
   // Reading an id from `kept` slows a lookup, so it leaves out those that come after the last gap.
   dropped = next_id - ids.size
   var count = ids.size
-  while count > 0 and ids[count - 1] == dropped + count - 1 { count -= 1 }
+  while count > 0 and ids[count - 1] == dropped + count - 1 {
+    invariant 0 <= count <= ids.size and every at in 0..count { ids[at] < dropped + count }
+    invariant every at in count..ids.size { ids[at] == dropped + at }
+
+    count -= 1
+  }
+
   Ids { kept: ids[..count], dropped }
 }
 
@@ -63,6 +75,19 @@ pub fn Ids.keep(edit self, positions: [EntryId], count: Size) {
 }
 
 // The claims above, and the dictionary's, are written in terms of these definitions.
+
+pub spec fn could_be_given(ids: [Size], next_id: Int) -> Bool {
+  0 <= next_id <= limits.id_count and every later in 0..ids.size {
+    ids[later] < next_id and every earlier in 0..later { ids[earlier] < ids[later] }
+  }
+}
+
+proof fn leave_room(ids: [Size], next_id: Int) {
+  require could_be_given(ids, next_id)
+  claim ids.size <= next_id
+
+  if ids.last() is some(last) { leave_room(ids[..ids.size - 1], last) }
+}
 
 pub spec fn Ids.is_at(self, id: Int, position: Int) -> Bool {
   0 <= position <= EntryId.max_value()

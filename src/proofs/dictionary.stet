@@ -74,3 +74,14 @@ proof fn keeps_its_id<Symbol: Key + Copy + Owned>(
   require every at in 0..kept.size { after.ids.kept[at] == before.ids.id_at(kept[at]) }
   claim after.keeps_entry(before, id)
 }
+
+// Whether it has just these sequences and frequencies, with their places in the list as their ids.
+spec fn Dictionary.has_in_order(self, listed: [Entry<Symbol>]) -> Bool {
+  @ids.kept.size == 0
+    and @ids.dropped == 0
+    and @stored.size() == listed.size
+    and @size() == listed.size
+    and every at in 0..listed.size {
+      @is_id_of(at, listed[at].sequence) and @frequency_at(at) == listed[at].frequency
+    }
+}
