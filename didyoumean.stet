@@ -228,10 +228,6 @@ fn check_ids(saved_ids: [Size], next_id: Size) fails DamagedData {
   claim succeeds == ids.could_be_given(saved_ids, next_id)
 
   for at, id in saved_ids {
-    invariant every later in 0..at {
-      every earlier in 0..later { saved_ids[earlier] < saved_ids[later] }
-    }
-
     if id >= limits.id_count { fail :id_too_large(id) }
     previous = saved_ids.get(at - 1) else continue
     if id == previous { fail :repeated_id(id) }

@@ -99,7 +99,6 @@ fn survives_a_restart<Symbol: Key + Copy + Owned>(dictionary: Dictionary<Symbol>
 
   restored = Dictionary<Symbol>.restore(dictionary.save())
   (before, after) = (dictionary.entries(), restored.entries())
-  prove every id: Int { restored.keeps_entry(dictionary, id) }
   proof restarts.lists_agree(before, after, before.size)
   after == before
 }

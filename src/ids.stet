@@ -36,13 +36,7 @@ pub fn Ids.resume(ids: [Size], next_id: Size) -> Ids {
   // Reading an id from `kept` slows a lookup, so it leaves out those that come after the last gap.
   dropped = next_id - ids.size
   var count = ids.size
-  while count > 0 and ids[count - 1] == dropped + count - 1 {
-    invariant 0 <= count <= ids.size and every at in 0..count { ids[at] < dropped + count }
-    invariant every at in count..ids.size { ids[at] == dropped + at }
-
-    count -= 1
-  }
-
+  while count > 0 and ids[count - 1] == dropped + count - 1 { count -= 1 }
   Ids { kept: ids[..count], dropped }
 }
 

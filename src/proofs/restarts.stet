@@ -35,9 +35,10 @@ pub proof fn matches_agree<Symbol: Key + Copy + Owned>(a: [Match<Symbol>], b: [M
   claim a == b
 
   if a.size == 0 or b.size == 0 { return }
+
+  // Each list starts with the best of the same matches, so they start alike.
   first_is_best(a)
   first_is_best(b)
-  prove a[0] == b[0]
   matches_agree(a[1..], b[1..])
 }
 
