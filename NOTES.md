@@ -36,10 +36,10 @@
 14. Whatever a dictionary saves can be restored, and saving changes nothing.
 15. A restored dictionary gives the same suggestions in the same order as the saved one did, and the
     same list, ids included.
-16. Restoring refuses damaged data with a failure that says what's wrong, and doesn't panic or repair
-    it. Data is damaged if a sequence or an id appears twice, the ids are out of order, or an id is
-    larger than any that a dictionary could give out. That goes for the next id too, which has to be
-    above every entry's.
+16. Restoring refuses damaged data with a failure that says what's wrong, and doesn't panic or
+    repair it. Data is damaged if a sequence or an id appears twice, the ids are out of order, or an
+    id is larger than any that a dictionary could give out. It's damaged too if its next id isn't
+    above every entry's, or is more than one past that limit.
 17. Restoring takes about as much time and memory as adding the entries does, however large their
     ids are.
 

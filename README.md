@@ -35,10 +35,13 @@ One dictionary can be kept up to date for as long as your program runs:
 
   if commands.entry(1) is some(entry) { Console.print(Text.from_chars(entry.sequence)) }
 
-  // This has the same suggestions in the same order, but its own ids.
-  var restored = Dictionary<Char>.new(commands.max_distance)
-  for entry in commands.entries() { restored.add(entry.sequence, entry.frequency) }
+  // This has the same suggestions in the same order, and the same ids.
+  saved = commands.save()
+  var restored = Dictionary<Char>.restore(saved)
 ```
+
+`saved` is plain data, which your program can write to disk however it likes. For JSON, put it in a
+type of your own, such as `data Snapshot is Json { commands: Saved<Char> }`.
 
 The first `stet add` on a machine takes a few minutes, while it checks the package's proofs.
 
@@ -58,6 +61,8 @@ demo/main.stet is a longer example, with a shell and a lab. To run it:
 | `set_frequency(sequence, frequency)` | Replaces an entry's frequency, and returns the old one. The entry keeps its id, and 0 doesn't remove it. If there's no such entry, it returns none and adds nothing. |
 | `entry(id)` | Returns `Entry { sequence, frequency, id }`, or none for any number that isn't a present entry's id. |
 | `entries()` | Returns a list of them all, lowest id first. |
+| `save()` | Returns `Saved { max_distance, entries, next_id }`, whose entries are as `entries()` lists them. |
+| `Dictionary<Symbol>.restore(saved)` | Makes a dictionary that carries on where the saved one left off. Damaged data fails with `DamagedData`, which says what's wrong. |
 | `size()`, `max_distance` | The number of entries, and the largest distance. |
 
 - **A symbol** is any value that can be a Map's key: a byte, a Char, a whole word or your own
@@ -69,6 +74,14 @@ demo/main.stet is a longer example, with a shell and a lab. To run it:
   from outside with `Distance.of(n)` or `Frequency.of(n)`.
 - **An id** never changes and is never given out twice, so it can be the key of your own data. A
   sequence that's removed and added again is a new entry, with a new id, and counts as added last.
+  The largest id is 2^55 - 1, which is 36,028,797,018,963,967.
+- **Write `next_id` to disk with the entries.** It's the id that the next new entry gets. That's one
+  more than the last entry's unless the newest entries were removed, and then it keeps their ids
+  from being given out again. A restored dictionary knows nothing of the ids that were given out
+  after the save, so save it together with the data that's keyed by them.
+- **Saved data is damaged** if a sequence or an id appears twice, the ids are out of order, or one
+  is over the largest id. So is data whose `next_id` isn't above every id, or is over 2^55. An id is
+  a `Size`, so if you build the data by hand, check each with `Size.of(n)`. `json.decode` does that.
 
 ## Time and memory
 
@@ -148,7 +161,9 @@ bench/unusual.stet times other loads, such as tiny dictionaries, long entries an
   megabyte. The removal that breaks up a crowd of entries that are all near each other can take
   about as long, since it looks up each entry that was added after the crowd.
 - **`set_frequency`** is one search of a hash table, and **`entry`** is at most a binary search.
-  **`entries`** copies them all.
+  **`entries`** and **`save`** copy them all.
+- **`restore`** takes as long as adding the entries, and up to 16 bytes more for each, however large
+  their ids are. Four million barcodes took 8 s either way, and 2% more memory to restore.
 - **Memory** stays within about three times that of a new dictionary of the same entries, even
   during a rebuild, plus a few megabytes and the symbols that it has seen. Nothing is kept for a
   removed id after the next rebuild.
@@ -167,7 +182,7 @@ bench/unusual.stet times other loads, such as tiny dictionaries, long entries an
 
     stet build bench/churn.stet -o tmp/churn && tmp/churn queue
 
-slow/churn.sh runs these and five more.
+slow/churn.sh runs these and seven more.
 
 ## What's proved
 
@@ -192,10 +207,16 @@ at the top of each function in didyoumean.stet, and your own proofs can rest on 
 - `entries` lists each present entry once, lowest id first, and `size` is how many it lists.
 - No id is given out twice. The next id is above every entry's, and no call lowers it.
 - A new dictionary has no entries.
+- `save` gives the largest distance, the next id and just the present entries, and never damaged
+  data. It can't change the dictionary.
+- `restore` is refused exactly when the data is damaged. Otherwise the dictionary has the data's
+  largest distance and next id, and just its entries, each with its sequence, frequency and id.
+- So whatever is saved can be restored, and then the list and every lookup's matches are the same,
+  in the same order. An id that was removed before the save isn't given to the next new entry.
 - A sequence that has just been added is the first suggestion for itself, and one that has just been
   removed is suggested for no query.
-- `add`, `lookup`, `frequency`, `remove`, `set_frequency`, `entry` and `entries` come to an end, and
-  no index or sum in them can fail. They can only panic at the limits below.
+- `add`, `lookup`, `frequency`, `remove`, `set_frequency`, `entry`, `entries`, `save` and `restore`
+  come to an end, and no index or sum in them can fail. They can only panic at the limits below.
 
 "Distance" there is the textbook recurrence, `between` in src/distance.stet. It's proved to be 0
 just for equal sequences, to be the same in both directions, and to be 1 for any one insertion,
@@ -209,10 +230,11 @@ type of symbol, Stet proves a claim again when your program's own claims rely on
 
 The package counts in 32 bits, so it has limits that take tens of gigabytes to reach. `add` panics
 at about 4 billion entries or different symbols, or if the index outgrows its counts, which takes
-billions of remainders. Removed entries count toward those until the next rebuild, and `remove` can
-panic at the same limits. `lookup` and `remove` panic if they meet a match that's over 4 billion
-edits away. That these panics don't come sooner is only tested, with up to a million entries and two
-million ids.
+billions of remainders. Removed entries count toward those until the next rebuild, and `remove` and
+`restore` can panic at the same limits. `add` also panics for a new entry once the largest id has
+been given out. `lookup` and `remove` panic if they meet a match that's over 4 billion edits away.
+That these panics don't come sooner is only tested, with up to a million entries, two million ids
+and the largest id.
 
 ## What's only tested
 
@@ -228,7 +250,8 @@ million ids.
 - That one entry takes no more than about 2 MB to keep and 10 MB to add, and which ones are costly.
 - That removed entries don't pile up, in memory or in what a lookup meets.
 - That a new dictionary made from the list gives the same suggestions in the same order.
-- The wording of the two failures.
+- That restoring's memory doesn't depend on how large the ids are.
+- The wording of the three failures, and that `DamagedData` names the right kind of damage.
 - Whatever only affects speed: that fingerprints seldom collide, that a search meets few needless
   entries, that a word's lookup skips the costly ones, and that neighbors are remembered at all. The
   figures above are measured.

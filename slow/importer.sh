@@ -11,9 +11,11 @@ stet new "$folder/user" tool empty
 cd "$folder/user"
 stet add "$package" local/didyoumean
 cat > src/main.stet <<'END'
-import local/didyoumean { Dictionary }
+import json { Json }
+import local/didyoumean { Dictionary, Saved }
 
 data Step { x: u8, y: u8 }
+data Snapshot is Json { paths: Saved<Step> }
 
 fn main() {
   var paths = Dictionary<Step>.new(max_distance: 1)
@@ -26,6 +28,10 @@ fn main() {
   paths.set_frequency([], frequency: 7)
   paths.remove([Step { x: 1, y: 2 }, Step { x: 3, y: 4 }])
   Console.print("{paths.entries().size} {paths.entry(1)?.frequency else 0}")
+
+  written = json.encode(Snapshot { paths: paths.save() })
+  var restored = Dictionary<Step>.restore(json.decode<Snapshot>(written).paths)
+  Console.print("{restored.entry(1)?.frequency else 0} {restored.add([Step { x: 5, y: 6 }], 1)}")
 }
 END
-[ "$(stet run src/main.stet)" = "$(printf '0 1\n1 7')" ]
+[ "$(stet run src/main.stet)" = "$(printf '0 1\n1 7\n7 2')" ]
