@@ -188,7 +188,8 @@ slow/churn.sh runs these and seven more.
 
 These hold for every dictionary of bytes, Chars, Ints or Texts, and for one sample variant, whatever
 its size and whatever has been removed from it, and for every entry, costly or not. The claims are
-at the top of each function in didyoumean.stet, and your own proofs can rest on them.
+at the top of each function in didyoumean.stet, and your own proofs can rest on them. Those about
+several calls are in proved.stet.
 
 - A lookup misses no entry that's within the distance that it asks for.
 - It suggests nothing else, and each match has its entry's true sequence, id, frequency and
@@ -205,18 +206,23 @@ at the top of each function in didyoumean.stet, and your own proofs can rest on 
 - Those two return none exactly when the sequence isn't an entry, and then they change nothing.
 - `entry` finds just the present entries' ids, each with its own sequence and frequency.
 - `entries` lists each present entry once, lowest id first, and `size` is how many it lists.
-- No id is given out twice. The next id is above every entry's, and no call lowers it.
+- No id is given out twice. The next id is above every entry's, and no call lowers it. But a
+  restored dictionary starts from the saved next id, so ids that came after the save are used again.
 - A new dictionary has no entries.
 - `save` gives the largest distance, the next id and just the present entries, and never damaged
   data. It can't change the dictionary.
-- `restore` is refused exactly when the data is damaged. Otherwise the dictionary has the data's
-  largest distance and next id, and just its entries, each with its sequence, frequency and id.
-- So whatever is saved can be restored, and then the list and every lookup's matches are the same,
-  in the same order. An id that was removed before the save isn't given to the next new entry.
+- `restore` is refused exactly when the data is damaged in one of the ways listed under Calls. It
+  can't tell if an entry has been lost or a frequency changed.
+- A restored dictionary has the data's largest distance and next id, and just its entries, each with
+  its sequence, frequency and id.
+- Whatever `save` returns can be restored, and then the list and every lookup's matches are the
+  same, in the same order. The next new entry doesn't get the id of one that was removed before the
+  save. Writing the data as JSON and reading it back is only tested.
 - A sequence that has just been added is the first suggestion for itself, and one that has just been
   removed is suggested for no query.
 - `add`, `lookup`, `frequency`, `remove`, `set_frequency`, `entry`, `entries`, `save` and `restore`
-  come to an end, and no index or sum in them can fail. They can only panic at the limits below.
+  come to an end, and no index or sum in them can fail. Unless you pass a negative distance or
+  frequency, they can only panic in their checks of the limits below.
 
 "Distance" there is the textbook recurrence, `between` in src/distance.stet. It's proved to be 0
 just for equal sequences, to be the same in both directions, and to be 1 for any one insertion,
