@@ -81,3 +81,60 @@ These are named gaps, or follow from the rules as they're written.
   input, got my program killed on a machine with 24 GB. Reads of 200 bases take a second in all.
 - **Should the hashes be seeded?** Adding 100,000 entries of 8 bytes that I chose to collide took
   5.2 s at distance 0, against 0.02 s for others. The README warns of this.
+
+## 2027-01-07, a second review, of 4f88947
+
+I found no wrong answer and no lost data. I found two more bugs in time and a small one in memory.
+The code hasn't changed since the review above, so its bugs and questions are still open.
+
+### What I tried
+
+Everything ran from a separate program that had added the package with `stet add`.
+
+- Twelve types of symbol, among them `()`, optionals, lists, tuples, Decimals, i128s, padded records
+  and a recursive variant. Runs of adds, removals and restores also went back to earlier copies of
+  the dictionary. All 235,988 lookups agreed with a plain list, and so did the ids and the lists. A
+  shorter run passed as JavaScript and as Wasm.
+- Two million barcodes of 13 to 18 bases, added on four cores between waves of removals, and looked
+  up from several cores at once. All 800 sampled lookups agreed with measuring every entry.
+- The README's example, odd Chars and the largest numbers through JSON and Bytes, and a release
+  whose own claims rest on the package's, for Chars and for a record. They all worked.
+- Memory while repetitive entries and families come and go, and after nearly all are removed. Its
+  peak was at most 2.2 times the size before the changes, and an idle program gave it back.
+- Crowds of misreadings and of wells' names that are then removed, and adding on a busy machine.
+  Neither cost more than about twice the time.
+
+### Bugs, worst first
+
+Symbols are bytes unless it says otherwise, and barcodes and reads are random strings of ACGT. Times
+are from optimized builds. The "new" dictionary was restored from the slow one in the same run, and
+gave as many matches.
+
+**6. A word that came and went in an empty dictionary makes later lookups about 50 times slower.**
+- *Input:* At largest distance 2, add "test" and remove it, 3,000 times. Then add 1,000,000 distinct
+  barcodes of 16 bases, and look up 5,000 of them at 2.
+- *Right:* About 0.8 µs each, or 5 µs with one base changed, as in a new dictionary. Rule 13 allows
+  three times that. Its exception doesn't apply, since there were no near pairs among the removed.
+- *Seen:* 41 to 46 µs each, and 29 to 46 µs with one base changed. After just 300 times, they take
+  8 µs and 11 µs. At distance 3, with 100,000 barcodes, both take 185 µs and not 18 µs. Different
+  entries do it too: 2,100 of 6 bases, each removed before the next is added, gave 36 µs. This
+  resembles bug 1, but it needs no costly entry, and all of the earlier entries are gone.
+
+**7. A costly entry's lookups get slower each time that it's removed and added again.**
+- *Input:* At largest distance 2, add 1,000 reads of 60,000 bases. Remove the first and add it again,
+  240 times. Then look it up at 2.
+- *Right:* About 0.3 ms, as in a new dictionary. The README says that lookups take about as long as
+  there, "even those near the removed entries", and rule 13 allows three times as long.
+- *Seen:* 13 to 15 ms, which is 35 to 60 times as long, for the same one match. After 100 times it's
+  6 ms. With reads of 10,000 bases it's 14 to 19 times as long, and with 1,000 bases about 4 times.
+  The other reads' lookups are as fast as ever.
+
+**8. A lookup takes about seven times the size of a large symbol that it returns.**
+- *Input:* In a `Dictionary<Text>` at largest distance 1, add `["a", "b", "c"]`, and then an entry
+  whose only symbol is a Text of 10 MB. Look up `["y"]` at 1.
+- *Right:* About 10 MB, for the one match. Rule 7 says that no query needs much more memory than
+  measuring every entry would.
+- *Seen:* The program's peak goes from 31 MB without the lookup to 101 MB with it. Like bug 5, it
+  only matters where symbols can be very large.
+
+I have no new questions for the owner.
