@@ -1,0 +1,126 @@
+// Times pairs of dictionaries that should be about as fast as each other. It fails if one of them
+// gives a wrong answer, or takes over three times as long as the other.
+//
+//     history LOAD
+
+import didyoumean { Dictionary }
+import random
+import ./jobs { random_sequence }
+
+type Load = reads_first | long_reads_first | same_word_gone | many_words_gone
+
+type HistoryError = usage | wrong_answer | too_slow
+
+HistoryError is Shown {
+  fn text(self) -> Text {
+    match self {
+      :usage => "usage: history {Load.all.map(load => load.name).join("|")}"
+      :wrong_answer => "the dictionary gave a wrong answer"
+      :too_slow => "that's over three times as long"
+    }
+  }
+}
+
+fn verify(is_right: Bool) {
+  if not is_right { fail HistoryError.wrong_answer }
+}
+
+fn dictionary_of(max_distance: Int, entries: [List<u8>]) -> Dictionary<u8> {
+  var dictionary = Dictionary<u8>.new(max_distance)
+  for entry in entries { dictionary.add(entry, 1) }
+  dictionary
+}
+
+// Returns each match's id and distance, at the largest distance.
+fn ids_near(dictionary: Dictionary<u8>, query: [u8]) -> List<(Int, Int)> {
+  dictionary.lookup(query, dictionary.max_distance).map(found => (found.id, found.distance))
+}
+
+fn sequences_near(dictionary: Dictionary<u8>, query: [u8]) -> List<(List<u8>, Int)> {
+  dictionary.lookup(query, dictionary.max_distance).map(found => (found.sequence, found.distance))
+}
+
+// The mean time of a lookup, in microseconds.
+fn time_lookups(dictionary: Dictionary<u8>, queries: [List<u8>]) -> F64 {
+  start = Clock.monotonic()
+  var count = 0
+  while Clock.monotonic() - start < 2ms {
+    for query in queries { _ = dictionary.lookup(query, dictionary.max_distance) }
+    count += queries.size
+  }
+
+  F64((Clock.monotonic() - start).micros()) / F64(count)
+}
+
+fn compare_times(what: Str, ours: F64, theirs: F64) {
+  Console.print("{what} takes {ours.to_fixed(2)} us, against {theirs.to_fixed(2)}")
+  if ours > 3.0 * theirs { fail HistoryError.too_slow }
+}
+
+// The two take turns, and each one's best counts, so that a busy machine doesn't decide.
+fn compare_lookups(what: Str, ours: Dictionary<u8>, theirs: Dictionary<u8>, queries: [List<u8>]) {
+  for query in queries {
+    verify(sequences_near(ours, query) == sequences_near(theirs, query))
+  }
+
+  var best = (F64.infinity(), F64.infinity())
+  for _ in 0..15 {
+    best = (min(best.0, time_lookups(ours, queries)), min(best.1, time_lookups(theirs, queries)))
+  }
+
+  compare_times(what, best.0, best.1)
+}
+
+fn distinct(count: Int, alphabet: Str, size: Int, edit rng: random.Rng) -> List<List<u8>> {
+  var all = Set<List<u8>>()
+  while all.size < count { all.add(random_sequence(alphabet, size, edit rng)) }
+  all.keys()
+}
+
+fn misread(barcode: [u8], at: Int) -> List<u8> {
+  var bases = copy barcode
+  bases[at] = if bases[at] == 'A' { 'C' } else { 'A' }
+  bases
+}
+
+fn compare_barcodes(ours: Dictionary<u8>, theirs: Dictionary<u8>, barcodes: [List<u8>]) {
+  misreadings = List.filled_by(barcodes.size, at => misread(barcodes[at], at % barcodes[at].size))
+  compare_lookups("a barcode", ours, theirs, barcodes)
+  compare_lookups("a misreading", ours, theirs, misreadings)
+}
+
+// 100,000 costly reads are added before the barcodes, or after them.
+fn reads_first(max_distance: Int, read_size: Int, barcodes: [List<u8>], edit rng: random.Rng) {
+  reads = distinct(100_000, "ACGT", read_size, edit rng)
+  ours = dictionary_of(max_distance, reads + barcodes)
+  verify(ids_near(ours, barcodes[0]).first() == (100_000, 0))
+  verify(ids_near(ours, reads[0][..read_size - 1]) == [(0, 1)])
+  compare_barcodes(ours, dictionary_of(max_distance, barcodes + reads), barcodes[..250])
+}
+
+// Each word is removed before the next is added, and then come a million barcodes.
+fn words_gone(words: [List<u8>], edit rng: random.Rng) {
+  barcodes = distinct(1_000_000, "ACGT", 16, edit rng)
+  var ours = Dictionary<u8>.new(2)
+  for word in words {
+    ours.add(word, 1)
+    ours.remove(word)
+  }
+
+  for barcode in barcodes { ours.add(barcode, 1) }
+  verify(ids_near(ours, barcodes[0]).first() == (words.size, 0))
+  verify(ours.size() == 1_000_000 and ids_near(ours, words[0]) == [])
+  compare_barcodes(ours, dictionary_of(2, barcodes), barcodes[..5000])
+}
+
+fn main() {
+  [name] = Env.args() else fail HistoryError.usage
+  load = Load.from_name(name.utf8_lossy()) else fail HistoryError.usage
+  var rng = random.new(1)
+  match load {
+    :reads_first => reads_first(3, 200, distinct(100_000, "ACGT", 16, edit rng), edit rng)
+    :long_reads_first => reads_first(2, 1000, distinct(1_000_000, "ACGT", 16, edit rng), edit rng)
+    :same_word_gone => words_gone(List.filled(3000, copy "test".bytes), edit rng)
+    :many_words_gone => words_gone(distinct(2100, "ACGT", 6, edit rng), edit rng)
+  }
+}

@@ -1,0 +1,12 @@
+#!/bin/sh
+# Times pairs of dictionaries side by side, at their real sizes, in an optimized build. Each load
+# fails if it gets a wrong answer, or if its history has made a dictionary three times slower.
+set -e
+folder=$(mktemp -d)
+trap 'rm -r "$folder"' EXIT
+
+stet build bench/history.stet -o "$folder/history"
+for load in reads_first long_reads_first same_word_gone many_words_gone; do
+  echo "$load:"
+  "$folder/history" $load
+done
