@@ -222,3 +222,43 @@ test "neighbors aren't kept again while most of the crowd is there" {
     expect not both.index.neighbors.is_kept
   }
 }
+
+// Entries that take up ids, and have few postings or none.
+type Slight = costly | tiny | same_word_gone | other_words_gone
+type Count = Int where 0 <= it <= 1500
+type Past = List<(Slight, Count)> where it.size <= 2
+
+fn Changing.live_through(edit self, past: Past) {
+  for (kind, count) in past {
+    for _ in 0..count {
+      id = @stored.size()
+      word: Text = match kind {
+        :costly => "{"abcdefghij".repeat(45)}{id}"
+        :tiny => "{Char(u8('a' + id % 26))}{id / 26}"
+        :same_word_gone => "test"
+        :other_words_gone => "{id}"
+      }
+
+      @add([word])
+      if kind is :same_word_gone | :other_words_gone { @remove([word]) }
+    }
+  }
+}
+
+// Returns up to `count` different words of this size.
+fn random_words(count: Size, letters: Str, size: Size, edit rng: random.Rng) -> List<Text> {
+  all = List.filled_by(count, _ => List.filled_by(size, _ => letters[rng.below(letters.size)]))
+  Set.of(all).keys().map(word => word.utf8_lossy())
+}
+
+// These queries have no symbol of any entry's, so all that they meet is met needlessly.
+test "whatever came before an index's barcodes, most searches meet no needless entry" (
+  past: Past,
+  seed: u64,
+) {
+  var both = Changing { index: Index.new(2) }, rng = random.new(seed)
+  both.live_through(past)
+  both.add(random_words(1000, "ACGT", 16, edit rng).map(word => word[..]))
+  queries = random_words(100, "WXYZ", 16, edit rng)
+  expect queries.sum(query => candidates(both.index, query, 2).size) <= 20
+}
