@@ -234,11 +234,11 @@ simd fn Index.drop_postings(
   claim have_dropped(@parts, old @parts, stored.is_removed)
 
   var met: Size = 0
-  for each in fingerprints.first_items(lookahead) { @prefetch(each) }
+  for each in fingerprints.first_items(lookahead) { prefetch(@parts, each) }
   for at, each in fingerprints {
     invariant have_dropped(@parts, old @parts, stored.is_removed)
 
-    if fingerprints.get(at + lookahead) is some(later) { @prefetch(later) }
+    if fingerprints.get(at + lookahead) is some(later) { prefetch(@parts, later) }
     edit table = @parts[shard_of(each)].shard
     count = table.remove(key_of(each), id, stored.is_removed) catch _ { too_large() }
     met = Size.of(met + count) else too_large()
@@ -314,10 +314,15 @@ fn Index.file_batch(edit self, stored: Entries) {
   claim @is_up_to_date(stored) and @max_distance == old @max_distance
 
   @posting_count = Size.of(@posting_count + @pending.size) else too_large()
+  share = Size.of((@posting_count - @removed_postings) / shard_count) else too_large()
+
+  // The shards all grow alike, so one can speak for the others.
+  if @parts[0].shard.would_waste_tags(share, EntryId(stored.size() - 1)) { @refile(stored, share) }
+
   batch = Batch {
     pending: @pending,
     first_id: @unfiled[0],
-    share: (@posting_count - @removed_postings) / shard_count,
+    share,
     near_limit: if @neighbors.is_kept { @max_distance } else { none },
     pair_budget: neighbors.pair_budget(@posting_count),
   }
@@ -344,6 +349,35 @@ fn Index.file_batch(edit self, stored: Entries) {
   spec linked = @parts
   if pair_count > batch_postings { drop_pairs(edit @parts) }
   proof same_shards(linked, @parts, stored.sequences, @skipped, @max_distance)
+}
+
+// Moves the filed entries to new shards that each have room for this many postings. It's only done
+// in place of a doubling, so on average it takes a fixed time for each posting.
+fn Index.refile(edit self, stored: Entries, share: Size) {
+  proved require @is_consistent(), @sequences() == stored.sequences, @unfiled.size > 0
+  proved require @is_removed == stored.is_removed
+  claim @is_consistent() and identical(self, Index { ..old self, parts: @parts })
+
+  @parts = List.filled(shard_count, Part {})
+  for edit part in @parts {
+    part.shard.reserve(share, EntryId(stored.size() - 1)) catch _ { too_large() }
+  }
+
+  for id in @indexed.ids {
+    if id >= @unfiled[0] or not stored.is_present(id) { continue }
+    put_postings(edit @parts, @list(stored.codes(id)), id)
+  }
+}
+
+simd fn put_postings(edit parts: [Part], listing: Listing, id: EntryId) {
+  fingerprints = listing.fingerprints
+  for each in fingerprints.first_items(lookahead) { prefetch(parts, each) }
+  for at, each in fingerprints {
+    if fingerprints.get(at + lookahead) is some(later) { prefetch(parts, later) }
+    edit table = parts[shard_of(each)].shard
+    depth = if at < listing.deep_start { 0 } else { deep_bit }
+    table.add(table.place(key_of(each), depth, id)) catch _ { too_large() }
+  }
 }
 
 fn drop_pairs(edit parts: [Part]) {
@@ -541,7 +575,7 @@ inline fn Index.ids_under(
   var ids = List<EntryId>()
   ids.reserve(256)
   var spills = List<(Size, Spill)>()
-  for probe in probes.first_items(lookahead) { @prefetch(probe) }
+  for probe in probes.first_items(lookahead) { prefetch(@parts, probe) }
   for at, probe in probes {
     invariant every earlier in 0..at {
       every id: EntryId {
@@ -551,7 +585,7 @@ inline fn Index.ids_under(
       }
     }
 
-    if probes.get(at + lookahead) is some(later) { @prefetch(later) }
+    if probes.get(at + lookahead) is some(later) { prefetch(@parts, later) }
     depth_mask = if is_largest and at >= deep_start { 0 } else { deep_bit }
     if @parts[shard_of(probe)].shard.search(key_of(probe), depth, depth_mask, edit ids)
         is some(spill) {
@@ -576,10 +610,10 @@ inline fn Index.search_spills(self, spills: [(Size, Spill)], edit ids: List<Entr
   for (part, spill) in spills { @parts[part].shard.search_spill(spill, edit ids) }
 }
 
-fn Index.prefetch(self, fingerprint: Fingerprint) {
-  proved require @parts.size == shard_count
+fn prefetch(parts: [Part], fingerprint: Fingerprint) {
+  proved require parts.size == shard_count
 
-  @parts[shard_of(fingerprint)].shard.prefetch(key_of(fingerprint))
+  parts[shard_of(fingerprint)].shard.prefetch(key_of(fingerprint))
 }
 
 fn key_of(fingerprint: Fingerprint) -> Hash { u32(fingerprint >> 32) }

@@ -7,7 +7,8 @@
 //     the deep bit | the tag, which is the key's next bits after the bucket's number | the id
 //
 // When the table doubles, each tag's lowest bit picks the posting's new bucket, and then becomes
-// part of the id. So nothing is hashed again, and there's room for twice as many entries.
+// part of the id. So nothing is hashed again, and there's room for twice as many entries. A tag
+// never gets a bit back, even if the ids don't need that room.
 
 part proofs/chunks, proofs/growth, proofs/postings, proofs/removal
 
@@ -38,6 +39,10 @@ const sweep_ratio = 4
 
 // A bucket seldom has more postings than this, unless many of them share a key.
 const uncrowded = 32
+
+// Each bit that the ids have and don't need doubles the needless entries that a search meets. A
+// table whose ids and postings grow together has no more of those bits than this.
+const max_spare_bits = 2
 
 const chunk_size = 8
 type Chunk = [Posting; chunk_size]
@@ -559,6 +564,14 @@ pub inline fn Shard.reserve(edit self, posting_count: Int, id: EntryId) {
 
     @widen_ids()
   }
+}
+
+// Whether that `reserve` would leave much shorter tags than it would in a new table. It does if the
+// ids had outgrown the postings, and the postings are now catching up.
+pub fn Shard.would_waste_tags(self, posting_count: Size, id: EntryId) -> Bool {
+  bucket_bits = max(@bucket_bits, u64(max(posting_count - 1, 0) / max_load).bit_width())
+  id_bits = @id_bits + bucket_bits - @bucket_bits
+  id_bits > max(id.bit_width(), bucket_bits - 1) + max_spare_bits
 }
 
 // Whether the tags have a bit left to pick a new bucket by.
