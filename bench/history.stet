@@ -7,7 +7,7 @@ import didyoumean { Dictionary }
 import random
 import ./jobs { random_sequence }
 
-type Load = reads_first | long_reads_first | same_word_gone | many_words_gone
+type Load = reads_first | long_reads_first | same_word_gone | many_words_gone | replaced_read
 
 type HistoryError = usage | wrong_answer | too_slow
 
@@ -113,6 +113,20 @@ fn words_gone(words: [List<u8>], edit rng: random.Rng) {
   compare_barcodes(ours, dictionary_of(2, barcodes), barcodes[..5000])
 }
 
+// The first of 1,000 reads is removed and added again, 240 times.
+fn replaced_read(edit rng: random.Rng) {
+  reads = distinct(1000, "ACGT", 60_000, edit rng)
+  var ours = dictionary_of(2, reads)
+  for _ in 0..240 {
+    ours.remove(reads[0])
+    ours.add(reads[0], 1)
+  }
+
+  verify(ours.size() == 1000 and ours.entry(0) is none and ours.entry(1238) is none)
+  verify(ids_near(ours, reads[0]) == [(1239, 0)] and ids_near(ours, reads[1]) == [(1, 0)])
+  compare_lookups("the replaced read", ours, dictionary_of(2, reads), reads[..1])
+}
+
 fn main() {
   [name] = Env.args() else fail HistoryError.usage
   load = Load.from_name(name.utf8_lossy()) else fail HistoryError.usage
@@ -122,5 +136,6 @@ fn main() {
     :long_reads_first => reads_first(2, 1000, distinct(1_000_000, "ACGT", 16, edit rng), edit rng)
     :same_word_gone => words_gone(List.filled(3000, copy "test".bytes), edit rng)
     :many_words_gone => words_gone(distinct(2100, "ACGT", 6, edit rng), edit rng)
+    :replaced_read => replaced_read(edit rng)
   }
 }

@@ -6,7 +6,7 @@ folder=$(mktemp -d)
 trap 'rm -r "$folder"' EXIT
 
 stet build bench/history.stet -o "$folder/history"
-for load in reads_first long_reads_first same_word_gone many_words_gone; do
+for load in reads_first long_reads_first same_word_gone many_words_gone replaced_read; do
   echo "$load:"
   "$folder/history" $load
 done
