@@ -270,6 +270,7 @@ inline fn Entries.collect(
   }
 }
 
+// A near entry is read to its end, so even a few removed ones could take most of a lookup's time.
 fn Entries.measure_slowly(
   self,
   query: [Code],
@@ -277,7 +278,7 @@ fn Entries.measure_slowly(
   limit: Int,
   edit rows: List<Int>,
 ) -> Hit? {
-  proved require id < @size()
+  proved require @is_present(id)
   claim if result is some(hit) {
     hit.id == id and @is_true_hit(hit, query, limit)
   } else {
