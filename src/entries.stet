@@ -185,7 +185,8 @@ const lookahead = 32
 // An entry that's within a lookup's limit.
 pub data Hit { id: EntryId, distance: u32 }
 
-// Adds to `hits` each of the candidates that's within the limit of the query.
+// Adds to `hits` each of the candidates that's within the limit of the query. It may leave out
+// those that are removed.
 pub simd fn Entries.measure(
   self,
   query: Query,
@@ -247,7 +248,8 @@ inline fn Entries.collect(
       edits[lane] < undecided or has_bit(slow, lane) or @is_covered(ids[lane], hits, query, limit)
     }
 
-    if @measure_slowly(query, ids[masks.first_set_bit(slow)], limit, edit rows) is some(hit) {
+    id = ids[masks.first_set_bit(slow)]
+    if @is_present(id) and @measure_slowly(query, id, limit, edit rows) is some(hit) {
       hits.push(hit)
     }
 
@@ -467,10 +469,12 @@ pub spec fn Entries.adds_hits(self, hits: [Hit], before: [Hit], query: [Code], l
     and every at in before.size..hits.size { @is_true_hit(hits[at], query, limit) }
 }
 
-// Whether an entry is either among the hits or too far to be one.
+// Whether an entry is among the hits, too far to be one, or removed.
 pub spec fn Entries.is_covered(self, id: Int, hits: [Hit], query: [Code], limit: Int) -> Bool {
   0 <= id < @size()
-    and (distance.between(query, @sequences[id]) > limit or any hit in hits { hit.id == id })
+    and (@is_removed[id]
+      or distance.between(query, @sequences[id]) > limit
+      or any hit in hits { hit.id == id })
 }
 
 // What a lane of the packed measure says of an entry.

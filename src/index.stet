@@ -267,7 +267,7 @@ pub fn Index.link_next(edit self, near: [Hit], stored: Entries) {
   }
 
   proved require is_among(next, @skipped) or every id in 0..stored.size() {
-    stored.is_removed[id] or stored.is_covered(id, near, stored.sequences[next], @max_distance)
+    stored.is_covered(id, near, stored.sequences[next], @max_distance)
   }
 
   claim @is_up_to_date(stored) and @neighbors.linked_count() == next + 1

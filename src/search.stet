@@ -46,9 +46,7 @@ pub fn hits(filed: Index, stored: Entries, query: Query, limit: Int) -> List<Hit
     add_searched(filed, stored, query, limit, edit found)
   }
 
-  prove every id in 0..stored.size() {
-    stored.is_removed[id] or stored.is_covered(id, found, query.codes, limit)
-  }
+  prove every id in 0..stored.size() { stored.is_covered(id, found, query.codes, limit) }
 
   if stored.removed_count > 0 { found.retain(hit => stored.is_present(hit.id)) }
   prove are_exact(found, stored, query, limit)
@@ -133,10 +131,7 @@ fn without_most_repeats(take ids: List<EntryId>) -> List<EntryId> {
 pub spec fn are_exact(found: [Hit], stored: Entries, query: Query, limit: Int) -> Bool {
   (every hit in found {
     stored.is_true_hit(hit, query.codes, limit) and not stored.is_removed[hit.id]
-  })
-    and every id in 0..stored.size() {
-      stored.is_removed[id] or stored.is_covered(id, found, query.codes, limit)
-    }
+  }) and every id in 0..stored.size() { stored.is_covered(id, found, query.codes, limit) }
 }
 
 // Whether each filed entry is skipped, among the hits or too far to be one.
