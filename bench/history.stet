@@ -5,9 +5,16 @@
 
 import didyoumean { Dictionary }
 import random
-import ./jobs { random_sequence }
+import ./jobs { letters, random_sequence }
 
-type Load = reads_first | long_reads_first | same_word_gone | many_words_gone | replaced_read
+type Load =
+  | reads_first
+  | long_reads_first
+  | same_word_gone
+  | many_words_gone
+  | replaced_read
+  | padded
+  | crowd_among_costly
 
 type HistoryError = usage | wrong_answer | too_slow
 
@@ -58,17 +65,28 @@ fn compare_times(what: Str, ours: F64, theirs: F64) {
 }
 
 // The two take turns, and each one's best counts, so that a busy machine doesn't decide.
+fn take_turns(
+  what: Str,
+  ours: Dictionary<u8>,
+  our_queries: [List<u8>],
+  theirs: Dictionary<u8>,
+  their_queries: [List<u8>],
+) {
+  var best = (F64.infinity(), F64.infinity())
+  for _ in 0..15 {
+    best.0 = min(best.0, time_lookups(ours, our_queries))
+    best.1 = min(best.1, time_lookups(theirs, their_queries))
+  }
+
+  compare_times(what, best.0, best.1)
+}
+
 fn compare_lookups(what: Str, ours: Dictionary<u8>, theirs: Dictionary<u8>, queries: [List<u8>]) {
   for query in queries {
     verify(sequences_near(ours, query) == sequences_near(theirs, query))
   }
 
-  var best = (F64.infinity(), F64.infinity())
-  for _ in 0..15 {
-    best = (min(best.0, time_lookups(ours, queries)), min(best.1, time_lookups(theirs, queries)))
-  }
-
-  compare_times(what, best.0, best.1)
+  take_turns(what, ours, queries, theirs, queries)
 }
 
 fn distinct(count: Int, alphabet: Str, size: Int, edit rng: random.Rng) -> List<List<u8>> {
@@ -127,6 +145,57 @@ fn replaced_read(edit rng: random.Rng) {
   compare_lookups("the replaced read", ours, dictionary_of(2, reads), reads[..1])
 }
 
+// Builds a dictionary of a crowd and then the others, and removes the crowd in order. The best of
+// three tries counts.
+fn compare_removals(max_distance: Int, crowd: [List<u8>], others: [List<u8>]) -> Dictionary<u8> {
+  entries = crowd + others
+  var dictionary = Dictionary<u8>.new(max_distance), best = (forever, forever)
+  for _ in 0..3 {
+    start = Clock.monotonic()
+    dictionary = dictionary_of(max_distance, entries)
+    building = Clock.monotonic() - start
+
+    var slowest = 0s
+    for id, member in crowd {
+      before = Clock.monotonic()
+      verify(dictionary.remove(member) == id)
+      slowest = max(slowest, Clock.monotonic() - before)
+    }
+
+    best = (min(best.0, slowest), min(best.1, building))
+  }
+
+  verify(dictionary.size() == others.size)
+  compare_times("the slowest removal", F64(best.0.micros()), F64(best.1.micros()))
+  dictionary
+}
+
+fn padded_to(width: Int, names: [List<u8>]) -> List<List<u8>> {
+  names.map(name => name + List.filled(width - name.size, u8(' ')))
+}
+
+fn test_names() -> List<List<u8>> { List.filled_by(300, n => "test{n.zero_pad(4)}".into_bytes()) }
+
+// Names from a file of fixed width, which begins with 300 that are nearly the same.
+fn padded(edit rng: random.Rng) {
+  names = distinct(30_000, "abcdefghijklmnopqrstuvwxyz", 12, edit rng)
+  narrow = dictionary_of(3, padded_to(90, test_names() + names))
+  for width in [90, 100, 120] {
+    (crowd, others) = (padded_to(width, test_names()), padded_to(width, names))
+    whole = dictionary_of(3, crowd + others)
+    take_turns("a name of {width} bytes", whole, others[..100], narrow, padded_to(90, names[..100]))
+
+    ours = compare_removals(3, crowd, others)
+    verify(ids_near(ours, crowd[208]) == [] and ids_near(ours, others[0]).first() == (300, 0))
+  }
+}
+
+// Half of the records fill their width, so they're costly, and are as long as the indexed ones.
+fn crowd_among_costly(edit rng: random.Rng) {
+  names = padded_to(100, test_names() + distinct(10_000, letters, 12, edit rng))
+  _ = compare_removals(3, names[..300], names[300..] + distinct(10_000, letters, 100, edit rng))
+}
+
 fn main() {
   [name] = Env.args() else fail HistoryError.usage
   load = Load.from_name(name.utf8_lossy()) else fail HistoryError.usage
@@ -137,5 +206,7 @@ fn main() {
     :same_word_gone => words_gone(List.filled(3000, copy "test".bytes), edit rng)
     :many_words_gone => words_gone(distinct(2100, "ACGT", 6, edit rng), edit rng)
     :replaced_read => replaced_read(edit rng)
+    :padded => padded(edit rng)
+    :crowd_among_costly => crowd_among_costly(edit rng)
   }
 }

@@ -6,7 +6,8 @@ folder=$(mktemp -d)
 trap 'rm -r "$folder"' EXIT
 
 stet build bench/history.stet -o "$folder/history"
-for load in reads_first long_reads_first same_word_gone many_words_gone replaced_read; do
+for load in reads_first long_reads_first same_word_gone many_words_gone replaced_read \
+  padded crowd_among_costly; do
   echo "$load:"
   "$folder/history" $load
 done
