@@ -15,6 +15,7 @@ type Load =
   | replaced_read
   | padded
   | crowd_among_costly
+  | any_crowd
 
 type HistoryError = usage | wrong_answer | too_slow
 
@@ -145,10 +146,9 @@ fn replaced_read(edit rng: random.Rng) {
   compare_lookups("the replaced read", ours, dictionary_of(2, reads), reads[..1])
 }
 
-// Builds a dictionary of a crowd and then the others, and removes the crowd in order. The best of
+// Builds a dictionary, and removes in order the crowd that's at entries[from..to]. The best of
 // three tries counts.
-fn compare_removals(max_distance: Int, crowd: [List<u8>], others: [List<u8>]) -> Dictionary<u8> {
-  entries = crowd + others
+fn compare_removals(max_distance: Int, entries: [List<u8>], from: Int, to: Int) -> Dictionary<u8> {
   var dictionary = Dictionary<u8>.new(max_distance), best = (forever, forever)
   for _ in 0..3 {
     start = Clock.monotonic()
@@ -156,16 +156,16 @@ fn compare_removals(max_distance: Int, crowd: [List<u8>], others: [List<u8>]) ->
     building = Clock.monotonic() - start
 
     var slowest = 0s
-    for id, member in crowd {
+    for id in from..to {
       before = Clock.monotonic()
-      verify(dictionary.remove(member) == id)
+      verify(dictionary.remove(entries[id]) == id)
       slowest = max(slowest, Clock.monotonic() - before)
     }
 
     best = (min(best.0, slowest), min(best.1, building))
   }
 
-  verify(dictionary.size() == others.size)
+  verify(dictionary.size() == entries.size - (to - from))
   compare_times("the slowest removal", F64(best.0.micros()), F64(best.1.micros()))
   dictionary
 }
@@ -185,7 +185,7 @@ fn padded(edit rng: random.Rng) {
     whole = dictionary_of(3, crowd + others)
     take_turns("a name of {width} bytes", whole, others[..100], narrow, padded_to(90, names[..100]))
 
-    ours = compare_removals(3, crowd, others)
+    ours = compare_removals(3, crowd + others, 0, 300)
     verify(ids_near(ours, crowd[208]) == [] and ids_near(ours, others[0]).first() == (300, 0))
   }
 }
@@ -193,7 +193,34 @@ fn padded(edit rng: random.Rng) {
 // Half of the records fill their width, so they're costly, and are as long as the indexed ones.
 fn crowd_among_costly(edit rng: random.Rng) {
   names = padded_to(100, test_names() + distinct(10_000, letters, 12, edit rng))
-  _ = compare_removals(3, names[..300], names[300..] + distinct(10_000, letters, 100, edit rng))
+  _ = compare_removals(3, names + distinct(10_000, letters, 100, edit rng), 0, 300)
+}
+
+// Draws a dictionary, and a place in it for a crowd. Its entries may be near each other or far
+// apart, be padded on either side, and have costly ones among them.
+fn any_crowd(edit rng: random.Rng) {
+  max_distance = 2 + rng.below(2)
+  alphabet = ["ACGT", letters][rng.below(2)]
+  size = 8 + rng.below(9)
+  padding = List.filled([0, 0, 40, 600][rng.below(4)], u8(' '))
+  is_on_left = rng.below(2) == 0
+  count = 3000 + rng.below(12_000)
+  from = count * rng.below(3) / 2
+  costly_count = 2000 * rng.below(2)
+  Console.print(
+    "distance {max_distance}, {count} of {size} + {padding.size}, {costly_count} costly:"
+  )
+
+  others = distinct(count, alphabet, size, edit rng)
+  crowd = List.filled_by(600, n => n.zero_pad(size).into_bytes())
+  entries = (others[..from] + crowd + others[from..]).map(entry => if is_on_left {
+    padding + entry
+  } else {
+    entry + padding
+  })
+
+  costly = distinct(costly_count, letters, size + 600, edit rng)
+  _ = compare_removals(max_distance, entries + costly, from, from + crowd.size)
 }
 
 fn main() {
@@ -208,5 +235,6 @@ fn main() {
     :replaced_read => replaced_read(edit rng)
     :padded => padded(edit rng)
     :crowd_among_costly => crowd_among_costly(edit rng)
+    :any_crowd => for _ in 0..24 { any_crowd(edit rng) }
   }
 }

@@ -41,6 +41,22 @@ test "a search gives up only if its remainders or its postings are over the budg
   expect index.search(codes_of("abcx"), 1, budget: 10)?.size == 10
 }
 
+type RunSize = Int where 1 <= it <= 60
+type Runs = List<RunSize> where 1 <= it.size <= 8
+type Limit = Int where 1 <= it <= 3
+
+// The entry has the query's size and none of its symbols, so there are no postings to count.
+test "a search gives up just if the query has more remainders than the budget, whatever its runs" (
+  runs: Runs,
+  limit: Limit,
+) {
+  query = List.filled_by(runs.size, at => "ab"[at % 2..][..1].repeat(runs[at])).join("")
+  index = index_of(limit, ["-".repeat(query.size)])
+  count = index.list(codes_of(query)).fingerprints.size
+  expect index.search(codes_of(query), limit, budget: count) is not none
+  expect index.search(codes_of(query), limit, budget: count - 1) is none
+}
+
 test "nothing is lost as the buckets are doubled, even several times for one entry" {
   long = "abcdefghijklmnopqrstuvwxyz".repeat(5)
   index = index_of(2, ["cat", long, "dog"])

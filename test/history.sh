@@ -7,7 +7,7 @@ trap 'rm -r "$folder"' EXIT
 
 stet build bench/history.stet -o "$folder/history"
 for load in reads_first long_reads_first same_word_gone many_words_gone replaced_read \
-  padded crowd_among_costly; do
+  padded crowd_among_costly any_crowd; do
   echo "$load:"
   "$folder/history" $load
 done
