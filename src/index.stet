@@ -509,9 +509,9 @@ inline fn Batch.share_of(self, number: Int) -> List<Pending> {
 }
 
 // Returns every filed entry that's within the limit of the query and isn't skipped, and some
-// others. One may be listed several times. It gives up, and returns none, if the query may have
-// more remainders than the budget, or if they lead to more postings than that.
-pub simd fn Index.search(self, query: [Code], limit: Int, budget: Int) -> List<EntryId>? {
+// others. One may be listed several times. It gives up, and returns none, if the query has more
+// remainders than the budget, or if they lead to more postings than that.
+pub simd fn Index.search(self, query: [Code], limit: Int, budget: Size) -> List<EntryId>? {
   require 0 <= limit <= @max_distance
   proved require @is_consistent()
   claim if result is some(ids) {
@@ -525,7 +525,7 @@ pub simd fn Index.search(self, query: [Code], limit: Int, budget: Int) -> List<E
   }
 
   if not @indexed.has_size_near(query.size, limit) { return some([]) }
-  if remainders.may_outnumber(budget, query.size, limit) { return none }
+  if remainders.outnumber(budget, query, limit) { return none }
 
   // A query that loses fewer than `limit` symbols is only near entries that are longer than it.
   var probes = List<Fingerprint>()

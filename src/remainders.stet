@@ -83,7 +83,7 @@ pub fn list(codes: [Code], fewest: Int, most: Int, edit found: List<Fingerprint>
 
 // Whether there are more ways than `count` to delete up to `most` symbols from a sequence of this
 // size. If there aren't, `list` finds no more than that.
-pub fn may_outnumber(count: Int, size: Size, most: Int) -> Bool {
+fn may_outnumber(count: Int, size: Size, most: Int) -> Bool {
   var spare = count, ways = 1
   for deletions in 0..min(most, size) {
     if ways > spare { return true }
