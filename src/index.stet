@@ -253,21 +253,19 @@ fn Index.crowding(self) -> i128 { @parts.sum(part => i128(part.shard.crowding)) 
 pub fn Index.has_lost_its_crowd(self) -> Bool {
   @max_distance > 0
     and @peak_crowding > small_crowd
-    and @crowding() < min(@peak_crowding / 8, i128(neighbors.pair_budget(@posting_count)))
+    and @crowding() < min(@peak_crowding / 8, i128(@pair_budget()))
 }
+
+pub fn Index.pair_budget(self) -> Size { neighbors.pair_budget(@posting_count) }
 
 // Links the oldest entry that isn't linked, given the entries that are near it.
 pub fn Index.link_next(edit self, near: [Hit], stored: Entries) {
   spec next = old @neighbors.linked_count()
   proved require @is_up_to_date(stored), next < @filed.size
-  proved require every hit in near {
-    stored.is_present(next)
-      and stored.is_present(hit.id)
-      and stored.is_true_hit(hit, stored.sequences[next], @max_distance)
-  }
-
-  proved require is_among(next, @skipped) or every id in 0..stored.size() {
-    stored.is_covered(id, near, stored.sequences[next], @max_distance)
+  proved require if is_among(next, @skipped) {
+    near.is_empty()
+  } else {
+    @are_neighbors(near, stored, next, next)
   }
 
   claim @is_up_to_date(stored) and @neighbors.linked_count() == next + 1
@@ -324,7 +322,7 @@ fn Index.file_batch(edit self, stored: Entries) {
     first_id: @unfiled[0],
     share,
     near_limit: if @neighbors.is_kept { @max_distance } else { none },
-    pair_budget: neighbors.pair_budget(@posting_count),
+    pair_budget: @pair_budget(),
   }
 
   is_threaded = @pending.size >= threaded_batch and @posting_count >= threaded_index
@@ -664,6 +662,23 @@ pub spec fn Index.has_sizes(self) -> Bool {
       } else {
         not is_among(id, @skipped) and @indexed.has(id, all[id].size)
       }
+    }
+}
+
+// Whether these are other present entries before `end` that are near an entry, with their true
+// distances, and include all such that aren't skipped.
+pub spec fn Index.are_neighbors(self, near: [Hit], stored: Entries, id: Int, end: Int) -> Bool {
+  0 <= id < stored.size()
+    and (every hit in near {
+      hit.id < end
+        and hit.id != id
+        and stored.is_present(hit.id)
+        and stored.is_true_hit(hit, stored.sequences[id], @max_distance)
+    })
+    and every other in 0..end {
+      other == id
+        or is_among(other, @skipped)
+        or stored.is_covered(other, near, stored.sequences[id], @max_distance)
     }
 }
 

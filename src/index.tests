@@ -229,6 +229,20 @@ test "neighbors are kept again once a crowd is removed, even of the entries that
   expect neighbors_of(both.index, EntryId(large + 1), 2) == [(large + 1, 0)]
 }
 
+// The words are scattered, so they make no crowd, but they have several budgets of pairs.
+test "catching up on many pairs is spread over several removals" {
+  var both = Changing { index: Index.new(2) }, rng = random.new(1)
+  crowd = List.filled_by(600, n => "{n}")
+  both.add((crowd + random_words(3000, "ACGT", 8, edit rng)).map(word => word[..]))
+  var steps = Set.of([both.index.neighbors.linked_count()])
+  for word in crowd {
+    both.remove([word])
+    steps.add(both.index.neighbors.linked_count())
+  }
+
+  expect both.index.neighbors.is_kept and steps.size > 3
+}
+
 test "neighbors aren't kept again while most of the crowd is there" {
   words = List.filled_by(600, n => "{n}")
   var both = Changing { index: Index.new(2) }
