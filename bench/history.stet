@@ -16,6 +16,10 @@ type Load =
   | padded
   | crowd_among_costly
   | any_crowd
+  | misreadings_gone
+  | copies_gone
+  | some_misreadings_gone
+  | reads_before_few
 
 type HistoryError = usage | wrong_answer | too_slow
 
@@ -223,6 +227,52 @@ fn any_crowd(edit rng: random.Rng) {
   _ = compare_removals(max_distance, entries + costly, from, from + crowd.size)
 }
 
+fn three_misreadings(barcode: [u8]) -> List<List<u8>> { [2, 7, 12].map(at => misread(barcode, at)) }
+
+// Of 100,000 barcodes, 100 have three misreadings each, which are then removed.
+fn misreadings_gone(edit rng: random.Rng) {
+  barcodes = distinct(100_000, "ACGT", 16, edit rng)
+  var ours = dictionary_of(2, barcodes)
+  before = barcodes[..100].map(barcode => ours.lookup(barcode, 2))
+  misreadings = barcodes[..100].flat_map(barcode => three_misreadings(barcode))
+  for misreading in misreadings { ours.add(misreading, 1) }
+  for misreading in misreadings { ours.remove(misreading) }
+
+  verify(barcodes[..100].map(barcode => ours.lookup(barcode, 2)) == before)
+  compare_lookups("a barcode", ours, dictionary_of(2, barcodes), barcodes[..100])
+}
+
+// Of 1,000 barcodes that are too long to pack, 700 have one misreading, which is then removed.
+fn copies_gone(edit rng: random.Rng) {
+  barcodes = distinct(1000, "ACGT", 40, edit rng)
+  copies = barcodes[..700].map(barcode => misread(barcode, 2))
+  var ours = dictionary_of(2, barcodes + copies)
+  for misreading in copies { ours.remove(misreading) }
+  for id, barcode in barcodes { verify(ids_near(ours, barcode) == [(id, 0)]) }
+  compare_lookups("a barcode", ours, dictionary_of(2, barcodes), barcodes[..700])
+
+  verify(ours.add(copies[0], 1) == 1700 and ids_near(ours, barcodes[0]) == [(0, 0), (1700, 1)])
+}
+
+// One of those barcodes has three misreadings, of which two are removed and then the third.
+fn some_misreadings_gone(edit rng: random.Rng) {
+  barcodes = distinct(1000, "ACGT", 40, edit rng)
+  misreadings = three_misreadings(barcodes[0])
+  var ours = dictionary_of(2, barcodes + misreadings)
+  for misreading in misreadings[..2] { ours.remove(misreading) }
+  verify(ids_near(ours, barcodes[0]) == [(0, 0), (1002, 1)])
+  compare_lookups(
+    "with one left, it",
+    ours,
+    dictionary_of(2, barcodes + misreadings[2..]),
+    barcodes[..1],
+  )
+
+  ours.remove(misreadings[2])
+  verify(ids_near(ours, barcodes[0]) == [(0, 0)])
+  compare_lookups("with none, it", ours, dictionary_of(2, barcodes), barcodes[..1])
+}
+
 fn main() {
   [name] = Env.args() else fail HistoryError.usage
   load = Load.from_name(name.utf8_lossy()) else fail HistoryError.usage
@@ -236,5 +286,9 @@ fn main() {
     :padded => padded(edit rng)
     :crowd_among_costly => crowd_among_costly(edit rng)
     :any_crowd => for _ in 0..24 { any_crowd(edit rng) }
+    :misreadings_gone => misreadings_gone(edit rng)
+    :copies_gone => copies_gone(edit rng)
+    :some_misreadings_gone => some_misreadings_gone(edit rng)
+    :reads_before_few => reads_first(2, 1000, distinct(1000, "ACGT", 40, edit rng), edit rng)
   }
 }

@@ -6,8 +6,9 @@ folder=$(mktemp -d)
 trap 'rm -r "$folder"' EXIT
 
 stet build bench/history.stet -o "$folder/history"
-for load in reads_first long_reads_first same_word_gone many_words_gone replaced_read \
-  padded crowd_among_costly any_crowd; do
+for load in reads_first long_reads_first reads_before_few same_word_gone many_words_gone \
+  replaced_read padded crowd_among_costly any_crowd misreadings_gone copies_gone \
+  some_misreadings_gone; do
   echo "$load:"
   "$folder/history" $load
 done
