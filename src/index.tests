@@ -1,4 +1,5 @@
 import random
+import ../tests/model
 import ./rebuilding
 
 fn index_of(max_distance: Int, words: [Str]) -> Index {
@@ -291,4 +292,73 @@ test "whatever came before an index's barcodes, most searches meet no needless e
   both.add(random_words(1000, "ACGT", 16, edit rng).map(word => word[..]))
   queries = random_words(100, "WXYZ", 16, edit rng)
   expect queries.sum(query => candidates(both.index, query, 2).size) <= 20
+}
+
+type Letter = Int where 0 <= it <= 2
+type Ending = List<Letter> where it.size <= 5
+type Change = add(Ending) | remove(u8)
+type Changes = List<Change> where it.size <= 20
+
+fn Changing.change(edit self, change: Change, stem: Str, edit present: List<Text>) {
+  match change {
+    :add(ending) => {
+      word: Text = "{stem}{ending.map(letter => "abc"[letter]).utf8_lossy()}"
+      if not present.has(word) {
+        @add([word])
+        present.push(word)
+      }
+    }
+    :remove(number) => if not present.is_empty() {
+      @remove([present.remove(number % present.size)])
+    }
+  }
+}
+
+// An entry's lookup needs a search just if it has over two neighbors, or one that's 3 edits away.
+fn Changing.expect_neighbors(self, present: [Text]) {
+  ids = present.map(word => @stored.id_of(@stored.query(codes_of(word))) else panic("it's there"))
+  for at, word in present {
+    near = List
+      .filled_by(present.size, other => {
+        (Int(ids[other]), model.distance(word.bytes, present[other].bytes))
+      })
+      .filter(each => each.1 <= @index.max_distance)
+
+    known = neighbors_of(@index, ids[at], @index.max_distance)
+    if near.size <= 3 and near.all(each => each.1 <= 2) {
+      expect known == near
+    } else {
+      expect known is none
+    }
+  }
+}
+
+// The crowd makes the index stop keeping neighbors, and is near the shortest words.
+test "whose neighbors are known depends on nothing but the present entries" (
+  max_distance: Limit,
+  is_long: Bool,
+  first: Changes,
+  in_a_crowd: Changes?,
+  last: Changes,
+) {
+  var both = Changing { index: Index.new(max_distance) }, present = List<Text>()
+  stem = if is_long { "ABCDEFGHIJKLMNOPQ" } else { "" }
+  for change in first {
+    both.change(change, stem, edit present)
+    both.expect_neighbors(present)
+  }
+
+  if in_a_crowd is some(changes) and max_distance > 1 {
+    crowd = List.filled_by(300, n => "{n}")
+    both.add(crowd.map(word => word[..]))
+    expect not both.index.neighbors.is_kept
+    for change in changes { both.change(change, stem, edit present) }
+    both.remove(crowd.map(word => word[..]))
+    both.expect_neighbors(present)
+  }
+
+  for change in last {
+    both.change(change, stem, edit present)
+    both.expect_neighbors(present)
+  }
 }
