@@ -249,8 +249,8 @@ inline fn Entries.collect(
     }
 
     id = ids[masks.first_set_bit(slow)]
-    if @is_present(id) and @measure_slowly(query, id, limit, edit rows) is some(hit) {
-      hits.push(hit)
+    if @is_present(id) and @measure_slowly(query, id, limit, edit rows) is some(found) {
+      hits.push(Hit { id, distance: u32.of(found) else limits.too_many_edits() })
     }
 
     slow = masks.clear_first_set_bit(slow)
@@ -272,32 +272,28 @@ inline fn Entries.collect(
   }
 }
 
-// A near entry is read to its end, so even a few removed ones could take most of a lookup's time.
-fn Entries.measure_slowly(
+// Returns an entry's distance from the query, or none if it's over the limit. A near entry is read
+// to its end, so even a few removed ones could take most of a lookup's time.
+pub fn Entries.measure_slowly(
   self,
   query: [Code],
   id: EntryId,
   limit: Int,
   edit rows: List<Int>,
-) -> Hit? {
+) -> Size? {
+  spec edits = distance.between(query, @sequences[id])
   proved require @is_present(id)
-  claim if result is some(hit) {
-    hit.id == id and @is_true_hit(hit, query, limit)
-  } else {
-    distance.between(query, @sequences[id]) > limit
-  }
+  claim if result is some(found) { found == edits <= limit } else { edits > limit }
 
   bytes = @records[id].bytes
   proof reads_stored(bytes, @long_codes, @sequences[id])
-  edits = if is_long(bytes) {
-    distance.within(query, @long(bytes), limit, edit rows)
-  } else {
-    var codes = [Code(0); packed.capacity]
-    for at, byte in bytes { codes[at] = byte }
-    distance.within(query, codes[..packed.size_of(bytes)], limit, edit rows)
+  if is_long(bytes) {
+    return distance.within(query, @long(bytes), limit, edit rows)
   }
 
-  Hit { id, distance: u32.of(try edits) else limits.too_many_edits() }
+  var codes = [Code(0); packed.capacity]
+  for at, byte in bytes { codes[at] = byte }
+  distance.within(query, codes[..packed.size_of(bytes)], limit, edit rows)
 }
 
 pub fn Entries.id_of(self, query: Query) -> EntryId? {

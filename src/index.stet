@@ -65,7 +65,7 @@ type Part {
 pub type Index {
   pub readonly max_distance: Int where it >= 0,
   parts: List<Part>,
-  pub readonly neighbors: Neighbors = Neighbors.new(),
+  pub readonly neighbors: Neighbors,
 
   // The most crowded that a removal has found the shards since neighbors were last kept.
   peak_crowding: i128 = 0,
@@ -96,7 +96,11 @@ pub fn Index.new(max_distance: Int) -> Index {
   require max_distance >= 0
   claim result.is_of([]) and result.max_distance == max_distance
 
-  Index { max_distance, parts: List.filled(shard_count, Part {}) }
+  Index {
+    max_distance,
+    parts: List.filled(shard_count, Part {}),
+    neighbors: Neighbors.new(is_kept: max_distance <= neighbors.max_kept_distance),
+  }
 }
 
 // If this is false, no entry is within the limit of a query of this size.
@@ -251,7 +255,7 @@ fn Index.crowding(self) -> i128 { @parts.sum(part => i128(part.shard.crowding)) 
 
 // Whether removals have taken away most of a crowd, and what's left is within the budget of pairs.
 pub fn Index.has_lost_its_crowd(self) -> Bool {
-  @max_distance > 0
+  0 < @max_distance <= neighbors.max_kept_distance
     and @peak_crowding > small_crowd
     and @crowding() < min(@peak_crowding / 8, i128(@pair_budget()))
 }
@@ -462,8 +466,8 @@ simd fn Batch.file(self, number: Int, edit part: Part, stored: Entries) {
     other => stored.prefetch(other),
   )
 
-  part.pair_count = pairs.size
-  part.near_pairs = neighbors.near_pairs(stored, @first_id, pairs, @near_limit else 0)
+  (part.near_pairs, part.pair_count) =
+    neighbors.near_pairs(stored, @first_id, pairs, @near_limit else 0)
   proof share_is_filed(self, number, share, placements, reserved, part.shard, stored)
   proof if part.is_paired and @near_limit is some(limit) {
     pairs_are_near(reserved, part, pairs, @first_id, limit, stored)

@@ -84,15 +84,27 @@ fn neighbors_of(index: Index, id: EntryId, limit: Int) -> List<(Int, Int)>? {
   hits.map(hit => (Int(hit.id), Int(hit.distance))).sorted()
 }
 
-test "an entry's neighbors are known, unless there are too many or they weren't measured" {
+test "an entry's neighbors are known, unless there are too many or one is too far" {
   long = "long".repeat(5)
   index =
     index_of(2, ["alone", "barge", "large", "larger", "cup", "cut", "cub", "cud", long, "{long}s"])
   expect neighbors_of(index, 0, 2) == [(0, 0)]
   expect neighbors_of(index, 1, 2) == [(1, 0), (2, 1), (3, 2)]
   expect neighbors_of(index, 1, 1) == [(1, 0), (2, 1)]
-  expect neighbors_of(index, each(EntryId(4), 7, 8, 9), 2) is none
+  expect neighbors_of(index, each(EntryId(4), 7), 2) is none
+  expect neighbors_of(index, 8, 2) == [(8, 0), (9, 1)]
+  expect neighbors_of(index, 9, 2) == [(8, 1), (9, 0)]
   expect neighbors_of(index_of(3, ["abcd", "axyz"]), 0, 3) is none
+}
+
+test "an entry that shares a remainder with another, and isn't near it, isn't its neighbor" {
+  stem = each("", "long".repeat(5))
+  expect neighbors_of(index_of(3, ["{stem}abcdef", "{stem}defxyz"]), 0, 3) == [(0, 0)]
+}
+
+// Measuring these against each other would take billions of steps.
+test "neighbors aren't kept if the largest distance is huge" {
+  expect not index_of(Int.max_value(), ["a".repeat(50_000), "b".repeat(50_000)]).neighbors.is_kept
 }
 
 test "a crowded dictionary stops keeping neighbors" {

@@ -13,8 +13,14 @@ import ./packed { Pattern, Window }
 import ./remainders { Code }
 import ./shard { EntryId, Pair }
 
-// A pair that may be within the largest distance. Its `distance` is `unknown` if it wasn't
-// measured.
+// Neighbors aren't kept if the largest distance is over this. Nearly every pair would be near, and
+// measuring one takes time in proportion to the square of that distance.
+pub const max_kept_distance = 16
+
+// Measuring a pair symbol by symbol takes as much of the budget as meeting this many more.
+const slow_pair_cost = 4
+
+// A pair that's within the largest distance. Its `distance` is `unknown` if a Link can't hold it.
 pub data NearPair { pair: Pair, distance: u32 }
 
 const unknown: u32 = packed.far
@@ -27,7 +33,7 @@ const crowded = [Link(unknown), unknown]
 
 pub type Neighbors {
   // The oldest entries are *linked*, and while this is true, all the filed ones are.
-  pub readonly is_kept: Bool = true,
+  pub readonly is_kept: Bool,
 
   // Each linked entry is `crowded`, or has a link to every other that's within the largest
   // distance. That leaves out each pair in which one is costly or removed.
@@ -37,10 +43,10 @@ pub type Neighbors {
   pair_count: Int = 0,
 }
 
-pub fn Neighbors.new() -> Neighbors {
-  claim result.has_true_links([]) and result.is_kept
+pub fn Neighbors.new(is_kept: Bool) -> Neighbors {
+  claim result.has_true_links([])
 
-  Neighbors {}
+  Neighbors { is_kept }
 }
 
 pub fn Neighbors.linked_count(self) -> Size { @links.size }
@@ -213,28 +219,40 @@ fn link(edit links: [Link; 2], to: EntryId, distance: u32) {
   }
 }
 
-// Returns the pairs that may be within the limit. Their new entries have ids from `first_id` on.
+// Returns the pairs that are within the limit, and how much of the budget they all took. Their new
+// entries have ids from `first_id` on.
 pub simd fn near_pairs(
   stored: Entries,
   first_id: EntryId,
   pairs: [Pair],
   limit: Int,
-) -> List<NearPair> {
+) -> (List<NearPair>, Size) {
   proved require limit >= 0, first_id <= stored.size()
   proved require every pair in pairs { is_pair(pair, first_id, stored) }
-  claim every found in result { found.is_true(stored.sequences) }
-  claim every pair in pairs { is_kept_if_near(pair, result, stored.sequences, limit) }
+  claim every found in result.0 { found.is_true(stored.sequences) }
+  claim every pair in pairs { is_kept_if_near(pair, result.0, stored, limit) }
 
   var near = List<NearPair>()
-  if pairs.is_empty() { return near }
+  if pairs.is_empty() { return (near, 0) }
   patterns = List.filled_by(stored.size() - first_id, at => pattern_of(stored, first_id + at))
+  var undecided = Set<Pair>()
   for start in 0..pairs.size by packed.lanes {
     group = pairs[start..].first_items(packed.lanes)
     edits = measure(stored, first_id, patterns, group)
-    collect(stored, group, edits, limit, edit near)
+    collect(stored, group, edits, limit, edit near, edit undecided)
   }
 
-  near
+  // Many pairs only meet by chance, and those mustn't make an entry crowded.
+  var rows = List<Int>()
+  for pair in undecided {
+    if stored.is_present(pair.other)
+        and stored.measure_slowly(stored.codes(pair.new), pair.other, limit, edit rows)
+          is some(edits) {
+      near.push(NearPair { pair, distance: u32(min(edits, unknown)) })
+    }
+  }
+
+  (near, pairs.size + slow_pair_cost * undecided.size)
 }
 
 inline fn pattern_of(stored: Entries, id: Int) -> Pattern {
@@ -286,19 +304,24 @@ inline fn measure(
   edits
 }
 
-// Adds to `near` each of a few pairs that may be within the limit, given what their lanes said.
+// Adds to `near` each of a few pairs whose lane says that it's within the limit, and to `undecided`
+// each whose lane can't tell.
 inline fn collect(
   stored: Entries,
   group: [Pair],
   edits: packed.Row,
   limit: Int,
   edit near: List<NearPair>,
+  edit undecided: Set<Pair>,
 ) {
   proved require limit >= 0, group.size <= packed.lanes
   proved require every lane in 0..group.size { is_estimate(edits[lane], group[lane], stored) }
-  claim (old near).is_prefix_of(near)
+  claim (old near).is_prefix_of(near) and undecided.has_all(old undecided)
   claim every at in old near.size..near.size { near[at].is_true(stored.sequences) }
-  claim every lane in 0..group.size { is_kept_if_near(group[lane], near, stored.sequences, limit) }
+  claim every pair in undecided { (old undecided).has(pair) or group.has(pair) }
+  claim every lane in 0..group.size {
+    undecided.has(group[lane]) or is_kept_if_near(group[lane], near, stored, limit)
+  }
 
   most = u32(min(limit, unknown))
   var found =
@@ -307,11 +330,18 @@ inline fn collect(
     invariant every at in old near.size..near.size { near[at].is_true(stored.sequences) }
     invariant every lane in 0..64 { not has_bit(found, lane) or lane < group.size }
     invariant every lane in 0..group.size {
-      has_bit(found, lane) or is_kept_if_near(group[lane], near, stored.sequences, limit)
+      has_bit(found, lane)
+        or undecided.has(group[lane])
+        or is_kept_if_near(group[lane], near, stored, limit)
     }
 
     lane = masks.first_set_bit(found)
-    near.push(NearPair { pair: group[lane], distance: min(edits[lane], unknown) })
+    if edits[lane] < unknown {
+      near.push(NearPair { pair: group[lane], distance: edits[lane] })
+    } else {
+      undecided.add(group[lane])
+    }
+
     found = masks.clear_first_set_bit(found)
   }
 }
@@ -334,10 +364,11 @@ pub spec fn NearPair.is_true(self, filed: [List<Code>]) -> Bool {
       or @distance == distance.between(filed[@pair.new], filed[@pair.other]) < unknown)
 }
 
-pub spec fn is_kept_if_near(pair: Pair, near: [NearPair], filed: [List<Code>], limit: Int) -> Bool {
-  pair.new < filed.size
-    and pair.other < filed.size
-    and (distance.between(filed[pair.new], filed[pair.other]) > limit
+pub spec fn is_kept_if_near(pair: Pair, near: [NearPair], stored: Entries, limit: Int) -> Bool {
+  pair.new < stored.size()
+    and pair.other < stored.size()
+    and (stored.is_removed[pair.other]
+      or distance.between(stored.sequences[pair.new], stored.sequences[pair.other]) > limit
       or any found in near { found.pair == pair })
 }
 

@@ -153,7 +153,9 @@ spec fn Part.has_all_pairs(self, first_id: Int, limit: Int, stored: Entries) -> 
     every b: EntryId {
       if @shard.shares_key(a, b)
           and b < a
-          and first_id <= a < stored.size()
+          and first_id <= a
+          and stored.is_present(a)
+          and stored.is_present(b)
           and distance.between(stored.sequences[a], stored.sequences[b]) <= limit {
         any near in @near_pairs {
           near.pair == Pair { new: a, other: b } or near.pair == Pair { new: b, other: a }
@@ -238,7 +240,7 @@ proof fn pairs_are_near(
   require part.shard.has_paired(before, pairs),
     every id: EntryId { not before.has_id(id) or id < first_id }
   require every pair in pairs {
-    neighbors.is_kept_if_near(pair, part.near_pairs, stored.sequences, limit)
+    neighbors.is_kept_if_near(pair, part.near_pairs, stored, limit)
   }
 
   claim part.has_all_pairs(first_id, limit, stored)
