@@ -22,6 +22,7 @@ import ./src/index { Index }
 import ./src/limits
 import ./src/ranking
 import ./src/rebuilding
+import ./src/relinking
 import ./src/remainders { Code }
 import ./src/search
 import ./src/shard { EntryId }
@@ -330,8 +331,8 @@ pub fn Dictionary.remove(edit self, sequence: [Symbol]) -> ignorable Size? {
   prove not @has_id(id) and @keeps_others(old self, id)
   if rebuilding.is_due(@stored, @index) {
     @rebuild()
-  } else if @index.has_lost_its_crowd() {
-    rebuilding.catch_up(@stored, edit @index)
+  } else {
+    relinking.after_removal(@stored, edit @index, position)
   }
 
   id

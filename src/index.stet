@@ -209,7 +209,7 @@ pub fn Index.remove(edit self, stored: Entries, id: EntryId, listing: Listing) {
   if not @neighbors.is_kept { @peak_crowding = max(@peak_crowding, @crowding()) }
   met = @drop_postings(listing.fingerprints, id, stored)
   proof others_are_still_filed(before, @parts)
-  @neighbors.remove(id, met, @filed)
+  @neighbors.give_back(met)
   prove @neighbors.are_of(@filed, @skipped, @max_distance)
 }
 
@@ -269,7 +269,7 @@ pub fn Index.link_next(edit self, near: [Hit], stored: Entries) {
   proved require if is_among(next, @skipped) {
     near.is_empty()
   } else {
-    @are_neighbors(near, stored, next, next)
+    @are_neighbors(near, stored, next)
   }
 
   claim @is_up_to_date(stored) and @neighbors.linked_count() == next + 1
@@ -280,6 +280,29 @@ pub fn Index.link_next(edit self, near: [Hit], stored: Entries) {
   }
 
   @neighbors.link_next(near, @filed)
+}
+
+// Tells an entry that one of its neighbors has been removed, and returns whether to relink it.
+pub fn Index.unlink(edit self, id: EntryId, removed: EntryId) -> Bool {
+  proved require @is_consistent(), id < @neighbors.linked_count(), is_among(removed, @skipped)
+  claim @is_consistent() and @neighbors.linked_count() == (old self).neighbors.linked_count()
+  claim identical(self, Index { ..old self, neighbors: @neighbors })
+
+  @neighbors.unlink(id, removed, @filed)
+}
+
+// Replaces an entry's links, given the linked entries that are near it.
+pub fn Index.relink(edit self, id: EntryId, near: [Hit], stored: Entries) {
+  proved require @is_up_to_date(stored), id < @neighbors.linked_count(), stored.is_present(id)
+  proved require @are_neighbors(near, stored, id)
+  claim @is_up_to_date(stored) and @neighbors.linked_count() == (old self).neighbors.linked_count()
+  claim identical(self, Index { ..old self, neighbors: @neighbors })
+
+  prove every hit in near { hit.distance > 0 } by {
+    distance.is_zero_if_equal(stored.sequences[id], stored.sequences[hit.id])
+  }
+
+  @neighbors.relink(id, near, @filed)
 }
 
 pub fn Index.resume_neighbors(edit self) {
@@ -669,9 +692,10 @@ pub spec fn Index.has_sizes(self) -> Bool {
     }
 }
 
-// Whether these are other present entries before `end` that are near an entry, with their true
+// Whether these are other present, linked entries that are near an entry, with their true
 // distances, and include all such that aren't skipped.
-pub spec fn Index.are_neighbors(self, near: [Hit], stored: Entries, id: Int, end: Int) -> Bool {
+pub spec fn Index.are_neighbors(self, near: [Hit], stored: Entries, id: Int) -> Bool {
+  end = @neighbors.linked_count()
   0 <= id < stored.size()
     and (every hit in near {
       hit.id < end

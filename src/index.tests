@@ -1,6 +1,6 @@
 import random
 import ../tests/model
-import ./rebuilding
+import ./relinking
 
 fn index_of(max_distance: Int, words: [Str]) -> Index {
   var index = Index.new(max_distance), stored = Entries.new()
@@ -165,7 +165,7 @@ fn Changing.remove(edit self, words: [Str]) {
   for word in words {
     id = @stored.remove(@stored.query(codes_of(word))) else panic("it's an entry")
     @index.remove(@stored, id, @index.list(codes_of(word)))
-    if @index.has_lost_its_crowd() { rebuilding.catch_up(@stored, edit @index) }
+    relinking.after_removal(@stored, edit @index, id)
   }
 }
 
@@ -199,6 +199,18 @@ test "a neighbor that comes and goes doesn't make an entry crowded" {
   }
 
   expect neighbors_of(both.index, 0, 2) == [(0, 0), (1, 1)]
+}
+
+test "a crowded entry's neighbors are known again as soon as it's down to two" {
+  var both = Changing { index: Index.new(1) }
+  family = List.filled_by(9, n => "barge{n}")
+  both.add(["barge"] + family.map(word => word[..]))
+  for word in family[..7] {
+    expect neighbors_of(both.index, 0, 1) is none
+    both.remove([word])
+  }
+
+  expect neighbors_of(both.index, 0, 1) == [(0, 0), (8, 1), (9, 1)]
 }
 
 // Among this many others, some of its buckets have spilled, and keep its postings for a while.
@@ -361,7 +373,7 @@ test "whose neighbors are known depends on nothing but the present entries" (
   }
 
   if in_a_crowd is some(changes) and max_distance > 1 {
-    crowd = List.filled_by(300, n => "{n}")
+    crowd = List.filled_by(400, n => "{n}")
     both.add(crowd.map(word => word[..]))
     expect not both.index.neighbors.is_kept
     for change in changes { both.change(change, stem, edit present) }

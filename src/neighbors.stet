@@ -39,6 +39,10 @@ pub type Neighbors {
   // distance. That leaves out each pair in which one is costly or removed.
   links: List<[Link; 2]> = [],
 
+  // How many more neighbors a crowded entry can lose and surely still have too many. Without this,
+  // each removal from a crowd would search for every other member's.
+  surpluses: Map<EntryId, Size> = Map(),
+
   // The pairs that have been met, less those that removals have given back.
   pair_count: Int = 0,
 }
@@ -127,34 +131,59 @@ fn Neighbors.count_pairs(edit self, change: Int) {
   @pair_count = @pair_count.checked_add(change) else limits.too_large()
 }
 
-// Frees the links that lead to a removed entry, and gives back the pairs that it was in. Otherwise
-// entries that come and go would make the dictionary seem crowded.
-pub fn Neighbors.remove(
-  edit self,
-  id: EntryId,
-  pair_count: Size,
-  filed: ProofOnly<List<List<Code>>>,
-) {
-  proved require @has_true_links(filed)
-  claim @has_true_links(filed) and @only_unlinks(old self, id)
+// Gives back the pairs that a removed entry was in. Otherwise entries that come and go would make
+// the dictionary seem crowded.
+pub fn Neighbors.give_back(edit self, pair_count: Size) {
+  claim @has_same_links(old self) and @is_kept == old @is_kept
 
   @count_pairs(-pair_count)
-  links = @links.get(id) else return
-  if links == crowded { return }
-  for link in copy links {
-    if link != 0 { unlink(edit @links[link / 4], id) }
-  }
 }
 
-fn unlink(edit links: [Link; 2], id: EntryId) {
-  claim every k in 0..2 {
-    links[k] == if old links != crowded and (old links)[k] / 4 == id { 0 } else { (old links)[k] }
+// Returns an entry's neighbors, or none if it's crowded.
+pub fn Neighbors.linked_to(self, id: EntryId) -> List<Hit>? {
+  proved require id < @links.size
+
+  if @links[id] == crowded { return none }
+  @links[id].filter(link => link != 0).map(link => hit_of(link))
+}
+
+// Frees an entry's link to a removed neighbor. If it's crowded instead, this returns whether it may
+// have few enough neighbors to be relinked.
+pub fn Neighbors.unlink(
+  edit self,
+  id: EntryId,
+  removed: EntryId,
+  filed: ProofOnly<List<List<Code>>>,
+) -> Bool {
+  proved require @has_true_links(filed), id < @links.size
+  claim @has_true_links(filed) and @only_unlinks(old self, removed)
+
+  if @links[id] != crowded {
+    for edit link in @links[id] {
+      if link / 4 == removed { link = 0 }
+    }
+
+    return false
   }
 
-  if links == crowded { return }
-  for edit link in links {
-    if link / 4 == id { link = 0 }
+  edit surplus = @surpluses.get(id) else return true
+  if surplus == 0 { return true }
+  surplus -= 1
+  false
+}
+
+// Replaces an entry's links, given all its neighbors.
+pub fn Neighbors.relink(edit self, id: EntryId, near: [Hit], filed: ProofOnly<List<List<Code>>>) {
+  proved require @has_true_links(filed), id < @links.size
+  proved require every hit in near {
+    hit.id < @links.size and 0 < hit.distance == distance.between(filed[id], filed[hit.id])
   }
+
+  claim @has_true_links(filed) and @only_relinks(old self, id, near)
+
+  @links[id] = [0, 0]
+  for hit in near { @link(id, hit.id, min(hit.distance, unknown), filed) }
+  if near.size > 3 { @surpluses[id] = near.size - 3 }
 }
 
 pub fn Neighbors.add(edit self, near_pairs: [NearPair], stored: Entries) {
@@ -405,6 +434,17 @@ pub spec fn Neighbors.only_unlinks(self, before: Neighbors, id: Int) -> Bool {
   @is_kept == before.is_kept and @links.size == before.links.size and every a in 0..@links.size {
     every b in 0..@links.size {
       b == id or not leads_to(before.links[a], b) or leads_to(@links[a], b)
+    }
+  }
+}
+
+// Whether one entry's links lead to all of these, and the others' are as they were.
+pub spec fn Neighbors.only_relinks(self, before: Neighbors, id: Int, near: [Hit]) -> Bool {
+  @is_kept == before.is_kept and @links.size == before.links.size and every a in 0..@links.size {
+    if a == id {
+      every hit in near { leads_to(@links[a], hit.id) }
+    } else {
+      @links[a] == before.links[a]
     }
   }
 }

@@ -5,7 +5,6 @@
 
 import ./entries { Entries }
 import ./index { Index }
-import ./search
 import ./shard { EntryId }
 
 // Keeps a small dictionary from being rebuilt after every few removals.
@@ -36,29 +35,6 @@ pub fn rebuild(edit stored: Entries, edit filed: Index) -> List<EntryId> {
   }
 
   kept
-}
-
-// Finds the neighbors of the entries that were filed while those weren't kept, and keeps them
-// again. Each takes one search. A rebuild would do as well, but a small crowd's removals don't pay
-// for one. Once it has met as many pairs as a rebuild could, it leaves the rest to the next
-// removal.
-pub fn catch_up(stored: Entries, edit filed: Index) {
-  proved require filed.is_up_to_date(stored), filed.max_distance > 0
-  claim filed.is_up_to_date(stored) and filed.max_distance == old filed.max_distance
-
-  var spare: Int = filed.pair_budget()
-  for id in filed.neighbors.linked_count()..stored.size() - filed.unfiled.size {
-    invariant filed.is_up_to_date(stored) and filed.neighbors.linked_count() == id
-
-    if stored.is_present(id) and not filed.is_costly(stored.codes(id)) {
-      near = search.neighbors_of(filed, stored, EntryId(id), id, edit spare) else return
-      filed.link_next(near, stored)
-    } else {
-      filed.link_next([], stored)
-    }
-  }
-
-  filed.resume_neighbors()
 }
 
 // Whether the stored entries are all present, and are just those that had these positions.

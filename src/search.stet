@@ -104,33 +104,9 @@ inline fn add_searched(
   }
 }
 
-// Returns each other indexed entry before `end` that's within the largest distance of an indexed
-// one, perhaps more than once. Unlike a lookup, it only measures the pairs that filing them met,
-// and it takes their number from `spare`. It returns none if there's nothing left to spare.
-pub fn neighbors_of(
-  filed: Index,
-  stored: Entries,
-  id: EntryId,
-  end: Size,
-  edit spare: Int,
-) -> List<Hit>? {
-  proved require filed.is_up_to_date(stored), id < stored.size(), end <= filed.filed.size
-  claim if result is some(near) { filed.are_neighbors(near, stored, id, end) }
-
-  if spare <= 0 { return none }
-  query = stored.query(stored.codes(id))
-  var met = try filed.search(query.codes, filed.max_distance, budget: Size.largest())
-  met.retain(other => other < end and other != id and stored.is_present(other))
-  spare -= met.size
-
-  var near = List<Hit>()
-  stored.measure(query, without_most_repeats(met), filed.max_distance, edit near)
-  near
-}
-
 // An entry often shares many remainders with the query. Most of those repeats are left out here,
 // and ranking removes the rest.
-fn without_most_repeats(take ids: List<EntryId>) -> List<EntryId> {
+pub fn without_most_repeats(take ids: List<EntryId>) -> List<EntryId> {
   claim (every id in result { (old ids).has(id) }) and every id in old ids { result.has(id) }
 
   var kept = ids, recent = [EntryId(0); 256], count = 0

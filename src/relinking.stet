@@ -1,0 +1,76 @@
+// Mends the links after a removal, so that they're what a new dictionary's would be.
+
+import ./entries { Entries, Hit }
+import ./index { Index }
+import ./ranking
+import ./search
+import ./shard { EntryId }
+
+pub fn after_removal(stored: Entries, edit filed: Index, removed: EntryId) {
+  proved require filed.is_up_to_date(stored), removed < stored.size(), stored.is_removed[removed]
+  claim filed.is_up_to_date(stored) and filed.max_distance == old filed.max_distance
+
+  if removed < filed.neighbors.linked_count() { unlink(stored, edit filed, removed) }
+  if filed.has_lost_its_crowd() { catch_up(stored, edit filed) }
+}
+
+// Frees the links that lead to a removed entry. A crowded entry has forgotten its other neighbors,
+// so if it may have few enough now, they're searched for.
+fn unlink(stored: Entries, edit filed: Index, removed: EntryId) {
+  proved require filed.is_up_to_date(stored), removed < filed.neighbors.linked_count()
+  proved require stored.is_removed[removed]
+  claim filed.is_up_to_date(stored) and filed.max_distance == old filed.max_distance
+
+  for hit in filed.neighbors.linked_to(removed) else find_neighbors(stored, filed, removed).0 {
+    invariant filed.is_up_to_date(stored) and filed.max_distance == old filed.max_distance
+    invariant filed.neighbors.linked_count() == (old filed).neighbors.linked_count()
+
+    if filed.unlink(hit.id, removed) {
+      filed.relink(hit.id, find_neighbors(stored, filed, hit.id).0, stored)
+    }
+  }
+}
+
+// Finds the neighbors of the entries that were filed while those weren't kept, and keeps them
+// again. A rebuild would do as well, but a small crowd's removals don't pay for one. Once it has
+// met as many pairs as a rebuild could, it leaves the rest to the next removal.
+fn catch_up(stored: Entries, edit filed: Index) {
+  proved require filed.is_up_to_date(stored), filed.max_distance > 0
+  claim filed.is_up_to_date(stored) and filed.max_distance == old filed.max_distance
+
+  var spare: Int = filed.pair_budget()
+  for id in filed.neighbors.linked_count()..stored.size() - filed.unfiled.size {
+    invariant filed.is_up_to_date(stored) and filed.neighbors.linked_count() == id
+
+    if spare < 0 { return }
+    if stored.is_present(id) and not filed.is_costly(stored.codes(id)) {
+      (near, pair_count) = find_neighbors(stored, filed, EntryId(id))
+      filed.link_next(near, stored)
+      spare -= pair_count
+    } else {
+      filed.link_next([], stored)
+    }
+  }
+
+  filed.resume_neighbors()
+}
+
+// Returns the linked entries that are near one that isn't costly, and how many pairs it met. A
+// lookup may measure far more than that, and more than filing the entry did.
+fn find_neighbors(stored: Entries, filed: Index, id: EntryId) -> (List<Hit>, Size) {
+  proved require filed.is_up_to_date(stored), id < stored.size()
+  claim filed.are_neighbors(result.0, stored, id)
+
+  query = stored.query(stored.codes(id))
+  var met = filed.search(query.codes, filed.max_distance, budget: Size.largest())
+    else copy filed.indexed.ids
+  met.retain(
+    other => other < filed.neighbors.linked_count() and other != id and stored.is_present(other)
+  )
+  pair_count = met.size
+
+  var near = List<Hit>()
+  stored.measure(query, search.without_most_repeats(met), filed.max_distance, edit near)
+  ranking.rank(edit near, stored)  // This drops the other repeats.
+  (near, pair_count)
+}
