@@ -274,7 +274,7 @@ inline fn Entries.collect(
 
 // Returns an entry's distance from the query, or none if it's over the limit. A near entry is read
 // to its end, so even a few removed ones could take most of a lookup's time.
-pub fn Entries.measure_slowly(
+fn Entries.measure_slowly(
   self,
   query: [Code],
   id: EntryId,
@@ -294,6 +294,25 @@ pub fn Entries.measure_slowly(
   var codes = [Code(0); packed.capacity]
   for at, byte in bytes { codes[at] = byte }
   distance.within(query, codes[..packed.size_of(bytes)], limit, edit rows)
+}
+
+// The same, with another entry for the query. A long one isn't copied, since that would take far
+// longer than finding that the two are far apart.
+pub fn Entries.measure_pair(
+  self,
+  from: EntryId,
+  id: EntryId,
+  limit: Int,
+  edit rows: List<Int>,
+) -> Size? {
+  spec edits = distance.between(@sequences[from], @sequences[id])
+  proved require from < @size(), @is_present(id)
+  claim if result is some(found) { found == edits <= limit } else { edits > limit }
+
+  bytes = @records[from].bytes
+  proof reads_stored(bytes, @long_codes, @sequences[from])
+  if is_long(bytes) { return @measure_slowly(@long(bytes), id, limit, edit rows) }
+  @measure_slowly(@codes(from), id, limit, edit rows)
 }
 
 pub fn Entries.id_of(self, query: Query) -> EntryId? {

@@ -275,8 +275,7 @@ pub simd fn near_pairs(
   var rows = List<Int>()
   for pair in undecided {
     if stored.is_present(pair.other)
-        and stored.measure_slowly(stored.codes(pair.new), pair.other, limit, edit rows)
-          is some(edits) {
+        and stored.measure_pair(pair.new, pair.other, limit, edit rows) is some(edits) {
       near.push(NearPair { pair, distance: u32(min(edits, unknown)) })
     }
   }
