@@ -197,6 +197,7 @@ pub simd fn Entries.measure(
   proved require limit >= 0, every id in candidates { id < @size() }
   claim @adds_hits(hits, old hits, query.codes, limit)
   claim every id in candidates { @is_covered(id, hits, query.codes, limit) }
+  claim every at in old hits.size..hits.size { candidates.has(hits[at].id) }
 
   pattern = Pattern.new(query.window)
   var rows = List<Int>()
@@ -205,6 +206,8 @@ pub simd fn Entries.measure(
     invariant every at in 0..min(start, candidates.size) {
       @is_covered(candidates[at], hits, query.codes, limit)
     }
+
+    invariant every at in old hits.size..hits.size { candidates.has(hits[at].id) }
 
     rest = candidates[start..]
     ids = rest.first_items(packed.lanes)
@@ -236,6 +239,7 @@ inline fn Entries.collect(
   proved require every lane in 0..ids.size { @is_estimate(edits[lane], query, ids[lane]) }
   claim @adds_hits(hits, old hits, query, limit)
   claim every lane in 0..ids.size { @is_covered(ids[lane], hits, query, limit) }
+  claim every at in old hits.size..hits.size { ids.has(hits[at].id) }
 
   most = u32(min(limit, packed.max_edits))
   undecided = if limit > most { packed.far } else { packed.not_packed }
@@ -243,6 +247,7 @@ inline fn Entries.collect(
   var slow = packed.lanes_where(ids.size, lane => edits[lane] >= undecided)
   while slow != 0 {
     invariant @adds_hits(hits, old hits, query, limit)
+    invariant every at in old hits.size..hits.size { ids.has(hits[at].id) }
     invariant every lane in 0..64 { not has_bit(slow, lane) or lane < ids.size }
     invariant every lane in 0..ids.size {
       edits[lane] < undecided or has_bit(slow, lane) or @is_covered(ids[lane], hits, query, limit)
@@ -258,6 +263,7 @@ inline fn Entries.collect(
 
   while near != 0 {
     invariant @adds_hits(hits, old hits, query, limit)
+    invariant every at in old hits.size..hits.size { ids.has(hits[at].id) }
     invariant every lane in 0..64 {
       not has_bit(near, lane) or (lane < ids.size and edits[lane] <= most)
     }

@@ -303,6 +303,15 @@ pub fn Index.relink(edit self, id: EntryId, near: [Hit], stored: Entries) {
   }
 
   @neighbors.relink(id, near, @filed)
+  proof neighbors.relinking_keeps_links(
+    old @neighbors,
+    @neighbors,
+    @filed,
+    @skipped,
+    @max_distance,
+    id,
+    near,
+  )
 }
 
 pub fn Index.resume_neighbors(edit self) {
@@ -343,6 +352,7 @@ fn Index.file_batch(edit self, stored: Entries) {
 
   // The shards all grow alike, so one can speak for the others.
   if @parts[0].shard.would_waste_tags(share, EntryId(stored.size() - 1)) { @refile(stored, share) }
+  spec ready = self
 
   batch = Batch {
     pending: @pending,
@@ -355,7 +365,7 @@ fn Index.file_batch(edit self, stored: Entries) {
   is_threaded = @pending.size >= threaded_batch and @posting_count >= threaded_index
   batch.file_all(edit @parts, is_threaded, stored)
   if @parts.any(part => part.is_too_large) { too_large() }
-  proof batch_is_filed(old self, batch, @parts, stored)
+  proof batch_is_filed(ready, batch, @parts, stored)
 
   pair_count = Size.of(@parts.sum(part => part.pair_count)) else too_large()
   is_paired = @parts.all(part => part.is_paired)
@@ -363,7 +373,7 @@ fn Index.file_batch(edit self, stored: Entries) {
   spec grown = @neighbors
 
   link_all(edit @neighbors, @parts, stored)
-  proof batch_is_linked(old self, batch, @parts, grown, @neighbors, stored)
+  proof batch_is_linked(ready, batch, @parts, grown, @neighbors, stored)
 
   @unfiled.clear()
   (@filed, @waiting) = (proof_only(stored.sequences), proof_only([]))
@@ -383,21 +393,57 @@ fn Index.refile(edit self, stored: Entries, share: Size) {
   proved require @is_removed == stored.is_removed
   claim @is_consistent() and identical(self, Index { ..old self, parts: @parts })
 
-  @parts = List.filled(shard_count, Part {})
-  for edit part in @parts {
-    part.shard.reserve(share, EntryId(stored.size() - 1)) catch _ { too_large() }
+  last = EntryId(stored.size() - 1)
+  @parts = []  // The old shards are freed first, since they're most of the memory.
+  var parts = List.filled(shard_count, new_part(share, last))
+  for done, id in @indexed.ids {
+    invariant are_valid(parts, @filed.size) and have_room(parts, last)
+    invariant every earlier in @indexed.ids[..done] {
+      earlier >= @filed.size
+        or is_among(earlier, @skipped)
+        or is_filed_in(parts, @filed[earlier], earlier, @max_distance)
+    }
+
+    if id >= @unfiled[0] or not stored.is_present(id) { continue }
+    spec before = parts
+    listing = @list(stored.codes(id))
+    put_postings(edit parts, listing, id, proof_only(last), proof_only(@filed.size))
+    proof one_more_is_filed(before, parts, @filed, listing, id, @max_distance)
   }
 
-  for id in @indexed.ids {
-    if id >= @unfiled[0] or not stored.is_present(id) { continue }
-    put_postings(edit @parts, @list(stored.codes(id)), id)
-  }
+  proof all_are_filed(old self, parts)
+  @parts = parts
 }
 
-simd fn put_postings(edit parts: [Part], listing: Listing, id: EntryId) {
+fn new_part(share: Size, last: EntryId) -> Part {
+  claim result.is_valid(0) and result.shard.has_room_for(last)
+
+  var table = Shard.new()
+  table.reserve(share, last) catch _ { too_large() }
+  Part { shard: table }
+}
+
+simd fn put_postings(
+  edit parts: [Part],
+  listing: Listing,
+  id: EntryId,
+  last: ProofOnly<EntryId>,
+  count: ProofOnly<Size>,
+) {
+  proved require are_valid(parts, count), have_room(parts, last), id <= last, id < count
+  claim are_valid(parts, count) and have_room(parts, last) and keep_entries(parts, old parts)
+  claim every at in 0..listing.fingerprints.size {
+    has_posting(parts, listing.fingerprints[at], at >= listing.deep_start, id)
+  }
+
   fingerprints = listing.fingerprints
   for each in fingerprints.first_items(lookahead) { prefetch(parts, each) }
   for at, each in fingerprints {
+    invariant are_valid(parts, count) and have_room(parts, last) and keep_entries(parts, old parts)
+    invariant every done in 0..at {
+      has_posting(parts, fingerprints[done], done >= listing.deep_start, id)
+    }
+
     if fingerprints.get(at + lookahead) is some(later) { prefetch(parts, later) }
     edit table = parts[shard_of(each)].shard
     depth = if at < listing.deep_start { 0 } else { deep_bit }

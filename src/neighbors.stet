@@ -140,11 +140,19 @@ pub fn Neighbors.give_back(edit self, pair_count: Size) {
 }
 
 // Returns an entry's neighbors, or none if it's crowded.
-pub fn Neighbors.linked_to(self, id: EntryId) -> List<Hit>? {
-  proved require id < @links.size
+pub fn Neighbors.linked_to(self, id: EntryId, filed: ProofOnly<List<List<Code>>>) -> List<Hit>? {
+  proved require @has_true_links(filed), id < @links.size
+  claim if result is some(near) {
+    every hit in near { hit.id < @links.size }
+  }
 
   if @links[id] == crowded { return none }
-  @links[id].filter(link => link != 0).map(link => hit_of(link))
+  var near = List<Hit>()
+  for link in @links[id] {
+    if link != 0 { near.push(hit_of(link)) }
+  }
+
+  near
 }
 
 // Frees an entry's link to a removed neighbor. If it's crowded instead, this returns whether it may
@@ -266,21 +274,42 @@ pub simd fn near_pairs(
   patterns = List.filled_by(stored.size() - first_id, at => pattern_of(stored, first_id + at))
   var undecided = Set<Pair>()
   for start in 0..pairs.size by packed.lanes {
+    invariant every found in near { found.is_true(stored.sequences) }
+    invariant every pair in undecided { is_pair(pair, 0, stored) }
+    invariant every at in 0..min(start, pairs.size) {
+      undecided.has(pairs[at]) or is_kept_if_near(pairs[at], near, stored, limit)
+    }
+
     group = pairs[start..].first_items(packed.lanes)
     edits = measure(stored, first_id, patterns, group)
     collect(stored, group, edits, limit, edit near, edit undecided)
+    prove every at in start..start + group.size { pairs[at] == group[at - start] }
   }
 
-  // Many pairs only meet by chance, and those mustn't make an entry crowded.
-  var rows = List<Int>()
-  for pair in undecided {
-    if stored.is_present(pair.other)
-        and stored.measure_pair(pair.new, pair.other, limit, edit rows) is some(edits) {
-      near.push(NearPair { pair, distance: u32(min(edits, unknown)) })
-    }
-  }
-
+  decide(stored, undecided, limit, edit near)
   (near, pairs.size + slow_pair_cost * undecided.size)
+}
+
+// Adds to `near` each of the pairs that's within the limit. Many only meet by chance, and those
+// mustn't make an entry crowded.
+fn decide(stored: Entries, pairs: Set<Pair>, limit: Int, edit near: List<NearPair>) {
+  proved require every pair in pairs { is_pair(pair, 0, stored) }
+  proved require every found in near { found.is_true(stored.sequences) }
+  claim (old near).is_prefix_of(near) and every found in near { found.is_true(stored.sequences) }
+  claim every pair in pairs { is_kept_if_near(pair, near, stored, limit) }
+
+  var rows = List<Int>()
+  for pair in pairs {
+    invariant (old near).is_prefix_of(near)
+      and every found in near { found.is_true(stored.sequences) }
+    invariant every each in pairs {
+      _rest.has(each) or is_kept_if_near(each, near, stored, limit)
+    }
+
+    if not stored.is_present(pair.other) { continue }
+    edits = stored.measure_pair(pair.new, pair.other, limit, edit rows) else continue
+    near.push(NearPair { pair, distance: u32(min(edits, unknown)) })
+  }
 }
 
 inline fn pattern_of(stored: Entries, id: Int) -> Pattern {
@@ -546,4 +575,31 @@ pub proof fn growing_keeps_links(
 ) {
   require before.has_true_links(filed), filed.is_prefix_of(all), after.has_grown(before, all.size)
   claim after.has_true_links(all) and after.keeps_links(before)
+}
+
+pub proof fn relinking_keeps_links(
+  before: Neighbors,
+  after: Neighbors,
+  filed: [List<Code>],
+  skipped: [EntryId],
+  max_distance: Int,
+  id: Int,
+  near: [Hit],
+) {
+  require before.are_of(filed, skipped, max_distance), 0 <= id < before.links.size
+  require after.has_true_links(filed), after.only_relinks(before, id, near)
+  require every other in 0..before.links.size {
+    other == id
+      or is_among(other, skipped)
+      or distance.between(filed[id], filed[other]) > max_distance
+      or any hit in near { hit.id == other }
+  }
+
+  claim after.are_of(filed, skipped, max_distance)
+
+  prove every other in 0..before.links.size {
+    distance.between(filed[id], filed[other]) == distance.between(filed[other], filed[id])
+  } by {
+    distance.is_symmetric(filed[id], filed[other])
+  }
 }

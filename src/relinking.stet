@@ -1,8 +1,10 @@
 // Mends the links after a removal, so that they're what a new dictionary's would be.
 
-import ./entries { Entries, Hit }
+import ./distance
+import ./entries { Entries, Hit, is_among }
 import ./index { Index }
 import ./ranking
+import ./remainders { Code }
 import ./search
 import ./shard { EntryId }
 
@@ -21,11 +23,13 @@ fn unlink(stored: Entries, edit filed: Index, removed: EntryId) {
   proved require stored.is_removed[removed]
   claim filed.is_up_to_date(stored) and filed.max_distance == old filed.max_distance
 
-  for hit in filed.neighbors.linked_to(removed) else find_neighbors(stored, filed, removed).0 {
+  near =
+    filed.neighbors.linked_to(removed, filed.filed) else find_neighbors(stored, filed, removed).0
+  for hit in near {
     invariant filed.is_up_to_date(stored) and filed.max_distance == old filed.max_distance
     invariant filed.neighbors.linked_count() == (old filed).neighbors.linked_count()
 
-    if filed.unlink(hit.id, removed) {
+    if stored.is_present(hit.id) and filed.unlink(hit.id, removed) {
       filed.relink(hit.id, find_neighbors(stored, filed, hit.id).0, stored)
     }
   }
@@ -62,15 +66,34 @@ fn find_neighbors(stored: Entries, filed: Index, id: EntryId) -> (List<Hit>, Siz
   claim filed.are_neighbors(result.0, stored, id)
 
   query = stored.query(stored.codes(id))
-  var met = filed.search(query.codes, filed.max_distance, budget: Size.largest())
-    else copy filed.indexed.ids
-  met.retain(
-    other => other < filed.neighbors.linked_count() and other != id and stored.is_present(other)
-  )
+  met = candidates(stored, filed, id, query.codes)
   pair_count = met.size
 
   var near = List<Hit>()
   stored.measure(query, search.without_most_repeats(met), filed.max_distance, edit near)
+  prove filed.are_neighbors(near, stored, id)
   ranking.rank(edit near, stored)  // This drops the other repeats.
   (near, pair_count)
+}
+
+// Returns the other linked entries that a search for this one meets.
+fn candidates(stored: Entries, filed: Index, id: EntryId, codes: [Code]) -> List<EntryId> {
+  proved require filed.is_up_to_date(stored)
+  claim every other in result {
+    other < filed.neighbors.linked_count() and other != id and stored.is_present(other)
+  }
+
+  claim every other in 0..filed.neighbors.linked_count() {
+    other == id
+      or is_among(other, filed.skipped)
+      or distance.between(codes, stored.sequences[other]) > filed.max_distance
+      or is_among(other, result)
+  }
+
+  var met =
+    filed.search(codes, filed.max_distance, budget: Size.largest()) else copy filed.indexed.ids
+  met.retain(
+    other => other < filed.neighbors.linked_count() and other != id and stored.is_present(other)
+  )
+  met
 }

@@ -343,6 +343,72 @@ proof fn same_shards(
   claim are_valid(after, filed.size) and are_filed(after, filed, skipped, max_distance)
 }
 
+spec fn have_room(parts: [Part], id: EntryId) -> Bool {
+  every part in parts { part.shard.has_room_for(id) }
+}
+
+spec fn keep_entries(parts: [Part], before: [Part]) -> Bool {
+  parts.size == before.size
+    and every at in 0..parts.size { parts[at].shard.keeps_entries(before[at].shard) }
+}
+
+// Whether one entry is filed under all of its remainders.
+spec fn is_filed_in(parts: [Part], codes: [Code], id: Int, max_distance: Int) -> Bool {
+  opaque
+
+  every deletions in 0..max_distance + 1 {
+    every fingerprint: Fingerprint {
+      if remainders.leaves(codes, codes.size, deletions, fingerprint) {
+        has_posting(parts, fingerprint, deletions == max_distance, id)
+      }
+    }
+  }
+}
+
+proof fn one_more_is_filed(
+  before: [Part],
+  parts: [Part],
+  filed: [List<Code>],
+  listing: Listing,
+  id: Int,
+  max_distance: Int,
+) {
+  require keep_entries(parts, before), 0 <= id < filed.size, listing.is_of(filed[id], max_distance)
+  require every at in 0..listing.fingerprints.size {
+    has_posting(parts, listing.fingerprints[at], at >= listing.deep_start, id)
+  }
+
+  claim listing.is_costly or is_filed_in(parts, filed[id], id, max_distance)
+  claim every other in 0..filed.size {
+    if is_filed_in(before, filed[other], other, max_distance) {
+      is_filed_in(parts, filed[other], other, max_distance)
+    }
+  }
+
+  prove every each in listing.fingerprints[..listing.deep_start] {
+    has_posting(parts, each, false, id)
+  }
+
+  prove every each in listing.fingerprints[listing.deep_start..] {
+    has_posting(parts, each, true, id)
+  }
+}
+
+proof fn all_are_filed(index: Index, parts: [Part]) {
+  require index.has_sizes()
+  require every id in index.indexed.ids {
+    id >= index.filed.size
+      or is_among(id, index.skipped)
+      or is_filed_in(parts, index.filed[id], id, index.max_distance)
+  }
+
+  claim are_filed(parts, index.filed, index.skipped, index.max_distance)
+
+  prove every id in 0..index.filed.size {
+    is_among(id, index.skipped) or is_filed_in(parts, index.filed[id], id, index.max_distance)
+  }
+}
+
 spec fn have_dropped(parts: [Part], before: [Part], is_removed: [Bool]) -> Bool {
   parts.size == before.size and every at in 0..parts.size {
     parts[at].shard.is_valid() and parts[at].shard.has_dropped(before[at].shard, is_removed)
