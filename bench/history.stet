@@ -20,6 +20,7 @@ type Load =
   | copies_gone
   | some_misreadings_gone
   | reads_before_few
+  | reads_before_words
 
 type HistoryError = usage | wrong_answer | too_slow
 
@@ -290,5 +291,6 @@ fn main() {
     :copies_gone => copies_gone(edit rng)
     :some_misreadings_gone => some_misreadings_gone(edit rng)
     :reads_before_few => reads_first(2, 1000, distinct(1000, "ACGT", 40, edit rng), edit rng)
+    :reads_before_words => reads_first(3, 200, distinct(3000, letters, 12, edit rng), edit rng)
   }
 }

@@ -78,6 +78,17 @@ test "an entry is unfiled until its batch is full" {
   expect index.unfiled == [] and candidates(index, "word 0", 0) == [0]
 }
 
+// Every lookup measures the unfiled entries, and these can't be measured in lanes.
+test "few entries are unfiled, if they're slow to measure and have hundreds of postings" {
+  (max_distance, size) = each((3, 12), (3, 16), (2, 30), (1, 300))
+  var index = Index.new(max_distance), stored = Entries.new(), rng = random.new(1)
+  for word in random_words(40, "abcdefghijklmnopqrstuvwxyz", size, edit rng) {
+    _ = stored.add(stored.query(codes_of(word)), 1)
+    index.add(stored, index.list(codes_of(word)))
+    expect index.unfiled.size <= 3
+  }
+}
+
 fn neighbors_of(index: Index, id: EntryId, limit: Int) -> List<(Int, Int)>? {
   var hits = List<entries.Hit>()
   if not index.neighbors.list(id, limit, edit hits) { return none }
