@@ -18,6 +18,7 @@ import ./distance
 import ./entries { Entries, Hit, is_among }
 import ./limits { too_large }
 import ./neighbors { NearPair, Neighbors }
+import ./packed
 import ./remainders { Code, Fingerprint }
 import ./roster { Roster }
 import ./shard { EntryId, Hash, Pair, Shard, Spill, deep_bit, lookahead }
@@ -188,8 +189,12 @@ pub simd fn Index.add(edit self, stored: Entries, listing: Listing) {
     @max_distance,
   )
 
+  // An entry that can't be measured in a lane costs each lookup more, so its batch is smaller.
+  is_slow = @max_distance > packed.max_edits or stored.is_long(id)
+  enough = if is_slow { threaded_batch } else { batch_postings }
+
   // A costly entry ends its batch, or every lookup would measure it until the batch was full.
-  if listing.is_costly or @unfiled.size == batch_entries or @pending.size >= batch_postings {
+  if listing.is_costly or @unfiled.size == batch_entries or @pending.size >= enough {
     @file_batch(stored)
   }
 }
