@@ -33,7 +33,7 @@ const max_remainders = 100_000
 const posting_bytes = 8
 
 // Crowding up to this can't be why neighbors stopped being kept.
-const small_crowd = 10_000
+const small_crowd = 2000
 
 // A batch is filed once it has this many entries or postings.
 const batch_entries = 32

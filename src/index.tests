@@ -265,6 +265,17 @@ test "neighbors are kept again once a crowd is removed, even of the entries that
   expect neighbors_of(both.index, EntryId(large + 1), 2) == [(large + 1, 0)]
 }
 
+// Their pairs are slow to measure, so a small crowd of them is over the budget.
+test "neighbors are kept again once a small crowd of long entries is removed" {
+  crowd =
+    List.filled_by(144, n => "abcdefghijklmnop{Char(u8('A' + n / 12))}{Char(u8('M' + n % 12))}")
+  var both = Changing { index: Index.new(2) }
+  both.add(crowd.map(word => word[..]))
+  expect not both.index.neighbors.is_kept
+  both.remove(crowd.map(word => word[..]))
+  expect both.index.neighbors.is_kept
+}
+
 // The words are scattered, so they make no crowd, but they have several budgets of pairs.
 test "catching up on many pairs is spread over several removals" {
   var both = Changing { index: Index.new(2) }, rng = random.new(1)
