@@ -100,29 +100,35 @@ room that a large dictionary takes as a whole when it grows.
 | Fewest symbols in a costly entry | never | 100,000 | 447 | 85 | 40 | 27 | 22 | 20 | 18 | 17 |
 
 Deleting any one of a run of equal symbols counts as the same way, so an entry with runs can be
-longer than that and still be indexed.
+longer than that and still be indexed. **DNA always has runs, so at distance 3 a read of 100 bases
+is indexed, and 1,000 of them take over 500 MB.**
+
+A very large symbol, such as a Text of 10 MB, may take many times its size: about 35 times if it's
+the dictionary's first, and 7 times when a lookup returns it.
 
 A costly entry takes 4 bytes a symbol to keep, and costs time instead. If a query's size is within
 the lookup's distance of the range from the shortest costly entry to the longest, the lookup
 measures each of them. That's quick unless the distance is large too, and at worst takes time in
 proportion to the size times the distance. Other lookups, such as those of ordinary words, skip
-them all: the speller below is as fast with 300 entries of 1,000 to 60,000 letters after its words
-(`tmp/jobs pasted`).
+them all, whether they were added first or last. The speller below is as fast with 300 entries of
+1,000 to 60,000 letters after its words (`tmp/jobs pasted`).
 
-The package sets no limit on the number of entries, so limit how many strangers supply. Its hashes
-are fixed, and 100,000 entries that were chosen to collide took 4.5 s to add, where others took
-0.1 s.
+The package sets no limit on the number of entries or on their total memory, so limit how many
+strangers supply. Its hashes are fixed, and 100,000 entries that were chosen to collide took 4.5 s
+to add, where others took 0.1 s.
 
 A lookup deletes from the query in the same way, and measures only the entries that it meets. Where
 that would be more work than measuring every entry, as it is for a very long query, it measures
-every entry instead.
+every entry instead. A run counts once here too, so padding doesn't cause that. Each lookup also
+measures the newest few entries, which wait to be indexed together. That usually takes under 1 µs.
 
 - **It's fastest** at distances up to 2, with entries of up to 16 symbols, and no more than 254
   different symbols. Other entries are measured one at a time. The first 254 symbols to be added are
   the fast ones, even if a costly entry brought them. Words took four times as long to look up when
-  3,000 other symbols came before any of their letters, but were no slower when those came after.
+  3,000 other symbols came before any of their letters, but were no slower when those came after. To
+  be sure of the fast ones, first add an entry that has your common symbols, and remove it.
 - **A query that's an entry** usually needs no search, in a dictionary where few entries are near
-  each other, as with barcodes.
+  each other, as with barcodes. It does need one if the largest distance is over 16.
 - **Adding to a large dictionary uses up to four cores.** `STET_CORES=1` keeps it to one, and the
   answers are the same. A lookup always uses one.
 
@@ -155,11 +161,12 @@ bench/unusual.stet times other loads, such as tiny dictionaries, long entries an
 ### While entries come and go
 
 - **A removal** usually takes as long as one to three adds. Over a run of changes, with the slow
-  ones below, it came to four in the worst load that was measured, a lab of a million barcodes.
+  ones below, it came to five in the worst loads that were measured.
 - **An occasional removal takes as long as building the dictionary,** because it does just that. It
   happens once the removed entries weigh three quarters as much as the present ones, plus half a
-  megabyte. The removal that breaks up a crowd of entries that are all near each other can take
-  about as long, since it looks up each entry that was added after the crowd.
+  megabyte. A removal from a crowd of entries that are all near each other can take up to about
+  three times as long, since it may search for the neighbors of each entry that's in the crowd or
+  was added after it.
 - **`set_frequency`** is one search of a hash table, and **`entry`** is at most a binary search.
   **`entries`** and **`save`** copy them all.
 - **`restore`** takes as long as adding the entries, and up to 16 bytes more for each, however large
@@ -167,10 +174,13 @@ bench/unusual.stet times other loads, such as tiny dictionaries, long entries an
 - **Memory** stays within about three times that of a new dictionary of the same entries, even
   during a rebuild, plus a few megabytes and the symbols that it has seen. Nothing is kept for a
   removed id after the next rebuild.
-- **Lookups** take about as long as in a new dictionary, even those near the removed entries. One
-  case is slower. A dictionary with very many near pairs stops sparing a query that's an entry its
-  search. If those pairs were one crowd, its removal brings that back, but if they were scattered,
-  it waits for the next rebuild.
+- **Lookups** take about as long as in a new dictionary, even those near the removed entries. Two
+  cases are slower:
+  - A dictionary with very many near pairs stops sparing a query that's an entry its search. If
+    those pairs were one crowd, its removal brings that back, but if they were scattered, it waits
+    for the next rebuild.
+  - A removed entry's symbols keep their places among the 254 fast ones until a save and restore.
+    Words took about six times as long to look up after 300 other symbols had come and gone.
 
 | Load | A removal | An add | A lookup | In a new dictionary |
 |-|-:|-:|-:|-:|
@@ -182,7 +192,8 @@ bench/unusual.stet times other loads, such as tiny dictionaries, long entries an
 
     stet build bench/churn.stet -o tmp/churn && tmp/churn queue
 
-slow/churn.sh runs these and seven more.
+slow/churn.sh runs these and seven more. test/history.sh times pairs of dictionaries side by side,
+such as one whose costly entries came first and one whose came last.
 
 ## What's proved
 
@@ -255,6 +266,10 @@ and the largest id.
   adding's is in proportion to the ways to delete, even for entries that repeat themselves.
 - That one entry takes no more than about 2 MB to keep and 10 MB to add, and which ones are costly.
 - That removed entries don't pile up, in memory or in what a lookup meets.
+- That a lookup takes at most three times as long after costly or removed entries, and a removal at
+  most three times as long as building, in the loads of test/history.sh.
+- That which entries need no search depends only on the present ones, while neighbors are
+  remembered.
 - That a new dictionary made from the list gives the same suggestions in the same order.
 - That restoring's memory doesn't depend on how large the ids are.
 - The wording of the three failures, and that `DamagedData` names the right kind of damage.

@@ -306,7 +306,7 @@ pub fn Dictionary.add(edit self, sequence: [Symbol], frequency: Frequency) -> ig
 // Removes an entry, and returns the id that it had, which is never given out again. If the sequence
 // isn't an entry, it returns none and changes nothing.
 //
-// An occasional removal takes as long as building the dictionary.
+// An occasional removal takes one to three times as long as building the dictionary.
 pub fn Dictionary.remove(edit self, sequence: [Symbol]) -> ignorable Size? {
   claim terminates
   claim never panics except [limits.too_large, limits.too_many_edits]

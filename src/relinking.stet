@@ -90,6 +90,7 @@ fn candidates(stored: Entries, filed: Index, id: EntryId, codes: [Code]) -> List
       or is_among(other, result)
   }
 
+  // No search is over this budget, but that isn't proved.
   var met =
     filed.search(codes, filed.max_distance, budget: Size.largest()) else copy filed.indexed.ids
   met.retain(
