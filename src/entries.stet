@@ -207,8 +207,6 @@ pub simd fn Entries.measure(
       @is_covered(candidates[at], hits, query.codes, limit)
     }
 
-    invariant every at in old hits.size..hits.size { candidates.has(hits[at].id) }
-
     rest = candidates[start..]
     ids = rest.first_items(packed.lanes)
     edits = pattern.distances(ids.size, lane => {

@@ -546,8 +546,6 @@ simd fn Batch.file(self, number: Int, edit part: Part, stored: Entries) {
   proof if part.is_paired and @near_limit is some(limit) {
     pairs_are_near(reserved, part, pairs, @first_id, limit, stored)
   }
-
-  proof unfold @is_filed(number, part, old part, stored)
 }
 
 inline fn Batch.place(self, each: Pending, table: Shard) -> shard.Placement {

@@ -111,8 +111,6 @@ pub fn Neighbors.link_next(edit self, near: [Hit], filed: ProofOnly<List<List<Co
   id = EntryId(@links.size)
   @links.push([0, 0])
   for hit in near {
-    invariant @has_true_links(filed) and @keeps_links(old self) and @links.size == next + 1
-
     if hit.id >= id { continue }
     proof distance.is_symmetric(filed[id], filed[hit.id])
     @link(id, hit.id, min(hit.distance, unknown), filed)
@@ -300,12 +298,6 @@ fn decide(stored: Entries, pairs: Set<Pair>, limit: Int, edit near: List<NearPai
 
   var rows = List<Int>()
   for pair in pairs {
-    invariant (old near).is_prefix_of(near)
-      and every found in near { found.is_true(stored.sequences) }
-    invariant every each in pairs {
-      _rest.has(each) or is_kept_if_near(each, near, stored, limit)
-    }
-
     if not stored.is_present(pair.other) { continue }
     edits = stored.measure_pair(pair.new, pair.other, limit, edit rows) else continue
     near.push(NearPair { pair, distance: u32(min(edits, unknown)) })

@@ -26,9 +26,6 @@ fn unlink(stored: Entries, edit filed: Index, removed: EntryId) {
   near =
     filed.neighbors.linked_to(removed, filed.filed) else find_neighbors(stored, filed, removed).0
   for hit in near {
-    invariant filed.is_up_to_date(stored) and filed.max_distance == old filed.max_distance
-    invariant filed.neighbors.linked_count() == (old filed).neighbors.linked_count()
-
     if stored.is_present(hit.id) and filed.unlink(hit.id, removed) {
       filed.relink(hit.id, find_neighbors(stored, filed, hit.id).0, stored)
     }

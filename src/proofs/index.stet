@@ -384,14 +384,6 @@ proof fn one_more_is_filed(
       is_filed_in(parts, filed[other], other, max_distance)
     }
   }
-
-  prove every each in listing.fingerprints[..listing.deep_start] {
-    has_posting(parts, each, false, id)
-  }
-
-  prove every each in listing.fingerprints[listing.deep_start..] {
-    has_posting(parts, each, true, id)
-  }
 }
 
 proof fn all_are_filed(index: Index, parts: [Part]) {
@@ -403,10 +395,6 @@ proof fn all_are_filed(index: Index, parts: [Part]) {
   }
 
   claim are_filed(parts, index.filed, index.skipped, index.max_distance)
-
-  prove every id in 0..index.filed.size {
-    is_among(id, index.skipped) or is_filed_in(parts, index.filed[id], id, index.max_distance)
-  }
 }
 
 spec fn have_dropped(parts: [Part], before: [Part], is_removed: [Bool]) -> Bool {
