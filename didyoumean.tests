@@ -105,12 +105,18 @@ test "entries are read back by id, and as a list" {
 }
 
 // Returns each match's id and distance.
-fn ids_near(dictionary: Dictionary<u8>, query: Str) -> List<(Int, Int)> {
-  dictionary.lookup(query, 2).map(found => (found.id, found.distance))
+fn ids_near<Symbol: Key + Copy + Owned>(
+  dictionary: Dictionary<Symbol>,
+  query: [Symbol],
+  max_distance: Distance = 2,
+) -> List<(Int, Int)> {
+  dictionary.lookup(query, max_distance).map(found => (found.id, found.distance))
 }
 
+const three_commands = [("status", 90), ("stash", 12), ("start", 40)]
+
 test "a removed entry isn't suggested, counted or read back" {
-  var dictionary = dictionary_of(2, [("status", 90), ("stash", 12), ("start", 40)])
+  var dictionary = dictionary_of(2, three_commands)
   expect dictionary.remove("status") == 0
   expect dictionary.remove("status") is none
   expect dictionary.remove("stat") is none
@@ -122,7 +128,7 @@ test "a removed entry isn't suggested, counted or read back" {
 }
 
 test "a sequence that's removed and added again is a new entry, which counts as added last" {
-  var dictionary = dictionary_of(2, [("status", 90), ("stash", 12), ("start", 40)])
+  var dictionary = dictionary_of(2, three_commands)
   dictionary.remove("status")
   expect dictionary.add("status", 12) == 3
   expect dictionary.frequency("status") == 12 and dictionary.entry(0) is none
@@ -177,7 +183,7 @@ fn entry_of(word: Str, frequency: Frequency, id: Size) -> Entry<u8> {
 }
 
 test "the saved data has the largest distance, the list and the next id" {
-  var dictionary = dictionary_of(2, [("status", 90), ("stash", 12), ("start", 40)])
+  var dictionary = dictionary_of(2, three_commands)
   for word in ["status", "start"] { dictionary.remove(word) }
   if each(false, true) { dictionary.rebuild() }
   stash = entry_of("stash", 12, id: 1)
@@ -185,12 +191,12 @@ test "the saved data has the largest distance, the list and the next id" {
   expect dictionary.entries() == [stash] and dictionary.add("start", 1) == 3
 }
 
-fn restarted(dictionary: Dictionary<u8>) -> Dictionary<u8> {
-  Dictionary<u8>.restore(dictionary.save())
+fn restarted<Symbol: Key + Copy + Owned>(dictionary: Dictionary<Symbol>) -> Dictionary<Symbol> {
+  Dictionary<Symbol>.restore(dictionary.save())
 }
 
 fn without_status() -> Dictionary<u8> {
-  var dictionary = dictionary_of(2, [("status", 90), ("stash", 12), ("start", 40)])
+  var dictionary = dictionary_of(2, three_commands)
   dictionary.remove("status")
   dictionary
 }
@@ -238,6 +244,16 @@ test "the empty sequence, a costly entry and the largest frequency are restored"
   expect restored.lookup("a", 2) == [Match { sequence: [], distance: 1, frequency: 0, id: 1 }]
   expect ids_near(restored, long[..65_999]) == [(2, 1)]
   expect restored.add(long, 1) fails FrequencyOverflow {}
+}
+
+test "saved data can be given another largest distance, and can have an entry left out" {
+  var saved = dictionary_of(2, three_commands).save()
+  saved.max_distance = 3
+  saved.entries.remove(1)
+  var restored = Dictionary<u8>.restore(saved)
+  expect restored.size() == 2 and restored.entry(1) is none
+  expect ids_near(restored, "stop", 3) == [(2, 3)]
+  expect restored.add("stash", 1) == 3
 }
 
 test "ids that are far apart take no room" {
@@ -350,6 +366,80 @@ test "the largest distance may be as large as an Int" {
 
 test "a query that's far longer than any entry is answered at once" {
   expect suggest(dictionary_of(3, [("abcd", 1)]), "abcd".repeat(50_000), 3) == []
+}
+
+test "a copy of a dictionary and its original change separately" {
+  var original = dictionary_of(2, three_commands)
+  var copied = copy original
+  expect original.remove("status") == 0
+  expect copied.add("stats", 1) == 3
+  expect ids_near(original, "stats", 1) == []
+  expect ids_near(copied, "stats", 1) == [(3, 0), (0, 1)]
+  expect original.add("stop", 1) == 3
+}
+
+test "case and accents aren't folded" {
+  var dictionary = Dictionary<Char>.new(2)
+  for (word, frequency) in three_commands { dictionary.add(word.char_list(), frequency) }
+  expect ids_near(dictionary, "Status".char_list()) == [(0, 1)]
+  expect ids_near(dictionary, "STATUS".char_list()) == []
+  expect dictionary.add("caf\u{e9}".char_list(), 1) == 3
+  expect ids_near(dictionary, "cafe\u{301}".char_list()) == [(3, 2)]
+}
+
+test "an empty Text is a symbol like any other" {
+  var dictionary = Dictionary<Text>.new(1)
+  for count in 0..3 {
+    expect dictionary.add(List.filled(count, Text()), 1) == count
+  }
+
+  one: List<Text> = [""]
+  expect ids_near(dictionary, one, 1) == [(1, 0), (0, 1), (2, 1)]
+  dictionary.remove(one)
+  expect ids_near(restarted(dictionary), one, 1) == [(0, 1), (2, 1)]
+}
+
+test "words are found after a removed entry has taken all the fast symbols" {
+  var dictionary = Dictionary<Char>.new(2)
+  others = List.filled_by(300, at => Char.of(u32(0x4e00 + at)) else panic("it's a character"))
+  dictionary.add(others, 1)
+  dictionary.remove(others)
+  for at, (word, frequency) in three_commands {
+    expect dictionary.add(word.char_list(), frequency) == 1 + at
+  }
+
+  expect ids_near(dictionary, "stats".char_list()) == [(1, 1), (3, 2), (2, 2)]
+  expect ids_near(restarted(dictionary), "stats".char_list()) == [(1, 1), (3, 2), (2, 2)]
+}
+
+test "answers are right on both sides of the largest distance at which neighbors are kept" {
+  max_distance = each(16, 17)
+  (all_a, all_b) = ("a".repeat(17), "b".repeat(17))
+  var dictionary = dictionary_of(max_distance, [(all_a, 1), (all_b, 1), ("a", 1)])
+  farthest: List<(Int, Int)> = if max_distance == 17 { [(1, 17)] } else { [] }
+  expect ids_near(dictionary, all_a, max_distance) == [(0, 0), (2, 16)] + farthest
+  dictionary.remove("a")
+  expect ids_near(dictionary, all_a, max_distance) == [(0, 0)] + farthest
+}
+
+type Call = new | lookup | add | set_frequency
+
+test "a negative distance or frequency is caught by `of`, and otherwise panics" {
+  negative = "-1".to_int() else panic("it's a number")
+  expect Distance.of(negative) is none and Frequency.of(negative) is none
+
+  call = each(Call.all)
+  sim.allow_panics(1)
+  expect tasks.isolated(() => {
+    var dictionary = Dictionary<u8>.new(2)
+    dictionary.add("cat", 1)
+    match call {
+      :new => _ = Dictionary<u8>.new(negative)
+      :lookup => _ = dictionary.lookup("cat", negative)
+      :add => _ = dictionary.add("cot", negative)
+      :set_frequency => _ = dictionary.set_frequency("cat", negative)
+    }
+  }) fails tasks.StopReport { reason: :panic, .. }
 }
 
 // With few letters and small frequencies, there are many matches, repeats and ties.
