@@ -25,7 +25,7 @@ import ./src/rebuilding
 import ./src/relinking
 import ./src/remainders { Code }
 import ./src/search
-import ./src/shard { EntryId }
+import ./src/shard { Position }
 
 // A number of edits. An insertion, a deletion, a substitution and a swap of two adjacent symbols
 // are one edit each, and no symbol is edited twice (optimal string alignment).
@@ -142,7 +142,7 @@ pub fn Dictionary.frequency(self, sequence: [Symbol]) -> Frequency? {
   }
 
   query = @query(sequence)
-  position = @stored.id_of(query)
+  position = @stored.position_of(query)
   proof is_found_by_its_codes(self, sequence, query.codes, position)
   @stored.frequency(try position)
 }
@@ -271,14 +271,14 @@ pub fn Dictionary.add(edit self, sequence: [Symbol], frequency: Frequency) -> ig
   claim if succeeds { @keeps_others(old self, result) }
 
   var query = @query(sequence)
-  proof is_found_by_its_codes(self, sequence, query.codes, @stored.id_of(query))
+  proof is_found_by_its_codes(self, sequence, query.codes, @stored.position_of(query))
   proof codes_stand_for_symbols(self, sequence, query.codes)
   has_new_symbol = query.codes.has(@alphabet.unknown())
 
   // This work is done while `id_of` would only be waiting for memory.
   is_early = @last_add_was_new and not has_new_symbol and @index.is_quick_to_list(sequence.size)
   early = if is_early { @index.list(query.codes) } else { none }
-  if @stored.id_of(query) is some(position) {
+  if @stored.position_of(query) is some(position) {
     sum = @stored.frequency(position).checked_add(frequency) else fail FrequencyOverflow {}
     @stored.set_frequency(position, sum)
     @last_add_was_new = false
@@ -323,7 +323,7 @@ pub fn Dictionary.remove(edit self, sequence: [Symbol]) -> ignorable Size? {
   }
 
   query = @query(sequence)
-  spec found = @stored.id_of(query)
+  spec found = @stored.position_of(query)
   proof is_found_by_its_codes(self, sequence, query.codes, found)
   position = try @stored.remove(query)
   id = @ids.id_at(position)
@@ -371,8 +371,8 @@ pub fn Dictionary.set_frequency(
   }
 
   query = @query(sequence)
-  proof is_found_by_its_codes(self, sequence, query.codes, @stored.id_of(query))
-  position = try @stored.id_of(query)
+  proof is_found_by_its_codes(self, sequence, query.codes, @stored.position_of(query))
+  position = try @stored.position_of(query)
   replaced = @stored.frequency(position)
   @stored.set_frequency(position, frequency)
   replaced
@@ -430,8 +430,8 @@ pub fn Dictionary.lookup(self, query: [Symbol], max_distance: Distance) -> List<
     ranking.order_is_transitive(hits, @stored, earlier, later)
     alphabet.symbols_differ(
       @alphabet,
-      @stored.sequences[hits[earlier].id],
-      @stored.sequences[hits[later].id],
+      @stored.sequences[hits[earlier].position],
+      @stored.sequences[hits[later].position],
     )
   }
 
@@ -443,14 +443,14 @@ simd fn Dictionary.matches(self, hits: [Hit]) -> List<Match<Symbol>> {
   claim result.size == hits.size and every at in 0..hits.size { @is_match_of(result[at], hits[at]) }
 
   hits.map(hit => Match {
-    sequence: @decode(hit.id),
+    sequence: @decode(hit.position),
     distance: hit.distance,
-    frequency: @stored.frequency(hit.id),
-    id: @ids.id_at(hit.id),
+    frequency: @stored.frequency(hit.position),
+    id: @ids.id_at(hit.position),
   })
 }
 
-fn Dictionary.read_back(self, position: EntryId) -> Entry<Symbol> {
+fn Dictionary.read_back(self, position: Position) -> Entry<Symbol> {
   proved require @stored.is_present(position)
   claim @is_true_entry(result) and result.id == @ids.id_at(position)
 
@@ -467,7 +467,7 @@ fn Dictionary.query(self, sequence: [Symbol]) -> Query {
   @stored.query(@alphabet.encode(sequence))
 }
 
-inline fn Dictionary.decode(self, position: EntryId) -> List<Symbol> {
+inline fn Dictionary.decode(self, position: Position) -> List<Symbol> {
   proved require position < @stored.size()
   claim result == @alphabet.symbols_of(@stored.sequences[position])
 

@@ -1,6 +1,6 @@
 // Stores each entry's codes and frequency, and finds an entry by its codes.
 //
-// A removed entry keeps its record and its EntryId, and is only marked. The others are *present*.
+// A removed entry keeps its record and its position, and is only marked. The others are *present*.
 
 part proofs/entries
 
@@ -10,7 +10,7 @@ import ./distance
 import ./limits
 import ./packed { Packed, Pattern, Window }
 import ./remainders { Code }
-import ./shard { EntryId, Hash, Shard }
+import ./shard { Hash, Position, Shard }
 
 pub type Frequency = Int where it >= 0
 
@@ -39,13 +39,13 @@ pub type Entries {
   // Each entry's codes, for proofs.
   pub readonly sequences: ProofOnly<List<List<Code>>> = proof_only([]),
 }
-  claim @sequences.size == @records.size and @records.size <= EntryId.max_value() + 1
-  claim every id in 0..@records.size { is_stored(@records[id].bytes, @long_codes, @sequences[id]) }
+  claim @sequences.size == @records.size and @records.size <= Position.max_value() + 1
+  claim every at in 0..@records.size { is_stored(@records[at].bytes, @long_codes, @sequences[at]) }
   claim @is_removed.size == @records.size and @removed_count == @is_removed.count(each => each)
   claim are_distinct(@sequences, @is_removed)
-  claim @table.is_valid() and @table.has_ids_below(@records.size)
-  claim every id in 0..@records.size {
-    @is_removed[id] or @table.has(hash_of(@records[id].bytes, @sequences[id]), false, EntryId(id))
+  claim @table.is_valid() and @table.has_positions_below(@records.size)
+  claim every at in 0..@records.size {
+    @is_removed[at] or @table.has(hash_of(@records[at].bytes, @sequences[at]), false, Position(at))
   }
 
 // A sequence in each of the forms that it's searched for by.
@@ -77,67 +77,67 @@ pub fn Entries.removed_bytes(self) -> Int {
 }
 
 // While nothing is removed, this doesn't have to wait for memory.
-pub fn Entries.is_present(self, id: Int) -> Bool {
-  claim result == (0 <= id < @size() and not @is_removed[id])
+pub fn Entries.is_present(self, position: Int) -> Bool {
+  claim result == (0 <= position < @size() and not @is_removed[position])
 
-  0 <= id < @size() and (@removed_count == 0 or not @is_removed[id])
+  0 <= position < @size() and (@removed_count == 0 or not @is_removed[position])
 }
 
 // Returns the present entries, in order.
-pub fn Entries.present(self) -> List<EntryId> {
+pub fn Entries.present(self) -> List<Position> {
   claim result.size == @present_count() and @are_the_present(result)
 
-  var ids = List<EntryId>()
-  for id in 0..@size() {
-    invariant ids.size == id - @is_removed[..id].count(each => each)
-    invariant every each in ids { each < id and not @is_removed[each] }
-    invariant every earlier in 0..id { @is_removed[earlier] or is_among(earlier, ids) }
+  var positions = List<Position>()
+  for position in 0..@size() {
+    invariant positions.size == position - @is_removed[..position].count(each => each)
+    invariant every each in positions { each < position and not @is_removed[each] }
+    invariant every earlier in 0..position { @is_removed[earlier] or is_among(earlier, positions) }
 
-    if @is_present(id) { ids.push(EntryId(id)) }
+    if @is_present(position) { positions.push(Position(position)) }
   }
 
-  ids
+  positions
 }
 
-pub fn Entries.frequency(self, id: Int) -> Frequency {
-  proved require 0 <= id < @size()
+pub fn Entries.frequency(self, position: Int) -> Frequency {
+  proved require 0 <= position < @size()
 
-  @records[id].frequency
+  @records[position].frequency
 }
 
-pub fn Entries.set_frequency(edit self, id: EntryId, frequency: Frequency) {
-  proved require id < @size()
+pub fn Entries.set_frequency(edit self, position: Position, frequency: Frequency) {
+  proved require position < @size()
   claim @sequences == old @sequences and @is_removed == old @is_removed
-  claim @frequency(id) == frequency
+  claim @frequency(position) == frequency
   claim every other in 0..@size() {
-    other == id or @frequency(other) == (old self).frequency(other)
+    other == position or @frequency(other) == (old self).frequency(other)
   }
 
-  @records[id].frequency = frequency
+  @records[position].frequency = frequency
 }
 
-pub fn Entries.prefetch(self, id: EntryId) { @records.prefetch(id) }
+pub fn Entries.prefetch(self, position: Position) { @records.prefetch(position) }
 
 // These bytes are the entry's codes, unless it's long.
-pub inline fn Entries.bytes(self, id: Int) -> read Packed {
-  (@records.get(id) else panic("an id is always of an entry")).bytes
+pub inline fn Entries.bytes(self, position: Int) -> read Packed {
+  (@records.get(position) else panic("a position is always of an entry")).bytes
 }
 
 // Whether an entry couldn't be packed.
-pub fn Entries.is_long(self, id: Int) -> Bool {
-  proved require 0 <= id < @size()
+pub fn Entries.is_long(self, position: Int) -> Bool {
+  proved require 0 <= position < @size()
 
-  is_long(@records[id].bytes)
+  is_long(@records[position].bytes)
 }
 
 // Returns what `f` makes of each of an entry's codes. It may call `f` on the first code again.
-pub inline fn Entries.map_codes<T>(self, id: Int, f: fn(Code) -> T) -> List<T> {
-  proved require 0 <= id < @size()
-  claim result.size == @sequences[id].size
-  claim every at in 0..result.size { identical(result[at], f(@sequences[id][at])) }
+pub inline fn Entries.map_codes<T>(self, position: Int, f: fn(Code) -> T) -> List<T> {
+  proved require 0 <= position < @size()
+  claim result.size == @sequences[position].size
+  claim every at in 0..result.size { identical(result[at], f(@sequences[position][at])) }
 
-  bytes = @bytes(id)
-  proof reads_stored(bytes, @long_codes, @sequences[id])
+  bytes = @bytes(position)
+  proof reads_stored(bytes, @long_codes, @sequences[position])
   if bytes[0] == 0 { return @long(bytes).map(f) }
 
   // A loop whose size the processor can't predict costs more than making too many and dropping
@@ -149,7 +149,7 @@ pub inline fn Entries.map_codes<T>(self, id: Int, f: fn(Code) -> T) -> List<T> {
 
   in_use = masks.bitmask_x16(k => bytes[k] != 0)
   size = in_use.count_ones()
-  proof counts_low_bits(in_use, @sequences[id].size)
+  proof counts_low_bits(in_use, @sequences[position].size)
   var all = if size <= 8 {
     List.filled_by(8, k => f(padded[k]))
   } else {
@@ -160,11 +160,11 @@ pub inline fn Entries.map_codes<T>(self, id: Int, f: fn(Code) -> T) -> List<T> {
   all
 }
 
-pub fn Entries.codes(self, id: Int) -> List<Code> {
-  proved require 0 <= id < @size()
-  claim result == @sequences[id] and packed.are_codes(result)
+pub fn Entries.codes(self, position: Int) -> List<Code> {
+  proved require 0 <= position < @size()
+  claim result == @sequences[position] and packed.are_codes(result)
 
-  @map_codes(id, code => code)
+  @map_codes(position, code => code)
 }
 
 // This also starts to load what `find` will read first.
@@ -183,43 +183,45 @@ pub simd fn Entries.query(self, take codes: List<Code>) -> Query {
 const lookahead = 32
 
 // An entry that's within a lookup's limit.
-pub data Hit { id: EntryId, distance: u32 }
+pub data Hit { position: Position, distance: u32 }
 
 // Adds to `hits` each of the candidates that's within the limit of the query. It may leave out
 // those that are removed.
 pub simd fn Entries.measure(
   self,
   query: Query,
-  candidates: [EntryId],
+  candidates: [Position],
   limit: Int,
   edit hits: List<Hit>,
 ) {
-  proved require limit >= 0, every id in candidates { id < @size() }
+  proved require limit >= 0, every position in candidates { position < @size() }
   claim @adds_hits(hits, old hits, query.codes, limit)
-  claim every id in candidates { @is_covered(id, hits, query.codes, limit) }
-  claim every at in old hits.size..hits.size { candidates.has(hits[at].id) }
+  claim every position in candidates { @is_covered(position, hits, query.codes, limit) }
+  claim every at in old hits.size..hits.size { candidates.has(hits[at].position) }
 
   pattern = Pattern.new(query.window)
   var rows = List<Int>()
-  for id in candidates.first_items(lookahead) { @prefetch(id) }
+  for position in candidates.first_items(lookahead) { @prefetch(position) }
   for start in 0..candidates.size by packed.lanes {
     invariant every at in 0..min(start, candidates.size) {
       @is_covered(candidates[at], hits, query.codes, limit)
     }
 
     rest = candidates[start..]
-    ids = rest.first_items(packed.lanes)
-    edits = pattern.distances(ids.size, lane => {
+    positions = rest.first_items(packed.lanes)
+    edits = pattern.distances(positions.size, lane => {
       @prefetch(rest[min(lane + lookahead, rest.size - 1)])
-      @bytes(ids[lane])
+      @bytes(positions[lane])
     })
 
-    prove every lane in 0..ids.size { @is_estimate(edits[lane], query.codes, ids[lane]) } by {
-      lane_is_estimate(self, pattern, query.codes, ids[lane])
+    prove every lane in 0..positions.size {
+      @is_estimate(edits[lane], query.codes, positions[lane])
+    } by {
+      lane_is_estimate(self, pattern, query.codes, positions[lane])
     }
 
-    @collect(query.codes, ids, edits, limit, edit rows, edit hits)
-    prove every at in start..start + ids.size { candidates[at] == ids[at - start] }
+    @collect(query.codes, positions, edits, limit, edit rows, edit hits)
+    prove every at in start..start + positions.size { candidates[at] == positions[at - start] }
   }
 }
 
@@ -227,33 +229,38 @@ pub simd fn Entries.measure(
 inline fn Entries.collect(
   self,
   query: [Code],
-  ids: [EntryId],
+  positions: [Position],
   edits: packed.Row,
   limit: Int,
   edit rows: List<Int>,
   edit hits: List<Hit>,
 ) {
-  proved require limit >= 0, ids.size <= packed.lanes
-  proved require every lane in 0..ids.size { @is_estimate(edits[lane], query, ids[lane]) }
+  proved require limit >= 0, positions.size <= packed.lanes
+  proved require every lane in 0..positions.size {
+    @is_estimate(edits[lane], query, positions[lane])
+  }
+
   claim @adds_hits(hits, old hits, query, limit)
-  claim every lane in 0..ids.size { @is_covered(ids[lane], hits, query, limit) }
-  claim every at in old hits.size..hits.size { ids.has(hits[at].id) }
+  claim every lane in 0..positions.size { @is_covered(positions[lane], hits, query, limit) }
+  claim every at in old hits.size..hits.size { positions.has(hits[at].position) }
 
   most = u32(min(limit, packed.max_edits))
   undecided = if limit > most { packed.far } else { packed.not_packed }
-  var near = packed.lanes_where(ids.size, lane => edits[lane] <= most)
-  var slow = packed.lanes_where(ids.size, lane => edits[lane] >= undecided)
+  var near = packed.lanes_where(positions.size, lane => edits[lane] <= most)
+  var slow = packed.lanes_where(positions.size, lane => edits[lane] >= undecided)
   while slow != 0 {
     invariant @adds_hits(hits, old hits, query, limit)
-    invariant every at in old hits.size..hits.size { ids.has(hits[at].id) }
-    invariant every lane in 0..64 { not has_bit(slow, lane) or lane < ids.size }
-    invariant every lane in 0..ids.size {
-      edits[lane] < undecided or has_bit(slow, lane) or @is_covered(ids[lane], hits, query, limit)
+    invariant every at in old hits.size..hits.size { positions.has(hits[at].position) }
+    invariant every lane in 0..64 { not has_bit(slow, lane) or lane < positions.size }
+    invariant every lane in 0..positions.size {
+      edits[lane] < undecided
+        or has_bit(slow, lane)
+        or @is_covered(positions[lane], hits, query, limit)
     }
 
-    id = ids[masks.first_set_bit(slow)]
-    if @is_present(id) and @measure_slowly(query, id, limit, edit rows) is some(found) {
-      hits.push(Hit { id, distance: u32.of(found) else limits.too_many_edits() })
+    position = positions[masks.first_set_bit(slow)]
+    if @is_present(position) and @measure_slowly(query, position, limit, edit rows) is some(found) {
+      hits.push(Hit { position, distance: u32.of(found) else limits.too_many_edits() })
     }
 
     slow = masks.clear_first_set_bit(slow)
@@ -261,17 +268,17 @@ inline fn Entries.collect(
 
   while near != 0 {
     invariant @adds_hits(hits, old hits, query, limit)
-    invariant every at in old hits.size..hits.size { ids.has(hits[at].id) }
+    invariant every at in old hits.size..hits.size { positions.has(hits[at].position) }
     invariant every lane in 0..64 {
-      not has_bit(near, lane) or (lane < ids.size and edits[lane] <= most)
+      not has_bit(near, lane) or (lane < positions.size and edits[lane] <= most)
     }
 
-    invariant every lane in 0..ids.size {
-      has_bit(near, lane) or @is_covered(ids[lane], hits, query, limit)
+    invariant every lane in 0..positions.size {
+      has_bit(near, lane) or @is_covered(positions[lane], hits, query, limit)
     }
 
     lane = masks.first_set_bit(near)
-    hits.push(Hit { id: ids[lane], distance: edits[lane] })
+    hits.push(Hit { position: positions[lane], distance: edits[lane] })
     near = masks.clear_first_set_bit(near)
   }
 }
@@ -281,16 +288,16 @@ inline fn Entries.collect(
 fn Entries.measure_slowly(
   self,
   query: [Code],
-  id: EntryId,
+  position: Position,
   limit: Int,
   edit rows: List<Int>,
 ) -> Size? {
-  spec edits = distance.between(query, @sequences[id])
-  proved require @is_present(id)
+  spec edits = distance.between(query, @sequences[position])
+  proved require @is_present(position)
   claim if result is some(found) { found == edits <= limit } else { edits > limit }
 
-  bytes = @records[id].bytes
-  proof reads_stored(bytes, @long_codes, @sequences[id])
+  bytes = @records[position].bytes
+  proof reads_stored(bytes, @long_codes, @sequences[position])
   if is_long(bytes) {
     return distance.within(query, @long(bytes), limit, edit rows)
   }
@@ -304,48 +311,51 @@ fn Entries.measure_slowly(
 // longer than finding that the two are far apart.
 pub fn Entries.measure_pair(
   self,
-  from: EntryId,
-  id: EntryId,
+  from: Position,
+  position: Position,
   limit: Int,
   edit rows: List<Int>,
 ) -> Size? {
-  spec edits = distance.between(@sequences[from], @sequences[id])
-  proved require from < @size(), @is_present(id)
+  spec edits = distance.between(@sequences[from], @sequences[position])
+  proved require from < @size(), @is_present(position)
   claim if result is some(found) { found == edits <= limit } else { edits > limit }
 
   bytes = @records[from].bytes
   proof reads_stored(bytes, @long_codes, @sequences[from])
-  if is_long(bytes) { return @measure_slowly(@long(bytes), id, limit, edit rows) }
-  @measure_slowly(@codes(from), id, limit, edit rows)
+  if is_long(bytes) {
+    return @measure_slowly(@long(bytes), position, limit, edit rows)
+  }
+
+  @measure_slowly(@codes(from), position, limit, edit rows)
 }
 
-pub fn Entries.id_of(self, query: Query) -> EntryId? {
-  claim @is_id_of(result, query.codes)
+pub fn Entries.position_of(self, query: Query) -> Position? {
+  claim @is_position_of(result, query.codes)
 
   @find(query, _ => {})
 }
 
 // The same, and `prefetch` is given each entry that's about to be compared.
-pub simd fn Entries.find(self, query: Query, prefetch: fn(EntryId)) -> EntryId? {
-  claim @is_id_of(result, query.codes)
+pub simd fn Entries.find(self, query: Query, prefetch: fn(Position)) -> Position? {
+  claim @is_position_of(result, query.codes)
 
-  prove every id in 0..@size() {
-    if not @is_removed[id] and @sequences[id] == query.codes {
-      @table.has(query.hash, false, EntryId(id))
+  prove every position in 0..@size() {
+    if not @is_removed[position] and @sequences[position] == query.codes {
+      @table.has(query.hash, false, Position(position))
     }
   } by {
-    compares_truly(@records[id].bytes, @long_codes, @sequences[id], query)
+    compares_truly(@records[position].bytes, @long_codes, @sequences[position], query)
   }
 
-  @table.find(query.hash, prefetch, id => @is_same(id, query))
+  @table.find(query.hash, prefetch, position => @is_same(position, query))
 }
 
-inline fn Entries.is_same(self, id: EntryId, query: Query) -> Bool {
-  claim result == (@is_present(id) and @sequences[id] == query.codes)
+inline fn Entries.is_same(self, position: Position, query: Query) -> Bool {
+  claim result == (@is_present(position) and @sequences[position] == query.codes)
 
-  if not @is_present(id) { return false }
-  stored = @bytes(id)
-  proof reads_stored(stored, @long_codes, @sequences[id])
+  if not @is_present(position) { return false }
+  stored = @bytes(position)
+  proof reads_stored(stored, @long_codes, @sequences[position])
   if query.bytes is some(bytes) {
     stored == bytes
   } else {
@@ -354,14 +364,14 @@ inline fn Entries.is_same(self, id: EntryId, query: Query) -> Bool {
 }
 
 // Stores a sequence that isn't an entry yet.
-pub fn Entries.add(edit self, sequence: Query, frequency: Frequency) -> EntryId {
-  proved require @is_id_of(none, sequence.codes)
+pub fn Entries.add(edit self, sequence: Query, frequency: Frequency) -> Position {
+  proved require @is_position_of(none, sequence.codes)
   claim result == old @size() and @sequences == old @sequences + [sequence.codes]
   claim @is_removed == old @is_removed + [false]
   claim @frequency(result) == frequency
-  claim every id in 0..old @size() { @frequency(id) == (old self).frequency(id) }
+  claim every position in 0..old @size() { @frequency(position) == (old self).frequency(position) }
 
-  id = EntryId.of(@records.size) else limits.too_large()
+  position = Position.of(@records.size) else limits.too_large()
   bytes = sequence.bytes else store_long(sequence.codes, edit @long_codes)
   prove is_stored(bytes, @long_codes, sequence.codes)
 
@@ -372,31 +382,32 @@ pub fn Entries.add(edit self, sequence: Query, frequency: Frequency) -> EntryId 
   @records.push(Record { bytes, frequency })
   @is_removed.push(false)
   @sequences = proof_only(@sequences + [sequence.codes])
-  @table.reserve(@records.size, id) catch _ { limits.too_large() }
-  @table.add(@table.place(sequence.hash, 0, id)) catch _ { limits.too_large() }
-  prove @table.has(sequence.hash, false, id) and sequence.hash == hash_of(bytes, sequence.codes)
-  id
+  @table.reserve(@records.size, position) catch _ { limits.too_large() }
+  @table.add(@table.place(sequence.hash, 0, position)) catch _ { limits.too_large() }
+  prove @table.has(sequence.hash, false, position)
+    and sequence.hash == hash_of(bytes, sequence.codes)
+  position
 }
 
 // Removes the entry that has this sequence, if there is one.
-pub simd fn Entries.remove(edit self, sequence: Query) -> EntryId? {
-  claim (old self).is_id_of(result, sequence.codes) and @sequences == old @sequences
-  claim every id in 0..@size() { @frequency(id) == (old self).frequency(id) }
-  claim if result is some(id) {
-    marks_one(@is_removed, old @is_removed, id) and @removed_count == old @removed_count + 1
+pub simd fn Entries.remove(edit self, sequence: Query) -> Position? {
+  claim (old self).is_position_of(result, sequence.codes) and @sequences == old @sequences
+  claim every position in 0..@size() { @frequency(position) == (old self).frequency(position) }
+  claim if result is some(position) {
+    marks_one(@is_removed, old @is_removed, position) and @removed_count == old @removed_count + 1
   } else {
     identical(self, old self)
   }
 
-  id = try @id_of(sequence)
-  if @is_long(id) {
+  position = try @position_of(sequence)
+  if @is_long(position) {
     @removed_codes = Size.of(@removed_codes + sequence.codes.size) else limits.too_large()
   }
 
-  @is_removed[id] = true
+  @is_removed[position] = true
   @removed_count += 1
-  @table.remove(sequence.hash, id, @is_removed) catch _ { limits.too_large() }
-  id
+  @table.remove(sequence.hash, position, @is_removed) catch _ { limits.too_large() }
+  position
 }
 
 fn store_long(codes: [Code], edit long_codes: List<Code>) -> Packed {
@@ -445,41 +456,42 @@ pub spec fn are_distinct(sequences: [List<Code>], is_removed: [Bool]) -> Bool {
 }
 
 // Whether this entry has just been removed, and no other.
-pub spec fn marks_one(is_removed: [Bool], before: [Bool], id: Int) -> Bool {
+pub spec fn marks_one(is_removed: [Bool], before: [Bool], position: Int) -> Bool {
   is_removed.size == before.size
-    and 0 <= id < before.size
-    and not before[id]
-    and every other in 0..before.size { is_removed[other] == (before[other] or other == id) }
+    and 0 <= position < before.size
+    and not before[position]
+    and every other in 0..before.size { is_removed[other] == (before[other] or other == position) }
 }
 
-pub spec fn are_rising(ids: [EntryId]) -> Bool {
-  every later in 0..ids.size {
-    every earlier in 0..later { ids[earlier] < ids[later] }
+pub spec fn are_rising(positions: [Position]) -> Bool {
+  every later in 0..positions.size {
+    every earlier in 0..later { positions[earlier] < positions[later] }
   }
 }
 
 // Whether these are just the present entries, in order.
-pub spec fn Entries.are_the_present(self, ids: [EntryId]) -> Bool {
-  are_rising(ids)
-    and (every id in ids { id < @size() and not @is_removed[id] })
-    and every id in 0..@size() { @is_removed[id] or is_among(id, ids) }
+pub spec fn Entries.are_the_present(self, positions: [Position]) -> Bool {
+  are_rising(positions)
+    and (every position in positions { position < @size() and not @is_removed[position] })
+    and every position in 0..@size() { @is_removed[position] or is_among(position, positions) }
 }
 
-pub spec fn is_among(id: Int, ids: [EntryId]) -> Bool {
-  any each in ids { each == id }
+pub spec fn is_among(position: Int, positions: [Position]) -> Bool {
+  any each in positions { each == position }
 }
 
 // Whether this is the present entry that has these codes, or none if there's no such entry.
-pub spec fn Entries.is_id_of(self, found: EntryId?, codes: [Code]) -> Bool {
-  if found is some(id) {
-    id < @size() and not @is_removed[id] and @sequences[id] == codes
+pub spec fn Entries.is_position_of(self, found: Position?, codes: [Code]) -> Bool {
+  if found is some(position) {
+    position < @size() and not @is_removed[position] and @sequences[position] == codes
   } else {
-    every id in 0..@size() { @is_removed[id] or @sequences[id] != codes }
+    every position in 0..@size() { @is_removed[position] or @sequences[position] != codes }
   }
 }
 
 pub spec fn Entries.is_true_hit(self, hit: Hit, query: [Code], limit: Int) -> Bool {
-  hit.id < @size() and hit.distance == distance.between(query, @sequences[hit.id]) <= limit
+  hit.position < @size()
+    and hit.distance == distance.between(query, @sequences[hit.position]) <= limit
 }
 
 // Whether `hits` is `before` and then some true ones.
@@ -489,16 +501,22 @@ pub spec fn Entries.adds_hits(self, hits: [Hit], before: [Hit], query: [Code], l
 }
 
 // Whether an entry is among the hits, too far to be one, or removed.
-pub spec fn Entries.is_covered(self, id: Int, hits: [Hit], query: [Code], limit: Int) -> Bool {
-  0 <= id < @size()
-    and (@is_removed[id]
-      or distance.between(query, @sequences[id]) > limit
-      or any hit in hits { hit.id == id })
+pub spec fn Entries.is_covered(
+  self,
+  position: Int,
+  hits: [Hit],
+  query: [Code],
+  limit: Int,
+) -> Bool {
+  0 <= position < @size()
+    and (@is_removed[position]
+      or distance.between(query, @sequences[position]) > limit
+      or any hit in hits { hit.position == position })
 }
 
 // What a lane of the packed measure says of an entry.
-pub spec fn Entries.is_estimate(self, edits: u32, query: [Code], id: Int) -> Bool {
-  0 <= id < @size()
+pub spec fn Entries.is_estimate(self, edits: u32, query: [Code], position: Int) -> Bool {
+  0 <= position < @size()
     and (edits == packed.not_packed
-      or edits == min(distance.between(query, @sequences[id]), packed.far))
+      or edits == min(distance.between(query, @sequences[position]), packed.far))
 }

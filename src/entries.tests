@@ -6,14 +6,15 @@ test "each sequence is found and read back, whether or not it can be packed" {
     }
   }
 
-  for id, codes in sequences {
-    expect entries.id_of(entries.query(codes)) is none
-    expect entries.add(entries.query(codes), 2 * id) == id
+  for position, codes in sequences {
+    expect entries.position_of(entries.query(codes)) is none
+    expect entries.add(entries.query(codes), 2 * position) == position
   }
 
-  for id, codes in sequences {
-    expect entries.id_of(entries.query(codes)) == EntryId(id)
-    expect entries.map_codes(id, code => code) == codes and entries.frequency(id) == 2 * id
+  for position, codes in sequences {
+    expect entries.position_of(entries.query(codes)) == Position(position)
+    expect entries.map_codes(position, code => code) == codes
+      and entries.frequency(position) == 2 * position
   }
 }
 

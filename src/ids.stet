@@ -1,11 +1,11 @@
 // Gives each entry the id that callers know it by.
 //
-// The other modules know an entry by its position, which they call an EntryId. A rebuild drops the
-// removed entries, and so changes the others' positions, but not their ids or their order.
+// The other modules know an entry only by its Position. A rebuild drops the removed entries, and so
+// changes the others' positions, but not their ids or their order.
 
 import ./entries { are_rising }
 import ./limits
-import ./shard { EntryId }
+import ./shard { Position }
 
 pub type Ids {
   // The ids of the entries that the last rebuild kept, or of those restored before the last gap.
@@ -18,7 +18,7 @@ pub type Ids {
   claim every later in 0..@kept.size {
     every earlier in 0..later { @kept[earlier] < @kept[later] }
   }
-  claim @kept.size <= EntryId.max_value() + 1
+  claim @kept.size <= Position.max_value() + 1
 
 // Any position can be added to this.
 type Dropped = Int where 0 <= it <= limits.id_count
@@ -27,7 +27,7 @@ pub fn Ids.new() -> Ids { Ids {} }
 
 // The first entries have these ids, and later ones are numbered from `next_id`.
 pub fn Ids.resume(ids: [Size], next_id: Size) -> Ids {
-  proved require could_be_given(ids, next_id), ids.size <= EntryId.max_value() + 1
+  proved require could_be_given(ids, next_id), ids.size <= Position.max_value() + 1
   claim result.kept.size <= ids.size and result.dropped + ids.size == next_id
   claim every at in 0..ids.size { result.is_at(ids[at], at) }
 
@@ -40,24 +40,24 @@ pub fn Ids.resume(ids: [Size], next_id: Size) -> Ids {
   Ids { kept: ids[..count], dropped }
 }
 
-pub fn Ids.id_at(self, position: EntryId) -> Size {
+pub fn Ids.id_at(self, position: Position) -> Size {
   claim @find(result) == position
 
   @kept.get(position) else (@dropped + position)
 }
 
 // Returns where the entry with this id is, or will be once it's added.
-pub fn Ids.position_of(self, id: Int) -> EntryId? {
+pub fn Ids.position_of(self, id: Int) -> Position? {
   claim if result is some(position) { position == @find(id) } else { @find(id) == -1 }
 
-  if id >= @dropped + @kept.size { return EntryId.of(id - @dropped) }
+  if id >= @dropped + @kept.size { return Position.of(id - @dropped) }
   position = @kept.partition_point(each => each < id)
-  if @kept.get(position) is some(found) and found == id { EntryId(position) } else { none }
+  if @kept.get(position) is some(found) and found == id { Position(position) } else { none }
 }
 
 // Of `count` entries, keeps just those at these positions, which are in order.
-pub fn Ids.keep(edit self, positions: [EntryId], count: Size) {
-  proved require @kept.size <= count <= EntryId.max_value() + 1, are_rising(positions)
+pub fn Ids.keep(edit self, positions: [Position], count: Size) {
+  proved require @kept.size <= count <= Position.max_value() + 1, are_rising(positions)
   proved require positions.size <= count, every position in positions { position < count }
   proved require @dropped + count <= limits.id_count
   claim @kept.size == positions.size and @dropped + positions.size == old @dropped + count
@@ -84,7 +84,7 @@ proof fn leave_room(ids: [Size], next_id: Int) {
 }
 
 pub spec fn Ids.is_at(self, id: Int, position: Int) -> Bool {
-  0 <= position <= EntryId.max_value()
+  0 <= position <= Position.max_value()
     and id == if position < @kept.size { @kept[position] } else { @dropped + position }
 }
 

@@ -21,7 +21,7 @@ import ./neighbors { NearPair, Neighbors }
 import ./packed
 import ./remainders { Code, Fingerprint }
 import ./roster { Roster }
-import ./shard { EntryId, Hash, Pair, Shard, Spill, deep_bit, lookahead }
+import ./shard { Hash, Pair, Position, Shard, Spill, deep_bit, lookahead }
 
 const shard_count = 4
 
@@ -76,7 +76,7 @@ pub type Index {
   removed_postings: Size = 0,
 
   // The newest entries, which no search meets yet, and their fingerprints.
-  pub readonly unfiled: List<EntryId> = [],
+  pub readonly unfiled: List<Position> = [],
   pending: List<Pending> = [],
 
   // The costly entries have their own range of sizes, so that they don't widen the others'.
@@ -90,7 +90,7 @@ pub type Index {
   // For proofs too. An entry is *skipped* if it's costly or removed, and then no search has to meet
   // it.
   pub readonly is_removed: ProofOnly<List<Bool>> = proof_only([]),
-  pub readonly skipped: ProofOnly<List<EntryId>> = proof_only([]),
+  pub readonly skipped: ProofOnly<List<Position>> = proof_only([]),
 }
 
 pub fn Index.new(max_distance: Int) -> Index {
@@ -106,22 +106,27 @@ pub fn Index.new(max_distance: Int) -> Index {
 
 // If this is false, no entry is within the limit of a query of this size.
 pub fn Index.has_size_near(self, size: Size, limit: Int) -> Bool {
-  claim every id in 0..@sequences().size {
-    result or not @has_sizes() or @is_removed[id] or (@sequences()[id].size - size).abs() > limit
+  claim every position in 0..@sequences().size {
+    result
+      or not @has_sizes()
+      or @is_removed[position]
+      or (@sequences()[position].size - size).abs() > limit
   }
 
   @indexed.has_size_near(size, limit) or @costly.has_size_near(size, limit)
 }
 
 // Returns the costly entries, unless none can be within the limit of a query of this size.
-pub fn Index.costly_near(self, size: Size, limit: Int) -> [EntryId] {
+pub fn Index.costly_near(self, size: Size, limit: Int) -> [Position] {
   proved require @has_sizes()
-  claim every id in result { id < @sequences().size }
-  claim every id in @skipped {
-    @is_removed[id] or (@sequences()[id].size - size).abs() > limit or result.has(id)
+  claim every position in result { position < @sequences().size }
+  claim every position in @skipped {
+    @is_removed[position]
+      or (@sequences()[position].size - size).abs() > limit
+      or result.has(position)
   }
 
-  if @costly.has_size_near(size, limit) { @costly.ids } else { [] }
+  if @costly.has_size_near(size, limit) { @costly.positions } else { [] }
 }
 
 // The remainders that an entry is filed under. The deep ones come last.
@@ -160,12 +165,12 @@ pub simd fn Index.add(edit self, stored: Entries, listing: Listing) {
   proved require stored.is_removed == @is_removed + [false]
   claim @is_up_to_date(stored) and @max_distance == old @max_distance
 
-  id = EntryId(stored.size() - 1)
+  position = Position(stored.size() - 1)
   edit members = if listing.is_costly { @costly } else { @indexed }
-  members.add(id, listing.size)
+  members.add(position, listing.size)
   @waiting = proof_only(@waiting + [codes])
   @is_removed = proof_only(stored.is_removed)
-  @skipped = proof_only(if listing.is_costly { @skipped + [id] } else { @skipped })
+  @skipped = proof_only(if listing.is_costly { @skipped + [position] } else { @skipped })
   proof more_are_skipped(old self, @skipped)
   prove @has_sizes()
 
@@ -176,7 +181,7 @@ pub simd fn Index.add(edit self, stored: Entries, listing: Listing) {
   push_pending(listing.fingerprints[..listing.deep_start], false, @unfiled.size, edit @pending)
   spec middle = @pending
   push_pending(listing.fingerprints[listing.deep_start..], true, @unfiled.size, edit @pending)
-  @unfiled.push(id)
+  @unfiled.push(position)
   proof one_more_is_pending(
     old @pending,
     middle,
@@ -190,7 +195,7 @@ pub simd fn Index.add(edit self, stored: Entries, listing: Listing) {
   )
 
   // An entry that can't be measured in a lane costs each lookup more, so its batch is smaller.
-  is_slow = @max_distance > packed.max_edits or stored.is_long(id)
+  is_slow = @max_distance > packed.max_edits or stored.is_long(position)
   enough = if is_slow { threaded_batch } else { batch_postings }
 
   // A costly entry ends its batch, or every lookup would measure it until the batch was full.
@@ -200,33 +205,35 @@ pub simd fn Index.add(edit self, stored: Entries, listing: Listing) {
 }
 
 // Drops an entry that has just been removed from those that are stored.
-pub fn Index.remove(edit self, stored: Entries, id: EntryId, listing: Listing) {
-  proved require @is_of(stored.sequences), entries.marks_one(stored.is_removed, @is_removed, id)
-  proved require listing.is_of(stored.sequences[id], @max_distance)
+pub fn Index.remove(edit self, stored: Entries, position: Position, listing: Listing) {
+  proved require @is_of(stored.sequences),
+    entries.marks_one(stored.is_removed, @is_removed, position)
+  proved require listing.is_of(stored.sequences[position], @max_distance)
   claim @is_up_to_date(stored) and @max_distance == old @max_distance
 
-  @strike_off(stored, id, listing)
+  @strike_off(stored, position, listing)
   if @max_distance == 0 { return }
 
-  if @unfiled.has(id) { @file_batch(stored) }
+  if @unfiled.has(position) { @file_batch(stored) }
   spec before = self
   @removed_postings = Size.of(@removed_postings + listing.fingerprints.size) else too_large()
   if not @neighbors.is_kept { @peak_crowding = max(@peak_crowding, @crowding()) }
-  met = @drop_postings(listing.fingerprints, id, stored)
+  met = @drop_postings(listing.fingerprints, position, stored)
   proof others_are_still_filed(before, @parts)
   @neighbors.give_back(met)
   prove @neighbors.are_of(@filed, @skipped, @max_distance)
 }
 
 // Takes a removed entry off its roster.
-inline fn Index.strike_off(edit self, stored: Entries, id: EntryId, listing: Listing) {
-  proved require @is_of(stored.sequences), entries.marks_one(stored.is_removed, @is_removed, id)
-  proved require listing.is_of(stored.sequences[id], @max_distance)
+inline fn Index.strike_off(edit self, stored: Entries, position: Position, listing: Listing) {
+  proved require @is_of(stored.sequences),
+    entries.marks_one(stored.is_removed, @is_removed, position)
+  proved require listing.is_of(stored.sequences[position], @max_distance)
   claim @is_up_to_date(stored) and @max_distance == old @max_distance
 
   edit members = if listing.is_costly { @costly } else { @indexed }
-  members.remove(id, listing.size, stored.is_removed)
-  (@is_removed, @skipped) = (proof_only(stored.is_removed), proof_only(@skipped + [id]))
+  members.remove(position, listing.size, stored.is_removed)
+  (@is_removed, @skipped) = (proof_only(stored.is_removed), proof_only(@skipped + [position]))
   proof more_are_skipped(old self, @skipped)
   prove @has_sizes()
 }
@@ -235,10 +242,10 @@ inline fn Index.strike_off(edit self, stored: Entries, id: EntryId, listing: Lis
 simd fn Index.drop_postings(
   edit self,
   fingerprints: [Fingerprint],
-  id: EntryId,
+  position: Position,
   stored: Entries,
 ) -> Size {
-  proved require are_valid(@parts, stored.size()), shard.is_marked(id, stored.is_removed)
+  proved require are_valid(@parts, stored.size()), shard.is_marked(position, stored.is_removed)
   claim identical(self, Index { ..old self, parts: @parts })
   claim have_dropped(@parts, old @parts, stored.is_removed)
 
@@ -249,7 +256,7 @@ simd fn Index.drop_postings(
 
     if fingerprints.get(at + lookahead) is some(later) { prefetch(@parts, later) }
     edit table = @parts[shard_of(each)].shard
-    count = table.remove(key_of(each), id, stored.is_removed) catch _ { too_large() }
+    count = table.remove(key_of(each), position, stored.is_removed) catch _ { too_large() }
     met = Size.of(met + count) else too_large()
   }
 
@@ -280,41 +287,43 @@ pub fn Index.link_next(edit self, near: [Hit], stored: Entries) {
   claim @is_up_to_date(stored) and @neighbors.linked_count() == next + 1
   claim identical(self, Index { ..old self, neighbors: @neighbors })
 
-  prove every hit in near { hit.id >= next or hit.distance > 0 } by {
-    distance.is_zero_if_equal(stored.sequences[next], stored.sequences[hit.id])
+  prove every hit in near { hit.position >= next or hit.distance > 0 } by {
+    distance.is_zero_if_equal(stored.sequences[next], stored.sequences[hit.position])
   }
 
   @neighbors.link_next(near, @filed)
 }
 
 // Tells an entry that one of its neighbors has been removed, and returns whether to relink it.
-pub fn Index.unlink(edit self, id: EntryId, removed: EntryId) -> Bool {
-  proved require @is_consistent(), id < @neighbors.linked_count(), is_among(removed, @skipped)
+pub fn Index.unlink(edit self, position: Position, removed: Position) -> Bool {
+  proved require @is_consistent(), position < @neighbors.linked_count(), is_among(removed, @skipped)
   claim @is_consistent() and @neighbors.linked_count() == (old self).neighbors.linked_count()
   claim identical(self, Index { ..old self, neighbors: @neighbors })
 
-  @neighbors.unlink(id, removed, @filed)
+  @neighbors.unlink(position, removed, @filed)
 }
 
 // Replaces an entry's links, given the linked entries that are near it.
-pub fn Index.relink(edit self, id: EntryId, near: [Hit], stored: Entries) {
-  proved require @is_up_to_date(stored), id < @neighbors.linked_count(), stored.is_present(id)
-  proved require @are_neighbors(near, stored, id)
+pub fn Index.relink(edit self, position: Position, near: [Hit], stored: Entries) {
+  proved require @is_up_to_date(stored),
+    position < @neighbors.linked_count(),
+    stored.is_present(position)
+  proved require @are_neighbors(near, stored, position)
   claim @is_up_to_date(stored) and @neighbors.linked_count() == (old self).neighbors.linked_count()
   claim identical(self, Index { ..old self, neighbors: @neighbors })
 
   prove every hit in near { hit.distance > 0 } by {
-    distance.is_zero_if_equal(stored.sequences[id], stored.sequences[hit.id])
+    distance.is_zero_if_equal(stored.sequences[position], stored.sequences[hit.position])
   }
 
-  @neighbors.relink(id, near, @filed)
+  @neighbors.relink(position, near, @filed)
   proof neighbors.relinking_keeps_links(
     old @neighbors,
     @neighbors,
     @filed,
     @skipped,
     @max_distance,
-    id,
+    position,
     near,
   )
 }
@@ -356,12 +365,12 @@ fn Index.file_batch(edit self, stored: Entries) {
   share = Size.of((@posting_count - @removed_postings) / shard_count) else too_large()
 
   // The shards all grow alike, so one can speak for the others.
-  if @parts[0].shard.would_waste_tags(share, EntryId(stored.size() - 1)) { @refile(stored, share) }
+  if @parts[0].shard.would_waste_tags(share, Position(stored.size() - 1)) { @refile(stored, share) }
   spec ready = self
 
   batch = Batch {
     pending: @pending,
-    first_id: @unfiled[0],
+    first_position: @unfiled[0],
     share,
     near_limit: if @neighbors.is_kept { @max_distance } else { none },
     pair_budget: @pair_budget(),
@@ -398,29 +407,29 @@ fn Index.refile(edit self, stored: Entries, share: Size) {
   proved require @is_removed == stored.is_removed
   claim @is_consistent() and identical(self, Index { ..old self, parts: @parts })
 
-  last = EntryId(stored.size() - 1)
+  last = Position(stored.size() - 1)
   @parts = []  // The old shards are freed first, since they're most of the memory.
   var parts = List.filled(shard_count, new_part(share, last))
-  for done, id in @indexed.ids {
+  for done, position in @indexed.positions {
     invariant are_valid(parts, @filed.size) and have_room(parts, last)
-    invariant every earlier in @indexed.ids[..done] {
+    invariant every earlier in @indexed.positions[..done] {
       earlier >= @filed.size
         or is_among(earlier, @skipped)
         or is_filed_in(parts, @filed[earlier], earlier, @max_distance)
     }
 
-    if id >= @unfiled[0] or not stored.is_present(id) { continue }
+    if position >= @unfiled[0] or not stored.is_present(position) { continue }
     spec before = parts
-    listing = @list(stored.codes(id))
-    put_postings(edit parts, listing, id, proof_only(last), proof_only(@filed.size))
-    proof one_more_is_filed(before, parts, @filed, listing, id, @max_distance)
+    listing = @list(stored.codes(position))
+    put_postings(edit parts, listing, position, proof_only(last), proof_only(@filed.size))
+    proof one_more_is_filed(before, parts, @filed, listing, position, @max_distance)
   }
 
   proof all_are_filed(old self, parts)
   @parts = parts
 }
 
-fn new_part(share: Size, last: EntryId) -> Part {
+fn new_part(share: Size, last: Position) -> Part {
   claim result.is_valid(0) and result.shard.has_room_for(last)
 
   var table = Shard.new()
@@ -431,14 +440,14 @@ fn new_part(share: Size, last: EntryId) -> Part {
 simd fn put_postings(
   edit parts: [Part],
   listing: Listing,
-  id: EntryId,
-  last: ProofOnly<EntryId>,
+  position: Position,
+  last: ProofOnly<Position>,
   count: ProofOnly<Size>,
 ) {
-  proved require are_valid(parts, count), have_room(parts, last), id <= last, id < count
+  proved require are_valid(parts, count), have_room(parts, last), position <= last, position < count
   claim are_valid(parts, count) and have_room(parts, last) and keep_entries(parts, old parts)
   claim every at in 0..listing.fingerprints.size {
-    has_posting(parts, listing.fingerprints[at], at >= listing.deep_start, id)
+    has_posting(parts, listing.fingerprints[at], at >= listing.deep_start, position)
   }
 
   fingerprints = listing.fingerprints
@@ -446,13 +455,13 @@ simd fn put_postings(
   for at, each in fingerprints {
     invariant are_valid(parts, count) and have_room(parts, last) and keep_entries(parts, old parts)
     invariant every done in 0..at {
-      has_posting(parts, fingerprints[done], done >= listing.deep_start, id)
+      has_posting(parts, fingerprints[done], done >= listing.deep_start, position)
     }
 
     if fingerprints.get(at + lookahead) is some(later) { prefetch(parts, later) }
     edit table = parts[shard_of(each)].shard
     depth = if at < listing.deep_start { 0 } else { deep_bit }
-    table.add(table.place(key_of(each), depth, id)) catch _ { too_large() }
+    table.add(table.place(key_of(each), depth, position)) catch _ { too_large() }
   }
 }
 
@@ -482,7 +491,7 @@ fn link_all(edit known: Neighbors, parts: [Part], stored: Entries) {
 
 type Batch {
   pending: [Pending],
-  first_id: EntryId,
+  first_position: Position,
 
   // The number of postings that each shard will have on average.
   share: Int,
@@ -496,7 +505,7 @@ type Batch {
 }
 
 fn Batch.file_all(self, edit parts: [Part], is_threaded: Bool, stored: Entries) {
-  proved require @is_ready(stored), are_valid(parts, @first_id)
+  proved require @is_ready(stored), are_valid(parts, @first_position)
   claim every number in 0..parts.size {
     parts[number].is_too_large or @is_filed(number, parts[number], (old parts)[number], stored)
   }
@@ -510,7 +519,7 @@ fn Batch.file_all(self, edit parts: [Part], is_threaded: Bool, stored: Entries) 
 
 // The prover can't follow a parallel loop that fails or panics, so this only notes a failure.
 fn Batch.try_to_file(self, number: Int, edit part: Part, stored: Entries) {
-  proved require @is_ready(stored), part.is_valid(@first_id)
+  proved require @is_ready(stored), part.is_valid(@first_position)
   claim part.is_too_large or @is_filed(number, part, old part, stored)
 
   @file(number, edit part, stored) catch shard.TooLarge(_) { part.is_too_large = true }
@@ -518,11 +527,11 @@ fn Batch.try_to_file(self, number: Int, edit part: Part, stored: Entries) {
 
 // Files the postings that belong in one part.
 simd fn Batch.file(self, number: Int, edit part: Part, stored: Entries) {
-  proved require @is_ready(stored), part.is_valid(@first_id)
+  proved require @is_ready(stored), part.is_valid(@first_position)
   claim if succeeds { @is_filed(number, part, old part, stored) }
 
   edit table = part.shard
-  table.reserve(@share, EntryId(stored.size() - 1))
+  table.reserve(@share, Position(stored.size() - 1))
   spec reserved = table
 
   var own = @share_of(number), pairs = List<Pair>()
@@ -541,16 +550,16 @@ simd fn Batch.file(self, number: Int, edit part: Part, stored: Entries) {
   )
 
   (part.near_pairs, part.pair_count) =
-    neighbors.near_pairs(stored, @first_id, pairs, @near_limit else 0)
+    neighbors.near_pairs(stored, @first_position, pairs, @near_limit else 0)
   proof share_is_filed(self, number, share, placements, reserved, part.shard, stored)
   proof if part.is_paired and @near_limit is some(limit) {
-    pairs_are_near(reserved, part, pairs, @first_id, limit, stored)
+    pairs_are_near(reserved, part, pairs, @first_position, limit, stored)
   }
 }
 
 inline fn Batch.place(self, each: Pending, table: Shard) -> shard.Placement {
   depth = if each & pending_deep == 0 { 0 } else { deep_bit }
-  table.place(key_of(each), depth, @first_id + EntryId(each % batch_entries))
+  table.place(key_of(each), depth, @first_position + Position(each % batch_entries))
 }
 
 inline fn Batch.share_of(self, number: Int) -> List<Pending> {
@@ -585,16 +594,18 @@ inline fn Batch.share_of(self, number: Int) -> List<Pending> {
 // Returns every filed entry that's within the limit of the query and isn't skipped, and some
 // others. One may be listed several times. It gives up, and returns none, if the query has more
 // remainders than the budget, or if they lead to more postings than that.
-pub simd fn Index.search(self, query: [Code], limit: Int, budget: Size) -> List<EntryId>? {
+pub simd fn Index.search(self, query: [Code], limit: Int, budget: Size) -> List<Position>? {
   require 0 <= limit <= @max_distance
   proved require @is_consistent()
-  claim if result is some(ids) {
-    every id in ids { id < @filed.size }
+  claim if result is some(positions) {
+    every position in positions { position < @filed.size }
   }
 
-  claim if result is some(ids) {
-    every id in 0..@filed.size {
-      is_among(id, @skipped) or distance.between(query, @filed[id]) > limit or is_among(id, ids)
+  claim if result is some(positions) {
+    every position in 0..@filed.size {
+      is_among(position, @skipped)
+        or distance.between(query, @filed[position]) > limit
+        or is_among(position, positions)
     }
   }
 
@@ -615,73 +626,76 @@ pub simd fn Index.search(self, query: [Code], limit: Int, budget: Size) -> List<
     probes.truncate(deep_start)
   }
 
-  prove every id in 0..@filed.size {
-    is_among(id, @skipped)
-      or distance.between(query, @filed[id]) > limit
-      or @is_probed(probes, deep_start, limit == @max_distance, id)
+  prove every position in 0..@filed.size {
+    is_among(position, @skipped)
+      or distance.between(query, @filed[position]) > limit
+      or @is_probed(probes, deep_start, limit == @max_distance, position)
   } by {
-    near_entry_is_probed(self, query, limit, fewest, listed, listed_start, probes, deep_start, id)
+    near_entry_is_probed(
+      self, query, limit, fewest, listed, listed_start, probes, deep_start, position,
+    )
   }
 
-  @ids_under(probes, deep_start, limit == @max_distance, budget)
+  @positions_under(probes, deep_start, limit == @max_distance, budget)
 }
 
 // Below the largest distance no deep posting matters. At it, a shallow probe needs a deep one.
-inline fn Index.ids_under(
+inline fn Index.positions_under(
   self,
   probes: [Fingerprint],
   deep_start: Size,
   is_largest: Bool,
   budget: Int,
-) -> List<EntryId>? {
+) -> List<Position>? {
   proved require are_valid(@parts, @filed.size)
-  claim if result is some(ids) {
-    every id in ids { id < @filed.size }
+  claim if result is some(positions) {
+    every position in positions { position < @filed.size }
   }
 
-  claim if result is some(ids) {
-    every id: EntryId {
-      if @is_probed(probes, deep_start, is_largest, id) { ids.has(id) }
+  claim if result is some(positions) {
+    every position: Position {
+      if @is_probed(probes, deep_start, is_largest, position) { positions.has(position) }
     }
   }
 
   depth = if is_largest { deep_bit } else { 0 }
-  var ids = List<EntryId>()
-  ids.reserve(256)
+  var positions = List<Position>()
+  positions.reserve(256)
   var spills = List<(Size, Spill)>()
   for probe in probes.first_items(lookahead) { prefetch(@parts, probe) }
   for at, probe in probes {
     invariant every earlier in 0..at {
-      every id: EntryId {
-        if @meets(probes[earlier], earlier >= deep_start, is_largest, id) {
-          ids.has(id) or @is_spilled(spills, id)
+      every position: Position {
+        if @meets(probes[earlier], earlier >= deep_start, is_largest, position) {
+          positions.has(position) or @is_spilled(spills, position)
         }
       }
     }
 
     if probes.get(at + lookahead) is some(later) { prefetch(@parts, later) }
     depth_mask = if is_largest and at >= deep_start { 0 } else { deep_bit }
-    if @parts[shard_of(probe)].shard.search(key_of(probe), depth, depth_mask, edit ids)
+    if @parts[shard_of(probe)].shard.search(key_of(probe), depth, depth_mask, edit positions)
         is some(spill) {
       spills.push((shard_of(probe), spill))
     }
   }
 
-  if ids.size + spills.sum(((_, spill)) => i128(spill.count)) > budget { return none }
-  @search_spills(spills, edit ids)
-  ids
+  if positions.size + spills.sum(((_, spill)) => i128(spill.count)) > budget { return none }
+  @search_spills(spills, edit positions)
+  positions
 }
 
-inline fn Index.search_spills(self, spills: [(Size, Spill)], edit ids: List<EntryId>) {
+inline fn Index.search_spills(self, spills: [(Size, Spill)], edit positions: List<Position>) {
   proved require are_valid(@parts, @filed.size),
     @are_spills(spills),
-    every id in ids { id < @filed.size }
-  claim (old ids).is_prefix_of(ids) and every id in ids { id < @filed.size }
-  claim every id: EntryId {
-    if @is_spilled(spills, id) { ids.has(id) }
+    every position in positions { position < @filed.size }
+  claim (old positions).is_prefix_of(positions)
+    and every position in positions { position < @filed.size }
+  claim every position: Position {
+    if @is_spilled(spills, position) { positions.has(position) }
   }
 
-  for (part, spill) in spills { @parts[part].shard.search_spill(spill, edit ids) }
+  for (part, spill) in spills { @parts[part].shard.search_spill(spill, edit positions) }
 }
 
 fn prefetch(parts: [Part], fingerprint: Fingerprint) {
@@ -727,35 +741,35 @@ pub spec fn Index.is_consistent(self) -> Bool {
 pub spec fn Index.has_sizes(self) -> Bool {
   all = @sequences()
   @is_removed.size == all.size
-    and (every id in @skipped { id < all.size })
-    and (every id in @costly.ids { id < all.size })
-    and (every id in @indexed.ids { id < all.size })
-    and every id in 0..all.size {
-      if @is_removed[id] {
-        is_among(id, @skipped)
-      } else if has_too_many(all[id], @max_distance) {
-        is_among(id, @skipped) and @costly.has(id, all[id].size)
+    and (every position in @skipped { position < all.size })
+    and (every position in @costly.positions { position < all.size })
+    and (every position in @indexed.positions { position < all.size })
+    and every position in 0..all.size {
+      if @is_removed[position] {
+        is_among(position, @skipped)
+      } else if has_too_many(all[position], @max_distance) {
+        is_among(position, @skipped) and @costly.has(position, all[position].size)
       } else {
-        not is_among(id, @skipped) and @indexed.has(id, all[id].size)
+        not is_among(position, @skipped) and @indexed.has(position, all[position].size)
       }
     }
 }
 
 // Whether these are other present, linked entries that are near an entry, with their true
 // distances, and include all such that aren't skipped.
-pub spec fn Index.are_neighbors(self, near: [Hit], stored: Entries, id: Int) -> Bool {
+pub spec fn Index.are_neighbors(self, near: [Hit], stored: Entries, position: Int) -> Bool {
   end = @neighbors.linked_count()
-  0 <= id < stored.size()
+  0 <= position < stored.size()
     and (every hit in near {
-      hit.id < end
-        and hit.id != id
-        and stored.is_present(hit.id)
-        and stored.is_true_hit(hit, stored.sequences[id], @max_distance)
+      hit.position < end
+        and hit.position != position
+        and stored.is_present(hit.position)
+        and stored.is_true_hit(hit, stored.sequences[position], @max_distance)
     })
     and every other in 0..end {
-      other == id
+      other == position
         or is_among(other, @skipped)
-        or stored.is_covered(other, near, stored.sequences[id], @max_distance)
+        or stored.is_covered(other, near, stored.sequences[position], @max_distance)
     }
 }
 

@@ -15,9 +15,10 @@ fn index_of(max_distance: Int, words: [Str]) -> Index {
 
 fn codes_of(word: Str) -> List<Code> { word.bytes.map(letter => Code(letter)) }
 
-fn candidates(index: Index, query: Str, limit: Int) -> List<EntryId> {
-  ids = index.search(codes_of(query), limit, budget: 1 << 20) else panic("the budget is ample")
-  Set.of(ids).keys().sorted()
+fn candidates(index: Index, query: Str, limit: Int) -> List<Position> {
+  positions =
+    index.search(codes_of(query), limit, budget: 1 << 20) else panic("the budget is ample")
+  Set.of(positions).keys().sorted()
 }
 
 test "the candidates are the entries that share a remainder" {
@@ -68,11 +69,11 @@ test "nothing is lost as the buckets are doubled, even several times for one ent
 
 test "an entry is unfiled until its batch is full" {
   var index = Index.new(1), stored = Entries.new()
-  for id in 0..batch_entries {
-    expect index.unfiled == List.filled_by(id, at => EntryId(at))
+  for position in 0..batch_entries {
+    expect index.unfiled == List.filled_by(position, at => Position(at))
     expect candidates(index, "word 0", 1) == []
-    _ = stored.add(stored.query(codes_of("word {id}")), 1)
-    index.add(stored, index.list(codes_of("word {id}")))
+    _ = stored.add(stored.query(codes_of("word {position}")), 1)
+    index.add(stored, index.list(codes_of("word {position}")))
   }
 
   expect index.unfiled == [] and candidates(index, "word 0", 0) == [0]
@@ -89,10 +90,10 @@ test "few entries are unfiled, if they're slow to measure and have hundreds of p
   }
 }
 
-fn neighbors_of(index: Index, id: EntryId, limit: Int) -> List<(Int, Int)>? {
+fn neighbors_of(index: Index, position: Position, limit: Int) -> List<(Int, Int)>? {
   var hits = List<entries.Hit>()
-  if not index.neighbors.list(id, limit, edit hits) { return none }
-  hits.map(hit => (Int(hit.id), Int(hit.distance))).sorted()
+  if not index.neighbors.list(position, limit, edit hits) { return none }
+  hits.map(hit => (Int(hit.position), Int(hit.distance))).sorted()
 }
 
 test "an entry's neighbors are known, unless there are too many or one is too far" {
@@ -102,7 +103,7 @@ test "an entry's neighbors are known, unless there are too many or one is too fa
   expect neighbors_of(index, 0, 2) == [(0, 0)]
   expect neighbors_of(index, 1, 2) == [(1, 0), (2, 1), (3, 2)]
   expect neighbors_of(index, 1, 1) == [(1, 0), (2, 1)]
-  expect neighbors_of(index, each(EntryId(4), 7), 2) is none
+  expect neighbors_of(index, each(Position(4), 7), 2) is none
   expect neighbors_of(index, 8, 2) == [(8, 0), (9, 1)]
   expect neighbors_of(index, 9, 2) == [(8, 1), (9, 0)]
   expect neighbors_of(index_of(3, ["abcd", "axyz"]), 0, 3) is none
@@ -127,7 +128,7 @@ test "a crowded dictionary stops keeping neighbors" {
 // Its pairs are all with itself, so it's the work that's over the budget, and not their number.
 test "neighbors aren't kept once an entry has the same remainders thousands of times" {
   index = index_of(8, ["lonely", "AC".repeat(8) + "A"])
-  expect index.costly.ids.is_empty()
+  expect index.costly.positions.is_empty()
   expect not index.neighbors.is_kept and candidates(index, "lonely", 0) == [0]
 }
 
@@ -135,7 +136,7 @@ test "neighbors aren't kept once an entry has the same remainders thousands of t
 test "an entry is costly just if it has too many remainders, however long it is" {
   long = "abcdefghij".repeat(45)
   index = index_of(2, [long[..446], long[..447], "-".repeat(4000)])
-  expect index.costly.ids == [1] and index.posting_count == 99_682 + 3
+  expect index.costly.positions == [1] and index.posting_count == 99_682 + 3
 }
 
 // Measuring or searching needlessly wouldn't make an answer wrong, so no other test would notice.
@@ -174,9 +175,9 @@ fn Changing.add(edit self, words: [Str]) {
 
 fn Changing.remove(edit self, words: [Str]) {
   for word in words {
-    id = @stored.remove(@stored.query(codes_of(word))) else panic("it's an entry")
-    @index.remove(@stored, id, @index.list(codes_of(word)))
-    relinking.after_removal(@stored, edit @index, id)
+    position = @stored.remove(@stored.query(codes_of(word))) else panic("it's an entry")
+    @index.remove(@stored, position, @index.list(codes_of(word)))
+    relinking.after_removal(@stored, edit @index, position)
   }
 }
 
@@ -197,7 +198,7 @@ test "removed entries, costly or not, no longer make a lookup measure or search"
   var both = Changing { index: Index.new(2) }
   both.add(["status", long, long[..100], long[..500]])
   both.remove([long[..100], long[..500]])
-  expect both.index.costly_near(1000, 2) == [1] and both.index.indexed.ids == [0]
+  expect both.index.costly_near(1000, 2) == [1] and both.index.indexed.positions == [0]
   expect not both.index.has_size_near(each(100, 500), 2)
 }
 
@@ -229,9 +230,9 @@ test "an entry that comes and goes isn't crowded by its earlier selves" {
   var both = Changing { index: Index.new(2) }, rng = random.new(1)
   others = List.filled_by(1300, _ => List.filled_by(8, _ => u8('a' + rng.below(26))).utf8_lossy())
   both.add(others.map(word => word[..]))
-  for id in 1300..1310 {
+  for position in 1300..1310 {
     both.add(["0123456789"])
-    expect neighbors_of(both.index, EntryId(id), 2) == [(id, 0)]
+    expect neighbors_of(both.index, Position(position), 2) == [(position, 0)]
     both.remove(["0123456789"])
   }
 }
@@ -261,8 +262,8 @@ test "neighbors are kept again once a crowd is removed, even of the entries that
   large = 1 + crowd.size
   expect both.index.neighbors.is_kept
   expect neighbors_of(both.index, 0, 2) == [(0, 0), (large, 1), (large + 3, 2)]
-  expect neighbors_of(both.index, EntryId(large), 1) == [(0, 1), (large, 0), (large + 3, 1)]
-  expect neighbors_of(both.index, EntryId(large + 1), 2) == [(large + 1, 0)]
+  expect neighbors_of(both.index, Position(large), 1) == [(0, 1), (large, 0), (large + 3, 1)]
+  expect neighbors_of(both.index, Position(large + 1), 2) == [(large + 1, 0)]
 }
 
 // Their pairs are slow to measure, so a small crowd of them is over the budget.
@@ -300,7 +301,7 @@ test "neighbors aren't kept again while most of the crowd is there" {
   }
 }
 
-// Entries that take up ids, and have few postings or none.
+// Entries that take up positions, and have few postings or none.
 type Slight = costly | tiny | same_word_gone | other_words_gone
 type Count = Int where 0 <= it <= 1500
 type Past = List<(Slight, Count)> where it.size <= 2
@@ -308,12 +309,12 @@ type Past = List<(Slight, Count)> where it.size <= 2
 fn Changing.live_through(edit self, past: Past) {
   for (kind, count) in past {
     for _ in 0..count {
-      id = @stored.size()
+      position = @stored.size()
       word: Text = match kind {
-        :costly => "{"abcdefghij".repeat(45)}{id}"
-        :tiny => "{Char(u8('a' + id % 26))}{id / 26}"
+        :costly => "{"abcdefghij".repeat(45)}{position}"
+        :tiny => "{Char(u8('a' + position % 26))}{position / 26}"
         :same_word_gone => "test"
-        :other_words_gone => "{id}"
+        :other_words_gone => "{position}"
       }
 
       @add([word])
@@ -362,15 +363,16 @@ fn Changing.change(edit self, change: Change, stem: Str, edit present: List<Text
 
 // An entry's lookup needs a search just if it has over two neighbors, or one that's 3 edits away.
 fn Changing.expect_neighbors(self, present: [Text]) {
-  ids = present.map(word => @stored.id_of(@stored.query(codes_of(word))) else panic("it's there"))
+  positions =
+    present.map(word => @stored.position_of(@stored.query(codes_of(word))) else panic("it's there"))
   for at, word in present {
     near = List
       .filled_by(present.size, other => {
-        (Int(ids[other]), model.distance(word.bytes, present[other].bytes))
+        (Int(positions[other]), model.distance(word.bytes, present[other].bytes))
       })
       .filter(each => each.1 <= @index.max_distance)
 
-    known = neighbors_of(@index, ids[at], @index.max_distance)
+    known = neighbors_of(@index, positions[at], @index.max_distance)
     if near.size <= 3 and near.all(each => each.1 <= 2) {
       expect known == near
     } else {

@@ -11,7 +11,7 @@ import ./entries { Entries, Hit, is_among }
 import ./limits
 import ./packed { Pattern, Window }
 import ./remainders { Code }
-import ./shard { EntryId, Pair }
+import ./shard { Pair, Position }
 
 // Neighbors aren't kept if the largest distance is over this. Nearly every pair would be near, and
 // measuring one takes time in proportion to the square of that distance.
@@ -25,7 +25,7 @@ pub data NearPair { pair: Pair, distance: u32 }
 
 const unknown: u32 = packed.far
 
-// A neighbor's id times 4 plus its distance, or 0 for none.
+// A neighbor's position times 4 plus its distance, or 0 for none.
 type Link = u32
 
 // In place of the links of an entry that has too many, or one that doesn't fit in a Link.
@@ -41,7 +41,7 @@ pub type Neighbors {
 
   // How many more neighbors a crowded entry can lose and surely still have too many. Without this,
   // each removal from a crowd would search for every other member's.
-  surpluses: Map<EntryId, Size> = Map(),
+  surpluses: Map<Position, Size> = Map(),
 
   // The pairs that have been met, less those that removals have given back.
   pair_count: Int = 0,
@@ -55,15 +55,16 @@ pub fn Neighbors.new(is_kept: Bool) -> Neighbors {
 
 pub fn Neighbors.linked_count(self) -> Size { @links.size }
 
-pub fn Neighbors.prefetch(self, id: EntryId) { @links.prefetch(id) }
+pub fn Neighbors.prefetch(self, position: Position) { @links.prefetch(position) }
 
 // Adds to `hits` an entry and the filed ones within the limit of it, or returns false if it can't.
-pub inline fn Neighbors.list(self, id: EntryId, limit: Int, edit hits: List<Hit>) -> Bool {
-  claim result == @knows(id) and hits == old hits + if result { @hits_of(id, limit) } else { [] }
+pub inline fn Neighbors.list(self, position: Position, limit: Int, edit hits: List<Hit>) -> Bool {
+  claim result == @knows(position)
+    and hits == old hits + if result { @hits_of(position, limit) } else { [] }
 
-  links = @links.get(id) else return false
+  links = @links.get(position) else return false
   if links == crowded or not @is_kept { return false }
-  hits.push(Hit { id, distance: 0 })
+  hits.push(Hit { position, distance: 0 })
   for link in links {
     if link != 0 and link % 4 <= limit { hits.push(hit_of(link)) }
   }
@@ -71,7 +72,7 @@ pub inline fn Neighbors.list(self, id: EntryId, limit: Int, edit hits: List<Hit>
   true
 }
 
-inline fn hit_of(link: Link) -> Hit { Hit { id: link / 4, distance: link % 4 } }
+inline fn hit_of(link: Link) -> Hit { Hit { position: link / 4, distance: link % 4 } }
 
 // How many pairs are worth meeting in an index that has this many postings.
 pub fn pair_budget(posting_count: Size) -> Size { 50_000 + posting_count / 4 }
@@ -99,22 +100,22 @@ pub fn Neighbors.start_batch(
 // Links the oldest entry that isn't linked, given the entries that are near it.
 pub fn Neighbors.link_next(edit self, near: [Hit], filed: ProofOnly<List<List<Code>>>) {
   spec next = old @links.size
-  proved require @has_true_links(filed), next < filed.size, next <= EntryId.max_value()
+  proved require @has_true_links(filed), next < filed.size, next <= Position.max_value()
   proved require every hit in near {
-    hit.id >= next or 0 < hit.distance == distance.between(filed[next], filed[hit.id])
+    hit.position >= next or 0 < hit.distance == distance.between(filed[next], filed[hit.position])
   }
 
   claim @has_true_links(filed) and @keeps_links(old self) and @is_kept == old @is_kept
   claim @links.size == next + 1
-    and every hit in near { hit.id >= next or @are_linked(next, hit.id) }
+    and every hit in near { hit.position >= next or @are_linked(next, hit.position) }
 
-  id = EntryId(@links.size)
+  position = Position(@links.size)
   @links.push([0, 0])
   for hit in near {
-    if hit.id >= id { continue }
-    proof distance.is_symmetric(filed[id], filed[hit.id])
-    @link(id, hit.id, min(hit.distance, unknown), filed)
-    @link(hit.id, id, min(hit.distance, unknown), filed)
+    if hit.position >= position { continue }
+    proof distance.is_symmetric(filed[position], filed[hit.position])
+    @link(position, hit.position, min(hit.distance, unknown), filed)
+    @link(hit.position, position, min(hit.distance, unknown), filed)
   }
 }
 
@@ -138,15 +139,19 @@ pub fn Neighbors.give_back(edit self, pair_count: Size) {
 }
 
 // Returns an entry's neighbors, or none if it's crowded.
-pub fn Neighbors.linked_to(self, id: EntryId, filed: ProofOnly<List<List<Code>>>) -> List<Hit>? {
-  proved require @has_true_links(filed), id < @links.size
+pub fn Neighbors.linked_to(
+  self,
+  position: Position,
+  filed: ProofOnly<List<List<Code>>>,
+) -> List<Hit>? {
+  proved require @has_true_links(filed), position < @links.size
   claim if result is some(near) {
-    every hit in near { hit.id < @links.size }
+    every hit in near { hit.position < @links.size }
   }
 
-  if @links[id] == crowded { return none }
+  if @links[position] == crowded { return none }
   var near = List<Hit>()
-  for link in @links[id] {
+  for link in @links[position] {
     if link != 0 { near.push(hit_of(link)) }
   }
 
@@ -157,39 +162,48 @@ pub fn Neighbors.linked_to(self, id: EntryId, filed: ProofOnly<List<List<Code>>>
 // have few enough neighbors to be relinked.
 pub fn Neighbors.unlink(
   edit self,
-  id: EntryId,
-  removed: EntryId,
+  position: Position,
+  removed: Position,
   filed: ProofOnly<List<List<Code>>>,
 ) -> Bool {
-  proved require @has_true_links(filed), id < @links.size
+  proved require @has_true_links(filed), position < @links.size
   claim @has_true_links(filed) and @only_unlinks(old self, removed)
 
-  if @links[id] != crowded {
-    for edit link in @links[id] {
+  if @links[position] != crowded {
+    for edit link in @links[position] {
       if link / 4 == removed { link = 0 }
     }
 
     return false
   }
 
-  edit surplus = @surpluses.get(id) else return true
+  edit surplus = @surpluses.get(position) else return true
   if surplus == 0 { return true }
   surplus -= 1
   false
 }
 
 // Replaces an entry's links, given all its neighbors.
-pub fn Neighbors.relink(edit self, id: EntryId, near: [Hit], filed: ProofOnly<List<List<Code>>>) {
-  proved require @has_true_links(filed), id < @links.size
+pub fn Neighbors.relink(
+  edit self,
+  position: Position,
+  near: [Hit],
+  filed: ProofOnly<List<List<Code>>>,
+) {
+  proved require @has_true_links(filed), position < @links.size
   proved require every hit in near {
-    hit.id < @links.size and 0 < hit.distance == distance.between(filed[id], filed[hit.id])
+    hit.position < @links.size
+      and 0 < hit.distance == distance.between(filed[position], filed[hit.position])
   }
 
-  claim @has_true_links(filed) and @only_relinks(old self, id, near)
+  claim @has_true_links(filed) and @only_relinks(old self, position, near)
 
-  @links[id] = [0, 0]
-  for hit in near { @link(id, hit.id, min(hit.distance, unknown), filed) }
-  if near.size > 3 { @surpluses[id] = near.size - 3 }
+  @links[position] = [0, 0]
+  for hit in near {
+    @link(position, hit.position, min(hit.distance, unknown), filed)
+  }
+
+  if near.size > 3 { @surpluses[position] = near.size - 3 }
 }
 
 pub fn Neighbors.add(edit self, near_pairs: [NearPair], stored: Entries) {
@@ -227,8 +241,8 @@ pub fn Neighbors.add(edit self, near_pairs: [NearPair], stored: Entries) {
 
 inline fn Neighbors.link(
   edit self,
-  from: EntryId,
-  to: EntryId,
+  from: Position,
+  to: Position,
   edits: u32,
   filed: ProofOnly<List<List<Code>>>,
 ) {
@@ -241,7 +255,7 @@ inline fn Neighbors.link(
   link(edit @links[from], to, edits)
 }
 
-fn link(edit links: [Link; 2], to: EntryId, distance: u32) {
+fn link(edit links: [Link; 2], to: Position, distance: u32) {
   new = Link.of(4 * Int(to) + distance) else unknown
   if distance == unknown or new == unknown {
     links = crowded
@@ -255,21 +269,22 @@ fn link(edit links: [Link; 2], to: EntryId, distance: u32) {
 }
 
 // Returns the pairs that are within the limit, and how much of the budget they all took. Their new
-// entries have ids from `first_id` on.
+// entries have positions from `first_position` on.
 pub simd fn near_pairs(
   stored: Entries,
-  first_id: EntryId,
+  first_position: Position,
   pairs: [Pair],
   limit: Int,
 ) -> (List<NearPair>, Size) {
-  proved require limit >= 0, first_id <= stored.size()
-  proved require every pair in pairs { is_pair(pair, first_id, stored) }
+  proved require limit >= 0, first_position <= stored.size()
+  proved require every pair in pairs { is_pair(pair, first_position, stored) }
   claim every found in result.0 { found.is_true(stored.sequences) }
   claim every pair in pairs { is_kept_if_near(pair, result.0, stored, limit) }
 
   var near = List<NearPair>()
   if pairs.is_empty() { return (near, 0) }
-  patterns = List.filled_by(stored.size() - first_id, at => pattern_of(stored, first_id + at))
+  patterns =
+    List.filled_by(stored.size() - first_position, at => pattern_of(stored, first_position + at))
   var undecided = Set<Pair>()
   for start in 0..pairs.size by packed.lanes {
     invariant every found in near { found.is_true(stored.sequences) }
@@ -279,7 +294,7 @@ pub simd fn near_pairs(
     }
 
     group = pairs[start..].first_items(packed.lanes)
-    edits = measure(stored, first_id, patterns, group)
+    edits = measure(stored, first_position, patterns, group)
     collect(stored, group, edits, limit, edit near, edit undecided)
     prove every at in start..start + group.size { pairs[at] == group[at - start] }
   }
@@ -304,33 +319,35 @@ fn decide(stored: Entries, pairs: Set<Pair>, limit: Int, edit near: List<NearPai
   }
 }
 
-inline fn pattern_of(stored: Entries, id: Int) -> Pattern {
-  proved require 0 <= id < stored.size()
-  claim stored.is_long(id) or result.is_for(stored.sequences[id])
+inline fn pattern_of(stored: Entries, position: Int) -> Pattern {
+  proved require 0 <= position < stored.size()
+  claim stored.is_long(position) or result.is_for(stored.sequences[position])
 
-  Pattern.new(Window.of_packed(stored.bytes(id)))
+  Pattern.new(Window.of_packed(stored.bytes(position)))
 }
 
-// Measures a few pairs, given a pattern for each entry from `first_id` on.
+// Measures a few pairs, given a pattern for each entry from `first_position` on.
 inline fn measure(
   stored: Entries,
-  first_id: EntryId,
+  first_position: Position,
   patterns: [Pattern],
   group: [Pair],
 ) -> packed.Row {
   // An importer's check can't prove the closure's index from the `proved require` lines alone.
-  require group.all(pair => first_id <= pair.new < first_id + patterns.size)
-  proved require group.size <= packed.lanes, every pair in group { is_pair(pair, first_id, stored) }
-  proved require patterns.size == stored.size() - first_id
+  require group.all(pair => first_position <= pair.new < first_position + patterns.size)
+  proved require group.size <= packed.lanes,
+    every pair in group { is_pair(pair, first_position, stored) }
+  proved require patterns.size == stored.size() - first_position
   proved require every at in 0..patterns.size {
-    stored.is_long(first_id + at) or patterns[at].is_for(stored.sequences[first_id + at])
+    stored.is_long(first_position + at)
+      or patterns[at].is_for(stored.sequences[first_position + at])
   }
 
   claim every lane in 0..group.size { is_estimate(result[lane], group[lane], stored) }
 
   var edits = packed.pair_distances(
     group.size,
-    lane => patterns[group[lane].new - first_id],
+    lane => patterns[group[lane].new - first_position],
     lane => stored.bytes(group[lane].other),
   )
 
@@ -340,7 +357,7 @@ inline fn measure(
     pair = group[lane]
     entries.lane_is_estimate(
       stored,
-      patterns[pair.new - first_id],
+      patterns[pair.new - first_position],
       stored.sequences[pair.new],
       pair.other,
     )
@@ -397,8 +414,10 @@ inline fn collect(
 
 // The claims above, and the index's, are written in terms of these definitions.
 
-pub spec fn is_pair(pair: Pair, first_id: Int, stored: Entries) -> Bool {
-  first_id <= pair.new < stored.size() and pair.other < stored.size() and pair.other != pair.new
+pub spec fn is_pair(pair: Pair, first_position: Int, stored: Entries) -> Bool {
+  first_position <= pair.new < stored.size()
+    and pair.other < stored.size()
+    and pair.other != pair.new
 }
 
 spec fn is_estimate(edits: u32, pair: Pair, stored: Entries) -> Bool {
@@ -422,10 +441,10 @@ pub spec fn is_kept_if_near(pair: Pair, near: [NearPair], stored: Entries, limit
 }
 
 // Whether a lookup of an entry that has these links would either list this neighbor, or search.
-spec fn leads_to(links: [Link; 2], id: Int) -> Bool {
+spec fn leads_to(links: [Link; 2], position: Int) -> Bool {
   links == crowded
-    or (links[0] != 0 and links[0] / 4 == id)
-    or (links[1] != 0 and links[1] / 4 == id)
+    or (links[0] != 0 and links[0] / 4 == position)
+    or (links[1] != 0 and links[1] / 4 == position)
 }
 
 pub spec fn Neighbors.are_linked(self, a: Int, b: Int) -> Bool {
@@ -450,19 +469,19 @@ pub spec fn Neighbors.keeps_links(self, before: Neighbors) -> Bool {
 pub spec fn Neighbors.has_same_links(self, before: Neighbors) -> Bool { @links == before.links }
 
 // Whether the only links that it has lost led to this entry.
-pub spec fn Neighbors.only_unlinks(self, before: Neighbors, id: Int) -> Bool {
+pub spec fn Neighbors.only_unlinks(self, before: Neighbors, position: Int) -> Bool {
   @is_kept == before.is_kept and @links.size == before.links.size and every a in 0..@links.size {
     every b in 0..@links.size {
-      b == id or not leads_to(before.links[a], b) or leads_to(@links[a], b)
+      b == position or not leads_to(before.links[a], b) or leads_to(@links[a], b)
     }
   }
 }
 
 // Whether one entry's links lead to all of these, and the others' are as they were.
-pub spec fn Neighbors.only_relinks(self, before: Neighbors, id: Int, near: [Hit]) -> Bool {
+pub spec fn Neighbors.only_relinks(self, before: Neighbors, position: Int, near: [Hit]) -> Bool {
   @is_kept == before.is_kept and @links.size == before.links.size and every a in 0..@links.size {
-    if a == id {
-      every hit in near { leads_to(@links[a], hit.id) }
+    if a == position {
+      every hit in near { leads_to(@links[a], hit.position) }
     } else {
       @links[a] == before.links[a]
     }
@@ -473,20 +492,21 @@ pub spec fn Neighbors.only_relinks(self, before: Neighbors, id: Int, near: [Hit]
 pub spec fn Neighbors.has_grown(self, before: Neighbors, entry_count: Int) -> Bool {
   before.links.is_prefix_of(@links)
     and @links.size == max(entry_count, before.links.size)
-    and every id in before.links.size..@links.size { @links[id] == [0, 0] }
+    and every position in before.links.size..@links.size { @links[position] == [0, 0] }
 }
 
-spec fn Neighbors.is_true_link(self, link: Link, id: Int, filed: [List<Code>]) -> Bool {
+spec fn Neighbors.is_true_link(self, link: Link, position: Int, filed: [List<Code>]) -> Bool {
   link == 0
-    or (0 <= id < filed.size
+    or (0 <= position < filed.size
       and link / 4 < @links.size <= filed.size
-      and link % 4 == distance.between(filed[id], filed[link / 4]) < unknown)
+      and link % 4 == distance.between(filed[position], filed[link / 4]) < unknown)
 }
 
 pub spec fn Neighbors.has_true_links(self, filed: [List<Code>]) -> Bool {
-  @links.size <= filed.size and every id in 0..@links.size {
-    @links[id] == crowded
-      or (@is_true_link(@links[id][0], id, filed) and @is_true_link(@links[id][1], id, filed))
+  @links.size <= filed.size and every position in 0..@links.size {
+    @links[position] == crowded
+      or (@is_true_link(@links[position][0], position, filed)
+        and @is_true_link(@links[position][1], position, filed))
   }
 }
 
@@ -494,7 +514,7 @@ pub spec fn Neighbors.has_true_links(self, filed: [List<Code>]) -> Bool {
 pub spec fn Neighbors.are_of(
   self,
   filed: [List<Code>],
-  skipped: [EntryId],
+  skipped: [Position],
   max_distance: Int,
 ) -> Bool {
   opaque
@@ -515,14 +535,16 @@ pub spec fn Neighbors.are_of(
     }
 }
 
-pub spec fn Neighbors.knows(self, id: EntryId) -> Bool {
-  @is_kept and id < @links.size and @links[id] != crowded
+pub spec fn Neighbors.knows(self, position: Position) -> Bool {
+  @is_kept and position < @links.size and @links[position] != crowded
 }
 
-pub spec fn Neighbors.hits_of(self, id: EntryId, limit: Int) -> [Hit] {
-  require @knows(id)
+pub spec fn Neighbors.hits_of(self, position: Position, limit: Int) -> [Hit] {
+  require @knows(position)
 
-  [Hit { id, distance: 0 }] + hit_within(@links[id][0], limit) + hit_within(@links[id][1], limit)
+  [Hit { position, distance: 0 }]
+    + hit_within(@links[position][0], limit)
+    + hit_within(@links[position][1], limit)
 }
 
 spec fn hit_within(link: Link, limit: Int) -> [Hit] {
@@ -534,29 +556,30 @@ spec fn hit_within(link: Link, limit: Int) -> [Hit] {
 pub proof fn lists_truly(
   known: Neighbors,
   filed: [List<Code>],
-  skipped: [EntryId],
+  skipped: [Position],
   max_distance: Int,
-  id: EntryId,
+  position: Position,
   limit: Int,
 ) {
   require known.is_kept,
     known.are_of(filed, skipped, max_distance),
-    known.knows(id),
+    known.knows(position),
     0 <= limit <= max_distance
-  claim id < filed.size and every hit in known.hits_of(id, limit) {
-    hit.id < filed.size and hit.distance == distance.between(filed[id], filed[hit.id]) <= limit
+  claim position < filed.size and every hit in known.hits_of(position, limit) {
+    hit.position < filed.size
+      and hit.distance == distance.between(filed[position], filed[hit.position]) <= limit
   }
 
   claim every other in 0..filed.size {
-    is_among(id, skipped)
+    is_among(position, skipped)
       or is_among(other, skipped)
-      or distance.between(filed[id], filed[other]) > limit
-      or any hit in known.hits_of(id, limit) { hit.id == other }
+      or distance.between(filed[position], filed[other]) > limit
+      or any hit in known.hits_of(position, limit) { hit.position == other }
   } by {
-    distance.is_symmetric(filed[id], filed[other])
+    distance.is_symmetric(filed[position], filed[other])
   }
 
-  distance.is_zero_if_equal(filed[id], filed[id])
+  distance.is_zero_if_equal(filed[position], filed[position])
 }
 
 pub proof fn growing_keeps_links(
@@ -573,25 +596,26 @@ pub proof fn relinking_keeps_links(
   before: Neighbors,
   after: Neighbors,
   filed: [List<Code>],
-  skipped: [EntryId],
+  skipped: [Position],
   max_distance: Int,
-  id: Int,
+  position: Int,
   near: [Hit],
 ) {
-  require before.are_of(filed, skipped, max_distance), 0 <= id < before.links.size
-  require after.has_true_links(filed), after.only_relinks(before, id, near)
+  require before.are_of(filed, skipped, max_distance), 0 <= position < before.links.size
+  require after.has_true_links(filed), after.only_relinks(before, position, near)
   require every other in 0..before.links.size {
-    other == id
+    other == position
       or is_among(other, skipped)
-      or distance.between(filed[id], filed[other]) > max_distance
-      or any hit in near { hit.id == other }
+      or distance.between(filed[position], filed[other]) > max_distance
+      or any hit in near { hit.position == other }
   }
 
   claim after.are_of(filed, skipped, max_distance)
 
   prove every other in 0..before.links.size {
-    distance.between(filed[id], filed[other]) == distance.between(filed[other], filed[id])
+    distance.between(filed[position], filed[other])
+      == distance.between(filed[other], filed[position])
   } by {
-    distance.is_symmetric(filed[id], filed[other])
+    distance.is_symmetric(filed[position], filed[other])
   }
 }

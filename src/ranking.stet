@@ -4,13 +4,14 @@ part proofs/ranking
 
 import sorted/numbers
 import ./entries { Entries, Hit }
-import ./shard { EntryId }
+import ./shard { Position }
 
-// From its lowest bit up, a sort key has the id, the frequency and, from this bit, the distance.
+// From its lowest bit up, a sort key has the position, the frequency and, from this bit, the
+// distance.
 const frequency_end = 61
 const frequency_mask: u64 = (1 << frequency_end) - 1
 
-type IdBits = Int where 0 <= it <= frequency_end
+type PositionBits = Int where 0 <= it <= frequency_end
 
 // Removes repeats, and puts nearer hits first, then more frequent ones, then earlier ones.
 pub fn rank(edit hits: List<Hit>, stored: Entries) {
@@ -21,44 +22,49 @@ pub fn rank(edit hits: List<Hit>, stored: Entries) {
 
   // Sorting is several times quicker if the three numbers fit in one, with the frequency inverted.
   // Whether they did is only known afterward, and if not, the keys are thrown away.
-  id_bits = IdBits(u64(stored.size()).bit_width())
+  position_bits = PositionBits(u64(stored.size()).bit_width())
   var keys = List<u64>(), frequencies: u64 = 0, distances: u32 = 0
   keys.reserve(hits.size)
   for done, hit in hits {
     invariant keys.size == done
     invariant every at in 0..done {
-      keys[at] == key_of(hits[at], u64(stored.frequency(hits[at].id)), id_bits)
+      keys[at] == key_of(hits[at], u64(stored.frequency(hits[at].position)), position_bits)
     }
 
     invariant every at in 0..done {
-      stored.frequency(hits[at].id) <= frequencies and hits[at].distance <= distances
+      stored.frequency(hits[at].position) <= frequencies and hits[at].distance <= distances
     }
 
-    frequency = u64(stored.frequency(hit.id))
+    frequency = u64(stored.frequency(hit.position))
     frequencies |= frequency
     distances |= hit.distance
-    keys.push(key_of(hit, frequency, id_bits))
+    keys.push(key_of(hit, frequency, position_bits))
   }
 
   if u64(distances).bit_width() > 64 - frequency_end
-      or id_bits + frequencies.bit_width() > frequency_end {
+      or position_bits + frequencies.bit_width() > frequency_end {
     return sort_by_fields(edit hits, stored)
   }
 
-  proof keys_stand_for_hits(keys, hits, id_bits, stored)
-  sort_by_keys(edit hits, edit keys, id_bits, stored)
+  proof keys_stand_for_hits(keys, hits, position_bits, stored)
+  sort_by_keys(edit hits, edit keys, position_bits, stored)
 }
 
 fn sort_by_fields(edit hits: List<Hit>, stored: Entries) {
   proved require are_stored(hits, stored)
   claim has_same_hits(hits, old hits) and is_ranked(hits, stored)
 
-  hits.sort_by(hit => (hit.distance, -stored.frequency(hit.id), hit.id))
+  hits.sort_by(hit => (hit.distance, -stored.frequency(hit.position), hit.position))
   hits.dedup()
 }
 
-inline fn sort_by_keys(edit hits: List<Hit>, edit keys: [u64], id_bits: IdBits, stored: Entries) {
-  proved require hits.size > 0, are_keys(keys, hits, id_bits, stored)
+inline fn sort_by_keys(
+  edit hits: List<Hit>,
+  edit keys: [u64],
+  position_bits: PositionBits,
+  stored: Entries,
+) {
+  proved require hits.size > 0, are_keys(keys, hits, position_bits, stored)
   claim has_same_hits(hits, old hits) and is_ranked(hits, stored)
 
   numbers.sort_u64s(edit keys)
@@ -68,13 +74,15 @@ inline fn sort_by_keys(edit hits: List<Hit>, edit keys: [u64], id_bits: IdBits, 
     invariant if done == 0 {
       previous != keys[0]
     } else {
-      count > 0 and previous == keys[done - 1] and hits[count - 1] == hit_of(previous, id_bits)
+      count > 0
+        and previous == keys[done - 1]
+        and hits[count - 1] == hit_of(previous, position_bits)
     }
 
     invariant every at in 0..count { (old hits).has(hits[at]) }
-    invariant every at in 0..done { hits[..count].has(hit_of(keys[at], id_bits)) }
+    invariant every at in 0..done { hits[..count].has(hit_of(keys[at], position_bits)) }
 
-    hits[count] = hit_of(key, id_bits)
+    hits[count] = hit_of(key, position_bits)
     count += Int(key != previous)
     previous = key
   }
@@ -82,18 +90,23 @@ inline fn sort_by_keys(edit hits: List<Hit>, edit keys: [u64], id_bits: IdBits, 
   hits.truncate(count)
 }
 
-inline fn key_of(hit: Hit, frequency: u64, id_bits: IdBits) -> u64 {
-  (u64(hit.distance) <<% frequency_end) | ((~frequency <<% id_bits) & frequency_mask) | hit.id
+inline fn key_of(hit: Hit, frequency: u64, position_bits: PositionBits) -> u64 {
+  (u64(hit.distance) <<% frequency_end)
+    | ((~frequency <<% position_bits) & frequency_mask)
+    | hit.position
 }
 
-inline fn hit_of(key: u64, id_bits: IdBits) -> Hit {
-  Hit { id: u32.wrap(key & ((u64(1) << id_bits) - 1)), distance: u32(key >> frequency_end) }
+inline fn hit_of(key: u64, position_bits: PositionBits) -> Hit {
+  Hit {
+    position: u32.wrap(key & ((u64(1) << position_bits) - 1)),
+    distance: u32(key >> frequency_end),
+  }
 }
 
 // The claims above are written in terms of these definitions.
 
 pub spec fn are_stored(hits: [Hit], stored: Entries) -> Bool {
-  every hit in hits { hit.id < stored.size() }
+  every hit in hits { hit.position < stored.size() }
 }
 
 pub spec fn has_same_hits(a: [Hit], b: [Hit]) -> Bool {
@@ -105,11 +118,11 @@ pub spec fn is_ranked(hits: [Hit], stored: Entries) -> Bool {
 }
 
 pub spec fn comes_before(a: Hit, b: Hit, stored: Entries) -> Bool {
-  if a.id >= stored.size() or b.id >= stored.size() { return false }
+  if a.position >= stored.size() or b.position >= stored.size() { return false }
   if a.distance != b.distance { return a.distance < b.distance }
-  if stored.frequency(a.id) != stored.frequency(b.id) {
-    return stored.frequency(a.id) > stored.frequency(b.id)
+  if stored.frequency(a.position) != stored.frequency(b.position) {
+    return stored.frequency(a.position) > stored.frequency(b.position)
   }
 
-  a.id < b.id
+  a.position < b.position
 }

@@ -8,9 +8,13 @@ test "hits are in order and distinct, whatever the sizes of their numbers" {
   }
 
   distances = [1, far, 1, 1, 0, 1]
-  var hits = [5, 0, 1, 2, 5, 3, 4, 1].map(id => Hit { id: EntryId(id), distance: distances[id] })
+  var hits = [5, 0, 1, 2, 5, 3, 4, 1].map(position => Hit {
+    position: Position(position),
+    distance: distances[position],
+  })
+
   rank(edit hits, stored)
-  expect hits.map(hit => Int(hit.id))
+  expect hits.map(hit => Int(hit.position))
     == if high > 1 { [4, 2, 5, 3, 0, 1] } else { [4, 2, 5, 0, 3, 1] }
-  expect hits.all(hit => hit.distance == distances[hit.id])
+  expect hits.all(hit => hit.distance == distances[hit.position])
 }

@@ -5,7 +5,7 @@
 
 import ./entries { Entries }
 import ./index { Index }
-import ./shard { EntryId }
+import ./shard { Position }
 
 // Keeps a small dictionary from being rebuilt after every few removals.
 const spare_bytes = 1 << 19
@@ -16,7 +16,7 @@ pub fn is_due(stored: Entries, filed: Index) -> Bool {
 }
 
 // Drops the removed entries, and returns the positions that the others had.
-pub fn rebuild(edit stored: Entries, edit filed: Index) -> List<EntryId> {
+pub fn rebuild(edit stored: Entries, edit filed: Index) -> List<Position> {
   claim (old stored).are_the_present(result) and result.size == (old stored).present_count()
   claim has_copied(stored, old stored, result)
   claim filed.is_up_to_date(stored) and filed.max_distance == old filed.max_distance
@@ -25,12 +25,12 @@ pub fn rebuild(edit stored: Entries, edit filed: Index) -> List<EntryId> {
   filed = Index.new(filed.max_distance)
   before = replace(edit stored, Entries.new())
   kept = before.present()
-  for done, id in kept {
+  for done, position in kept {
     invariant has_copied(stored, before, kept[..done])
     invariant filed.is_up_to_date(stored) and filed.max_distance == old filed.max_distance
 
-    sequence = stored.query(before.codes(id))
-    _ = stored.add(sequence, before.frequency(id))
+    sequence = stored.query(before.codes(position))
+    _ = stored.add(sequence, before.frequency(position))
     filed.add(stored, filed.list(sequence.codes))
   }
 
@@ -38,7 +38,7 @@ pub fn rebuild(edit stored: Entries, edit filed: Index) -> List<EntryId> {
 }
 
 // Whether the stored entries are all present, and are just those that had these positions.
-pub spec fn has_copied(stored: Entries, before: Entries, positions: [EntryId]) -> Bool {
+pub spec fn has_copied(stored: Entries, before: Entries, positions: [Position]) -> Bool {
   stored.size() == positions.size and stored.removed_count == 0 and every at in 0..positions.size {
     positions[at] < before.size()
       and not stored.is_removed[at]

@@ -2,11 +2,11 @@
 
 import ./entries { is_among }
 import ./limits
-import ./shard { EntryId, is_marked }
+import ./shard { Position, is_marked }
 
 pub type Roster {
   // The removed ones are only swept out once they're a quarter of the list.
-  pub readonly ids: List<EntryId> = [],
+  pub readonly positions: List<Position> = [],
   stale_count: Size = 0,
 
   // How many present entries have each size, so that the range can narrow again.
@@ -17,13 +17,15 @@ pub type Roster {
   // The present entries, for proofs.
   members: ProofOnly<List<Member>> = proof_only([]),
 }
-  claim every member in @members { @ids.has(member.id) and @shortest <= member.size <= @longest }
+  claim every member in @members {
+    @positions.has(member.position) and @shortest <= member.size <= @longest
+  }
   claim every size: Size { count_of(size, @members) <= (@counts.get(size) else 0) }
 
-data Member { id: EntryId, size: Size }
+data Member { position: Position, size: Size }
 
 pub fn Roster.new() -> Roster {
-  claim result.ids.is_empty()
+  claim result.positions.is_empty()
 
   Roster {}
 }
@@ -34,11 +36,13 @@ pub fn Roster.has_size_near(self, size: Size, limit: Int) -> Bool {
   size - @longest <= limit and @shortest - size <= limit
 }
 
-pub fn Roster.add(edit self, id: EntryId, size: Size) {
-  claim @has(id, size) and @keeps_members(old self, []) and @ids == old @ids + [id]
+pub fn Roster.add(edit self, position: Position, size: Size) {
+  claim @has(position, size)
+    and @keeps_members(old self, [])
+    and @positions == old @positions + [position]
 
-  @ids.push(id)
-  @members = proof_only(@members + [Member { id, size }])
+  @positions.push(position)
+  @members = proof_only(@members + [Member { position, size }])
   edit count = @counts.get_or_insert(size, 0)
   count = count.checked_add(1) else limits.too_large()
   @shortest = min(@shortest, size)
@@ -46,25 +50,26 @@ pub fn Roster.add(edit self, id: EntryId, size: Size) {
 }
 
 // Takes account of an entry that has just been removed.
-pub fn Roster.remove(edit self, id: EntryId, size: Size, is_removed: [Bool]) {
-  proved require @has(id, size),
-    is_marked(id, is_removed),
-    every each in @ids { each < is_removed.size }
-  claim @keeps_members(old self, is_removed) and every each in @ids { (old @ids).has(each) }
+pub fn Roster.remove(edit self, position: Position, size: Size, is_removed: [Bool]) {
+  proved require @has(position, size),
+    is_marked(position, is_removed),
+    every each in @positions { each < is_removed.size }
+  claim @keeps_members(old self, is_removed)
+    and every each in @positions { (old @positions).has(each) }
 
   prove every other: Size {
     count_of(other, present_of(@members, is_removed)) + Int(other == size)
       <= count_of(other, @members)
   } by {
-    counts_fall(@members, is_removed, Member { id, size }, other)
+    counts_fall(@members, is_removed, Member { position, size }, other)
   }
 
   @members = proof_only(present_of(@members, is_removed))
-  if @stale_count < @ids.size / 4 {
+  if @stale_count < @positions.size / 4 {
     @stale_count += 1
   } else {
     @stale_count = 0
-    @ids.retain(each => not is_removed[each])
+    @positions.retain(each => not is_removed[each])
   }
 
   if @counts.get(size) is some(count) and count > 1 {
@@ -83,19 +88,21 @@ pub fn Roster.remove(edit self, id: EntryId, size: Size, is_removed: [Bool]) {
 
 // The claims above, and the index's, are written in terms of these definitions.
 
-pub spec fn Roster.has(self, id: Int, size: Int) -> Bool {
+pub spec fn Roster.has(self, position: Int, size: Int) -> Bool {
   opaque
 
-  claim if result { @shortest <= size <= @longest and is_among(id, @ids) }
+  claim if result {
+    @shortest <= size <= @longest and is_among(position, @positions)
+  }
 
-  any member in @members { member.id == id and member.size == size }
+  any member in @members { member.position == position and member.size == size }
 }
 
 // Whether it has all that it had, apart from removed entries.
 pub spec fn Roster.keeps_members(self, before: Roster, is_removed: [Bool]) -> Bool {
-  every id: Int {
+  every position: Int {
     every size: Int {
-      if before.has(id, size) { @has(id, size) or is_marked(id, is_removed) }
+      if before.has(position, size) { @has(position, size) or is_marked(position, is_removed) }
     }
   }
 }
@@ -105,11 +112,11 @@ spec fn count_of(size: Int, members: [Member]) -> Int {
 }
 
 spec fn present_of(members: [Member], is_removed: [Bool]) -> [Member] {
-  members.filter(member => not is_marked(member.id, is_removed))
+  members.filter(member => not is_marked(member.position, is_removed))
 }
 
 proof fn counts_fall(members: [Member], is_removed: [Bool], removed: Member, size: Int) {
-  require is_marked(removed.id, is_removed)
+  require is_marked(removed.position, is_removed)
   claim count_of(size, present_of(members, is_removed))
       + Int(members.has(removed) and removed.size == size)
     <= count_of(size, members)

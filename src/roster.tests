@@ -5,22 +5,22 @@ test "a roster has just its present entries' range of sizes, and few of the remo
   steps: List<(Bool, Short)>,
 ) {
   var roster = Roster.new(), sizes = List<Size>(), is_removed = List<Bool>()
-  var present = List<EntryId>()
+  var present = List<Position>()
   for (is_added, number) in steps {
     if is_added or present.is_empty() {
-      present.push(EntryId(sizes.size))
-      roster.add(EntryId(sizes.size), number)
+      present.push(Position(sizes.size))
+      roster.add(Position(sizes.size), number)
       sizes.push(number)
       is_removed.push(false)
     } else {
-      id = present.remove(number % present.size)
-      is_removed[id] = true
-      roster.remove(id, sizes[id], is_removed)
+      position = present.remove(number % present.size)
+      is_removed[position] = true
+      roster.remove(position, sizes[position], is_removed)
     }
 
-    expect roster.ids.filter(id => not is_removed[id]) == present
-    expect roster.ids.size - present.size <= roster.ids.size / 4
-    expect roster.shortest == (present.map(id => sizes[id]).min() else Int.max_value())
-    expect roster.longest == (present.map(id => sizes[id]).max() else 0)
+    expect roster.positions.filter(position => not is_removed[position]) == present
+    expect roster.positions.size - present.size <= roster.positions.size / 4
+    expect roster.shortest == (present.map(position => sizes[position]).min() else Int.max_value())
+    expect roster.longest == (present.map(position => sizes[position]).max() else 0)
   }
 }

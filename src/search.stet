@@ -5,7 +5,7 @@ import ./entries { Entries, Hit, Query, is_among }
 import ./index { Index }
 import ./neighbors
 import ./ranking
-import ./shard { EntryId }
+import ./shard { Position }
 
 // A search may take this many remainders or postings, and this many more for each entry. Past that,
 // it's less work to measure every entry.
@@ -18,14 +18,18 @@ pub fn hits(filed: Index, stored: Entries, query: Query, limit: Int) -> List<Hit
   claim are_exact(result, stored, query, limit) and ranking.is_ranked(result, stored)
 
   if limit == 0 {
-    prove every id in 0..stored.size() {
-      (distance.between(query.codes, stored.sequences[id]) == 0)
-        == (query.codes == stored.sequences[id])
+    prove every position in 0..stored.size() {
+      (distance.between(query.codes, stored.sequences[position]) == 0)
+        == (query.codes == stored.sequences[position])
     } by {
-      distance.is_zero_if_equal(query.codes, stored.sequences[id])
+      distance.is_zero_if_equal(query.codes, stored.sequences[position])
     }
 
-    return if stored.id_of(query) is some(id) { [Hit { id, distance: 0 }] } else { [] }
+    return if stored.position_of(query) is some(position) {
+      [Hit { position, distance: 0 }]
+    } else {
+      []
+    }
   }
 
   var found = List<Hit>()
@@ -33,10 +37,10 @@ pub fn hits(filed: Index, stored: Entries, query: Query, limit: Int) -> List<Hit
 
   // This comes first, so that it's done while `find`'s bucket is being loaded.
   stored.measure(query, filed.unfiled, limit, edit found)
-  prove every id in filed.filed.size..stored.size() {
-    stored.is_covered(id, found, query.codes, limit)
+  prove every position in filed.filed.size..stored.size() {
+    stored.is_covered(position, found, query.codes, limit)
   } by {
-    prove filed.unfiled[id - filed.filed.size] == id
+    prove filed.unfiled[position - filed.filed.size] == position
   }
 
   costly = filed.costly_near(query.codes.size, limit)
@@ -46,9 +50,11 @@ pub fn hits(filed: Index, stored: Entries, query: Query, limit: Int) -> List<Hit
     add_searched(filed, stored, query, limit, edit found)
   }
 
-  prove every id in 0..stored.size() { stored.is_covered(id, found, query.codes, limit) }
+  prove every position in 0..stored.size() {
+    stored.is_covered(position, found, query.codes, limit)
+  }
 
-  if stored.removed_count > 0 { found.retain(hit => stored.is_present(hit.id)) }
+  if stored.removed_count > 0 { found.retain(hit => stored.is_present(hit.position)) }
   prove are_exact(found, stored, query, limit)
   ranking.rank(edit found, stored)
   found
@@ -61,27 +67,27 @@ inline fn add_neighbors(
   stored: Entries,
   query: Query,
   limit: Int,
-  costly: [EntryId],
+  costly: [Position],
   edit found: List<Hit>,
 ) -> Bool {
   proved require filed.is_up_to_date(stored), 0 <= limit <= filed.max_distance
-  proved require every id in filed.skipped {
-    stored.is_removed[id] or stored.sequences[id] != query.codes or costly.has(id)
+  proved require every position in filed.skipped {
+    stored.is_removed[position] or stored.sequences[position] != query.codes or costly.has(position)
   }
 
   claim stored.adds_hits(found, old found, query.codes, limit)
   claim if result { covers_indexed(found, filed, stored, query, limit) }
 
   if not filed.neighbors.is_kept { return false }
-  id = stored.find(query, each => filed.neighbors.prefetch(each)) else return false
-  if costly.has(id) { return false }
-  proof if filed.neighbors.knows(id) {
+  position = stored.find(query, each => filed.neighbors.prefetch(each)) else return false
+  if costly.has(position) { return false }
+  proof if filed.neighbors.knows(position) {
     neighbors.lists_truly(
-      filed.neighbors, filed.filed, filed.skipped, filed.max_distance, id, limit,
+      filed.neighbors, filed.filed, filed.skipped, filed.max_distance, position, limit,
     )
   }
 
-  filed.neighbors.list(id, limit, edit found)
+  filed.neighbors.list(position, limit, edit found)
 }
 
 // Adds the indexed entries that are within the limit, by a search of the index or by measuring them
@@ -97,29 +103,30 @@ inline fn add_searched(
   claim stored.adds_hits(found, old found, query.codes, limit)
   claim covers_indexed(found, filed, stored, query, limit)
 
-  all = filed.indexed.ids
+  all = filed.indexed.positions
   match take filed.search(query.codes, limit, base_budget + entry_budget * all.size) {
-    some(ids) => stored.measure(query, without_most_repeats(ids), limit, edit found)
+    some(positions) => stored.measure(query, without_most_repeats(positions), limit, edit found)
     none => stored.measure(query, all, limit, edit found)
   }
 }
 
 // An entry often shares many remainders with the query. Most of those repeats are left out here,
 // and ranking removes the rest.
-pub fn without_most_repeats(take ids: List<EntryId>) -> List<EntryId> {
-  claim (every id in result { (old ids).has(id) }) and every id in old ids { result.has(id) }
+pub fn without_most_repeats(take positions: List<Position>) -> List<Position> {
+  claim (every position in result { (old positions).has(position) })
+    and every position in old positions { result.has(position) }
 
-  var kept = ids, recent = [EntryId(0); 256], count = 0
+  var kept = positions, recent = [Position(0); 256], count = 0
   recent[0] = 1  // Or entry 0 would seem to have been met already.
   for at in 0..kept.size {
     invariant every slot in 0..256 {
       recent[slot] % 256 != slot or kept[..count].has(recent[slot])
     }
 
-    id = kept[at]
-    kept[count] = id
-    count += Int(recent[id % 256] != id)
-    recent[id % 256] = id
+    position = kept[at]
+    kept[count] = position
+    count += Int(recent[position % 256] != position)
+    recent[position % 256] = position
   }
 
   kept.truncate(count)
@@ -130,8 +137,11 @@ pub fn without_most_repeats(take ids: List<EntryId>) -> List<EntryId> {
 // distances.
 pub spec fn are_exact(found: [Hit], stored: Entries, query: Query, limit: Int) -> Bool {
   (every hit in found {
-    stored.is_true_hit(hit, query.codes, limit) and not stored.is_removed[hit.id]
-  }) and every id in 0..stored.size() { stored.is_covered(id, found, query.codes, limit) }
+    stored.is_true_hit(hit, query.codes, limit) and not stored.is_removed[hit.position]
+  })
+    and every position in 0..stored.size() {
+      stored.is_covered(position, found, query.codes, limit)
+    }
 }
 
 // Whether each filed entry is skipped, among the hits or too far to be one.
@@ -142,7 +152,7 @@ spec fn covers_indexed(
   query: Query,
   limit: Int,
 ) -> Bool {
-  every id in 0..filed.filed.size {
-    is_among(id, filed.skipped) or stored.is_covered(id, found, query.codes, limit)
+  every position in 0..filed.filed.size {
+    is_among(position, filed.skipped) or stored.is_covered(position, found, query.codes, limit)
   }
 }

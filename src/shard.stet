@@ -1,21 +1,22 @@
-// A hash table from keys to entries' ids, whose buckets are each one cache line. A key may have
-// many ids, and a search may meet some that were filed under other keys.
+// A hash table from keys to entries' positions, whose buckets are each one cache line. A key may
+// have many positions, and a search may meet some that were filed under other keys.
 //
-// A posting is a single u32, which holds an entry's id and as much of the key as there is room for.
-// From its highest bit down, it has:
+// A posting is a single u32, which holds an entry's position and as much of the key as there is
+// room for. From its highest bit down, it has:
 //
-//     the deep bit | the tag, which is the key's next bits after the bucket's number | the id
+//     the deep bit | the tag, which is the key's next bits after the bucket's number | the position
 //
 // When the table doubles, each tag's lowest bit picks the posting's new bucket, and then becomes
-// part of the id. So nothing is hashed again, and there's room for twice as many entries. A tag
-// never gets a bit back, even if the ids don't need that room.
+// part of the position. So nothing is hashed again, and there's room for twice as many entries. A
+// tag never gets a bit back, even if the positions don't need that room.
 
 part proofs/chunks, proofs/growth, proofs/postings, proofs/removal
 
 import masks
 
-// An entry's position in the dictionary.
-pub type EntryId = u32
+// Where an entry is stored. A rebuild changes that, so a caller is never given one. The number that
+// callers know is the entry's id, which ids.stet works out from this.
+pub type Position = u32
 
 pub type Hash = u32
 
@@ -40,8 +41,8 @@ const sweep_ratio = 4
 // A bucket seldom has more postings than this, unless many of them share a key.
 const uncrowded = 32
 
-// Each bit that the ids have and don't need doubles the needless entries that a search meets. A
-// table whose ids and postings grow together has no more of those bits than this.
+// Each bit that the positions have and don't need doubles the needless entries that a search meets.
+// A table whose positions and postings grow together has no more of those bits than this.
 const max_spare_bits = 2
 
 const chunk_size = 8
@@ -52,7 +53,7 @@ type Bits = Int where 0 <= it <= 32
 pub type Shard {
   buckets: List<Bucket> = [[0; 16], [0; 16]],
   bucket_bits: Bits = 1,
-  id_bits: Bits = 0,
+  position_bits: Bits = 0,
 
   // A bucket's extra postings are in consecutive chunks, whose number is a power of two.
   spilled: List<Chunk> = [],
@@ -77,7 +78,7 @@ pub type Shard {
 pub data TooLarge {}
 
 pub fn Shard.new() -> Shard {
-  claim result.is_valid() and every id: EntryId { not result.has_id(id) }
+  claim result.is_valid() and every position: Position { not result.has_position(position) }
 
   Shard {}
 }
@@ -94,11 +95,13 @@ pub fn Shard.prefetch(self, key: Hash) { @buckets.prefetch(@bucket_of(key)) }
 // the next `reserve`.
 pub type Placement = u64
 
-// `depth` is `deep_bit` or 0, and `reserve` has made room for the id.
-pub fn Shard.place(self, key: Hash, depth: u32, id: EntryId) -> Placement {
-  claim if @is_valid() and @has_room_for(id) { @is_placement(result) and @id_in(result) == id }
+// `depth` is `deep_bit` or 0, and `reserve` has made room for the position.
+pub fn Shard.place(self, key: Hash, depth: u32, position: Position) -> Placement {
+  claim if @is_valid() and @has_room_for(position) {
+    @is_placement(result) and @position_in(result) == position
+  }
 
-  (u64(@bucket_of(key)) << 32) | @label(key, depth) | id
+  (u64(@bucket_of(key)) << 32) | @label(key, depth) | position
 }
 
 pub inline fn Shard.add(edit self, placement: Placement) {
@@ -113,7 +116,7 @@ pub inline fn Shard.add(edit self, placement: Placement) {
 pub const lookahead = 48
 
 // An entry that was being filed, and another that it met.
-pub data Pair { new: EntryId, other: EntryId }
+pub data Pair { new: Position, other: Position }
 
 // However large the table is, no more pairs than about this are listed at once.
 const max_pairs = 50_000
@@ -128,7 +131,7 @@ pub inline fn Shard.add_all(
   is_meeting: Bool,
   budget: Size,
   edit pairs: List<Pair>,
-  prefetch: fn(EntryId),
+  prefetch: fn(Position),
 ) -> Bool {
   proved require @is_valid(), every placement in placements { @is_placement(placement) }
   proved require pairs.is_empty()
@@ -153,7 +156,7 @@ pub inline fn Shard.add_all(
     @spilled.prefetch(last * Int(bucket[count_slot] > count_slot))
   }
 
-  var met = List<EntryId>(), is_pairing = is_meeting, spare: Int = budget
+  var met = List<Position>(), is_pairing = is_meeting, spare: Int = budget
   for done, placement in placements[..left] {
     invariant every each in all { @holds_placed(each) or placements[done..left].has(each) }
     invariant not is_pairing or (spare >= 0 and @has_met(old self, pairs))
@@ -166,7 +169,7 @@ pub inline fn Shard.add_all(
     }
 
     @put(bucket_in(placement), u32.wrap(placement))
-    proof keeps_ids(before, self)
+    proof keeps_positions(before, self)
     proof if is_pairing {
       meets_one_more(old self, before, self, placement, earlier, pairs)
     }
@@ -182,20 +185,20 @@ pub inline fn Shard.add_all(
 inline fn Shard.meet(
   self,
   placement: Placement,
-  edit met: List<EntryId>,
+  edit met: List<Position>,
   edit pairs: List<Pair>,
-  prefetch: fn(EntryId),
+  prefetch: fn(Position),
 ) {
-  spec id = @id_in(placement)
+  spec position = @position_in(placement)
   proved require @is_valid(), @is_placement(placement)
   claim (old pairs).is_prefix_of(pairs)
   claim every at in old pairs.size..pairs.size {
-    pairs[at].new == id and pairs[at].other != id and @has_id(pairs[at].other)
+    pairs[at].new == position and pairs[at].other != position and @has_position(pairs[at].other)
   }
 
   claim every p: Posting {
     if @holds(bucket_in(placement), p) and @is_same_tag(p, u32.wrap(placement)) {
-      are_paired(pairs, id, p & @id_mask())
+      are_paired(pairs, position, p & @position_mask())
     }
   }
 
@@ -205,7 +208,7 @@ inline fn Shard.meet(
     @search_spill(spill, edit met)
   }
 
-  new = u32.wrap(placement) & @id_mask()
+  new = u32.wrap(placement) & @position_mask()
   for done, other in met {
     invariant every earlier in met[..done] { are_paired(pairs, new, earlier) }
 
@@ -271,8 +274,13 @@ inline fn try_to_add(
 // Drops a removed entry from the key's bucket, and returns about how many postings had that key. A
 // bucket that has spilled may be very long, so it waits until enough of it is stale to pay for a
 // sweep.
-pub inline fn Shard.remove(edit self, key: Hash, id: EntryId, is_removed: [Bool]) -> ignorable u32 {
-  proved require @is_valid(), @has_ids_below(is_removed.size), is_marked(id, is_removed)
+pub inline fn Shard.remove(
+  edit self,
+  key: Hash,
+  position: Position,
+  is_removed: [Bool],
+) -> ignorable u32 {
+  proved require @is_valid(), @has_positions_below(is_removed.size), is_marked(position, is_removed)
   claim if succeeds { @is_valid() and @has_dropped(old self, is_removed) } by {
     present_ones_are_kept(old self, self, is_removed)
   }
@@ -281,7 +289,7 @@ pub inline fn Shard.remove(edit self, key: Hash, id: EntryId, is_removed: [Bool]
   bucket = copy @buckets[at]
   count = bucket[count_slot]
   if count <= count_slot {
-    @drop_inside(at, id, proof_only(is_removed))
+    @drop_inside(at, position, proof_only(is_removed))
     return u32(@filter(key, 0, 0).slots(bucket).count_ones())
   }
 
@@ -293,14 +301,19 @@ pub inline fn Shard.remove(edit self, key: Hash, id: EntryId, is_removed: [Bool]
   count
 }
 
-inline fn Shard.drop_inside(edit self, at: Size, id: EntryId, is_removed: ProofOnly<List<Bool>>) {
+inline fn Shard.drop_inside(
+  edit self,
+  at: Size,
+  position: Position,
+  is_removed: ProofOnly<List<Bool>>,
+) {
   proved require @is_valid(), at < @buckets.size, @count_at(at) <= count_slot
-  proved require is_marked(id, is_removed)
+  proved require is_marked(position, is_removed)
   claim @is_valid() and @holds_present(old self, is_removed)
 
   bucket = copy @buckets[at]
-  id_mask = @id_mask()
-  own = masks.bitmask_x16(k => bucket[k] & id_mask == id)
+  position_mask = @position_mask()
+  own = masks.bitmask_x16(k => bucket[k] & position_mask == position)
   proof choices_split(bucket[count_slot], own)
   fill(edit @buckets[at], bucket, u16((1 << bucket[count_slot]) - 1) & ~own, u32.max_value())
   proof keeps_layout(old self, self)
@@ -311,7 +324,7 @@ inline fn Shard.drop_inside(edit self, at: Size, id: EntryId, is_removed: ProofO
 
 // Empties a bucket that has spilled, and puts back the postings of the entries that aren't removed.
 fn Shard.sweep(edit self, at: Size, is_removed: [Bool]) {
-  proved require @is_valid(), @has_ids_below(is_removed.size), @count_at(at) > count_slot
+  proved require @is_valid(), @has_positions_below(is_removed.size), @count_at(at) > count_slot
   claim if succeeds { @is_valid() and @holds_present(old self, is_removed) }
 
   postings = @drain(at)
@@ -321,12 +334,14 @@ fn Shard.sweep(edit self, at: Size, is_removed: [Bool]) {
       every p: Posting {
         @holds(b, p)
           == (drained.holds(b, p)
-            or (b == at and postings[..done].has(p) and not is_marked(p & @id_mask(), is_removed)))
+            or (b == at
+              and postings[..done].has(p)
+              and not is_marked(p & @position_mask(), is_removed)))
       }
     }
 
-    proof holds_id(old self, at, posting)
-    if not is_removed[posting & @id_mask()] { @put(at, posting) }
+    proof holds_position(old self, at, posting)
+    if not is_removed[posting & @position_mask()] { @put(at, posting) }
   }
 }
 
@@ -379,39 +394,45 @@ inline fn spilled_posting(bucket: Bucket, spilled: [Chunk], k: Int) -> Posting {
   }
 }
 
-// Adds to `ids` each entry in the key's bucket that may have been filed under that key, and with
-// this depth if `depth_mask` is `deep_bit`. If there are more to read, it starts to load them, and
-// returns what `search_spill` needs.
+// Adds to `positions` each entry in the key's bucket that may have been filed under that key, and
+// with this depth if `depth_mask` is `deep_bit`. If there are more to read, it starts to load them,
+// and returns what `search_spill` needs.
 pub inline fn Shard.search(
   self,
   key: Hash,
   depth: u32,
   depth_mask: u32,
-  edit ids: List<EntryId>,
+  edit positions: List<Position>,
 ) -> Spill? {
   proved require @is_valid(),
     depth == 0 or depth == deep_bit,
     depth_mask == 0 or depth_mask == deep_bit
-  claim @lists_more(ids, old ids) and (result is not some(spill) or @is_spill(spill))
+  claim @lists_more(positions, old positions) and (result is not some(spill) or @is_spill(spill))
   claim every is_deep: Bool {
-    every id: EntryId {
-      if @has(key, is_deep, id) and (depth_mask == 0 or depth == depth_of(is_deep)) {
-        ids.has(id) or (result is some(spill) and @spill_has(spill, id))
+    every position: Position {
+      if @has(key, is_deep, position) and (depth_mask == 0 or depth == depth_of(is_deep)) {
+        positions.has(position) or (result is some(spill) and @spill_has(spill, position))
       }
     }
   } by {
-    passes_filter(self, key, depth, depth_mask, is_deep, id)
+    passes_filter(self, key, depth, depth_mask, is_deep, position)
   }
 
-  @search_bucket(@bucket_of(key), @filter(key, depth, depth_mask), edit ids)
+  @search_bucket(@bucket_of(key), @filter(key, depth, depth_mask), edit positions)
 }
 
-inline fn Shard.search_bucket(self, at: Size, filter: Filter, edit ids: List<EntryId>) -> Spill? {
+inline fn Shard.search_bucket(
+  self,
+  at: Size,
+  filter: Filter,
+  edit positions: List<Position>,
+) -> Spill? {
   proved require @is_valid(), at < @buckets.size
-  claim @lists_more(ids, old ids) and (result is not some(spill) or @is_spill(spill))
+  claim @lists_more(positions, old positions) and (result is not some(spill) or @is_spill(spill))
   claim every p: Posting {
     if @holds(at, p) and filter.accepts(p) {
-      ids.has(p & @id_mask()) or (result is some(spill) and @spill_has(spill, p & @id_mask()))
+      positions.has(p & @position_mask())
+        or (result is some(spill) and @spill_has(spill, p & @position_mask()))
     }
   } by {
     k = @find_posting(at, p)
@@ -419,11 +440,11 @@ inline fn Shard.search_bucket(self, at: Size, filter: Filter, edit ids: List<Ent
   }
 
   bucket = @buckets[at]
-  id_mask = @id_mask()
+  position_mask = @position_mask()
   found = filter.slots(bucket)
-  push_chosen(bucket[..8], u8.wrap(found), id_mask, edit ids)
-  push_chosen(bucket[8..], u8(found >> 8), id_mask, edit ids)
-  proof slots_are_listed(self, at, filter, found, ids[old ids.size..])
+  push_chosen(bucket[..8], u8.wrap(found), position_mask, edit positions)
+  push_chosen(bucket[8..], u8(found >> 8), position_mask, edit positions)
+  proof slots_are_listed(self, at, filter, found, positions[old positions.size..])
 
   count = bucket[count_slot]
   if count <= count_slot { return none }
@@ -441,34 +462,34 @@ inline fn Shard.search_bucket(self, at: Size, filter: Filter, edit ids: List<Ent
 pub inline fn Shard.find(
   self,
   key: Hash,
-  prefetch: fn(EntryId),
-  is_wanted: fn(EntryId) -> Bool,
-) -> EntryId? {
+  prefetch: fn(Position),
+  is_wanted: fn(Position) -> Bool,
+) -> Position? {
   proved require @is_valid()
-  claim if result is some(id) { @has_id(id) and is_wanted(id) }
-  claim every id: EntryId {
-    if result is none and @has(key, false, id) { not is_wanted(id) }
+  claim if result is some(position) { @has_position(position) and is_wanted(position) }
+  claim every position: Position {
+    if result is none and @has(key, false, position) { not is_wanted(position) }
   } by {
-    passes_filter(self, key, 0, 0, false, id)
+    passes_filter(self, key, 0, 0, false, position)
   }
 
   at = @bucket_of(key)
   bucket = @buckets[at]
   filter = @filter(key, 0, 0)
-  id_mask = @id_mask()
+  position_mask = @position_mask()
   slots = filter.slots(bucket)
   var found = u64(slots)
   while found != 0 {
     invariant every k in 0..64 { not has_bit(found, k) or has_bit(slots, k) }
     invariant every k in 0..count_slot {
-      not has_bit(slots, k) or has_bit(found, k) or not is_wanted(bucket[k] & id_mask)
+      not has_bit(slots, k) or has_bit(found, k) or not is_wanted(bucket[k] & position_mask)
     }
 
     slot = masks.first_set_bit(found)
     proof holds_posting(self, at, slot)
-    id = bucket[slot] & id_mask
-    prefetch(id)
-    if is_wanted(id) { return id }
+    position = bucket[slot] & position_mask
+    prefetch(position)
+    if is_wanted(position) { return position }
     found = masks.clear_first_set_bit(found)
   }
 
@@ -476,60 +497,67 @@ pub inline fn Shard.find(
   proof stretch_is_in_range(self, at)
   for extra in 0..Int(bucket[count_slot] - spill_slot) {
     invariant every k in spill_slot..spill_slot + extra {
-      not filter.accepts(@posting_at(at, k)) or not is_wanted(@posting_at(at, k) & id_mask)
+      not filter.accepts(@posting_at(at, k)) or not is_wanted(@posting_at(at, k) & position_mask)
     }
 
     posting = @spilled[bucket[spill_slot] + extra / chunk_size][extra % chunk_size]
     proof holds_posting(self, at, spill_slot + extra)
     if not filter.accepts(posting) { continue }
-    prefetch(posting & id_mask)
-    if is_wanted(posting & id_mask) { return posting & id_mask }
+    prefetch(posting & position_mask)
+    if is_wanted(posting & position_mask) { return posting & position_mask }
   }
 
   none
 }
 
-pub inline fn Shard.search_spill(self, spill: Spill, edit ids: List<EntryId>) {
+pub inline fn Shard.search_spill(self, spill: Spill, edit positions: List<Position>) {
   proved require @is_spill(spill)
-  claim @lists_more(ids, old ids)
-  claim every id: EntryId {
-    if @spill_has(spill, id) { ids.has(id) }
+  claim @lists_more(positions, old positions)
+  claim every position: Position {
+    if @spill_has(spill, position) { positions.has(position) }
   }
 
-  id_mask = @id_mask()
+  position_mask = @position_mask()
   for at, chunk in @spilled[spill.start..][..Int(spill.count).ceil_div(chunk_size)] {
     invariant every k in 0..min(at * chunk_size, Int(spill.count)) {
-      not spill.filter.accepts(@spilled_at(spill, k)) or ids.has(@spilled_at(spill, k) & id_mask)
+      not spill.filter.accepts(@spilled_at(spill, k))
+        or positions.has(@spilled_at(spill, k) & position_mask)
     }
 
     found = spill.filter.chunk_slots(chunk, spill.count - at * chunk_size)
-    spec before = ids
-    push_chosen(chunk, found, id_mask, edit ids)
-    proof chunk_is_listed(self, spill, at, found, before, ids)
+    spec before = positions
+    push_chosen(chunk, found, position_mask, edit positions)
+    proof chunk_is_listed(self, spill, at, found, before, positions)
   }
 }
 
-// For each choice among 8 items, the positions of the chosen ones.
-const chosen_positions: List<[u8; 8]> = List.filled_by(256, choice => positions_of(u8(choice)))
+// For each choice among 8 items, the slots of the chosen ones.
+const chosen_slots: List<[u8; 8]> = List.filled_by(256, choice => slots_of(u8(choice)))
 
-fn positions_of(choice: u8) -> [u8; 8] {
-  var positions = [u8(0); 8], count = 0
+fn slots_of(choice: u8) -> [u8; 8] {
+  var slots = [u8(0); 8], count = 0
   for k in 0..8 {
-    positions[count] = u8(k)
+    slots[count] = u8(k)
     count += (choice >> k) & 1
   }
 
-  positions
+  slots
 }
 
-// Adds the ids of the chosen postings, with no branch on which they are.
-inline fn push_chosen(postings: [Posting], choice: u8, id_mask: u32, edit ids: List<EntryId>) {
+// Adds the positions of the chosen postings, with no branch on which they are.
+inline fn push_chosen(
+  postings: [Posting],
+  choice: u8,
+  position_mask: u32,
+  edit positions: List<Position>,
+) {
   require postings.size == 8
-  claim (old ids).is_prefix_of(ids) and is_choice(ids[old ids.size..], postings, choice, id_mask)
+  claim (old positions).is_prefix_of(positions)
+    and is_choice(positions[old positions.size..], postings, choice, position_mask)
 
-  size = ids.size + choice.count_ones()
-  ids.extend(choose(postings, choice, id_mask))
-  ids.truncate(size)
+  size = positions.size + choice.count_ones()
+  positions.extend(choose(postings, choice, position_mask))
+  positions.truncate(size)
 }
 
 // Returns the chosen postings and then some others, each with only the bits of `mask`.
@@ -538,55 +566,55 @@ inline fn choose(postings: [Posting], choice: u8, mask: u32) -> [u32; 8] {
   claim choice.count_ones() <= 8
     and is_choice(result[..choice.count_ones()], postings, choice, mask)
 
-  proof positions_are_right(choice)
-  positions = chosen_positions[choice]
+  proof chosen_slots_are_right(choice)
+  slots = chosen_slots[choice]
   var all = [Posting(0); 8], chosen = [u32(0); 8]
   for k in 0..8 { all[k] = postings[k] }
-  for k in 0..8 { chosen[k] = all[positions[k] & 7] & mask }
+  for k in 0..8 { chosen[k] = all[slots[k] & 7] & mask }
   chosen
 }
 
-// Makes room for this many postings in all, and for ids up to this one.
-pub inline fn Shard.reserve(edit self, posting_count: Int, id: EntryId) {
+// Makes room for this many postings in all, and for positions up to this one.
+pub inline fn Shard.reserve(edit self, posting_count: Int, position: Position) {
   proved require @is_valid()
   claim if succeeds {
-    @is_valid() and @has_same_entries(old self) and @has_room_for(id)
+    @is_valid() and @has_same_entries(old self) and @has_room_for(position)
   }
 
   while posting_count > max_load * @buckets.size and @can_double() {
-    decreases 32 - @id_bits
+    decreases 32 - @position_bits
 
     @double()
   }
 
-  while id > @id_mask() {
-    decreases 32 - @id_bits
+  while position > @position_mask() {
+    decreases 32 - @position_bits
 
-    @widen_ids()
+    @widen_positions()
   }
 }
 
 // Whether that `reserve` would leave much shorter tags than it would in a new table. It does if the
-// ids had outgrown the postings, and the postings are now catching up.
-pub fn Shard.would_waste_tags(self, posting_count: Size, id: EntryId) -> Bool {
+// positions had outgrown the postings, and the postings are now catching up.
+pub fn Shard.would_waste_tags(self, posting_count: Size, position: Position) -> Bool {
   bucket_bits = max(@bucket_bits, u64(max(posting_count - 1, 0) / max_load).bit_width())
-  id_bits = @id_bits + bucket_bits - @bucket_bits
-  id_bits > max(id.bit_width(), bucket_bits - 1) + max_spare_bits
+  position_bits = @position_bits + bucket_bits - @bucket_bits
+  position_bits > max(position.bit_width(), bucket_bits - 1) + max_spare_bits
 }
 
 // Whether the tags have a bit left to pick a new bucket by.
-fn Shard.can_double(self) -> Bool { @id_bits < 31 }
+fn Shard.can_double(self) -> Bool { @position_bits < 31 }
 
 // Splits each bucket in two, in place, so that there's never a second copy of them.
 simd fn Shard.double(edit self) {
   require @can_double()
   proved require @is_valid()
   claim if succeeds {
-    @is_valid() and @has_same_entries(old self) and @id_bits == old @id_bits + 1
+    @is_valid() and @has_same_entries(old self) and @position_bits == old @position_bits + 1
   }
 
   half = @buckets.size
-  bit = u32(1) << @id_bits
+  bit = u32(1) << @position_bits
   spilled = @spilled.take()
   @free.clear()
   @crowding = 0
@@ -602,7 +630,7 @@ simd fn Shard.double(edit self) {
   spec before = self
   (@unsplit_start, @unsplit_end) = (proof_only(0), proof_only(0))
   @bucket_bits += 1
-  @id_bits += 1
+  @position_bits += 1
   proof same_buckets(before, self)
   proof doubling_keeps_entries(old self, self, bit)
 }
@@ -654,37 +682,39 @@ inline fn Shard.split(edit self, at: Size, half: Size, bit: u32, spilled: [Chunk
   }
 }
 
-// Gives the ids another bit, which each tag loses from its high end.
-fn Shard.widen_ids(edit self) {
-  proved require @is_valid(), @id_bits < 32
-  claim @is_valid() and @has_same_entries(old self) and @id_bits == old @id_bits + 1
+// Gives the positions another bit, which each tag loses from its high end.
+fn Shard.widen_positions(edit self) {
+  proved require @is_valid(), @position_bits < 32
+  claim @is_valid() and @has_same_entries(old self) and @position_bits == old @position_bits + 1
 
-  id_mask = @id_mask()
-  @id_bits += 1
-  label_mask = ~@id_mask()
-  for edit bucket in @buckets { widen_bucket(edit bucket, id_mask, label_mask) }
+  position_mask = @position_mask()
+  @position_bits += 1
+  label_mask = ~@position_mask()
+  for edit bucket in @buckets { widen_bucket(edit bucket, position_mask, label_mask) }
 
-  for edit chunk in @spilled { widen_all(edit chunk, id_mask, label_mask) }
+  for edit chunk in @spilled { widen_all(edit chunk, position_mask, label_mask) }
 
   proof widening_keeps_entries(old self, self)
 }
 
-inline fn widen_bucket(edit bucket: Bucket, id_mask: u32, label_mask: u32) {
-  claim is_widened(bucket, old bucket, id_mask, label_mask)
+inline fn widen_bucket(edit bucket: Bucket, position_mask: u32, label_mask: u32) {
+  claim is_widened(bucket, old bucket, position_mask, label_mask)
 
   inside = if bucket[count_slot] <= count_slot { count_slot } else { spill_slot }
-  widen_all(edit bucket[..inside], id_mask, label_mask)
+  widen_all(edit bucket[..inside], position_mask, label_mask)
 }
 
-inline fn widen_all(edit postings: [Posting], id_mask: u32, label_mask: u32) {
-  claim every k in 0..postings.size { postings[k] == widen((old postings)[k], id_mask, label_mask) }
+inline fn widen_all(edit postings: [Posting], position_mask: u32, label_mask: u32) {
+  claim every k in 0..postings.size {
+    postings[k] == widen((old postings)[k], position_mask, label_mask)
+  }
 
-  for edit posting in postings { posting = widen(posting, id_mask, label_mask) }
+  for edit posting in postings { posting = widen(posting, position_mask, label_mask) }
 }
 
-fn widen(posting: Posting, id_mask: u32, label_mask: u32) -> Posting {
+fn widen(posting: Posting, position_mask: u32, label_mask: u32) -> Posting {
   label = (posting & deep_bit) | ((posting <<% 1) & ~deep_bit)
-  (label & label_mask) | (posting & id_mask)
+  (label & label_mask) | (posting & position_mask)
 }
 
 // Gives a bucket just the chosen postings of another, each with only the bits of `mask`.
@@ -819,18 +849,18 @@ inline fn inside_of(bucket: Bucket) -> u32 {
 }
 
 fn Shard.filter(self, key: Hash, depth: u32, depth_mask: u32) -> Filter {
-  Filter { label: @label(key, depth), mask: (~deep_bit | depth_mask) & ~@id_mask() }
+  Filter { label: @label(key, depth), mask: (~deep_bit | depth_mask) & ~@position_mask() }
 }
 
-fn Shard.tag_mask(self) -> u32 { ~deep_bit & ~@id_mask() }
+fn Shard.tag_mask(self) -> u32 { ~deep_bit & ~@position_mask() }
 
 fn Shard.bucket_of(self, key: Hash) -> u32 { key & u32((1 << @bucket_bits) - 1) }
 
-fn Shard.id_mask(self) -> u32 { u32((1 << @id_bits) - 1) }
+fn Shard.position_mask(self) -> u32 { u32((1 << @position_bits) - 1) }
 
 fn Shard.label(self, key: Hash, depth: u32) -> u32 {
-  tag = u32.wrap((u64(key) >> @bucket_bits) <<% @id_bits) & ~deep_bit
-  (depth | tag) & ~@id_mask()
+  tag = u32.wrap((u64(key) >> @bucket_bits) <<% @position_bits) & ~deep_bit
+  (depth | tag) & ~@position_mask()
 }
 
 fn bucket_in(placement: Placement) -> Size { Int(placement >> 32) }
@@ -839,63 +869,68 @@ fn bucket_in(placement: Placement) -> Size { Int(placement >> 32) }
 
 pub spec fn Shard.is_valid(self) -> Bool {
   @buckets.size == 1 << @bucket_bits
-    and @bucket_bits <= @id_bits + 1
+    and @bucket_bits <= @position_bits + 1
     and @unsplit_start == 0
     and @unsplit_end == 0
     and @is_laid_out()
 }
 
-pub spec fn Shard.has_room_for(self, id: EntryId) -> Bool { id <= @id_mask() }
+pub spec fn Shard.has_room_for(self, position: Position) -> Bool { position <= @position_mask() }
 
 // Whether an entry is filed under this key, or one that the table can't tell from it.
-pub spec fn Shard.has(self, key: Hash, is_deep: Bool, id: EntryId) -> Bool {
+pub spec fn Shard.has(self, key: Hash, is_deep: Bool, position: Position) -> Bool {
   opaque
 
-  @has_room_for(id) and @holds(@bucket_of(key), @label(key, depth_of(is_deep)) | id)
+  @has_room_for(position) and @holds(@bucket_of(key), @label(key, depth_of(is_deep)) | position)
 }
 
 // Whether any posting is of this entry.
-pub spec fn Shard.has_id(self, id: EntryId) -> Bool {
+pub spec fn Shard.has_position(self, position: Position) -> Bool {
   opaque
 
   any at in 0..@buckets.size {
-    any posting: Posting { @holds(at, posting) and posting & @id_mask() == id }
+    any posting: Posting {
+      @holds(at, posting) and posting & @position_mask() == position
+    }
   }
 }
 
 pub spec fn Shard.keeps_entries(self, before: Shard) -> Bool {
   every key: Hash {
     every is_deep: Bool {
-      every id: EntryId {
-        if before.has(key, is_deep, id) { @has(key, is_deep, id) }
+      every position: Position {
+        if before.has(key, is_deep, position) { @has(key, is_deep, position) }
       }
     }
   }
 }
 
 pub spec fn Shard.has_same_entries(self, before: Shard) -> Bool {
-  @keeps_entries(before) and every id: EntryId {
-    if @has_id(id) { before.has_id(id) }
+  @keeps_entries(before) and every position: Position {
+    if @has_position(position) { before.has_position(position) }
   }
 }
 
-pub spec fn Shard.has_ids_below(self, end: Int) -> Bool {
-  every id: EntryId { not @has_id(id) or id < end }
+pub spec fn Shard.has_positions_below(self, end: Int) -> Bool {
+  every position: Position { not @has_position(position) or position < end }
 }
 
-pub spec fn is_marked(id: Int, is_removed: [Bool]) -> Bool {
-  0 <= id < is_removed.size and is_removed[id]
+pub spec fn is_marked(position: Int, is_removed: [Bool]) -> Bool {
+  0 <= position < is_removed.size and is_removed[position]
 }
 
-// Whether it has gained no ids, and lost nothing but postings of removed entries.
+// Whether it has gained no positions, and lost nothing but postings of removed entries.
 pub spec fn Shard.has_dropped(self, before: Shard, is_removed: [Bool]) -> Bool {
-  (every id: EntryId { not @has_id(id) or before.has_id(id) }) and every key: Hash {
-    every is_deep: Bool {
-      every id: EntryId {
-        if before.has(key, is_deep, id) { @has(key, is_deep, id) or is_marked(id, is_removed) }
+  (every position: Position { not @has_position(position) or before.has_position(position) })
+    and every key: Hash {
+      every is_deep: Bool {
+        every position: Position {
+          if before.has(key, is_deep, position) {
+            @has(key, is_deep, position) or is_marked(position, is_removed)
+          }
+        }
       }
     }
-  }
 }
 
 pub spec fn depth_of(is_deep: Bool) -> u32 {
@@ -906,24 +941,29 @@ pub spec fn Shard.is_placement(self, placement: Placement) -> Bool {
   bucket_in(placement) < @buckets.size
 }
 
-pub spec fn Shard.id_in(self, placement: Placement) -> EntryId { u32.wrap(placement) & @id_mask() }
-
-pub spec fn Shard.places_id(self, placements: [Placement], id: EntryId) -> Bool {
-  any placement in placements { @id_in(placement) == id }
+pub spec fn Shard.position_in(self, placement: Placement) -> Position {
+  u32.wrap(placement) & @position_mask()
 }
 
-// Whether it has what it had before, and the placements, and no other ids.
+pub spec fn Shard.places_position(self, placements: [Placement], position: Position) -> Bool {
+  any placement in placements { @position_in(placement) == position }
+}
+
+// Whether it has what it had before, and the placements, and no other positions.
 pub spec fn Shard.has_added(self, before: Shard, placements: [Placement]) -> Bool {
-  @id_bits == before.id_bits
+  @position_bits == before.position_bits
     and @keeps_entries(before)
-    and (every id: EntryId {
-      if @has_id(id) { before.has_id(id) or before.places_id(placements, id) }
+    and (every position: Position {
+      if @has_position(position) {
+        before.has_position(position) or before.places_position(placements, position)
+      }
     })
     and every key: Hash {
       every is_deep: Bool {
-        every id: EntryId {
-          if before.has_room_for(id) and placements.has(before.place(key, depth_of(is_deep), id)) {
-            @has(key, is_deep, id)
+        every position: Position {
+          if before.has_room_for(position)
+              and placements.has(before.place(key, depth_of(is_deep), position)) {
+            @has(key, is_deep, position)
           }
         }
       }
@@ -931,14 +971,14 @@ pub spec fn Shard.has_added(self, before: Shard, placements: [Placement]) -> Boo
 }
 
 pub spec fn Shard.is_pair(self, pair: Pair, placements: [Placement]) -> Bool {
-  @places_id(placements, pair.new) and @has_id(pair.other) and pair.other != pair.new
+  @places_position(placements, pair.new) and @has_position(pair.other) and pair.other != pair.new
 }
 
-pub spec fn are_paired(pairs: [Pair], a: EntryId, b: EntryId) -> Bool {
+pub spec fn are_paired(pairs: [Pair], a: Position, b: Position) -> Bool {
   a == b or pairs.has(Pair { new: a, other: b }) or pairs.has(Pair { new: b, other: a })
 }
 
-pub spec fn Shard.shares_key(self, a: EntryId, b: EntryId) -> Bool {
+pub spec fn Shard.shares_key(self, a: Position, b: Position) -> Bool {
   opaque
 
   any key: Hash {
@@ -948,30 +988,32 @@ pub spec fn Shard.shares_key(self, a: EntryId, b: EntryId) -> Bool {
 
 // Whether each new entry is paired with all that it shares a key with.
 pub spec fn Shard.has_paired(self, before: Shard, pairs: [Pair]) -> Bool {
-  every a: EntryId {
-    every b: EntryId {
-      if @shares_key(a, b) and not before.has_id(a) { are_paired(pairs, a, b) }
+  every a: Position {
+    every b: Position {
+      if @shares_key(a, b) and not before.has_position(a) { are_paired(pairs, a, b) }
     }
   }
 }
 
-// Whether `ids` is `before` and then some of this table's entries.
-pub spec fn Shard.lists_more(self, ids: [EntryId], before: [EntryId]) -> Bool {
-  before.is_prefix_of(ids) and every at in before.size..ids.size { @has_id(ids[at]) }
+// Whether `positions` is `before` and then some of this table's entries.
+pub spec fn Shard.lists_more(self, positions: [Position], before: [Position]) -> Bool {
+  before.is_prefix_of(positions)
+    and every at in before.size..positions.size { @has_position(positions[at]) }
 }
 
 pub spec fn Shard.is_spill(self, spill: Spill) -> Bool {
   opaque
 
   spill.count <= chunk_size * (@spilled.size - spill.start)
-    and every k in 0..Int(spill.count) { @has_id(@spilled_at(spill, k) & @id_mask()) }
+    and every k in 0..Int(spill.count) { @has_position(@spilled_at(spill, k) & @position_mask()) }
 }
 
 // Whether `search_spill` would list this entry.
-pub spec fn Shard.spill_has(self, spill: Spill, id: EntryId) -> Bool {
+pub spec fn Shard.spill_has(self, spill: Spill, position: Position) -> Bool {
   opaque
 
   any k in 0..Int(spill.count) {
-    spill.filter.accepts(@spilled_at(spill, k)) and @spilled_at(spill, k) & @id_mask() == id
+    spill.filter.accepts(@spilled_at(spill, k))
+      and @spilled_at(spill, k) & @position_mask() == position
   }
 }

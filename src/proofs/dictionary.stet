@@ -3,11 +3,11 @@
 part of didyoumean
 
 spec fn Dictionary.is_match_of(self, found: Match<Symbol>, hit: Hit) -> Bool {
-  hit.id < @stored.size()
-    and found.id == @ids.id_at(hit.id)
+  hit.position < @stored.size()
+    and found.id == @ids.id_at(hit.position)
     and found.distance == hit.distance
-    and found.frequency == @stored.frequency(hit.id)
-    and found.sequence == @alphabet.symbols_of(@stored.sequences[hit.id])
+    and found.frequency == @stored.frequency(hit.position)
+    and found.sequence == @alphabet.symbols_of(@stored.sequences[hit.position])
 }
 
 // A query may have symbols that no entry has. They share a code, but no entry has that either.
@@ -50,9 +50,10 @@ proof fn is_found_by_its_codes<Symbol: Key + Copy + Owned>(
   dictionary: Dictionary<Symbol>,
   sequence: [Symbol],
   codes: [Code],
-  found: EntryId?,
+  found: Position?,
 ) {
-  require dictionary.alphabet.encodes(sequence, codes), dictionary.stored.is_id_of(found, codes)
+  require dictionary.alphabet.encodes(sequence, codes),
+    dictionary.stored.is_position_of(found, codes)
   claim every id: Int {
     dictionary.is_id_of(id, sequence)
       == (found is some(position) and id == dictionary.ids.id_at(position))
@@ -65,7 +66,7 @@ proof fn is_found_by_its_codes<Symbol: Key + Copy + Owned>(
 proof fn keeps_its_id<Symbol: Key + Copy + Owned>(
   before: Dictionary<Symbol>,
   after: Dictionary<Symbol>,
-  kept: [EntryId],
+  kept: [Position],
   id: Int,
 ) {
   require before.stored.are_the_present(kept),

@@ -55,11 +55,11 @@ proof fn counts_low_bits(mask: u16, size: Int) {
   claim mask.count_ones() == size by bits
 }
 
-pub proof fn lane_is_estimate(stored: Entries, pattern: Pattern, query: [Code], id: Int) {
-  require 0 <= id < stored.size(), pattern.is_for(query), packed.are_codes(query)
-  claim stored.is_estimate(pattern.edits_to(stored.bytes(id)), query, id)
+pub proof fn lane_is_estimate(stored: Entries, pattern: Pattern, query: [Code], position: Int) {
+  require 0 <= position < stored.size(), pattern.is_for(query), packed.are_codes(query)
+  claim stored.is_estimate(pattern.edits_to(stored.bytes(position)), query, position)
 
-  bytes = stored.bytes(id)
+  bytes = stored.bytes(position)
   if is_long(bytes) {
     prove every k in 8..packed.capacity {
       if bytes[k] != 0 { pattern.edits_to(bytes) == packed.not_packed }
@@ -67,11 +67,11 @@ pub proof fn lane_is_estimate(stored: Entries, pattern: Pattern, query: [Code], 
       packed.notices_unpacked(pattern, query, bytes, k)
     }
   } else {
-    packed.measures_truly(pattern, query, bytes, stored.sequences[id])
+    packed.measures_truly(pattern, query, bytes, stored.sequences[position])
   }
 }
 
-pub proof fn is_packed_unless_long(stored: Entries, id: Int) {
-  require 0 <= id < stored.size(), not stored.is_long(id)
-  claim packed.holds(stored.bytes(id), stored.sequences[id])
+pub proof fn is_packed_unless_long(stored: Entries, position: Int) {
+  require 0 <= position < stored.size(), not stored.is_long(position)
+  claim packed.holds(stored.bytes(position), stored.sequences[position])
 }

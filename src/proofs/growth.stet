@@ -1,4 +1,5 @@
-// Why an entry is still found under its key after the buckets are doubled, or the ids are widened.
+// Why an entry is still found under its key after the buckets are doubled, or the positions are
+// widened.
 
 part of shard
 
@@ -15,16 +16,16 @@ spec fn rank(choice: u8, k: Int) -> Int {
   if 0 <= k < 8 { (choice & ((u8(1) << k) - 1)).count_ones() } else { 0 }
 }
 
-proof fn positions_are_right(choice: u8) {
-  spec positions = chosen_positions[choice]
+proof fn chosen_slots_are_right(choice: u8) {
+  spec slots = chosen_slots[choice]
   claim choice.count_ones() <= 8
   claim every k in 0..8 {
     not has_bit(choice, k)
-      or (rank(choice, k) < choice.count_ones() and positions[rank(choice, k)] == k)
+      or (rank(choice, k) < choice.count_ones() and slots[rank(choice, k)] == k)
   }
 
   claim every at in 0..8 {
-    at >= choice.count_ones() or (positions[at] < 8 and has_bit(choice, positions[at]))
+    at >= choice.count_ones() or (slots[at] < 8 and has_bit(choice, slots[at]))
   }
 }
 
@@ -79,7 +80,7 @@ spec fn Shard.is_splitting(self, before: Shard, at: Int) -> Bool {
     and @unsplit_start == at + 1
     and @unsplit_end == before.unsplit_end
     and @bucket_bits == before.bucket_bits
-    and @id_bits == before.id_bits
+    and @position_bits == before.position_bits
     and every b in 0..before.buckets.size { b == at or @buckets[b] == before.buckets[b] }
 }
 
@@ -132,22 +133,32 @@ proof fn same_buckets(before: Shard, after: Shard) {
 }
 
 // The tag's lowest bit is the one that the new bucket's number has gained.
-proof fn posting_after_doubling(before: Shard, after: Shard, key: Hash, depth: u32, id: EntryId) {
-  spec bit = u32(1) << before.id_bits
-  spec posting = before.label(key, depth) | id
+proof fn posting_after_doubling(
+  before: Shard,
+  after: Shard,
+  key: Hash,
+  depth: u32,
+  position: Position,
+) {
+  spec bit = u32(1) << before.position_bits
+  spec posting = before.label(key, depth) | position
 
-  require before.id_bits < 31, depth == 0 or depth == deep_bit, id <= before.id_mask()
-  require after.id_bits == before.id_bits + 1, after.bucket_bits == before.bucket_bits + 1
+  require before.position_bits < 31,
+    depth == 0 or depth == deep_bit,
+    position <= before.position_mask()
+  require after.position_bits == before.position_bits + 1,
+    after.bucket_bits == before.bucket_bits + 1
 
-  claim id <= after.id_mask() and posting & ~bit == after.label(key, depth) | id by bits
+  claim position <= after.position_mask()
+    and posting & ~bit == after.label(key, depth) | position by bits
   claim after.bucket_of(key)
     == before.bucket_of(key) + if posting & bit == 0 { 0 } else { 1 << before.bucket_bits } by bits
 }
 
-proof fn id_after_doubling(before: Shard, after: Shard, posting: Posting) {
-  require before.id_bits < 31, after.id_bits == before.id_bits + 1
-  claim (posting & ~(u32(1) << before.id_bits)) & after.id_mask()
-    == posting & before.id_mask() by bits
+proof fn position_after_doubling(before: Shard, after: Shard, posting: Posting) {
+  require before.position_bits < 31, after.position_bits == before.position_bits + 1
+  claim (posting & ~(u32(1) << before.position_bits)) & after.position_mask()
+    == posting & before.position_mask() by bits
 }
 
 // Where a bucket has a posting.
@@ -165,132 +176,147 @@ spec fn Shard.find_posting(self, at: Int, posting: Posting) -> Int {
 proof fn holds_posting(table: Shard, at: Int, k: Int) {
   require 0 <= k < table.count_at(at)
   claim table.holds(at, table.posting_at(at, k))
-  claim table.has_id(table.posting_at(at, k) & table.id_mask())
+  claim table.has_position(table.posting_at(at, k) & table.position_mask())
 }
 
 proof fn doubling_keeps_entries(before: Shard, after: Shard, bit: u32) {
-  require before.is_valid(), before.id_bits < 31, bit == u32(1) << before.id_bits
-  require after.id_bits == before.id_bits + 1, after.bucket_bits == before.bucket_bits + 1
+  require before.is_valid(), before.position_bits < 31, bit == u32(1) << before.position_bits
+  require after.position_bits == before.position_bits + 1,
+    after.bucket_bits == before.bucket_bits + 1
   require after.buckets.size == 2 * before.buckets.size
   require every at in 0..before.buckets.size { after.has_split(before, at, bit) }
   claim every key: Hash {
     every is_deep: Bool {
-      every id: EntryId {
-        if before.has(key, is_deep, id) { after.has(key, is_deep, id) }
+      every position: Position {
+        if before.has(key, is_deep, position) { after.has(key, is_deep, position) }
       }
     }
   } by {
-    unfold after.has(key, is_deep, id)
-    posting_after_doubling(before, after, key, depth_of(is_deep), id)
+    unfold after.has(key, is_deep, position)
+    posting_after_doubling(before, after, key, depth_of(is_deep), position)
   }
 
-  claim every id: EntryId {
-    if after.has_id(id) { before.has_id(id) }
+  claim every position: Position {
+    if after.has_position(position) { before.has_position(position) }
   }
 
   prove every at in 0..after.buckets.size {
     every p: Posting {
-      if after.holds(at, p) { before.has_id(p & after.id_mask()) }
+      if after.holds(at, p) { before.has_position(p & after.position_mask()) }
     }
   } by {
     from = if at < before.buckets.size { at } else { at - before.buckets.size }
     prove every k in 0..before.count_at(from) {
       if posting_in(before.buckets[from], before.spilled, k) & ~bit == p {
-        before.has_id(p & after.id_mask())
+        before.has_position(p & after.position_mask())
       }
     } by {
       holds_posting(before, from, k)
-      id_after_doubling(before, after, before.posting_at(from, k))
+      position_after_doubling(before, after, before.posting_at(from, k))
     }
   }
 }
 
-spec fn is_widened(bucket: Bucket, before: Bucket, id_mask: u32, label_mask: u32) -> Bool {
+spec fn is_widened(bucket: Bucket, before: Bucket, position_mask: u32, label_mask: u32) -> Bool {
   inside = if before[count_slot] <= count_slot { count_slot } else { spill_slot }
   every k in 0..16 {
-    bucket[k] == if k < inside { widen(before[k], id_mask, label_mask) } else { before[k] }
+    bucket[k] == if k < inside { widen(before[k], position_mask, label_mask) } else { before[k] }
   }
 }
 
-proof fn posting_after_widening(before: Shard, after: Shard, key: Hash, depth: u32, id: EntryId) {
-  require depth == 0 or depth == deep_bit, id <= before.id_mask()
-  require after.id_bits == before.id_bits + 1, after.bucket_bits == before.bucket_bits
-  claim id <= after.id_mask() by bits
-  claim widen(before.label(key, depth) | id, before.id_mask(), ~after.id_mask())
-    == after.label(key, depth) | id
+proof fn posting_after_widening(
+  before: Shard,
+  after: Shard,
+  key: Hash,
+  depth: u32,
+  position: Position,
+) {
+  require depth == 0 or depth == deep_bit, position <= before.position_mask()
+  require after.position_bits == before.position_bits + 1, after.bucket_bits == before.bucket_bits
+  claim position <= after.position_mask() by bits
+  claim widen(before.label(key, depth) | position, before.position_mask(), ~after.position_mask())
+    == after.label(key, depth) | position
 
-  tag_after_widening(u64(key) >> before.bucket_bits, depth, id, before.id_bits)
+  tag_after_widening(u64(key) >> before.bucket_bits, depth, position, before.position_bits)
 }
 
-proof fn tag_after_widening(rest: u64, depth: u32, id: EntryId, id_bits: Bits) {
-  spec (narrow, wide) = (u32((1 << id_bits) - 1), u32((1 << (id_bits + 1)) - 1))
+proof fn tag_after_widening(rest: u64, depth: u32, position: Position, position_bits: Bits) {
+  spec (narrow, wide) = (u32((1 << position_bits) - 1), u32((1 << (position_bits + 1)) - 1))
 
-  require id_bits < 32, depth == 0 or depth == deep_bit, id <= narrow
+  require position_bits < 32, depth == 0 or depth == deep_bit, position <= narrow
 
-  claim widen(((depth | (u32.wrap(rest <<% id_bits) & ~deep_bit)) & ~narrow) | id, narrow, ~wide)
-    == ((depth | (u32.wrap(rest <<% (id_bits + 1)) & ~deep_bit)) & ~wide) | id by bits
+  claim widen(
+    ((depth | (u32.wrap(rest <<% position_bits) & ~deep_bit)) & ~narrow) | position,
+    narrow,
+    ~wide,
+  ) == ((depth | (u32.wrap(rest <<% (position_bits + 1)) & ~deep_bit)) & ~wide) | position by bits
 }
 
-proof fn id_after_widening(before: Shard, after: Shard, posting: Posting) {
-  require after.id_bits == before.id_bits + 1
-  claim widen(posting, before.id_mask(), ~after.id_mask()) & after.id_mask()
-    == posting & before.id_mask() by bits
+proof fn position_after_widening(before: Shard, after: Shard, posting: Posting) {
+  require after.position_bits == before.position_bits + 1
+  claim widen(posting, before.position_mask(), ~after.position_mask()) & after.position_mask()
+    == posting & before.position_mask() by bits
 }
 
 proof fn widening_keeps_entries(before: Shard, after: Shard) {
-  spec (id_mask, label_mask) = (before.id_mask(), ~after.id_mask())
+  spec (position_mask, label_mask) = (before.position_mask(), ~after.position_mask())
 
-  require before.is_valid(), after.id_bits == before.id_bits + 1
+  require before.is_valid(), after.position_bits == before.position_bits + 1
   require identical(after, Shard {
     ..before,
     buckets: after.buckets,
     spilled: after.spilled,
-    id_bits: after.id_bits,
+    position_bits: after.position_bits,
   })
 
   require after.buckets.size == before.buckets.size, after.spilled.size == before.spilled.size
   require every at in 0..after.buckets.size {
-    is_widened(after.buckets[at], before.buckets[at], id_mask, label_mask)
+    is_widened(after.buckets[at], before.buckets[at], position_mask, label_mask)
   }
 
   require every at in 0..after.spilled.size {
     every k in 0..chunk_size {
-      after.spilled[at][k] == widen(before.spilled[at][k], id_mask, label_mask)
+      after.spilled[at][k] == widen(before.spilled[at][k], position_mask, label_mask)
     }
   }
 
   claim after.is_valid()
   claim every key: Hash {
     every is_deep: Bool {
-      every id: EntryId {
-        if before.has(key, is_deep, id) { after.has(key, is_deep, id) }
+      every position: Position {
+        if before.has(key, is_deep, position) { after.has(key, is_deep, position) }
       }
     }
   } by {
-    unfold after.has(key, is_deep, id)
+    unfold after.has(key, is_deep, position)
     at = Int(before.bucket_of(key))
-    holds_posting(after, at, before.find_posting(at, before.label(key, depth_of(is_deep)) | id))
-    posting_after_widening(before, after, key, depth_of(is_deep), id)
+    holds_posting(
+      after,
+      at,
+      before.find_posting(at, before.label(key, depth_of(is_deep)) | position),
+    )
+    posting_after_widening(before, after, key, depth_of(is_deep), position)
   }
 
-  claim every id: EntryId {
-    if after.has_id(id) { before.has_id(id) }
+  claim every position: Position {
+    if after.has_position(position) { before.has_position(position) }
   }
 
   keeps_layout(before, after)
   prove every at in 0..after.buckets.size {
     every k in 0..before.count_at(at) {
-      after.posting_at(at, k) == widen(before.posting_at(at, k), before.id_mask(), ~after.id_mask())
+      after.posting_at(at, k)
+        == widen(before.posting_at(at, k), before.position_mask(), ~after.position_mask())
     }
   }
 
   prove every at in 0..after.buckets.size {
     every p: Posting {
-      if after.holds(at, p) { before.has_id(p & after.id_mask()) }
+      if after.holds(at, p) { before.has_position(p & after.position_mask()) }
     }
   } by {
     k = after.find_posting(at, p)
     holds_posting(before, at, k)
-    id_after_widening(before, after, before.posting_at(at, k))
+    position_after_widening(before, after, before.posting_at(at, k))
   }
 }

@@ -3,34 +3,35 @@
 part of index
 
 spec fn Part.is_valid(self, entry_count: Int) -> Bool {
-  @shard.is_valid() and every id: EntryId { not @shard.has_id(id) or id < entry_count }
+  @shard.is_valid()
+    and every position: Position { not @shard.has_position(position) or position < entry_count }
 }
 
 spec fn are_valid(parts: [Part], entry_count: Int) -> Bool {
   parts.size == shard_count and every part in parts { part.is_valid(entry_count) }
 }
 
-spec fn has_posting(parts: [Part], fingerprint: Fingerprint, is_deep: Bool, id: Int) -> Bool {
+spec fn has_posting(parts: [Part], fingerprint: Fingerprint, is_deep: Bool, position: Int) -> Bool {
   parts.size == shard_count
-    and 0 <= id <= EntryId.max_value()
-    and parts[shard_of(fingerprint)].shard.has(key_of(fingerprint), is_deep, EntryId(id))
+    and 0 <= position <= Position.max_value()
+    and parts[shard_of(fingerprint)].shard.has(key_of(fingerprint), is_deep, Position(position))
 }
 
 // Whether each entry that isn't skipped is filed under all of its remainders.
 spec fn are_filed(
   parts: [Part],
   filed: [List<Code>],
-  skipped: [EntryId],
+  skipped: [Position],
   max_distance: Int,
 ) -> Bool {
   opaque
 
-  every id in 0..filed.size {
+  every position in 0..filed.size {
     every deletions in 0..max_distance + 1 {
       every fingerprint: Fingerprint {
-        if not is_among(id, skipped)
-            and remainders.leaves(filed[id], filed[id].size, deletions, fingerprint) {
-          has_posting(parts, fingerprint, deletions == max_distance, id)
+        if not is_among(position, skipped)
+            and remainders.leaves(filed[position], filed[position].size, deletions, fingerprint) {
+          has_posting(parts, fingerprint, deletions == max_distance, position)
         }
       }
     }
@@ -41,8 +42,8 @@ spec fn are_filed(
 spec fn are_pending(
   pending: [Pending],
   waiting: [List<Code>],
-  first_id: Int,
-  skipped: [EntryId],
+  first_position: Int,
+  skipped: [Position],
   max_distance: Int,
 ) -> Bool {
   opaque
@@ -52,7 +53,7 @@ spec fn are_pending(
     and every place in 0..waiting.size {
       every deletions in 0..max_distance + 1 {
         every fingerprint: Fingerprint {
-          if not is_among(first_id + place, skipped)
+          if not is_among(first_position + place, skipped)
               and remainders.leaves(waiting[place], waiting[place].size, deletions, fingerprint) {
             pending.has(pending_of(fingerprint, deletions == max_distance, place))
           }
@@ -62,7 +63,7 @@ spec fn are_pending(
 }
 
 // Nothing is asked of a skipped entry, so what held still does if there are more of them.
-proof fn more_are_skipped(index: Index, skipped: [EntryId]) {
+proof fn more_are_skipped(index: Index, skipped: [Position]) {
   require index.is_consistent(), index.skipped.is_prefix_of(skipped)
   claim are_filed(index.parts, index.filed, skipped, index.max_distance)
   claim index.neighbors.are_of(index.filed, skipped, index.max_distance)
@@ -84,8 +85,8 @@ proof fn one_more_is_pending(
   middle: [Pending],
   after: [Pending],
   waiting: [List<Code>],
-  first_id: Int,
-  skipped: [EntryId],
+  first_position: Int,
+  skipped: [Position],
   codes: [Code],
   listing: Listing,
   max_distance: Int,
@@ -94,12 +95,12 @@ proof fn one_more_is_pending(
     (listing.fingerprints[..listing.deep_start], listing.fingerprints[listing.deep_start..])
 
   require listing.is_of(codes, max_distance), waiting.size < batch_entries
-  require not listing.is_costly or is_among(first_id + waiting.size, skipped)
-  require are_pending(before, waiting, first_id, skipped, max_distance)
+  require not listing.is_costly or is_among(first_position + waiting.size, skipped)
+  require are_pending(before, waiting, first_position, skipped, max_distance)
   require middle == before + shallow.map(each => pending_of(each, false, waiting.size))
   require after == middle + deep.map(each => pending_of(each, true, waiting.size))
 
-  claim are_pending(after, waiting + [codes], first_id, skipped, max_distance)
+  claim are_pending(after, waiting + [codes], first_position, skipped, max_distance)
 
   prove every each in shallow {
     after.has(pending_of(each, false, waiting.size))
@@ -120,12 +121,14 @@ proof fn one_more_is_pending(
   }
 }
 
-spec fn Batch.id_of(self, each: Pending) -> Int { @first_id + Int(each % batch_entries) }
+spec fn Batch.position_of(self, each: Pending) -> Int {
+  @first_position + Int(each % batch_entries)
+}
 
 spec fn Batch.is_ready(self, stored: Entries) -> Bool {
-  @first_id < stored.size()
+  @first_position < stored.size()
     and (@near_limit else 0) >= 0
-    and every each in @pending { @id_of(each) < stored.size() }
+    and every each in @pending { @position_of(each) < stored.size() }
 }
 
 // Whether `own` has all of pending[..end] that belong in this part, and nothing that isn't pending.
@@ -138,8 +141,8 @@ spec fn is_share(own: [Pending], pending: [Pending], end: Int, number: Int) -> B
 spec fn Batch.has_share_in(self, number: Int, table: Shard) -> Bool {
   every each in @pending {
     shard_of(each) != number
-      or (@id_of(each) <= EntryId.max_value()
-        and table.has(key_of(each), each & pending_deep != 0, EntryId(@id_of(each))))
+      or (@position_of(each) <= Position.max_value()
+        and table.has(key_of(each), each & pending_deep != 0, Position(@position_of(each))))
   }
 }
 
@@ -148,12 +151,12 @@ spec fn Part.has_true_pairs(self, stored: Entries) -> Bool {
 }
 
 // Whether it lists each new entry with every near one that it shares a key with, either way round.
-spec fn Part.has_all_pairs(self, first_id: Int, limit: Int, stored: Entries) -> Bool {
-  every a: EntryId {
-    every b: EntryId {
+spec fn Part.has_all_pairs(self, first_position: Int, limit: Int, stored: Entries) -> Bool {
+  every a: Position {
+    every b: Position {
       if @shard.shares_key(a, b)
           and b < a
-          and first_id <= a
+          and first_position <= a
           and stored.is_present(a)
           and stored.is_present(b)
           and distance.between(stored.sequences[a], stored.sequences[b]) <= limit {
@@ -178,7 +181,7 @@ spec fn Batch.is_filed(self, number: Int, part: Part, before: Part, stored: Entr
     and part.has_true_pairs(stored)
     and (not part.is_paired
       or @near_limit is not some(limit)
-      or part.has_all_pairs(@first_id, limit, stored))
+      or part.has_all_pairs(@first_position, limit, stored))
 }
 
 spec fn Batch.has_placed(
@@ -190,14 +193,14 @@ spec fn Batch.has_placed(
 ) -> Bool {
   @is_ready(stored)
     and table.is_valid()
-    and table.has_room_for(EntryId(stored.size() - 1))
+    and table.has_room_for(Position(stored.size() - 1))
     and placements.size == share.size
     and every at in 0..share.size {
-      @id_of(share[at]) < stored.size()
+      @position_of(share[at]) < stored.size()
         and placements[at] == table.place(
           key_of(share[at]),
           shard.depth_of(share[at] & pending_deep != 0),
-          EntryId(@id_of(share[at])),
+          Position(@position_of(share[at])),
         )
     }
 }
@@ -211,7 +214,8 @@ proof fn placements_are_new(
 ) {
   require batch.has_placed(share, placements, table, stored)
   claim every placement in placements {
-    table.is_placement(placement) and batch.first_id <= table.id_in(placement) < stored.size()
+    table.is_placement(placement)
+      and batch.first_position <= table.position_in(placement) < stored.size()
   }
 }
 
@@ -233,17 +237,20 @@ proof fn pairs_are_near(
   before: Shard,
   part: Part,
   pairs: [Pair],
-  first_id: Int,
+  first_position: Int,
   limit: Int,
   stored: Entries,
 ) {
   require part.shard.has_paired(before, pairs),
-    every id: EntryId { not before.has_id(id) or id < first_id }
+    every position: Position {
+      not before.has_position(position) or position < first_position
+    }
+
   require every pair in pairs {
     neighbors.is_kept_if_near(pair, part.near_pairs, stored, limit)
   }
 
-  claim part.has_all_pairs(first_id, limit, stored)
+  claim part.has_all_pairs(first_position, limit, stored)
 
   prove every a in 0..stored.size() {
     every b in 0..a {
@@ -262,7 +269,7 @@ spec fn Batch.is_of(self, index: Index, stored: Entries) -> Bool {
     and index.is_removed == stored.is_removed
     and index.unfiled.size > 0
     and @pending == index.pending
-    and @first_id == index.filed.size
+    and @first_position == index.filed.size
     and (not index.neighbors.is_kept or @near_limit == index.max_distance)
     and (@near_limit else 0) >= 0
 }
@@ -272,7 +279,7 @@ proof fn remainder_is_filed(
   batch: Batch,
   parts: [Part],
   stored: Entries,
-  id: Int,
+  position: Int,
   deletions: Int,
   fingerprint: Fingerprint,
 ) {
@@ -280,16 +287,23 @@ proof fn remainder_is_filed(
 
   require batch.is_of(index, stored), parts.size == shard_count
   require batch.is_filed(number, parts[number], index.parts[number], stored)
-  require 0 <= id < stored.size(), not is_among(id, index.skipped), deletions <= index.max_distance
-  require remainders.leaves(stored.sequences[id], stored.sequences[id].size, deletions, fingerprint)
+  require 0 <= position < stored.size(),
+    not is_among(position, index.skipped),
+    deletions <= index.max_distance
+  require remainders.leaves(
+    stored.sequences[position],
+    stored.sequences[position].size,
+    deletions,
+    fingerprint,
+  )
 
-  claim has_posting(parts, fingerprint, deletions == index.max_distance, id)
+  claim has_posting(parts, fingerprint, deletions == index.max_distance, position)
 
   is_deep = deletions == index.max_distance
-  if id < index.filed.size {
-    prove has_posting(index.parts, fingerprint, is_deep, id)
+  if position < index.filed.size {
+    prove has_posting(index.parts, fingerprint, is_deep, position)
   } else {
-    place = id - index.filed.size
+    place = position - index.filed.size
     prove batch.pending.has(pending_of(fingerprint, is_deep, place))
 
     pending_reads_back(fingerprint, is_deep, place)
@@ -311,22 +325,22 @@ proof fn batch_is_filed(index: Index, batch: Batch, parts: [Part], stored: Entri
       or part.has_all_pairs(index.filed.size, index.max_distance, stored)
   }
 
-  prove every id in 0..stored.size() {
+  prove every position in 0..stored.size() {
     every deletions in 0..index.max_distance + 1 {
       every fingerprint: Fingerprint {
-        if not is_among(id, index.skipped)
+        if not is_among(position, index.skipped)
             and remainders.leaves(
-              stored.sequences[id],
-              stored.sequences[id].size,
+              stored.sequences[position],
+              stored.sequences[position].size,
               deletions,
               fingerprint,
             ) {
-          has_posting(parts, fingerprint, deletions == index.max_distance, id)
+          has_posting(parts, fingerprint, deletions == index.max_distance, position)
         }
       }
     }
   } by {
-    remainder_is_filed(index, batch, parts, stored, id, deletions, fingerprint)
+    remainder_is_filed(index, batch, parts, stored, position, deletions, fingerprint)
   }
 }
 
@@ -334,7 +348,7 @@ proof fn same_shards(
   before: [Part],
   after: [Part],
   filed: [List<Code>],
-  skipped: [EntryId],
+  skipped: [Position],
   max_distance: Int,
 ) {
   require are_valid(before, filed.size), are_filed(before, filed, skipped, max_distance)
@@ -343,8 +357,8 @@ proof fn same_shards(
   claim are_valid(after, filed.size) and are_filed(after, filed, skipped, max_distance)
 }
 
-spec fn have_room(parts: [Part], id: EntryId) -> Bool {
-  every part in parts { part.shard.has_room_for(id) }
+spec fn have_room(parts: [Part], position: Position) -> Bool {
+  every part in parts { part.shard.has_room_for(position) }
 }
 
 spec fn keep_entries(parts: [Part], before: [Part]) -> Bool {
@@ -353,13 +367,13 @@ spec fn keep_entries(parts: [Part], before: [Part]) -> Bool {
 }
 
 // Whether one entry is filed under all of its remainders.
-spec fn is_filed_in(parts: [Part], codes: [Code], id: Int, max_distance: Int) -> Bool {
+spec fn is_filed_in(parts: [Part], codes: [Code], position: Int, max_distance: Int) -> Bool {
   opaque
 
   every deletions in 0..max_distance + 1 {
     every fingerprint: Fingerprint {
       if remainders.leaves(codes, codes.size, deletions, fingerprint) {
-        has_posting(parts, fingerprint, deletions == max_distance, id)
+        has_posting(parts, fingerprint, deletions == max_distance, position)
       }
     }
   }
@@ -370,15 +384,17 @@ proof fn one_more_is_filed(
   parts: [Part],
   filed: [List<Code>],
   listing: Listing,
-  id: Int,
+  position: Int,
   max_distance: Int,
 ) {
-  require keep_entries(parts, before), 0 <= id < filed.size, listing.is_of(filed[id], max_distance)
+  require keep_entries(parts, before),
+    0 <= position < filed.size,
+    listing.is_of(filed[position], max_distance)
   require every at in 0..listing.fingerprints.size {
-    has_posting(parts, listing.fingerprints[at], at >= listing.deep_start, id)
+    has_posting(parts, listing.fingerprints[at], at >= listing.deep_start, position)
   }
 
-  claim listing.is_costly or is_filed_in(parts, filed[id], id, max_distance)
+  claim listing.is_costly or is_filed_in(parts, filed[position], position, max_distance)
   claim every other in 0..filed.size {
     if is_filed_in(before, filed[other], other, max_distance) {
       is_filed_in(parts, filed[other], other, max_distance)
@@ -388,10 +404,10 @@ proof fn one_more_is_filed(
 
 proof fn all_are_filed(index: Index, parts: [Part]) {
   require index.has_sizes()
-  require every id in index.indexed.ids {
-    id >= index.filed.size
-      or is_among(id, index.skipped)
-      or is_filed_in(parts, index.filed[id], id, index.max_distance)
+  require every position in index.indexed.positions {
+    position >= index.filed.size
+      or is_among(position, index.skipped)
+      or is_filed_in(parts, index.filed[position], position, index.max_distance)
   }
 
   claim are_filed(parts, index.filed, index.skipped, index.max_distance)
@@ -412,43 +428,43 @@ proof fn others_are_still_filed(index: Index, parts: [Part]) {
 proof fn is_filed_under(
   parts: [Part],
   filed: [List<Code>],
-  skipped: [EntryId],
+  skipped: [Position],
   max_distance: Int,
-  id: Int,
+  position: Int,
   deletions: Int,
   fingerprint: Fingerprint,
 ) {
   require are_filed(parts, filed, skipped, max_distance), deletions <= max_distance
-  require 0 <= id < filed.size, not is_among(id, skipped)
-  require remainders.leaves(filed[id], filed[id].size, deletions, fingerprint)
-  claim has_posting(parts, fingerprint, deletions == max_distance, id)
+  require 0 <= position < filed.size, not is_among(position, skipped)
+  require remainders.leaves(filed[position], filed[position].size, deletions, fingerprint)
+  claim has_posting(parts, fingerprint, deletions == max_distance, position)
 }
 
 proof fn new_entry_is_linked(
   parts: [Part],
   known: Neighbors,
   stored: Entries,
-  first_id: Int,
-  skipped: [EntryId],
+  first_position: Int,
+  skipped: [Position],
   max_distance: Int,
   a: Int,
   b: Int,
 ) {
   spec all = stored.sequences
 
-  require are_filed(parts, all, skipped, max_distance), 0 <= b < a, first_id <= a < all.size
+  require are_filed(parts, all, skipped, max_distance), 0 <= b < a, first_position <= a < all.size
   require not is_among(a, skipped), not is_among(b, skipped)
   require stored.is_present(a), stored.is_present(b)
   require distance.between(all[a], all[b]) <= max_distance
   require every part in parts {
-    part.has_all_pairs(first_id, max_distance, stored) and part.is_linked_in(known, stored)
+    part.has_all_pairs(first_position, max_distance, stored) and part.is_linked_in(known, stored)
   }
 
   claim known.are_linked(a, b)
 
   shared = remainders.shared_fingerprint(all[a], all[b], max_distance)
   part = parts[shard_of(shared)]
-  prove part.shard.shares_key(EntryId(a), EntryId(b))
+  prove part.shard.shares_key(Position(a), Position(b))
 }
 
 proof fn batch_is_linked(
@@ -497,9 +513,15 @@ proof fn batch_is_linked(
 }
 
 // Whether a probe meets an entry, given the depths that a search reads.
-spec fn Index.meets(self, probe: Fingerprint, is_deep: Bool, is_largest: Bool, id: Int) -> Bool {
-  has_posting(@parts, probe, is_largest, id)
-    or (is_largest and is_deep and has_posting(@parts, probe, false, id))
+spec fn Index.meets(
+  self,
+  probe: Fingerprint,
+  is_deep: Bool,
+  is_largest: Bool,
+  position: Int,
+) -> Bool {
+  has_posting(@parts, probe, is_largest, position)
+    or (is_largest and is_deep and has_posting(@parts, probe, false, position))
 }
 
 spec fn Index.is_probed(
@@ -507,13 +529,13 @@ spec fn Index.is_probed(
   probes: [Fingerprint],
   deep_start: Int,
   is_largest: Bool,
-  id: Int,
+  position: Int,
 ) -> Bool {
   opaque
 
-  claim if result { 0 <= id <= EntryId.max_value() }
+  claim if result { 0 <= position <= Position.max_value() }
 
-  any at in 0..probes.size { @meets(probes[at], at >= deep_start, is_largest, id) }
+  any at in 0..probes.size { @meets(probes[at], at >= deep_start, is_largest, position) }
 }
 
 spec fn Index.are_spills(self, spills: [(Size, Spill)]) -> Bool {
@@ -522,9 +544,9 @@ spec fn Index.are_spills(self, spills: [(Size, Spill)]) -> Bool {
   }
 }
 
-spec fn Index.is_spilled(self, spills: [(Size, Spill)], id: EntryId) -> Bool {
+spec fn Index.is_spilled(self, spills: [(Size, Spill)], position: Position) -> Bool {
   any each in spills {
-    each.0 < @parts.size and @parts[each.0].shard.spill_has(each.1, id)
+    each.0 < @parts.size and @parts[each.0].shard.spill_has(each.1, position)
   }
 }
 
@@ -538,13 +560,13 @@ proof fn near_entry_is_probed(
   listed_start: Int,
   probes: [Fingerprint],
   deep_start: Int,
-  id: Int,
+  position: Int,
 ) {
   require index.has_sizes(), are_filed(index.parts, index.filed, index.skipped, index.max_distance)
   require limit <= index.max_distance,
-    0 <= id < index.filed.size,
-    not is_among(id, index.skipped),
-    distance.between(query, index.filed[id]) <= limit
+    0 <= position < index.filed.size,
+    not is_among(position, index.skipped),
+    distance.between(query, index.filed[position]) <= limit
   require fewest == min(limit - max(index.indexed.longest - query.size, 0), query.size),
     0 <= listed_start <= listed.size
   require every deletions in fewest..limit {
@@ -560,10 +582,10 @@ proof fn near_entry_is_probed(
         == if query.size < index.indexed.shortest { listed[..listed_start] } else { listed }
   }
 
-  claim index.is_probed(probes, deep_start, limit == index.max_distance, id)
+  claim index.is_probed(probes, deep_start, limit == index.max_distance, position)
 
-  entry = index.filed[id]
-  prove index.sequences()[id] == entry
+  entry = index.filed[position]
+  prove index.sequences()[position] == entry
     and index.indexed.shortest <= entry.size <= index.indexed.longest
   size = max(max(query.size, entry.size) - limit, 0)
   shared = remainders.shared_fingerprint(query, entry, limit)
@@ -572,25 +594,25 @@ proof fn near_entry_is_probed(
     index.filed,
     index.skipped,
     index.max_distance,
-    id,
+    position,
     entry.size - size,
     shared,
   )
   is_largest = limit == index.max_distance
   if limit > query.size and size == 0 {
-    prove index.meets(probes[deep_start], true, is_largest, id)
+    prove index.meets(probes[deep_start], true, is_largest, position)
   } else if query.size - size == limit {
     at = listed_start + (listed[listed_start..].find(shared) else 0)
     prove at < probes.size
       and probes[at] == shared
-      and index.meets(probes[at], true, is_largest, id)
+      and index.meets(probes[at], true, is_largest, position)
   } else {
     prove remainders.has_all(query, query.size - size, listed[..listed_start])
     at = listed[..listed_start].find(shared) else 0
     prove at < probes.size
       and probes[at] == shared
-      and index.meets(probes[at], false, is_largest, id)
+      and index.meets(probes[at], false, is_largest, position)
   }
 
-  unfold index.is_probed(probes, deep_start, is_largest, id)
+  unfold index.is_probed(probes, deep_start, is_largest, position)
 }

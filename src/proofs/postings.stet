@@ -3,12 +3,12 @@
 
 part of shard
 
-proof fn placement_reads_back(table: Shard, key: Hash, depth: u32, id: EntryId) {
-  spec posting = table.label(key, depth) | id
-  spec placement = (u64(table.bucket_of(key)) << 32) | table.label(key, depth) | id
+proof fn placement_reads_back(table: Shard, key: Hash, depth: u32, position: Position) {
+  spec posting = table.label(key, depth) | position
+  spec placement = (u64(table.bucket_of(key)) << 32) | table.label(key, depth) | position
   claim bucket_in(placement) == table.bucket_of(key) and u32.wrap(placement) == posting by bits
   claim table.bucket_of(key) < 1 << table.bucket_bits by bits
-  claim if table.has_room_for(id) { posting & table.id_mask() == id } by bits
+  claim if table.has_room_for(position) { posting & table.position_mask() == position } by bits
 }
 
 proof fn passes_filter(
@@ -17,19 +17,19 @@ proof fn passes_filter(
   depth: u32,
   depth_mask: u32,
   is_deep: Bool,
-  id: EntryId,
+  position: Position,
 ) {
-  spec posting = table.label(key, depth_of(is_deep)) | id
+  spec posting = table.label(key, depth_of(is_deep)) | position
 
-  require table.has(key, is_deep, id), depth == 0 or depth == deep_bit
+  require table.has(key, is_deep, position), depth == 0 or depth == deep_bit
   require depth_mask == 0 or (depth_mask == deep_bit and depth == depth_of(is_deep))
 
-  claim table.holds(table.bucket_of(key), posting) and posting & table.id_mask() == id
+  claim table.holds(table.bucket_of(key), posting) and posting & table.position_mask() == position
   claim table.filter(key, depth, depth_mask).accepts(posting)
 
-  prove table.has_room_for(id) and table.holds(table.bucket_of(key), posting)
+  prove table.has_room_for(position) and table.holds(table.bucket_of(key), posting)
 
-  placement_reads_back(table, key, depth_of(is_deep), id)
+  placement_reads_back(table, key, depth_of(is_deep), position)
   prove table.filter(key, depth, depth_mask).accepts(posting) by bits
 }
 
@@ -47,7 +47,7 @@ spec fn has_placement(placements: [Placement], at: Int, posting: Posting) -> Boo
 spec fn Shard.holds_more(self, before: Shard, placements: [Placement]) -> Bool {
   @buckets.size == before.buckets.size
     and @bucket_bits == before.bucket_bits
-    and @id_bits == before.id_bits
+    and @position_bits == before.position_bits
     and every at in 0..@buckets.size {
       every p: Posting {
         if before.holds(at, p) {
@@ -59,21 +59,21 @@ spec fn Shard.holds_more(self, before: Shard, placements: [Placement]) -> Bool {
     }
 }
 
-proof fn holds_id(table: Shard, at: Int, posting: Posting) {
+proof fn holds_position(table: Shard, at: Int, posting: Posting) {
   require table.holds(at, posting)
-  claim table.has_id(posting & table.id_mask())
+  claim table.has_position(posting & table.position_mask())
 }
 
-proof fn keeps_ids(before: Shard, after: Shard) {
-  require after.id_bits == before.id_bits
+proof fn keeps_positions(before: Shard, after: Shard) {
+  require after.position_bits == before.position_bits
   require every at in 0..before.buckets.size {
     every p: Posting {
       if before.holds(at, p) { after.holds(at, p) }
     }
   }
 
-  claim every id: EntryId {
-    if before.has_id(id) { after.has_id(id) }
+  claim every position: Position {
+    if before.has_position(position) { after.has_position(position) }
   }
 }
 
@@ -84,30 +84,33 @@ proof fn placements_are_filed(before: Shard, after: Shard, placements: [Placemen
 
   prove every key: Hash {
     every is_deep: Bool {
-      every id: EntryId {
-        if before.has(key, is_deep, id)
-            or (before.has_room_for(id)
-              and placements.has(before.place(key, depth_of(is_deep), id))) {
-          after.has(key, is_deep, id)
+      every position: Position {
+        if before.has(key, is_deep, position)
+            or (before.has_room_for(position)
+              and placements.has(before.place(key, depth_of(is_deep), position))) {
+          after.has(key, is_deep, position)
         }
       }
     }
   } by {
-    placement_reads_back(before, key, depth_of(is_deep), id)
+    placement_reads_back(before, key, depth_of(is_deep), position)
   }
 
   prove every at in 0..after.buckets.size {
     every p: Posting {
       if after.holds(at, p) {
-        before.has_id(p & after.id_mask()) or before.places_id(placements, p & after.id_mask())
+        before.has_position(p & after.position_mask())
+          or before.places_position(placements, p & after.position_mask())
       }
     }
   } by {
-    if before.holds(at, p) { holds_id(before, at, p) }
+    if before.holds(at, p) { holds_position(before, at, p) }
   }
 
-  prove every id: EntryId {
-    if after.has_id(id) { before.has_id(id) or before.places_id(placements, id) }
+  prove every position: Position {
+    if after.has_position(position) {
+      before.has_position(position) or before.places_position(placements, position)
+    }
   }
 }
 
@@ -159,7 +162,7 @@ spec fn Shard.has_met(self, before: Shard, pairs: [Pair]) -> Bool {
     every p: Posting {
       every q: Posting {
         if @holds(at, p) and @holds(at, q) and @is_same_tag(p, q) and not before.holds(at, p) {
-          are_paired(pairs, p & @id_mask(), q & @id_mask())
+          are_paired(pairs, p & @position_mask(), q & @position_mask())
         }
       }
     }
@@ -208,7 +211,7 @@ proof fn meets_one_more(
   spec (at, posting) = (bucket_in(placement), u32.wrap(placement))
 
   require before.has_met(first, earlier), earlier.is_prefix_of(pairs)
-  require after.buckets.size == before.buckets.size, after.id_bits == before.id_bits
+  require after.buckets.size == before.buckets.size, after.position_bits == before.position_bits
   require every b in 0..after.buckets.size {
     every p: Posting {
       after.holds(b, p) == (before.holds(b, p) or (b == at and p == posting))
@@ -217,7 +220,7 @@ proof fn meets_one_more(
 
   require every p: Posting {
     if before.holds(at, p) and before.is_same_tag(p, posting) {
-      are_paired(pairs, before.id_in(placement), p & before.id_mask())
+      are_paired(pairs, before.position_in(placement), p & before.position_mask())
     }
   }
 
@@ -225,15 +228,17 @@ proof fn meets_one_more(
 }
 
 proof fn entries_are_paired(before: Shard, after: Shard, pairs: [Pair]) {
-  require after.is_valid(), after.id_bits == before.id_bits, after.has_met(before, pairs)
+  require after.is_valid(),
+    after.position_bits == before.position_bits,
+    after.has_met(before, pairs)
   claim after.has_paired(before, pairs)
 
   prove every key: Hash {
-    every a: EntryId {
-      every b: EntryId {
+    every a: Position {
+      every b: Position {
         if (after.has(key, false, a) or after.has(key, true, a))
             and (after.has(key, false, b) or after.has(key, true, b))
-            and not before.has_id(a) {
+            and not before.has_position(a) {
           are_paired(pairs, a, b)
         }
       }
@@ -244,7 +249,7 @@ proof fn entries_are_paired(before: Shard, after: Shard, pairs: [Pair]) {
     passes_filter(after, key, 0, 0, is_a_deep, a)
     passes_filter(after, key, 0, 0, is_b_deep, b)
     tags_agree(after, key, p, q)
-    if before.holds(after.bucket_of(key), p) { holds_id(before, after.bucket_of(key), p) }
+    if before.holds(after.bucket_of(key), p) { holds_position(before, after.bucket_of(key), p) }
   }
 }
 
@@ -253,21 +258,29 @@ proof fn tags_agree(table: Shard, key: Hash, p: Posting, q: Posting) {
   claim table.is_same_tag(p, q) by bits
 }
 
-proof fn slots_are_listed(table: Shard, at: Int, filter: Filter, found: u16, ids: [EntryId]) {
+proof fn slots_are_listed(
+  table: Shard,
+  at: Int,
+  filter: Filter,
+  found: u16,
+  positions: [Position],
+) {
   spec bucket = table.buckets[at]
 
-  require table.is_in_use(at), is_choice(ids, bucket, found, table.id_mask())
+  require table.is_in_use(at), is_choice(positions, bucket, found, table.position_mask())
   require every k in 0..64 {
     has_bit(found, k) == (k < inside_of(bucket) and filter.accepts(bucket[k]))
   }
 
-  claim every id in ids { table.has_id(id) }
+  claim every position in positions { table.has_position(position) }
   claim every k in 0..Int(inside_of(bucket)) {
     not filter.accepts(table.posting_at(at, k))
-      or ids.has(table.posting_at(at, k) & table.id_mask())
+      or positions.has(table.posting_at(at, k) & table.position_mask())
   }
 
-  prove every k in 0..Int(inside_of(bucket)) { table.has_id(bucket[k] & table.id_mask()) } by {
+  prove every k in 0..Int(inside_of(bucket)) {
+    table.has_position(bucket[k] & table.position_mask())
+  } by {
     holds_posting(table, at, k)
   }
 }
@@ -288,7 +301,7 @@ proof fn bucket_has_spill(table: Shard, at: Int, spill: Spill) {
   claim table.is_spill(spill)
 
   prove every k in 0..Int(spill.count) {
-    table.has_id(table.spilled_at(spill, k) & table.id_mask())
+    table.has_position(table.spilled_at(spill, k) & table.position_mask())
   } by {
     holds_posting(table, at, spill_slot + k)
   }
@@ -297,7 +310,7 @@ proof fn bucket_has_spill(table: Shard, at: Int, spill: Spill) {
 proof fn spill_has_posting(table: Shard, at: Int, spill: Spill, k: Int) {
   require table.is_spill_of(spill, at), spill_slot <= k < table.count_at(at)
   require spill.filter.accepts(table.posting_at(at, k))
-  claim table.spill_has(spill, table.posting_at(at, k) & table.id_mask())
+  claim table.spill_has(spill, table.posting_at(at, k) & table.position_mask())
 }
 
 proof fn chunk_is_listed(
@@ -305,25 +318,26 @@ proof fn chunk_is_listed(
   spill: Spill,
   at: Int,
   found: u8,
-  before: [EntryId],
-  ids: [EntryId],
+  before: [Position],
+  positions: [Position],
 ) {
   spec chunk = table.spilled[spill.start + at]
 
   require table.is_spill(spill), 0 <= at, spill.start + at < table.spilled.size
-  require before.is_prefix_of(ids), is_choice(ids[before.size..], chunk, found, table.id_mask())
+  require before.is_prefix_of(positions),
+    is_choice(positions[before.size..], chunk, found, table.position_mask())
   require every k in 0..chunk_size {
     has_bit(found, k) == (k < spill.count - at * chunk_size and spill.filter.accepts(chunk[k]))
   }
 
-  claim table.lists_more(ids, before)
+  claim table.lists_more(positions, before)
   claim every k in at * chunk_size..min((at + 1) * chunk_size, Int(spill.count)) {
     not spill.filter.accepts(table.spilled_at(spill, k))
-      or ids.has(table.spilled_at(spill, k) & table.id_mask())
+      or positions.has(table.spilled_at(spill, k) & table.position_mask())
   }
 
   prove every k in 0..chunk_size {
-    not has_bit(found, k) or table.has_id(chunk[k] & table.id_mask())
+    not has_bit(found, k) or table.has_position(chunk[k] & table.position_mask())
   } by {
     prove table.spilled_at(spill, at * chunk_size + k) == chunk[k]
   }

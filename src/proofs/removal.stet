@@ -6,11 +6,11 @@ part of shard
 spec fn Shard.holds_present(self, before: Shard, is_removed: [Bool]) -> Bool {
   @buckets.size == before.buckets.size
     and @bucket_bits == before.bucket_bits
-    and @id_bits == before.id_bits
+    and @position_bits == before.position_bits
     and every at in 0..@buckets.size {
       every p: Posting {
         if before.holds(at, p) {
-          @holds(at, p) or is_marked(p & @id_mask(), is_removed)
+          @holds(at, p) or is_marked(p & @position_mask(), is_removed)
         } else {
           not @holds(at, p)
         }
@@ -24,12 +24,14 @@ proof fn present_ones_are_kept(before: Shard, after: Shard, is_removed: [Bool]) 
 
   prove every key: Hash {
     every is_deep: Bool {
-      every id: EntryId {
-        if before.has(key, is_deep, id) { after.has(key, is_deep, id) or is_marked(id, is_removed) }
+      every position: Position {
+        if before.has(key, is_deep, position) {
+          after.has(key, is_deep, position) or is_marked(position, is_removed)
+        }
       }
     }
   } by {
-    placement_reads_back(before, key, depth_of(is_deep), id)
+    placement_reads_back(before, key, depth_of(is_deep), position)
   }
 }
 
