@@ -109,7 +109,8 @@ pub type Dictionary<Symbol: Key + Copy + Owned> {
 }
   claim every codes in @stored.sequences { @alphabet.knows(codes) }
   claim @index.is_up_to_date(@stored) and @index.max_distance == @max_distance
-  claim @ids.kept.size <= @stored.size() and @ids.dropped + @stored.size() <= limits.id_count
+  claim @ids.kept.size <= @stored.position_count()
+    and @ids.dropped + @stored.position_count() <= limits.id_count
 
 // Makes an empty dictionary, whose lookups may ask for up to `max_distance` edits.
 //
@@ -193,7 +194,11 @@ pub fn Dictionary.save(self) -> Saved<Symbol> {
   claim terminates
   claim @is_saved_in(result) and is_undamaged(result)
 
-  Saved { max_distance: @max_distance, entries: @entries(), next_id: @ids.dropped + @stored.size() }
+  Saved {
+    max_distance: @max_distance,
+    entries: @entries(),
+    next_id: @ids.dropped + @stored.position_count(),
+  }
 }
 
 // Makes a dictionary that carries on where the saved one left off, with the same ids. It takes
@@ -285,7 +290,7 @@ pub fn Dictionary.add(edit self, sequence: [Symbol], frequency: Frequency) -> ig
     return @ids.id_at(position)
   }
 
-  if @ids.dropped + @stored.size() == limits.id_count { limits.too_large() }
+  if @ids.dropped + @stored.position_count() == limits.id_count { limits.too_large() }
   if has_new_symbol {
     @alphabet.extend(sequence)
     prove every codes in @stored.sequences {
@@ -343,7 +348,7 @@ fn Dictionary.rebuild(edit self) {
   claim @size() == (old self).size()
   claim every id: Int { @keeps_entry(old self, id) }
 
-  count = @stored.size()
+  count = @stored.position_count()
   kept = rebuilding.rebuild(edit @stored, edit @index)
   @ids.keep(kept, count)
   prove every id: Int { @keeps_entry(old self, id) } by { keeps_its_id(old self, self, kept, id) }
@@ -468,7 +473,7 @@ fn Dictionary.query(self, sequence: [Symbol]) -> Query {
 }
 
 inline fn Dictionary.decode(self, position: Position) -> List<Symbol> {
-  proved require position < @stored.size()
+  proved require position < @stored.position_count()
   claim result == @alphabet.symbols_of(@stored.sequences[position])
 
   @stored.map_codes(position, code => copy @alphabet.symbol(code))
@@ -477,7 +482,7 @@ inline fn Dictionary.decode(self, position: Position) -> List<Symbol> {
 // The claims above are written in terms of these definitions.
 
 // The number of ids that have been given out.
-pub spec fn Dictionary.next_id(self) -> Int { @ids.dropped + @stored.size() }
+pub spec fn Dictionary.next_id(self) -> Int { @ids.dropped + @stored.position_count() }
 
 // Whether a present entry has this id.
 pub spec fn Dictionary.has_id(self, id: Int) -> Bool {

@@ -161,7 +161,7 @@ test "ids and the order of ties outlast rebuilds, even of an empty dictionary" {
   var dictionary = dictionary_of(2, [("bat", 1), ("cat", 1), ("hat", 1), ("rat", 1)])
   for word in ["bat", "rat"] { dictionary.remove(word) }
   dictionary.rebuild()
-  expect dictionary.stored.size() == 2
+  expect dictionary.stored.position_count() == 2
   expect dictionary.add("bat", 1) == 4
   expect dictionary.add("hat", 0) == 2
   expect ids_near(dictionary, "mat") == [(1, 1), (2, 1), (4, 1)]

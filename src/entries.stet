@@ -58,13 +58,13 @@ pub type Query { pub readonly codes: List<Code>, window: Window, bytes: Packed?,
   }
 
 pub fn Entries.new() -> Entries {
-  claim result.size() == 0
+  claim result.position_count() == 0
 
   Entries {}
 }
 
-// This counts the removed entries too.
-pub fn Entries.size(self) -> Size { @records.size }
+// A removed entry has a position too, so this can be more than `present_count`.
+pub fn Entries.position_count(self) -> Size { @records.size }
 
 pub fn Entries.present_count(self) -> Size { @records.size - @removed_count }
 
@@ -78,9 +78,9 @@ pub fn Entries.removed_bytes(self) -> Int {
 
 // While nothing is removed, this doesn't have to wait for memory.
 pub fn Entries.is_present(self, position: Int) -> Bool {
-  claim result == (0 <= position < @size() and not @is_removed[position])
+  claim result == (0 <= position < @position_count() and not @is_removed[position])
 
-  0 <= position < @size() and (@removed_count == 0 or not @is_removed[position])
+  0 <= position < @position_count() and (@removed_count == 0 or not @is_removed[position])
 }
 
 // Returns the present entries, in order.
@@ -88,7 +88,7 @@ pub fn Entries.present(self) -> List<Position> {
   claim result.size == @present_count() and @are_the_present(result)
 
   var positions = List<Position>()
-  for position in 0..@size() {
+  for position in 0..@position_count() {
     invariant positions.size == position - @is_removed[..position].count(each => each)
     invariant every each in positions { each < position and not @is_removed[each] }
     invariant every earlier in 0..position { @is_removed[earlier] or is_among(earlier, positions) }
@@ -100,16 +100,16 @@ pub fn Entries.present(self) -> List<Position> {
 }
 
 pub fn Entries.frequency(self, position: Int) -> Frequency {
-  proved require 0 <= position < @size()
+  proved require 0 <= position < @position_count()
 
   @records[position].frequency
 }
 
 pub fn Entries.set_frequency(edit self, position: Position, frequency: Frequency) {
-  proved require position < @size()
+  proved require position < @position_count()
   claim @sequences == old @sequences and @is_removed == old @is_removed
   claim @frequency(position) == frequency
-  claim every other in 0..@size() {
+  claim every other in 0..@position_count() {
     other == position or @frequency(other) == (old self).frequency(other)
   }
 
@@ -125,14 +125,14 @@ pub inline fn Entries.bytes(self, position: Int) -> read Packed {
 
 // Whether an entry couldn't be packed.
 pub fn Entries.is_long(self, position: Int) -> Bool {
-  proved require 0 <= position < @size()
+  proved require 0 <= position < @position_count()
 
   is_long(@records[position].bytes)
 }
 
 // Returns what `f` makes of each of an entry's codes. It may call `f` on the first code again.
 pub inline fn Entries.map_codes<T>(self, position: Int, f: fn(Code) -> T) -> List<T> {
-  proved require 0 <= position < @size()
+  proved require 0 <= position < @position_count()
   claim result.size == @sequences[position].size
   claim every at in 0..result.size { identical(result[at], f(@sequences[position][at])) }
 
@@ -161,7 +161,7 @@ pub inline fn Entries.map_codes<T>(self, position: Int, f: fn(Code) -> T) -> Lis
 }
 
 pub fn Entries.codes(self, position: Int) -> List<Code> {
-  proved require 0 <= position < @size()
+  proved require 0 <= position < @position_count()
   claim result == @sequences[position] and packed.are_codes(result)
 
   @map_codes(position, code => code)
@@ -194,7 +194,7 @@ pub simd fn Entries.measure(
   limit: Int,
   edit hits: List<Hit>,
 ) {
-  proved require limit >= 0, every position in candidates { position < @size() }
+  proved require limit >= 0, every position in candidates { position < @position_count() }
   claim @adds_hits(hits, old hits, query.codes, limit)
   claim every position in candidates { @is_covered(position, hits, query.codes, limit) }
   claim every at in old hits.size..hits.size { candidates.has(hits[at].position) }
@@ -317,7 +317,7 @@ pub fn Entries.measure_pair(
   edit rows: List<Int>,
 ) -> Size? {
   spec edits = distance.between(@sequences[from], @sequences[position])
-  proved require from < @size(), @is_present(position)
+  proved require from < @position_count(), @is_present(position)
   claim if result is some(found) { found == edits <= limit } else { edits > limit }
 
   bytes = @records[from].bytes
@@ -339,7 +339,7 @@ pub fn Entries.position_of(self, query: Query) -> Position? {
 pub simd fn Entries.find(self, query: Query, prefetch: fn(Position)) -> Position? {
   claim @is_position_of(result, query.codes)
 
-  prove every position in 0..@size() {
+  prove every position in 0..@position_count() {
     if not @is_removed[position] and @sequences[position] == query.codes {
       @table.has(query.hash, false, Position(position))
     }
@@ -366,10 +366,12 @@ inline fn Entries.is_same(self, position: Position, query: Query) -> Bool {
 // Stores a sequence that isn't an entry yet.
 pub fn Entries.add(edit self, sequence: Query, frequency: Frequency) -> Position {
   proved require @is_position_of(none, sequence.codes)
-  claim result == old @size() and @sequences == old @sequences + [sequence.codes]
+  claim result == old @position_count() and @sequences == old @sequences + [sequence.codes]
   claim @is_removed == old @is_removed + [false]
   claim @frequency(result) == frequency
-  claim every position in 0..old @size() { @frequency(position) == (old self).frequency(position) }
+  claim every position in 0..old @position_count() {
+    @frequency(position) == (old self).frequency(position)
+  }
 
   position = Position.of(@records.size) else limits.too_large()
   bytes = sequence.bytes else store_long(sequence.codes, edit @long_codes)
@@ -392,7 +394,10 @@ pub fn Entries.add(edit self, sequence: Query, frequency: Frequency) -> Position
 // Removes the entry that has this sequence, if there is one.
 pub simd fn Entries.remove(edit self, sequence: Query) -> Position? {
   claim (old self).is_position_of(result, sequence.codes) and @sequences == old @sequences
-  claim every position in 0..@size() { @frequency(position) == (old self).frequency(position) }
+  claim every position in 0..@position_count() {
+    @frequency(position) == (old self).frequency(position)
+  }
+
   claim if result is some(position) {
     marks_one(@is_removed, old @is_removed, position) and @removed_count == old @removed_count + 1
   } else {
@@ -472,8 +477,10 @@ pub spec fn are_rising(positions: [Position]) -> Bool {
 // Whether these are just the present entries, in order.
 pub spec fn Entries.are_the_present(self, positions: [Position]) -> Bool {
   are_rising(positions)
-    and (every position in positions { position < @size() and not @is_removed[position] })
-    and every position in 0..@size() { @is_removed[position] or is_among(position, positions) }
+    and (every position in positions { position < @position_count() and not @is_removed[position] })
+    and every position in 0..@position_count() {
+      @is_removed[position] or is_among(position, positions)
+    }
 }
 
 pub spec fn is_among(position: Int, positions: [Position]) -> Bool {
@@ -483,14 +490,16 @@ pub spec fn is_among(position: Int, positions: [Position]) -> Bool {
 // Whether this is the present entry that has these codes, or none if there's no such entry.
 pub spec fn Entries.is_position_of(self, found: Position?, codes: [Code]) -> Bool {
   if found is some(position) {
-    position < @size() and not @is_removed[position] and @sequences[position] == codes
+    position < @position_count() and not @is_removed[position] and @sequences[position] == codes
   } else {
-    every position in 0..@size() { @is_removed[position] or @sequences[position] != codes }
+    every position in 0..@position_count() {
+      @is_removed[position] or @sequences[position] != codes
+    }
   }
 }
 
 pub spec fn Entries.is_true_hit(self, hit: Hit, query: [Code], limit: Int) -> Bool {
-  hit.position < @size()
+  hit.position < @position_count()
     and hit.distance == distance.between(query, @sequences[hit.position]) <= limit
 }
 
@@ -508,7 +517,7 @@ pub spec fn Entries.is_covered(
   query: [Code],
   limit: Int,
 ) -> Bool {
-  0 <= position < @size()
+  0 <= position < @position_count()
     and (@is_removed[position]
       or distance.between(query, @sequences[position]) > limit
       or any hit in hits { hit.position == position })
@@ -516,7 +525,7 @@ pub spec fn Entries.is_covered(
 
 // What a lane of the packed measure says of an entry.
 pub spec fn Entries.is_estimate(self, edits: u32, query: [Code], position: Int) -> Bool {
-  0 <= position < @size()
+  0 <= position < @position_count()
     and (edits == packed.not_packed
       or edits == min(distance.between(query, @sequences[position]), packed.far))
 }

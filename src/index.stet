@@ -159,13 +159,14 @@ pub fn Index.is_quick_to_list(self, size: Size) -> Bool { size <= 16 and @max_di
 
 // Adds the newest of the stored entries.
 pub simd fn Index.add(edit self, stored: Entries, listing: Listing) {
-  spec codes = stored.sequences[stored.size() - 1]
-  proved require stored.size() > 0, @is_of(stored.sequences[..stored.size() - 1])
+  spec codes = stored.sequences[stored.position_count() - 1]
+  proved require stored.position_count() > 0,
+    @is_of(stored.sequences[..stored.position_count() - 1])
   proved require listing.is_of(codes, @max_distance)
   proved require stored.is_removed == @is_removed + [false]
   claim @is_up_to_date(stored) and @max_distance == old @max_distance
 
-  position = Position(stored.size() - 1)
+  position = Position(stored.position_count() - 1)
   edit members = if listing.is_costly { @costly } else { @indexed }
   members.add(position, listing.size)
   @waiting = proof_only(@waiting + [codes])
@@ -245,7 +246,8 @@ simd fn Index.drop_postings(
   position: Position,
   stored: Entries,
 ) -> Size {
-  proved require are_valid(@parts, stored.size()), shard.is_marked(position, stored.is_removed)
+  proved require are_valid(@parts, stored.position_count()),
+    shard.is_marked(position, stored.is_removed)
   claim identical(self, Index { ..old self, parts: @parts })
   claim have_dropped(@parts, old @parts, stored.is_removed)
 
@@ -365,7 +367,10 @@ fn Index.file_batch(edit self, stored: Entries) {
   share = Size.of((@posting_count - @removed_postings) / shard_count) else too_large()
 
   // The shards all grow alike, so one can speak for the others.
-  if @parts[0].shard.would_waste_tags(share, Position(stored.size() - 1)) { @refile(stored, share) }
+  if @parts[0].shard.would_waste_tags(share, Position(stored.position_count() - 1)) {
+    @refile(stored, share)
+  }
+
   spec ready = self
 
   batch = Batch {
@@ -383,7 +388,7 @@ fn Index.file_batch(edit self, stored: Entries) {
 
   pair_count = Size.of(@parts.sum(part => part.pair_count)) else too_large()
   is_paired = @parts.all(part => part.is_paired)
-  @neighbors.start_batch(stored.size(), @posting_count, pair_count, is_paired)
+  @neighbors.start_batch(stored.position_count(), @posting_count, pair_count, is_paired)
   spec grown = @neighbors
 
   link_all(edit @neighbors, @parts, stored)
@@ -407,7 +412,7 @@ fn Index.refile(edit self, stored: Entries, share: Size) {
   proved require @is_removed == stored.is_removed
   claim @is_consistent() and identical(self, Index { ..old self, parts: @parts })
 
-  last = Position(stored.size() - 1)
+  last = Position(stored.position_count() - 1)
   @parts = []  // The old shards are freed first, since they're most of the memory.
   var parts = List.filled(shard_count, new_part(share, last))
   for done, position in @indexed.positions {
@@ -473,7 +478,7 @@ fn drop_pairs(edit parts: [Part]) {
 
 fn link_all(edit known: Neighbors, parts: [Part], stored: Entries) {
   proved require not known.is_kept
-    or (known.has_true_links(stored.sequences) and known.linked_count() == stored.size())
+    or (known.has_true_links(stored.sequences) and known.linked_count() == stored.position_count())
   proved require every part in parts { part.has_true_pairs(stored) }
   claim known.is_kept == old known.is_kept and known.linked_count() == (old known).linked_count()
   claim if known.is_kept {
@@ -531,7 +536,7 @@ simd fn Batch.file(self, number: Int, edit part: Part, stored: Entries) {
   claim if succeeds { @is_filed(number, part, old part, stored) }
 
   edit table = part.shard
-  table.reserve(@share, Position(stored.size() - 1))
+  table.reserve(@share, Position(stored.position_count() - 1))
   spec reserved = table
 
   var own = @share_of(number), pairs = List<Pair>()
@@ -759,7 +764,7 @@ pub spec fn Index.has_sizes(self) -> Bool {
 // distances, and include all such that aren't skipped.
 pub spec fn Index.are_neighbors(self, near: [Hit], stored: Entries, position: Int) -> Bool {
   end = @neighbors.linked_count()
-  0 <= position < stored.size()
+  0 <= position < stored.position_count()
     and (every hit in near {
       hit.position < end
         and hit.position != position

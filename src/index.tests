@@ -309,7 +309,7 @@ type Past = List<(Slight, Count)> where it.size <= 2
 fn Changing.live_through(edit self, past: Past) {
   for (kind, count) in past {
     for _ in 0..count {
-      position = @stored.size()
+      position = @stored.position_count()
       word: Text = match kind {
         :costly => "{"abcdefghij".repeat(45)}{position}"
         :tiny => "{Char(u8('a' + position % 26))}{position / 26}"

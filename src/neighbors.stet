@@ -276,15 +276,17 @@ pub simd fn near_pairs(
   pairs: [Pair],
   limit: Int,
 ) -> (List<NearPair>, Size) {
-  proved require limit >= 0, first_position <= stored.size()
+  proved require limit >= 0, first_position <= stored.position_count()
   proved require every pair in pairs { is_pair(pair, first_position, stored) }
   claim every found in result.0 { found.is_true(stored.sequences) }
   claim every pair in pairs { is_kept_if_near(pair, result.0, stored, limit) }
 
   var near = List<NearPair>()
   if pairs.is_empty() { return (near, 0) }
-  patterns =
-    List.filled_by(stored.size() - first_position, at => pattern_of(stored, first_position + at))
+  patterns = List.filled_by(
+    stored.position_count() - first_position,
+    at => pattern_of(stored, first_position + at),
+  )
   var undecided = Set<Pair>()
   for start in 0..pairs.size by packed.lanes {
     invariant every found in near { found.is_true(stored.sequences) }
@@ -320,7 +322,7 @@ fn decide(stored: Entries, pairs: Set<Pair>, limit: Int, edit near: List<NearPai
 }
 
 inline fn pattern_of(stored: Entries, position: Int) -> Pattern {
-  proved require 0 <= position < stored.size()
+  proved require 0 <= position < stored.position_count()
   claim stored.is_long(position) or result.is_for(stored.sequences[position])
 
   Pattern.new(Window.of_packed(stored.bytes(position)))
@@ -337,7 +339,7 @@ inline fn measure(
   require group.all(pair => first_position <= pair.new < first_position + patterns.size)
   proved require group.size <= packed.lanes,
     every pair in group { is_pair(pair, first_position, stored) }
-  proved require patterns.size == stored.size() - first_position
+  proved require patterns.size == stored.position_count() - first_position
   proved require every at in 0..patterns.size {
     stored.is_long(first_position + at)
       or patterns[at].is_for(stored.sequences[first_position + at])
@@ -415,8 +417,8 @@ inline fn collect(
 // The claims above, and the index's, are written in terms of these definitions.
 
 pub spec fn is_pair(pair: Pair, first_position: Int, stored: Entries) -> Bool {
-  first_position <= pair.new < stored.size()
-    and pair.other < stored.size()
+  first_position <= pair.new < stored.position_count()
+    and pair.other < stored.position_count()
     and pair.other != pair.new
 }
 
@@ -433,8 +435,8 @@ pub spec fn NearPair.is_true(self, filed: [List<Code>]) -> Bool {
 }
 
 pub spec fn is_kept_if_near(pair: Pair, near: [NearPair], stored: Entries, limit: Int) -> Bool {
-  pair.new < stored.size()
-    and pair.other < stored.size()
+  pair.new < stored.position_count()
+    and pair.other < stored.position_count()
     and (stored.is_removed[pair.other]
       or distance.between(stored.sequences[pair.new], stored.sequences[pair.other]) > limit
       or any found in near { found.pair == pair })

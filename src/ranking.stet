@@ -22,7 +22,7 @@ pub fn rank(edit hits: List<Hit>, stored: Entries) {
 
   // Sorting is several times quicker if the three numbers fit in one, with the frequency inverted.
   // Whether they did is only known afterward, and if not, the keys are thrown away.
-  position_bits = PositionBits(u64(stored.size()).bit_width())
+  position_bits = PositionBits(u64(stored.position_count()).bit_width())
   var keys = List<u64>(), frequencies: u64 = 0, distances: u32 = 0
   keys.reserve(hits.size)
   for done, hit in hits {
@@ -106,7 +106,7 @@ inline fn hit_of(key: u64, position_bits: PositionBits) -> Hit {
 // The claims above are written in terms of these definitions.
 
 pub spec fn are_stored(hits: [Hit], stored: Entries) -> Bool {
-  every hit in hits { hit.position < stored.size() }
+  every hit in hits { hit.position < stored.position_count() }
 }
 
 pub spec fn has_same_hits(a: [Hit], b: [Hit]) -> Bool {
@@ -118,7 +118,7 @@ pub spec fn is_ranked(hits: [Hit], stored: Entries) -> Bool {
 }
 
 pub spec fn comes_before(a: Hit, b: Hit, stored: Entries) -> Bool {
-  if a.position >= stored.size() or b.position >= stored.size() { return false }
+  if a.position >= stored.position_count() or b.position >= stored.position_count() { return false }
   if a.distance != b.distance { return a.distance < b.distance }
   if stored.frequency(a.position) != stored.frequency(b.position) {
     return stored.frequency(a.position) > stored.frequency(b.position)

@@ -10,28 +10,28 @@ import ./shard { Position }
 // Keeps a small dictionary from being rebuilt after every few removals.
 const spare_bytes = 1 << 19
 
-pub fn is_due(stored: Entries, filed: Index) -> Bool {
-  present = stored.present_bytes() + filed.present_bytes()
-  stored.removed_bytes() + filed.removed_bytes() > spare_bytes + present / 4 * 3
+pub fn is_due(stored: Entries, index: Index) -> Bool {
+  present = stored.present_bytes() + index.present_bytes()
+  stored.removed_bytes() + index.removed_bytes() > spare_bytes + present / 4 * 3
 }
 
 // Drops the removed entries, and returns the positions that the others had.
-pub fn rebuild(edit stored: Entries, edit filed: Index) -> List<Position> {
+pub fn rebuild(edit stored: Entries, edit index: Index) -> List<Position> {
   claim (old stored).are_the_present(result) and result.size == (old stored).present_count()
   claim has_copied(stored, old stored, result)
-  claim filed.is_up_to_date(stored) and filed.max_distance == old filed.max_distance
+  claim index.is_up_to_date(stored) and index.max_distance == old index.max_distance
 
   // The old index is freed first, since it's most of the memory.
-  filed = Index.new(filed.max_distance)
+  index = Index.new(index.max_distance)
   before = replace(edit stored, Entries.new())
   kept = before.present()
   for done, position in kept {
     invariant has_copied(stored, before, kept[..done])
-    invariant filed.is_up_to_date(stored) and filed.max_distance == old filed.max_distance
+    invariant index.is_up_to_date(stored) and index.max_distance == old index.max_distance
 
     sequence = stored.query(before.codes(position))
     _ = stored.add(sequence, before.frequency(position))
-    filed.add(stored, filed.list(sequence.codes))
+    index.add(stored, index.list(sequence.codes))
   }
 
   kept
@@ -39,10 +39,12 @@ pub fn rebuild(edit stored: Entries, edit filed: Index) -> List<Position> {
 
 // Whether the stored entries are all present, and are just those that had these positions.
 pub spec fn has_copied(stored: Entries, before: Entries, positions: [Position]) -> Bool {
-  stored.size() == positions.size and stored.removed_count == 0 and every at in 0..positions.size {
-    positions[at] < before.size()
-      and not stored.is_removed[at]
-      and stored.sequences[at] == before.sequences[positions[at]]
-      and stored.frequency(at) == before.frequency(positions[at])
-  }
+  stored.position_count() == positions.size
+    and stored.removed_count == 0
+    and every at in 0..positions.size {
+      positions[at] < before.position_count()
+        and not stored.is_removed[at]
+        and stored.sequences[at] == before.sequences[positions[at]]
+        and stored.frequency(at) == before.frequency(positions[at])
+    }
 }

@@ -8,26 +8,28 @@ import ./remainders { Code }
 import ./search
 import ./shard { Position }
 
-pub fn after_removal(stored: Entries, edit filed: Index, removed: Position) {
-  proved require filed.is_up_to_date(stored), removed < stored.size(), stored.is_removed[removed]
-  claim filed.is_up_to_date(stored) and filed.max_distance == old filed.max_distance
+pub fn after_removal(stored: Entries, edit index: Index, removed: Position) {
+  proved require index.is_up_to_date(stored),
+    removed < stored.position_count(),
+    stored.is_removed[removed]
+  claim index.is_up_to_date(stored) and index.max_distance == old index.max_distance
 
-  if removed < filed.neighbors.linked_count() { unlink(stored, edit filed, removed) }
-  if filed.has_lost_its_crowd() { catch_up(stored, edit filed) }
+  if removed < index.neighbors.linked_count() { unlink(stored, edit index, removed) }
+  if index.has_lost_its_crowd() { catch_up(stored, edit index) }
 }
 
 // Frees the links that lead to a removed entry. A crowded entry has forgotten its other neighbors,
 // so if it may have few enough now, they're searched for.
-fn unlink(stored: Entries, edit filed: Index, removed: Position) {
-  proved require filed.is_up_to_date(stored), removed < filed.neighbors.linked_count()
+fn unlink(stored: Entries, edit index: Index, removed: Position) {
+  proved require index.is_up_to_date(stored), removed < index.neighbors.linked_count()
   proved require stored.is_removed[removed]
-  claim filed.is_up_to_date(stored) and filed.max_distance == old filed.max_distance
+  claim index.is_up_to_date(stored) and index.max_distance == old index.max_distance
 
   near =
-    filed.neighbors.linked_to(removed, filed.filed) else find_neighbors(stored, filed, removed).0
+    index.neighbors.linked_to(removed, index.filed) else find_neighbors(stored, index, removed).0
   for hit in near {
-    if stored.is_present(hit.position) and filed.unlink(hit.position, removed) {
-      filed.relink(hit.position, find_neighbors(stored, filed, hit.position).0, stored)
+    if stored.is_present(hit.position) and index.unlink(hit.position, removed) {
+      index.relink(hit.position, find_neighbors(stored, index, hit.position).0, stored)
     }
   }
 }
@@ -35,63 +37,63 @@ fn unlink(stored: Entries, edit filed: Index, removed: Position) {
 // Finds the neighbors of the entries that were filed while those weren't kept, and keeps them
 // again. A rebuild would do as well, but a small crowd's removals don't pay for one. Once it has
 // met as many pairs as a rebuild could, it leaves the rest to the next removal.
-fn catch_up(stored: Entries, edit filed: Index) {
-  proved require filed.is_up_to_date(stored), filed.max_distance > 0
-  claim filed.is_up_to_date(stored) and filed.max_distance == old filed.max_distance
+fn catch_up(stored: Entries, edit index: Index) {
+  proved require index.is_up_to_date(stored), index.max_distance > 0
+  claim index.is_up_to_date(stored) and index.max_distance == old index.max_distance
 
-  var spare: Int = filed.pair_budget()
-  for position in filed.neighbors.linked_count()..stored.size() - filed.unfiled.size {
-    invariant filed.is_up_to_date(stored) and filed.neighbors.linked_count() == position
+  var spare: Int = index.pair_budget()
+  for position in index.neighbors.linked_count()..stored.position_count() - index.unfiled.size {
+    invariant index.is_up_to_date(stored) and index.neighbors.linked_count() == position
 
     if spare < 0 { return }
-    if stored.is_present(position) and not filed.is_costly(stored.codes(position)) {
-      (near, pair_count) = find_neighbors(stored, filed, Position(position))
-      filed.link_next(near, stored)
+    if stored.is_present(position) and not index.is_costly(stored.codes(position)) {
+      (near, pair_count) = find_neighbors(stored, index, Position(position))
+      index.link_next(near, stored)
       spare -= pair_count
     } else {
-      filed.link_next([], stored)
+      index.link_next([], stored)
     }
   }
 
-  filed.resume_neighbors()
+  index.resume_neighbors()
 }
 
 // Returns the linked entries that are near one that isn't costly, and how many pairs it met. A
 // lookup may measure far more than that, and more than filing the entry did.
-fn find_neighbors(stored: Entries, filed: Index, position: Position) -> (List<Hit>, Size) {
-  proved require filed.is_up_to_date(stored), position < stored.size()
-  claim filed.are_neighbors(result.0, stored, position)
+fn find_neighbors(stored: Entries, index: Index, position: Position) -> (List<Hit>, Size) {
+  proved require index.is_up_to_date(stored), position < stored.position_count()
+  claim index.are_neighbors(result.0, stored, position)
 
   query = stored.query(stored.codes(position))
-  met = candidates(stored, filed, position, query.codes)
+  met = candidates(stored, index, position, query.codes)
   pair_count = met.size
 
   var near = List<Hit>()
-  stored.measure(query, search.without_most_repeats(met), filed.max_distance, edit near)
-  prove filed.are_neighbors(near, stored, position)
+  stored.measure(query, search.without_most_repeats(met), index.max_distance, edit near)
+  prove index.are_neighbors(near, stored, position)
   ranking.rank(edit near, stored)  // This drops the other repeats.
   (near, pair_count)
 }
 
 // Returns the other linked entries that a search for this one meets.
-fn candidates(stored: Entries, filed: Index, position: Position, codes: [Code]) -> List<Position> {
-  proved require filed.is_up_to_date(stored)
+fn candidates(stored: Entries, index: Index, position: Position, codes: [Code]) -> List<Position> {
+  proved require index.is_up_to_date(stored)
   claim every other in result {
-    other < filed.neighbors.linked_count() and other != position and stored.is_present(other)
+    other < index.neighbors.linked_count() and other != position and stored.is_present(other)
   }
 
-  claim every other in 0..filed.neighbors.linked_count() {
+  claim every other in 0..index.neighbors.linked_count() {
     other == position
-      or is_among(other, filed.skipped)
-      or distance.between(codes, stored.sequences[other]) > filed.max_distance
+      or is_among(other, index.skipped)
+      or distance.between(codes, stored.sequences[other]) > index.max_distance
       or is_among(other, result)
   }
 
   // No search is over this budget, but that isn't proved.
-  var met = filed.search(codes, filed.max_distance, budget: Size.largest())
-    else copy filed.indexed.positions
+  var met = index.search(codes, index.max_distance, budget: Size.largest())
+    else copy index.indexed.positions
   met.retain(
-    other => other < filed.neighbors.linked_count()
+    other => other < index.neighbors.linked_count()
       and other != position
       and stored.is_present(other)
   )

@@ -13,12 +13,12 @@ const base_budget = 4096
 const entry_budget = 4
 
 // Returns each present entry that's within the limit, once, in a lookup's order.
-pub fn hits(filed: Index, stored: Entries, query: Query, limit: Int) -> List<Hit> {
-  proved require filed.is_up_to_date(stored), 0 <= limit <= filed.max_distance
+pub fn hits(index: Index, stored: Entries, query: Query, limit: Int) -> List<Hit> {
+  proved require index.is_up_to_date(stored), 0 <= limit <= index.max_distance
   claim are_exact(result, stored, query, limit) and ranking.is_ranked(result, stored)
 
   if limit == 0 {
-    prove every position in 0..stored.size() {
+    prove every position in 0..stored.position_count() {
       (distance.between(query.codes, stored.sequences[position]) == 0)
         == (query.codes == stored.sequences[position])
     } by {
@@ -36,21 +36,21 @@ pub fn hits(filed: Index, stored: Entries, query: Query, limit: Int) -> List<Hit
   found.reserve(64)
 
   // This comes first, so that it's done while `find`'s bucket is being loaded.
-  stored.measure(query, filed.unfiled, limit, edit found)
-  prove every position in filed.filed.size..stored.size() {
+  stored.measure(query, index.unfiled, limit, edit found)
+  prove every position in index.filed.size..stored.position_count() {
     stored.is_covered(position, found, query.codes, limit)
   } by {
-    prove filed.unfiled[position - filed.filed.size] == position
+    prove index.unfiled[position - index.filed.size] == position
   }
 
-  costly = filed.costly_near(query.codes.size, limit)
+  costly = index.costly_near(query.codes.size, limit)
   if not costly.is_empty() { stored.measure(query, costly, limit, edit found) }
 
-  if not add_neighbors(filed, stored, query, limit, costly, edit found) {
-    add_searched(filed, stored, query, limit, edit found)
+  if not add_neighbors(index, stored, query, limit, costly, edit found) {
+    add_searched(index, stored, query, limit, edit found)
   }
 
-  prove every position in 0..stored.size() {
+  prove every position in 0..stored.position_count() {
     stored.is_covered(position, found, query.codes, limit)
   }
 
@@ -63,48 +63,48 @@ pub fn hits(filed: Index, stored: Entries, query: Query, limit: Int) -> List<Hit
 // Adds the indexed entries that are within the limit, if the query is an entry whose neighbors are
 // known. Otherwise it returns false. A costly entry's are never known.
 inline fn add_neighbors(
-  filed: Index,
+  index: Index,
   stored: Entries,
   query: Query,
   limit: Int,
   costly: [Position],
   edit found: List<Hit>,
 ) -> Bool {
-  proved require filed.is_up_to_date(stored), 0 <= limit <= filed.max_distance
-  proved require every position in filed.skipped {
+  proved require index.is_up_to_date(stored), 0 <= limit <= index.max_distance
+  proved require every position in index.skipped {
     stored.is_removed[position] or stored.sequences[position] != query.codes or costly.has(position)
   }
 
   claim stored.adds_hits(found, old found, query.codes, limit)
-  claim if result { covers_indexed(found, filed, stored, query, limit) }
+  claim if result { covers_indexed(found, index, stored, query, limit) }
 
-  if not filed.neighbors.is_kept { return false }
-  position = stored.find(query, each => filed.neighbors.prefetch(each)) else return false
+  if not index.neighbors.is_kept { return false }
+  position = stored.find(query, each => index.neighbors.prefetch(each)) else return false
   if costly.has(position) { return false }
-  proof if filed.neighbors.knows(position) {
+  proof if index.neighbors.knows(position) {
     neighbors.lists_truly(
-      filed.neighbors, filed.filed, filed.skipped, filed.max_distance, position, limit,
+      index.neighbors, index.filed, index.skipped, index.max_distance, position, limit,
     )
   }
 
-  filed.neighbors.list(position, limit, edit found)
+  index.neighbors.list(position, limit, edit found)
 }
 
 // Adds the indexed entries that are within the limit, by a search of the index or by measuring them
 // all.
 inline fn add_searched(
-  filed: Index,
+  index: Index,
   stored: Entries,
   query: Query,
   limit: Int,
   edit found: List<Hit>,
 ) {
-  proved require filed.is_up_to_date(stored), 0 <= limit <= filed.max_distance
+  proved require index.is_up_to_date(stored), 0 <= limit <= index.max_distance
   claim stored.adds_hits(found, old found, query.codes, limit)
-  claim covers_indexed(found, filed, stored, query, limit)
+  claim covers_indexed(found, index, stored, query, limit)
 
-  all = filed.indexed.positions
-  match take filed.search(query.codes, limit, base_budget + entry_budget * all.size) {
+  all = index.indexed.positions
+  match take index.search(query.codes, limit, base_budget + entry_budget * all.size) {
     some(positions) => stored.measure(query, without_most_repeats(positions), limit, edit found)
     none => stored.measure(query, all, limit, edit found)
   }
@@ -139,7 +139,7 @@ pub spec fn are_exact(found: [Hit], stored: Entries, query: Query, limit: Int) -
   (every hit in found {
     stored.is_true_hit(hit, query.codes, limit) and not stored.is_removed[hit.position]
   })
-    and every position in 0..stored.size() {
+    and every position in 0..stored.position_count() {
       stored.is_covered(position, found, query.codes, limit)
     }
 }
@@ -147,12 +147,12 @@ pub spec fn are_exact(found: [Hit], stored: Entries, query: Query, limit: Int) -
 // Whether each filed entry is skipped, among the hits or too far to be one.
 spec fn covers_indexed(
   found: [Hit],
-  filed: Index,
+  index: Index,
   stored: Entries,
   query: Query,
   limit: Int,
 ) -> Bool {
-  every position in 0..filed.filed.size {
-    is_among(position, filed.skipped) or stored.is_covered(position, found, query.codes, limit)
+  every position in 0..index.filed.size {
+    is_among(position, index.skipped) or stored.is_covered(position, found, query.codes, limit)
   }
 }

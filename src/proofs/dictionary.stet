@@ -3,7 +3,7 @@
 part of didyoumean
 
 spec fn Dictionary.is_match_of(self, found: Match<Symbol>, hit: Hit) -> Bool {
-  hit.position < @stored.size()
+  hit.position < @stored.position_count()
     and found.id == @ids.id_at(hit.position)
     and found.distance == hit.distance
     and found.frequency == @stored.frequency(hit.position)
@@ -80,7 +80,7 @@ proof fn keeps_its_id<Symbol: Key + Copy + Owned>(
 spec fn Dictionary.has_in_order(self, listed: [Entry<Symbol>]) -> Bool {
   @ids.kept.size == 0
     and @ids.dropped == 0
-    and @stored.size() == listed.size
+    and @stored.position_count() == listed.size
     and @size() == listed.size
     and every at in 0..listed.size {
       @is_id_of(at, listed[at].sequence) and @frequency_at(at) == listed[at].frequency

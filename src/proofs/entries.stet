@@ -56,7 +56,7 @@ proof fn counts_low_bits(mask: u16, size: Int) {
 }
 
 pub proof fn lane_is_estimate(stored: Entries, pattern: Pattern, query: [Code], position: Int) {
-  require 0 <= position < stored.size(), pattern.is_for(query), packed.are_codes(query)
+  require 0 <= position < stored.position_count(), pattern.is_for(query), packed.are_codes(query)
   claim stored.is_estimate(pattern.edits_to(stored.bytes(position)), query, position)
 
   bytes = stored.bytes(position)
@@ -72,6 +72,6 @@ pub proof fn lane_is_estimate(stored: Entries, pattern: Pattern, query: [Code], 
 }
 
 pub proof fn is_packed_unless_long(stored: Entries, position: Int) {
-  require 0 <= position < stored.size(), not stored.is_long(position)
+  require 0 <= position < stored.position_count(), not stored.is_long(position)
   claim packed.holds(stored.bytes(position), stored.sequences[position])
 }

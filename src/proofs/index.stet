@@ -126,9 +126,9 @@ spec fn Batch.position_of(self, each: Pending) -> Int {
 }
 
 spec fn Batch.is_ready(self, stored: Entries) -> Bool {
-  @first_position < stored.size()
+  @first_position < stored.position_count()
     and (@near_limit else 0) >= 0
-    and every each in @pending { @position_of(each) < stored.size() }
+    and every each in @pending { @position_of(each) < stored.position_count() }
 }
 
 // Whether `own` has all of pending[..end] that belong in this part, and nothing that isn't pending.
@@ -175,7 +175,7 @@ spec fn Part.is_linked_in(self, known: Neighbors, stored: Entries) -> Bool {
 spec fn Batch.is_filed(self, number: Int, part: Part, before: Part, stored: Entries) -> Bool {
   opaque
 
-  part.is_valid(stored.size())
+  part.is_valid(stored.position_count())
     and part.shard.keeps_entries(before.shard)
     and @has_share_in(number, part.shard)
     and part.has_true_pairs(stored)
@@ -193,10 +193,10 @@ spec fn Batch.has_placed(
 ) -> Bool {
   @is_ready(stored)
     and table.is_valid()
-    and table.has_room_for(Position(stored.size() - 1))
+    and table.has_room_for(Position(stored.position_count() - 1))
     and placements.size == share.size
     and every at in 0..share.size {
-      @position_of(share[at]) < stored.size()
+      @position_of(share[at]) < stored.position_count()
         and placements[at] == table.place(
           key_of(share[at]),
           shard.depth_of(share[at] & pending_deep != 0),
@@ -215,7 +215,7 @@ proof fn placements_are_new(
   require batch.has_placed(share, placements, table, stored)
   claim every placement in placements {
     table.is_placement(placement)
-      and batch.first_position <= table.position_in(placement) < stored.size()
+      and batch.first_position <= table.position_in(placement) < stored.position_count()
   }
 }
 
@@ -252,7 +252,7 @@ proof fn pairs_are_near(
 
   claim part.has_all_pairs(first_position, limit, stored)
 
-  prove every a in 0..stored.size() {
+  prove every a in 0..stored.position_count() {
     every b in 0..a {
       distance.between(stored.sequences[a], stored.sequences[b])
         == distance.between(stored.sequences[b], stored.sequences[a])
@@ -287,7 +287,7 @@ proof fn remainder_is_filed(
 
   require batch.is_of(index, stored), parts.size == shard_count
   require batch.is_filed(number, parts[number], index.parts[number], stored)
-  require 0 <= position < stored.size(),
+  require 0 <= position < stored.position_count(),
     not is_among(position, index.skipped),
     deletions <= index.max_distance
   require remainders.leaves(
@@ -316,7 +316,7 @@ proof fn batch_is_filed(index: Index, batch: Batch, parts: [Part], stored: Entri
     batch.is_filed(number, parts[number], index.parts[number], stored)
   }
 
-  claim are_valid(parts, stored.size())
+  claim are_valid(parts, stored.position_count())
     and are_filed(parts, stored.sequences, index.skipped, index.max_distance)
   claim every part in parts { part.has_true_pairs(stored) }
   claim every part in parts {
@@ -325,7 +325,7 @@ proof fn batch_is_filed(index: Index, batch: Batch, parts: [Part], stored: Entri
       or part.has_all_pairs(index.filed.size, index.max_distance, stored)
   }
 
-  prove every position in 0..stored.size() {
+  prove every position in 0..stored.position_count() {
     every deletions in 0..index.max_distance + 1 {
       every fingerprint: Fingerprint {
         if not is_among(position, index.skipped)
