@@ -20,6 +20,7 @@ import ./src/entries { Entries, Hit, Query }
 import ./src/ids { Ids }
 import ./src/index { Index }
 import ./src/limits
+import ./src/listing { Listing }
 import ./src/ranking
 import ./src/rebuilding
 import ./src/relinking
@@ -281,8 +282,9 @@ pub fn Dictionary.add(edit self, sequence: [Symbol], frequency: Frequency) -> ig
   has_new_symbol = query.codes.has(@alphabet.unknown())
 
   // This work is done while `id_of` would only be waiting for memory.
-  is_early = @last_add_was_new and not has_new_symbol and @index.is_quick_to_list(sequence.size)
-  early = if is_early { @index.list(query.codes) } else { none }
+  is_early =
+    @last_add_was_new and not has_new_symbol and listing.is_quick(sequence.size, @max_distance)
+  early = if is_early { Listing.new(query.codes, @max_distance) } else { none }
   if @stored.position_of(query) is some(position) {
     sum = @stored.frequency(position).checked_add(frequency) else fail FrequencyOverflow {}
     @stored.set_frequency(position, sum)
@@ -304,7 +306,7 @@ pub fn Dictionary.add(edit self, sequence: [Symbol], frequency: Frequency) -> ig
   proof codes_compare_alike(@alphabet, sequence, query.codes, query.codes)
   @last_add_was_new = true
   position = @stored.add(query, frequency)
-  @index.add(@stored, early else @index.list(query.codes))
+  @index.add(@stored, early else Listing.new(query.codes, @max_distance))
   @ids.id_at(position)
 }
 
@@ -332,7 +334,7 @@ pub fn Dictionary.remove(edit self, sequence: [Symbol]) -> ignorable Size? {
   proof is_found_by_its_codes(self, sequence, query.codes, found)
   position = try @stored.remove(query)
   id = @ids.id_at(position)
-  @index.remove(@stored, position, @index.list(query.codes))
+  @index.remove(@stored, position, Listing.new(query.codes, @max_distance))
   prove not @has_id(id) and @keeps_others(old self, id)
   if rebuilding.is_due(@stored, @index) {
     @rebuild()

@@ -5,5 +5,5 @@ pub fn file_now(edit index: Index, stored: Entries) {
 
 // A test of the index's own memory checks this of its entries, or it might not reach the index.
 pub fn is_indexed(sequence: [u8], max_distance: Int) -> Bool {
-  not Index.new(max_distance).list(sequence.map(letter => Code(letter))).is_costly
+  not listing.is_costly_at(sequence.map(letter => Code(letter)), max_distance)
 }

@@ -17,6 +17,7 @@ import masks
 import ./distance
 import ./entries { Entries, Hit, is_among }
 import ./limits { too_large }
+import ./listing { Listing, has_too_many }
 import ./neighbors { NearPair, Neighbors }
 import ./packed
 import ./remainders { Code, Fingerprint }
@@ -24,10 +25,6 @@ import ./roster { Roster }
 import ./shard { Hash, Pair, Position, Shard, Spill, deep_bit, lookahead }
 
 const shard_count = 4
-
-// An entry with more remainders than this is costly. One with this many takes about 1 MB, or 2 MB
-// if other entries share them all.
-const max_remainders = 100_000
 
 // About how much a posting takes, with its share of the unused slots.
 const posting_bytes = 8
@@ -128,34 +125,6 @@ pub fn Index.costly_near(self, size: Size, limit: Int) -> [Position] {
 
   if @costly.has_size_near(size, limit) { @costly.positions } else { [] }
 }
-
-// The remainders that an entry is filed under. The deep ones come last.
-pub type Listing {
-  size: Size,
-  is_costly: Bool = false,
-  fingerprints: List<Fingerprint> = [],
-  deep_start: Size = 0,
-}
-
-pub fn Index.is_costly(self, codes: [Code]) -> Bool {
-  claim result == has_too_many(codes, @max_distance)
-
-  remainders.outnumber(max_remainders, codes, @max_distance)
-}
-
-pub fn Index.list(self, codes: [Code]) -> Listing {
-  claim result.is_of(codes, @max_distance)
-
-  if @is_costly(codes) { return Listing { size: codes.size, is_costly: true } }
-
-  var fingerprints = List<Fingerprint>()
-  fingerprints.reserve(128)
-  deep_start = remainders.list(codes, 0, @max_distance, edit fingerprints)
-  Listing { size: codes.size, fingerprints, deep_start }
-}
-
-// Whether `list` is so little work that it's worth doing before it's known to be needed.
-pub fn Index.is_quick_to_list(self, size: Size) -> Bool { size <= 16 and @max_distance <= 2 }
 
 // Adds the newest of the stored entries.
 pub simd fn Index.add(edit self, stored: Entries, listing: Listing) {
@@ -425,7 +394,7 @@ fn Index.refile(edit self, stored: Entries, share: Size) {
 
     if position >= @unfiled[0] or not stored.is_present(position) { continue }
     spec before = parts
-    listing = @list(stored.codes(position))
+    listing = Listing.new(stored.codes(position), @max_distance)
     put_postings(edit parts, listing, position, proof_only(last), proof_only(@filed.size))
     proof one_more_is_filed(before, parts, @filed, listing, position, @max_distance)
   }
@@ -776,27 +745,4 @@ pub spec fn Index.are_neighbors(self, near: [Hit], stored: Entries, position: In
         or is_among(other, @skipped)
         or stored.is_covered(other, near, stored.sequences[position], @max_distance)
     }
-}
-
-pub spec fn has_too_many(codes: [Code], max_distance: Int) -> Bool {
-  opaque
-
-  codes.size <= 1 << 48
-    and 0 <= max_distance <= Int.max_value()
-    and remainders.outnumber(max_remainders, codes, max_distance)
-}
-
-pub spec fn Listing.is_of(self, codes: [Code], max_distance: Int) -> Bool {
-  @size == codes.size
-    and @is_costly == has_too_many(codes, max_distance)
-    and @deep_start <= @fingerprints.size
-    and (@is_costly or @has_all(codes, max_distance))
-}
-
-spec fn Listing.has_all(self, codes: [Code], max_distance: Int) -> Bool {
-  require @deep_start <= @fingerprints.size
-
-  (every deletions in 0..max_distance {
-    remainders.has_all(codes, deletions, @fingerprints[..@deep_start])
-  }) and remainders.has_all(codes, max_distance, @fingerprints[@deep_start..])
 }

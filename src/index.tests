@@ -6,7 +6,7 @@ fn index_of(max_distance: Int, words: [Str]) -> Index {
   var index = Index.new(max_distance), stored = Entries.new()
   for word in words {
     _ = stored.add(stored.query(codes_of(word)), 1)
-    index.add(stored, index.list(codes_of(word)))
+    index.add(stored, Listing.new(codes_of(word), index.max_distance))
   }
 
   file_now(edit index, stored)
@@ -54,7 +54,7 @@ test "a search gives up just if the query has more remainders than the budget, w
 ) {
   query = List.filled_by(runs.size, at => "ab"[at % 2..][..1].repeat(runs[at])).join("")
   index = index_of(limit, ["-".repeat(query.size)])
-  count = index.list(codes_of(query)).fingerprints.size
+  count = Listing.new(codes_of(query), index.max_distance).fingerprints.size
   expect index.search(codes_of(query), limit, budget: count) is not none
   expect index.search(codes_of(query), limit, budget: count - 1) is none
 }
@@ -73,7 +73,7 @@ test "an entry is unfiled until its batch is full" {
     expect index.unfiled == List.filled_by(position, at => Position(at))
     expect candidates(index, "word 0", 1) == []
     _ = stored.add(stored.query(codes_of("word {position}")), 1)
-    index.add(stored, index.list(codes_of("word {position}")))
+    index.add(stored, Listing.new(codes_of("word {position}"), 1))
   }
 
   expect index.unfiled == [] and candidates(index, "word 0", 0) == [0]
@@ -85,7 +85,7 @@ test "few entries are unfiled, if they're slow to measure and have hundreds of p
   var index = Index.new(max_distance), stored = Entries.new(), rng = random.new(1)
   for word in random_words(40, "abcdefghijklmnopqrstuvwxyz", size, edit rng) {
     _ = stored.add(stored.query(codes_of(word)), 1)
-    index.add(stored, index.list(codes_of(word)))
+    index.add(stored, Listing.new(codes_of(word), index.max_distance))
     expect index.unfiled.size <= 3
   }
 }
@@ -145,7 +145,7 @@ test "costly entries and short ones cost each other's lookups nothing" {
   var index = Index.new(2), stored = Entries.new()
   for word in ["status", long] {
     _ = stored.add(stored.query(codes_of(word)), 1)
-    index.add(stored, index.list(codes_of(word)))
+    index.add(stored, Listing.new(codes_of(word), index.max_distance))
   }
 
   expect index.unfiled == [] and neighbors_of(index, 0, 2) == [(0, 0)]
@@ -167,7 +167,7 @@ type Changing { index: Index, stored: Entries = Entries.new() }
 fn Changing.add(edit self, words: [Str]) {
   for word in words {
     _ = @stored.add(@stored.query(codes_of(word)), 1)
-    @index.add(@stored, @index.list(codes_of(word)))
+    @index.add(@stored, Listing.new(codes_of(word), @index.max_distance))
   }
 
   file_now(edit @index, @stored)
@@ -176,7 +176,7 @@ fn Changing.add(edit self, words: [Str]) {
 fn Changing.remove(edit self, words: [Str]) {
   for word in words {
     position = @stored.remove(@stored.query(codes_of(word))) else panic("it's an entry")
-    @index.remove(@stored, position, @index.list(codes_of(word)))
+    @index.remove(@stored, position, Listing.new(codes_of(word), @index.max_distance))
     relinking.after_removal(@stored, edit @index, position)
   }
 }

@@ -5,6 +5,7 @@
 
 import ./entries { Entries }
 import ./index { Index }
+import ./listing { Listing }
 import ./shard { Position }
 
 // Keeps a small dictionary from being rebuilt after every few removals.
@@ -31,7 +32,7 @@ pub fn rebuild(edit stored: Entries, edit index: Index) -> List<Position> {
 
     sequence = stored.query(before.codes(position))
     _ = stored.add(sequence, before.frequency(position))
-    index.add(stored, index.list(sequence.codes))
+    index.add(stored, Listing.new(sequence.codes, index.max_distance))
   }
 
   kept

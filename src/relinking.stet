@@ -3,6 +3,7 @@
 import ./distance
 import ./entries { Entries, Hit, is_among }
 import ./index { Index }
+import ./listing
 import ./ranking
 import ./remainders { Code }
 import ./search
@@ -46,7 +47,8 @@ fn catch_up(stored: Entries, edit index: Index) {
     invariant index.is_up_to_date(stored) and index.neighbors.linked_count() == position
 
     if spare < 0 { return }
-    if stored.is_present(position) and not index.is_costly(stored.codes(position)) {
+    if stored.is_present(position)
+        and not listing.is_costly_at(stored.codes(position), index.max_distance) {
       (near, pair_count) = find_neighbors(stored, index, Position(position))
       index.link_next(near, stored)
       spare -= pair_count
