@@ -22,9 +22,10 @@ import ./neighbors { NearPair, Neighbors }
 import ./packed
 import ./remainders { Code, Fingerprint }
 import ./roster { Roster }
-import ./shard { Hash, Pair, Position, Shard, Spill, deep_bit, lookahead }
-
-const shard_count = 4
+import ./shard { Pair, Position, Shard, Spill, deep_bit, lookahead }
+import ./sharding {
+  Part, are_filed, are_valid, has_posting, key_of, prefetch, shard_count, shard_of,
+}
 
 // About how much a posting takes, with its share of the unused slots.
 const posting_bytes = 8
@@ -46,19 +47,6 @@ type Pending = u64
 
 const pending_deep: Pending = batch_entries
 const pending_fingerprint: Pending = ~(2 * pending_deep - 1)
-
-type Part {
-  shard: Shard = Shard.new(),
-
-  // What the last batch met in this shard, and whether that's all of its pairs.
-  pair_count: Size = 0,
-  near_pairs: List<NearPair> = [],
-  is_paired: Bool = true,
-  is_too_large: Bool = false,
-
-  // Keeps the cores that work on two parts from writing to one cache line.
-  padding: [u8; 128] = [0; 128],
-}
 
 pub type Index {
   pub readonly max_distance: Int where it >= 0,
@@ -187,8 +175,11 @@ pub fn Index.remove(edit self, stored: Entries, position: Position, listing: Lis
   if @unfiled.has(position) { @file_batch(stored) }
   spec before = self
   @removed_postings = Size.of(@removed_postings + listing.fingerprints.size) else too_large()
-  if not @neighbors.is_kept { @peak_crowding = max(@peak_crowding, @crowding()) }
-  met = @drop_postings(listing.fingerprints, position, stored)
+  if not @neighbors.is_kept {
+    @peak_crowding = max(@peak_crowding, sharding.crowding(@parts))
+  }
+
+  met = sharding.drop_postings(edit @parts, listing.fingerprints, position, stored)
   proof others_are_still_filed(before, @parts)
   @neighbors.give_back(met)
   prove @neighbors.are_of(@filed, @skipped, @max_distance)
@@ -208,39 +199,11 @@ inline fn Index.strike_off(edit self, stored: Entries, position: Position, listi
   prove @has_sizes()
 }
 
-// Returns about how many postings shared their keys.
-simd fn Index.drop_postings(
-  edit self,
-  fingerprints: [Fingerprint],
-  position: Position,
-  stored: Entries,
-) -> Size {
-  proved require are_valid(@parts, stored.position_count()),
-    shard.is_marked(position, stored.is_removed)
-  claim identical(self, Index { ..old self, parts: @parts })
-  claim have_dropped(@parts, old @parts, stored.is_removed)
-
-  var met: Size = 0
-  for each in fingerprints.first_items(lookahead) { prefetch(@parts, each) }
-  for at, each in fingerprints {
-    invariant have_dropped(@parts, old @parts, stored.is_removed)
-
-    if fingerprints.get(at + lookahead) is some(later) { prefetch(@parts, later) }
-    edit table = @parts[shard_of(each)].shard
-    count = table.remove(key_of(each), position, stored.is_removed) catch _ { too_large() }
-    met = Size.of(met + count) else too_large()
-  }
-
-  met
-}
-
-fn Index.crowding(self) -> i128 { @parts.sum(part => i128(part.shard.crowding)) }
-
 // Whether removals have taken away most of a crowd, and what's left is within the budget of pairs.
 pub fn Index.has_lost_its_crowd(self) -> Bool {
   0 < @max_distance <= neighbors.max_kept_distance
     and @peak_crowding > small_crowd
-    and @crowding() < min(@peak_crowding / 8, i128(@pair_budget()))
+    and sharding.crowding(@parts) < min(@peak_crowding / 8, i128(@pair_budget()))
 }
 
 pub fn Index.pair_budget(self) -> Size { neighbors.pair_budget(@posting_count) }
@@ -371,7 +334,7 @@ fn Index.file_batch(edit self, stored: Entries) {
   if @pending.size > 2 * batch_postings { @pending = [] } else { @pending.clear() }
   spec linked = @parts
   if pair_count > batch_postings { drop_pairs(edit @parts) }
-  proof same_shards(linked, @parts, stored.sequences, @skipped, @max_distance)
+  proof sharding.same_shards(linked, @parts, stored.sequences, @skipped, @max_distance)
 }
 
 // Moves the filed entries to new shards that each have room for this many postings. It's only done
@@ -671,16 +634,6 @@ inline fn Index.search_spills(self, spills: [(Size, Spill)], edit positions: Lis
 
   for (part, spill) in spills { @parts[part].shard.search_spill(spill, edit positions) }
 }
-
-fn prefetch(parts: [Part], fingerprint: Fingerprint) {
-  proved require parts.size == shard_count
-
-  parts[shard_of(fingerprint)].shard.prefetch(key_of(fingerprint))
-}
-
-fn key_of(fingerprint: Fingerprint) -> Hash { u32(fingerprint >> 32) }
-
-fn shard_of(fingerprint: Fingerprint) -> Size { Int((fingerprint >> 30) % shard_count) }
 
 // The claims above, and the dictionary's, are written in terms of these definitions.
 

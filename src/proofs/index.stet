@@ -2,42 +2,6 @@
 
 part of index
 
-spec fn Part.is_valid(self, entry_count: Int) -> Bool {
-  @shard.is_valid()
-    and every position: Position { not @shard.has_position(position) or position < entry_count }
-}
-
-spec fn are_valid(parts: [Part], entry_count: Int) -> Bool {
-  parts.size == shard_count and every part in parts { part.is_valid(entry_count) }
-}
-
-spec fn has_posting(parts: [Part], fingerprint: Fingerprint, is_deep: Bool, position: Int) -> Bool {
-  parts.size == shard_count
-    and 0 <= position <= Position.max_value()
-    and parts[shard_of(fingerprint)].shard.has(key_of(fingerprint), is_deep, Position(position))
-}
-
-// Whether each entry that isn't skipped is filed under all of its remainders.
-spec fn are_filed(
-  parts: [Part],
-  filed: [List<Code>],
-  skipped: [Position],
-  max_distance: Int,
-) -> Bool {
-  opaque
-
-  every position in 0..filed.size {
-    every deletions in 0..max_distance + 1 {
-      every fingerprint: Fingerprint {
-        if not is_among(position, skipped)
-            and remainders.leaves(filed[position], filed[position].size, deletions, fingerprint) {
-          has_posting(parts, fingerprint, deletions == max_distance, position)
-        }
-      }
-    }
-  }
-}
-
 // The same of those that are waiting, and nothing is pending for any other entry.
 spec fn are_pending(
   pending: [Pending],
@@ -144,32 +108,6 @@ spec fn Batch.has_share_in(self, number: Int, table: Shard) -> Bool {
       or (@position_of(each) <= Position.max_value()
         and table.has(key_of(each), each & pending_deep != 0, Position(@position_of(each))))
   }
-}
-
-spec fn Part.has_true_pairs(self, stored: Entries) -> Bool {
-  every near in @near_pairs { near.is_true(stored.sequences) }
-}
-
-// Whether it lists each new entry with every near one that it shares a key with, either way round.
-spec fn Part.has_all_pairs(self, first_position: Int, limit: Int, stored: Entries) -> Bool {
-  every a: Position {
-    every b: Position {
-      if @shard.shares_key(a, b)
-          and b < a
-          and first_position <= a
-          and stored.is_present(a)
-          and stored.is_present(b)
-          and distance.between(stored.sequences[a], stored.sequences[b]) <= limit {
-        any near in @near_pairs {
-          near.pair == Pair { new: a, other: b } or near.pair == Pair { new: b, other: a }
-        }
-      }
-    }
-  }
-}
-
-spec fn Part.is_linked_in(self, known: Neighbors, stored: Entries) -> Bool {
-  every near in @near_pairs { known.links_if_present(near.pair, stored) }
 }
 
 spec fn Batch.is_filed(self, number: Int, part: Part, before: Part, stored: Entries) -> Bool {
@@ -344,19 +282,6 @@ proof fn batch_is_filed(index: Index, batch: Batch, parts: [Part], stored: Entri
   }
 }
 
-proof fn same_shards(
-  before: [Part],
-  after: [Part],
-  filed: [List<Code>],
-  skipped: [Position],
-  max_distance: Int,
-) {
-  require are_valid(before, filed.size), are_filed(before, filed, skipped, max_distance)
-  require after.size == before.size
-  require every at in 0..after.size { identical(after[at].shard, before[at].shard) }
-  claim are_valid(after, filed.size) and are_filed(after, filed, skipped, max_distance)
-}
-
 spec fn have_room(parts: [Part], position: Position) -> Bool {
   every part in parts { part.shard.has_room_for(position) }
 }
@@ -413,31 +338,10 @@ proof fn all_are_filed(index: Index, parts: [Part]) {
   claim are_filed(parts, index.filed, index.skipped, index.max_distance)
 }
 
-spec fn have_dropped(parts: [Part], before: [Part], is_removed: [Bool]) -> Bool {
-  parts.size == before.size and every at in 0..parts.size {
-    parts[at].shard.is_valid() and parts[at].shard.has_dropped(before[at].shard, is_removed)
-  }
-}
-
 proof fn others_are_still_filed(index: Index, parts: [Part]) {
-  require index.is_consistent(), have_dropped(parts, index.parts, index.is_removed)
+  require index.is_consistent(), sharding.have_dropped(parts, index.parts, index.is_removed)
   claim are_valid(parts, index.filed.size)
   claim are_filed(parts, index.filed, index.skipped, index.max_distance)
-}
-
-proof fn is_filed_under(
-  parts: [Part],
-  filed: [List<Code>],
-  skipped: [Position],
-  max_distance: Int,
-  position: Int,
-  deletions: Int,
-  fingerprint: Fingerprint,
-) {
-  require are_filed(parts, filed, skipped, max_distance), deletions <= max_distance
-  require 0 <= position < filed.size, not is_among(position, skipped)
-  require remainders.leaves(filed[position], filed[position].size, deletions, fingerprint)
-  claim has_posting(parts, fingerprint, deletions == max_distance, position)
 }
 
 proof fn new_entry_is_linked(
@@ -589,7 +493,7 @@ proof fn near_entry_is_probed(
     and index.indexed.shortest <= entry.size <= index.indexed.longest
   size = max(max(query.size, entry.size) - limit, 0)
   shared = remainders.shared_fingerprint(query, entry, limit)
-  is_filed_under(
+  sharding.is_filed_under(
     index.parts,
     index.filed,
     index.skipped,
