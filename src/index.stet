@@ -1,8 +1,4 @@
-// Finds the entries that share a remainder with a query.
-//
-// If a query of n symbols and an entry of m are within d edits, they share a remainder of exactly
-// max(n, m) - d symbols, or the empty one. So one of the two loses all d, and a lookup skips the
-// pairs in which neither does.
+// Keeps each entry filed under its remainders, as entries come and go.
 //
 // Filing an entry is mostly waiting for memory, and several cores can wait at once. So the newest
 // few entries are kept back until there's a batch of them, and until then a lookup measures them
@@ -22,7 +18,7 @@ import ./neighbors { NearPair, Neighbors }
 import ./packed
 import ./remainders { Code, Fingerprint }
 import ./roster { Roster }
-import ./shard { Pair, Position, Shard, Spill, deep_bit, lookahead }
+import ./shard { Pair, Position, Shard, deep_bit, lookahead }
 import ./sharding {
   Part, are_filed, are_valid, has_posting, key_of, prefetch, shard_count, shard_of,
 }
@@ -50,7 +46,7 @@ const pending_fingerprint: Pending = ~(2 * pending_deep - 1)
 
 pub type Index {
   pub readonly max_distance: Int where it >= 0,
-  parts: List<Part>,
+  pub readonly parts: List<Part>,
   pub readonly neighbors: Neighbors,
 
   // The most crowded that a removal has found the shards since neighbors were last kept.
@@ -526,113 +522,6 @@ inline fn Batch.share_of(self, number: Int) -> List<Pending> {
   }
 
   own
-}
-
-// Returns every filed entry that's within the limit of the query and isn't skipped, and some
-// others. One may be listed several times. It gives up, and returns none, if the query has more
-// remainders than the budget, or if they lead to more postings than that.
-pub simd fn Index.search(self, query: [Code], limit: Int, budget: Size) -> List<Position>? {
-  require 0 <= limit <= @max_distance
-  proved require @is_consistent()
-  claim if result is some(positions) {
-    every position in positions { position < @filed.size }
-  }
-
-  claim if result is some(positions) {
-    every position in 0..@filed.size {
-      is_among(position, @skipped)
-        or distance.between(query, @filed[position]) > limit
-        or is_among(position, positions)
-    }
-  }
-
-  if not @indexed.has_size_near(query.size, limit) { return some([]) }
-  if remainders.outnumber(budget, query, limit) { return none }
-
-  // A query that loses fewer than `limit` symbols is only near entries that are longer than it.
-  var probes = List<Fingerprint>()
-  probes.reserve(128)
-  fewest = min(limit - max(@indexed.longest - query.size, 0), query.size)
-  var deep_start = remainders.list(query, fewest, limit, edit probes)
-  spec (listed, listed_start) = (probes, deep_start)
-  if limit > query.size {
-    // The empty remainder is the last, and is shared with entries of any size up to the limit.
-    deep_start = probes.size - 1
-  } else if query.size < @indexed.shortest {
-    // One that loses them all is only near entries that are no longer than it.
-    probes.truncate(deep_start)
-  }
-
-  prove every position in 0..@filed.size {
-    is_among(position, @skipped)
-      or distance.between(query, @filed[position]) > limit
-      or @is_probed(probes, deep_start, limit == @max_distance, position)
-  } by {
-    near_entry_is_probed(
-      self, query, limit, fewest, listed, listed_start, probes, deep_start, position,
-    )
-  }
-
-  @positions_under(probes, deep_start, limit == @max_distance, budget)
-}
-
-// Below the largest distance no deep posting matters. At it, a shallow probe needs a deep one.
-inline fn Index.positions_under(
-  self,
-  probes: [Fingerprint],
-  deep_start: Size,
-  is_largest: Bool,
-  budget: Int,
-) -> List<Position>? {
-  proved require are_valid(@parts, @filed.size)
-  claim if result is some(positions) {
-    every position in positions { position < @filed.size }
-  }
-
-  claim if result is some(positions) {
-    every position: Position {
-      if @is_probed(probes, deep_start, is_largest, position) { positions.has(position) }
-    }
-  }
-
-  depth = if is_largest { deep_bit } else { 0 }
-  var positions = List<Position>()
-  positions.reserve(256)
-  var spills = List<(Size, Spill)>()
-  for probe in probes.first_items(lookahead) { prefetch(@parts, probe) }
-  for at, probe in probes {
-    invariant every earlier in 0..at {
-      every position: Position {
-        if @meets(probes[earlier], earlier >= deep_start, is_largest, position) {
-          positions.has(position) or @is_spilled(spills, position)
-        }
-      }
-    }
-
-    if probes.get(at + lookahead) is some(later) { prefetch(@parts, later) }
-    depth_mask = if is_largest and at >= deep_start { 0 } else { deep_bit }
-    if @parts[shard_of(probe)].shard.search(key_of(probe), depth, depth_mask, edit positions)
-        is some(spill) {
-      spills.push((shard_of(probe), spill))
-    }
-  }
-
-  if positions.size + spills.sum(((_, spill)) => i128(spill.count)) > budget { return none }
-  @search_spills(spills, edit positions)
-  positions
-}
-
-inline fn Index.search_spills(self, spills: [(Size, Spill)], edit positions: List<Position>) {
-  proved require are_valid(@parts, @filed.size),
-    @are_spills(spills),
-    every position in positions { position < @filed.size }
-  claim (old positions).is_prefix_of(positions)
-    and every position in positions { position < @filed.size }
-  claim every position: Position {
-    if @is_spilled(spills, position) { positions.has(position) }
-  }
-
-  for (part, spill) in spills { @parts[part].shard.search_spill(spill, edit positions) }
 }
 
 // The claims above, and the dictionary's, are written in terms of these definitions.

@@ -1,5 +1,6 @@
 import random
 import ../tests/model
+import ./probing
 import ./relinking
 
 fn index_of(max_distance: Int, words: [Str]) -> Index {
@@ -16,8 +17,8 @@ fn index_of(max_distance: Int, words: [Str]) -> Index {
 fn codes_of(word: Str) -> List<Code> { word.bytes.map(letter => Code(letter)) }
 
 fn candidates(index: Index, query: Str, limit: Int) -> List<Position> {
-  positions =
-    index.search(codes_of(query), limit, budget: 1 << 20) else panic("the budget is ample")
+  positions = probing.candidates(index, codes_of(query), limit, budget: 1 << 20)
+    else panic("the budget is ample")
   Set.of(positions).keys().sorted()
 }
 
@@ -37,10 +38,10 @@ test "a search gives up only if its remainders or its postings are over the budg
   index = index_of(1, List.filled_by(10, n => "abc{n}").map(word => word[..]))
 
   // Each of these has five remainders, and one of the second's leads to all ten entries.
-  expect index.search(codes_of("wxyz"), 1, budget: 4) is none
-  expect index.search(codes_of("wxyz"), 1, budget: 5) is some([])
-  expect index.search(codes_of("abcx"), 1, budget: 9) is none
-  expect index.search(codes_of("abcx"), 1, budget: 10)?.size == 10
+  expect probing.candidates(index, codes_of("wxyz"), 1, budget: 4) is none
+  expect probing.candidates(index, codes_of("wxyz"), 1, budget: 5) is some([])
+  expect probing.candidates(index, codes_of("abcx"), 1, budget: 9) is none
+  expect probing.candidates(index, codes_of("abcx"), 1, budget: 10)?.size == 10
 }
 
 type RunSize = Int where 1 <= it <= 60
@@ -55,8 +56,8 @@ test "a search gives up just if the query has more remainders than the budget, w
   query = List.filled_by(runs.size, at => "ab"[at % 2..][..1].repeat(runs[at])).join("")
   index = index_of(limit, ["-".repeat(query.size)])
   count = Listing.new(codes_of(query), index.max_distance).fingerprints.size
-  expect index.search(codes_of(query), limit, budget: count) is not none
-  expect index.search(codes_of(query), limit, budget: count - 1) is none
+  expect probing.candidates(index, codes_of(query), limit, budget: count) is not none
+  expect probing.candidates(index, codes_of(query), limit, budget: count - 1) is none
 }
 
 test "nothing is lost as the buckets are doubled, even several times for one entry" {
@@ -151,7 +152,7 @@ test "costly entries and short ones cost each other's lookups nothing" {
   expect index.unfiled == [] and neighbors_of(index, 0, 2) == [(0, 0)]
   expect index.costly_near(each(6, 997, 1003), 2) == []
   expect index.costly_near(each(998, 1002), 2) == [1]
-  expect index.search(codes_of(long), 2, budget: 0) is some([])
+  expect probing.candidates(index, codes_of(long), 2, budget: 0) is some([])
 }
 
 test "the room for a batch's pairs isn't kept, if there were many" {

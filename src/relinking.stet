@@ -4,6 +4,7 @@ import ./distance
 import ./entries { Entries, Hit, is_among }
 import ./index { Index }
 import ./listing
+import ./probing
 import ./ranking
 import ./remainders { Code }
 import ./search
@@ -67,7 +68,7 @@ fn find_neighbors(stored: Entries, index: Index, position: Position) -> (List<Hi
   claim index.are_neighbors(result.0, stored, position)
 
   query = stored.query(stored.codes(position))
-  met = candidates(stored, index, position, query.codes)
+  met = linked_candidates(stored, index, position, query.codes)
   pair_count = met.size
 
   var near = List<Hit>()
@@ -78,7 +79,12 @@ fn find_neighbors(stored: Entries, index: Index, position: Position) -> (List<Hi
 }
 
 // Returns the other linked entries that a search for this one meets.
-fn candidates(stored: Entries, index: Index, position: Position, codes: [Code]) -> List<Position> {
+fn linked_candidates(
+  stored: Entries,
+  index: Index,
+  position: Position,
+  codes: [Code],
+) -> List<Position> {
   proved require index.is_up_to_date(stored)
   claim every other in result {
     other < index.neighbors.linked_count() and other != position and stored.is_present(other)
@@ -92,7 +98,7 @@ fn candidates(stored: Entries, index: Index, position: Position, codes: [Code]) 
   }
 
   // No search is over this budget, but that isn't proved.
-  var met = index.search(codes, index.max_distance, budget: Size.largest())
+  var met = probing.candidates(index, codes, index.max_distance, budget: Size.largest())
     else copy index.indexed.positions
   met.retain(
     other => other < index.neighbors.linked_count()

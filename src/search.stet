@@ -4,6 +4,7 @@ import ./distance
 import ./entries { Entries, Hit, Query, is_among }
 import ./index { Index }
 import ./neighbors
+import ./probing
 import ./ranking
 import ./shard { Position }
 
@@ -104,7 +105,7 @@ inline fn add_searched(
   claim covers_indexed(found, index, stored, query, limit)
 
   all = index.indexed.positions
-  match take index.search(query.codes, limit, base_budget + entry_budget * all.size) {
+  match take probing.candidates(index, query.codes, limit, base_budget + entry_budget * all.size) {
     some(positions) => stored.measure(query, without_most_repeats(positions), limit, edit found)
     none => stored.measure(query, all, limit, edit found)
   }
