@@ -16,12 +16,11 @@ import ./limits { too_large }
 import ./listing { Listing, has_too_many }
 import ./neighbors { NearPair, Neighbors }
 import ./packed
+import ./refiling
 import ./remainders { Code, Fingerprint }
 import ./roster { Roster }
-import ./shard { Pair, Position, Shard, deep_bit, lookahead }
-import ./sharding {
-  Part, are_filed, are_valid, has_posting, key_of, prefetch, shard_count, shard_of,
-}
+import ./shard { Pair, Position, Shard, deep_bit }
+import ./sharding { Part, are_filed, are_valid, has_posting, key_of, shard_count, shard_of }
 
 // About how much a posting takes, with its share of the unused slots.
 const posting_bytes = 8
@@ -333,69 +332,15 @@ fn Index.file_batch(edit self, stored: Entries) {
   proof sharding.same_shards(linked, @parts, stored.sequences, @skipped, @max_distance)
 }
 
-// Moves the filed entries to new shards that each have room for this many postings. It's only done
-// in place of a doubling, so on average it takes a fixed time for each posting.
+// Moves the filed entries to new shards that each have room for this many postings.
 fn Index.refile(edit self, stored: Entries, share: Size) {
   proved require @is_consistent(), @sequences() == stored.sequences, @unfiled.size > 0
   proved require @is_removed == stored.is_removed
   claim @is_consistent() and identical(self, Index { ..old self, parts: @parts })
 
-  last = Position(stored.position_count() - 1)
   @parts = []  // The old shards are freed first, since they're most of the memory.
-  var parts = List.filled(shard_count, new_part(share, last))
-  for done, position in @indexed.positions {
-    invariant are_valid(parts, @filed.size) and have_room(parts, last)
-    invariant every earlier in @indexed.positions[..done] {
-      earlier >= @filed.size
-        or is_among(earlier, @skipped)
-        or is_filed_in(parts, @filed[earlier], earlier, @max_distance)
-    }
-
-    if position >= @unfiled[0] or not stored.is_present(position) { continue }
-    spec before = parts
-    listing = Listing.new(stored.codes(position), @max_distance)
-    put_postings(edit parts, listing, position, proof_only(last), proof_only(@filed.size))
-    proof one_more_is_filed(before, parts, @filed, listing, position, @max_distance)
-  }
-
-  proof all_are_filed(old self, parts)
-  @parts = parts
-}
-
-fn new_part(share: Size, last: Position) -> Part {
-  claim result.is_valid(0) and result.shard.has_room_for(last)
-
-  var table = Shard.new()
-  table.reserve(share, last) catch _ { too_large() }
-  Part { shard: table }
-}
-
-simd fn put_postings(
-  edit parts: [Part],
-  listing: Listing,
-  position: Position,
-  last: ProofOnly<Position>,
-  count: ProofOnly<Size>,
-) {
-  proved require are_valid(parts, count), have_room(parts, last), position <= last, position < count
-  claim are_valid(parts, count) and have_room(parts, last) and keep_entries(parts, old parts)
-  claim every at in 0..listing.fingerprints.size {
-    has_posting(parts, listing.fingerprints[at], at >= listing.deep_start, position)
-  }
-
-  fingerprints = listing.fingerprints
-  for each in fingerprints.first_items(lookahead) { prefetch(parts, each) }
-  for at, each in fingerprints {
-    invariant are_valid(parts, count) and have_room(parts, last) and keep_entries(parts, old parts)
-    invariant every done in 0..at {
-      has_posting(parts, fingerprints[done], done >= listing.deep_start, position)
-    }
-
-    if fingerprints.get(at + lookahead) is some(later) { prefetch(parts, later) }
-    edit table = parts[shard_of(each)].shard
-    depth = if at < listing.deep_start { 0 } else { deep_bit }
-    table.add(table.place(key_of(each), depth, position)) catch _ { too_large() }
-  }
+  @parts = refiling.new_parts(stored, @indexed.positions, @unfiled[0], @max_distance, share)
+  proof all_are_filed(old self, @parts)
 }
 
 fn drop_pairs(edit parts: [Part]) {

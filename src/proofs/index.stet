@@ -283,57 +283,12 @@ proof fn batch_is_filed(index: Index, batch: Batch, parts: [Part], stored: Entri
   }
 }
 
-spec fn have_room(parts: [Part], position: Position) -> Bool {
-  every part in parts { part.shard.has_room_for(position) }
-}
-
-spec fn keep_entries(parts: [Part], before: [Part]) -> Bool {
-  parts.size == before.size
-    and every at in 0..parts.size { parts[at].shard.keeps_entries(before[at].shard) }
-}
-
-// Whether one entry is filed under all of its remainders.
-spec fn is_filed_in(parts: [Part], codes: [Code], position: Int, max_distance: Int) -> Bool {
-  opaque
-
-  every deletions in 0..max_distance + 1 {
-    every fingerprint: Fingerprint {
-      if remainders.leaves(codes, codes.size, deletions, fingerprint) {
-        has_posting(parts, fingerprint, deletions == max_distance, position)
-      }
-    }
-  }
-}
-
-proof fn one_more_is_filed(
-  before: [Part],
-  parts: [Part],
-  filed: [List<Code>],
-  listing: Listing,
-  position: Int,
-  max_distance: Int,
-) {
-  require keep_entries(parts, before),
-    0 <= position < filed.size,
-    listing.is_of(filed[position], max_distance)
-  require every at in 0..listing.fingerprints.size {
-    has_posting(parts, listing.fingerprints[at], at >= listing.deep_start, position)
-  }
-
-  claim listing.is_costly or is_filed_in(parts, filed[position], position, max_distance)
-  claim every other in 0..filed.size {
-    if is_filed_in(before, filed[other], other, max_distance) {
-      is_filed_in(parts, filed[other], other, max_distance)
-    }
-  }
-}
-
 proof fn all_are_filed(index: Index, parts: [Part]) {
   require index.has_sizes()
   require every position in index.indexed.positions {
     position >= index.filed.size
       or is_among(position, index.skipped)
-      or is_filed_in(parts, index.filed[position], position, index.max_distance)
+      or refiling.is_filed_in(parts, index.filed[position], position, index.max_distance)
   }
 
   claim are_filed(parts, index.filed, index.skipped, index.max_distance)
