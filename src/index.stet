@@ -1,47 +1,31 @@
 // Keeps each entry filed under its remainders, as entries come and go.
 //
-// Filing an entry is mostly waiting for memory, and several cores can wait at once. So the newest
-// few entries are kept back until there's a batch of them, and until then a lookup measures them
-// all.
+// The newest few entries wait until there's a batch of them, which filing.stet puts in the shards.
+// probing.stet searches those.
 //
 // An entry with too many remainders is costly, and is filed under none of them. No search meets it,
 // so a lookup measures the costly entries too, unless their sizes rule them out.
 
 part proofs/index
 
-import masks
 import ./distance
 import ./entries { Entries, Hit, is_among }
+import ./filing { Batch, Pending, are_pending, batch_entries, batch_postings, push_pending }
 import ./limits { too_large }
 import ./listing { Listing, has_too_many }
-import ./neighbors { NearPair, Neighbors }
+import ./neighbors { Neighbors }
 import ./packed
 import ./refiling
 import ./remainders { Code, Fingerprint }
 import ./roster { Roster }
-import ./shard { Pair, Position, Shard, deep_bit }
-import ./sharding { Part, are_filed, are_valid, has_posting, key_of, shard_count, shard_of }
+import ./shard { Position }
+import ./sharding { Part, are_filed, are_valid, has_posting, shard_count, shard_of }
 
 // About how much a posting takes, with its share of the unused slots.
 const posting_bytes = 8
 
 // Crowding up to this can't be why neighbors stopped being kept.
 const small_crowd = 2000
-
-// A batch is filed once it has this many entries or postings.
-const batch_entries = 32
-const batch_postings = 4096
-
-// Other cores only help with a large batch, and an index that doesn't fit in one core's cache.
-const threaded_batch = 400
-const threaded_index = 500_000
-
-// A fingerprint that's waiting to be filed. Its lowest bits are replaced by whether it's deep, and
-// its entry's place in the batch.
-type Pending = u64
-
-const pending_deep: Pending = batch_entries
-const pending_fingerprint: Pending = ~(2 * pending_deep - 1)
 
 pub type Index {
   pub readonly max_distance: Int where it >= 0,
@@ -135,7 +119,7 @@ pub simd fn Index.add(edit self, stored: Entries, listing: Listing) {
   spec middle = @pending
   push_pending(listing.fingerprints[listing.deep_start..], true, @unfiled.size, edit @pending)
   @unfiled.push(position)
-  proof one_more_is_pending(
+  proof filing.one_more_is_pending(
     old @pending,
     middle,
     @pending,
@@ -147,12 +131,10 @@ pub simd fn Index.add(edit self, stored: Entries, listing: Listing) {
     @max_distance,
   )
 
-  // An entry that can't be measured in a lane costs each lookup more, so its batch is smaller.
   is_slow = @max_distance > packed.max_edits or stored.is_long(position)
-  enough = if is_slow { threaded_batch } else { batch_postings }
 
   // A costly entry ends its batch, or every lookup would measure it until the batch was full.
-  if listing.is_costly or @unfiled.size == batch_entries or @pending.size >= enough {
+  if listing.is_costly or filing.is_due(@unfiled.size, @pending.size, is_slow) {
     @file_batch(stored)
   }
 }
@@ -270,21 +252,6 @@ pub fn Index.present_bytes(self) -> Int { posting_bytes * (@posting_count - @rem
 
 pub fn Index.removed_bytes(self) -> Int { posting_bytes * @removed_postings }
 
-inline fn push_pending(
-  fingerprints: [Fingerprint],
-  is_deep: Bool,
-  place: Size,
-  edit pending: List<Pending>,
-) {
-  claim pending == old pending + fingerprints.map(each => pending_of(each, is_deep, place))
-
-  for each in fingerprints { pending.push(pending_of(each, is_deep, place)) }
-}
-
-inline fn pending_of(fingerprint: Fingerprint, is_deep: Bool, place: Size) -> Pending {
-  (fingerprint & pending_fingerprint) | (if is_deep { pending_deep } else { 0 }) | Pending(place)
-}
-
 fn Index.file_batch(edit self, stored: Entries) {
   proved require @is_consistent(), @sequences() == stored.sequences, @unfiled.size > 0
   proved require @is_removed == stored.is_removed
@@ -308,8 +275,7 @@ fn Index.file_batch(edit self, stored: Entries) {
     pair_budget: @pair_budget(),
   }
 
-  is_threaded = @pending.size >= threaded_batch and @posting_count >= threaded_index
-  batch.file_all(edit @parts, is_threaded, stored)
+  batch.file_all(edit @parts, @posting_count, stored)
   if @parts.any(part => part.is_too_large) { too_large() }
   proof batch_is_filed(ready, batch, @parts, stored)
 
@@ -328,7 +294,7 @@ fn Index.file_batch(edit self, stored: Entries) {
   // worth keeping.
   if @pending.size > 2 * batch_postings { @pending = [] } else { @pending.clear() }
   spec linked = @parts
-  if pair_count > batch_postings { drop_pairs(edit @parts) }
+  if pair_count > batch_postings { filing.drop_pairs(edit @parts) }
   proof sharding.same_shards(linked, @parts, stored.sequences, @skipped, @max_distance)
 }
 
@@ -341,12 +307,6 @@ fn Index.refile(edit self, stored: Entries, share: Size) {
   @parts = []  // The old shards are freed first, since they're most of the memory.
   @parts = refiling.new_parts(stored, @indexed.positions, @unfiled[0], @max_distance, share)
   proof all_are_filed(old self, @parts)
-}
-
-fn drop_pairs(edit parts: [Part]) {
-  claim every at in 0..parts.size { identical(parts[at].shard, (old parts)[at].shard) }
-
-  for edit part in parts { part.near_pairs = [] }
 }
 
 fn link_all(edit known: Neighbors, parts: [Part], stored: Entries) {
@@ -365,108 +325,6 @@ fn link_all(edit known: Neighbors, parts: [Part], stored: Entries) {
   }
 
   for part in parts { known.add(part.near_pairs, stored) }
-}
-
-type Batch {
-  pending: [Pending],
-  first_position: Position,
-
-  // The number of postings that each shard will have on average.
-  share: Int,
-
-  // The distance within which neighbors are wanted, if they are.
-  near_limit: Int?,
-
-  // An entry that repeats itself has the same remainder many times, so even one batch can have far
-  // more pairs than postings. A shard stops listing them after about this many.
-  pair_budget: Size,
-}
-
-fn Batch.file_all(self, edit parts: [Part], is_threaded: Bool, stored: Entries) {
-  proved require @is_ready(stored), are_valid(parts, @first_position)
-  claim every number in 0..parts.size {
-    parts[number].is_too_large or @is_filed(number, parts[number], (old parts)[number], stored)
-  }
-
-  if is_threaded {
-    parts.parallel_each((number, edit part) => @try_to_file(number, edit part, stored))
-  } else {
-    for number, edit part in parts { @try_to_file(number, edit part, stored) }
-  }
-}
-
-// The prover can't follow a parallel loop that fails or panics, so this only notes a failure.
-fn Batch.try_to_file(self, number: Int, edit part: Part, stored: Entries) {
-  proved require @is_ready(stored), part.is_valid(@first_position)
-  claim part.is_too_large or @is_filed(number, part, old part, stored)
-
-  @file(number, edit part, stored) catch shard.TooLarge(_) { part.is_too_large = true }
-}
-
-// Files the postings that belong in one part.
-simd fn Batch.file(self, number: Int, edit part: Part, stored: Entries) {
-  proved require @is_ready(stored), part.is_valid(@first_position)
-  claim if succeeds { @is_filed(number, part, old part, stored) }
-
-  edit table = part.shard
-  table.reserve(@share, Position(stored.position_count() - 1))
-  spec reserved = table
-
-  var own = @share_of(number), pairs = List<Pair>()
-  spec share = own
-  for edit each in own { each = @place(each, table) }
-  spec placements = own
-  proof placements_are_new(self, share, placements, reserved, stored)
-
-  pairs.reserve(own.size / 2)
-  part.is_paired = table.add_all(
-    edit own,
-    @near_limit is not none,
-    @pair_budget,
-    edit pairs,
-    other => stored.prefetch(other),
-  )
-
-  (part.near_pairs, part.pair_count) =
-    neighbors.near_pairs(stored, @first_position, pairs, @near_limit else 0)
-  proof share_is_filed(self, number, share, placements, reserved, part.shard, stored)
-  proof if part.is_paired and @near_limit is some(limit) {
-    pairs_are_near(reserved, part, pairs, @first_position, limit, stored)
-  }
-}
-
-inline fn Batch.place(self, each: Pending, table: Shard) -> shard.Placement {
-  depth = if each & pending_deep == 0 { 0 } else { deep_bit }
-  table.place(key_of(each), depth, @first_position + Position(each % batch_entries))
-}
-
-inline fn Batch.share_of(self, number: Int) -> List<Pending> {
-  claim is_share(result, @pending, @pending.size, number)
-
-  var own = List<Pending>()
-  own.reserve(@pending.size / 2)
-  whole = @pending.size / 64 * 64
-  for start in 0..whole by 64 {
-    block = @pending[start..][..64]
-    var found = masks.bitmask_x64(k => shard_of(block[k]) == number)
-    while found != 0 {
-      invariant is_share(own, @pending, start, number)
-      invariant every at in start..start + 64 {
-        shard_of(@pending[at]) != number or has_bit(found, at - start) or own.has(@pending[at])
-      }
-
-      own.push(block[masks.first_set_bit(found)])
-      found = masks.clear_first_set_bit(found)
-    }
-  }
-
-  for done, each in @pending[whole..] {
-    invariant is_share(own, @pending, whole + done, number)
-
-    if shard_of(each) == number { own.push(each) }
-  }
-
-  own
 }
 
 // The claims above, and the dictionary's, are written in terms of these definitions.

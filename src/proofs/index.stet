@@ -3,30 +3,6 @@
 
 part of index
 
-// The same of those that are waiting, and nothing is pending for any other entry.
-spec fn are_pending(
-  pending: [Pending],
-  waiting: [List<Code>],
-  first_position: Int,
-  skipped: [Position],
-  max_distance: Int,
-) -> Bool {
-  opaque
-
-  waiting.size <= batch_entries
-    and (every each in pending { each % batch_entries < waiting.size })
-    and every place in 0..waiting.size {
-      every deletions in 0..max_distance + 1 {
-        every fingerprint: Fingerprint {
-          if not is_among(first_position + place, skipped)
-              and remainders.leaves(waiting[place], waiting[place].size, deletions, fingerprint) {
-            pending.has(pending_of(fingerprint, deletions == max_distance, place))
-          }
-        }
-      }
-    }
-}
-
 // Nothing is asked of a skipped entry, so what held still does if there are more of them.
 proof fn more_are_skipped(index: Index, skipped: [Position]) {
   require index.is_consistent(), index.skipped.is_prefix_of(skipped)
@@ -36,181 +12,16 @@ proof fn more_are_skipped(index: Index, skipped: [Position]) {
     or are_pending(index.pending, index.waiting, index.filed.size, skipped, index.max_distance)
 }
 
-proof fn pending_reads_back(fingerprint: Fingerprint, is_deep: Bool, place: Size) {
-  spec each = pending_of(fingerprint, is_deep, place)
-
-  require place < batch_entries
-
-  claim each % batch_entries == place and (each & pending_deep != 0) == is_deep by bits
-  claim key_of(each) == key_of(fingerprint) and shard_of(each) == shard_of(fingerprint) by bits
-}
-
-proof fn one_more_is_pending(
-  before: [Pending],
-  middle: [Pending],
-  after: [Pending],
-  waiting: [List<Code>],
-  first_position: Int,
-  skipped: [Position],
-  codes: [Code],
-  listing: Listing,
-  max_distance: Int,
-) {
-  spec (shallow, deep) =
-    (listing.fingerprints[..listing.deep_start], listing.fingerprints[listing.deep_start..])
-
-  require listing.is_of(codes, max_distance), waiting.size < batch_entries
-  require not listing.is_costly or is_among(first_position + waiting.size, skipped)
-  require are_pending(before, waiting, first_position, skipped, max_distance)
-  require middle == before + shallow.map(each => pending_of(each, false, waiting.size))
-  require after == middle + deep.map(each => pending_of(each, true, waiting.size))
-
-  claim are_pending(after, waiting + [codes], first_position, skipped, max_distance)
-
-  prove every each in shallow {
-    after.has(pending_of(each, false, waiting.size))
-      and pending_of(each, false, waiting.size) % batch_entries == waiting.size
-  }
-
-  prove every each in deep {
-    after.has(pending_of(each, true, waiting.size))
-      and pending_of(each, true, waiting.size) % batch_entries == waiting.size
-  }
-
-  prove every deletions in 0..max_distance + 1 {
-    every fingerprint: Fingerprint {
-      if not listing.is_costly and remainders.leaves(codes, codes.size, deletions, fingerprint) {
-        after.has(pending_of(fingerprint, deletions == max_distance, waiting.size))
-      }
-    }
-  }
-}
-
-spec fn Batch.position_of(self, each: Pending) -> Int {
-  @first_position + Int(each % batch_entries)
-}
-
-spec fn Batch.is_ready(self, stored: Entries) -> Bool {
-  @first_position < stored.position_count()
-    and (@near_limit else 0) >= 0
-    and every each in @pending { @position_of(each) < stored.position_count() }
-}
-
-// Whether `own` has all of pending[..end] that belong in this part, and nothing that isn't pending.
-spec fn is_share(own: [Pending], pending: [Pending], end: Int, number: Int) -> Bool {
-  (every each in own { pending.has(each) }) and every at in 0..min(end, pending.size) {
-    shard_of(pending[at]) != number or own.has(pending[at])
-  }
-}
-
-spec fn Batch.has_share_in(self, number: Int, table: Shard) -> Bool {
-  every each in @pending {
-    shard_of(each) != number
-      or (@position_of(each) <= Position.max_value()
-        and table.has(key_of(each), each & pending_deep != 0, Position(@position_of(each))))
-  }
-}
-
-spec fn Batch.is_filed(self, number: Int, part: Part, before: Part, stored: Entries) -> Bool {
-  opaque
-
-  part.is_valid(stored.position_count())
-    and part.shard.keeps_entries(before.shard)
-    and @has_share_in(number, part.shard)
-    and part.has_true_pairs(stored)
-    and (not part.is_paired
-      or @near_limit is not some(limit)
-      or part.has_all_pairs(@first_position, limit, stored))
-}
-
-spec fn Batch.has_placed(
-  self,
-  share: [Pending],
-  placements: [shard.Placement],
-  table: Shard,
-  stored: Entries,
-) -> Bool {
-  @is_ready(stored)
-    and table.is_valid()
-    and table.has_room_for(Position(stored.position_count() - 1))
-    and placements.size == share.size
-    and every at in 0..share.size {
-      @position_of(share[at]) < stored.position_count()
-        and placements[at] == table.place(
-          key_of(share[at]),
-          shard.depth_of(share[at] & pending_deep != 0),
-          Position(@position_of(share[at])),
-        )
-    }
-}
-
-proof fn placements_are_new(
-  batch: Batch,
-  share: [Pending],
-  placements: [shard.Placement],
-  table: Shard,
-  stored: Entries,
-) {
-  require batch.has_placed(share, placements, table, stored)
-  claim every placement in placements {
-    table.is_placement(placement)
-      and batch.first_position <= table.position_in(placement) < stored.position_count()
-  }
-}
-
-proof fn share_is_filed(
-  batch: Batch,
-  number: Int,
-  share: [Pending],
-  placements: [shard.Placement],
-  before: Shard,
-  after: Shard,
-  stored: Entries,
-) {
-  require batch.has_placed(share, placements, before, stored), after.has_added(before, placements)
-  require is_share(share, batch.pending, batch.pending.size, number)
-  claim batch.has_share_in(number, after)
-}
-
-proof fn pairs_are_near(
-  before: Shard,
-  part: Part,
-  pairs: [Pair],
-  first_position: Int,
-  limit: Int,
-  stored: Entries,
-) {
-  require part.shard.has_paired(before, pairs),
-    every position: Position {
-      not before.has_position(position) or position < first_position
-    }
-
-  require every pair in pairs {
-    neighbors.is_kept_if_near(pair, part.near_pairs, stored, limit)
-  }
-
-  claim part.has_all_pairs(first_position, limit, stored)
-
-  prove every a in 0..stored.position_count() {
-    every b in 0..a {
-      distance.between(stored.sequences[a], stored.sequences[b])
-        == distance.between(stored.sequences[b], stored.sequences[a])
-    }
-  } by {
-    distance.is_symmetric(stored.sequences[a], stored.sequences[b])
-  }
-}
-
-// Whether this is the batch of an index's waiting entries.
-spec fn Batch.is_of(self, index: Index, stored: Entries) -> Bool {
-  index.is_consistent()
-    and index.sequences() == stored.sequences
-    and index.is_removed == stored.is_removed
-    and index.unfiled.size > 0
-    and @pending == index.pending
-    and @first_position == index.filed.size
-    and (not index.neighbors.is_kept or @near_limit == index.max_distance)
-    and (@near_limit else 0) >= 0
+// Whether this is the batch of its waiting entries.
+spec fn Index.has_batch(self, batch: Batch, stored: Entries) -> Bool {
+  @is_consistent()
+    and @sequences() == stored.sequences
+    and @is_removed == stored.is_removed
+    and @unfiled.size > 0
+    and batch.pending == @pending
+    and batch.first_position == @filed.size
+    and (not @neighbors.is_kept or batch.near_limit == @max_distance)
+    and (batch.near_limit else 0) >= 0
 }
 
 proof fn remainder_is_filed(
@@ -224,7 +35,7 @@ proof fn remainder_is_filed(
 ) {
   spec number = shard_of(fingerprint)
 
-  require batch.is_of(index, stored), parts.size == shard_count
+  require index.has_batch(batch, stored), parts.size == shard_count
   require batch.is_filed(number, parts[number], index.parts[number], stored)
   require 0 <= position < stored.position_count(),
     not is_among(position, index.skipped),
@@ -243,14 +54,14 @@ proof fn remainder_is_filed(
     prove has_posting(index.parts, fingerprint, is_deep, position)
   } else {
     place = position - index.filed.size
-    prove batch.pending.has(pending_of(fingerprint, is_deep, place))
+    prove batch.pending.has(filing.pending_of(fingerprint, is_deep, place))
 
-    pending_reads_back(fingerprint, is_deep, place)
+    filing.pending_reads_back(fingerprint, is_deep, place)
   }
 }
 
 proof fn batch_is_filed(index: Index, batch: Batch, parts: [Part], stored: Entries) {
-  require batch.is_of(index, stored), parts.size == shard_count
+  require index.has_batch(batch, stored), parts.size == shard_count
   require every number in 0..shard_count {
     batch.is_filed(number, parts[number], index.parts[number], stored)
   }
@@ -337,7 +148,7 @@ proof fn batch_is_linked(
 ) {
   spec all = stored.sequences
 
-  require batch.is_of(index, stored), are_filed(parts, all, index.skipped, index.max_distance)
+  require index.has_batch(batch, stored), are_filed(parts, all, index.skipped, index.max_distance)
   require if known.is_kept {
     index.neighbors.is_kept
       and grown.keeps_links(index.neighbors)
