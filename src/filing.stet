@@ -10,7 +10,7 @@ import masks
 import ./distance
 import ./entries { Entries, is_among }
 import ./listing { Listing }
-import ./neighbors
+import ./pairing
 import ./remainders { Code, Fingerprint }
 import ./shard { Pair, Position, Shard, deep_bit }
 import ./sharding { Part, are_valid, key_of, shard_of }
@@ -114,7 +114,7 @@ simd fn Batch.file(self, number: Int, edit part: Part, stored: Entries) {
   )
 
   (part.near_pairs, part.pair_count) =
-    neighbors.near_pairs(stored, @first_position, pairs, @near_limit else 0)
+    pairing.near_pairs(stored, @first_position, pairs, @near_limit else 0)
   proof share_is_filed(self, number, share, placements, reserved, part.shard, stored)
   proof if part.is_paired and @near_limit is some(limit) {
     pairs_are_near(reserved, part, pairs, @first_position, limit, stored)

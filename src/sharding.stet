@@ -4,7 +4,8 @@
 import ./distance
 import ./entries { Entries, is_among }
 import ./limits { too_large }
-import ./neighbors { NearPair, Neighbors }
+import ./neighbors { Neighbors }
+import ./pairing { NearPair }
 import ./remainders { Code, Fingerprint }
 import ./shard { Hash, Pair, Position, Shard, lookahead }
 

@@ -122,7 +122,7 @@ proof fn pairs_are_near(
     }
 
   require every pair in pairs {
-    neighbors.is_kept_if_near(pair, part.near_pairs, stored, limit)
+    pairing.is_kept_if_near(pair, part.near_pairs, stored, limit)
   }
 
   claim part.has_all_pairs(first_position, limit, stored)
