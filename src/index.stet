@@ -9,7 +9,7 @@
 part proofs/index
 
 import ./distance
-import ./entries { Entries, Hit, is_among }
+import ./entries { Entries, is_among }
 import ./filing { Batch, Pending, are_pending, batch_entries, batch_postings, push_pending }
 import ./limits { too_large }
 import ./listing { Listing, has_too_many }
@@ -24,19 +24,15 @@ import ./sharding { Part, are_filed, are_valid, has_posting, shard_count, shard_
 // About how much a posting takes, with its share of the unused slots.
 const posting_bytes = 8
 
-// Crowding up to this can't be why neighbors stopped being kept.
-const small_crowd = 2000
-
 pub type Index {
   pub readonly max_distance: Int where it >= 0,
   pub readonly parts: List<Part>,
-  pub readonly neighbors: Neighbors,
 
-  // The most crowded that a removal has found the shards since neighbors were last kept.
-  peak_crowding: i128 = 0,
+  // The index only tells these of each batch and each removal. relinking.stet mends them.
+  pub neighbors: Neighbors,
 
   // The number of postings that have been filed, and how many of those were of removed entries.
-  posting_count: Size = 0,
+  pub readonly posting_count: Size = 0,
   removed_postings: Size = 0,
 
   // The newest entries, which no search meets yet, and their fingerprints.
@@ -64,7 +60,7 @@ pub fn Index.new(max_distance: Int) -> Index {
   Index {
     max_distance,
     parts: List.filled(shard_count, Part {}),
-    neighbors: Neighbors.new(is_kept: max_distance <= neighbors.max_kept_distance),
+    neighbors: Neighbors.new(max_distance),
   }
 }
 
@@ -152,13 +148,10 @@ pub fn Index.remove(edit self, stored: Entries, position: Position, listing: Lis
   if @unfiled.has(position) { @file_batch(stored) }
   spec before = self
   @removed_postings = Size.of(@removed_postings + listing.fingerprints.size) else too_large()
-  if not @neighbors.is_kept {
-    @peak_crowding = max(@peak_crowding, sharding.crowding(@parts))
-  }
-
+  crowding = sharding.crowding(@parts)
   met = sharding.drop_postings(edit @parts, listing.fingerprints, position, stored)
   proof others_are_still_filed(before, @parts)
-  @neighbors.give_back(met)
+  @neighbors.note_removal(met, crowding)
   prove @neighbors.are_of(@filed, @skipped, @max_distance)
 }
 
@@ -174,78 +167,6 @@ inline fn Index.strike_off(edit self, stored: Entries, position: Position, listi
   (@is_removed, @skipped) = (proof_only(stored.is_removed), proof_only(@skipped + [position]))
   proof more_are_skipped(old self, @skipped)
   prove @has_sizes()
-}
-
-// Whether removals have taken away most of a crowd, and what's left is within the budget of pairs.
-pub fn Index.has_lost_its_crowd(self) -> Bool {
-  0 < @max_distance <= neighbors.max_kept_distance
-    and @peak_crowding > small_crowd
-    and sharding.crowding(@parts) < min(@peak_crowding / 8, i128(@pair_budget()))
-}
-
-pub fn Index.pair_budget(self) -> Size { neighbors.pair_budget(@posting_count) }
-
-// Links the oldest entry that isn't linked, given the entries that are near it.
-pub fn Index.link_next(edit self, near: [Hit], stored: Entries) {
-  spec next = old @neighbors.linked_count()
-  proved require @is_up_to_date(stored), next < @filed.size
-  proved require if is_among(next, @skipped) {
-    near.is_empty()
-  } else {
-    @are_neighbors(near, stored, next)
-  }
-
-  claim @is_up_to_date(stored) and @neighbors.linked_count() == next + 1
-  claim identical(self, Index { ..old self, neighbors: @neighbors })
-
-  prove every hit in near { hit.position >= next or hit.distance > 0 } by {
-    distance.is_zero_if_equal(stored.sequences[next], stored.sequences[hit.position])
-  }
-
-  @neighbors.link_next(near, @filed)
-}
-
-// Tells an entry that one of its neighbors has been removed, and returns whether to relink it.
-pub fn Index.unlink(edit self, position: Position, removed: Position) -> Bool {
-  proved require @is_consistent(), position < @neighbors.linked_count(), is_among(removed, @skipped)
-  claim @is_consistent() and @neighbors.linked_count() == (old self).neighbors.linked_count()
-  claim identical(self, Index { ..old self, neighbors: @neighbors })
-
-  @neighbors.unlink(position, removed, @filed)
-}
-
-// Replaces an entry's links, given the linked entries that are near it.
-pub fn Index.relink(edit self, position: Position, near: [Hit], stored: Entries) {
-  proved require @is_up_to_date(stored),
-    position < @neighbors.linked_count(),
-    stored.is_present(position)
-  proved require @are_neighbors(near, stored, position)
-  claim @is_up_to_date(stored) and @neighbors.linked_count() == (old self).neighbors.linked_count()
-  claim identical(self, Index { ..old self, neighbors: @neighbors })
-
-  prove every hit in near { hit.distance > 0 } by {
-    distance.is_zero_if_equal(stored.sequences[position], stored.sequences[hit.position])
-  }
-
-  @neighbors.relink(position, near, @filed)
-  proof neighbors.relinking_keeps_links(
-    old @neighbors,
-    @neighbors,
-    @filed,
-    @skipped,
-    @max_distance,
-    position,
-    near,
-  )
-}
-
-pub fn Index.resume_neighbors(edit self) {
-  proved require @is_consistent(), @neighbors.linked_count() == @filed.size
-  claim @is_consistent()
-  claim identical(self, Index { ..old self, neighbors: @neighbors, peak_crowding: 0 })
-
-  @neighbors.resume()
-  @peak_crowding = 0
 }
 
 pub fn Index.present_bytes(self) -> Int { posting_bytes * (@posting_count - @removed_postings) }
@@ -272,7 +193,7 @@ fn Index.file_batch(edit self, stored: Entries) {
     first_position: @unfiled[0],
     share,
     near_limit: if @neighbors.is_kept { @max_distance } else { none },
-    pair_budget: @pair_budget(),
+    pair_budget: neighbors.pair_budget(@posting_count),
   }
 
   batch.file_all(edit @parts, @posting_count, stored)
@@ -280,12 +201,8 @@ fn Index.file_batch(edit self, stored: Entries) {
   proof batch_is_filed(ready, batch, @parts, stored)
 
   pair_count = Size.of(@parts.sum(part => part.pair_count)) else too_large()
-  is_paired = @parts.all(part => part.is_paired)
-  @neighbors.start_batch(stored.position_count(), @posting_count, pair_count, is_paired)
-  spec grown = @neighbors
-
-  link_all(edit @neighbors, @parts, stored)
-  proof batch_is_linked(ready, batch, @parts, grown, @neighbors, stored)
+  @neighbors.link_batch(@parts, pair_count, @posting_count, stored)
+  proof batch_is_linked(ready, batch, @parts, @neighbors, stored)
 
   @unfiled.clear()
   (@filed, @waiting) = (proof_only(stored.sequences), proof_only([]))
@@ -309,24 +226,6 @@ fn Index.refile(edit self, stored: Entries, share: Size) {
   proof all_are_filed(old self, @parts)
 }
 
-fn link_all(edit known: Neighbors, parts: [Part], stored: Entries) {
-  proved require not known.is_kept
-    or (known.has_true_links(stored.sequences) and known.linked_count() == stored.position_count())
-  proved require every part in parts { part.has_true_pairs(stored) }
-  claim known.is_kept == old known.is_kept and known.linked_count() == (old known).linked_count()
-  claim if known.is_kept {
-    known.has_true_links(stored.sequences) and known.keeps_links(old known)
-  } else {
-    known.has_same_links(old known)
-  }
-
-  claim if known.is_kept {
-    every part in parts { part.is_linked_in(known, stored) }
-  }
-
-  for part in parts { known.add(part.near_pairs, stored) }
-}
-
 // The claims above, and the dictionary's, are written in terms of these definitions.
 
 pub spec fn Index.sequences(self) -> [List<Code>] { @filed + @waiting }
@@ -339,6 +238,10 @@ pub spec fn Index.is_of(self, sequences: [List<Code>]) -> Bool {
 // The same, and it knows which of them are removed.
 pub spec fn Index.is_up_to_date(self, stored: Entries) -> Bool {
   @is_of(stored.sequences) and @is_removed == stored.is_removed
+}
+
+pub spec fn Index.is_same_but_for_neighbors(self, before: Index) -> Bool {
+  identical(self, Index { ..before, neighbors: @neighbors })
 }
 
 pub spec fn Index.is_consistent(self) -> Bool {
@@ -371,23 +274,5 @@ pub spec fn Index.has_sizes(self) -> Bool {
       } else {
         not is_among(position, @skipped) and @indexed.has(position, all[position].size)
       }
-    }
-}
-
-// Whether these are other present, linked entries that are near an entry, with their true
-// distances, and include all such that aren't skipped.
-pub spec fn Index.are_neighbors(self, near: [Hit], stored: Entries, position: Int) -> Bool {
-  end = @neighbors.linked_count()
-  0 <= position < stored.position_count()
-    and (every hit in near {
-      hit.position < end
-        and hit.position != position
-        and stored.is_present(hit.position)
-        and stored.is_true_hit(hit, stored.sequences[position], @max_distance)
-    })
-    and every other in 0..end {
-      other == position
-        or is_among(other, @skipped)
-        or stored.is_covered(other, near, stored.sequences[position], @max_distance)
     }
 }

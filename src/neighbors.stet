@@ -2,8 +2,9 @@
 //
 // Most queries have no mistake in them. Filing an entry reads the same buckets as searching for it
 // would, so it costs little more to measure the entries that are met there. That only pays while
-// entries have few neighbors, so a dictionary that turns out to be crowded stops doing it. If the
-// crowd is removed, it catches up and starts again.
+// entries have few neighbors, and upkeep.stet says when it stops and starts again.
+
+part upkeep
 
 import ./distance
 import ./entries { Entries, Hit, is_among }
@@ -11,10 +12,7 @@ import ./limits
 import ./pairing { NearPair, unknown }
 import ./remainders { Code }
 import ./shard { Pair, Position }
-
-// Neighbors aren't kept if the largest distance is over this. Nearly every pair would be near, and
-// measuring one takes time in proportion to the square of that distance.
-pub const max_kept_distance = 16
+import ./sharding { Part }
 
 // A neighbor's position times 4 plus its distance, or 0 for none.
 type Link = u32
@@ -34,14 +32,14 @@ pub type Neighbors {
   // each removal from a crowd would search for every other member's.
   surpluses: Map<Position, Size> = Map(),
 
+  // The other fields are for upkeep.stet. This is false if the largest distance rules out keeping.
+  can_be_kept: Bool,
+
   // The pairs that have been met, less those that removals have given back.
   pair_count: Int = 0,
-}
 
-pub fn Neighbors.new(is_kept: Bool) -> Neighbors {
-  claim result.has_true_links([])
-
-  Neighbors { is_kept }
+  // The most crowded that a removal has found the shards since neighbors were last kept.
+  peak_crowding: i128 = 0,
 }
 
 pub fn Neighbors.linked_count(self) -> Size { @links.size }
@@ -65,29 +63,6 @@ pub inline fn Neighbors.list(self, position: Position, limit: Int, edit hits: Li
 
 inline fn hit_of(link: Link) -> Hit { Hit { position: link / 4, distance: link % 4 } }
 
-// How many pairs are worth meeting in an index that has this many postings.
-pub fn pair_budget(posting_count: Size) -> Size { 50_000 + posting_count / 4 }
-
-// Starts on a batch, after which there are this many entries and postings. It gives up if the
-// batches have met more pairs than the budget, or if this one's weren't all listed.
-pub fn Neighbors.start_batch(
-  edit self,
-  entry_count: Size,
-  posting_count: Size,
-  pair_count: Size,
-  is_paired: Bool,
-) {
-  claim if @is_kept {
-    old @is_kept and is_paired and @has_grown(old self, entry_count)
-  } else {
-    @has_same_links(old self)
-  }
-
-  @count_pairs(pair_count)
-  if not is_paired or @pair_count > pair_budget(posting_count) { @is_kept = false }
-  if @is_kept { @links.grow_to(entry_count, [0, 0]) }
-}
-
 // Links the oldest entry that isn't linked, given the entries that are near it.
 pub fn Neighbors.link_next(edit self, near: [Hit], filed: ProofOnly<List<List<Code>>>) {
   spec next = old @links.size
@@ -108,25 +83,6 @@ pub fn Neighbors.link_next(edit self, near: [Hit], filed: ProofOnly<List<List<Co
     @link(position, hit.position, min(hit.distance, unknown), filed)
     @link(hit.position, position, min(hit.distance, unknown), filed)
   }
-}
-
-// Starts again with a whole budget, now that all the filed entries are linked.
-pub fn Neighbors.resume(edit self) {
-  claim @has_same_links(old self)
-
-  (@is_kept, @pair_count) = (true, 0)
-}
-
-fn Neighbors.count_pairs(edit self, change: Int) {
-  @pair_count = @pair_count.checked_add(change) else limits.too_large()
-}
-
-// Gives back the pairs that a removed entry was in. Otherwise entries that come and go would make
-// the dictionary seem crowded.
-pub fn Neighbors.give_back(edit self, pair_count: Size) {
-  claim @has_same_links(old self) and @is_kept == old @is_kept
-
-  @count_pairs(-pair_count)
 }
 
 // Returns an entry's neighbors, or none if it's crowded.
@@ -197,7 +153,32 @@ pub fn Neighbors.relink(
   if near.size > 3 { @surpluses[position] = near.size - 3 }
 }
 
-pub fn Neighbors.add(edit self, near_pairs: [NearPair], stored: Entries) {
+// Links the near pairs that a batch has left in the parts, unless it ends the keeping of neighbors.
+pub fn Neighbors.link_batch(
+  edit self,
+  parts: [Part],
+  pair_count: Size,
+  posting_count: Size,
+  stored: Entries,
+) {
+  proved require not @is_kept or @has_true_links(stored.sequences)
+  proved require every part in parts { part.has_true_pairs(stored) }
+  claim if @is_kept {
+    old @is_kept
+      and @has_true_links(stored.sequences)
+      and @keeps_links(old self)
+      and @links.size == stored.position_count()
+      and every part in parts { part.is_paired and @has_linked(part, stored) }
+  } else {
+    @has_same_links(old self)
+  }
+
+  is_paired = parts.all(part => part.is_paired)
+  @start_batch(stored.position_count(), posting_count, pair_count, is_paired)
+  for part in parts { @add(part.near_pairs, stored) }
+}
+
+fn Neighbors.add(edit self, near_pairs: [NearPair], stored: Entries) {
   spec filed = stored.sequences
   proved require if @is_kept {
     @has_true_links(filed)
@@ -279,6 +260,10 @@ pub spec fn Neighbors.links_if_present(self, pair: Pair, stored: Entries) -> Boo
   not stored.is_present(pair.new)
     or not stored.is_present(pair.other)
     or @are_linked(pair.new, pair.other)
+}
+
+pub spec fn Neighbors.has_linked(self, part: Part, stored: Entries) -> Bool {
+  every near in part.near_pairs { @links_if_present(near.pair, stored) }
 }
 
 pub spec fn Neighbors.keeps_links(self, before: Neighbors) -> Bool {

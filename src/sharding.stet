@@ -4,7 +4,6 @@
 import ./distance
 import ./entries { Entries, is_among }
 import ./limits { too_large }
-import ./neighbors { Neighbors }
 import ./pairing { NearPair }
 import ./remainders { Code, Fingerprint }
 import ./shard { Hash, Pair, Position, Shard, lookahead }
@@ -131,10 +130,6 @@ pub spec fn Part.has_all_pairs(self, first_position: Int, limit: Int, stored: En
       }
     }
   }
-}
-
-pub spec fn Part.is_linked_in(self, known: Neighbors, stored: Entries) -> Bool {
-  every near in @near_pairs { known.links_if_present(near.pair, stored) }
 }
 
 pub proof fn same_shards(

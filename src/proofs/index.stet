@@ -128,7 +128,7 @@ proof fn new_entry_is_linked(
   require stored.is_present(a), stored.is_present(b)
   require distance.between(all[a], all[b]) <= max_distance
   require every part in parts {
-    part.has_all_pairs(first_position, max_distance, stored) and part.is_linked_in(known, stored)
+    part.has_all_pairs(first_position, max_distance, stored) and known.has_linked(part, stored)
   }
 
   claim known.are_linked(a, b)
@@ -142,7 +142,6 @@ proof fn batch_is_linked(
   index: Index,
   batch: Batch,
   parts: [Part],
-  grown: Neighbors,
   known: Neighbors,
   stored: Entries,
 ) {
@@ -151,13 +150,12 @@ proof fn batch_is_linked(
   require index.has_batch(batch, stored), are_filed(parts, all, index.skipped, index.max_distance)
   require if known.is_kept {
     index.neighbors.is_kept
-      and grown.keeps_links(index.neighbors)
-      and known.keeps_links(grown)
+      and known.keeps_links(index.neighbors)
       and known.has_true_links(all)
       and known.linked_count() == all.size
       and every part in parts {
         part.has_all_pairs(index.filed.size, index.max_distance, stored)
-          and part.is_linked_in(known, stored)
+          and known.has_linked(part, stored)
       }
   } else {
     known.has_same_links(index.neighbors)

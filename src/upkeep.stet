@@ -1,0 +1,76 @@
+// Decides when neighbors are kept.
+//
+// 1. They're kept from the start, unless the largest distance is too large.
+// 2. Each pair that filing meets is paid for from a budget, and a removal gives its entry's back.
+//    The batch that goes over the budget stops the keeping, and lookups then search.
+// 3. That's often the work of a *crowd*, which is many entries that are all near each other. Their
+//    postings share buckets, so the shards' crowding shows when a crowd has been removed.
+// 4. relinking.stet then links the entries that were filed meanwhile, and the keeping resumes.
+//
+// Pairs that are scattered make no crowd, so after those it only resumes with the next rebuild.
+
+part of neighbors
+
+// Neighbors aren't kept if the largest distance is over this. Nearly every pair would be near, and
+// measuring one takes time in proportion to the square of that distance.
+const max_kept_distance = 16
+
+// Crowding up to this can't be why neighbors stopped being kept.
+const small_crowd = 2000
+
+pub fn Neighbors.new(max_distance: Int) -> Neighbors {
+  claim result.has_true_links([])
+
+  can_be_kept = max_distance <= max_kept_distance
+  Neighbors { is_kept: can_be_kept, can_be_kept }
+}
+
+// How many pairs are worth meeting in an index that has this many postings.
+pub fn pair_budget(posting_count: Size) -> Size { 50_000 + posting_count / 4 }
+
+// Starts on a batch, after which there are this many entries and postings. It gives up if the
+// batches have met more pairs than the budget, or if this one's weren't all listed.
+fn Neighbors.start_batch(
+  edit self,
+  entry_count: Size,
+  posting_count: Size,
+  pair_count: Size,
+  is_paired: Bool,
+) {
+  claim if @is_kept {
+    old @is_kept and is_paired and @has_grown(old self, entry_count)
+  } else {
+    @has_same_links(old self)
+  }
+
+  @count_pairs(pair_count)
+  if not is_paired or @pair_count > pair_budget(posting_count) { @is_kept = false }
+  if @is_kept { @links.grow_to(entry_count, [0, 0]) }
+}
+
+// Gives back the pairs that a removed entry was in, or entries that come and go would use up the
+// budget. `crowding` is the shards' from just before the removal.
+pub fn Neighbors.note_removal(edit self, pair_count: Size, crowding: i128) {
+  claim @has_same_links(old self) and @is_kept == old @is_kept
+
+  @count_pairs(-pair_count)
+  if not @is_kept { @peak_crowding = max(@peak_crowding, crowding) }
+}
+
+fn Neighbors.count_pairs(edit self, change: Int) {
+  @pair_count = @pair_count.checked_add(change) else limits.too_large()
+}
+
+// Whether removals have taken away most of a crowd, and what's left is within the budget of pairs.
+pub fn Neighbors.should_resume(self, parts: [Part], posting_count: Size) -> Bool {
+  @can_be_kept
+    and @peak_crowding > small_crowd
+    and sharding.crowding(parts) < min(@peak_crowding / 8, i128(pair_budget(posting_count)))
+}
+
+// Starts again with a whole budget, now that all the filed entries are linked.
+pub fn Neighbors.resume(edit self) {
+  claim @has_same_links(old self)
+
+  (@is_kept, @pair_count, @peak_crowding) = (true, 0, 0)
+}
