@@ -148,10 +148,10 @@ pub fn Index.remove(edit self, stored: Entries, position: Position, listing: Lis
   if @unfiled.has(position) { @file_batch(stored) }
   spec before = self
   @removed_postings = Size.of(@removed_postings + listing.fingerprints.size) else too_large()
-  crowding = sharding.crowding(@parts)
+  congestion = sharding.congestion(@parts)
   met = sharding.drop_postings(edit @parts, listing.fingerprints, position, stored)
   proof others_are_still_filed(before, @parts)
-  @neighbors.note_removal(met, crowding)
+  @neighbors.note_removal(met, congestion)
   prove @neighbors.are_of(@filed, @skipped, @max_distance)
 }
 

@@ -120,7 +120,7 @@ test "neighbors aren't kept if the largest distance is huge" {
   expect not index_of(Int.max_value(), ["a".repeat(50_000), "b".repeat(50_000)]).neighbors.is_kept
 }
 
-test "a crowded dictionary stops keeping neighbors" {
+test "a crowd stops the keeping of neighbors" {
   words = List.filled_by(600, n => "{n}")
   index = index_of(2, ["lonely"] + words.map(word => word[..]))
   expect not index.neighbors.is_kept and neighbors_of(index, 0, 2) is none
@@ -203,7 +203,7 @@ test "removed entries, costly or not, no longer make a lookup measure or search"
   expect not both.index.has_size_near(each(100, 500), 2)
 }
 
-test "a neighbor that comes and goes doesn't make an entry crowded" {
+test "a neighbor that comes and goes doesn't make an entry overfull" {
   var both = Changing { index: Index.new(2) }
   both.add(["barge", "bargee"])
   for _ in 0..5 {
@@ -214,7 +214,7 @@ test "a neighbor that comes and goes doesn't make an entry crowded" {
   expect neighbors_of(both.index, 0, 2) == [(0, 0), (1, 1)]
 }
 
-test "a crowded entry's neighbors are known again as soon as it's down to two" {
+test "an overfull entry's neighbors are known again as soon as it's down to two" {
   var both = Changing { index: Index.new(1) }
   family = List.filled_by(9, n => "barge{n}")
   both.add(["barge"] + family.map(word => word[..]))
@@ -227,7 +227,7 @@ test "a crowded entry's neighbors are known again as soon as it's down to two" {
 }
 
 // Among this many others, some of its buckets have spilled, and keep its postings for a while.
-test "an entry that comes and goes isn't crowded by its earlier selves" {
+test "an entry that comes and goes isn't overfull by its earlier selves" {
   var both = Changing { index: Index.new(2) }, rng = random.new(1)
   others = List.filled_by(1300, _ => List.filled_by(8, _ => u8('a' + rng.below(26))).utf8_lossy())
   both.add(others.map(word => word[..]))

@@ -17,19 +17,19 @@ import ./sharding { Part }
 // A neighbor's position times 4 plus its distance, or 0 for none.
 type Link = u32
 
-// In place of the links of an entry that has too many, or one that doesn't fit in a Link.
-const crowded = [Link(unknown), unknown]
+// In place of the links of an entry that has too many neighbors, or one that doesn't fit in a Link.
+const overfull = [Link(unknown), unknown]
 
 pub type Neighbors {
   // The oldest entries are *linked*, and while this is true, all the filed ones are.
   pub readonly is_kept: Bool,
 
-  // Each linked entry is `crowded`, or has a link to every other that's within the largest
+  // Each linked entry is `overfull`, or has a link to every other that's within the largest
   // distance. That leaves out each pair in which one is costly or removed.
   links: List<[Link; 2]> = [],
 
-  // How many more neighbors a crowded entry can lose and surely still have too many. Without this,
-  // each removal from a crowd would search for every other member's.
+  // How many more neighbors an overfull entry can lose and surely still have too many. Without
+  // this, each removal from a crowd would search for every other member's.
   surpluses: Map<Position, Size> = Map(),
 
   // The other fields are for upkeep.stet. This is false if the largest distance rules out keeping.
@@ -38,8 +38,8 @@ pub type Neighbors {
   // The pairs that have been met, less those that removals have given back.
   pair_count: Int = 0,
 
-  // The most crowded that a removal has found the shards since neighbors were last kept.
-  peak_crowding: i128 = 0,
+  // The most congestion that a removal has found in the shards since neighbors were last kept.
+  peak_congestion: i128 = 0,
 }
 
 pub fn Neighbors.linked_count(self) -> Size { @links.size }
@@ -52,7 +52,7 @@ pub inline fn Neighbors.list(self, position: Position, limit: Int, edit hits: Li
     and hits == old hits + if result { @hits_of(position, limit) } else { [] }
 
   links = @links.get(position) else return false
-  if links == crowded or not @is_kept { return false }
+  if links == overfull or not @is_kept { return false }
   hits.push(Hit { position, distance: 0 })
   for link in links {
     if link != 0 and link % 4 <= limit { hits.push(hit_of(link)) }
@@ -85,7 +85,7 @@ pub fn Neighbors.link_next(edit self, near: [Hit], filed: ProofOnly<List<List<Co
   }
 }
 
-// Returns an entry's neighbors, or none if it's crowded.
+// Returns an entry's neighbors, or none if it's overfull.
 pub fn Neighbors.linked_to(
   self,
   position: Position,
@@ -96,7 +96,7 @@ pub fn Neighbors.linked_to(
     every hit in near { hit.position < @links.size }
   }
 
-  if @links[position] == crowded { return none }
+  if @links[position] == overfull { return none }
   var near = List<Hit>()
   for link in @links[position] {
     if link != 0 { near.push(hit_of(link)) }
@@ -105,8 +105,8 @@ pub fn Neighbors.linked_to(
   near
 }
 
-// Frees an entry's link to a removed neighbor. If it's crowded instead, this returns whether it may
-// have few enough neighbors to be relinked.
+// Frees an entry's link to a removed neighbor. If it's overfull instead, this returns whether it
+// may have few enough neighbors to be relinked.
 pub fn Neighbors.unlink(
   edit self,
   position: Position,
@@ -116,7 +116,7 @@ pub fn Neighbors.unlink(
   proved require @has_true_links(filed), position < @links.size
   claim @has_true_links(filed) and @only_unlinks(old self, removed)
 
-  if @links[position] != crowded {
+  if @links[position] != overfull {
     for edit link in @links[position] {
       if link / 4 == removed { link = 0 }
     }
@@ -230,13 +230,13 @@ inline fn Neighbors.link(
 fn link(edit links: [Link; 2], to: Position, distance: u32) {
   new = Link.of(4 * Int(to) + distance) else unknown
   if distance == unknown or new == unknown {
-    links = crowded
+    links = overfull
   } else if links[0] == 0 or links[0] == new {
     links[0] = new
   } else if links[1] == 0 or links[1] == new {
     links[1] = new
   } else {
-    links = crowded
+    links = overfull
   }
 }
 
@@ -244,7 +244,7 @@ fn link(edit links: [Link; 2], to: Position, distance: u32) {
 
 // Whether a lookup of an entry that has these links would either list this neighbor, or search.
 spec fn leads_to(links: [Link; 2], position: Int) -> Bool {
-  links == crowded
+  links == overfull
     or (links[0] != 0 and links[0] / 4 == position)
     or (links[1] != 0 and links[1] / 4 == position)
 }
@@ -310,7 +310,7 @@ spec fn Neighbors.is_true_link(self, link: Link, position: Int, filed: [List<Cod
 
 pub spec fn Neighbors.has_true_links(self, filed: [List<Code>]) -> Bool {
   @links.size <= filed.size and every position in 0..@links.size {
-    @links[position] == crowded
+    @links[position] == overfull
       or (@is_true_link(@links[position][0], position, filed)
         and @is_true_link(@links[position][1], position, filed))
   }
@@ -342,7 +342,7 @@ pub spec fn Neighbors.are_of(
 }
 
 pub spec fn Neighbors.knows(self, position: Position) -> Bool {
-  @is_kept and position < @links.size and @links[position] != crowded
+  @is_kept and position < @links.size and @links[position] != overfull
 }
 
 pub spec fn Neighbors.hits_of(self, position: Position, limit: Int) -> [Hit] {

@@ -53,7 +53,7 @@ pub simd fn near_pairs(
 }
 
 // Adds to `near` each of the pairs that's within the limit. Many only meet by chance, and those
-// mustn't make an entry crowded.
+// mustn't make an entry overfull.
 fn decide(stored: Entries, pairs: Set<Pair>, limit: Int, edit near: List<NearPair>) {
   proved require every pair in pairs { is_pair(pair, 0, stored) }
   proved require every found in near { found.is_true(stored.sequences) }

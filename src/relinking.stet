@@ -25,8 +25,8 @@ pub fn after_removal(stored: Entries, edit index: Index, removed: Position) {
   }
 }
 
-// Frees the links that lead to a removed entry. A crowded entry has forgotten its other neighbors,
-// so if it may have few enough now, they're searched for.
+// Frees the links that lead to a removed entry. An overfull entry has forgotten its other
+// neighbors, so if it may have few enough now, they're searched for.
 fn unlink(stored: Entries, edit index: Index, removed: Position) {
   proved require index.is_up_to_date(stored), removed < index.neighbors.linked_count()
   proved require stored.is_removed[removed]

@@ -39,7 +39,7 @@ const max_load = 12
 const sweep_ratio = 4
 
 // A bucket seldom has more postings than this, unless many of them share a key.
-const uncrowded = 32
+const short_bucket = 32
 
 // Each bit that the positions have and don't need doubles the needless entries that a search meets.
 // A table whose positions and postings grow together has no more of those bits than this.
@@ -65,8 +65,9 @@ pub type Shard {
   // empty until one is.
   stale: List<u32> = [],
 
-  // The number of pairs of postings that share a bucket, leaving out each one's first `uncrowded`.
-  pub readonly crowding: Int = 0,
+  // How overlong the buckets are. It's the number of pairs of postings that share one, leaving out
+  // each one's first `short_bucket`.
+  pub readonly congestion: Int = 0,
 
   // While the table is being doubled, these buckets still point into the old chunks.
   unsplit_start: ProofOnly<Size> = proof_only(0),
@@ -363,8 +364,8 @@ fn Shard.drain(edit self, at: Size) -> List<Posting> {
   proof stretch_is_in_range(self, at)
   postings = List.filled_by(bucket[count_slot], k => spilled_posting(bucket, @spilled, k))
   proof lists_its_postings(self, at, postings)
-  for k in uncrowded..postings.size {
-    @crowding = @crowding.checked_sub(k - uncrowded) else fail TooLarge {}
+  for k in short_bucket..postings.size {
+    @congestion = @congestion.checked_sub(k - short_bucket) else fail TooLarge {}
   }
 
   order = u64((bucket[count_slot] - count_slot) / chunk_size).bit_width()
@@ -617,7 +618,7 @@ simd fn Shard.double(edit self) {
   bit = u32(1) << @position_bits
   spilled = @spilled.take()
   @free.clear()
-  @crowding = 0
+  @congestion = 0
   @unsplit_end = proof_only(half)
   @buckets.reserve_exact(half)
   for at in 0..half {
@@ -787,7 +788,7 @@ fn Shard.spill(edit self, at: Size, posting: Posting) {
   @spilled[start + extra / chunk_size][extra % chunk_size] = posting
   @buckets[at][spill_slot] = start
   @buckets[at][count_slot] = count.checked_add(1) else fail TooLarge {}
-  @crowding = @crowding.checked_add(max(Int(count) - uncrowded, 0)) else fail TooLarge {}
+  @congestion = @congestion.checked_add(max(Int(count) - short_bucket, 0)) else fail TooLarge {}
   proof if count == count_slot or chunks_for(count + 1) > chunks_for(count) {
     moves_stretch(roomy, self, at)
   }

@@ -130,13 +130,13 @@ test "a bucket that fills and empties again and again reuses its chunks" {
     is_removed.grow_by(100, false)
     shard.reserve(0, positions[99])
     for position in positions { shard.add(shard.place(7, 0, position)) }
-    expect shard.crowding == 68 * 67 / 2
+    expect shard.congestion == 68 * 67 / 2
     for position in positions {
       is_removed[position] = true
       shard.remove(7, position, is_removed)
     }
 
     expect shard.positions_under(7, 0, 0) == [] and shard.spilled.size == 1 + 2 + 4 + 8 + 16
-    expect shard.crowding == 0
+    expect shard.congestion == 0
   }
 }

@@ -59,7 +59,7 @@ pub simd fn drop_postings(
   met
 }
 
-pub fn crowding(parts: [Part]) -> i128 { parts.sum(part => i128(part.shard.crowding)) }
+pub fn congestion(parts: [Part]) -> i128 { parts.sum(part => i128(part.shard.congestion)) }
 
 // The claims above, and other modules', are written in terms of these definitions.
 

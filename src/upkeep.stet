@@ -4,7 +4,7 @@
 // 2. Each pair that filing meets is paid for from a budget, and a removal gives its entry's back.
 //    The batch that goes over the budget stops the keeping, and lookups then search.
 // 3. That's often the work of a *crowd*, which is many entries that are all near each other. Their
-//    postings share buckets, so the shards' crowding shows when a crowd has been removed.
+//    postings share buckets, so the shards' congestion shows when a crowd has been removed.
 // 4. relinking.stet then links the entries that were filed meanwhile, and the keeping resumes.
 //
 // Pairs that are scattered make no crowd, so after those it only resumes with the next rebuild.
@@ -15,8 +15,8 @@ part of neighbors
 // measuring one takes time in proportion to the square of that distance.
 const max_kept_distance = 16
 
-// Crowding up to this can't be why neighbors stopped being kept.
-const small_crowd = 2000
+// Congestion up to this can't be why neighbors stopped being kept.
+const slight_congestion = 2000
 
 pub fn Neighbors.new(max_distance: Int) -> Neighbors {
   claim result.has_true_links([])
@@ -49,12 +49,12 @@ fn Neighbors.start_batch(
 }
 
 // Gives back the pairs that a removed entry was in, or entries that come and go would use up the
-// budget. `crowding` is the shards' from just before the removal.
-pub fn Neighbors.note_removal(edit self, pair_count: Size, crowding: i128) {
+// budget. `congestion` is the shards' from just before the removal.
+pub fn Neighbors.note_removal(edit self, pair_count: Size, congestion: i128) {
   claim @has_same_links(old self) and @is_kept == old @is_kept
 
   @count_pairs(-pair_count)
-  if not @is_kept { @peak_crowding = max(@peak_crowding, crowding) }
+  if not @is_kept { @peak_congestion = max(@peak_congestion, congestion) }
 }
 
 fn Neighbors.count_pairs(edit self, change: Int) {
@@ -64,13 +64,13 @@ fn Neighbors.count_pairs(edit self, change: Int) {
 // Whether removals have taken away most of a crowd, and what's left is within the budget of pairs.
 pub fn Neighbors.should_resume(self, parts: [Part], posting_count: Size) -> Bool {
   @can_be_kept
-    and @peak_crowding > small_crowd
-    and sharding.crowding(parts) < min(@peak_crowding / 8, i128(pair_budget(posting_count)))
+    and @peak_congestion > slight_congestion
+    and sharding.congestion(parts) < min(@peak_congestion / 8, i128(pair_budget(posting_count)))
 }
 
 // Starts again with a whole budget, now that all the filed entries are linked.
 pub fn Neighbors.resume(edit self) {
   claim @has_same_links(old self)
 
-  (@is_kept, @pair_count, @peak_crowding) = (true, 0, 0)
+  (@is_kept, @pair_count, @peak_congestion) = (true, 0, 0)
 }

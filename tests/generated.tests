@@ -57,7 +57,7 @@ fn expect_agreement(shape: Shape, frequencies: [Int], seed: u64) {
   }
 }
 
-test "short, crowded entries agree" {
+test "short entries that have many neighbors agree" {
   shape = Shape { alphabet: 5, min_size: 0, max_size: 6, max_distance: each(0..=3), count: 800 }
   expect_agreement(shape, [0, 1, 2], 1)
 }

@@ -127,7 +127,7 @@ spec fn Shard.only_changed(self, before: Shard, at: Int) -> Bool {
     buckets: @buckets,
     spilled: @spilled,
     free: @free,
-    crowding: @crowding,
+    congestion: @congestion,
   })
     and @buckets.size == before.buckets.size
     and every b in 0..@buckets.size { b == at or @buckets[b] == before.buckets[b] }
