@@ -1,6 +1,6 @@
 import sim
 import tasks
-import ./tests/model
+import ./test/model
 
 // A few short entries would all still be waiting for a batch, and a lookup would just measure them.
 // So each example also runs with them filed in one batch, one at a time, and all but the last.

@@ -1,4 +1,4 @@
-import ../tests/model
+import ../test/model
 
 fn measure(a: Str, b: Str, limit: Int) -> Int? {
   var rows = List<Int>()

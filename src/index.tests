@@ -1,5 +1,5 @@
 import random
-import ../tests/model
+import ../test/model
 import ./probing
 import ./relinking
 
@@ -227,7 +227,7 @@ test "an overfull entry's neighbors are known again as soon as it's down to two"
 }
 
 // Among this many others, some of its buckets have spilled, and keep its postings for a while.
-test "an entry that comes and goes isn't overfull by its earlier selves" {
+test "an entry that comes and goes isn't made overfull by its earlier selves" {
   var both = Changing { index: Index.new(2) }, rng = random.new(1)
   others = List.filled_by(1300, _ => List.filled_by(8, _ => u8('a' + rng.below(26))).utf8_lossy())
   both.add(others.map(word => word[..]))

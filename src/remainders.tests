@@ -1,4 +1,4 @@
-import ../tests/model
+import ../test/model
 
 fn codes_of(letters: [u8]) -> List<Code> { letters.map(letter => Code(letter)) }
 
