@@ -1,6 +1,6 @@
 import sim
 import tasks
-import ./test/model
+import ./test/helpers { Twins, ids_near }
 
 // A few short entries would all still be waiting for a batch, and a lookup would just measure them.
 // So each example also runs with them filed in one batch, one at a time, and all but the last.
@@ -102,15 +102,6 @@ test "entries are read back by id, and as a list" {
   expect dictionary.entries() == expected
   for entry in expected { expect dictionary.entry(entry.id) == entry }
   expect dictionary.entry(each(3, -1, 1 << 32, Int.min_value(), Int.max_value())) is none
-}
-
-// Returns each match's id and distance.
-fn ids_near<Symbol: Key + Copy + Owned>(
-  dictionary: Dictionary<Symbol>,
-  query: [Symbol],
-  max_distance: Distance = 2,
-) -> List<(Int, Int)> {
-  dictionary.lookup(query, max_distance).map(found => (found.id, found.distance))
 }
 
 const three_commands = [("status", 90), ("stash", 12), ("start", 40)]
@@ -452,30 +443,23 @@ test "lookups agree with a plain list wherever the batches end" (
   max_distance: Small,
   steps: List<Step>,
 ) {
-  var dictionary = Dictionary<u8>.new(max_distance), entries = List<model.Entry<u8>>()
+  var twins = Twins<u8>.new(max_distance)
   var queries = List<List<u8>>()
   for step in steps.first_items(24) {
     match step {
       :add(word, frequency) => {
         sequence = word.map(letter => u8(letter))
-        expect dictionary.add(sequence, frequency) == model.add(edit entries, sequence, frequency)
+        twins.add(sequence, frequency)
         queries.push(sequence)
       }
       :remove(age) => if queries.get(queries.size - 1 - age) is some(sequence) {
-        expect dictionary.remove(sequence) == model.remove(edit entries, sequence)
+        twins.remove(sequence)
       }
-      :file => index.file_now(edit dictionary.index, dictionary.stored)
-      :rebuild => dictionary.rebuild()
+      :file => index.file_now(edit twins.dictionary.index, twins.dictionary.stored)
+      :rebuild => twins.dictionary.rebuild()
       :look_up(word) => queries.push(word.map(letter => u8(letter)))
     }
   }
 
-  for query in queries {
-    expected = model.lookup(entries, query, max_distance)
-    for limit in 0..=max_distance {
-      rows: List<model.Row<u8>> = dictionary.lookup(query, limit)
-        .map(found => (found.sequence, found.distance, found.frequency, found.id))
-      expect rows == expected.filter(row => row.1 <= limit)
-    }
-  }
+  for query in queries { twins.expect_same_matches(query) }
 }

@@ -2,18 +2,8 @@
 
 import didyoumean { Dictionary, DistanceTooLarge, FrequencyOverflow, Match }
 import random
+import ./helpers { Twins }
 import ./model
-
-fn expect_same_matches(
-  dictionary: Dictionary<u8>,
-  entries: [model.Entry<u8>],
-  query: [u8],
-  limit: Int,
-) {
-  rows: List<model.Row<u8>> = dictionary.lookup(query, limit)
-    .map(found => (found.sequence, found.distance, found.frequency, found.id))
-  expect rows == model.lookup(entries, query, limit)
-}
 
 // With few letters and small frequencies, there are many matches, repeats and ties.
 type Letter = u8 where it < 4
@@ -22,20 +12,20 @@ type Small = Int where 0 <= it <= 4
 type Step = add(Word, Small) | lookup(Word, Small)
 
 test "any adds and lookups agree with a plain list" (max_distance: Small, steps: List<Step>) {
-  var dictionary = Dictionary<u8>.new(max_distance), entries = List<model.Entry<u8>>()
+  var twins = Twins<u8>.new(max_distance)
   for step in steps {
     match step {
       :add(word, frequency) => {
         sequence = word.map(letter => u8(letter))
-        expect dictionary.add(sequence, frequency) == model.add(edit entries, sequence, frequency)
-        expect dictionary.size() == entries.size
+        twins.add(sequence, frequency)
+        expect twins.dictionary.size() == twins.entries.size
       }
       :lookup(word, limit) => {
         query = word.map(letter => u8(letter))
         if limit > max_distance {
-          expect dictionary.lookup(query, limit) fails DistanceTooLarge { .. }
+          expect twins.dictionary.lookup(query, limit) fails DistanceTooLarge { .. }
         } else {
-          expect_same_matches(dictionary, entries, query, limit)
+          twins.expect_same_matches(query)
         }
       }
     }
@@ -44,16 +34,11 @@ test "any adds and lookups agree with a plain list" (max_distance: Small, steps:
 
 test "every short query agrees, in a dictionary of every short sequence" {
   max_distance = each(0..=3)
-  var dictionary = Dictionary<u8>.new(max_distance), entries = List<model.Entry<u8>>()
-  for at, sequence in model.all_sequences("abc", 4).reversed() {
-    dictionary.add(sequence, at % 3)
-    _ = model.add(edit entries, sequence, at % 3)
-  }
+  var twins = Twins<u8>.new(max_distance)
+  for at, sequence in model.all_sequences("abc", 4).reversed() { twins.add(sequence, at % 3) }
 
   // No entry has an x.
-  for query in model.all_sequences("abx", 4) {
-    for limit in 0..=max_distance { expect_same_matches(dictionary, entries, query, limit) }
-  }
+  for query in model.all_sequences("abx", 4) { twins.expect_same_matches(query) }
 }
 
 fn misread(sequence: [u8], mistakes: Int, edit rng: random.Rng) -> List<u8> {
@@ -74,14 +59,14 @@ fn misread(sequence: [u8], mistakes: Int, edit rng: random.Rng) -> List<u8> {
 test "misreadings of one long barcode agree" (seed: u64) {
   var rng = random.new(seed)
   barcode = List.filled_by(16, _ => "ACGT"[rng.below(4)])
-  var dictionary = Dictionary<u8>.new(3), entries = List<model.Entry<u8>>()
+  var twins = Twins<u8>.new(3)
   for at in 0..12 {
     sequence = misread(barcode, at % 4, edit rng)
-    expect dictionary.add(sequence, 1) == model.add(edit entries, sequence, 1)
+    twins.add(sequence, 1)
   }
 
-  for limit in 0..=3 {
-    expect_same_matches(dictionary, entries, misread(barcode, limit, edit rng), limit)
+  for mistakes in 0..=3 {
+    twins.expect_same_matches(misread(barcode, mistakes, edit rng))
   }
 }
 
@@ -114,21 +99,21 @@ test "an add changes just its own entry, or nothing if the total would overflow"
   adds: List<(Word, Small)>,
 ) {
   frequencies = [0, 1, 2, Int.max_value() - 1, Int.max_value()]
-  var dictionary = Dictionary<u8>.new(2), entries = List<model.Entry<u8>>()
+  var twins = Twins<u8>.new(2)
   for (word, choice) in adds.first_items(40) {
     sequence = word.map(letter => u8(letter))
     frequency = frequencies[choice]
-    before = entries.first_where(entry => entry.sequence == sequence)?.frequency
-    expect dictionary.frequency(sequence) == before
+    before = twins.entries.first_where(entry => entry.sequence == sequence)?.frequency
+    expect twins.dictionary.frequency(sequence) == before
     if (before else 0) > Int.max_value() - frequency {
-      expect dictionary.add(sequence, frequency) fails FrequencyOverflow {}
+      expect twins.dictionary.add(sequence, frequency) fails FrequencyOverflow {}
     } else {
-      expect dictionary.add(sequence, frequency) == model.add(edit entries, sequence, frequency)
+      twins.add(sequence, frequency)
     }
 
-    expect dictionary.size() == entries.size and dictionary.max_distance == 2
-    for id, entry in entries {
-      expect dictionary.lookup(entry.sequence, 0)
+    expect twins.dictionary.size() == twins.entries.size and twins.dictionary.max_distance == 2
+    for id, entry in twins.entries {
+      expect twins.dictionary.lookup(entry.sequence, 0)
         == [Match { sequence: entry.sequence, distance: 0, frequency: entry.frequency, id }]
     }
   }

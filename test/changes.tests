@@ -1,55 +1,7 @@
 // Compares the package with a plain list, while entries come and go and their frequencies change.
 
-import didyoumean { Dictionary, Entry }
 import random
-import ./model
-
-type Change = add | remove | set_frequency
-
-// A dictionary, and a plain list that has had the same changes.
-type Twins { dictionary: Dictionary<u8>, entries: List<model.Entry<u8>> = [] }
-
-fn Twins.change(edit self, change: Change, sequence: [u8], frequency: Int) {
-  match change {
-    :add =>
-      expect @dictionary.add(sequence, frequency) == model.add(edit @entries, sequence, frequency)
-    :remove => expect @dictionary.remove(sequence) == model.remove(edit @entries, sequence)
-    :set_frequency => {
-      replaced = model.set_frequency(edit @entries, sequence, frequency)
-      expect @dictionary.set_frequency(sequence, frequency) == replaced
-    }
-  }
-}
-
-// The plain list doesn't notice a restart.
-fn Twins.restart(edit self) { @dictionary = Dictionary<u8>.restore(@dictionary.save()) }
-
-fn Twins.expect_same_matches(self, query: [u8]) {
-  expected = model.lookup(@entries, query, @dictionary.max_distance)
-  for limit in 0..=@dictionary.max_distance {
-    rows: List<model.Row<u8>> = @dictionary.lookup(query, limit)
-      .map(found => (found.sequence, found.distance, found.frequency, found.id))
-    expect rows == expected.filter(row => row.1 <= limit)
-  }
-
-  expect @dictionary.frequency(query)
-    == model.id_of(@entries, query).map(id => @entries[id].frequency)
-}
-
-fn Twins.expect_same_entries(self) {
-  var present = List<Entry<u8>>()
-  for id, entry in @entries {
-    if entry.is_present {
-      present.push(Entry { sequence: entry.sequence, frequency: entry.frequency, id })
-      expect @dictionary.entry(id) == present.last()
-    } else {
-      expect @dictionary.entry(id) is none
-    }
-  }
-
-  expect @dictionary.entries() == present and @dictionary.size() == present.size
-  expect @dictionary.entry(-1) is none and @dictionary.entry(@entries.size) is none
-}
+import ./helpers { Change, Twins }
 
 // With few words and small frequencies, there are many matches, repeats and ties.
 type Letter = u8 where it < 2
@@ -60,7 +12,7 @@ test "any changes agree with a plain list" (
   max_distance: Small,
   steps: List<(Change, Word, Small)>,
 ) {
-  var twins = Twins { dictionary: Dictionary<u8>.new(max_distance) }
+  var twins = Twins<u8>.new(max_distance)
   for (change, word, frequency) in steps.first_items(60) {
     sequence = word.map(letter => u8(letter))
     twins.change(change, sequence, frequency)
@@ -73,7 +25,7 @@ test "changes agree with a plain list, wherever the restarts come" (
   max_distance: Small,
   steps: List<(Change, Word, Small, Bool)>,
 ) {
-  var twins = Twins { dictionary: Dictionary<u8>.new(max_distance) }
+  var twins = Twins<u8>.new(max_distance)
   for (change, word, frequency, is_restarted) in steps.first_items(40) {
     sequence = word.map(letter => u8(letter))
     twins.change(change, sequence, frequency)
@@ -89,7 +41,7 @@ test "a dictionary that grows, shrinks and is emptied agrees with a plain list" 
   (max_distance, ending, count) =
     each((0, 0, 600), (1, 0, 600), (2, 0, 600), (2, 12, 300), (1, 40, 100), (3, 81, 20))
   is_restarted = each(false, true)
-  var rng = random.new(1), twins = Twins { dictionary: Dictionary<u8>.new(max_distance) }
+  var rng = random.new(1), twins = Twins<u8>.new(max_distance)
   pool = List.filled_by(count, _ => {
     List.filled_by(rng.below(7), _ => "ACGT"[rng.below(4)])
       + List.filled_by(ending, at => "abcdefghij"[at % 10])
@@ -117,7 +69,7 @@ test "a dictionary that grows, shrinks and is emptied agrees with a plain list" 
 // Each crowd makes the dictionary stop remembering neighbors, and its removal makes it catch up.
 test "entries that outlast one crowd after another agree with a plain list" {
   max_distance = each(2, 3)
-  var rng = random.new(1), twins = Twins { dictionary: Dictionary<u8>.new(max_distance) }
+  var rng = random.new(1), twins = Twins<u8>.new(max_distance)
   crowd = List.filled_by(300, n => copy "{n}".bytes)
   pool = List.filled_by(40, _ => List.filled_by(2 + rng.below(6), _ => "ACGT"[rng.below(4)]))
   for change in [Change.add, :remove].repeat(2) {

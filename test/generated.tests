@@ -1,9 +1,8 @@
 // Compares the package with measuring every entry, on dictionaries that are large enough for the
 // index to grow, and whose entries vary in size, alphabet and frequency.
 
-import didyoumean { Dictionary }
 import random
-import ./model
+import ./helpers { Twins }
 
 // Symbols are Ints, so that there can be more of them than a byte holds.
 data Shape { alphabet: Int, min_size: Int, max_size: Int, max_distance: Int, count: Int }
@@ -30,30 +29,24 @@ fn Shape.mistype(self, sequence: [Int], edit rng: random.Rng) -> List<Int> {
 
 // Adds entries, of which some are near earlier ones, and looks up a few between the adds.
 fn expect_agreement(shape: Shape, frequencies: [Int], seed: u64) {
-  var rng = random.new(seed), entries = List<model.Entry<Int>>()
-  var dictionary = Dictionary<Int>.new(shape.max_distance)
+  var rng = random.new(seed), twins = Twins<Int>.new(shape.max_distance)
   for _ in 0..shape.count {
-    sequence = if entries.is_empty() or rng.below(4) > 0 {
+    sequence = if twins.entries.is_empty() or rng.below(4) > 0 {
       shape.sequence(edit rng)
     } else {
-      shape.mistype(entries[rng.below(entries.size)].sequence, edit rng)
+      shape.mistype(twins.entries[rng.below(twins.entries.size)].sequence, edit rng)
     }
 
     frequency = frequencies[rng.below(frequencies.size)]
-    expect dictionary.add(sequence, frequency) == model.add(edit entries, sequence, frequency)
+    twins.add(sequence, frequency)
     if rng.below(shape.count) >= 40 { continue }
 
-    query = shape.mistype(entries[rng.below(entries.size)].sequence, edit rng)
-    expected = model.lookup(entries, query, shape.max_distance)
-    for limit in 0..=shape.max_distance {
-      rows: List<model.Row<Int>> = dictionary.lookup(query, limit)
-        .map(found => (found.sequence, found.distance, found.frequency, found.id))
-      expect rows == expected.filter(row => row.1 <= limit)
-    }
+    query = shape.mistype(twins.entries[rng.below(twins.entries.size)].sequence, edit rng)
+    twins.expect_same_matches(query)
   }
 
-  for entry in entries {
-    expect dictionary.frequency(entry.sequence) == entry.frequency
+  for entry in twins.entries {
+    expect twins.dictionary.frequency(entry.sequence) == entry.frequency
   }
 }
 
@@ -108,7 +101,7 @@ test "any small shape agrees" (seed: u64, symbols: Tiny, size: Tiny, max_distanc
 // Shifting a sequence by one symbol pushes its last out of the packed bytes, where it still counts.
 test "looking up each entry itself agrees, among pairs that are just within or beyond the limit" {
   size = each(15, 16, 17)
-  var rng = random.new(6), entries = List<model.Entry<Int>>(), dictionary = Dictionary<Int>.new(2)
+  var rng = random.new(6), twins = Twins<Int>.new(2)
   shape = Shape { alphabet: 4, min_size: size, max_size: size, max_distance: 2, count: 70 }
   for _ in 0..shape.count / 2 {
     first = shape.sequence(edit rng)
@@ -116,17 +109,8 @@ test "looking up each entry itself agrees, among pairs that are just within or b
       if rng.below(2) == 0 { first[1..] + [0] } else { [0] + first[..size - 1] },
       edit rng,
     )
-    for sequence in [first, second] {
-      expect dictionary.add(sequence, 1) == model.add(edit entries, sequence, 1)
-    }
+    for sequence in [first, second] { twins.add(sequence, 1) }
   }
 
-  for entry in entries {
-    expected = model.lookup(entries, entry.sequence, 2)
-    for limit in 0..=2 {
-      rows: List<model.Row<Int>> = dictionary.lookup(entry.sequence, limit)
-        .map(found => (found.sequence, found.distance, found.frequency, found.id))
-      expect rows == expected.filter(row => row.1 <= limit)
-    }
-  }
+  for entry in twins.entries { twins.expect_same_matches(entry.sequence) }
 }

@@ -4,6 +4,7 @@ import didyoumean { Dictionary }
 import random
 import tasks
 import ../src/index { is_indexed }
+import ./helpers { Twins }
 import ./model
 
 // Returns the matches, or fails if the lookup needs more memory than this.
@@ -46,15 +47,10 @@ type Choice = Int where 0 <= it <= 6
 const distances = [0, 1, 2, 3, 5, 8, Int.max_value()]
 
 // Each of the dictionary's entries, and of the query's symbols, is allowed a few hundred bytes.
-fn expect_cheap_and_right(
-  dictionary: Dictionary<u8>,
-  entries: [model.Entry<u8>],
-  query: [u8],
-  limit: Int,
-) {
-  memory = (512 << 10) + 256 * (entries.size + query.size)
-  expect suggest_within(memory, dictionary, query, limit)
-    == model.lookup(entries, query, limit).map(row => row.0.utf8_lossy())
+fn expect_cheap_and_right(twins: Twins<u8>, query: [u8], limit: Int) {
+  memory = (512 << 10) + 256 * (twins.entries.size + query.size)
+  expect suggest_within(memory, twins.dictionary, query, limit)
+    == model.lookup(twins.entries, query, limit).map(row => row.0.utf8_lossy())
 }
 
 fn bases(size: Size, edit rng: random.Rng) -> List<u8> {
@@ -67,27 +63,23 @@ test "any lookup needs about as much memory as measuring every entry" (
   query_size: Length,
   seed: u64,
 ) {
-  var rng = random.new(seed), entries = List<model.Entry<u8>>()
-  var dictionary = Dictionary<u8>.new(distances[largest])
+  var rng = random.new(seed), twins = Twins<u8>.new(distances[largest])
   runs = shape.runs.map(size => List.filled(size, u8('-')))
   expect runs.all(run => is_indexed(run, distances[largest]))
   for sequence in runs + List.filled_by(shape.crowd, _ => bases(shape.size, edit rng)) {
-    expect dictionary.add(sequence, 1) == model.add(edit entries, sequence, 1)
+    twins.add(sequence, 1)
   }
 
   for limit in distances[..largest + 1] {
-    expect_cheap_and_right(dictionary, entries, bases(query_size, edit rng), limit)
+    expect_cheap_and_right(twins, bases(query_size, edit rng), limit)
   }
 }
 
 test "a lookup is cheap even if it shares dozens of remainders with each entry" {
-  var rng = random.new(1), entries = List<model.Entry<u8>>(), dictionary = Dictionary<u8>.new(8)
-  for _ in 0..300 {
-    sequence = bases(12, edit rng)
-    expect dictionary.add(sequence, 1) == model.add(edit entries, sequence, 1)
-  }
+  var rng = random.new(1), twins = Twins<u8>.new(8)
+  for _ in 0..300 { twins.add(bases(12, edit rng), 1) }
 
-  expect_cheap_and_right(dictionary, entries, "ACGTACGTACGT", 8)
+  expect_cheap_and_right(twins, "ACGTACGTACGT", 8)
 }
 
 // Adds the sequences to a new dictionary, and returns the ids that a lookup of each one finds. It
