@@ -1,26 +1,7 @@
 import random
 import ../test/model
+import ./helpers { Changing, candidates, codes_of, index_of, random_words }
 import ./probing
-import ./relinking
-
-fn index_of(max_distance: Int, words: [Str]) -> Index {
-  var index = Index.new(max_distance), stored = Entries.new()
-  for word in words {
-    _ = stored.add(stored.query(codes_of(word)), 1)
-    index.add(stored, Listing.new(codes_of(word), index.max_distance))
-  }
-
-  file_now(edit index, stored)
-  index
-}
-
-fn codes_of(word: Str) -> List<Code> { word.bytes.map(letter => Code(letter)) }
-
-fn candidates(index: Index, query: Str, limit: Int) -> List<Position> {
-  positions = probing.candidates(index, codes_of(query), limit, budget: 1 << 20)
-    else panic("the budget is ample")
-  Set.of(positions).keys().sorted()
-}
 
 test "the candidates are the entries that share a remainder" {
   index = index_of(2, ["abcd", "cdxy", "wxyz", "abcdef", "ab", "abcdefg"])
@@ -35,7 +16,7 @@ test "a lookup below the largest distance meets no entry by its deepest remainde
 
 // Giving up too soon wouldn't make an answer wrong either.
 test "a search gives up only if its remainders or its postings are over the budget" {
-  index = index_of(1, List.filled_by(10, n => "abc{n}").map(word => word[..]))
+  index = index_of(1, List.filled_by(10, n => "abc{n}"))
 
   // Each of these has five remainders, and one of the second's leads to all ten entries.
   expect probing.candidates(index, codes_of("wxyz"), 1, budget: 4) is none
@@ -69,25 +50,23 @@ test "nothing is lost as the buckets are doubled, even several times for one ent
 }
 
 test "an entry is unfiled until its batch is full" {
-  var index = Index.new(1), stored = Entries.new()
+  var both = Changing.new(1)
   for position in 0..batch_entries {
-    expect index.unfiled == List.filled_by(position, at => Position(at))
-    expect candidates(index, "word 0", 1) == []
-    _ = stored.add(stored.query(codes_of("word {position}")), 1)
-    index.add(stored, Listing.new(codes_of("word {position}"), 1))
+    expect both.index.unfiled == List.filled_by(position, at => Position(at))
+    expect candidates(both.index, "word 0", 1) == []
+    both.add_one("word {position}")
   }
 
-  expect index.unfiled == [] and candidates(index, "word 0", 0) == [0]
+  expect both.index.unfiled == [] and candidates(both.index, "word 0", 0) == [0]
 }
 
 // Every lookup measures the unfiled entries, and these can't be measured in lanes.
 test "few entries are unfiled, if they're slow to measure and have hundreds of postings" {
   (max_distance, size) = each((3, 12), (3, 16), (2, 30), (1, 300))
-  var index = Index.new(max_distance), stored = Entries.new(), rng = random.new(1)
+  var both = Changing.new(max_distance), rng = random.new(1)
   for word in random_words(40, "abcdefghijklmnopqrstuvwxyz", size, edit rng) {
-    _ = stored.add(stored.query(codes_of(word)), 1)
-    index.add(stored, Listing.new(codes_of(word), index.max_distance))
-    expect index.unfiled.size <= 3
+    both.add_one(word)
+    expect both.index.unfiled.size <= 3
   }
 }
 
@@ -122,7 +101,7 @@ test "neighbors aren't kept if the largest distance is huge" {
 
 test "a crowd stops the keeping of neighbors" {
   words = List.filled_by(600, n => "{n}")
-  index = index_of(2, ["lonely"] + words.map(word => word[..]))
+  index = index_of(2, ["lonely"] + words)
   expect not index.neighbors.is_kept and neighbors_of(index, 0, 2) is none
 }
 
@@ -143,16 +122,13 @@ test "an entry is costly just if it has too many remainders, however long it is"
 // Measuring or searching needlessly wouldn't make an answer wrong, so no other test would notice.
 test "costly entries and short ones cost each other's lookups nothing" {
   long = "abcdefghij".repeat(100)
-  var index = Index.new(2), stored = Entries.new()
-  for word in ["status", long] {
-    _ = stored.add(stored.query(codes_of(word)), 1)
-    index.add(stored, Listing.new(codes_of(word), index.max_distance))
-  }
+  var both = Changing.new(2)
+  for word in ["status", long] { both.add_one(word) }
 
-  expect index.unfiled == [] and neighbors_of(index, 0, 2) == [(0, 0)]
-  expect index.costly_near(each(6, 997, 1003), 2) == []
-  expect index.costly_near(each(998, 1002), 2) == [1]
-  expect probing.candidates(index, codes_of(long), 2, budget: 0) is some([])
+  expect both.index.unfiled == [] and neighbors_of(both.index, 0, 2) == [(0, 0)]
+  expect both.index.costly_near(each(6, 997, 1003), 2) == []
+  expect both.index.costly_near(each(998, 1002), 2) == [1]
+  expect probing.candidates(both.index, codes_of(long), 2, budget: 0) is some([])
 }
 
 test "the room for a batch's pairs isn't kept, if there were many" {
@@ -162,29 +138,9 @@ test "the room for a batch's pairs isn't kept, if there were many" {
   expect index.parts.all(part => part.near_pairs.is_empty())
 }
 
-// An index and its entries, for tests in which those come and go.
-type Changing { index: Index, stored: Entries = Entries.new() }
-
-fn Changing.add(edit self, words: [Str]) {
-  for word in words {
-    _ = @stored.add(@stored.query(codes_of(word)), 1)
-    @index.add(@stored, Listing.new(codes_of(word), @index.max_distance))
-  }
-
-  file_now(edit @index, @stored)
-}
-
-fn Changing.remove(edit self, words: [Str]) {
-  for word in words {
-    position = @stored.remove(@stored.query(codes_of(word))) else panic("it's an entry")
-    @index.remove(@stored, position, Listing.new(codes_of(word), @index.max_distance))
-    relinking.after_removal(@stored, edit @index, position)
-  }
-}
-
 // A lookup leaves out the removed entries that it meets, so no other test would notice these.
 test "a search doesn't meet a word's earlier entries, however often it has come and gone" {
-  var both = Changing { index: Index.new(2) }
+  var both = Changing.new(2)
   both.add(["stash", "status"])
   for _ in 0..100 {
     both.remove(["status"])
@@ -196,7 +152,7 @@ test "a search doesn't meet a word's earlier entries, however often it has come 
 
 test "removed entries, costly or not, no longer make a lookup measure or search" {
   long = "abcdefghij".repeat(100)
-  var both = Changing { index: Index.new(2) }
+  var both = Changing.new(2)
   both.add(["status", long, long[..100], long[..500]])
   both.remove([long[..100], long[..500]])
   expect both.index.costly_near(1000, 2) == [1] and both.index.indexed.positions == [0]
@@ -204,7 +160,7 @@ test "removed entries, costly or not, no longer make a lookup measure or search"
 }
 
 test "a neighbor that comes and goes doesn't make an entry overfull" {
-  var both = Changing { index: Index.new(2) }
+  var both = Changing.new(2)
   both.add(["barge", "bargee"])
   for _ in 0..5 {
     both.add(["large"])
@@ -215,9 +171,9 @@ test "a neighbor that comes and goes doesn't make an entry overfull" {
 }
 
 test "an overfull entry's neighbors are known again as soon as it's down to two" {
-  var both = Changing { index: Index.new(1) }
+  var both = Changing.new(1)
   family = List.filled_by(9, n => "barge{n}")
-  both.add(["barge"] + family.map(word => word[..]))
+  both.add(["barge"] + family)
   for word in family[..7] {
     expect neighbors_of(both.index, 0, 1) is none
     both.remove([word])
@@ -228,9 +184,9 @@ test "an overfull entry's neighbors are known again as soon as it's down to two"
 
 // Among this many others, some of its buckets have spilled, and keep its postings for a while.
 test "an entry that comes and goes isn't made overfull by its earlier selves" {
-  var both = Changing { index: Index.new(2) }, rng = random.new(1)
+  var both = Changing.new(2), rng = random.new(1)
   others = List.filled_by(1300, _ => List.filled_by(8, _ => u8('a' + rng.below(26))).utf8_lossy())
-  both.add(others.map(word => word[..]))
+  both.add(others)
   for position in 1300..1310 {
     both.add(["0123456789"])
     expect neighbors_of(both.index, Position(position), 2) == [(position, 0)]
@@ -240,12 +196,12 @@ test "an entry that comes and goes isn't made overfull by its earlier selves" {
 
 // Together, these would be over the budget of pairs several times.
 test "neighbors are still kept after many small families have passed through" {
-  var both = Changing { index: Index.new(2) }
+  var both = Changing.new(2)
   (size, rounds) = each((8, 600), (30, 60))
   for round in 0..rounds {
     family = List.filled_by(size, at => "{round} family {Char(u8('A' + at))}")
-    both.add(family.map(word => word[..]))
-    both.remove(family.map(word => word[..]))
+    both.add(family)
+    both.remove(family)
   }
 
   expect both.index.neighbors.is_kept
@@ -253,13 +209,13 @@ test "neighbors are still kept after many small families have passed through" {
 
 test "neighbors are kept again once a crowd is removed, even of the entries that came after it" {
   crowd = each(List.filled_by(600, n => "{n}"), ["AC".repeat(220), "CA".repeat(220)])
-  var both = Changing { index: Index.new(2) }
+  var both = Changing.new(2)
   both.add(["barge"])
-  both.add(crowd.map(word => word[..]))
+  both.add(crowd)
   both.add(["large", "lonely", "abcdefghij".repeat(100), "larger"])
   expect not both.index.neighbors.is_kept
 
-  both.remove(crowd.map(word => word[..]))
+  both.remove(crowd)
   large = 1 + crowd.size
   expect both.index.neighbors.is_kept
   expect neighbors_of(both.index, 0, 2) == [(0, 0), (large, 1), (large + 3, 2)]
@@ -271,18 +227,18 @@ test "neighbors are kept again once a crowd is removed, even of the entries that
 test "neighbors are kept again once a small crowd of long entries is removed" {
   crowd =
     List.filled_by(144, n => "abcdefghijklmnop{Char(u8('A' + n / 12))}{Char(u8('M' + n % 12))}")
-  var both = Changing { index: Index.new(2) }
-  both.add(crowd.map(word => word[..]))
+  var both = Changing.new(2)
+  both.add(crowd)
   expect not both.index.neighbors.is_kept
-  both.remove(crowd.map(word => word[..]))
+  both.remove(crowd)
   expect both.index.neighbors.is_kept
 }
 
 // The words are scattered, so they make no crowd, but they have several budgets of pairs.
 test "catching up on many pairs is spread over several removals" {
-  var both = Changing { index: Index.new(2) }, rng = random.new(1)
+  var both = Changing.new(2), rng = random.new(1)
   crowd = List.filled_by(600, n => "{n}")
-  both.add((crowd + random_words(3000, "ACGT", 8, edit rng)).map(word => word[..]))
+  both.add(crowd + random_words(3000, "ACGT", 8, edit rng))
   var steps = Set.of([both.index.neighbors.linked_count()])
   for word in crowd {
     both.remove([word])
@@ -294,8 +250,8 @@ test "catching up on many pairs is spread over several removals" {
 
 test "neighbors aren't kept again while most of the crowd is there" {
   words = List.filled_by(600, n => "{n}")
-  var both = Changing { index: Index.new(2) }
-  both.add(words.map(word => word[..]))
+  var both = Changing.new(2)
+  both.add(words)
   for word in words[..200] {
     both.remove([word])
     expect not both.index.neighbors.is_kept
@@ -307,10 +263,10 @@ type Slight = costly | tiny | same_word_gone | other_words_gone
 type Count = Int where 0 <= it <= 1500
 type Past = List<(Slight, Count)> where it.size <= 2
 
-fn Changing.live_through(edit self, past: Past) {
+fn live_through(edit both: Changing, past: Past) {
   for (kind, count) in past {
     for _ in 0..count {
-      position = @stored.position_count()
+      position = both.stored.position_count()
       word: Text = match kind {
         :costly => "{"abcdefghij".repeat(45)}{position}"
         :tiny => "{Char(u8('a' + position % 26))}{position / 26}"
@@ -318,16 +274,10 @@ fn Changing.live_through(edit self, past: Past) {
         :other_words_gone => "{position}"
       }
 
-      @add([word])
-      if kind is :same_word_gone | :other_words_gone { @remove([word]) }
+      both.add([word])
+      if kind is :same_word_gone | :other_words_gone { both.remove([word]) }
     }
   }
-}
-
-// Returns up to `count` different words of this size.
-fn random_words(count: Size, letters: Str, size: Size, edit rng: random.Rng) -> List<Text> {
-  all = List.filled_by(count, _ => List.filled_by(size, _ => letters[rng.below(letters.size)]))
-  Set.of(all).keys().map(word => word.utf8_lossy())
 }
 
 // These queries have no symbol of any entry's, so all that they meet is met needlessly.
@@ -335,9 +285,9 @@ test "whatever came before an index's barcodes, most searches meet no needless e
   past: Past,
   seed: u64,
 ) {
-  var both = Changing { index: Index.new(2) }, rng = random.new(seed)
-  both.live_through(past)
-  both.add(random_words(1000, "ACGT", 16, edit rng).map(word => word[..]))
+  var both = Changing.new(2), rng = random.new(seed)
+  live_through(edit both, past)
+  both.add(random_words(1000, "ACGT", 16, edit rng))
   queries = random_words(100, "WXYZ", 16, edit rng)
   expect queries.sum(query => candidates(both.index, query, 2).size) <= 20
 }
@@ -347,33 +297,34 @@ type Ending = List<Letter> where it.size <= 5
 type Change = add(Ending) | remove(u8)
 type Changes = List<Change> where it.size <= 20
 
-fn Changing.change(edit self, change: Change, stem: Str, edit present: List<Text>) {
+fn apply(edit both: Changing, change: Change, stem: Str, edit present: List<Text>) {
   match change {
     :add(ending) => {
       word: Text = "{stem}{ending.map(letter => "abc"[letter]).utf8_lossy()}"
       if not present.has(word) {
-        @add([word])
+        both.add([word])
         present.push(word)
       }
     }
     :remove(number) => if not present.is_empty() {
-      @remove([present.remove(number % present.size)])
+      both.remove([present.remove(number % present.size)])
     }
   }
 }
 
 // An entry's lookup needs a search just if it has over two neighbors, or one that's 3 edits away.
-fn Changing.expect_neighbors(self, present: [Text]) {
-  positions =
-    present.map(word => @stored.position_of(@stored.query(codes_of(word))) else panic("it's there"))
+fn expect_neighbors(both: Changing, present: [Text]) {
+  positions = present.map(
+    word => both.stored.position_of(both.stored.query(codes_of(word))) else panic("it's there")
+  )
   for at, word in present {
     near = List
       .filled_by(present.size, other => {
         (Int(positions[other]), model.distance(word.bytes, present[other].bytes))
       })
-      .filter(each => each.1 <= @index.max_distance)
+      .filter(each => each.1 <= both.index.max_distance)
 
-    known = neighbors_of(@index, positions[at], @index.max_distance)
+    known = neighbors_of(both.index, positions[at], both.index.max_distance)
     if near.size <= 3 and near.all(each => each.1 <= 2) {
       expect known == near
     } else {
@@ -390,24 +341,24 @@ test "whose neighbors are known depends on nothing but the present entries" (
   in_a_crowd: Changes?,
   last: Changes,
 ) {
-  var both = Changing { index: Index.new(max_distance) }, present = List<Text>()
+  var both = Changing.new(max_distance), present = List<Text>()
   stem = if is_long { "ABCDEFGHIJKLMNOPQ" } else { "" }
   for change in first {
-    both.change(change, stem, edit present)
-    both.expect_neighbors(present)
+    apply(edit both, change, stem, edit present)
+    expect_neighbors(both, present)
   }
 
   if in_a_crowd is some(changes) and max_distance > 1 {
     crowd = List.filled_by(400, n => "{n}")
-    both.add(crowd.map(word => word[..]))
+    both.add(crowd)
     expect not both.index.neighbors.is_kept
-    for change in changes { both.change(change, stem, edit present) }
-    both.remove(crowd.map(word => word[..]))
-    both.expect_neighbors(present)
+    for change in changes { apply(edit both, change, stem, edit present) }
+    both.remove(crowd)
+    expect_neighbors(both, present)
   }
 
   for change in last {
-    both.change(change, stem, edit present)
-    both.expect_neighbors(present)
+    apply(edit both, change, stem, edit present)
+    expect_neighbors(both, present)
   }
 }

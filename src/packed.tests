@@ -1,6 +1,5 @@
 import ../test/model
-
-fn codes_of(letters: [u8]) -> List<Code> { letters.map(letter => Code(letter)) }
+import ./helpers { codes_of }
 
 fn pack(codes: [Code]) -> Packed? { Window.new(codes).packed() }
 
