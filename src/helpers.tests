@@ -1,7 +1,7 @@
 // What the tests of the package's insides share.
 
 import random
-import ./entries { Entries }
+import ./entries { Entries, Hit }
 import ./index { Index, file_now }
 import ./listing { Listing }
 import ./probing
@@ -42,7 +42,8 @@ pub fn index_of(max_distance: Int, words: [Text]) -> Index {
   both.index
 }
 
-pub fn candidates(index: Index, query: Str, limit: Int) -> List<Position> {
+// Returns each entry that a search meets, once and in order.
+pub fn met_by(index: Index, query: Str, limit: Int) -> List<Position> {
   positions = probing.candidates(index, codes_of(query), limit, budget: 1 << 20)
     else panic("the budget is ample")
   Set.of(positions).keys().sorted()
@@ -52,4 +53,11 @@ pub fn candidates(index: Index, query: Str, limit: Int) -> List<Position> {
 pub fn random_words(count: Size, letters: Str, size: Size, edit rng: random.Rng) -> List<Text> {
   all = List.filled_by(count, _ => List.filled_by(size, _ => letters[rng.below(letters.size)]))
   Set.of(all).keys().map(word => word.utf8_lossy())
+}
+
+// Returns the position and distance of an entry and each neighbor, or none if it takes a search.
+pub fn neighbors_of(index: Index, position: Position, limit: Int) -> List<(Int, Int)>? {
+  var hits = List<Hit>()
+  if not index.neighbors.list(position, limit, edit hits) { return none }
+  hits.map(hit => (Int(hit.position), Int(hit.distance))).sorted()
 }
