@@ -5,7 +5,8 @@
 
 import didyoumean { Dictionary }
 import random
-import ./jobs { letters, random_sequence }
+import ./harness { WrongAnswer, chosen_load, time_lookups, verify }
+import ./inputs { distinct, letters, random_sequence }
 
 type Load =
   | twins
@@ -20,21 +21,6 @@ type Load =
   | emptied
   | restart
   | whole
-
-type ChurnError = usage | wrong_answer
-
-ChurnError is Shown {
-  fn text(self) -> Text {
-    match self {
-      :usage => "usage: churn {Load.all.map(load => load.name).join("|")}"
-      :wrong_answer => "the dictionary gave a wrong answer"
-    }
-  }
-}
-
-fn verify(is_right: Bool) {
-  if not is_right { fail ChurnError.wrong_answer }
-}
 
 // A dictionary, and the time that its changes have taken.
 type Timed {
@@ -69,6 +55,9 @@ fn Timed.remove(edit self, sequence: [u8]) {
   @removals += 1
 }
 
+// Half of the lookups are at distance 1, and half at 2.
+fn distance_of(at: Size) -> Int { 1 + at % 2 }
+
 // Saves and restores the dictionary, which has to give the same answers as before.
 fn Timed.restart(edit self, queries: [List<u8>]) {
   saved = @dictionary.save()
@@ -78,7 +67,7 @@ fn Timed.restart(edit self, queries: [List<u8>]) {
 
   verify(restored.save() == saved)
   for at, query in queries {
-    verify(restored.lookup(query, 1 + at % 2) == @dictionary.lookup(query, 1 + at % 2))
+    verify(restored.lookup(query, distance_of(at)) == @dictionary.lookup(query, distance_of(at)))
   }
 
   @dictionary = restored
@@ -89,36 +78,27 @@ fn Timed.compare_with_new(self, queries: [List<u8>]) {
   var new = Dictionary<u8>.new(max_distance: 2)
   for entry in entries { new.add(entry.sequence, entry.frequency) }
   for at, query in queries {
-    var expected = new.lookup(query, 1 + at % 2)
+    var expected = new.lookup(query, distance_of(at))
     for edit found in expected { found.id = entries[found.id].id }
-    verify(@dictionary.lookup(query, 1 + at % 2) == expected)
+    verify(@dictionary.lookup(query, distance_of(at)) == expected)
   }
 
-  (ours, theirs) = (time_lookups(@dictionary, queries), time_lookups(new, queries))
-  Console.print("a lookup takes {ours}, and {theirs} in a new dictionary")
-}
-
-fn time_lookups(dictionary: Dictionary<u8>, queries: [List<u8>]) -> Text {
-  start = Clock.monotonic()
-  for at, query in queries { _ = dictionary.lookup(query, 1 + at % 2) }
-  mean(Clock.monotonic() - start, queries.size)
+  ours = time_lookups(@dictionary, queries, distance_of)
+  theirs = time_lookups(new, queries, distance_of)
+  Console.print(
+    "a lookup takes {ours.to_fixed(2)} us, and {theirs.to_fixed(2)} us in a new dictionary"
+  )
 }
 
 fn mean(total: Duration, count: Int) -> Text {
   "{(F64(total.micros()) / F64(count)).to_fixed(2)} us"
 }
 
-fn distinct(count: Int, alphabet: Str, size: Int, edit rng: random.Rng) -> List<List<u8>> {
-  var all = Set<List<u8>>()
-  while all.size < count { all.add(random_sequence(alphabet, size, edit rng)) }
-  all.keys()
-}
-
-fn as_bytes(all: jobs.Sequences<Char>) -> List<List<u8>> {
+fn as_bytes(all: inputs.Sequences<Char>) -> List<List<u8>> {
   List.filled_by(all.ends.size, at => Text.from_chars(all.at(at)).into_bytes())
 }
 
-fn speller() -> Timed { Timed.new(as_bytes(jobs.speller(100).entries)) }
+fn speller() -> Timed { Timed.new(as_bytes(inputs.speller(100).entries)) }
 
 // A third of a lab's barcodes are removed, and so is each one that has a twin.
 fn twins(edit rng: random.Rng) -> Timed {
@@ -149,7 +129,7 @@ fn twins(edit rng: random.Rng) -> Timed {
 fn queue(edit rng: random.Rng) -> Timed {
   var timed = Timed.new(distinct(1000, letters, 8, edit rng))
   for id in 0..2_000_000 {
-    oldest = timed.dictionary.entry(id) else fail ChurnError.wrong_answer
+    oldest = timed.dictionary.entry(id) else fail WrongAnswer {}
     timed.remove(oldest.sequence)
     while timed.dictionary.size() < 1000 {
       word = random_sequence(letters, 8, edit rng)
@@ -190,7 +170,7 @@ fn same() -> Timed {
     verify(timed.dictionary.entry(699_900 + at)?.sequence == entry.sequence)
   }
 
-  timed.compare_with_new(as_bytes(jobs.speller(100).queries))
+  timed.compare_with_new(as_bytes(inputs.speller(100).queries))
   timed.compare_with_new(first.map(entry => entry.sequence).repeat(200))
   timed
 }
@@ -249,7 +229,7 @@ fn crowd(edit rng: random.Rng) -> Timed {
 // The speller's words are all added, and then all removed.
 fn emptied() -> Timed {
   var timed = Timed.new([])
-  words = as_bytes(jobs.speller(100).entries)
+  words = as_bytes(inputs.speller(100).entries)
   for word in words { timed.add(word) }
   for word in words { timed.remove(word) }
   verify(timed.dictionary.entries() == [])
@@ -259,7 +239,7 @@ fn emptied() -> Timed {
 // The speller loses every other word, is saved and restored, and then loses all but 1,000.
 fn restart() -> Timed {
   var timed = Timed.new([])
-  job = jobs.speller(100)
+  job = inputs.speller(100)
   (words, queries) = (as_bytes(job.entries), as_bytes(job.queries))
   for word in words { timed.add(word) }
   for id in 0..words.size by 2 { timed.remove(words[id]) }
@@ -274,15 +254,14 @@ fn restart() -> Timed {
 // The speller is saved and restored whole, so its lookups should be as fast as a new one's.
 fn whole() -> Timed {
   var timed = speller()
-  queries = as_bytes(jobs.speller(100).queries)
+  queries = as_bytes(inputs.speller(100).queries)
   timed.restart(queries)
   timed.compare_with_new(queries)
   timed
 }
 
 fn main() {
-  [name] = Env.args() else fail ChurnError.usage
-  load = Load.from_name(name.utf8_lossy()) else fail ChurnError.usage
+  load = Load.all[chosen_load("churn", Load.all.map(each => each.name))]
   var rng = random.new(1)
   timed = match load {
     :twins => twins(edit rng)

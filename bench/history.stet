@@ -5,7 +5,8 @@
 
 import didyoumean { Dictionary }
 import random
-import ./jobs { letters, random_sequence }
+import ./harness { chosen_load, time_lookups, verify }
+import ./inputs { distinct, letters }
 
 type Load =
   | reads_first
@@ -22,20 +23,10 @@ type Load =
   | reads_before_few
   | reads_before_words
 
-type HistoryError = usage | wrong_answer | too_slow
+data TooSlow {}
 
-HistoryError is Shown {
-  fn text(self) -> Text {
-    match self {
-      :usage => "usage: history {Load.all.map(load => load.name).join("|")}"
-      :wrong_answer => "the dictionary gave a wrong answer"
-      :too_slow => "that's over three times as long"
-    }
-  }
-}
-
-fn verify(is_right: Bool) {
-  if not is_right { fail HistoryError.wrong_answer }
+TooSlow is Shown {
+  fn text(self) -> Text { "that's over three times as long" }
 }
 
 fn dictionary_of(max_distance: Int, entries: [List<u8>]) -> Dictionary<u8> {
@@ -53,21 +44,9 @@ fn sequences_near(dictionary: Dictionary<u8>, query: [u8]) -> List<(List<u8>, In
   dictionary.lookup(query, dictionary.max_distance).map(found => (found.sequence, found.distance))
 }
 
-// The mean time of a lookup, in microseconds.
-fn time_lookups(dictionary: Dictionary<u8>, queries: [List<u8>]) -> F64 {
-  start = Clock.monotonic()
-  var count = 0
-  while Clock.monotonic() - start < 2ms {
-    for query in queries { _ = dictionary.lookup(query, dictionary.max_distance) }
-    count += queries.size
-  }
-
-  F64((Clock.monotonic() - start).micros()) / F64(count)
-}
-
 fn compare_times(what: Str, ours: F64, theirs: F64) {
   Console.print("{what} takes {ours.to_fixed(2)} us, against {theirs.to_fixed(2)}")
-  if ours > 3.0 * theirs { fail HistoryError.too_slow }
+  if ours > 3.0 * theirs { fail TooSlow {} }
 }
 
 // The two take turns, and each one's best counts, so that a busy machine doesn't decide.
@@ -80,8 +59,8 @@ fn take_turns(
 ) {
   var best = (F64.infinity(), F64.infinity())
   for _ in 0..15 {
-    best.0 = min(best.0, time_lookups(ours, our_queries))
-    best.1 = min(best.1, time_lookups(theirs, their_queries))
+    best.0 = min(best.0, time_lookups(ours, our_queries, _ => ours.max_distance))
+    best.1 = min(best.1, time_lookups(theirs, their_queries, _ => theirs.max_distance))
   }
 
   compare_times(what, best.0, best.1)
@@ -93,12 +72,6 @@ fn compare_lookups(what: Str, ours: Dictionary<u8>, theirs: Dictionary<u8>, quer
   }
 
   take_turns(what, ours, queries, theirs, queries)
-}
-
-fn distinct(count: Int, alphabet: Str, size: Int, edit rng: random.Rng) -> List<List<u8>> {
-  var all = Set<List<u8>>()
-  while all.size < count { all.add(random_sequence(alphabet, size, edit rng)) }
-  all.keys()
 }
 
 fn misread(barcode: [u8], at: Int) -> List<u8> {
@@ -275,8 +248,7 @@ fn some_misreadings_gone(edit rng: random.Rng) {
 }
 
 fn main() {
-  [name] = Env.args() else fail HistoryError.usage
-  load = Load.from_name(name.utf8_lossy()) else fail HistoryError.usage
+  load = Load.all[chosen_load("history", Load.all.map(each => each.name))]
   var rng = random.new(1)
   match load {
     :reads_first => reads_first(3, 200, distinct(100_000, "ACGT", 16, edit rng), edit rng)

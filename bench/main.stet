@@ -4,19 +4,17 @@
 
 import didyoumean { Dictionary }
 import random
+import ./harness { UsageError }
+import ./inputs { mistype, random_sequence }
 
+const usage = "bench words|barcodes ENTRIES MAX_DISTANCE"
 const query_count = 100_000
 const checked_count = 20
 
-type BenchError = usage | wrong_answer(Text)
+data WrongLookup { query: Text }
 
-BenchError is Shown {
-  fn text(self) -> Text {
-    match self {
-      :usage => "usage: bench words|barcodes ENTRIES MAX_DISTANCE"
-      :wrong_answer(query) => "the lookup of {query} differs from measuring every entry"
-    }
-  }
+WrongLookup is Shown {
+  fn text(self) -> Text { "the lookup of {@query} differs from measuring every entry" }
 }
 
 // A letter is repeated here to make it about as common as it is in English.
@@ -25,24 +23,9 @@ table Kind | letters: Str | min_size: Int | max_size: Int {
   barcodes | "ACGT"       | 16            | 16
 }
 
-fn Kind.letter(self, edit rng: random.Rng) -> u8 { @letters[rng.below(@letters.size)] }
-
 fn Kind.sequence(self, edit rng: random.Rng) -> List<u8> {
   size = @min_size + rng.below(@max_size - @min_size + 1)
-  List.filled_by(size, _ => @letter(edit rng))
-}
-
-fn Kind.mistype(self, take sequence: List<u8>, edit rng: random.Rng) -> List<u8> {
-  var typed = sequence
-  at = rng.below(typed.size - 1)
-  match rng.below(4) {
-    0 => typed.insert(at, @letter(edit rng))
-    1 => _ = typed.remove(at)
-    2 => typed[at] = @letter(edit rng)
-    else => typed.swap(at, at + 1)
-  }
-
-  typed
+  random_sequence(@letters, size, edit rng)
 }
 
 // Optimal string alignment distance by the whole table, of which three rows are kept.
@@ -75,16 +58,19 @@ fn measure_every_entry(entries: [List<u8>], query: [u8], max_distance: Int) -> L
 }
 
 fn main() {
-  [kind_name, count_text, distance_text] = Env.args() else fail BenchError.usage
-  kind = Kind.from_name(kind_name.utf8_lossy()) else fail BenchError.usage
-  count = count_text.to_int() else fail BenchError.usage
-  max_distance = distance_text.to_int() else fail BenchError.usage
-  if count < 1 or max_distance < 0 { fail BenchError.usage }
+  [kind_name, count_text, distance_text] = Env.args() else fail UsageError { usage }
+  kind = Kind.from_name(kind_name.utf8_lossy()) else fail UsageError { usage }
+  count = count_text.to_int() else fail UsageError { usage }
+  max_distance = distance_text.to_int() else fail UsageError { usage }
+  if count < 1 or max_distance < 0 { fail UsageError { usage } }
 
   var rng = random.new(1)
   entries = Set.of(List.filled_by(count, _ => kind.sequence(edit rng))).keys()
-  queries =
-    List.filled_by(query_count, _ => kind.mistype(entries[rng.below(entries.size)], edit rng))
+  queries = List.filled_by(query_count, _ => {
+    var typed = copy entries[rng.below(entries.size)]
+    mistype(edit typed, kind.letters, edit rng)
+    typed
+  })
 
   start = Clock.monotonic()
   var dictionary = Dictionary<u8>.new(max_distance)
@@ -98,7 +84,7 @@ fn main() {
     found: List<(Int, Int)> =
       dictionary.lookup(query, max_distance).map(each => (each.distance, each.id))
     if found != measure_every_entry(entries, query, max_distance) {
-      fail BenchError.wrong_answer(query.utf8_lossy())
+      fail WrongLookup { query: query.utf8_lossy() }
     }
   }
 
