@@ -23,6 +23,10 @@ pub const batch_postings = 4096
 const threaded_batch = 400
 const threaded_index = 500_000
 
+// Each lookup measures the entries that are waiting, so a batch of those that are slow to measure
+// ends early. But if it ended any earlier than this, no other core would help to file it.
+const slow_batch_postings = threaded_batch
+
 // A fingerprint that's waiting to be filed. Its lowest bits are replaced by whether it's deep, and
 // its entry's place in the batch.
 pub type Pending = u64
@@ -31,9 +35,9 @@ const pending_deep: Pending = batch_entries
 const pending_fingerprint: Pending = ~(2 * pending_deep - 1)
 
 // Whether a batch of this many entries and postings is due. A slow entry is one that can't be
-// measured in a lane. It costs each lookup more, so its batch is smaller.
+// measured in a lane.
 pub fn is_due(entry_count: Size, posting_count: Size, is_slow: Bool) -> Bool {
-  enough = if is_slow { threaded_batch } else { batch_postings }
+  enough = if is_slow { slow_batch_postings } else { batch_postings }
   entry_count == batch_entries or posting_count >= enough
 }
 

@@ -17,6 +17,9 @@ import ./sharding { Part }
 // A neighbor's position times 4 plus its distance, or 0 for none.
 type Link = u32
 
+const max_links = 2
+type Links = [Link; max_links]
+
 // In place of the links of an entry that has too many neighbors, or one that doesn't fit in a Link.
 const overfull = [Link(unknown), unknown]
 
@@ -26,7 +29,7 @@ pub type Neighbors {
 
   // Each linked entry is `overfull`, or has a link to every other that's within the largest
   // distance. That leaves out each pair in which one is costly or removed.
-  links: List<[Link; 2]> = [],
+  links: List<Links> = [],
 
   // How many more neighbors an overfull entry can lose and surely still have too many. Without
   // this, each removal from a crowd would search for every other member's.
@@ -150,7 +153,9 @@ pub fn Neighbors.relink(
     @link(position, hit.position, min(hit.distance, unknown), filed)
   }
 
-  if near.size > 3 { @surpluses[position] = near.size - 3 }
+  // It takes one neighbor more than `max_links` to be overfull, and any others are a surplus.
+  surplus = near.size - (max_links + 1)
+  if surplus > 0 { @surpluses[position] = surplus }
 }
 
 // Links the near pairs that a batch has left in the parts, unless it ends the keeping of neighbors.
@@ -227,7 +232,7 @@ inline fn Neighbors.link(
   link(edit @links[from], to, edits)
 }
 
-fn link(edit links: [Link; 2], to: Position, distance: u32) {
+fn link(edit links: Links, to: Position, distance: u32) {
   new = Link.of(4 * Int(to) + distance) else unknown
   if distance == unknown or new == unknown {
     links = overfull
@@ -243,7 +248,7 @@ fn link(edit links: [Link; 2], to: Position, distance: u32) {
 // The claims above, and the index's, are written in terms of these definitions.
 
 // Whether a lookup of an entry that has these links would either list this neighbor, or search.
-spec fn leads_to(links: [Link; 2], position: Int) -> Bool {
+spec fn leads_to(links: Links, position: Int) -> Bool {
   links == overfull
     or (links[0] != 0 and links[0] / 4 == position)
     or (links[1] != 0 and links[1] / 4 == position)

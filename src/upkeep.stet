@@ -18,6 +18,11 @@ const max_kept_distance = 16
 // Congestion up to this can't be why neighbors stopped being kept.
 const slight_congestion = 2000
 
+// A crowd counts as gone once its congestion is this many times below the peak. That counts pairs,
+// so about two thirds of its entries have left by then. Without such a margin, a few entries that
+// came and went could stop the keeping and make it catch up, over and over.
+const congestion_drop = 8
+
 pub fn Neighbors.new(max_distance: Int) -> Neighbors {
   claim result.has_true_links([])
 
@@ -65,7 +70,8 @@ fn Neighbors.count_pairs(edit self, change: Int) {
 pub fn Neighbors.should_resume(self, parts: [Part], posting_count: Size) -> Bool {
   @can_be_kept
     and @peak_congestion > slight_congestion
-    and sharding.congestion(parts) < min(@peak_congestion / 8, i128(pair_budget(posting_count)))
+    and sharding.congestion(parts)
+      < min(@peak_congestion / congestion_drop, i128(pair_budget(posting_count)))
 }
 
 // Starts again with a whole budget, now that all the filed entries are linked.
