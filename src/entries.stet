@@ -14,23 +14,23 @@ import ./shard { Hash, Position, Shard }
 
 pub type Frequency = Int where it >= 0
 
-// An entry that can't be packed has its codes in `long_codes`. Then `bytes` has a 0, their start in
-// seven bytes, and their number. No packed sequence looks like that, since only the empty one
-// begins with a 0.
+// An entry that can't be packed has its codes in `unpacked_codes`. Then `bytes` has a 0, their
+// start in seven bytes, and their number. No packed sequence looks like that, since only the empty
+// one begins with a 0.
 type Record { bytes: Packed, frequency: Frequency }
 
-// About how much an entry takes, apart from its long codes and its remainders.
+// About how much an entry takes, apart from its unpacked codes and its remainders.
 const entry_bytes = 40
 const code_bytes = 4
 
 pub type Entries {
   records: List<Record> = [],
-  long_codes: List<Code> = [],
+  unpacked_codes: List<Code> = [],
 
   pub readonly is_removed: List<Bool> = [],
   pub readonly removed_count: Size = 0,
 
-  // How many of `long_codes` are of removed entries.
+  // How many of `unpacked_codes` are of removed entries.
   removed_codes: Size = 0,
 
   // Each present entry is filed under the hash of its codes.
@@ -40,7 +40,9 @@ pub type Entries {
   pub readonly sequences: ProofOnly<List<List<Code>>> = proof_only([]),
 }
   claim @sequences.size == @records.size and @records.size <= Position.max_value() + 1
-  claim every at in 0..@records.size { is_stored(@records[at].bytes, @long_codes, @sequences[at]) }
+  claim every at in 0..@records.size {
+    is_stored(@records[at].bytes, @unpacked_codes, @sequences[at])
+  }
   claim @is_removed.size == @records.size and @removed_count == @is_removed.count(each => each)
   claim are_distinct(@sequences, @is_removed)
   claim @table.is_valid() and @table.has_positions_below(@records.size)
@@ -54,7 +56,7 @@ pub type Query { pub readonly codes: List<Code>, window: Window, bytes: Packed?,
   claim if @bytes is some(short) {
     packed.holds(short, @codes) and @hash == hash_packed(short)
   } else {
-    not packed.fits(@codes) and @hash == long_hash_of(@codes)
+    not packed.fits(@codes) and @hash == unpacked_hash_of(@codes)
   }
 
 pub fn Entries.new() -> Entries {
@@ -69,7 +71,7 @@ pub fn Entries.position_count(self) -> Size { @records.size }
 pub fn Entries.present_count(self) -> Size { @records.size - @removed_count }
 
 pub fn Entries.present_bytes(self) -> Int {
-  entry_bytes * @present_count() + code_bytes * (@long_codes.size - @removed_codes)
+  entry_bytes * @present_count() + code_bytes * (@unpacked_codes.size - @removed_codes)
 }
 
 pub fn Entries.removed_bytes(self) -> Int {
@@ -118,16 +120,16 @@ pub fn Entries.set_frequency(edit self, position: Position, frequency: Frequency
 
 pub fn Entries.prefetch(self, position: Position) { @records.prefetch(position) }
 
-// These bytes are the entry's codes, unless it's long.
+// These bytes are the entry's codes, unless it's unpacked.
 pub inline fn Entries.bytes(self, position: Int) -> read Packed {
   (@records.get(position) else panic("a position is always of an entry")).bytes
 }
 
-// Whether an entry couldn't be packed.
-pub fn Entries.is_long(self, position: Int) -> Bool {
+// Whether an entry couldn't be packed, because it's too long or has too large a code.
+pub fn Entries.is_unpacked(self, position: Int) -> Bool {
   proved require 0 <= position < @position_count()
 
-  is_long(@records[position].bytes)
+  is_unpacked(@records[position].bytes)
 }
 
 // Returns what `f` makes of each of an entry's codes. It may call `f` on the first code again.
@@ -137,8 +139,8 @@ pub inline fn Entries.map_codes<T>(self, position: Int, f: fn(Code) -> T) -> Lis
   claim every at in 0..result.size { identical(result[at], f(@sequences[position][at])) }
 
   bytes = @bytes(position)
-  proof reads_stored(bytes, @long_codes, @sequences[position])
-  if bytes[0] == 0 { return @long(bytes).map(f) }
+  proof reads_stored(bytes, @unpacked_codes, @sequences[position])
+  if bytes[0] == 0 { return @unpacked(bytes).map(f) }
 
   // A loop whose size the processor can't predict costs more than making too many and dropping
   // some.
@@ -174,7 +176,7 @@ pub simd fn Entries.query(self, take codes: List<Code>) -> Query {
 
   window = Window.new(codes)
   bytes = window.packed()
-  hash = if bytes is some(short) { hash_packed(short) } else { hash_long(codes) }
+  hash = if bytes is some(short) { hash_packed(short) } else { hash_unpacked(codes) }
   @table.prefetch(hash)
   Query { codes, window, bytes, hash }
 }
@@ -297,9 +299,9 @@ fn Entries.measure_slowly(
   claim if result is some(found) { found == edits <= limit } else { edits > limit }
 
   bytes = @records[position].bytes
-  proof reads_stored(bytes, @long_codes, @sequences[position])
-  if is_long(bytes) {
-    return distance.within(query, @long(bytes), limit, edit rows)
+  proof reads_stored(bytes, @unpacked_codes, @sequences[position])
+  if is_unpacked(bytes) {
+    return distance.within(query, @unpacked(bytes), limit, edit rows)
   }
 
   var codes = [Code(0); packed.capacity]
@@ -307,8 +309,8 @@ fn Entries.measure_slowly(
   distance.within(query, codes[..packed.size_of(bytes)], limit, edit rows)
 }
 
-// The same, with another entry for the query. A long one isn't copied, since that would take far
-// longer than finding that the two are far apart.
+// The same, with another entry for the query. An unpacked one isn't copied, since that would take
+// far longer than finding that the two are far apart.
 pub fn Entries.measure_pair(
   self,
   from: Position,
@@ -321,9 +323,9 @@ pub fn Entries.measure_pair(
   claim if result is some(found) { found == edits <= limit } else { edits > limit }
 
   bytes = @records[from].bytes
-  proof reads_stored(bytes, @long_codes, @sequences[from])
-  if is_long(bytes) {
-    return @measure_slowly(@long(bytes), position, limit, edit rows)
+  proof reads_stored(bytes, @unpacked_codes, @sequences[from])
+  if is_unpacked(bytes) {
+    return @measure_slowly(@unpacked(bytes), position, limit, edit rows)
   }
 
   @measure_slowly(@codes(from), position, limit, edit rows)
@@ -344,7 +346,7 @@ pub simd fn Entries.find(self, query: Query, prefetch: fn(Position)) -> Position
       @table.has(query.hash, false, Position(position))
     }
   } by {
-    compares_truly(@records[position].bytes, @long_codes, @sequences[position], query)
+    compares_truly(@records[position].bytes, @unpacked_codes, @sequences[position], query)
   }
 
   @table.find(query.hash, prefetch, position => @is_same(position, query))
@@ -355,11 +357,11 @@ inline fn Entries.is_same(self, position: Position, query: Query) -> Bool {
 
   if not @is_present(position) { return false }
   stored = @bytes(position)
-  proof reads_stored(stored, @long_codes, @sequences[position])
+  proof reads_stored(stored, @unpacked_codes, @sequences[position])
   if query.bytes is some(bytes) {
     stored == bytes
   } else {
-    is_long(stored) and @long(stored) == query.codes
+    is_unpacked(stored) and @unpacked(stored) == query.codes
   }
 }
 
@@ -374,11 +376,11 @@ pub fn Entries.add(edit self, sequence: Query, frequency: Frequency) -> Position
   }
 
   position = Position.of(@records.size) else limits.too_large()
-  bytes = sequence.bytes else store_long(sequence.codes, edit @long_codes)
-  prove is_stored(bytes, @long_codes, sequence.codes)
+  bytes = sequence.bytes else store_unpacked(sequence.codes, edit @unpacked_codes)
+  prove is_stored(bytes, @unpacked_codes, sequence.codes)
 
   prove every other in 0..@records.size {
-    is_stored(@records[other].bytes, @long_codes, @sequences[other])
+    is_stored(@records[other].bytes, @unpacked_codes, @sequences[other])
   }
 
   @records.push(Record { bytes, frequency })
@@ -405,7 +407,7 @@ pub simd fn Entries.remove(edit self, sequence: Query) -> Position? {
   }
 
   position = try @position_of(sequence)
-  if @is_long(position) {
+  if @is_unpacked(position) {
     @removed_codes = Size.of(@removed_codes + sequence.codes.size) else limits.too_large()
   }
 
@@ -415,24 +417,24 @@ pub simd fn Entries.remove(edit self, sequence: Query) -> Position? {
   position
 }
 
-fn store_long(codes: [Code], edit long_codes: List<Code>) -> Packed {
-  claim long_codes == old long_codes + codes
-  claim result[0] == 0 and result.load_le64(0) >> 8 == old long_codes.size
+fn store_unpacked(codes: [Code], edit unpacked_codes: List<Code>) -> Packed {
+  claim unpacked_codes == old unpacked_codes + codes
+  claim result[0] == 0 and result.load_le64(0) >> 8 == old unpacked_codes.size
   claim result.load_le64(8) == codes.size
 
   var bytes = [u8(0); packed.capacity]
-  bytes.store_le64(0, u64(long_codes.size) << 8)
+  bytes.store_le64(0, u64(unpacked_codes.size) << 8)
   bytes.store_le64(8, u64(codes.size))
-  long_codes.extend(codes)
+  unpacked_codes.extend(codes)
   bytes
 }
 
-fn is_long(bytes: Packed) -> Bool { bytes[0] == 0 and bytes.load_le64(8) != 0 }
+fn is_unpacked(bytes: Packed) -> Bool { bytes[0] == 0 and bytes.load_le64(8) != 0 }
 
-fn Entries.long(self, bytes: Packed) -> [Code] {
-  proved require (bytes.load_le64(0) >> 8) + bytes.load_le64(8) <= @long_codes.size
+fn Entries.unpacked(self, bytes: Packed) -> [Code] {
+  proved require (bytes.load_le64(0) >> 8) + bytes.load_le64(8) <= @unpacked_codes.size
 
-  @long_codes[Int(bytes.load_le64(0) >> 8)..][..Int(bytes.load_le64(8))]
+  @unpacked_codes[Int(bytes.load_le64(0) >> 8)..][..Int(bytes.load_le64(8))]
 }
 
 // Each constant has a byte that no packed sequence has, so neither factor is ever 0.
@@ -443,7 +445,7 @@ fn hash_packed(bytes: Packed) -> Hash {
   u32.wrap(folded ^ (folded >> 32))
 }
 
-fn hash_long(codes: [Code]) -> Hash {
+fn hash_unpacked(codes: [Code]) -> Hash {
   var hash: u64 = 0
   for code in codes { hash = (hash.rotate_left(26) ^ code) *% splitmix.increment }
   Hash(splitmix.mix(hash) >> 32)

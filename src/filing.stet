@@ -60,8 +60,8 @@ pub data Batch {
   pending: [Pending],
   first_position: Position,
 
-  // The number of postings that each shard will have on average.
-  share: Int,
+  // How many each shard will have on average, once the batch is filed.
+  postings_per_shard: Int,
 
   // The distance within which neighbors are wanted, if they are.
   near_limit: Int?,
@@ -99,7 +99,7 @@ simd fn Batch.file(self, number: Int, edit part: Part, stored: Entries) {
   claim if succeeds { @is_filed(number, part, old part, stored) }
 
   edit table = part.shard
-  table.reserve(@share, Position(stored.position_count() - 1))
+  table.reserve(@postings_per_shard, Position(stored.position_count() - 1))
   spec reserved = table
 
   var own = @share_of(number), pairs = List<Pair>()
@@ -117,7 +117,7 @@ simd fn Batch.file(self, number: Int, edit part: Part, stored: Entries) {
     other => stored.prefetch(other),
   )
 
-  (part.near_pairs, part.pair_count) =
+  (part.near_pairs, part.pair_cost) =
     pairing.near_pairs(stored, @first_position, pairs, @near_limit else 0)
   proof share_is_filed(self, number, share, placements, reserved, part.shard, stored)
   proof if part.is_paired and @near_limit is some(limit) {
@@ -130,6 +130,7 @@ inline fn Batch.place(self, each: Pending, table: Shard) -> shard.Placement {
   table.place(key_of(each), depth, @first_position + Position(each % batch_entries))
 }
 
+// Returns the postings that belong in one part.
 inline fn Batch.share_of(self, number: Int) -> List<Pending> {
   claim is_share(result, @pending, @pending.size, number)
 

@@ -127,7 +127,7 @@ pub simd fn Index.add(edit self, stored: Entries, listing: Listing) {
     @max_distance,
   )
 
-  is_slow = @max_distance > packed.max_edits or stored.is_long(position)
+  is_slow = @max_distance > packed.max_edits or stored.is_unpacked(position)
 
   // A costly entry ends its batch, or every lookup would measure it until the batch was full.
   if listing.is_costly or filing.is_due(@unfiled.size, @pending.size, is_slow) {
@@ -179,11 +179,11 @@ fn Index.file_batch(edit self, stored: Entries) {
   claim @is_up_to_date(stored) and @max_distance == old @max_distance
 
   @posting_count = Size.of(@posting_count + @pending.size) else too_large()
-  share = Size.of((@posting_count - @removed_postings) / shard_count) else too_large()
+  postings_per_shard = Size.of((@posting_count - @removed_postings) / shard_count) else too_large()
 
   // The shards all grow alike, so one can speak for the others.
-  if @parts[0].shard.would_waste_tags(share, Position(stored.position_count() - 1)) {
-    @refile(stored, share)
+  if @parts[0].shard.would_waste_tags(postings_per_shard, Position(stored.position_count() - 1)) {
+    @refile(stored, postings_per_shard)
   }
 
   spec ready = self
@@ -191,7 +191,7 @@ fn Index.file_batch(edit self, stored: Entries) {
   batch = Batch {
     pending: @pending,
     first_position: @unfiled[0],
-    share,
+    postings_per_shard,
     near_limit: if @neighbors.is_kept { @max_distance } else { none },
     pair_budget: neighbors.pair_budget(@posting_count),
   }
@@ -200,8 +200,8 @@ fn Index.file_batch(edit self, stored: Entries) {
   if @parts.any(part => part.is_too_large) { too_large() }
   proof batch_is_filed(ready, batch, @parts, stored)
 
-  pair_count = Size.of(@parts.sum(part => part.pair_count)) else too_large()
-  @neighbors.link_batch(@parts, pair_count, @posting_count, stored)
+  pair_cost = Size.of(@parts.sum(part => part.pair_cost)) else too_large()
+  @neighbors.link_batch(@parts, pair_cost, @posting_count, stored)
   proof batch_is_linked(ready, batch, @parts, @neighbors, stored)
 
   @unfiled.clear()
@@ -211,18 +211,19 @@ fn Index.file_batch(edit self, stored: Entries) {
   // worth keeping.
   if @pending.size > 2 * batch_postings { @pending = [] } else { @pending.clear() }
   spec linked = @parts
-  if pair_count > batch_postings { filing.drop_pairs(edit @parts) }
+  if pair_cost > batch_postings { filing.drop_pairs(edit @parts) }
   proof sharding.same_shards(linked, @parts, stored.sequences, @skipped, @max_distance)
 }
 
 // Moves the filed entries to new shards that each have room for this many postings.
-fn Index.refile(edit self, stored: Entries, share: Size) {
+fn Index.refile(edit self, stored: Entries, postings_per_shard: Size) {
   proved require @is_consistent(), @sequences() == stored.sequences, @unfiled.size > 0
   proved require @is_removed == stored.is_removed
   claim @is_consistent() and identical(self, Index { ..old self, parts: @parts })
 
   @parts = []  // The old shards are freed first, since they're most of the memory.
-  @parts = refiling.new_parts(stored, @indexed.positions, @unfiled[0], @max_distance, share)
+  @parts =
+    refiling.new_parts(stored, @indexed.positions, @unfiled[0], @max_distance, postings_per_shard)
   proof all_are_filed(old self, @parts)
 }
 

@@ -38,8 +38,8 @@ pub type Neighbors {
   // The other fields are for upkeep.stet. This is false if the largest distance rules out keeping.
   can_be_kept: Bool,
 
-  // The pairs that have been met, less those that removals have given back.
-  pair_count: Int = 0,
+  // How much of the budget the batches' pairs have cost, less what removals have given back.
+  spent: Int = 0,
 
   // The most congestion that a removal has found in the shards since neighbors were last kept.
   peak_congestion: i128 = 0,
@@ -162,7 +162,7 @@ pub fn Neighbors.relink(
 pub fn Neighbors.link_batch(
   edit self,
   parts: [Part],
-  pair_count: Size,
+  pair_cost: Size,
   posting_count: Size,
   stored: Entries,
 ) {
@@ -179,7 +179,7 @@ pub fn Neighbors.link_batch(
   }
 
   is_paired = parts.all(part => part.is_paired)
-  @start_batch(stored.position_count(), posting_count, pair_count, is_paired)
+  @start_batch(stored.position_count(), posting_count, pair_cost, is_paired)
   for part in parts { @add(part.near_pairs, stored) }
 }
 

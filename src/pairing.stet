@@ -7,7 +7,7 @@ import ./packed { Pattern, Window }
 import ./remainders { Code }
 import ./shard { Pair, Position }
 
-// Measuring a pair symbol by symbol takes as much of the budget as meeting this many more.
+// Meeting a pair costs 1 of the budget, and measuring it symbol by symbol costs this much more.
 const slow_pair_cost = 4
 
 // A pair that's within the largest distance. Its `distance` is `unknown` if a link can't hold it.
@@ -15,7 +15,7 @@ pub data NearPair { pair: Pair, distance: u32 }
 
 pub const unknown: u32 = packed.far
 
-// Returns the pairs that are within the limit, and how much of the budget they all took. Their new
+// Returns the pairs that are within the limit, and how much of the budget they all cost. Their new
 // entries have positions from `first_position` on.
 pub simd fn near_pairs(
   stored: Entries,
@@ -70,7 +70,7 @@ fn decide(stored: Entries, pairs: Set<Pair>, limit: Int, edit near: List<NearPai
 
 inline fn pattern_of(stored: Entries, position: Int) -> Pattern {
   proved require 0 <= position < stored.position_count()
-  claim stored.is_long(position) or result.is_for(stored.sequences[position])
+  claim stored.is_unpacked(position) or result.is_for(stored.sequences[position])
 
   Pattern.new(Window.of_packed(stored.bytes(position)))
 }
@@ -88,7 +88,7 @@ inline fn measure(
     every pair in group { is_pair(pair, first_position, stored) }
   proved require patterns.size == stored.position_count() - first_position
   proved require every at in 0..patterns.size {
-    stored.is_long(first_position + at)
+    stored.is_unpacked(first_position + at)
       or patterns[at].is_for(stored.sequences[first_position + at])
   }
 
@@ -101,7 +101,7 @@ inline fn measure(
   )
 
   prove every lane in 0..group.size {
-    stored.is_long(group[lane].new) or is_estimate(edits[lane], group[lane], stored)
+    stored.is_unpacked(group[lane].new) or is_estimate(edits[lane], group[lane], stored)
   } by {
     pair = group[lane]
     entries.lane_is_estimate(
@@ -113,7 +113,7 @@ inline fn measure(
   }
 
   for lane, pair in group {
-    if stored.is_long(pair.new) { edits[lane] = packed.not_packed }
+    if stored.is_unpacked(pair.new) { edits[lane] = packed.not_packed }
   }
 
   edits

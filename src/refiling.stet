@@ -10,19 +10,19 @@ import ./shard { Position, Shard, deep_bit, lookahead }
 import ./sharding { Part, are_valid, has_posting, key_of, prefetch, shard_count, shard_of }
 
 // Files those of the entries that are present and come before `end`. Each shard has room for
-// `share` postings, and for every stored entry's position.
+// that many postings, and for every stored entry's position.
 pub fn new_parts(
   stored: Entries,
   positions: [Position],
   end: Position,
   max_distance: Int,
-  share: Size,
+  postings_per_shard: Size,
 ) -> List<Part> {
   proved require end < stored.position_count(), max_distance >= 0
   claim are_valid(result, end) and have_filed(result, stored, positions, end, max_distance)
 
   last = Position(stored.position_count() - 1)
-  var parts = List.filled(shard_count, new_part(share, last))
+  var parts = List.filled(shard_count, new_part(postings_per_shard, last))
   for done, position in positions {
     invariant are_valid(parts, end) and have_room(parts, last)
     invariant have_filed(parts, stored, positions[..done], end, max_distance)
@@ -37,11 +37,11 @@ pub fn new_parts(
   parts
 }
 
-fn new_part(share: Size, last: Position) -> Part {
+fn new_part(postings_per_shard: Size, last: Position) -> Part {
   claim result.is_valid(0) and result.shard.has_room_for(last)
 
   var table = Shard.new()
-  table.reserve(share, last) catch _ { too_large() }
+  table.reserve(postings_per_shard, last) catch _ { too_large() }
   Part { shard: table }
 }
 

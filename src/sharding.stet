@@ -14,8 +14,9 @@ pub const shard_count = 4
 pub data Part {
   shard: Shard = Shard.new(),
 
-  // What the last batch met in this shard, and whether that's all of its pairs.
-  pair_count: Size = 0,
+  // What the last batch's pairs in this shard cost of the budget, which of them were near, and
+  // whether they were all listed.
+  pair_cost: Size = 0,
   near_pairs: List<NearPair> = [],
   is_paired: Bool = true,
   is_too_large: Bool = false,

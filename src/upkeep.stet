@@ -30,16 +30,16 @@ pub fn Neighbors.new(max_distance: Int) -> Neighbors {
   Neighbors { is_kept: can_be_kept, can_be_kept }
 }
 
-// How many pairs are worth meeting in an index that has this many postings.
+// How much is worth spending on pairs in an index that has this many postings.
 pub fn pair_budget(posting_count: Size) -> Size { 50_000 + posting_count / 4 }
 
 // Starts on a batch, after which there are this many entries and postings. It gives up if the
-// batches have met more pairs than the budget, or if this one's weren't all listed.
+// batches' pairs have cost more than the budget, or if this one's weren't all listed.
 fn Neighbors.start_batch(
   edit self,
   entry_count: Size,
   posting_count: Size,
-  pair_count: Size,
+  pair_cost: Size,
   is_paired: Bool,
 ) {
   claim if @is_kept {
@@ -48,8 +48,8 @@ fn Neighbors.start_batch(
     @has_same_links(old self)
   }
 
-  @count_pairs(pair_count)
-  if not is_paired or @pair_count > pair_budget(posting_count) { @is_kept = false }
+  @spend(pair_cost)
+  if not is_paired or @spent > pair_budget(posting_count) { @is_kept = false }
   if @is_kept { @links.grow_to(entry_count, [0, 0]) }
 }
 
@@ -58,12 +58,12 @@ fn Neighbors.start_batch(
 pub fn Neighbors.note_removal(edit self, pair_count: Size, congestion: i128) {
   claim @has_same_links(old self) and @is_kept == old @is_kept
 
-  @count_pairs(-pair_count)
+  @spend(-pair_count)
   if not @is_kept { @peak_congestion = max(@peak_congestion, congestion) }
 }
 
-fn Neighbors.count_pairs(edit self, change: Int) {
-  @pair_count = @pair_count.checked_add(change) else limits.too_large()
+fn Neighbors.spend(edit self, cost: Int) {
+  @spent = @spent.checked_add(cost) else limits.too_large()
 }
 
 // Whether removals have taken away most of a crowd, and what's left is within the budget of pairs.
@@ -78,5 +78,5 @@ pub fn Neighbors.should_resume(self, parts: [Part], posting_count: Size) -> Bool
 pub fn Neighbors.resume(edit self) {
   claim @has_same_links(old self)
 
-  (@is_kept, @pair_count, @peak_congestion) = (true, 0, 0)
+  (@is_kept, @spent, @peak_congestion) = (true, 0, 0)
 }

@@ -2,7 +2,7 @@
 
 part of entries
 
-spec fn is_stored(bytes: Packed, long_codes: [Code], codes: [Code]) -> Bool {
+spec fn is_stored(bytes: Packed, unpacked_codes: [Code], codes: [Code]) -> Bool {
   opaque
 
   start = bytes.load_le64(0) >> 8
@@ -12,39 +12,39 @@ spec fn is_stored(bytes: Packed, long_codes: [Code], codes: [Code]) -> Bool {
     } else {
       bytes[0] == 0
         and bytes.load_le64(8) == codes.size
-        and start + codes.size <= long_codes.size
-        and long_codes[start..start + codes.size] == codes
+        and start + codes.size <= unpacked_codes.size
+        and unpacked_codes[start..start + codes.size] == codes
     }
 }
 
-spec fn long_hash_of(codes: [Code]) -> Hash {
+spec fn unpacked_hash_of(codes: [Code]) -> Hash {
   opaque
 
-  if codes.size <= 1 << 48 { hash_long(codes) } else { 0 }
+  if codes.size <= 1 << 48 { hash_unpacked(codes) } else { 0 }
 }
 
 spec fn hash_of(bytes: Packed, codes: [Code]) -> Hash {
   opaque
 
-  if packed.fits(codes) { hash_packed(bytes) } else { long_hash_of(codes) }
+  if packed.fits(codes) { hash_packed(bytes) } else { unpacked_hash_of(codes) }
 }
 
-proof fn reads_stored(bytes: Packed, long_codes: [Code], codes: [Code]) {
+proof fn reads_stored(bytes: Packed, unpacked_codes: [Code], codes: [Code]) {
   spec start = bytes.load_le64(0) >> 8
 
-  require is_stored(bytes, long_codes, codes)
+  require is_stored(bytes, unpacked_codes, codes)
 
-  claim packed.are_codes(codes) and is_long(bytes) == not packed.fits(codes)
+  claim packed.are_codes(codes) and is_unpacked(bytes) == not packed.fits(codes)
   claim if packed.fits(codes) { packed.holds(bytes, codes) }
   claim if bytes[0] == 0 {
     bytes.load_le64(8) == codes.size
-      and start + codes.size <= long_codes.size
-      and long_codes[start..start + codes.size] == codes
+      and start + codes.size <= unpacked_codes.size
+      and unpacked_codes[start..start + codes.size] == codes
   }
 }
 
-proof fn compares_truly(bytes: Packed, long_codes: [Code], codes: [Code], query: Query) {
-  require is_stored(bytes, long_codes, codes)
+proof fn compares_truly(bytes: Packed, unpacked_codes: [Code], codes: [Code], query: Query) {
+  require is_stored(bytes, unpacked_codes, codes)
   claim if query.bytes is some(short) { (bytes == short) == (codes == query.codes) }
   claim if codes == query.codes { hash_of(bytes, codes) == query.hash }
 }
@@ -60,7 +60,7 @@ pub proof fn lane_is_estimate(stored: Entries, pattern: Pattern, query: [Code], 
   claim stored.is_estimate(pattern.edits_to(stored.bytes(position)), query, position)
 
   bytes = stored.bytes(position)
-  if is_long(bytes) {
+  if is_unpacked(bytes) {
     prove every k in 8..packed.capacity {
       if bytes[k] != 0 { pattern.edits_to(bytes) == packed.not_packed }
     } by {
@@ -72,6 +72,6 @@ pub proof fn lane_is_estimate(stored: Entries, pattern: Pattern, query: [Code], 
 }
 
 pub proof fn is_packed_unless_long(stored: Entries, position: Int) {
-  require 0 <= position < stored.position_count(), not stored.is_long(position)
+  require 0 <= position < stored.position_count(), not stored.is_unpacked(position)
   claim packed.holds(stored.bytes(position), stored.sequences[position])
 }
