@@ -5,8 +5,9 @@
 //     matches = commands.lookup("stauts".char_list(), max_distance: 1)
 //
 // If two sequences are within d edits, deleting at most d symbols from each leaves the same
-// remainder. So each entry is indexed under its remainders, and a lookup only has to measure the
-// entries that share one with the query.
+// remainder. So an entry is indexed under its remainders, and a lookup only has to measure the
+// entries that share one with the query. An entry that has too many remainders is *costly*. It
+// isn't indexed, and is measured by each lookup that could match it.
 
 pub module
 
@@ -32,8 +33,8 @@ import ./src/shard { Position }
 // are one edit each, and no symbol is edited twice (optimal string alignment).
 pub type Distance = Int where it >= 0
 
-// How common an entry is, in any unit.
-pub type Frequency = Int where it >= 0
+// How common an entry is, in any unit. It's an Int that's at least 0.
+pub type Frequency = entries.Frequency
 
 // An entry, as it's read back.
 pub data Entry<Symbol: Owned> { sequence: List<Symbol>, frequency: Frequency, id: Size }
@@ -281,7 +282,7 @@ pub fn Dictionary.add(edit self, sequence: [Symbol], frequency: Frequency) -> ig
   proof codes_stand_for_symbols(self, sequence, query.codes)
   has_new_symbol = query.codes.has(@alphabet.unknown())
 
-  // This work is done while `id_of` would only be waiting for memory.
+  // This work is done while `position_of` would only be waiting for memory.
   is_early =
     @last_add_was_new and not has_new_symbol and listing.is_quick(sequence.size, @max_distance)
   early = if is_early { Listing.new(query.codes, @max_distance) } else { none }

@@ -103,15 +103,6 @@ pub spec fn Alphabet.symbols_of(self, codes: [Code]) -> [Symbol] {
   codes.map(code => @symbol_of(code))
 }
 
-pub proof fn code_is_of_one_symbol<Symbol: Key + Copy + Owned>(
-  alphabet: Alphabet<Symbol>,
-  symbol: Symbol,
-  code: Code,
-) {
-  require 0 < code < alphabet.unknown()
-  claim (alphabet.code_of(symbol) == code) == (symbol == alphabet.symbol_of(code))
-}
-
 pub proof fn symbols_differ<Symbol: Key + Copy + Owned>(
   alphabet: Alphabet<Symbol>,
   a: [Code],
@@ -119,13 +110,4 @@ pub proof fn symbols_differ<Symbol: Key + Copy + Owned>(
 ) {
   require alphabet.knows(a), alphabet.knows(b), alphabet.symbols_of(a) == alphabet.symbols_of(b)
   claim a == b
-}
-
-pub proof fn symbols_are_kept<Symbol: Key + Copy + Owned>(
-  before: Alphabet<Symbol>,
-  after: Alphabet<Symbol>,
-  codes: [Code],
-) {
-  require after.keeps_codes(before), before.knows(codes)
-  claim after.knows(codes) and after.symbols_of(codes) == before.symbols_of(codes)
 }

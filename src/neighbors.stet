@@ -393,16 +393,6 @@ pub proof fn lists_truly(
   distance.is_zero_if_equal(filed[position], filed[position])
 }
 
-pub proof fn growing_keeps_links(
-  before: Neighbors,
-  after: Neighbors,
-  filed: [List<Code>],
-  all: [List<Code>],
-) {
-  require before.has_true_links(filed), filed.is_prefix_of(all), after.has_grown(before, all.size)
-  claim after.has_true_links(all) and after.keeps_links(before)
-}
-
 pub proof fn relinking_keeps_links(
   before: Neighbors,
   after: Neighbors,

@@ -9,8 +9,8 @@ stet build bench/main.stet -o "$folder/bench"
 "$folder/bench" words 100000 2
 "$folder/bench" barcodes 100000 2
 
-# The two jobs in full, on one core and on several. Their checksums come from the package as it was
-# when its lookups were proved.
+# The two jobs in full, on one core and on several. Their checksums are those that the package
+# gave before it was tuned for speed.
 stet build bench/jobs.stet -o "$folder/jobs"
 for cores in 1 4; do
   export STET_CORES=$cores

@@ -1,6 +1,6 @@
 #!/bin/sh
 # Runs the unusual loads in an optimized build. unusual.txt has the checksums that the package gave
-# when its lookups were proved.
+# before it was tuned for speed.
 set -e
 folder=$(mktemp -d)
 trap 'rm -r "$folder"' EXIT

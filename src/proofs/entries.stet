@@ -70,8 +70,3 @@ pub proof fn lane_is_estimate(stored: Entries, pattern: Pattern, query: [Code], 
     packed.measures_truly(pattern, query, bytes, stored.sequences[position])
   }
 }
-
-pub proof fn is_packed_unless_long(stored: Entries, position: Int) {
-  require 0 <= position < stored.position_count(), not stored.is_unpacked(position)
-  claim packed.holds(stored.bytes(position), stored.sequences[position])
-}
