@@ -33,8 +33,8 @@ import ./src/shard { Position }
 // are one edit each, and no symbol is edited twice (optimal string alignment).
 pub type Distance = Int where it >= 0
 
-// How common an entry is, in any unit. It's an Int that's at least 0.
-pub type Frequency = entries.Frequency
+// How common an entry is, in any unit.
+pub type Frequency = Int where it >= 0
 
 // An entry, as it's read back.
 pub data Entry<Symbol: Owned> { sequence: List<Symbol>, frequency: Frequency, id: Size }

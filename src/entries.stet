@@ -12,7 +12,9 @@ import ./packed { Packed, Pattern, Window }
 import ./remainders { Code }
 import ./shard { Hash, Position, Shard }
 
-pub type Frequency = Int where it >= 0
+// This has to be declared there. A program that saves a dictionary as bytes records which module
+// the type is from, and wouldn't build if it moved.
+import ../didyoumean { Frequency }
 
 // An entry that can't be packed has its codes in `unpacked_codes`. Then `bytes` has a 0, their
 // start in seven bytes, and their number. No packed sequence looks like that, since only the empty
