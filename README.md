@@ -1,10 +1,19 @@
 # didyoumean
 
-A Stet package that finds every stored sequence within a few edits of a query, such as the commands
-that a typo could have been, or the barcodes that a sequencer could have misread. Nearer matches
-come first, then more frequent ones, then those that were added earlier.
+This Stet package suggests what a mistyped or misread sequence could have been. You fill a
+dictionary with entries, such as a shell's commands or a lab's DNA barcodes, and give each a
+frequency that says how common it is. A lookup then returns every entry that's within a few edits of
+your query. Nearer matches come first, then more frequent ones, then those that were added earlier.
 
-Add it to your program with `stet add PATH/TO/THIS/FOLDER local/didyoumean`, and then:
+It suits short entries and distances of up to 2 or 3, where a lookup takes microseconds even among a
+million entries. If your entries are long or come from strangers, read
+[Limits and warnings](#limits-and-warnings) first.
+
+## Getting suggestions
+
+Add the package to your program with `stet add PATH/TO/THIS/FOLDER local/didyoumean`. The first time
+on a machine, that takes a few minutes, while Stet checks the package's proofs. This program then
+prints each command that's within two edits of "stats", with its distance:
 
 ```stet
 import local/didyoumean { Dictionary }
@@ -26,28 +35,45 @@ start 2
 stash 2
 ```
 
-One dictionary can be kept up to date for as long as your program runs:
-
-```stet
-  commands.remove("status".char_list())                        // Returns its id, which was 0.
-  commands.set_frequency("start".char_list(), frequency: 12)   // Returns 40.
-  commands.add("status".char_list(), frequency: 5)             // It's a new entry, with id 3.
-
-  if commands.entry(1) is some(entry) { Console.print(Text.from_chars(entry.sequence)) }
-
-  // This has the same suggestions in the same order, and the same ids.
-  saved = commands.save()
-  var restored = Dictionary<Char>.restore(saved)
-```
-
-`saved` is plain data, which your program can write to disk however it likes. For JSON, put it in a
-type of your own, such as `data Snapshot is Json { commands: Saved<Char> }`.
-
-The first `stet add` on a machine takes a few minutes, while it checks the package's proofs.
-
-demo/main.stet is a longer example, with a shell and a lab. To run it:
+demo/main.stet is a longer example, with a shell and a lab. To run it from this folder:
 
     stet build demo/main.stet -o tmp/demo && tmp/demo
+
+## Changing and saving a dictionary
+
+You can keep one dictionary up to date for as long as your program runs. Each entry has an id that
+never changes, so you can key your own data by it. `save` returns plain data, which your program can
+write to disk however it likes. This program turns it into JSON and back:
+
+```stet
+import json { Json }
+import local/didyoumean { Dictionary, Saved }
+
+data Snapshot is Json { commands: Saved<Char> }
+
+fn main() {
+  var commands = Dictionary<Char>.new(max_distance: 2)
+  commands.add("status".char_list(), frequency: 90)  // This returns the entry's id, which is 0.
+  commands.add("stash".char_list(), frequency: 12)
+  commands.add("start".char_list(), frequency: 40)
+
+  commands.remove("status".char_list())
+  commands.set_frequency("start".char_list(), frequency: 12)
+  commands.add("status".char_list(), frequency: 5)  // It's a new entry, so it gets a new id.
+
+  // The restored dictionary gives the same suggestions in the same order, with the same ids.
+  written = json.encode(Snapshot { commands: commands.save() })
+  restored = Dictionary<Char>.restore(json.decode<Snapshot>(written).commands)
+  for entry in restored.entries() {
+    Console.print("{entry.id} {Text.from_chars(entry.sequence)} {entry.frequency}")
+  }
+}
+```
+```text
+1 stash 12
+2 start 12
+3 status 5
+```
 
 ## Calls
 
@@ -63,7 +89,7 @@ demo/main.stet is a longer example, with a shell and a lab. To run it:
 | `entries()` | Returns a list of them all, lowest id first. |
 | `save()` | Returns `Saved { max_distance, entries, next_id }`, whose entries are as `entries()` lists them. |
 | `Dictionary<Symbol>.restore(saved)` | Makes a dictionary that carries on where the saved one left off. Damaged data fails with `DamagedData`, which says what's wrong. |
-| `size()`, `max_distance` | The number of entries, and the largest distance. |
+| `size()`, `max_distance` | These give the number of entries and the largest distance. |
 
 - **A symbol** is any value that can be a Map's key: a byte, a Char, a whole word or your own
   variant. A `Dictionary<u8>` takes strings as they are, which suits ASCII. For other text use Chars,
@@ -83,117 +109,38 @@ demo/main.stet is a longer example, with a shell and a lab. To run it:
   is over the largest id. So is data whose `next_id` isn't above every id, or is over 2^55. An id is
   a `Size`, so if you build the data by hand, check each with `Size.of(n)`. `json.decode` does that.
 
-## Time and memory
+## Limits and warnings
 
-Each entry is indexed under a fingerprint of what remains after each way to delete up to
-`max_distance` of its symbols. Those take 6 to 11 bytes apiece, and about 40 while the entry is
-being added. So it suits short entries and small distances: at distance 3, an entry of 10 symbols
-has up to 176 remainders, and one of 60 has up to 36,051.
-
-**An entry with more than 100,000 remainders is costly, and isn't indexed.** In every other way it's
-an entry like the rest. So whatever its size and the distance, an entry takes at most about 2 MB to
-keep and 10 MB while it's being added, plus a fixed amount for each symbol. That doesn't count the
-room that a large dictionary takes as a whole when it grows.
+- **Memory grows steeply with the largest distance and with an entry's length.** Each entry is
+  indexed under its *remainders*, which are what's left after each way to delete up to
+  `max_distance` of its symbols. Those take 6 to 11 bytes apiece, and about 40 while the entry is
+  being added. At distance 3, an entry of 10 symbols has up to 176, and one of 60 has up to 36,051.
+- **The package sets no limit on the number of entries or on their total memory,** so limit how many
+  strangers supply. Its hashes are fixed, and 100,000 entries that were chosen to collide took 4.5 s
+  to add, where others took 0.1 s.
+- **An entry with more than 100,000 remainders is *costly*, and isn't indexed.** It's still found
+  like any other, but it slows the lookups of queries that are about as long. Because of this limit,
+  any entry at any distance takes at most about 2 MB to keep and 10 MB while it's being added, plus
+  a fixed amount for each symbol. That doesn't count the room that a large dictionary takes as a
+  whole when it grows. The table below says how long a costly entry is.
+- **At distance 3, a DNA read of 100 bases is indexed, and 1,000 of them take over 500 MB.**
+  Deleting any one of a run of equal symbols leaves the same remainder, so an entry with runs can be
+  longer than the table says and still be indexed. DNA always has runs.
+- **A very large symbol may take many times its size.** A Text of 10 MB takes about 35 times that if
+  it's the dictionary's first symbol, and 7 times when a lookup returns it.
+- **Only the first 254 different symbols to be added are fast.** They keep that place even if a
+  costly entry brought them, or their entry has been removed. Words took four times as long to look
+  up when 3,000 other symbols came before any of their letters, but were no slower when those came
+  after. They took about six to nine times as long after 300 other symbols had come and gone, which
+  lasts until a save and restore. To be sure of the fast symbols, first add an entry that has your
+  common ones, and remove it.
+- **An occasional removal takes one to three times as long as building the dictionary.** Usually
+  that's a *rebuild*, in which the dictionary indexes its entries again to free the room of removed
+  ones. A rebuild changes no id and no answer.
 
 | Largest distance | 0 | 1 | 2 | 3 | 4 | 5 | 6 | 7 | 8, 9 | More |
 |-|-:|-:|-:|-:|-:|-:|-:|-:|-:|-:|
 | Fewest symbols in a costly entry | never | 100,000 | 447 | 85 | 40 | 27 | 22 | 20 | 18 | 17 |
-
-Deleting any one of a run of equal symbols counts as the same way, so an entry with runs can be
-longer than that and still be indexed. **DNA always has runs, so at distance 3 a read of 100 bases
-is indexed, and 1,000 of them take over 500 MB.**
-
-A very large symbol, such as a Text of 10 MB, may take many times its size: about 35 times if it's
-the dictionary's first, and 7 times when a lookup returns it.
-
-A costly entry takes 4 bytes a symbol to keep, and costs time instead. If a query's size is within
-the lookup's distance of the range from the shortest costly entry to the longest, the lookup
-measures each of them. That's quick unless the distance is large too, and at worst takes time in
-proportion to the size times the distance. Other lookups, such as those of ordinary words, skip
-them all, whether they were added first or last. The speller below is as fast with 300 entries of
-1,000 to 60,000 letters after its words (`tmp/jobs pasted`).
-
-The package sets no limit on the number of entries or on their total memory, so limit how many
-strangers supply. Its hashes are fixed, and 100,000 entries that were chosen to collide took 4.5 s
-to add, where others took 0.1 s.
-
-A lookup deletes from the query in the same way, and measures only the entries that it meets. Where
-that would be more work than measuring every entry, as it is for a very long query, it measures
-every entry instead. A run counts once here too, so padding doesn't cause that. Each lookup also
-measures the newest few entries, which wait to be indexed together. That usually takes under 1 µs.
-
-- **It's fastest** at distances up to 2, with entries of up to 16 symbols, and no more than 254
-  different symbols. Other entries are measured one at a time. The first 254 symbols to be added are
-  the fast ones, even if a costly entry brought them. Words took four times as long to look up when
-  3,000 other symbols came before any of their letters, but were no slower when those came after. To
-  be sure of the fast ones, first add an entry that has your common symbols, and remove it.
-- **A query that's an entry** usually needs no search, in a dictionary where few entries are near
-  each other, as with barcodes. It does need one if the largest distance is over 16.
-- **Adding to a large dictionary uses up to four cores.** `STET_CORES=1` keeps it to one, and the
-  answers are the same. A lookup always uses one.
-
-These two jobs are timed from the first add to the last lookup, with half of the lookups at
-distance 1 and half at 2. Memory is for the whole benchmark. The machine is shared, and its times
-can double.
-
-| Job | Entries | Lookups | Matches | Four cores | One core | Memory |
-|-|-:|-:|-:|-:|-:|-:|
-| A speller | 500,000 | 500,000 | 23 million | 2.9 s | 2.9 s | 210 MB |
-| A lab | 1,000,000 | 2,000,000 | 2.3 million | 3.3 s | 4.4 s | 660 MB |
-
-    stet build bench/jobs.stet -o tmp/jobs && tmp/jobs speller
-
-The next figures are for random entries, and queries with one mistake. Words have 3 to 14 letters,
-and barcodes have 16 bases.
-
-| Entries | Distance | Adding them | Memory | One lookup | Its matches | Measuring every entry |
-|-|-:|-:|-:|-:|-:|-:|
-| 96,000 words | 2 | 0.1 s | 50 MB | 6 µs | 84 | 27 ms |
-| 910,000 words | 2 | 1.0 s | 370 MB | 17 µs | 191 | 240 ms |
-| 1,000,000 barcodes | 1 | 0.6 s | 240 MB | 0.9 µs | 1 | 1.4 s |
-| 100,000 barcodes | 2 | 0.2 s | 90 MB | 1.8 µs | 1 | 140 ms |
-| 100,000 barcodes | 3 | 0.9 s | 300 MB | 16 µs | 2 | 140 ms |
-
-    stet build bench/main.stet -o tmp/bench && tmp/bench words 100000 2
-
-bench/unusual.stet times other loads, such as tiny dictionaries, long entries and whole words.
-
-### While entries come and go
-
-- **A removal** usually takes as long as one to three adds. Over a run of changes, with the slow
-  ones below, it came to five in the worst loads that were measured.
-- **An occasional removal takes as long as building the dictionary,** because it does just that. It
-  happens once the removed entries weigh three quarters as much as the present ones, plus half a
-  megabyte. A removal from a crowd of entries that are all near each other can take up to about
-  three times as long, since it may search for the neighbors of each entry that's in the crowd or
-  was added after it.
-- **`set_frequency`** is one search of a hash table, and **`entry`** is at most a binary search.
-  **`entries`** and **`save`** copy them all.
-- **`restore`** takes as long as adding the entries, and up to 16 bytes more for each, however large
-  their ids are. Four million barcodes took 8 s either way, and 2% more memory to restore.
-- **Memory** stays within about three times that of a new dictionary of the same entries, even
-  during a rebuild, plus a few megabytes and the symbols that it has seen. Nothing is kept for a
-  removed id after the next rebuild.
-- **Lookups** take about as long as in a new dictionary, even those near the removed entries. Two
-  cases are slower:
-  - A dictionary with very many near pairs stops sparing a query that's an entry its search. If
-    those pairs were one crowd, its removal brings that back, but if they were scattered, it waits
-    for the next rebuild.
-  - A removed entry's symbols keep their places among the 254 fast ones until a save and restore.
-    Words took about six times as long to look up after 300 other symbols had come and gone.
-
-| Load | A removal | An add | A lookup | In a new dictionary |
-|-|-:|-:|-:|-:|
-| `twins`: a third of 101,000 barcodes are removed | 2.9 µs | 2.4 µs | 0.7 µs | 0.8 µs |
-| `queue`: the oldest of 1,000 words is replaced 2,000,000 times, in 8 MB | 1.1 µs | 0.7 µs | 0.5 µs | 0.4 µs |
-| `same`: 100 of the speller's words come and go 2,000 times | 1.8 µs | 1.2 µs | 5.9 µs | 6.0 µs |
-| `long`: 10,000 entries of 60,000 letters pass through the speller, in 350 MB | 1.6 ms | 0.6 ms | | |
-| `emptied`: all the speller's words are removed | 5.7 µs | 1.6 µs | | |
-
-    stet build bench/churn.stet -o tmp/churn && tmp/churn queue
-
-slow/churn.sh runs these and seven more. test/history.sh times pairs of dictionaries side by side,
-such as one whose costly entries came first and one whose came last.
 
 ## What's proved
 
@@ -255,24 +202,129 @@ and the largest id.
 
 ## What's only tested
 
-- That the recurrence is optimal string alignment at distances over 1. Lookups are compared with a
-  separate, plain version that fills in the whole table for every entry: on all short sequences, on
-  generated dictionaries whose batches, removals and rebuilds come anywhere, and on a sample of queries among about 100,000
-  entries.
-- That optimized builds give the same answers, on one core and on four. The two jobs and the unusual
-  loads have to give the checksums that the untuned package gave.
-- That another program can add the package and run it, by slow/importer.sh, which is run by hand.
-- That a lookup's memory is in proportion to the number of entries and the query's size, and that
-  adding's is in proportion to the ways to delete, even for entries that repeat themselves.
-- That one entry takes no more than about 2 MB to keep and 10 MB to add, and which ones are costly.
-- That removed entries don't pile up, in memory or in what a lookup meets.
-- That a lookup takes at most three times as long after costly or removed entries, and a removal at
-  most three times as long as building, in the loads of test/history.sh.
-- That which entries need no search depends only on the present ones, while neighbors are
-  remembered.
-- That a new dictionary made from the list gives the same suggestions in the same order.
-- That restoring's memory doesn't depend on how large the ids are.
-- The wording of the three failures, and that `DamagedData` names the right kind of damage.
-- Whatever only affects speed: that fingerprints seldom collide, that a search meets few needless
-  entries, that a word's lookup skips the costly ones, and that neighbors are remembered at all. The
-  figures above are measured.
+- Tests show that the recurrence is optimal string alignment at distances over 1. They compare
+  lookups with a separate, plain version that fills in the whole table for every entry. They do that
+  on all short sequences, on generated dictionaries whose indexing, removals and rebuilds come at
+  any point, and on a sample of queries among about 100,000 entries.
+- Optimized builds give the same answers, on one core and on four. bench/jobs.stet and
+  bench/unusual.stet have to give the checksums that the package gave before it was tuned for speed.
+- Another program can add the package and run it, and the two programs above print what's shown.
+  slow/importer.sh checks that, and is run by hand.
+- A lookup's memory is in proportion to the number of entries and the query's size. Adding's is in
+  proportion to the remainders, even for entries that repeat themselves.
+- One entry takes no more than about 2 MB to keep and 10 MB to add, and it's costly just if it has
+  too many remainders.
+- Removed entries don't pile up, in memory or in what a lookup has to measure.
+- In the loads of test/history.sh, a lookup takes at most three times as long after costly or
+  removed entries, and a removal takes at most three times as long as building.
+- While the dictionary remembers which entries are near each other, the lookups that this speeds up
+  depend only on the present entries.
+- A new dictionary that's made from the list of entries gives the same suggestions in the same
+  order.
+- Restoring's memory doesn't depend on how large the ids are.
+- The three failures are worded correctly, and `DamagedData` names the right kind of damage.
+- Whatever only affects speed is tested and not proved. For example, different remainders seldom
+  share a hash, a search meets few needless entries, and a word's lookup skips the costly ones. The
+  figures below are measured.
+
+## Speed
+
+A lookup deletes symbols from the query as indexing does from an entry, and measures only the
+entries that share a remainder with it. Where that would be more work than measuring every entry, as
+it is for a very long query, it measures every entry instead. A run counts once here too, so padding
+doesn't cause that. Each lookup also measures the newest few entries, which wait to be indexed
+together. That may add up to about a microsecond.
+
+- **It's fastest** at distances up to 2, with entries of up to 16 symbols that are all among the
+  fast ones. Other entries are measured one at a time.
+- **A query that's an entry** usually needs no search, because the dictionary remembers which
+  entries are near each other. It stops doing that if a great many are, and never does it if the
+  largest distance is over 16.
+- **A costly entry** takes 4 bytes a symbol to keep, and costs time instead. If a query's size is
+  within the lookup's distance of the range from the shortest costly entry to the longest, the
+  lookup measures each of them. That's quick unless the distance is large too, and at worst takes
+  time in proportion to the size times the distance. Other lookups, such as those of ordinary words,
+  skip them all, whether they were added first or last. The speller below is as fast with 300
+  entries of 1,000 to 60,000 letters after its words (`tmp/jobs pasted`).
+- **Adding to a large dictionary uses up to four cores.** `STET_CORES=1` keeps it to one, and the
+  answers are the same. A lookup always uses one.
+
+These two jobs are timed from the first add to the last lookup, with half of the lookups at
+distance 1 and half at 2. Memory is for the whole benchmark. The machine is shared, and its times
+can double.
+
+| Job | Entries | Lookups | Matches | Four cores | One core | Memory |
+|-|-:|-:|-:|-:|-:|-:|
+| A speller | 500,000 | 500,000 | 23 million | 2.9 s | 2.9 s | 210 MB |
+| A lab | 1,000,000 | 2,000,000 | 2.3 million | 3.3 s | 4.4 s | 660 MB |
+
+    stet build bench/jobs.stet -o tmp/jobs && tmp/jobs speller
+
+The next figures are for random entries, and queries with one mistake. Words have 3 to 14 letters,
+and barcodes have 16 bases.
+
+| Entries | Distance | Adding them | Memory | One lookup | Its matches | Measuring every entry |
+|-|-:|-:|-:|-:|-:|-:|
+| 96,000 words | 2 | 0.1 s | 50 MB | 6 µs | 84 | 27 ms |
+| 910,000 words | 2 | 1.0 s | 370 MB | 17 µs | 191 | 240 ms |
+| 1,000,000 barcodes | 1 | 0.6 s | 240 MB | 0.9 µs | 1 | 1.4 s |
+| 100,000 barcodes | 2 | 0.2 s | 90 MB | 1.8 µs | 1 | 140 ms |
+| 100,000 barcodes | 3 | 0.9 s | 300 MB | 16 µs | 2 | 140 ms |
+
+    stet build bench/main.stet -o tmp/bench && tmp/bench words 100000 2
+
+bench/unusual.stet times other loads, such as tiny dictionaries, long entries and whole words.
+
+### While entries come and go
+
+- **A removal** usually takes as long as one to three adds. Over a run of changes, with the slow
+  removals included, it came to five in the worst loads that were measured.
+- **A rebuild** takes as long as building the dictionary. It happens once the removed entries take
+  three quarters as much memory as the present ones, plus half a megabyte.
+- **Removing one of many entries that are all near each other** can take up to about three times as
+  long as building. The dictionary may have to find what's near each of those entries, and each
+  entry that was added after them.
+- **`set_frequency`** is one search of a hash table, and **`entry`** is at most a binary search.
+  **`entries`** and **`save`** copy them all.
+- **`restore`** takes as long as adding the entries, and up to 16 bytes more for each, however large
+  their ids are. Four million barcodes took 8 s either way, and 2% more memory to restore.
+- **Memory** stays within about three times that of a new dictionary of the same entries, even
+  during a rebuild, plus a few megabytes and the symbols that it has seen. Nothing is kept for a
+  removed id after the next rebuild.
+- **Lookups** take about as long as in a new dictionary, even those near the removed entries, unless
+  those took the fast symbols. There's one other slower case. Once the dictionary has stopped
+  remembering which entries are near each other, a query that's an entry needs a search. If one
+  group of similar entries caused that, removing the group ends it. If many scattered pairs did, it
+  lasts until the next rebuild.
+
+| Load | A removal | An add | A lookup | In a new dictionary |
+|-|-:|-:|-:|-:|
+| `twins`: a third of 101,000 barcodes are removed | 2.9 µs | 2.4 µs | 0.7 µs | 0.8 µs |
+| `queue`: the oldest of 1,000 words is replaced 2,000,000 times, in 8 MB | 1.1 µs | 0.7 µs | 0.5 µs | 0.4 µs |
+| `same`: 100 of the speller's words come and go 2,000 times | 1.8 µs | 1.2 µs | 5.9 µs | 6.0 µs |
+| `long`: 10,000 entries of 60,000 letters pass through the speller, in 350 MB | 1.6 ms | 0.6 ms | | |
+| `emptied`: all the speller's words are removed | 5.7 µs | 1.6 µs | | |
+
+    stet build bench/churn.stet -o tmp/churn && tmp/churn queue
+
+slow/churn.sh runs these and seven more. test/history.sh times pairs of dictionaries side by side,
+such as one whose costly entries came first and one whose came last.
+
+## Finding your way in the code
+
+didyoumean.stet has the calls and their claims, and NOTES.md has the rules that must always hold.
+Each file in src/ begins by saying what it's for. Those files know an entry by its *position*, which
+a rebuild changes, and only src/ids.stet turns that into the id that a caller sees.
+
+| To learn | Read, in src/ |
+|-|-|
+| How entries are stored | alphabet.stet, entries.stet and ids.stet |
+| How they're indexed | index.stet, and then listing.stet, filing.stet, sharding.stet and shard.stet |
+| How a lookup works | search.stet, and then probing.stet, packed.stet and ranking.stet |
+| How near entries are remembered | neighbors.stet, upkeep.stet, pairing.stet and relinking.stet |
+| How room is taken back | rebuilding.stet |
+
+A module's tests are beside it. test/ has the tests that go through the package's calls, the plain
+model that they compare it with, and scripts that run the benchmarks in bench/. The scripts in slow/
+are run by hand. To check a change, run `stet prove --thorough` and then
+`stet test --thorough --scripts`.

@@ -1,7 +1,8 @@
 #!/bin/sh
-# Adds the package to a new program, as a user would, and runs that. `stet add` refuses a guard that
-# only this project's own proofs cover, which no other check here would notice. With an empty cache
-# it takes over a minute, so the gate doesn't run it. Run it from the project's top.
+# Adds the package to a new program, as a user would, and runs that and README.md's examples.
+# `stet add` refuses a guard that only this project's own proofs cover, which no other check here
+# would notice. With an empty cache it takes over a minute, so the gate doesn't run it. Run it from
+# the project's top.
 set -e
 package=$(pwd)
 folder=$(mktemp -d)
@@ -35,3 +36,15 @@ fn main() {
 }
 END
 [ "$(stet run src/main.stet)" = "$(printf '0 1\n1 7\n7 2')" ]
+
+# Prints the README's Nth block in this language.
+block() {
+  awk -v fence="\`\`\`$1" -v n="$2" \
+    '/^```/ { is_inside = ($0 == fence && ++count == n); next } is_inside' "$package/README.md"
+}
+
+for n in $(seq "$(grep -c '^```stet' "$package/README.md")"); do
+  block stet "$n" > src/main.stet
+  stet run src/main.stet > "$folder/printed.txt"
+  block text "$n" | diff - "$folder/printed.txt"
+done
