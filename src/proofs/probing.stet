@@ -75,10 +75,10 @@ proof fn near_entry_is_probed(
   claim is_probed(index.parts, probes, deep_start, limit == index.max_distance, position)
 
   entry = index.filed[position]
-  prove index.sequences()[position] == entry
-    and index.indexed.shortest <= entry.size <= index.indexed.longest
   size = max(max(query.size, entry.size) - limit, 0)
   shared = remainders.shared_fingerprint(query, entry, limit)
+
+  // The entry is filed under the remainder that it shares with the query.
   sharding.is_filed_under(
     index.parts,
     index.filed,
@@ -88,6 +88,8 @@ proof fn near_entry_is_probed(
     entry.size - size,
     shared,
   )
+
+  // That's among the probes, as the empty remainder, one of the query's deepest or a shallower one.
   is_largest = limit == index.max_distance
   if limit > query.size and size == 0 {
     prove meets(index.parts, probes[deep_start], true, is_largest, position)
@@ -103,6 +105,4 @@ proof fn near_entry_is_probed(
       and probes[at] == shared
       and meets(index.parts, probes[at], false, is_largest, position)
   }
-
-  unfold is_probed(index.parts, probes, deep_start, is_largest, position)
 }

@@ -38,7 +38,7 @@ pub proof fn matches_agree<Symbol: Key + Copy + Owned>(a: [Match<Symbol>], b: [M
 
   // Each list starts with the best of the same matches, so they start alike.
   first_is_best(a)
-  first_is_best(b)
+  first_is_best(b)  // The same holds of the other list.
   matches_agree(a[1..], b[1..])
 }
 
